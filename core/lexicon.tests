@@ -1,0 +1,75 @@
+import random
+import ./plain { plain_distance }
+
+fn lexicon_of(words: [Text]) -> Lexicon {
+  var lexicon = Lexicon.new()
+  for word in words { _ = lexicon.add(word) }
+  lexicon
+}
+
+fn expect_plain_distances(words: [Text], word: Str, limit: Int = Int.max_value()) {
+  var expected = List<Neighbor>()
+  for id, stored in Set.of(words).keys() {
+    edits = plain_distance(word, stored)
+    if edits <= limit { expected.push(Neighbor { id: u32(id), edits }) }
+  }
+
+  expect lexicon_of(words).neighbors(word, _ => limit).sorted_by(near => near.id) == expected
+}
+
+// The later alphabets have letters that differ in just one half of one byte, and the zero that
+// fills an empty lane.
+const alphabets: List<Text> = [
+  "ab",
+  "abcdefghijklmnopqrstuvwxyz",
+  "aqb\u{0}\u{e1}",
+  "a\u{161}\u{1061}\u{10061}\u{100061}",
+]
+
+fn random_word(edit rng: random.Rng, alphabet: Str, length: Int) -> Text {
+  letters = alphabet.char_list()
+  var word = ""
+  for _ in 0..length { word.push_char(letters[rng.below(letters.size)]) }
+  word
+}
+
+test "a word keeps its id" {
+  var lexicon = lexicon_of(["ann", "bo"])
+  expect lexicon.add("ann") == 0 and lexicon.add("cy") == 2
+  expect lexicon.find("bo") == 1 and lexicon.find("an") is none
+}
+
+test "distances match the plain version for any text" (words: List<Text>, word: Text) {
+  expect_plain_distances(words, word)
+}
+
+test "distances match the plain version across batches and blocks" (seed: u32) {
+  var rng = random.new(seed), words = List<Text>()
+  alphabet = alphabets[rng.below(alphabets.size)]
+  shortest = rng.below(20)
+  for _ in 0..rng.below(150) {
+    length = shortest + rng.below(2)
+    words.push(random_word(edit rng, alphabet, length))
+  }
+
+  length = rng.below(27)
+  word = random_word(edit rng, alphabet, length)
+  expect_plain_distances(words, word)
+  expect_plain_distances(words, word, rng.below(12))
+}
+
+test "distances match the plain version for all short words of two letters" {
+  var words: List<Text> = [""]
+  for index in 0..63 { words.append([words[index] + "a", words[index] + "b"]) }
+  for word in words { expect_plain_distances(words, word) }
+}
+
+test "a distance can be more than a byte holds" {
+  words: List<Text> = ["a".repeat(300), "ab".repeat(150), "я".repeat(257), "a"]
+  expect_plain_distances(words, each("b".repeat(300), "a".repeat(299), "ba".repeat(128), "я", ""))
+}
+
+test "the limit can depend on the stored word's length" {
+  found = lexicon_of(["jan", "joan", "johann"]).neighbors("john", length => length / 3)
+  expect found == [Neighbor { id: 1, edits: 1 }, Neighbor { id: 2, edits: 2 }]
+}
