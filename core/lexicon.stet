@@ -35,7 +35,7 @@ pub fn Lexicon.add(edit self, word: Str) -> WordId {
   @ids[word] = id
 
   letters = word.char_list()
-  planes = if letters.all(letter => Int(letter) < 256) { 1 } else { wide_planes }
+  planes = planes_for(letters)
   edit shelf = @shelves.get_or_insert(Shape { length: letters.size, planes }, Shelf {})
   lane = shelf.ids.size % lanes
   if lane == 0 { shelf.rows.grow_by(letters.size * planes, [0; lanes]) }
@@ -49,6 +49,10 @@ pub fn Lexicon.add(edit self, word: Str) -> WordId {
 
   shelf.ids.push(id)
   id
+}
+
+fn planes_for(letters: [Char]) -> Size {
+  if letters.all(letter => Int(letter) < 256) { 1 } else { wide_planes }
 }
 
 fn byte_of(letter: Char, plane: Int) -> u8 { u8.wrap(Int(letter) >> (8 * plane)) }
@@ -140,12 +144,7 @@ simd fn scan_distances<planes>(
       hits |= if edits[k] <= limit { u32(1) << k } else { 0 }
     }
 
-    while hits != 0 {
-      lane = hits.trailing_zeros()
-      hits &= hits - 1
-      id = shelf.ids.get(batch * lanes + lane) else break  // The remaining lanes are empty.
-      found.push(Neighbor { id, edits: edits[lane] })
-    }
+    shelf.each_hit(batch, hits, (id, lane) => found.push(Neighbor { id, edits: edits[lane] }))
   }
 }
 
@@ -203,4 +202,71 @@ inline fn count_bits(row: Row, mask: u8) -> Row {
   }
 
   counts
+}
+
+pub type Edge = start | end
+
+// Returns each stored word that begins (or ends) with `word`, or that `word` begins (or ends)
+// with, in no particular order. The shorter of the two has to have at least `min_letters` letters.
+pub fn Lexicon.overlaps(self, word: Str, edge: Edge, min_letters: Size) -> List<WordId> {
+  letters = word.char_list()
+  var found = List<WordId>(), wanted = List<u8>()
+  for shape, shelf in @shelves {
+    count = min(shape.length, letters.size)
+    if count < min_letters { continue }
+
+    (shared, skipped) = match edge {
+      :start => (letters[..count], 0)
+      :end => (letters[letters.size - count..], shape.length - count)
+    }
+
+    if planes_for(shared) > shape.planes { continue }
+
+    wanted.clear()
+    for letter in shared {
+      for plane in 0..shape.planes { wanted.push(byte_of(letter, plane)) }
+    }
+
+    scan_rows(shelf, shape.length * shape.planes, skipped * shape.planes, wanted, edit found)
+  }
+
+  found
+}
+
+// Finds the words that have the bytes `wanted` in consecutive rows, starting at `first_row`.
+simd fn scan_rows(
+  shelf: Shelf,
+  height: Size,
+  first_row: Size,
+  wanted: [u8],
+  edit found: List<WordId>,
+) {
+  for batch in 0..shelf.ids.size.ceil_div(lanes) {
+    var hits = u32.max_value()
+    for offset, byte in wanted {
+      row = shelf.rows[batch * height + first_row + offset]
+      var equal: u32 = 0
+      for k in 0..lanes {
+        equal |= if row[k] == byte { u32(1) << k } else { 0 }
+      }
+
+      hits &= equal
+
+      // Two rows rule out nearly every batch, but a test after only one is hard to predict.
+      if offset > 0 and hits == 0 { break }
+    }
+
+    shelf.each_hit(batch, hits, (id, _) => found.push(id))
+  }
+}
+
+// Visits the id and the lane of each word in the batch whose bit is set in `hits`.
+inline fn Shelf.each_hit(self, batch: Size, hits: u32, visit: fn(WordId, Int)) {
+  var left = hits
+  while left != 0 {
+    lane = left.trailing_zeros()
+    id = @ids.get(batch * lanes + lane) else break  // The remaining lanes are empty.
+    visit(id, lane)
+    left &= left - 1
+  }
 }

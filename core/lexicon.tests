@@ -73,3 +73,28 @@ test "the limit can depend on the stored word's length" {
   found = lexicon_of(["jan", "joan", "johann"]).neighbors("john", length => length / 3)
   expect found == [Neighbor { id: 1, edits: 1 }, Neighbor { id: 2, edits: 2 }]
 }
+
+test "overlaps match a search of every word" (seed: u32, edge: Edge) {
+  var rng = random.new(seed), words = List<Text>()
+  alphabet = alphabets[rng.below(alphabets.size)]
+  for _ in 0..rng.below(400) {
+    length = rng.below(8)
+    words.push(random_word(edit rng, alphabet, length))
+  }
+
+  length = rng.below(7)
+  word = random_word(edit rng, alphabet, length)
+  min_letters = rng.below(4)
+
+  var expected = List<WordId>()
+  for id, stored in Set.of(words).keys() {
+    does_overlap = match edge {
+      :start => stored.starts_with(word) or word.starts_with(stored)
+      :end => stored.ends_with(word) or word.ends_with(stored)
+    }
+
+    if does_overlap and min(length, stored.char_count()) >= min_letters { expected.push(u32(id)) }
+  }
+
+  expect lexicon_of(words).overlaps(word, edge, min_letters).sorted() == expected
+}
