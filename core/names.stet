@@ -1,0 +1,130 @@
+// Turns a name as someone typed it into the parts that are compared.
+
+import text_search
+import unicode
+
+// Why a name is too incomplete to check.
+pub table Gap    | reason: Str {
+  too_few_words  | "it has fewer than two full words"
+  placeholder    | "it has a placeholder instead of a name"
+  missing_pieces | "some of its letters are marked as missing"
+}
+
+pub type Name {
+  // Two names are exactly the same if their keys are. A key has every word, folded and sorted.
+  pub readonly key: Text,
+
+  // The folded words and initials that help to tell people apart, each once. They're sorted, so
+  // nothing that uses a Name can depend on the order in which it was written.
+  pub readonly parts: List<Text>,
+
+  pub readonly gap: Gap?,
+}
+
+// Unrelated people and companies share these words, so they're no evidence of a match.
+const titles = word_set("""
+  mr mrs ms mx miss dr prof rev sir sr sra srta jr ii iii iv esq md phd aka fka nee dba
+  the of and llc llp lp inc incorporated ltd limited co company corp corporation plc
+  """)
+
+// Nor are these, though some are also names, such as Van and Du. Leaving one out of a name errs on
+// the safe side: it takes less to match that name, and more to clear it.
+const particles = word_set("""
+  de del della di da das dos du la las los van von der den ter al el bin binti bint ibn st
+  """)
+
+// What intake staff write when they don't know a name. FNU and LNU stand for "first name unknown"
+// and "last name unknown".
+const placeholders = word_set("""
+  unknown unk unnamed anonymous fnu lnu nfn nln tbd tba none null not known name surname
+  illegible redacted withheld refused declined someone somebody desconocido desconocida
+  client clients landlord landlady tenant employer husband wife spouse ex boyfriend girlfriend
+  mother father neighbor neighbour roommate
+  """)
+
+const anonymous_given_names = word_set("john jane baby")
+
+fn word_set(text: Str) -> Set<Text> { Set.of(text.words().map(word => copy word)) }
+
+pub fn Name.new(written: Str) -> Name {
+  folded = fold(written)
+  Name.of_words(split(folded), is_marked_missing(folded))
+}
+
+fn Name.of_words(unsorted: [Text], has_missing_pieces: Bool) -> Name {
+  words = unsorted.sorted()
+  var named = words.filter(word => not titles.has(word) and not placeholders.has(word))
+  named.dedup()
+  main_parts = named.filter(word => not particles.has(word))
+  full_words = main_parts.count(part => not is_initial(part))
+  gap: Gap? = if has_missing_pieces {
+    :missing_pieces
+  } else if has_placeholder(words) {
+    :placeholder
+  } else if full_words < 2 {
+    :too_few_words
+  } else {
+    none
+  }
+
+  // In a name such as Bin Du, the particles are all that there is to compare.
+  Name { key: words.join(" "), parts: if full_words == 0 { named } else { main_parts }, gap }
+}
+
+fn has_placeholder(words: [Text]) -> Bool {
+  is_doe = words.has("doe") and words.any(word => anonymous_given_names.has(word))
+  is_doe or words.any(word => placeholders.has(word))
+}
+
+// U+FFFD is what's left of a letter that was read in the wrong encoding.
+fn is_marked_missing(folded: Str) -> Bool {
+  ["?", "*", "..", "__", "\u{fffd}"].any(mark => folded.contains(mark))
+}
+
+pub fn is_initial(part: Str) -> Bool {
+  part.char_count() == 1 and not part.chars.any(letter => is_whole_word(letter))
+}
+
+// Chinese, Japanese and Korean names are often written without spaces. Taking each of their
+// characters as a word lets the family name be found at either end.
+fn is_whole_word(letter: Char) -> Bool {
+  Int(letter) >= 0x1100 and unicode.script(letter) is :han | :hangul
+}
+
+// Removes differences of case, accents and width.
+fn fold(written: Str) -> Text {
+  if written.is_ascii() { return written.lower_ascii() }
+
+  // NFKC would turn an acute accent that was typed as an apostrophe into a space.
+  plain = unicode.fold_full(unicode.nfkc(written.replace("´", "'")))
+  text_search.fold(plain).replace("þ", "th")
+}
+
+fn split(folded: Str) -> List<Text> {
+  var words = List<Text>(), is_in_word = false
+  for letter in folded.chars {
+    if is_silent(letter) { continue }
+    if not is_part_of_word(letter) {
+      is_in_word = false
+      continue
+    }
+
+    stands_alone = is_whole_word(letter)
+    if stands_alone or not is_in_word { words.push("") }
+    words[words.size - 1].push_char(letter)
+    is_in_word = not stands_alone
+  }
+
+  words
+}
+
+// These neither count as letters nor end a word, so O'Brien is the same as OBrien.
+fn is_silent(letter: Char) -> Bool {
+  letter is '\'' | '`' | '‘' | '’' or unicode.is_default_ignorable(letter)
+}
+
+// Marks are kept since they're the vowels of many scripts, and digits since companies use them.
+fn is_part_of_word(letter: Char) -> Bool {
+  label = unicode.category(letter).label
+  label.starts_with("L") or label.starts_with("M") or label.starts_with("N")
+}

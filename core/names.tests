@@ -1,0 +1,58 @@
+fn parts_of(written: Str) -> Text { Name(written).parts.join(" ") }
+
+test parts_of {
+  "García-López, María"     => "garcia lopez maria"
+  "Mari\u{301}a  GARCIA"    => "garcia maria"
+  "Dr. J.R. de la Cruz Jr." => "cruz j r"
+  "Seán O’Brien"            => "obrien sean"
+  "Sean O´Brien"            => "obrien sean"
+  "Łukasz Strauß"           => "lukasz strauss"
+  "IŞIK Þór"                => "isik thor"
+  "Ｊｏ\u{ad}ｈｎ\u{a0}Ng"  => "john ng"
+  "12 Elm Holdings, LLC"    => "12 elm holdings"
+  "Иван ПЕТРОВ"             => "иван петров"
+  "राम कुमार"                => "कुमार राम"
+  "王小明"                  => "小 明 王"
+  "김민수"                  => "김 민 수"
+  "Ana Garcia Garcia"       => "ana garcia"
+  "Mr Bin Du"               => "bin du"
+  "Maria LNU"               => "maria"
+  " - "                     => ""
+}
+
+fn gap_of(written: Str) -> Gap? { Name(written).gap }
+
+test gap_of {
+  "Maria Garcia"        => none
+  "Li Na"               => none
+  "Mai Her"             => none
+  "Minh Le"             => none
+  "王明"                => none
+  "Comfort Doe"         => none
+  "Mr. John Q. Smith"   => none
+  ""                    => :too_few_words
+  "Garcia"              => :too_few_words
+  "M. Garcia"           => :too_few_words
+  "É. Ñ. Garcia"        => :too_few_words
+  "Mrs Garcia"          => :too_few_words
+  "Garcia Garcia"       => :too_few_words
+  "de la Cruz"          => :too_few_words
+  "N/A"                 => :too_few_words
+  "王"                  => :too_few_words
+  "Doe, Jane"           => :placeholder
+  "Maria Elena LNU"     => :placeholder
+  "Not known"           => :placeholder
+  "Client's ex-husband" => :placeholder
+  "Maria Elena ???"     => :missing_pieces
+  "Maria Gar…"          => :missing_pieces
+  "Mar\u{fffd}a Garcia" => :missing_pieces
+}
+
+test "a key keeps the words that aren't compared" {
+  expect Name("Smith, John Jr.").key == "john jr smith"
+  expect Name("Unknown").key == "unknown"
+}
+
+test "swapping the two halves of a name changes nothing" (given: Text, family: Text) {
+  expect Name("{given} {family}") == Name("{family}, {given}")
+}
