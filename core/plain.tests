@@ -25,3 +25,27 @@ test plain_distance {
   "john", "jhon"      => 2
   "иван", "иоанн"     => 2
 }
+
+// How two folded parts are alike, in the words of README.md, or none if they aren't.
+pub fn plain_likeness(first: Str, second: Str) -> Text? {
+  a = first.char_list()
+  b = second.char_list()
+  (short, long) = if a.size <= b.size { (first, second) } else { (second, first) }
+  if short.char_count() == 1 and Int(short.char_list()[0]) < 0x1100 {
+    return if long.starts_with(short) { "initial" } else { none }
+  }
+
+  edits = plain_distance(first, second)
+  is_transposed =
+    a.size == b.size and (any i in 1..a.size { a[..i - 1] + [a[i], a[i - 1]] + a[i + 1..] == b })
+
+  if edits == 0 { return "same" }
+  if short.char_count() == 1 { return none }
+  if edits == 1 { return "1 letter change" }
+  if 3 * edits <= long.char_count() or is_transposed { return "{edits} letter changes" }
+  if short.char_count() >= 3 and (long.starts_with(short) or long.ends_with(short)) {
+    return "one is part of the other"
+  }
+
+  if long.starts_with(short) { "initial" } else { none }
+}
