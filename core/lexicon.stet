@@ -15,7 +15,11 @@ pub type WordId = u32
 
 pub data Neighbor { id: WordId, edits: Int }
 
-pub type Lexicon { ids: Map<Text, WordId> = Map(), shelves: Map<Shape, Shelf> = Map() }
+pub type Lexicon {
+  pub readonly words: List<Text> = [],
+  ids: Map<Text, WordId> = Map(),
+  shelves: Map<Shape, Shelf> = Map(),
+}
 
 // A letter takes one row for each of its bytes, which are called planes. Most words need only one.
 data Shape { length: Size, planes: Size }
@@ -31,7 +35,8 @@ pub fn Lexicon.find(self, word: Str) -> WordId? { @ids.get(word) }
 pub fn Lexicon.add(edit self, word: Str) -> WordId {
   if @find(word) is some(known) { return known }
 
-  id = u32(@ids.size)
+  id = u32(@words.size)
+  @words.push(word)
   @ids[word] = id
 
   letters = word.char_list()

@@ -27,8 +27,8 @@ const titles = word_set("""
   the of and llc llp lp inc incorporated ltd limited co company corp corporation plc
   """)
 
-// Nor are these, though some are also names, such as Van and Du. Leaving one out of a name errs on
-// the safe side: it takes less to match that name, and more to clear it.
+// Nor are these, though some are also names, such as Van and Du. They never count as full words, so
+// that "da Silva" can't be cleared.
 const particles = word_set("""
   de del della di da das dos du la las los van von der den ter al el bin binti bint ibn st
   """)
@@ -67,8 +67,10 @@ fn Name.of_words(unsorted: [Text], has_missing_pieces: Bool) -> Name {
     none
   }
 
-  // In a name such as Bin Du, the particles are all that there is to compare.
-  Name { key: words.join(" "), parts: if full_words == 0 { named } else { main_parts }, gap }
+  // A word on its own matches any name that has it. Otherwise a name without two full words, such
+  // as Bin Du or Al J. Smith, needs its particles to pair with.
+  needs_particles = full_words == 0 or (full_words == 1 and main_parts.size > 1)
+  Name { key: words.join(" "), parts: if needs_particles { named } else { main_parts }, gap }
 }
 
 fn has_placeholder(words: [Text]) -> Bool {

@@ -1,23 +1,24 @@
 fn parts_of(written: Str) -> Text { Name(written).parts.join(" ") }
 
 test parts_of {
-  "García-López, María"     => "garcia lopez maria"
-  "Mari\u{301}a  GARCIA"    => "garcia maria"
-  "Dr. J.R. de la Cruz Jr." => "cruz j r"
-  "Seán O’Brien"            => "obrien sean"
-  "Sean O´Brien"            => "obrien sean"
-  "Łukasz Strauß"           => "lukasz strauss"
-  "IŞIK Þór"                => "isik thor"
-  "Ｊｏ\u{ad}ｈｎ\u{a0}Ng"  => "john ng"
-  "12 Elm Holdings, LLC"    => "12 elm holdings"
-  "Иван ПЕТРОВ"             => "иван петров"
-  "राम कुमार"                => "कुमार राम"
-  "王小明"                  => "小 明 王"
-  "김민수"                  => "김 민 수"
-  "Ana Garcia Garcia"       => "ana garcia"
-  "Mr Bin Du"               => "bin du"
-  "Maria LNU"               => "maria"
-  " - "                     => ""
+  "García-López, María"       => "garcia lopez maria"
+  "Mari\u{301}a  GARCIA"      => "garcia maria"
+  "Dr. Ana R. de la Cruz Jr." => "ana cruz r"
+  "J.R. de la Cruz"           => "cruz de j la r"
+  "Seán O’Brien"              => "obrien sean"
+  "Sean O´Brien"              => "obrien sean"
+  "Łukasz Strauß"             => "lukasz strauss"
+  "IŞIK Þór"                  => "isik thor"
+  "Ｊｏ\u{ad}ｈｎ\u{a0}Ng"    => "john ng"
+  "12 Elm Holdings, LLC"      => "12 elm holdings"
+  "Иван ПЕТРОВ"               => "иван петров"
+  "राम कुमार"                  => "कुमार राम"
+  "王小明"                    => "小 明 王"
+  "김민수"                    => "김 민 수"
+  "Ana Garcia Garcia"         => "ana garcia"
+  "Mr Bin Du"                 => "bin du"
+  "Maria LNU"                 => "maria"
+  " - "                       => ""
 }
 
 fn gap_of(written: Str) -> Gap? { Name(written).gap }

@@ -49,3 +49,22 @@ pub fn plain_likeness(first: Str, second: Str) -> Text? {
 
   if long.starts_with(short) { "initial" } else { none }
 }
+
+// Whether two lists of folded parts match, by trying every way to choose the pairs.
+pub fn plain_parts_match(new: [Text], stored: [Text]) -> Bool {
+  for i, a in new {
+    for j, b in stored {
+      likeness = plain_likeness(a, b) else continue
+      if likeness == "initial" { continue }
+      if new.size == 1 or stored.size == 1 { return true }
+
+      for k, c in new {
+        for l, d in stored {
+          if k != i and l != j and plain_likeness(c, d) is not none { return true }
+        }
+      }
+    }
+  }
+
+  false
+}

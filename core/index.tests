@@ -1,0 +1,81 @@
+import ./plain { plain_parts_match }
+import ./samples { any_name }
+
+fn compare(new: Str, stored: Str) -> Closeness? {
+  var index = NameIndex.new()
+  _ = index.add(Name(stored))
+  index.search(Name(new)).first()?.closeness
+}
+
+test compare {
+  "SMITH, JOHN", "John Smith"                => :exact
+  "J. S.", "J S"                             => :exact
+  "Unknown", "unknown"                       => :exact
+  "", ""                                     => :exact
+  "Smyth Jon", "John Smith"                  => :close
+  "John Smith Jr", "John Smith"              => :close
+  "Maria Garcia", "María Elena García-López" => :close
+  "Maria Elena Garcia", "Maria Garcia Lopez" => :partial
+  "J. Smith", "John Smith"                   => :partial
+  "John Smith", "Smith, J."                  => :partial
+  "Smith", "John Smith"                      => :partial
+  "John Smith", "FNU Smith"                  => :partial
+  "Maryann Delacruz", "Mary Ann de la Cruz"  => :partial
+  "Albert Smith", "Al J. Smith"              => :partial
+  "Da n Okafor", "Dan Okafor"                => :close
+  "Xiaoming Wang", "Wang Xiao Ming"          => :partial
+  "Sean O Brien", "Seán O'Brien"             => :close
+  "小明 王", "王小明"                        => :exact
+  "Jane Smith", "John Smith"                 => none
+  "Maria Garcia", "Maria Lopez"              => none
+  "Maria de la Cruz", "Jose de la Torre"     => none
+  "J. S.", "John Smith"                      => none
+  "Acme Homes LLC", "Bay Homes LLC"          => none
+}
+
+test "a hit says which parts paired" {
+  var index = NameIndex.new()
+  _ = index.add(Name("John Quincy Smith"))
+  expect index.search(Name("Smyth, J."))[0].pairs == [
+    Pair { new: "j", stored: "john", likeness: :initial },
+    Pair { new: "smyth", stored: "smith", likeness: :misspelled(1) },
+  ]
+}
+
+test "a search finds the same names as comparing with each one" (_run: u32) {
+  var index = NameIndex.new(), stored = List<Name>()
+  for _ in 0..40 {
+    name = Name(any_name())
+    if index.add(name) == stored.size { stored.push(name) }
+  }
+
+  new = Name(any_name())
+  var expected = List<NameId>()
+  for id, name in stored {
+    if name.key == new.key or plain_parts_match(new.parts, name.parts) { expected.push(u32(id)) }
+  }
+
+  expect index.search(new).map(hit => hit.id) == expected
+}
+
+// Every word that one wrong, missing, extra or transposed letter makes of an ASCII word.
+fn slips(word: Str) -> List<Text> {
+  var found = List<Text>()
+  for at in 0..=word.size {
+    (before, rest) = (word[..at], word[at..])
+    if rest.size >= 1 { found.push("{before}{rest[1..]}") }
+    if rest.size >= 2 { found.push("{before}{rest[1..2]}{rest[..1]}{rest[2..]}") }
+    for letter in "aeinsvx -".chars {
+      found.push("{before}{letter}{rest}")
+      if rest.size >= 1 { found.push("{before}{letter}{rest[1..]}") }
+    }
+  }
+
+  found
+}
+
+test "one slip in a word never hides a name" {
+  word = each("dan", "lee", "john", "maria", "garcia", "hernandez", "wojciechowski")
+  expect slips(word).filter(slip => compare("{slip} Okafor", "Okafor {word}") is none) == []
+  expect slips(word).filter(slip => compare("Okafor {word}", "{slip} Okafor") is none) == []
+}
