@@ -1,0 +1,54 @@
+// What a check returns, and how its verdicts are reached.
+
+import ./index { Pair }
+import ./names { Gap }
+import ./pairing { Closeness }
+import ./roles { Concern, WeighedRole }
+
+// Someone in the new case. `role` is looked up as a Rule's `new_role`.
+pub data Party { name: Text, role: Text, aliases: List<Text> = [] }
+
+// A person in the register who may be the party. If several of their names match, this is about the
+// closest.
+pub data Match {
+  person_id: Text,
+  person_name: Text,
+  new_name: Text,     // The party's name or alias that matched, as it was written.
+  stored_name: Text,  // The same for the person.
+  closeness: Closeness,
+  pairs: List<Pair>,
+  roles: List<WeighedRole>,
+  concern: Concern,
+}
+
+pub data IncompleteName { name: Text, gap: Gap }
+
+// These go from the least serious to the most.
+pub table Verdict   | label: Str {
+  clear             | "clear"
+  needs_review      | "needs review"
+  incomplete        | "incomplete"
+  possible_conflict | "possible conflict"
+}
+
+// The result for one party. Matches that aren't harmless come first, and then the closest.
+pub data Finding { party: Party, incomplete_names: List<IncompleteName>, matches: List<Match> }
+
+// There's a finding for each party, in the order in which they were given.
+pub data Report { findings: List<Finding> }
+
+pub fn Finding.verdict(self) -> Verdict {
+  if @matches.any(found => found.concern == :conflict) { return :possible_conflict }
+  if not @incomplete_names.is_empty() { return :incomplete }
+  if @matches.any(found => found.concern == :review) { :needs_review } else { :clear }
+}
+
+// The most serious verdict of any party. With no parties, nothing was checked, so it's incomplete.
+pub fn Report.verdict(self) -> Verdict {
+  if @findings.any(finding => finding.verdict() == :possible_conflict) { return :possible_conflict }
+  if @findings.is_empty() or @findings.any(finding => finding.verdict() == :incomplete) {
+    return :incomplete
+  }
+
+  if @findings.any(finding => finding.verdict() == :needs_review) { :needs_review } else { :clear }
+}

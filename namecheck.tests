@@ -1,0 +1,176 @@
+import random
+import sim
+import ./core/plain { plain_parts_match }
+import ./core/samples { any_name, any_words }
+
+fn office_table() -> RoleTable {
+  RoleTable([
+    Rule { new_role: "opponent", earlier_role: "client", concern: :conflict },
+    Rule { new_role: "opponent", earlier_role: "witness", concern: :review },
+    Rule { new_role: "opponent", earlier_role: "opponent", concern: :harmless },
+    Rule { new_role: "client", earlier_role: "client", concern: :harmless },
+  ])
+}
+
+fn person(id: Str, name: Str, role: Str, aliases: [Text] = []) -> Person {
+  Person { id, name, aliases, cases: [CaseRole { case_id: "C-{id}", role }] }
+}
+
+fn register_of(people: [Person]) -> Register {
+  var register = Register.new()
+  for one in people { register.add(one) }
+  register
+}
+
+fn office_register() -> Register {
+  register_of([
+    person("1", "María García", "client", ["Maria Okafor"]),
+    person("2", "John Smith", "witness"),
+    person("3", "Acme Homes LLC", "opponent"),
+    person("4", "Wei Chen", "interpreter"),
+    Person { id: "5", name: "Noor Haddad" },
+  ])
+}
+
+fn opponent(name: Str, aliases: [Text] = []) -> Party { Party { name, role: "opponent", aliases } }
+
+fn Register.finding(self, party: Party) -> Finding { @check([party], office_table()).findings[0] }
+
+fn verdict_on(names: [Str]) -> Verdict {
+  office_register().check(names.map(name => opponent(name)), office_table()).verdict()
+}
+
+test verdict_on {
+  ["Peter Novak"]                          => :clear
+  ["Acme Homes, Inc."]                     => :clear
+  ["Jon Smyth"]                            => :needs_review
+  ["Wei Chen"]                             => :needs_review
+  ["Noor Haddad"]                          => :needs_review
+  ["Okafor, Marie"]                        => :possible_conflict
+  ["Mrs Garcia"]                           => :possible_conflict
+  ["P. Novak"]                             => :incomplete
+  ["Acme"]                                 => :incomplete
+  [""]                                     => :incomplete
+  []                                       => :incomplete
+  ["Peter Novak", "Jon Smyth"]             => :needs_review
+  ["Jon Smyth", "Novak"]                   => :incomplete
+  ["Novak", "Maria Garcia", "Peter Novak"] => :possible_conflict
+}
+
+test "the same person matters differently on each side" {
+  finding = office_register().finding(Party { name: "Maria Garcia", role: "client" })
+  expect finding.verdict() == :clear and finding.matches.map(found => found.person_id) == ["1"]
+}
+
+test "a party's former name finds a person's former name" {
+  expect office_register().finding(opponent("Mia Novak", ["Okafor, Marie"])).matches == [
+    Match {
+      person_id: "1",
+      person_name: "María García",
+      new_name: "Okafor, Marie",
+      stored_name: "Maria Okafor",
+      closeness: :close,
+      pairs: [
+        Pair { new: "marie", stored: "maria", likeness: :misspelled(1) },
+        Pair { new: "okafor", stored: "okafor", likeness: :same },
+      ],
+      roles: [WeighedRole { case_id: "C-1", role: "client", concern: :conflict }],
+      concern: :conflict,
+    },
+  ]
+}
+
+test "an incomplete alias keeps a party from being cleared" {
+  finding = office_register().finding(opponent("Peter Novak", ["Pete"]))
+  expect finding.verdict() == :incomplete
+  expect finding.incomplete_names == [IncompleteName { name: "Pete", gap: :too_few_words }]
+}
+
+test "each person is listed once, by their closest name, and the harmless ones last" {
+  register = register_of([
+    person("harmless", "Ann Lee", "opponent"),
+    person("partial", "A. Lee", "client"),
+    person("review", "Anne Lee", "witness", ["Lee, Ann", "A Lee"]),
+    person("conflict", "Ann Lee", "client"),
+    person("close", "Anna Lee", "client"),
+  ])
+
+  matches = register.finding(opponent("Ann Lee")).matches
+  expect matches.map(found => found.person_id)
+    == ["conflict", "review", "close", "partial", "harmless"]
+  expect matches[1].stored_name == "Lee, Ann"
+}
+
+test "an exact name is returned however common it is" {
+  people = List.filled_by(3000, n => {
+    if n % 2 == 0 {
+      person("{n}", "Maria Garcia", "opponent")
+    } else {
+      person("{n}", "Ana N{n}", "opponent", ["Maria Garcia"])
+    }
+  })
+
+  matches = register_of(people).finding(opponent("Maria Garcia")).matches
+  expect matches.map(found => found.person_id) == people.map(one => one.id)
+  expect matches.all(found => found.closeness == :exact)
+}
+
+test "any text at all finds itself, as a name or an alias" (name: Text, other: Text) {
+  register = register_of([person("1", name, "client"), person("2", other, "client", [name])])
+  finding = register.finding(each(opponent(name), opponent(other, [name])))
+  expect finding.matches.map(found => found.closeness) == [:exact, :exact]
+}
+
+fn any_person(id: Int) -> Person {
+  cases = List.filled_by(Sim.below(3), n => CaseRole {
+    case_id: "{n}",
+    role: sim.one_of(["client", "witness", "opponent", "opponent", "guardian"]),
+  })
+
+  Person {
+    id: "{id}",
+    name: any_name(),
+    aliases: List.filled_by(Sim.below(3), _ => any_name()),
+    cases,
+  }
+}
+
+test "a check agrees with going through the register by hand" (_run: u32) {
+  people = List.filled_by(Sim.below(12), id => any_person(id))
+  party = opponent(any_name(), List.filled_by(Sim.below(2), _ => any_name()))
+  new_names = ([party.name] + party.aliases).map(written => Name(written))
+  met = people.filter(one => ([one.name] + one.aliases).any(written => {
+    stored = Name(written)
+    new_names.any(new => new.key == stored.key or plain_parts_match(new.parts, stored.parts))
+  }))
+
+  expected: Verdict = if met.any(one => one.cases.any(earlier => earlier.role == "client")) {
+    :possible_conflict
+  } else if new_names.any(new => new.gap is not none) {
+    :incomplete
+  } else if met.any(
+    one => one.cases.is_empty() or one.cases.any(earlier => earlier.role != "opponent")
+  ) {
+    :needs_review
+  } else {
+    :clear
+  }
+
+  finding = register_of(people).finding(party)
+  expect finding.matches.map(found => found.person_id).sorted() == met.map(one => one.id).sorted()
+  expect finding.verdict() == expected
+}
+
+test "the order of the words never matters, in a party or in the register" (seed: u32) {
+  var rng = random.new(seed), stored = List.filled_by(20, _ => any_words()), new = any_words()
+  before = summary(stored, new)
+  rng.shuffle(edit new)
+  for edit words in stored { rng.shuffle(edit words) }
+  expect summary(stored, new) == before
+}
+
+fn summary(stored: [List<Text>], new: [Text]) -> (Verdict, List<(Text, Closeness, List<Pair>)>) {
+  people = List.filled_by(stored.size, id => person("{id}", stored[id].join(" "), "witness"))
+  finding = register_of(people).finding(opponent(new.join(" ")))
+  (finding.verdict(), finding.matches.map(found => (found.person_id, found.closeness, found.pairs)))
+}
