@@ -174,3 +174,30 @@ fn summary(stored: [List<Text>], new: [Text]) -> (Verdict, List<(Text, Closeness
   finding = register_of(people).finding(opponent(new.join(" ")))
   (finding.verdict(), finding.matches.map(found => (found.person_id, found.closeness, found.pairs)))
 }
+
+test "a report explains each match and each gap" {
+  parties = [
+    opponent("Okafor, Marie"),
+    opponent("W. Chen", ["Noor Haddad"]),
+    opponent("Peter\r\nNovak"),
+  ]
+
+  expect "{office_register().check(parties, office_table())}" == """
+    Result: possible conflict
+
+    "Okafor, Marie" (opponent): possible conflict
+      "Okafor, Marie" is close to "Maria Okafor", an alias of "María García" (1)
+        marie/maria: 1 letter change, okafor/okafor: same
+        client in C-1: conflict
+
+    "W. Chen" (opponent): incomplete
+      "W. Chen" can't be fully checked: it has fewer than two full words
+      "Noor Haddad" is "Noor Haddad" (5)
+        no role is recorded: review
+      "W. Chen" partly matches "Wei Chen" (4)
+        chen/chen: same, w/wei: initial
+        interpreter in C-4: review, since the table has no rule
+
+    "Peter  Novak" (opponent): clear
+    """
+}

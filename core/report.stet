@@ -52,3 +52,52 @@ pub fn Report.verdict(self) -> Verdict {
 
   if @findings.any(finding => finding.verdict() == :needs_review) { :needs_review } else { :clear }
 }
+
+Report is Shown {
+  fn text(self) -> Text {
+    (["Result: {@verdict().label}"] + @findings.map(finding => "{finding}")).join("\n\n")
+  }
+}
+
+Finding is Shown {
+  fn text(self) -> Text {
+    var text = "{quoted(@party.name)} ({@party.role}): {@verdict().label}"
+    for incomplete in @incomplete_names {
+      text.add("\n  {quoted(incomplete.name)} can't be fully checked: {incomplete.gap.reason}")
+    }
+
+    for found in @matches { text.add("\n  {found.text().replace("\n", "\n  ")}") }
+    text
+  }
+}
+
+Match is Shown {
+  fn text(self) -> Text {
+    var text = "{quoted(@new_name)} {@closeness.phrase} {quoted(@stored_name)}"
+    if @stored_name != @person_name { text.add(", an alias of {quoted(@person_name)}") }
+    text.add(" ({@person_id})")
+
+    if @closeness != :exact {
+      pairs = @pairs.map(pair => "{pair.new}/{pair.stored}: {pair.likeness}")
+      text.add("\n  {pairs.join(", ")}")
+    }
+
+    if @roles.is_empty() { text.add("\n  no role is recorded: review") }
+    for role in @roles {
+      concern = role.concern?.name else "review, since the table has no rule"
+      text.add("\n  {role.role} in {role.case_id}: {concern}")
+    }
+
+    text
+  }
+}
+
+// Names come from the public, and one with a line break could pass for more of the report.
+fn quoted(name: Str) -> Text {
+  var text = "\""
+  for letter in name.chars {
+    text.push_char(if letter == '\n' or letter.is_unsafe_to_print() { ' ' } else { letter })
+  }
+
+  text + "\""
+}
