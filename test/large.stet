@@ -1,0 +1,31 @@
+// Checks a register of a real office's size, and names far longer than any real one.
+
+import namecheck { Party, Person, Register }
+import ../bench/invented
+
+data Missed { name: Text }
+
+fn must_find(register: Register, name: Str, person: Person) {
+  report = register.check([Party { name, role: "opponent" }], invented.role_table())
+  is_found = report.findings[0].matches.any(found => found.person_id == person.id)
+  if not is_found or report.verdict() == :clear { fail Missed { name: name.first_bytes(80) } }
+}
+
+fn main() {
+  people = invented.people(100_000)
+  var register = invented.register_of(people)
+  for at in 0..people.size by 1000 {
+    person = people[at]
+    for name in [person.name] + person.aliases {
+      must_find(register, name, person)
+      must_find(register, invented.garbled(name), person)
+    }
+  }
+
+  long_word = Person { id: "long word", name: "Ana {"abc".repeat(3000)}" }
+  many_words = Person { id: "many words", name: people[..100].map(one => one.name).join(" ") }
+  for person in [long_word, many_words] {
+    register.add(person)
+    must_find(register, invented.garbled(person.name), person)
+  }
+}
