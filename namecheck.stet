@@ -70,16 +70,40 @@ pub fn gap_in(name: Str) -> Gap? { Name(name).gap }
 // Looks for every party, by their name and each of their aliases. No match is left out, however
 // many there are and even if the table calls them harmless.
 pub fn Register.check(self, parties: [Party], role_table: RoleTable) -> Report {
-  Report { findings: parties.map(party => @check_party(party, role_table)) }
+  claim result.findings.size == parties.size
+  claim every at, party in parties {
+    if result.findings[at].verdict() == :clear {
+      gap_in(party.name) is none and every alias in party.aliases { gap_in(alias) is none }
+    }
+  }
+
+  Report {
+    findings: parties.map(party => Finding {
+      party,
+      incomplete_names: incomplete_names_of(party),
+      matches: @matches_for(party, role_table),
+    }),
+  }
 }
 
-fn Register.check_party(self, party: Party, role_table: RoleTable) -> Finding {
-  var incomplete_names = List<IncompleteName>(), closest = Map<Size, Match>()
-  for written in [party.name] + party.aliases {
-    name = Name(written)
-    if name.gap is some(gap) { incomplete_names.push(IncompleteName { name: written, gap }) }
+fn incomplete_names_of(party: Party) -> List<IncompleteName> {
+  claim if result.is_empty() {
+    gap_in(party.name) is none and every alias in party.aliases { gap_in(alias) is none }
+  }
 
-    for hit in @index.search(name) {
+  var incomplete = List<IncompleteName>()
+  if gap_in(party.name) is some(gap) { incomplete.push(IncompleteName { name: party.name, gap }) }
+  for name in party.aliases {
+    if gap_in(name) is some(gap) { incomplete.push(IncompleteName { name, gap }) }
+  }
+
+  incomplete
+}
+
+fn Register.matches_for(self, party: Party, role_table: RoleTable) -> List<Match> {
+  var closest = Map<Size, Match>()
+  for written in [party.name] + party.aliases {
+    for hit in @index.search(Name(written)) {
       for holder in @holders[hit.id] {
         if closest.get(holder.person) is some(earlier)
             and Int(earlier.closeness) <= Int(hit.closeness) {
@@ -93,7 +117,7 @@ fn Register.check_party(self, party: Party, role_table: RoleTable) -> Finding {
 
   var matches = closest.values()
   matches.sort_by(found => (found.concern == :harmless, Int(found.closeness), -Int(found.concern)))
-  Finding { party, incomplete_names, matches }
+  matches
 }
 
 fn Register.explain(

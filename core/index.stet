@@ -28,6 +28,10 @@ pub fn NameIndex.find(self, key: Str) -> NameId? { @ids.get(key) }
 
 // Returns the name's id, which is a new one only if the name is new.
 pub fn NameIndex.add(edit self, name: Name) -> NameId {
+  claim @find(name.key) == result
+  claim every key: Text { key == name.key or @find(key) == (old self).find(key) }
+  claim if (old self).find(name.key) is some(known) { result == known }
+
   if @find(name.key) is some(known) { return known }
 
   id = u32(@parts.size)
@@ -47,6 +51,10 @@ pub fn NameIndex.add(edit self, name: Name) -> NameId {
 
 // Returns every stored name that matches, in the order in which they were added.
 pub fn NameIndex.search(self, name: Name) -> List<Hit> {
+  claim if @find(name.key) is some(id) {
+    result.any(hit => hit.id == id and hit.closeness == :exact)
+  }
+
   // The exact name is found by its key, so that no rule about likeness can hide it.
   exact = @find(name.key)
   var hits = @inexact_hits(name, exact)

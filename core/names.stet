@@ -20,6 +20,7 @@ pub type Name {
 
   pub readonly gap: Gap?,
 }
+  claim if @gap is none { @parts.count(part => not is_initial(part)) >= 2 }
 
 // Unrelated people and companies share these words, so they're no evidence of a match.
 const titles = word_set("""

@@ -38,6 +38,9 @@ pub data Finding { party: Party, incomplete_names: List<IncompleteName>, matches
 pub data Report { findings: List<Finding> }
 
 pub fn Finding.verdict(self) -> Verdict {
+  claim (result == :clear)
+    == (@incomplete_names.is_empty() and @matches.all(found => found.concern == :harmless))
+
   if @matches.any(found => found.concern == :conflict) { return :possible_conflict }
   if not @incomplete_names.is_empty() { return :incomplete }
   if @matches.any(found => found.concern == :review) { :needs_review } else { :clear }
@@ -45,6 +48,13 @@ pub fn Finding.verdict(self) -> Verdict {
 
 // The most serious verdict of any party. With no parties, nothing was checked, so it's incomplete.
 pub fn Report.verdict(self) -> Verdict {
+  claim (result == :clear)
+    == (@findings.size > 0 and @findings.all(finding => finding.verdict() == :clear))
+
+  // Nothing else that's wrong with a case can hide a conflict.
+  claim (result == :possible_conflict)
+    == @findings.any(finding => finding.matches.any(found => found.concern == :conflict))
+
   if @findings.any(finding => finding.verdict() == :possible_conflict) { return :possible_conflict }
   if @findings.is_empty() or @findings.any(finding => finding.verdict() == :incomplete) {
     return :incomplete
