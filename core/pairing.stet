@@ -6,6 +6,7 @@ import ./likeness { Likeness }
 // Says that two parts are alike. They're given by their positions in the new and the stored name.
 pub data Link { new: Size, stored: Size, likeness: Likeness }
 
+// These go from the closest to the least close.
 pub table Closeness | phrase: Str {
   exact             | "is"
   close             | "is close to"
