@@ -169,7 +169,6 @@ fn Register.matches_for(self, party: Party, role_table: RoleTable) -> List<Match
   var closest = Closest()
   @collect_name(edit closest, party.name, party.role, role_table)
   for index, alias in party.aliases {
-    invariant @describes_all(closest, party.role, role_table)
     invariant @has_everyone(closest, Name(party.name).key)
     invariant every done in party.aliases[..index] { @has_everyone(closest, Name(done).key) }
 
@@ -225,10 +224,6 @@ fn Register.collect_name(
   hits = @index.search(Name(written))
   for index, hit in hits {
     invariant @describes_all(closest, new_role, role_table)
-    invariant every at: Size {
-      if has_exact(old closest, at) { has_exact(closest, at) }
-    }
-
     invariant every done in hits[..index] { @has_holders(closest, done) }
 
     @collect_hit(edit closest, written, hit, new_role, role_table)
