@@ -7,7 +7,7 @@ import unicode
 pub table Gap    | reason: Str {
   too_few_words  | "it has fewer than two full words"
   placeholder    | "it has a placeholder instead of a name"
-  missing_pieces | "some of its letters are marked as missing"
+  missing_pieces | "some of it is marked as missing"
 }
 
 pub type Name {
@@ -20,7 +20,7 @@ pub type Name {
 
   pub readonly gap: Gap?,
 }
-  claim if @gap is none { @parts.count(part => not is_initial(part)) >= 2 }
+  claim if @gap is none { @parts.count(part => is_full_word(part)) >= 2 }
 
 // Unrelated people and companies share these words, so they're no evidence of a match.
 const titles = word_set("""
@@ -37,7 +37,8 @@ const particles = word_set("""
 // What intake staff write when they don't know a name. FNU and LNU stand for "first name unknown"
 // and "last name unknown".
 const placeholders = word_set("""
-  unknown unk unnamed anonymous fnu lnu nfn nln tbd tba none null not known name surname
+  unknown unkown unknow uknown unk unnamed anonymous fnu lnu nfn nln tbd tba xx xxx xxxx
+  none null not known name surname
   illegible redacted withheld refused declined someone somebody desconocido desconocida
   client clients landlord landlady tenant employer husband wife spouse ex boyfriend girlfriend
   mother father neighbor neighbour roommate
@@ -49,29 +50,46 @@ fn word_set(text: Str) -> Set<Text> { Set.of(text.words().map(word => copy word)
 
 pub fn Name.new(written: Str) -> Name {
   folded = fold(written)
-  Name.of_words(split(folded), is_marked_missing(folded))
-}
+  words = split(folded).sorted()
+  parts = parts_among(words)
 
-fn Name.of_words(unsorted: [Text], has_missing_pieces: Bool) -> Name {
-  words = unsorted.sorted()
-  var named = words.filter(word => not titles.has(word) and not placeholders.has(word))
-  named.dedup()
-  main_parts = named.filter(word => not particles.has(word))
-  full_words = main_parts.count(part => not is_initial(part))
-  gap: Gap? = if has_missing_pieces {
+  // A hyphen separates parts, but Jean-Pierre or Garcia-Lopez is still only half of a name.
+  unhyphenated = split(folded.replace("-", "").replace("\u{2010}", "").replace("\u{2013}", ""))
+  gap: Gap? = if is_marked_missing(folded) {
     :missing_pieces
   } else if has_placeholder(words) {
     :placeholder
-  } else if full_words < 2 {
+  } else if parts.count(part => is_full_word(part)) < 2
+      or Set.of(unhyphenated).count(word => is_full_word(word)) < 2 {
     :too_few_words
   } else {
     none
   }
 
+  Name { key: words.join(" "), parts, gap }
+}
+
+fn parts_among(sorted_words: [Text]) -> List<Text> {
+  var named = sorted_words.filter(word => not titles.has(word) and not placeholders.has(word))
+  named.dedup()
+  main_parts = named.filter(word => not particles.has(word))
+
   // A word on its own matches any name that has it. Otherwise a name without two full words, such
   // as Bin Du or Al J. Smith, needs its particles to pair with.
-  needs_particles = full_words == 0 or (full_words == 1 and main_parts.size > 1)
-  Name { key: words.join(" "), parts: if needs_particles { named } else { main_parts }, gap }
+  full_words = main_parts.count(part => is_full_word(part))
+  if full_words >= 2 or (full_words == 1 and main_parts.size == 1) { main_parts } else { named }
+}
+
+fn is_full_word(word: Str) -> Bool {
+  if titles.has(word) or particles.has(word) or is_initial(word) { return false }
+  if word.bytes.all(byte => byte.is_digit()) { return false }
+  not looks_like_two_initials(word)
+}
+
+// Such as JD or AJ, written without periods.
+fn looks_like_two_initials(word: Str) -> Bool {
+  if word.size != 2 or word == "ng" { return false }
+  word.ends_with("j") or not word.bytes.any(byte => "aeiouy".bytes.has(byte))
 }
 
 fn has_placeholder(words: [Text]) -> Bool {
@@ -82,7 +100,10 @@ fn has_placeholder(words: [Text]) -> Bool {
 // U+FFFD is what's left of a letter that was read in the wrong encoding.
 fn is_marked_missing(folded: Str) -> Bool {
   ["?", "*", "..", "__", "\u{fffd}"].any(mark => folded.contains(mark))
+    or folded.words().any(word => word.trim_chars(punctuation) == "n/a")
 }
+
+const punctuation = ascii_set(",.()[]")
 
 pub fn is_initial(part: Str) -> Bool {
   part.char_count() == 1 and not part.chars.any(letter => is_whole_word(letter))

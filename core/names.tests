@@ -24,29 +24,40 @@ test parts_of {
 fn gap_of(written: Str) -> Gap? { Name(written).gap }
 
 test gap_of {
-  "Maria Garcia"        => none
-  "Li Na"               => none
-  "Mai Her"             => none
-  "Minh Le"             => none
-  "王明"                => none
-  "Comfort Doe"         => none
-  "Mr. John Q. Smith"   => none
-  ""                    => :too_few_words
-  "Garcia"              => :too_few_words
-  "M. Garcia"           => :too_few_words
-  "É. Ñ. Garcia"        => :too_few_words
-  "Mrs Garcia"          => :too_few_words
-  "Garcia Garcia"       => :too_few_words
-  "de la Cruz"          => :too_few_words
-  "N/A"                 => :too_few_words
-  "王"                  => :too_few_words
-  "Doe, Jane"           => :placeholder
-  "Maria Elena LNU"     => :placeholder
-  "Not known"           => :placeholder
-  "Client's ex-husband" => :placeholder
-  "Maria Elena ???"     => :missing_pieces
-  "Maria Gar…"          => :missing_pieces
-  "Mar\u{fffd}a Garcia" => :missing_pieces
+  "Maria Garcia"          => none
+  "Li Na"                 => none
+  "Kim Min-su"            => none
+  "Amy Ng"                => none
+  "Juan/Ana Perez"        => none
+  "Mai Her"               => none
+  "Minh Le"               => none
+  "王明"                  => none
+  "Comfort Doe"           => none
+  "Mr. John Q. Smith"     => none
+  ""                      => :too_few_words
+  "Garcia"                => :too_few_words
+  "M. Garcia"             => :too_few_words
+  "É. Ñ. Garcia"          => :too_few_words
+  "Mrs Garcia"            => :too_few_words
+  "Garcia Garcia"         => :too_few_words
+  "de la Cruz"            => :too_few_words
+  "Garcia-Lopez"          => :too_few_words
+  "Mr Jean\u{2011}Pierre" => :too_few_words
+  "KJ Okafor"             => :too_few_words
+  "AJ Okafor"             => :too_few_words
+  "Okafor 1980"           => :too_few_words
+  "王"                    => :too_few_words
+  "Doe, Jane"             => :placeholder
+  "Maria Elena LNU"       => :placeholder
+  "Unkown Okafor"         => :placeholder
+  "XXX Okafor"            => :placeholder
+  "Not known"             => :placeholder
+  "Client's ex-husband"   => :placeholder
+  "Maria Elena ???"       => :missing_pieces
+  "N/A"                   => :missing_pieces
+  "N/A, Maria Elena"      => :missing_pieces
+  "Maria Gar…"            => :missing_pieces
+  "Mar\u{fffd}a Garcia"   => :missing_pieces
 }
 
 test "a key keeps the words that aren't compared" {
