@@ -33,7 +33,7 @@ fn main() -> u8 {
   names = people.first_items(300).map(person => person.name)
   time_checks("exact names", register, names)
   time_checks("garbled names", register, names.map(name => invented.garbled(name)))
-  time_checks("an initial and a name", register, names.map(name => "B. {name.cut(' ').0}"))
+  time_checks("an initial and a given name", register, names.map(name => "B. {name.cut(' ').0}"))
   time_checks("one word", register, names.map(name => copy name.cut(' ').0))
   0
 }
