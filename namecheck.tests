@@ -201,3 +201,53 @@ test "a report explains each match and each gap" {
     "Peter  Novak" (opponent): clear
     """
 }
+
+fn garcia_register() -> Register { register_of([person("1", "Maria Garcia", "client")]) }
+
+// A finding's verdict, the closeness of each match and the gap in each incomplete name.
+fn outline(finding: Finding) -> (Verdict, List<Closeness>, List<Gap>) {
+  closenesses = finding.matches.map(found => found.closeness)
+  (finding.verdict(), closenesses, finding.incomplete_names.map(name => name.gap))
+}
+
+fn outline_of(name: Str) -> (Verdict, List<Closeness>, List<Gap>) {
+  outline(garcia_register().finding(opponent(name)))
+}
+
+test outline_of {
+  "Detective Novak"                            => (:incomplete, [], [:too_few_words])
+  "Officer Peter Novak"                        => (:clear, [], [])
+  "Doctor Maria Garcia"                        => (:possible_conflict, [:close], [])
+  "Department of Children and Family Services" => (:clear, [], [])
+  "Don Novak"                                  => (:clear, [], [])
+  "Pastor Novak"                               => (:clear, [], [])
+  "Judge Novak"                                => (:clear, [], [])
+}
+
+test "a title and a family name find a client with that family name" {
+  name = each(
+    "Señora Garcia",
+    "SENORA GARCIA",
+    "Mister Garcia",
+    "Officer Garcia",
+    "Garcia, Sgt.",
+    "the Garcia family",
+  )
+
+  finding = garcia_register().finding(opponent(name))
+  expect outline(finding) == (:possible_conflict, [:partial], [:too_few_words])
+  expect finding.matches[0].pairs == [Pair { new: "garcia", stored: "garcia", likeness: :same }]
+}
+
+test "a client who was recorded by a title and a family name is found" {
+  register = register_of([person("1", "Officer Garcia", "client")])
+  expect outline(register.finding(opponent("Maria Garcia"))) == (:possible_conflict, [:partial], [])
+  expect outline(register.finding(opponent("garcia, officer")))
+    == (:possible_conflict, [:exact], [:too_few_words])
+}
+
+test "an alias that's a title and a family name is incomplete" {
+  finding = garcia_register().finding(opponent("Peter Novak", ["Mister Novak"]))
+  expect outline(finding) == (:incomplete, [], [:too_few_words])
+  expect finding.incomplete_names[0].name == "Mister Novak"
+}
