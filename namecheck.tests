@@ -1,7 +1,7 @@
 import random
 import sim
 import ./core/plain { plain_parts_match }
-import ./core/samples { any_name, any_words }
+import ./core/samples { any_name, any_words, office_titles, with_word }
 
 fn office_table() -> RoleTable {
   RoleTable([
@@ -250,4 +250,35 @@ test "an alias that's a title and a family name is incomplete" {
   finding = garcia_register().finding(opponent("Peter Novak", ["Mister Novak"]))
   expect outline(finding) == (:incomplete, [], [:too_few_words])
   expect finding.incomplete_names[0].name == "Mister Novak"
+}
+
+test "a title and one name are never clear, and never hide a client with that name" (_run: u32) {
+  for title in office_titles {
+    name: Text = sim.one_of(["García", "Ng", "O'Brien", "Иван"])
+    titled = with_word([name], title).join(" ")
+    full = with_word([name], "Maria").join(" ")
+
+    expect Register.new().finding(opponent(titled)).verdict() == :incomplete
+    for (new, stored) in [(titled, full), (full, titled), (titled, titled)] {
+      register = register_of([person("1", stored, "client")])
+      expect register.finding(opponent(new)).verdict() == :possible_conflict
+    }
+  }
+}
+
+// Checks that `word` gets the answers that `model` gets, in a party, in the register and in both.
+fn expect_treated_alike(word: Str, model: Str) {
+  new = any_words()
+  stored = [new] + List.filled_by(5, _ => any_words())
+  stored_with_word = stored.map(words => with_word(words, word))
+  stored_with_model = stored.map(words => words + [copy model])
+  (new_with_word, new_with_model) = (with_word(new, word), new + [copy model])
+
+  expect summary(stored, new_with_word) == summary(stored, new_with_model)
+  expect summary(stored_with_word, new) == summary(stored_with_model, new)
+  expect summary(stored_with_word, new_with_word) == summary(stored_with_model, new_with_model)
+}
+
+test "every title is treated as Mrs is, in any name" (_run: u32) {
+  for title in office_titles { expect_treated_alike(title, "Mrs") }
 }

@@ -68,3 +68,8 @@ test "a key keeps the words that aren't compared" {
 test "swapping the two halves of a name changes nothing" (given: Text, family: Text) {
   expect Name("{given} {family}") == Name("{family}, {given}")
 }
+
+// An entry such as "señor" would never be recognized, since names are folded first.
+test "each listed word is written as it's compared" {
+  for word in titles.union(particles).union(placeholders) { expect split(fold(word)) == [word] }
+}

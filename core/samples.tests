@@ -1,6 +1,7 @@
 // Generates names for the tests, from so few words that they're often alike.
 
 import sim
+import unicode
 
 const words: List<Text> = [
   "Ann", "Anna", "Hanna", "Annabel", "Bel", "An", "A.", "J", "Jo", "John", "Jhon", "Johnson", "Son",
@@ -11,3 +12,25 @@ const words: List<Text> = [
 pub fn any_words() -> List<Text> { List.filled_by(1 + Sim.below(4), _ => sim.one_of(words)) }
 
 pub fn any_name() -> Text { any_words().join(" ") }
+
+// Titles as the office spells them. They're written out here so that one can't go missing from
+// names.stet unnoticed.
+pub const office_titles: List<Text> = [
+  "Mrs", "Mister", "Missus", "Madam", "Madame", "Mme", "Mlle", "Monsieur", "Señor", "Señora",
+  "Señorita", "Doña", "Doctor", "Doctora", "Dra", "Professor", "Reverend", "Officer", "Ofc",
+  "Detective", "Det", "Sergeant", "Sgt", "Deputy", "Lieutenant", "Captain", "Capt", "Attorney",
+  "Atty", "Family",
+]
+
+// One of the ways in which someone might type a word.
+pub fn any_spelling(word: Str) -> Text {
+  accented = sim.one_of([copy word, unicode.nfd(word), word.replace("ñ", "n").replace("e", "é")])
+  cased = sim.one_of([accented, unicode.upper(accented), unicode.lower(accented)])
+  cased + sim.one_of(["", ".", ","])
+}
+
+// Puts a word anywhere among the words of a name.
+pub fn with_word(take name: List<Text>, word: Str) -> List<Text> {
+  name.insert(Sim.below(name.size + 1), any_spelling(word))
+  name
+}
