@@ -20,6 +20,7 @@
 5. A match is never cleared unless the office's table calls every role that the person had harmless.
 6. One wrong, missing, extra or transposed letter, in a word of three or more, never hides a
    complete name.
+7. A listed title with only one name beside it is never reported as clear.
 
 ## Other rules
 - A check with no parties is incomplete.

@@ -1,5 +1,5 @@
 import ./plain { plain_parts_match }
-import ./samples { any_name }
+import ./samples { any_name, office_titles }
 
 fn compare(new: Str, stored: Str) -> Closeness? {
   var index = NameIndex.new()
@@ -78,4 +78,15 @@ test "one slip in a word never hides a name" {
   word = each("dan", "lee", "john", "maria", "garcia", "hernandez", "wojciechowski")
   expect slips(word).filter(slip => compare("{slip} Okafor", "Okafor {word}") is none) == []
   expect slips(word).filter(slip => compare("Okafor {word}", "{slip} Okafor") is none) == []
+}
+
+test "a slip that turns a name into a listed word doesn't hide it" {
+  listed = Name(each(office_titles)).key
+  for word in slips(listed) {
+    for rest in ["Okafor", "J. de Okafor", "Ana Okafor"] {
+      if Name("{word} {rest}").gap is not none { continue }
+      expect compare("{listed} {rest}", "{word} {rest}") is not none
+      expect compare("{word} {rest}", "{listed} {rest}") is not none
+    }
+  }
 }

@@ -22,9 +22,14 @@ pub type Name {
 }
   claim if @gap is none { @parts.count(part => is_full_word(part)) >= 2 }
 
-// Unrelated people and companies share these words, so they're no evidence of a match.
+// Unrelated people and companies share these words, so they're no evidence of a match. Don, Pastor
+// and Judge are left out, since they're also ordinary names. Each list is written in lower case and
+// without accents.
 const titles = word_set("""
   mr mrs ms mx miss dr prof rev sir sr sra srta jr ii iii iv esq md phd aka fka nee dba
+  mister missus madam madame mme mlle monsieur senor senora senorita dona
+  doctor doctora dra professor reverend attorney atty family
+  officer ofc detective det sergeant sgt deputy lieutenant captain capt
   the of and llc llp lp inc incorporated ltd limited co company corp corporation plc
   """)
 
