@@ -222,6 +222,11 @@ test outline_of {
   "Don Novak"                                  => (:clear, [], [])
   "Pastor Novak"                               => (:clear, [], [])
   "Judge Novak"                                => (:clear, [], [])
+  "Peter Novak's father"                       => (:incomplete, [], [:placeholder])
+  "Peter Novak's brother"                      => (:incomplete, [], [:placeholder])
+  "property manager"                           => (:incomplete, [], [:placeholder])
+  "Son Novak"                                  => (:clear, [], [])
+  "Novak Brothers"                             => (:clear, [], [])
 }
 
 test "a title and a family name find a client with that family name" {
@@ -281,4 +286,11 @@ fn expect_treated_alike(word: Str, model: Str) {
 
 test "every title is treated as Mrs is, in any name" (_run: u32) {
   for title in office_titles { expect_treated_alike(title, "Mrs") }
+}
+
+test "a description still finds the person whose name is in it" {
+  finding = garcia_register().finding(opponent("Maria's sister"))
+  expect outline(finding) == (:possible_conflict, [:partial], [:placeholder])
+  expect finding.matches[0].pairs
+    == [Pair { new: "marias", stored: "maria", likeness: :misspelled(1) }]
 }
