@@ -1,7 +1,7 @@
 import random
 import sim
 import ./core/plain { plain_parts_match }
-import ./core/samples { any_name, any_words, office_titles, with_word }
+import ./core/samples { any_name, any_words, office_descriptions, office_titles, with_word }
 
 fn office_table() -> RoleTable {
   RoleTable([
@@ -293,4 +293,17 @@ test "a description still finds the person whose name is in it" {
   expect outline(finding) == (:possible_conflict, [:partial], [:placeholder])
   expect finding.matches[0].pairs
     == [Pair { new: "marias", stored: "maria", likeness: :misspelled(1) }]
+}
+
+test "a name with a description in it is never clear, and still finds itself" (_run: u32) {
+  for description in office_descriptions {
+    name = with_word(any_words(), description).join(" ")
+    party = sim.one_of([opponent(name), opponent("Peter Novak", [name])])
+    register = register_of([person("1", name, "opponent"), person("2", "Wu", "opponent", [name])])
+    expect outline(register.finding(party)) == (:incomplete, [:exact, :exact], [:placeholder])
+  }
+}
+
+test "every description is treated as father is, in any name" (_run: u32) {
+  for description in office_descriptions { expect_treated_alike(description, "father") }
 }

@@ -1,5 +1,5 @@
 import ./plain { plain_parts_match }
-import ./samples { any_name, office_titles }
+import ./samples { any_name, office_descriptions, office_titles }
 
 fn compare(new: Str, stored: Str) -> Closeness? {
   var index = NameIndex.new()
@@ -81,7 +81,7 @@ test "one slip in a word never hides a name" {
 }
 
 test "a slip that turns a name into a listed word doesn't hide it" {
-  listed = Name(each(office_titles)).key
+  listed = Name(each(office_titles + office_descriptions)).key
   for word in slips(listed) {
     for rest in ["Okafor", "J. de Okafor", "Ana Okafor"] {
       if Name("{word} {rest}").gap is not none { continue }

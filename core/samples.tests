@@ -13,13 +13,19 @@ pub fn any_words() -> List<Text> { List.filled_by(1 + Sim.below(4), _ => sim.one
 
 pub fn any_name() -> Text { any_words().join(" ") }
 
-// Titles as the office spells them. They're written out here so that one can't go missing from
-// names.stet unnoticed.
+// Titles and descriptions as the office spells them. They're written out here so that one can't go
+// missing from names.stet unnoticed.
 pub const office_titles: List<Text> = [
   "Mrs", "Mister", "Missus", "Madam", "Madame", "Mme", "Mlle", "Monsieur", "Señor", "Señora",
   "Señorita", "Doña", "Doctor", "Doctora", "Dra", "Professor", "Reverend", "Officer", "Ofc",
   "Detective", "Det", "Sergeant", "Sgt", "Deputy", "Lieutenant", "Captain", "Capt", "Attorney",
   "Atty", "Family",
+]
+
+pub const office_descriptions: List<Text> = [
+  "father", "brother", "sister", "daughter", "uncle", "aunt", "cousin", "nephew", "niece",
+  "grandmother", "grandfather", "stepmother", "stepfather", "partner", "friend", "boss", "manager",
+  "owner", "supervisor", "caseworker",
 ]
 
 // One of the ways in which someone might type a word.
