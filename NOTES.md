@@ -12,15 +12,16 @@
   Ivan, if one is recorded as an alias of the other.
 
 ## Rules that must always hold
-1. An exact name or recorded alias is always returned, however common it is, and whatever the role
-   table says about it.
+1. An exact name or recorded alias is always returned, however common it is, even if it has a title
+   or a description in it, and whatever the role table says about it.
 2. Every edit distance is exactly the one that the plain version gives.
 3. Swapping given and family names never hides a match.
 4. A name too incomplete to check is never reported as clear.
 5. A match is never cleared unless the office's table calls every role that the person had harmless.
 6. One wrong, missing, extra or transposed letter, in a word of three or more, never hides a
    complete name.
-7. A listed title with only one name beside it is never reported as clear.
+7. A listed title with only one name beside it, or a name with a listed description in it, is never
+   reported as clear.
 
 ## Other rules
 - A check with no parties is incomplete.

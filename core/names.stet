@@ -39,14 +39,17 @@ const particles = word_set("""
   de del della di da das dos du la las los van von der den ter al el bin binti bint ibn st
   """)
 
-// What intake staff write when they don't know a name. FNU and LNU stand for "first name unknown"
-// and "last name unknown".
+// What intake staff write when they don't know a name, including descriptions of who someone is.
+// FNU and LNU stand for "first name unknown" and "last name unknown". Son is left out, since it's
+// also an ordinary name.
 const placeholders = word_set("""
   unknown unkown unknow uknown unk unnamed anonymous fnu lnu nfn nln tbd tba xx xxx xxxx
   none null not known name surname
   illegible redacted withheld refused declined someone somebody desconocido desconocida
   client clients landlord landlady tenant employer husband wife spouse ex boyfriend girlfriend
   mother father neighbor neighbour roommate
+  brother sister daughter uncle aunt cousin nephew niece grandmother grandfather
+  stepmother stepfather partner friend boss manager owner supervisor caseworker
   """)
 
 const anonymous_given_names = word_set("john jane baby")
