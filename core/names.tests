@@ -60,6 +60,13 @@ test gap_of {
   "Mar\u{fffd}a Garcia"   => :missing_pieces
 }
 
+test "two titles that are joined by a hyphen aren't a name" {
+  expect gap_of("Detective-Sergeant Garcia-Lopez") == :too_few_words
+  expect gap_of("Mr-and-Mrs Garcia-Lopez") == :too_few_words
+  expect gap_of("Detective-Sergeant Ana Garcia-Lopez") is none
+  expect gap_of("Det-Udom Garcia-Lopez") is none
+}
+
 test "a key keeps the words that aren't compared" {
   expect Name("Smith, John Jr.").key == "john jr smith"
   expect Name("Unknown").key == "unknown"
