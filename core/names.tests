@@ -1,3 +1,6 @@
+import sim
+import ./samples { with_word }
+
 fn parts_of(written: Str) -> Text { Name(written).parts.join(" ") }
 
 test parts_of {
@@ -65,6 +68,19 @@ test "two titles that are joined by a hyphen aren't a name" {
   expect gap_of("Mr-and-Mrs Garcia-Lopez") == :too_few_words
   expect gap_of("Detective-Sergeant Ana Garcia-Lopez") is none
   expect gap_of("Det-Udom Garcia-Lopez") is none
+}
+
+test "no titles make one name complete, however they're joined" (_run: u32) {
+  name: Text = sim.one_of(["Garcia", "Garcia-Lopez", "J. Garcia-Lopez", "de la Cruz-Lopez", "王"])
+  var words: List<Text> = [name]
+  for _ in 0..=Sim.below(3) { words = with_word(words, sim.one_of(titles.keys())) }
+
+  var written = ""
+  for word in words {
+    written.add(word + sim.one_of([" ", "-", "\u{2011}", "\u{2013}", " - ", "/"]))
+  }
+
+  expect gap_of(written) == :too_few_words
 }
 
 test "a key keeps the words that aren't compared" {
