@@ -30,7 +30,8 @@
 - The register accepts any name, even a blank one, and doesn't require ids to be unique.
 - Roles are compared exactly, including case. A misspelled role has no rule, so it needs a review.
 - An apostrophe is dropped, and other punctuation separates parts. A hyphenated word is several
-  parts for matching, but one word when deciding whether a name is complete.
+  parts for matching, but one word when deciding whether a name is complete. A title in it doesn't
+  make it a full word, so "Detective-Sergeant Garcia-Lopez" is incomplete.
 - Each Han or Hangul character is a word of its own, which only pairs with the same character.
 - A repeated word counts once. A number, or two letters that look like initials (JD, AJ), can pair
   but isn't a full word.

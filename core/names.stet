@@ -58,17 +58,15 @@ fn word_set(text: Str) -> Set<Text> { Set.of(text.words().map(word => copy word)
 
 pub fn Name.new(written: Str) -> Name {
   folded = fold(written)
-  words = split(folded).sorted()
+  compounds = split(folded)
+  words = compounds.flat_map(compound => compound).sorted()
   parts = parts_among(words)
 
-  // A hyphen separates parts, but Jean-Pierre or Garcia-Lopez is still only half of a name.
-  unhyphenated = split(folded.replace("-", "").replace("\u{2010}", "").replace("\u{2013}", ""))
   gap: Gap? = if is_marked_missing(folded) {
     :missing_pieces
   } else if has_placeholder(words) {
     :placeholder
-  } else if parts.count(part => is_full_word(part)) < 2
-      or Set.of(unhyphenated).count(word => is_full_word(word)) < 2 {
+  } else if parts.count(part => is_full_word(part)) < 2 or count_full(compounds) < 2 {
     :too_few_words
   } else {
     none
@@ -86,6 +84,19 @@ fn parts_among(sorted_words: [Text]) -> List<Text> {
   // as Bin Du or Al J. Smith, needs its particles to pair with.
   full_words = main_parts.count(part => is_full_word(part))
   if full_words >= 2 or (full_words == 1 and main_parts.size == 1) { main_parts } else { named }
+}
+
+// A hyphen separates parts, but Jean-Pierre or Garcia-Lopez is still only half of a name, and
+// Detective-Sergeant is no name at all.
+fn count_full(compounds: [Compound]) -> Size {
+  var full = Set<Text>()
+  for compound in compounds {
+    whole = compound.join("")
+    untitled = compound.filter(word => not titles.has(word)).join("")
+    if is_full_word(whole) and is_full_word(untitled) { full.add(whole) }
+  }
+
+  full.size
 }
 
 fn is_full_word(word: Str) -> Bool {
@@ -132,22 +143,29 @@ fn fold(written: Str) -> Text {
   text_search.fold(plain).replace("þ", "th")
 }
 
-fn split(folded: Str) -> List<Text> {
-  var words = List<Text>(), is_in_word = false
+// A word on its own, or several that are joined by hyphens.
+type Compound = List<Text>
+
+fn split(folded: Str) -> List<Compound> {
+  var compounds = List<Compound>(), is_in_compound = false, is_in_word = false
   for letter in folded.chars {
     if is_silent(letter) { continue }
     if not is_part_of_word(letter) {
       is_in_word = false
+      if letter is not '-' | '\u{2010}' | '\u{2013}' { is_in_compound = false }
       continue
     }
 
     stands_alone = is_whole_word(letter)
+    if stands_alone or not is_in_compound { compounds.push([]) }
+    edit words = compounds[compounds.size - 1]
     if stands_alone or not is_in_word { words.push("") }
     words[words.size - 1].push_char(letter)
+    is_in_compound = not stands_alone
     is_in_word = not stands_alone
   }
 
-  words
+  compounds
 }
 
 // These neither count as letters nor end a word, so O'Brien is the same as OBrien.

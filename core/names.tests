@@ -94,5 +94,5 @@ test "swapping the two halves of a name changes nothing" (given: Text, family: T
 
 // An entry such as "señor" would never be recognized, since names are folded first.
 test "each listed word is written as it's compared" {
-  for word in titles.union(particles).union(placeholders) { expect split(fold(word)) == [word] }
+  for word in titles.union(particles).union(placeholders) { expect split(fold(word)) == [[word]] }
 }
