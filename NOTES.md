@@ -1,15 +1,10 @@
 # Notes
 
 ## Open questions
-- SPEC.md doesn't say when a name is too incomplete to check. Here it needs two full words, and
-  nothing that marks a piece as missing. So a person who really has one name is never cleared
-  without someone looking at the result. Nor is a company such as Acme LLC, or a person whose second
-  word is also a particle, such as Wei Du. Two given names alone, such as Mary Ann, pass as complete,
-  since nothing tells them from a given and a family name.
-- SPEC.md doesn't say whether two letters that changed places are one change or two. Here they're
-  two (Levenshtein distance), and such a slip is accepted as a misspelling anyway.
-- SPEC.md doesn't mention nicknames or transliteration. Bob only finds Robert, and Иван only finds
-  Ivan, if one is recorded as an alias of the other.
+- Should the possessive of a description count as that description? An apostrophe is dropped, so
+  "owner's" is the unlisted word "owners", and "the owner's son" and "the landlord's son" can be
+  cleared. Counting it would stop that, and also keep a company such as Mother's Market from being
+  cleared automatically.
 
 ## Rules that must always hold
 1. An exact name or recorded alias is always returned, however common it is, even if it has a title
@@ -25,6 +20,10 @@
 
 ## Other rules
 - A check with no parties is incomplete.
+- One-word names, "Acme LLC", "Family Dollar" and "Wei Du" lack two full words, so they're never
+  cleared automatically. Any two full words pass, even "Mary Ann" or "Señora Garcia Lopez".
+- A listed word is set aside even where it's really a name, as in "Dona Garcia" or "Peter Friend".
+- Two letters that changed places are two changes, and still a misspelling.
 - Each person is listed once for a party, under their closest name. Harmless matches come last, and
   otherwise the order is by closeness and then by concern.
 - The register accepts any name, even a blank one, and doesn't require ids to be unique.
@@ -38,5 +37,4 @@
 - Jr and Sr are set aside like titles, so a father and his son are a close match.
 - Particles are only compared in a name that would otherwise be empty, just initials, or one full
   word and initials.
-- The lists of titles, particles and placeholders are in core/names.stet.
 - A printed report shows line breaks and control characters in a name as spaces.
