@@ -1,7 +1,10 @@
 import random
 import sim
+import ./core/model { plain_compare }
 import ./core/plain { plain_parts_match }
-import ./core/samples { any_name, any_words, office_descriptions, office_titles, with_word }
+import ./core/samples {
+  any_name, any_similar_names, any_words, office_descriptions, office_titles, with_word,
+}
 
 fn office_table() -> RoleTable {
   RoleTable([
@@ -159,6 +162,61 @@ test "a check agrees with going through the register by hand" (_run: u32) {
   finding = register_of(people).finding(party)
   expect finding.matches.map(found => found.person_id).sorted() == met.map(one => one.id).sorted()
   expect finding.verdict() == expected
+}
+
+// The plain version of a party's matches, with all of their details and in their order.
+fn plain_matches(people: [Person], party: Party) -> List<Match> {
+  // Names are visited in the order in which they first appear in the register.
+  var holders = Map<Text, List<(Int, Text)>>()
+  for at, one in people {
+    for written in [one.name] + one.aliases {
+      holders.get_or_insert(Name(written).key, []).push((at, written))
+    }
+  }
+
+  var closest = Map<Int, Match>()
+  for new_name in [party.name] + party.aliases {
+    for _, with_this_name in holders {
+      compared = plain_compare(Name(new_name), Name(with_this_name[0].1)) else continue
+      for (at, stored_name) in with_this_name {
+        if closest.get(at) is some(found) and Int(found.closeness) <= Int(compared.closeness) {
+          continue
+        }
+
+        weighed = office_table().weigh(party.role, people[at].cases)
+        closest[at] = Match {
+          person_id: people[at].id,
+          person_name: people[at].name,
+          new_name,
+          stored_name,
+          closeness: compared.closeness,
+          pairs: compared.pairs,
+          roles: weighed,
+          concern: overall_concern(weighed),
+        }
+      }
+    }
+  }
+
+  closest.values()
+    .sorted_by(found => (found.concern == :harmless, Int(found.closeness), -Int(found.concern)))
+}
+
+test "every detail of the matches, and their order, is as the plain version has it" (_run: u32) {
+  spellings = if Sim.below(2) == 0 {
+    any_similar_names(25)
+  } else {
+    List.filled_by(25, _ => any_name())
+  }
+
+  people = List.filled_by(Sim.below(30), id => Person {
+    ..any_person(id),
+    name: sim.one_of(spellings),
+    aliases: List.filled_by(Sim.below(3), _ => sim.one_of(spellings)),
+  })
+
+  party = opponent(sim.one_of(spellings), List.filled_by(Sim.below(3), _ => sim.one_of(spellings)))
+  expect register_of(people).finding(party).matches == plain_matches(people, party)
 }
 
 test "the order of the words never matters, in a party or in the register" (seed: u32) {

@@ -13,6 +13,33 @@ pub fn any_words() -> List<Text> { List.filled_by(1 + Sim.below(4), _ => sim.one
 
 pub fn any_name() -> Text { any_words().join(" ") }
 
+// Names whose words are all made from two stems, by cutting them short or by a few slips. They're
+// of every length up to 20, and some have letters other than a to z.
+pub fn any_similar_names(count: Size) -> List<Text> {
+  alphabet: Str = sim.one_of(["ab", "abcdez", "aeilnrst", "aabbcc1я"])
+  letters = alphabet.char_list()
+  stems = List.filled_by(2, _ => List.filled_by(1 + Sim.below(20), _ => sim.one_of(letters)))
+  List.filled_by(count, _ => {
+    List.filled_by(1 + Sim.below(5), _ => any_variant(sim.one_of(stems), letters)).join(" ")
+  })
+}
+
+fn any_variant(take word: List<Char>, letters: [Char]) -> Text {
+  for _ in 0..Sim.below(4) {
+    at = Sim.below(word.size)
+    match Sim.below(6) {
+      0 => word[at] = sim.one_of(letters)
+      1 => word.insert(at, sim.one_of(letters))
+      2 => if word.size > 1 { word.remove(at) }
+      3 => word.swap(at, max(at - 1, 0))
+      4 => word.truncate(at + 1)
+      else => word.remove_range(0, at)
+    }
+  }
+
+  Text.from_chars(word)
+}
+
 // Titles and descriptions as the office spells them. They're written out here so that one can't go
 // missing from names.stet unnoticed.
 pub const office_titles: List<Text> = [

@@ -1,0 +1,63 @@
+// The plain version of a search, which compares a new name with one stored name at a time.
+
+import graph
+import ./index { Pair }
+import ./likeness { Likeness }
+import ./names { Name }
+import ./pairing { Closeness }
+import ./plain { plain_distance, plain_likeness }
+
+pub data Comparison { closeness: Closeness, pairs: List<Pair> }
+
+// Returns none if the names don't match.
+pub fn plain_compare(new: Name, stored: Name) -> Comparison? {
+  if new.key == stored.key {
+    pairs = new.parts.map(part => Pair { new: part, stored: part, likeness: :same })
+    return Comparison { closeness: :exact, pairs }
+  }
+
+  pairs = plain_pairs(new.parts, stored.parts)
+  shorter = min(new.parts.size, stored.parts.size)
+  if pairs.size < min(shorter, 2) or pairs.all(pair => pair.likeness is :initial) { return none }
+
+  whole_words = pairs.count(pair => pair.likeness is :same | :misspelled(_))
+  Comparison {
+    closeness: if whole_words >= 2 and whole_words == shorter { :close } else { :partial },
+    pairs,
+  }
+}
+
+// Always solves the whole assignment problem, which also settles ties.
+fn plain_pairs(new: [Text], stored: [Text]) -> List<Pair> {
+  likenesses = new.flat_map(part => stored.map(other => likeness_of(part, other)))
+  if likenesses.all(likeness => likeness is none) { return [] }
+
+  costs = likenesses.map(likeness => cost(likeness))
+  var pairs = List<Pair>()
+  for row, partner in graph.min_cost_assignment(new.size, stored.size, costs) {
+    column = partner else continue
+    likeness = likenesses[row * stored.size + column] else continue
+    pairs.push(Pair { new: new[row], stored: stored[column], likeness })
+  }
+
+  pairs
+}
+
+pub fn likeness_of(part: Str, stored: Str) -> Likeness? {
+  match try plain_likeness(part, stored) {
+    "same" => :same
+    "initial" => :initial
+    "one is part of the other" => :fragment
+    else => :misspelled(plain_distance(part, stored))
+  }
+}
+
+fn cost(likeness: Likeness?) -> u32 {
+  match likeness {
+    some(:same) => 0
+    some(:misspelled(edits)) => 10 * u32(min(edits, 15))
+    some(:fragment) => 200
+    some(:initial) => 700
+    none => 1000
+  }
+}
