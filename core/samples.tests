@@ -13,6 +13,11 @@ pub fn any_words() -> List<Text> { List.filled_by(1 + Sim.below(4), _ => sim.one
 
 pub fn any_name() -> Text { any_words().join(" ") }
 
+pub fn any_word(alphabet: Str, length: Size) -> Text {
+  letters = alphabet.char_list()
+  Text.from_chars(List.filled_by(length, _ => sim.one_of(letters)))
+}
+
 // Names whose words are all made from two stems, by cutting them short or by a few slips. They're
 // of every length up to 20, and some have letters other than a to z.
 pub fn any_similar_names(count: Size) -> List<Text> {

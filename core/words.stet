@@ -1,0 +1,108 @@
+// A folded word as one number, so that it can be stored, sorted and compared without its text.
+//
+// Nearly every word is regular: it has up to 12 letters, all from a to z. Those are packed five
+// bits each from the top, with the length in the bottom four bits, so they sort as their text does.
+
+pub type Word = u64
+
+// A letter's place in the alphabet, from 1 to 26, or `other_letter`.
+pub type Code = u8 where it < 32
+
+pub const alphabet_size = 26
+pub const other_letter: Code = 31
+pub const max_length = 12
+
+pub type Length = Int where 0 <= it <= max_length
+
+pub fn code_of(letter: Char) -> Code {
+  if letter is 'a'..='z' { u8(Int(letter) - 'a' + 1) } else { other_letter }
+}
+
+// Returns none if the word isn't regular.
+pub fn pack(text: Str) -> Word? {
+  if text.is_empty() or text.size > max_length { return none }
+
+  var letters: u64 = 0
+  for byte in text.bytes {
+    if byte is not 'a'..='z' { return none }
+    letters = letters <<% 5 | u64(byte & 31)
+  }
+
+  of_letters(letters, text.size)
+}
+
+// Makes a word of the last `length` codes in `letters`, whose last code is in its bottom bits.
+pub fn of_letters(letters: u64, length: Length) -> Word {
+  require length > 0
+
+  letters <<% (64 - 5 * length) | u64(length)
+}
+
+// The reverse of `of_letters`.
+pub fn letters_of(word: Word, length: Length) -> u64 {
+  require length > 0
+
+  word >> (64 - 5 * length)
+}
+
+pub fn length_of(word: Word) -> Length { Int(word & 15) }
+
+pub fn code_at(word: Word, position: Int) -> Code {
+  require 0 <= position < max_length
+
+  u8((word >> (59 - 5 * position)) & 31)
+}
+
+pub fn unpack(word: Word) -> Text {
+  var letters: [Ascii; max_length] = [0; max_length]
+  for position in 0..max_length { letters[position] = code_at(word, position) | 0x60 }
+  copy letters[..length_of(word)].as_str()
+}
+
+// The top bits are the well mixed ones.
+pub fn hash_of(word: Word) -> u64 { (word ^ (word >> 32)) *% 0x9e37_79b9_7f4a_7c15 }
+
+pub const lanes = 32
+
+// These have the top bit, the other four bits or the bottom bit of each letter's five.
+const tops: u64 = bottoms << 4
+const rests: u64 = bottoms * 15
+const bottoms: u64 = 0x0084_2108_4210_8421
+
+// Returns the edit distance from `new` to each of a batch of regular words of one length.
+//
+// This is Myers's bit-parallel algorithm (J. ACM 46(3), 1999), run on the words as they're packed.
+// A lane holds a word, and each of its letters keeps its step in the table of distances in its top
+// bit. The bits in between stay set in `up`, so that a carry passes from one letter to the next.
+// Carries go from a word's end to its start, so `new` is read backward too.
+pub simd fn distances(new: [Code], batch: [Word; lanes], length: Length) -> [Int; lanes] {
+  require length > 0
+
+  var stored = [u64(0); lanes], up = [u64.max_value(); lanes], down = [u64(0); lanes]
+  for k in 0..lanes { stored[k] = letters_of(batch[k], length) }
+
+  for code in reverse new {
+    repeated = u64(code) * bottoms
+    for k in 0..lanes {
+      different = stored[k] ^ repeated
+      equal = ~(((different & rests) +% rests) | different) & tops
+      vertical = equal | down[k]
+      horizontal = (((equal & up[k]) +% up[k]) ^ up[k]) | equal
+
+      // The table's top edge counts 0, 1, 2 and so on, so all of its steps are up.
+      across_up = (down[k] | ~(horizontal | up[k])) <<% 5 | 16
+      across_down = (up[k] & horizontal) <<% 5
+      up[k] = across_down | ~(vertical | across_up)
+      down[k] = across_up & vertical
+    }
+  }
+
+  // The table's last column starts at the size of `new`, and its steps lead down to the distance.
+  used = tops >> (5 * (max_length - length))
+  var edits = [0; lanes]
+  for k in 0..lanes {
+    edits[k] = new.size +% (up[k] & used).count_ones() -% (down[k] & used).count_ones()
+  }
+
+  edits
+}
