@@ -1,5 +1,6 @@
 import random
 import ./plain { plain_distance }
+import ./samples { random_word }
 
 fn lexicon_of(words: [Text]) -> Lexicon {
   var lexicon = Lexicon.new()
@@ -25,13 +26,6 @@ const alphabets: List<Text> = [
   "aqb\u{0}\u{e1}",
   "a\u{161}\u{1061}\u{10061}\u{100061}",
 ]
-
-fn random_word(edit rng: random.Rng, alphabet: Str, length: Int) -> Text {
-  letters = alphabet.char_list()
-  var word = ""
-  for _ in 0..length { word.push_char(letters[rng.below(letters.size)]) }
-  word
-}
 
 test "a word keeps its id" {
   var lexicon = lexicon_of(["ann", "bo"])

@@ -1,5 +1,6 @@
 // Generates names for the tests, from so few words that they're often alike.
 
+import random
 import sim
 import unicode
 
@@ -16,6 +17,13 @@ pub fn any_name() -> Text { any_words().join(" ") }
 pub fn any_word(alphabet: Str, length: Size) -> Text {
   letters = alphabet.char_list()
   Text.from_chars(List.filled_by(length, _ => sim.one_of(letters)))
+}
+
+pub fn random_word(edit rng: random.Rng, alphabet: Str, length: Int) -> Text {
+  letters = alphabet.char_list()
+  var word = ""
+  for _ in 0..length { word.push_char(letters[rng.below(letters.size)]) }
+  word
 }
 
 // Names whose words are all made from two stems, by cutting them short or by a few slips. They're

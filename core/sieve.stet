@@ -1,0 +1,148 @@
+// Rules out most of the regular words of one length, 512 at a time, before any distance is
+// computed.
+//
+// For each letter and each window of a few positions, there's a row with a bit for every word,
+// which is set if the word has that letter in that window. An edit can only move a letter a little
+// way, so a word that's near a new one has most of the new one's letters in the right windows.
+
+import masks
+import ./words { Code, Length, Word, alphabet_size, code_at }
+
+const block_size = 512  // Rows are cut into blocks of this many words.
+const group_size = 8    // The survivors of this many blocks are collected together.
+
+type Row = [u64; block_size / 64]
+
+// Window j covers the `width` positions that end at j, so those at each end cover fewer letters.
+pub type Sieve { length: Length, width: Size, size: Size = 0, rows: List<Row> = [] }
+
+// Asks whether a word is in either of two rows of its block. They're usually the same one.
+data Probe { first: Size, second: Size }
+
+// A longer word is allowed more edits, which can move its letters further.
+pub fn Sieve.new(length: Length) -> Sieve {
+  Sieve { length, width: if length < 8 { 3 } else { 4 } }
+}
+
+fn Sieve.windows(self) -> Size { @length + @width - 1 }
+
+fn Sieve.rows_per_block(self) -> Size { alphabet_size * @windows() }
+
+// Words are numbered from 0, in the order in which they're added.
+pub fn Sieve.add(edit self, word: Word) {
+  (windows, height, width) = (@windows(), @rows_per_block(), @width)
+  if @size % block_size == 0 { @rows.grow_by(height, [0; 8]) }
+
+  lane = @size % block_size / 64
+  bit = u64(1) << (@size % 64)
+  edit block = @rows[@rows.size - height..]
+  for position in 0..@length {
+    first = (Int(code_at(word, position)) - 1) * windows + position
+    for edit row in block[first..first + width] { row[lane] |= bit }
+  }
+
+  @size += 1
+}
+
+// Adds the words from `first` on that may be within `limit` edits of `new` to `survivors`.
+pub fn Sieve.near(self, new: [Code], limit: Size, first: Size, edit survivors: List<u32>) {
+  growth = @length - new.size
+  if growth.abs() > limit { return }
+
+  // A letter that survives the edits has moved this far at most, since the rest of the word has to
+  // move back, or on, to its own length.
+  slack = (limit - growth.abs()) / 2
+  (back, forward) = (max(-growth, 0) + slack, max(growth, 0) + slack)
+
+  // Each edit spoils at most one letter of the longer word.
+  @sift(new, -back, forward, limit - max(growth, 0), first, edit survivors)
+}
+
+// Adds the words from `first` on that may have `new` at position `at` to `survivors`.
+pub fn Sieve.containing(self, new: [Code], at: Size, first: Size, edit survivors: List<u32>) {
+  @sift(new, at, at, 0, first, edit survivors)
+}
+
+// Finds the words that have all but `allowed_misses` of the letters of `new`, each of them from
+// `low` to `high` places after where `new` has it.
+fn Sieve.sift(
+  self,
+  new: [Code],
+  low: Int,
+  high: Int,
+  allowed_misses: Int,
+  first: Size,
+  edit survivors: List<u32>,
+) {
+  if first >= @size { return }
+
+  var probes = List<Probe>(), misses = allowed_misses
+  probes.reserve(new.size)
+  for position, code in new {
+    (from, to) = (max(position + low, 0), min(position + high, @length - 1))
+    if from > to or code > alphabet_size {
+      misses -= 1
+    } else if @probe(code, from, to) is some(probe) {
+      probes.push(probe)
+    }
+  }
+
+  match misses {
+    0 => @scan<1>(probes, first, edit survivors)
+    1 => @scan<2>(probes, first, edit survivors)
+    2 => @scan<3>(probes, first, edit survivors)
+    3 => @scan<4>(probes, first, edit survivors)
+    4 => @scan<5>(probes, first, edit survivors)
+    else => if misses > 0 { @scan<1>([], first, edit survivors) }
+  }
+}
+
+// Returns none if two windows can't cover the positions, and then every word has to pass.
+fn Sieve.probe(self, code: Code, from: Size, to: Size) -> Probe? {
+  base = (Int(code) - 1) * @windows()
+  (starting, ending) = (base + from + @width - 1, base + to)
+  if to - from >= 2 * @width { return none }
+  if to - from >= @width { return Probe { first: starting, second: ending } }
+
+  // Of the windows that would do, one that hangs over the word's edge lets the fewest words pass.
+  row = if from + to < @length { ending } else { starting }
+  Probe { first: row, second: row }
+}
+
+// Finds the words that miss fewer than `too_many` of the probes.
+simd fn Sieve.scan<too_many>(self, probes: [Probe], first: Size, edit survivors: List<u32>) {
+  height = @rows_per_block()
+  blocks = @size.ceil_div(block_size)
+  var passed = [u64(0); 64]
+  for start in first / block_size..blocks by group_size {
+    count = min(group_size, blocks - start)
+    for offset in 0..count {
+      block = @rows[(start + offset) * height..(start + offset + 1) * height]
+
+      // A bit of `within[n]` is set while its word has missed at most n probes.
+      var within = [[u64.max_value(); 8]; too_many]
+      for probe in probes {
+        (one, other) = (block[probe.first], block[probe.second])
+        for n in reverse 1..too_many {
+          for k in 0..8 {
+            within[n][k] = within[n - 1][k] | (within[n][k] & (one[k] | other[k]))
+          }
+        }
+
+        for k in 0..8 { within[0][k] &= one[k] | other[k] }
+      }
+
+      for k in 0..8 { passed[offset * 8 + k] = within[too_many - 1][k] }
+    }
+
+    // Few words pass, so one mask for the whole group saves many unpredictable branches.
+    var busy = masks.bitmask_x64(k => passed[k] != 0) & (u64.max_value() >> (64 - 8 * count))
+    while busy != 0 {
+      lane = busy.trailing_zeros()
+      number = start * block_size + lane * 64 + passed[lane].trailing_zeros()
+      if first <= number < @size { survivors.push(u32(number)) }
+      passed[lane] = masks.clear_first_set_bit(passed[lane])
+      busy &= ~(u64(Int(passed[lane] == 0)) << lane)
+    }
+  }
+}
