@@ -2,7 +2,7 @@ import random
 import sim
 import ./plain { plain_distance }
 import ./samples { any_word, random_word }
-import ./words { code_of, pack }
+import ./words { codes_of, pack }
 
 fn sieve_of(texts: [Text]) -> Sieve {
   var sieve = Sieve.new(texts[0].size)
@@ -10,11 +10,9 @@ fn sieve_of(texts: [Text]) -> Sieve {
   sieve
 }
 
-fn codes(text: Str) -> List<Code> { text.char_list().map(letter => code_of(letter)) }
-
 fn Sieve.survivors(self, new: Str, limit: Size, first: Size = 0) -> List<u32> {
   var survivors = List<u32>()
-  @near(codes(new), limit, first, edit survivors)
+  @near(codes_of(new), limit, first, edit survivors)
   survivors
 }
 
@@ -36,7 +34,7 @@ test "a word always survives a search for some of its own letters" (_run: u32) {
   for from in 0..stored.size {
     for to in from..=stored.size {
       var survivors = List<u32>()
-      sieve_of([stored]).containing(codes(stored[from..to]), from, 0, edit survivors)
+      sieve_of([stored]).containing(codes_of(stored[from..to]), from, 0, edit survivors)
       expect survivors == [0]
     }
   }

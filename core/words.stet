@@ -14,8 +14,15 @@ pub const max_length = 12
 
 pub type Length = Int where 0 <= it <= max_length
 
-pub fn code_of(letter: Char) -> Code {
+fn code_of(letter: Char) -> Code {
   if letter is 'a'..='z' { u8(Int(letter) - 'a' + 1) } else { other_letter }
+}
+
+pub fn codes_of(text: Str) -> List<Code> {
+  var codes = List<Code>()
+  codes.reserve(text.size)
+  for letter in text.chars { codes.push(code_of(letter)) }
+  codes
 }
 
 // Returns none if the word isn't regular.
@@ -38,7 +45,15 @@ pub fn of_letters(letters: u64, length: Length) -> Word {
   letters <<% (64 - 5 * length) | u64(length)
 }
 
-// The reverse of `of_letters`.
+pub fn letters_in(codes: [Code]) -> u64 {
+  require codes.size <= max_length
+
+  var letters: u64 = 0
+  for code in codes { letters = letters <<% 5 | u64(code) }
+  letters
+}
+
+// Returns the first `length` letters, as `of_letters` takes them.
 pub fn letters_of(word: Word, length: Length) -> u64 {
   require length > 0
 

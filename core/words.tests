@@ -18,7 +18,7 @@ test "packed words sort as their text does" (_run: u32) {
 fn expect_plain_distances(new: Str, stored: [Text]) {
   var batch = [u64(0); lanes]
   for lane, text in stored { batch[lane] = packed(text) }
-  edits = distances(new.char_list().map(letter => code_of(letter)), batch, stored[0].size)
+  edits = distances(codes_of(new), batch, stored[0].size)
   expect edits[..stored.size] == stored.map(text => plain_distance(new, text))
 }
 

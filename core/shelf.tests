@@ -1,0 +1,60 @@
+import random
+import ./plain { plain_distance }
+import ./samples { random_word }
+import ./words { codes_of, pack, unpack }
+
+fn packed(text: Str) -> Word { pack(text) else panic("not a regular word") }
+
+fn random_shelf(edit rng: random.Rng, alphabet: Str, count: Size) -> Shelf {
+  var shelf = Shelf.new(1 + rng.below(12))
+  for _ in 0..count {
+    _ = shelf.add(packed(random_word(edit rng, alphabet, shelf.length)))
+  }
+
+  shelf
+}
+
+const alphabets: List<Text> = ["ab", "abq", "abcdz"]
+
+test "a word keeps its number" {
+  var shelf = Shelf.new(2)
+  expect ["an", "bo", "an", "cy"].map(text => shelf.add(packed(text))) == [0, 1, 0, 2]
+  expect shelf.find(packed("bo")) == 1 and shelf.find(packed("ab")) is none
+}
+
+test "neighbors and their distances match the plain version" (seed: u32) {
+  var rng = random.new(seed)
+  alphabet = alphabets[rng.below(alphabets.size)]
+  count = if seed % 8 == 0 { 700 } else { 100 }
+  shelf = random_shelf(edit rng, alphabet, count)
+  length = max(shelf.length + rng.between(-4, 6), 0)
+  new = random_word(edit rng, "{alphabet.repeat(5)}я", length)
+  (limit, first) = (rng.below(8), rng.below(2) * rng.below(count))
+
+  var expected = List<(u32, Int)>(), found = List<(u32, Int)>(), scratch = List<u32>()
+  for number in first..shelf.words.size {
+    edits = plain_distance(new, unpack(shelf.words[number]))
+    if edits <= limit { expected.push((u32(number), edits)) }
+  }
+
+  shelf.each_neighbor(codes_of(new), limit, first, edit scratch, (n, e) => found.push((n, e)))
+  expect found.sorted() == expected
+}
+
+test "extensions match a search of every word" (seed: u32) {
+  var rng = random.new(seed)
+  alphabet = alphabets[rng.below(alphabets.size)]
+  shelf = random_shelf(edit rng, alphabet, 700)
+  length = 1 + rng.below(shelf.length)
+  new = random_word(edit rng, alphabet, length)
+  first = rng.below(2) * rng.below(700)
+
+  var expected = List<u32>(), found = List<u32>(), scratch = List<u32>()
+  for number in first..shelf.words.size {
+    text = unpack(shelf.words[number])
+    if text.starts_with(new) or text.ends_with(new) { expected.push(u32(number)) }
+  }
+
+  shelf.each_extension(codes_of(new), first, edit scratch, number => found.push(number))
+  expect found.sorted() == expected
+}
