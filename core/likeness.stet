@@ -20,13 +20,28 @@ Likeness is Shown {
   }
 }
 
-const min_fragment_letters = 3
+// A likeness as one number, which is lower if it's closer. Any other value is an edit distance.
+pub type Grade = u32
+
+pub const fragment_grade: Grade = u32.max_value() - 1
+pub const initial_grade: Grade = u32.max_value()
+
+pub fn likeness_of(grade: Grade) -> Likeness {
+  if grade == 0 { return :same }
+  if grade == initial_grade { return :initial }
+  if grade == fragment_grade { :fragment } else { :misspelled(grade) }
+}
+
+pub const min_fragment_letters = 3
 
 // One edit is allowed for every three letters of the longer word, and always at least one. A single
 // letter is one edit from every other, so it gets none.
-fn allowed_edits(length: Int, other_length: Int) -> Int {
+pub fn allowed_edits(length: Int, other_length: Int) -> Int {
   if min(length, other_length) < 2 { 0 } else { max(max(length, other_length) / 3, 1) }
 }
+
+// Two letters that changed places are two edits apart, which is more than a short word is allowed.
+pub fn needs_transpositions(length: Int) -> Bool { allowed_edits(length, length) < 2 }
 
 // Returns the stored words that are like `part`, each with the closest way in which it is.
 pub fn similar_words(lexicon: Lexicon, part: Str) -> Map<WordId, Likeness> {
@@ -40,9 +55,7 @@ pub fn similar_words(lexicon: Lexicon, part: Str) -> Map<WordId, Likeness> {
   for id in lexicon.overlaps(part, :start, min_fragment_letters) { similar[id] = :fragment }
   for id in lexicon.overlaps(part, :end, min_fragment_letters) { similar[id] = :fragment }
 
-  // Two letters that changed places are two edits apart, which is more than a short word is
-  // allowed.
-  if allowed_edits(length, length) < 2 {
+  if needs_transpositions(length) {
     for swapped in transpositions(part) {
       if lexicon.find(swapped) is some(id) { similar[id] = :misspelled(2) }
     }

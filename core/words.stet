@@ -60,7 +60,42 @@ pub fn letters_of(word: Word, length: Length) -> u64 {
   word >> (64 - 5 * length)
 }
 
-pub fn length_of(word: Word) -> Length { Int(word & 15) }
+pub fn length_of(word: Word) -> Length { section_of(word) }
+
+// Words are kept in sections. Those up to 12 are for the regular words of that length.
+pub type Section = Int where 0 <= it < sections
+
+pub const sections = 16
+pub const mixed_section = 13    // Other words that have a letter from a to z.
+pub const foreign_section = 14  // Words that have none.
+
+pub fn section_of(word: Word) -> Section { Int(word & 15) }
+
+pub fn is_regular(word: Word) -> Bool { section_of(word) <= max_length }
+
+const short_mark: u64 = 1 << 36
+
+// Any other word is known by its number in its section. It too starts with a code from 1 to 26,
+// which is the same for words that start with the same letter.
+pub fn irregular(text: Str, number: u32) -> Word {
+  first = text.chars.first() else panic("a word is never empty")
+  code = u64((Int(first) - 'a').floor_mod(alphabet_size) + 1)
+  code << 59
+    | (if text.char_count() <= 2 { short_mark } else { 0 })
+    | u64(number) << 4
+    | u64(irregular_section(text))
+}
+
+pub fn irregular_section(text: Str) -> Section {
+  if text.bytes.any(byte => byte is 'a'..='z') { mixed_section } else { foreign_section }
+}
+
+pub fn irregular_number(word: Word) -> u32 { u32.wrap(word >> 4) }
+
+// Whether it has only one or two letters.
+pub fn is_short(word: Word) -> Bool {
+  if is_regular(word) { length_of(word) <= 2 } else { word & short_mark != 0 }
+}
 
 pub fn code_at(word: Word, position: Int) -> Code {
   require 0 <= position < max_length

@@ -1,0 +1,135 @@
+// Every word in a register's names, and the search for those that are like a part of a new name.
+
+import ./lexicon { Lexicon }
+import ./likeness {
+  similar_words, Grade, allowed_edits, fragment_grade, min_fragment_letters, needs_transpositions,
+}
+import ./names { is_initial }
+import ./shelf { Shelf }
+import ./words {
+  Code, Word, codes_of, foreign_section, irregular, irregular_number, irregular_section, is_regular,
+  letters_in, max_length, mixed_section, of_letters, pack, section_of, unpack,
+}
+
+// A stored word, and its number in its section.
+pub data Entry { word: Word, number: u32 }
+
+pub data Similar { word: Word, number: u32, grade: Grade }
+
+pub type Vocabulary {
+  shelves: List<Shelf>,  // By length.
+  mixed: Lexicon,
+  foreign: Lexicon,
+}
+
+pub fn Vocabulary.new() -> Vocabulary {
+  shelves = List.filled_by(max_length + 1, length => Shelf.new(length))
+  Vocabulary { shelves, mixed: Lexicon.new(), foreign: Lexicon.new() }
+}
+
+fn Vocabulary.lexicon(self, section: Int) -> edit Lexicon {
+  if section == mixed_section { @mixed } else { @foreign }
+}
+
+pub fn Vocabulary.add(edit self, text: Str) -> Entry {
+  if pack(text) is some(word) { return @add_regular(word) }
+
+  number = @lexicon(irregular_section(text)).add(text)
+  Entry { word: irregular(text, number), number }
+}
+
+pub fn Vocabulary.add_regular(edit self, word: Word) -> Entry {
+  Entry { word, number: @shelves[section_of(word)].add(word) }
+}
+
+// Starts to load what `add_regular` will need.
+pub fn Vocabulary.prefetch(self, word: Word) { @shelves[section_of(word)].prefetch(word) }
+
+pub fn Vocabulary.text_of(self, word: Word) -> Text {
+  if is_regular(word) { return unpack(word) }
+  @lexicon(section_of(word)).words[irregular_number(word)]
+}
+
+// Adds each stored word that's the same as `part`, a misspelling or a fragment to `found`, once and
+// with the closest of those that it is. Initials are left out, since they're like so many words.
+pub fn Vocabulary.add_similar(self, part: Str, edit found: List<Similar>) {
+  if is_initial(part) { return }
+
+  // Words that have no letter in common aren't alike.
+  is_foreign = irregular_section(part) == foreign_section
+  if pack(part) is none { @add_irregular(part, foreign_section, edit found) }
+  @add_irregular(part, mixed_section, edit found)
+  if is_foreign { return }
+
+  new = codes_of(part)
+  @add_sifted(new, edit found)
+  @add_shorter_fragments(new, edit found)
+  if needs_transpositions(new.size) { @add_transpositions(new, edit found) }
+}
+
+fn Vocabulary.add_irregular(self, part: Str, section: Int, edit found: List<Similar>) {
+  lexicon = @lexicon(section)
+  if lexicon.words.is_empty() { return }
+
+  for number, alike in similar_words(lexicon, part) {
+    grade = match alike {
+      :same => 0
+      :misspelled(edits) => u32(edits)
+      :fragment => fragment_grade
+      :initial => continue
+    }
+
+    found.push(Similar { word: irregular(lexicon.words[number], number), number, grade })
+  }
+}
+
+// Whether words of these lengths are close enough in length to be misspellings. If they are, and
+// one starts or ends the other, that's a misspelling too.
+fn are_near(length: Int, other_length: Int) -> Bool {
+  (length - other_length).abs() <= allowed_edits(length, other_length)
+}
+
+// Adds the misspellings, and the longer words that `new` is a fragment of.
+fn Vocabulary.add_sifted(self, new: [Code], edit found: List<Similar>) {
+  var scratch = List<u32>()
+  for length, shelf in @shelves {
+    if shelf.words.is_empty() { continue }
+
+    if are_near(new.size, length) {
+      limit = allowed_edits(new.size, length)
+      shelf.each_neighbor(new, limit, 0, edit scratch, (number, edits) => {
+        found.push(Similar { word: shelf.words[number], number, grade: u32(edits) })
+      })
+    } else if min_fragment_letters <= new.size < length {
+      shelf.each_extension(new, 0, edit scratch, number => {
+        found.push(Similar { word: shelf.words[number], number, grade: fragment_grade })
+      })
+    }
+  }
+}
+
+fn Vocabulary.add_shorter_fragments(self, new: [Code], edit found: List<Similar>) {
+  for length in min_fragment_letters..=min(new.size, max_length) {
+    if are_near(new.size, length) { break }
+
+    (start, end) = (new.first_items(length), new.last_items(length))
+    @add_if_stored(start, fragment_grade, edit found)
+    if end != start { @add_if_stored(end, fragment_grade, edit found) }
+  }
+}
+
+fn Vocabulary.add_transpositions(self, new: [Code], edit found: List<Similar>) {
+  var swapped = copy new
+  for second in 1..new.size {
+    if new[second - 1] == new[second] { continue }
+
+    swapped.swap(second - 1, second)
+    @add_if_stored(swapped, 2, edit found)
+    swapped.swap(second - 1, second)
+  }
+}
+
+fn Vocabulary.add_if_stored(self, codes: [Code], grade: Grade, edit found: List<Similar>) {
+  word = of_letters(letters_in(codes), codes.size)
+  if @shelves[codes.size].find(word) is some(number) { found.push(Similar { word, number, grade }) }
+}

@@ -1,0 +1,46 @@
+import ./likeness { likeness_of }
+import ./plain { plain_likeness }
+import ./samples { any_similar_names }
+
+fn vocabulary_of(texts: [Text]) -> Vocabulary {
+  var vocabulary = Vocabulary.new()
+  for text in texts { _ = vocabulary.add(text) }
+  vocabulary
+}
+
+// `stored` has each of the vocabulary's words once.
+fn Vocabulary.expect_plain_answer(self, stored: [Text], part: Str) {
+  expected = stored.filter_map(text => {
+    alike = try plain_likeness(part, text)
+    if alike == "initial" { none } else { (copy text, alike) }
+  })
+
+  var found = List<Similar>()
+  @add_similar(part, edit found)
+  expect found.map(one => (@text_of(one.word), "{likeness_of(one.grade)}")).sorted()
+    == expected.sorted()
+}
+
+test "any word is stored once, and keeps its text" {
+  var vocabulary = vocabulary_of(["bo", "4h", "ян"])
+  text = each("a", "ann", "wolfeschlegel", "3m", "иван", "王", "1")
+  entry = vocabulary.add(text)
+  expect vocabulary.add(text) == entry and vocabulary.text_of(entry.word) == text
+}
+
+test "similar words are the ones that the plain version finds, however they're stored" (_run: u32) {
+  texts = Set.of(any_similar_names(15).flat_map(name => name.words().map(word => copy word))).keys()
+  vocabulary = vocabulary_of(texts)
+  for part in texts.first_items(10) { vocabulary.expect_plain_answer(texts, part) }
+}
+
+test "all short words of two letters are alike just as the plain version says" {
+  set_time_limit(120s)
+  other: Str = each("b", "я")
+  var texts: List<Text> = [""]
+  for index in 0..31 { texts.append([texts[index] + "a", texts[index] + other]) }
+  texts.remove(0)
+
+  vocabulary = vocabulary_of(texts)
+  for part in texts { vocabulary.expect_plain_answer(texts, part) }
+}
