@@ -1,13 +1,13 @@
 // The distinct names in a register, and the search for those that match a new name. A name is
 // stored and compared once, however many people have it.
 
-import ./lexicon { Lexicon, WordId }
-import ./likeness { Likeness, similar_words }
+import ./likeness { Likeness }
 import ./names { Name }
-import ./pairing { Closeness, Link, best_pairs, closeness_of, pairs_needed }
-
-// Names are numbered from 0, in the order in which they were first added.
-pub type NameId = u32
+import ./pairing { Closeness, Link, best_pairs, closeness_of }
+import ./postings { NameId, Outline, Postings }
+import ./query { Query }
+import ./vocabulary { Vocabulary }
+import ./words { Word }
 
 // A part of the new name and its partner in the stored name, both folded.
 pub data Pair { new: Text, stored: Text, likeness: Likeness }
@@ -16,10 +16,9 @@ pub data Hit { id: NameId, closeness: Closeness, pairs: List<Pair> }
 
 pub type NameIndex {
   ids: Map<Text, NameId> = Map(),  // By each name's key.
-  lexicon: Lexicon = Lexicon.new(),
-  parts: List<List<WordId>> = [],       // By NameId.
-  pairs_needed: List<u8> = [],          // By NameId.
-  names_with: List<List<NameId>> = [],  // By WordId.
+  parts: List<List<Word>> = [],    // By NameId.
+  vocabulary: Vocabulary = Vocabulary.new(),
+  postings: Postings = Postings.new(),
 }
 
 pub fn NameIndex.new() -> NameIndex { NameIndex {} }
@@ -35,17 +34,13 @@ pub fn NameIndex.add(edit self, name: Name) -> NameId {
   if @find(name.key) is some(known) { return known }
 
   id = u32(@parts.size)
-  var words = List<WordId>()
-  for part in name.parts {
-    word = @lexicon.add(part)
-    if word == @names_with.size { @names_with.push([]) }
-    @names_with[word].push(id)
-    words.push(word)
-  }
+  entries = name.parts.map(part => @vocabulary.add(part))
+  parts = entries.map(entry => entry.word)
+  outline = Outline(parts)
+  for entry in entries { _ = @postings.add(entry, id, outline) }
 
   @ids[name.key] = id
-  @pairs_needed.push(pairs_needed(words.size))
-  @parts.push(words)
+  @parts.push(parts)
   id
 }
 
@@ -68,24 +63,19 @@ pub fn NameIndex.search(self, name: Name) -> List<Hit> {
 }
 
 fn NameIndex.inexact_hits(self, name: Name, exact: NameId?) -> List<Hit> {
-  similar = name.parts.map(part => similar_words(@lexicon, part))
+  query = Query(name.parts, @vocabulary)
   var hits = List<Hit>(), links = List<Link>()
-  for id in @candidates(similar) {
+  for id in @postings.candidates(query.parts, query.similar, @parts.size) {
     if id == exact { continue }
 
-    words = @parts[id]
-    links.clear()
-    for new, likenesses in similar {
-      for stored, word in words {
-        if likenesses.get(word) is some(likeness) { links.push(Link { new, stored, likeness }) }
-      }
-    }
-
-    chosen = best_pairs(links, similar.size, words.size)
-    closeness = closeness_of(chosen, similar.size, words.size) else continue
+    stored_parts = @parts[id]
+    query.link(stored_parts, @vocabulary, edit links)
+    links.sort_by(link => link.new)
+    chosen = best_pairs(links, name.parts.size, stored_parts.size)
+    closeness = closeness_of(chosen, name.parts.size, stored_parts.size) else continue
     pairs = chosen.map(link => Pair {
       new: name.parts[link.new],
-      stored: @lexicon.words[words[link.stored]],
+      stored: @vocabulary.text_of(stored_parts[link.stored]),
       likeness: link.likeness,
     })
 
@@ -93,23 +83,4 @@ fn NameIndex.inexact_hits(self, name: Name, exact: NameId?) -> List<Hit> {
   }
 
   hits
-}
-
-// Returns the names that have as many links as they need pairs. That leaves out most of those that
-// only share one common word with the new name.
-fn NameIndex.candidates(self, similar: [Map<WordId, Likeness>]) -> List<NameId> {
-  var links_needed = copy @pairs_needed, found = List<NameId>()
-  most_needed = pairs_needed(similar.size)
-  for likenesses in similar {
-    for word, _ in likenesses {
-      for id in @names_with[word] {
-        needed = min(links_needed[id], most_needed)
-        if needed == 0 { continue }  // It has been found already.
-        links_needed[id] = needed - 1
-        if needed == 1 { found.push(id) }
-      }
-    }
-  }
-
-  found
 }

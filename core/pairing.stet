@@ -14,7 +14,7 @@ pub table Closeness | phrase: Str {
 }
 
 // Two parts have to pair, unless one of the names doesn't have two.
-pub fn pairs_needed(part_count: Size) -> u8 {
+fn pairs_needed(part_count: Size) -> u8 {
   if part_count < 2 { 1 } else { 2 }
 }
 
