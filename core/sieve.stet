@@ -11,12 +11,20 @@ import ./words { Code, Length, Word, alphabet_size, code_at }
 const block_size = 512  // Rows are cut into blocks of this many words.
 const group_size = 8    // The survivors of this many blocks are collected together.
 
-type Row = [u64; block_size / 64]
+type Block = [u64; block_size / 64]
 
 // Window j covers the `width` positions that end at j, so those at each end cover fewer letters.
-pub type Sieve { length: Length, width: Size, size: Size = 0, rows: List<Row> = [] }
+// The rows lie end to end in `blocks`, `stride` apart, so that a search reads memory in order.
+pub type Sieve {
+  length: Length,
+  width: Size,
+  size: Size = 0,
+  stride: Size = 0,
+  blocks: List<Block> = [],
+}
 
-// Asks whether a word is in either of two rows of its block. They're usually the same one.
+// Asks whether a word is in either of two rows, given by where they start. They're usually the
+// same.
 data Probe { first: Size, second: Size }
 
 // A longer word is allowed more edits, which can move its letters further.
@@ -26,22 +34,29 @@ pub fn Sieve.new(length: Length) -> Sieve {
 
 fn Sieve.windows(self) -> Size { @length + @width - 1 }
 
-fn Sieve.rows_per_block(self) -> Size { alphabet_size * @windows() }
-
 // Words are numbered from 0, in the order in which they're added.
 pub fn Sieve.add(edit self, word: Word) {
-  (windows, height, width) = (@windows(), @rows_per_block(), @width)
-  if @size % block_size == 0 { @rows.grow_by(height, [0; 8]) }
+  if @size == @stride * block_size { @lengthen_rows() }
 
-  lane = @size % block_size / 64
-  bit = u64(1) << (@size % 64)
-  edit block = @rows[@rows.size - height..]
+  (windows, stride) = (@windows(), @stride)
+  (block, lane, bit) = (@size / block_size, @size % block_size / 64, u64(1) << (@size % 64))
   for position in 0..@length {
     first = (Int(code_at(word, position)) - 1) * windows + position
-    for edit row in block[first..first + width] { row[lane] |= bit }
+    for row in first..first + @width { @blocks[row * stride + block][lane] |= bit }
   }
 
   @size += 1
+}
+
+fn Sieve.lengthen_rows(edit self) {
+  // With an odd stride, the rows' newest blocks don't compete for the same places in the cache.
+  (rows, stride) = (alphabet_size * @windows(), (@stride + @stride / 4 + 1) | 1)
+  var blocks = List<Block>.filled(rows * stride, [0; 8])
+  for row in 0..rows {
+    blocks.chunk(row, stride)[..@stride].copy_from(@blocks.chunk(row, @stride))
+  }
+
+  (@blocks, @stride) = (blocks, stride)
 }
 
 // Adds the words from `first` on that may be within `limit` edits of `new` to `survivors`.
@@ -100,7 +115,7 @@ fn Sieve.sift(
 // Returns none if two windows can't cover the positions, and then every word has to pass.
 fn Sieve.probe(self, code: Code, from: Size, to: Size) -> Probe? {
   base = (Int(code) - 1) * @windows()
-  (starting, ending) = (base + from + @width - 1, base + to)
+  (starting, ending) = ((base + from + @width - 1) * @stride, (base + to) * @stride)
   if to - from >= 2 * @width { return none }
   if to - from >= @width { return Probe { first: starting, second: ending } }
 
@@ -111,18 +126,17 @@ fn Sieve.probe(self, code: Code, from: Size, to: Size) -> Probe? {
 
 // Finds the words that miss fewer than `too_many` of the probes.
 simd fn Sieve.scan<too_many>(self, probes: [Probe], first: Size, edit survivors: List<u32>) {
-  height = @rows_per_block()
   blocks = @size.ceil_div(block_size)
   var passed = [u64(0); 64]
   for start in first / block_size..blocks by group_size {
     count = min(group_size, blocks - start)
     for offset in 0..count {
-      block = @rows[(start + offset) * height..(start + offset + 1) * height]
+      block = start + offset
 
       // A bit of `within[n]` is set while its word has missed at most n probes.
       var within = [[u64.max_value(); 8]; too_many]
       for probe in probes {
-        (one, other) = (block[probe.first], block[probe.second])
+        (one, other) = (@blocks[probe.first + block], @blocks[probe.second + block])
         for n in reverse 1..too_many {
           for k in 0..8 {
             within[n][k] = within[n - 1][k] | (within[n][k] & (one[k] | other[k]))
