@@ -8,12 +8,15 @@
 
 pub module
 
+import ./core/id_lists { IdLists, Item }
+import ./core/id_table { IdTable }
 import ./core/index { Hit, NameIndex }
 import ./core/likeness
 import ./core/names { Name }
 import ./core/pairing
 import ./core/report
 import ./core/roles { overall_concern }
+import ./core/words { hash_of }
 
 pub type CaseRole = roles.CaseRole
 pub type Closeness = pairing.Closeness
@@ -39,49 +42,49 @@ pub data Person { id: Text, name: Text, aliases: List<Text> = [], cases: List<Ca
 pub type Register {
   pub readonly people: List<Person> = [],
   index: NameIndex = NameIndex.new(),
-  holders: List<List<Holder>> = [],  // Who has each name, by its id in the index.
+  holders: IdLists = IdLists.new(),  // Who has each name, by its id in the index.
 }
 
-// A position in `people`, and which of that person's aliases is meant, or none for their name.
-data Holder { person: Size, alias: Size? }
+// The id is a position in `people`. The detail is `main_name`, or counts on from that for an alias.
+type Holder = Item
+
+const main_name = 1
 
 pub fn Register.new() -> Register { Register {} }
 
 // Whether the name with this key leads to the person at this position.
 spec fn Register.is_filed(self, key: Str, person: Int) -> Bool {
   @index.find(key) is some(id)
-    and id < @holders.size
-    and any holder in @holders[id] { holder.person == person }
+    and id < @holders.count()
+    and any holder in @holders.get(id) { holder.id == person }
 }
 
 pub fn Register.add(edit self, take person: Person) {
   spec position = old @people.size
 
   // The person is filed under all of their names, and nobody else is lost.
-  claim @people == old @people + [old person]
-  claim @is_filed(Name(old person.name).key, position)
-  claim every alias in old person.aliases { @is_filed(Name(alias).key, position) }
-  claim every key: Text, other: Size {
+  tested claim @people == old @people + [old person]
+  tested claim @is_filed(Name(old person.name).key, position)
+  tested claim every alias in old person.aliases { @is_filed(Name(alias).key, position) }
+  tested claim every key: Text, other: Size {
     if (old self).is_filed(key, other) { @is_filed(key, other) }
   }
 
-  @add_name(person.name, Holder { person: @people.size, alias: none })
+  @add_name(person.name, Holder { id: u32(@people.size), detail: main_name })
   for alias, written in person.aliases {
-    @add_name(written, Holder { person: @people.size, alias })
+    @add_name(written, Holder { id: u32(@people.size), detail: u32(main_name + 1 + alias) })
   }
 
   @people.push(person)
 }
 
 fn Register.add_name(edit self, written: Str, holder: Holder) {
-  claim @is_filed(Name(written).key, holder.person)
-  claim every key: Text, other: Size {
+  tested claim @is_filed(Name(written).key, holder.id)
+  tested claim every key: Text, other: Size {
     if (old self).is_filed(key, other) { @is_filed(key, other) }
   }
 
-  id = @index.add(Name(written))
-  if id == @holders.size { @holders.push([]) }
-  @holders[id].push(holder)
+  _ = @holders.add(@index.add(Name(written)), holder)
 }
 
 // Says why a name is too incomplete to check, or returns none if it's complete. An intake form can
@@ -92,17 +95,17 @@ pub fn gap_in(name: Str) -> Gap? { Name(name).gap }
 // Looks for every party, by their name and each of their aliases. No match is left out, however
 // many there are and even if the table calls them harmless.
 pub fn Register.check(self, parties: [Party], role_table: RoleTable) -> Report {
-  claim result.findings.size == parties.size
+  tested claim result.findings.size == parties.size
 
   // A name too incomplete to check is never clear.
-  claim every at, party in parties {
+  tested claim every at, party in parties {
     if result.findings[at].verdict() == :clear {
       gap_in(party.name) is none and every alias in party.aliases { gap_in(alias) is none }
     }
   }
 
   // An exact name or alias is always returned.
-  claim every at, party in parties {
+  tested claim every at, party in parties {
     @returns_everyone(Name(party.name).key, result.findings[at].matches)
       and every alias in party.aliases {
         @returns_everyone(Name(alias).key, result.findings[at].matches)
@@ -110,7 +113,7 @@ pub fn Register.check(self, parties: [Party], role_table: RoleTable) -> Report {
   }
 
   // Each match is weighed by that person's own cases.
-  claim every at, party in parties {
+  tested claim every at, party in parties {
     every found in result.findings[at].matches {
       any person in @people { describes(found, person, party.role, role_table) }
     }
@@ -146,7 +149,7 @@ spec fn describes(found: Match, person: Person, new_role: Str, role_table: RoleT
 }
 
 fn incomplete_names_of(party: Party) -> List<IncompleteName> {
-  claim if result.is_empty() {
+  tested claim if result.is_empty() {
     gap_in(party.name) is none and every alias in party.aliases { gap_in(alias) is none }
   }
 
@@ -160,125 +163,117 @@ fn incomplete_names_of(party: Party) -> List<IncompleteName> {
 }
 
 fn Register.matches_for(self, party: Party, role_table: RoleTable) -> List<Match> {
-  claim @returns_everyone(Name(party.name).key, result)
-  claim every alias in party.aliases { @returns_everyone(Name(alias).key, result) }
-  claim every found in result {
+  tested claim @returns_everyone(Name(party.name).key, result)
+  tested claim every alias in party.aliases { @returns_everyone(Name(alias).key, result) }
+  tested claim every found in result {
     any person in @people { describes(found, person, party.role, role_table) }
   }
 
-  var closest = Closest()
-  @collect_name(edit closest, party.name, party.role, role_table)
-  for index, alias in party.aliases {
-    invariant @has_everyone(closest, Name(party.name).key)
-    invariant every done in party.aliases[..index] { @has_everyone(closest, Name(done).key) }
+  var closest = Closest {}
+  @collect_name(edit closest, party.name)
+  for alias in party.aliases { @collect_name(edit closest, alias) }
 
-    @collect_name(edit closest, alias, party.role, role_table)
-  }
+  @prefetch_people(closest.leads)
+  var matches = List<Match>()
+  matches.reserve_exact(closest.leads.size)
+  for lead in take closest.leads { matches.push(@explain(lead, party.role, role_table)) }
 
-  var matches = closest.values()
-  matches.sort_by(found => (found.concern == :harmless, Int(found.closeness), -Int(found.concern)))
+  matches.sort_by_int(found => rank(found))
   matches
 }
 
-// Each person's closest match so far, by their position in the register.
-type Closest = Map<Size, Match>
-
-spec fn has_exact(closest: Closest, person: Size) -> Bool {
-  closest.get(person) is some(found) and found.closeness == :exact
+// Harmless matches come last, and otherwise the order is by closeness and then by concern.
+fn rank(found: Match) -> Int {
+  9 * Int(found.concern == :harmless) + 3 * Int(found.closeness) + 2 - Int(found.concern)
 }
 
-spec fn Register.has_everyone(self, closest: Closest, key: Str) -> Bool {
-  every at: Size {
-    if @is_filed(key, at) { has_exact(closest, at) }
+// A match whose person hasn't been looked at yet.
+data Lead { holder: Holder, new_name: Str, closeness: Closeness, pairs: List<Pair> }
+
+// Each person's closest lead so far, in the order in which they were first met.
+type Closest { leads: List<Lead> = [], positions: IdTable = IdTable.new() }
+
+// Keeps the lead, unless its person already has one that's as close.
+inline fn Closest.offer(edit self, take lead: Lead) {
+  person = lead.holder.id
+  if @positions.find(hash_of(person), at => @leads[at].holder.id == person) is some(at) {
+    if Int(lead.closeness) < Int(@leads[at].closeness) { @leads[at] = lead }
+    return
+  }
+
+  @leads.push(lead)
+  _ = @positions.add(at => hash_of(@leads[at].holder.id))
+}
+
+// Offers everyone who matches one name.
+fn Register.collect_name(self, edit closest: Closest, new_name: Str) {
+  from new_name
+
+  hits = @index.search(Name(new_name))
+  for hit in hits { @holders.prefetch(hit.id) }
+  if closest.leads.is_empty() { closest.positions = IdTable.new(hits.size) }
+  closest.leads.reserve(hits.size)
+
+  for hit in take hits {
+    holders = @holders.get(hit.id)
+    closeness = hit.closeness
+    for holder in holders[..holders.size - 1] {
+      closest.offer(Lead { holder, new_name, closeness, pairs: hit.pairs })
+    }
+
+    closest.offer(Lead {
+      holder: holders[holders.size - 1],
+      new_name,
+      closeness,
+      pairs: take hit.pairs,
+    })
   }
 }
 
-spec fn Register.describes_all(
-  self,
-  closest: Closest,
-  new_role: Str,
-  role_table: RoleTable,
-) -> Bool {
-  every at, found in closest {
-    at < @people.size and describes(found, @people[at], new_role, role_table)
+// A person's texts are scattered in memory. Asking for everyone's at once, a level at a time, is
+// several times faster than waiting for each in turn.
+fn Register.prefetch_people(self, leads: [Lead]) {
+  for lead in leads { @people.prefetch(lead.holder.id) }
+  for lead in leads {
+    person = @people[lead.holder.id]
+    person.id.bytes.prefetch(0)
+    person.name.bytes.prefetch(0)
+    person.cases.prefetch(0)
+    person.cases.prefetch(person.cases.size - 1)
+    if lead.holder.detail != main_name { person.aliases.prefetch(0) }
+  }
+
+  for lead in leads {
+    person = @people[lead.holder.id]
+    name_of(person, lead.holder).bytes.prefetch(0)
+    for earlier in person.cases {
+      earlier.case_id.bytes.prefetch(0)
+      earlier.role.bytes.prefetch(0)
+    }
   }
 }
 
-// Adds everyone who matches one name, unless they already have a match that's as close.
-fn Register.collect_name(
-  self,
-  edit closest: Closest,
-  written: Str,
-  new_role: Str,
-  role_table: RoleTable,
-) {
-  proved require @describes_all(closest, new_role, role_table)
-
-  claim @describes_all(closest, new_role, role_table)
-  claim every at: Size {
-    if has_exact(old closest, at) { has_exact(closest, at) }
-  }
-
-  claim @has_everyone(closest, Name(written).key)
-
-  hits = @index.search(Name(written))
-  for index, hit in hits {
-    invariant @describes_all(closest, new_role, role_table)
-    invariant every done in hits[..index] { @has_holders(closest, done) }
-
-    @collect_hit(edit closest, written, hit, new_role, role_table)
+fn name_of(person: Person, holder: Holder) -> Str {
+  if holder.detail == main_name {
+    person.name
+  } else {
+    person.aliases[holder.detail - main_name - 1]
   }
 }
 
-spec fn Register.has_holders(self, closest: Closest, hit: Hit) -> Bool {
-  if hit.closeness != :exact { return true }
-  hit.id < @holders.size and every holder in @holders[hit.id] { has_exact(closest, holder.person) }
-}
+fn Register.explain(self, take lead: Lead, new_role: Str, role_table: RoleTable) -> Match {
+  tested claim describes(result, @people[lead.holder.id], new_role, role_table)
+  tested claim result.closeness == lead.closeness
 
-fn Register.collect_hit(
-  self,
-  edit closest: Closest,
-  written: Str,
-  hit: Hit,
-  new_role: Str,
-  role_table: RoleTable,
-) {
-  proved require @describes_all(closest, new_role, role_table)
-
-  claim @describes_all(closest, new_role, role_table)
-  claim every at: Size {
-    if has_exact(old closest, at) { has_exact(closest, at) }
-  }
-
-  claim @has_holders(closest, hit)
-
-  for holder in @holders[hit.id] {
-    earlier = closest.get(holder.person)?.closeness
-    if earlier is some(closeness) and Int(closeness) <= Int(hit.closeness) { continue }
-    closest[holder.person] = @explain(written, hit, holder, new_role, role_table)
-  }
-}
-
-fn Register.explain(
-  self,
-  new_name: Str,
-  hit: Hit,
-  holder: Holder,
-  new_role: Str,
-  role_table: RoleTable,
-) -> Match {
-  claim describes(result, @people[holder.person], new_role, role_table)
-  claim result.closeness == hit.closeness
-
-  person = @people[holder.person]
+  person = @people[lead.holder.id]
   weighed = role_table.weigh(new_role, person.cases)
   Match {
     person_id: person.id,
     person_name: person.name,
-    new_name,
-    stored_name: if holder.alias is some(alias) { person.aliases[alias] } else { person.name },
-    closeness: hit.closeness,
-    pairs: hit.pairs,
+    new_name: lead.new_name,
+    stored_name: name_of(person, lead.holder),
+    closeness: lead.closeness,
+    pairs: take lead.pairs,
     concern: overall_concern(weighed),
     roles: weighed,
   }

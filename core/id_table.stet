@@ -4,11 +4,15 @@
 // A slot holds one more than an id, or 0 if it's empty. The table has more slots than ids, so the
 // bits above `bits` are spare. They hold more of the hash, which saves looking at most wrong
 // things.
-pub type IdTable { count: Size = 0, bits: Bits = 2, slots: List<u32> = [0, 0, 0, 0] }
+pub type IdTable { count: Size = 0, bits: Bits, slots: List<u32> }
 
 type Bits = Int where 2 <= it <= 40
 
-pub fn IdTable.new() -> IdTable { IdTable {} }
+// The table has room for at least `room` ids before it has to grow.
+pub fn IdTable.new(room: Size = 0) -> IdTable {
+  bits = u64(room).bit_width() + 2
+  IdTable { bits, slots: List.filled(1 << bits, 0) }
+}
 
 fn IdTable.home(self, hash: u64) -> Size { Int(hash >> (64 - @bits)) }
 

@@ -27,9 +27,9 @@ pub fn NameIndex.find(self, key: Str) -> NameId? { @ids.get(key) }
 
 // Returns the name's id, which is a new one only if the name is new.
 pub fn NameIndex.add(edit self, name: Name) -> NameId {
-  claim @find(name.key) == result
-  claim every key: Text { key == name.key or @find(key) == (old self).find(key) }
-  claim if (old self).find(name.key) is some(known) { result == known }
+  tested claim @find(name.key) == result
+  tested claim every key: Text { key == name.key or @find(key) == (old self).find(key) }
+  tested claim if (old self).find(name.key) is some(known) { result == known }
 
   if @find(name.key) is some(known) { return known }
 
@@ -46,7 +46,7 @@ pub fn NameIndex.add(edit self, name: Name) -> NameId {
 
 // Returns every stored name that matches, in the order in which they were added.
 pub fn NameIndex.search(self, name: Name) -> List<Hit> {
-  claim if @find(name.key) is some(id) {
+  tested claim if @find(name.key) is some(id) {
     result.any(hit => hit.id == id and hit.closeness == :exact)
   }
 

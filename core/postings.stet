@@ -5,26 +5,27 @@
 // first letters of its other parts allow a link by an initial.
 
 import sorted/numbers
+import ./id_lists { IdLists, Item }
 import ./vocabulary { Entry, Similar }
 import ./words { Word, code_at, is_short, section_of, sections }
 
 // Names are numbered from 0, in the order in which they were first added.
 pub type NameId = u32
 
-// A name that has some word. `others` describes the rest of the name. Its bottom five bits are the
-// code that its short part starts with, or 0 if it has none, and those above have a bit for the
-// code that each of its parts starts with. It's never 0.
-data Posting { name: NameId, others: u32 }
+// The id of a name that has some word. The detail describes the rest of the name. Its bottom five
+// bits are the code that its short part starts with, or 0 if it has none, and those above have a
+// bit for the code that each of its parts starts with.
+type Posting = Item
 
 // In place of a short part's code, this keeps a name whatever the new one is. It's for a name with
 // several short parts, or with no other part at all.
 const always_kept = 31
 
-// Most words are in only one name, whose posting is the word's head. Otherwise the head's `others`
-// is 0, and its `name` is a position in `lists`.
-pub type Postings { heads: List<List<Posting>>, lists: List<List<Posting>> }
+pub type Postings { by_section: List<IdLists> }
 
-pub fn Postings.new() -> Postings { Postings { heads: List.filled(sections, []), lists: [] } }
+pub fn Postings.new() -> Postings {
+  Postings { by_section: List.filled(sections, IdLists.new()) }
+}
 
 // The codes that some parts start with, as bits.
 type Starts { once: u32 = 0, twice: u32 = 0 }
@@ -65,7 +66,7 @@ fn Outline.beside(self, word: Word) -> (u32, u32) {
 
 // Starts to load what `add` or `of` will need.
 pub fn Postings.prefetch(self, word: Word, number: u32) {
-  @heads[section_of(word)].prefetch(number)
+  @by_section[section_of(word)].prefetch(number)
 }
 
 // Files a name under one of its parts, and returns how many names have that word now. A section's
@@ -78,28 +79,12 @@ pub fn Postings.add(edit self, part: Entry, name: NameId, outline: Outline) -> S
     short_starts.trailing_zeros() % 32
   }
 
-  posting = Posting { name, others: starts << 5 | u32(short_code) }
-  edit heads = @heads[section_of(part.word)]
-  if part.number == heads.size {
-    heads.push(posting)
-    return 1
-  }
-
-  head = heads[part.number]
-  if head.others == 0 {
-    @lists[head.name].push(posting)
-    return @lists[head.name].size
-  }
-
-  heads[part.number] = Posting { name: u32(@lists.size), others: 0 }
-  @lists.push([head, posting])
-  2
+  posting = Posting { id: name, detail: starts << 5 | u32(short_code) }
+  @by_section[section_of(part.word)].add(part.number, posting)
 }
 
 fn Postings.of(self, similar: Similar) -> [Posting] {
-  heads = @heads[section_of(similar.word)]
-  head = heads[similar.number]
-  if head.others == 0 { @lists[head.name] } else { heads[similar.number..similar.number + 1] }
+  @by_section[section_of(similar.word)].get(similar.number)
 }
 
 // Returns every name that matches one with these parts, and a few that don't, in order. `similar`
@@ -157,12 +142,12 @@ inline fn Search.visit(edit self, runs: [[Posting]], beside: (u32, u32), should_
   var count = @count
   for run in runs {
     for posting in run {
-      at = Int(posting.name >> 6) & (marks.size - 1)
-      is_marked = u32.wrap(marks[at] >> (posting.name & 63))
-      has_initial = wanted_short_codes >> (posting.others & 31)
-      found[count] = posting.name
-      count += Int(((is_marked | has_initial) & 1) | (posting.others & wanted_starts) != 0)
-      if should_mark { marks[at] |= u64(1) << (posting.name & 63) }
+      at = Int(posting.id >> 6) & (marks.size - 1)
+      is_marked = u32.wrap(marks[at] >> (posting.id & 63))
+      has_initial = wanted_short_codes >> (posting.detail & 31)
+      found[count] = posting.id
+      count += Int(((is_marked | has_initial) & 1) | (posting.detail & wanted_starts) != 0)
+      if should_mark { marks[at] |= u64(1) << (posting.id & 63) }
     }
   }
 
