@@ -52,9 +52,9 @@ const main_name = 1
 
 pub fn Register.new() -> Register { Register {} }
 
-// Whether the name with this key leads to the person at this position.
-spec fn Register.is_filed(self, key: Str, person: Int) -> Bool {
-  @index.find(key) is some(id)
+// Whether this name leads to the person at this position.
+spec fn Register.is_filed(self, written: Str, person: Int) -> Bool {
+  @index.find(Name(written)) is some(id)
     and id < @holders.count()
     and any holder in @holders.get(id) { holder.id == person }
 }
@@ -64,10 +64,10 @@ pub fn Register.add(edit self, take person: Person) {
 
   // The person is filed under all of their names, and nobody else is lost.
   tested claim @people == old @people + [old person]
-  tested claim @is_filed(Name(old person.name).key, position)
-  tested claim every alias in old person.aliases { @is_filed(Name(alias).key, position) }
-  tested claim every key: Text, other: Size {
-    if (old self).is_filed(key, other) { @is_filed(key, other) }
+  tested claim @is_filed(old person.name, position)
+  tested claim every alias in old person.aliases { @is_filed(alias, position) }
+  tested claim every name: Text, other: Size {
+    if (old self).is_filed(name, other) { @is_filed(name, other) }
   }
 
   @add_name(person.name, Holder { id: u32(@people.size), detail: main_name })
@@ -79,12 +79,12 @@ pub fn Register.add(edit self, take person: Person) {
 }
 
 fn Register.add_name(edit self, written: Str, holder: Holder) {
-  tested claim @is_filed(Name(written).key, holder.id)
-  tested claim every key: Text, other: Size {
-    if (old self).is_filed(key, other) { @is_filed(key, other) }
+  tested claim @is_filed(written, holder.id)
+  tested claim every name: Text, other: Size {
+    if (old self).is_filed(name, other) { @is_filed(name, other) }
   }
 
-  _ = @holders.add(@index.add(Name(written)), holder)
+  _ = @holders.add(@index.add(written), holder)
 }
 
 // Says why a name is too incomplete to check, or returns none if it's complete. An intake form can
@@ -106,10 +106,8 @@ pub fn Register.check(self, parties: [Party], role_table: RoleTable) -> Report {
 
   // An exact name or alias is always returned.
   tested claim every at, party in parties {
-    @returns_everyone(Name(party.name).key, result.findings[at].matches)
-      and every alias in party.aliases {
-        @returns_everyone(Name(alias).key, result.findings[at].matches)
-      }
+    @returns_everyone(party.name, result.findings[at].matches)
+      and every alias in party.aliases { @returns_everyone(alias, result.findings[at].matches) }
   }
 
   // Each match is weighed by that person's own cases.
@@ -128,9 +126,9 @@ pub fn Register.check(self, parties: [Party], role_table: RoleTable) -> Report {
   }
 }
 
-spec fn Register.returns_everyone(self, key: Str, matches: [Match]) -> Bool {
+spec fn Register.returns_everyone(self, written: Str, matches: [Match]) -> Bool {
   every at, person in @people {
-    if @is_filed(key, at) {
+    if @is_filed(written, at) {
       any found in matches { found.person_id == person.id and found.closeness == :exact }
     }
   }
@@ -163,8 +161,8 @@ fn incomplete_names_of(party: Party) -> List<IncompleteName> {
 }
 
 fn Register.matches_for(self, party: Party, role_table: RoleTable) -> List<Match> {
-  tested claim @returns_everyone(Name(party.name).key, result)
-  tested claim every alias in party.aliases { @returns_everyone(Name(alias).key, result) }
+  tested claim @returns_everyone(party.name, result)
+  tested claim every alias in party.aliases { @returns_everyone(alias, result) }
   tested claim every found in result {
     any person in @people { describes(found, person, party.role, role_table) }
   }

@@ -1,57 +1,108 @@
 // The distinct names in a register, and the search for those that match a new name. A name is
 // stored and compared once, however many people have it.
 
+import ./id_table { IdTable }
 import ./likeness { Likeness }
-import ./names { Name }
+import ./name_parts { NameParts }
+import ./names { Name, max_simple_parts, read_simple }
 import ./pairing { Closeness, Link, best_pairs, closeness_of }
 import ./postings { NameId, Outline, Postings }
 import ./query { Query }
-import ./vocabulary { Vocabulary }
-import ./words { Word }
+import ./vocabulary { Entry, Vocabulary }
+import ./words { Word, hash_of, pack }
 
 // A part of the new name and its partner in the stored name, both folded.
 pub data Pair { new: Text, stored: Text, likeness: Likeness }
 
 pub data Hit { id: NameId, closeness: Closeness, pairs: List<Pair> }
 
+// A name is simple if its key is just its parts, and they're all regular. Nearly every name is.
 pub type NameIndex {
-  ids: Map<Text, NameId> = Map(),  // By each name's key.
-  parts: List<List<Word>> = [],    // By NameId.
+  simple_ids: IdTable = IdTable.new(),   // By the names' parts.
+  other_ids: Map<Text, NameId> = Map(),  // By the names' keys.
+  is_simple: List<Bool> = [],            // By NameId.
+  parts: NameParts = NameParts.new(),
   vocabulary: Vocabulary = Vocabulary.new(),
   postings: Postings = Postings.new(),
 }
 
 pub fn NameIndex.new() -> NameIndex { NameIndex {} }
 
-pub fn NameIndex.find(self, key: Str) -> NameId? { @ids.get(key) }
+// Returns none if the name isn't simple.
+fn simple_parts_of(name: Name) -> List<Word>? {
+  if name.key != name.parts.join(" ") { return none }
+  parts = name.parts.filter_map(part => pack(part))
+  if parts.size == name.parts.size { parts } else { none }
+}
+
+fn hash_of_parts(parts: [Word]) -> u64 {
+  var hash: u64 = 0
+  for word in parts { hash = hash_of(hash ^ word) }
+  hash
+}
+
+pub fn NameIndex.find(self, name: Name) -> NameId? {
+  if simple_parts_of(name) is some(parts) { @find_simple(parts) } else { @other_ids.get(name.key) }
+}
+
+fn NameIndex.find_simple(self, parts: [Word]) -> NameId? {
+  @simple_ids.find(hash_of_parts(parts), id => @parts.of(id) == parts)
+}
 
 // Returns the name's id, which is a new one only if the name is new.
-pub fn NameIndex.add(edit self, name: Name) -> NameId {
-  tested claim @find(name.key) == result
-  tested claim every key: Text { key == name.key or @find(key) == (old self).find(key) }
-  tested claim if (old self).find(name.key) is some(known) { result == known }
+pub fn NameIndex.add(edit self, written: Str) -> NameId {
+  tested claim @find(Name(written)) == result
+  tested claim every other: Text {
+    Name(other).key == Name(written).key or @find(Name(other)) == (old self).find(Name(other))
+  }
 
-  if @find(name.key) is some(known) { return known }
+  tested claim if (old self).find(Name(written)) is some(known) { result == known }
 
-  id = u32(@parts.size)
+  var words = [u64(0); max_simple_parts]
+  if read_simple(written, edit words) is some(count) { return @add_simple(words[..count]) }
+
+  name = Name(written)
+  if simple_parts_of(name) is some(parts) { return @add_simple(parts) }
+  if @other_ids.get(name.key) is some(known) { return known }
+
   entries = name.parts.map(part => @vocabulary.add(part))
   parts = entries.map(entry => entry.word)
+  id = @number(parts, is_simple: false)
   outline = Outline(parts)
-  for entry in entries { _ = @postings.add(entry, id, outline) }
-
-  @ids[name.key] = id
-  @parts.push(parts)
+  for entry in entries { @file(entry, id, outline) }
+  @other_ids[name.key] = id
   id
+}
+
+fn NameIndex.add_simple(edit self, parts: [Word]) -> NameId {
+  for word in parts { @vocabulary.prefetch(word) }
+  if @find_simple(parts) is some(known) { return known }
+
+  id = @number(parts, is_simple: true)
+  outline = Outline(parts)
+  for word in parts { @file(@vocabulary.add_regular(word), id, outline) }
+  id
+}
+
+// Gives a new name its id.
+fn NameIndex.number(edit self, parts: [Word], is_simple: Bool) -> NameId {
+  @parts.push(parts)
+  @is_simple.push(is_simple)
+  @simple_ids.add(id => if @is_simple[id] { hash_of_parts(@parts.of(id)) } else { none })
+}
+
+fn NameIndex.file(edit self, part: Entry, id: NameId, outline: Outline) {
+  _ = @postings.add(part, id, outline)
 }
 
 // Returns every stored name that matches, in the order in which they were added.
 pub fn NameIndex.search(self, name: Name) -> List<Hit> {
-  tested claim if @find(name.key) is some(id) {
+  tested claim if @find(name) is some(id) {
     result.any(hit => hit.id == id and hit.closeness == :exact)
   }
 
   // The exact name is found by its key, so that no rule about likeness can hide it.
-  exact = @find(name.key)
+  exact = @find(name)
   var hits = @inexact_hits(name, exact)
   if exact is some(id) {
     pairs = name.parts.map(part => Pair { new: part, stored: part, likeness: :same })
@@ -65,10 +116,12 @@ pub fn NameIndex.search(self, name: Name) -> List<Hit> {
 fn NameIndex.inexact_hits(self, name: Name, exact: NameId?) -> List<Hit> {
   query = Query(name.parts, @vocabulary)
   var hits = List<Hit>(), links = List<Link>()
-  for id in @postings.candidates(query.parts, query.similar, @parts.size) {
+  candidates = @postings.candidates(query.parts, query.similar, @is_simple.size)
+  for id in candidates { @parts.prefetch(id) }
+  for id in candidates {
     if id == exact { continue }
 
-    stored_parts = @parts[id]
+    stored_parts = @parts.of(id)
     query.link(stored_parts, @vocabulary, edit links)
     links.sort_by(link => link.new)
     chosen = best_pairs(links, name.parts.size, stored_parts.size)

@@ -3,7 +3,7 @@ import ./samples { any_name, office_descriptions, office_titles }
 
 fn compare(new: Str, stored: Str) -> Closeness? {
   var index = NameIndex.new()
-  _ = index.add(Name(stored))
+  _ = index.add(stored)
   index.search(Name(new)).first()?.closeness
 }
 
@@ -35,18 +35,48 @@ test compare {
 
 test "a hit says which parts paired" {
   var index = NameIndex.new()
-  _ = index.add(Name("John Quincy Smith"))
+  _ = index.add("John Quincy Smith")
   expect index.search(Name("Smyth, J."))[0].pairs == [
     Pair { new: "j", stored: "john", likeness: :initial },
     Pair { new: "smyth", stored: "smith", likeness: :misspelled(1) },
   ]
 }
 
+test "names get the same id exactly when they have the same key, however they're read" {
+  written: List<Text> = [
+    "Maria Garcia",
+    "GARCÍA, MARÍA",
+    "Mari\u{301}a Garcia",
+    "Mrs Maria Garcia",
+    "Maria Maria Garcia",
+    "Strauß Ana",
+    "Ana Strauss",
+    "Bin Du",
+    "Du Bin",
+    "",
+    "Mr",
+    "a b c d",
+    "d c b a",
+    "a b c e",
+    "a b c d e f g h i",
+    "i h g f e d c b a",
+    "Иван Garcia",
+    "Garcia иван",
+    "Ana Wolfeschlegel",
+  ]
+
+  var index = NameIndex.new(), keys = Set<Text>()
+  for name in written + written {
+    keys.add(Name(name).key)
+    expect keys.keys()[index.add(name)] == Name(name).key
+  }
+}
+
 test "a search finds the same names as comparing with each one" (_run: u32) {
   var index = NameIndex.new(), stored = List<Name>()
   for _ in 0..40 {
-    name = Name(any_name())
-    if index.add(name) == stored.size { stored.push(name) }
+    written = any_name()
+    if index.add(written) == stored.size { stored.push(Name(written)) }
   }
 
   new = Name(any_name())

@@ -1,5 +1,7 @@
 // Turns a name as someone typed it into the parts that are compared.
 
+part simple_names
+
 import text_search
 import unicode
 

@@ -1,5 +1,6 @@
 import sim
-import ./samples { with_word }
+import ./samples { any_name, any_similar_names, with_word }
+import ./words { unpack }
 
 fn parts_of(written: Str) -> Text { Name(written).parts.join(" ") }
 
@@ -95,4 +96,45 @@ test "swapping the two halves of a name changes nothing" (given: Text, family: T
 // An entry such as "señor" would never be recognized, since names are folded first.
 test "each listed word is written as it's compared" {
   for word in titles.union(particles).union(placeholders) { expect split(fold(word)) == [[word]] }
+}
+
+fn simple_key(written: Str) -> Text? {
+  var words = [u64(0); max_simple_parts]
+  count = try read_simple(written, edit words)
+  words[..count].map(word => unpack(word)).join(" ")
+}
+
+test simple_key {
+  "O'Brien-Núñez, MARÍA J."  => "j maria nunez obrien"
+  "Christophers h g f e d c" => "c christophers d e f g h"
+  "Christopherso Lee"        => none
+  "a b c d e f g h i"        => none
+  "Mrs Garcia"               => none
+  "Garcia Garcia"            => none
+  "Elm 12"                   => none
+  "Иван Lee"                 => none
+}
+
+fn expect_read_alike(written: Str) {
+  key = simple_key(written) else return
+  expect Name(written).key == key and Name(written).parts.join(" ") == key
+}
+
+test "the shortcut reads a name as the long way does" (text: Text) {
+  for written in [text, any_name()] + any_similar_names(5) { expect_read_alike(written) }
+}
+
+test "the shortcut reads every letter and mark as the long way does, whatever is next to it" {
+  for code in 0..0x300 {
+    letter = Char.of(u32(code)) else panic("not a character")
+    for written in ["{letter}", "{letter}a{letter}{letter}e", "é{letter}İ {letter}", "K{letter}ñ"] {
+      expect_read_alike(written)
+    }
+  }
+}
+
+test "the shortcut leaves every listed word to the long way" {
+  for word in titles.union(particles).union(placeholders) {
+    expect simple_key("Ana {word}") is none
+  }
 }
