@@ -91,8 +91,13 @@ fn NameIndex.number(edit self, parts: [Word], is_simple: Bool) -> NameId {
   @simple_ids.add(id => if @is_simple[id] { hash_of_parts(@parts.of(id)) } else { none })
 }
 
+// A word that's in many stored names will be in many new ones. So each time that it gains this many
+// names, the search for it is brought up to date.
+const names_per_preparation = 64
+
 fn NameIndex.file(edit self, part: Entry, id: NameId, outline: Outline) {
-  _ = @postings.add(part, id, outline)
+  names = @postings.add(part, id, outline)
+  if names % names_per_preparation == 0 { @vocabulary.prepare(part.word) }
 }
 
 // Returns every stored name that matches, in the order in which they were added.

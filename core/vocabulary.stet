@@ -8,7 +8,7 @@ import ./names { is_initial }
 import ./shelf { Shelf }
 import ./words {
   Code, Word, codes_of, foreign_section, irregular, irregular_number, irregular_section, is_regular,
-  letters_in, max_length, mixed_section, of_letters, pack, section_of, unpack,
+  length_of, letters_in, max_length, mixed_section, of_letters, pack, section_of, unpack,
 }
 
 // A stored word, and its number in its section.
@@ -20,7 +20,14 @@ pub type Vocabulary {
   shelves: List<Shelf>,  // By length.
   mixed: Lexicon,
   foreign: Lexicon,
+  recalled: Map<Word, Recall> = Map(),
 }
+
+// What sifting found for a common word, when each shelf had `sizes` words. Shelves only grow, so a
+// search for that word need only sift those that have come since.
+type Recall { sizes: ShelfSizes = [0; max_length + 1], similar: List<Similar> = [] }
+
+type ShelfSizes = [Size; max_length + 1]
 
 pub fn Vocabulary.new() -> Vocabulary {
   shelves = List.filled_by(max_length + 1, length => Shelf.new(length))
@@ -50,6 +57,16 @@ pub fn Vocabulary.text_of(self, word: Word) -> Text {
   @lexicon(section_of(word)).words[irregular_number(word)]
 }
 
+// Searches for a word ahead of time, or brings that search up to date. It changes no answer.
+pub fn Vocabulary.prepare(edit self, word: Word) {
+  if not is_regular(word) or length_of(word) == 1 { return }
+
+  var recall = replace(edit @recalled.get_or_insert(word, Recall {}), Recall {})
+  @add_sifted(codes_of(unpack(word)), recall.sizes, edit recall.similar)
+  for length, shelf in @shelves { recall.sizes[length] = shelf.words.size }
+  @recalled[word] = recall
+}
+
 // Adds each stored word that's the same as `part`, a misspelling or a fragment to `found`, once and
 // with the closest of those that it is. Initials are left out, since they're like so many words.
 pub fn Vocabulary.add_similar(self, part: Str, edit found: List<Similar>) {
@@ -62,7 +79,13 @@ pub fn Vocabulary.add_similar(self, part: Str, edit found: List<Similar>) {
   if is_foreign { return }
 
   new = codes_of(part)
-  @add_sifted(new, edit found)
+  if pack(part) is some(word) and @recalled.get(word) is some(recall) {
+    found.extend(recall.similar)
+    @add_sifted(new, recall.sizes, edit found)
+  } else {
+    @add_sifted(new, [0; max_length + 1], edit found)
+  }
+
   @add_shorter_fragments(new, edit found)
   if needs_transpositions(new.size) { @add_transpositions(new, edit found) }
 }
@@ -89,19 +112,21 @@ fn are_near(length: Int, other_length: Int) -> Bool {
   (length - other_length).abs() <= allowed_edits(length, other_length)
 }
 
-// Adds the misspellings, and the longer words that `new` is a fragment of.
-fn Vocabulary.add_sifted(self, new: [Code], edit found: List<Similar>) {
+// Adds the misspellings, and the longer words that `new` is a fragment of, apart from the first
+// `skipped` words of each shelf.
+fn Vocabulary.add_sifted(self, new: [Code], skipped: ShelfSizes, edit found: List<Similar>) {
   var scratch = List<u32>()
   for length, shelf in @shelves {
-    if shelf.words.is_empty() { continue }
+    first = skipped[length]
+    if first == shelf.words.size { continue }
 
     if are_near(new.size, length) {
       limit = allowed_edits(new.size, length)
-      shelf.each_neighbor(new, limit, 0, edit scratch, (number, edits) => {
+      shelf.each_neighbor(new, limit, first, edit scratch, (number, edits) => {
         found.push(Similar { word: shelf.words[number], number, grade: u32(edits) })
       })
     } else if min_fragment_letters <= new.size < length {
-      shelf.each_extension(new, 0, edit scratch, number => {
+      shelf.each_extension(new, first, edit scratch, number => {
         found.push(Similar { word: shelf.words[number], number, grade: fragment_grade })
       })
     }

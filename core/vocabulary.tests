@@ -1,3 +1,4 @@
+import sim
 import ./likeness { likeness_of }
 import ./plain { plain_likeness }
 import ./samples { any_similar_names }
@@ -32,6 +33,17 @@ test "similar words are the ones that the plain version finds, however they're s
   texts = Set.of(any_similar_names(15).flat_map(name => name.words().map(word => copy word))).keys()
   vocabulary = vocabulary_of(texts)
   for part in texts.first_items(10) { vocabulary.expect_plain_answer(texts, part) }
+}
+
+test "preparing a search changes no answer, whatever is added before and after" (_run: u32) {
+  texts = Set.of(any_similar_names(15).flat_map(name => name.words().map(word => copy word))).keys()
+  part = sim.one_of(texts)
+  var vocabulary = Vocabulary.new()
+  for count, text in texts {
+    entry = vocabulary.add(text)
+    if Sim.below(4) == 0 { vocabulary.prepare(pack(part) else entry.word) }
+    if Sim.below(4) == 0 { vocabulary.expect_plain_answer(texts[..=count], part) }
+  }
 }
 
 test "all short words of two letters are alike just as the plain version says" {
