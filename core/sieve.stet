@@ -62,7 +62,7 @@ fn Sieve.lengthen_rows(edit self) {
 // Adds the words from `first` on that may be within `limit` edits of `new` to `survivors`.
 pub fn Sieve.near(self, new: [Code], limit: Size, first: Size, edit survivors: List<u32>) {
   growth = @length - new.size
-  if growth.abs() > limit { return }
+  if growth.abs() > limit or first >= @size { return }
 
   // A letter that survives the edits has moved this far at most, since the rest of the word has to
   // move back, or on, to its own length.
@@ -70,31 +70,10 @@ pub fn Sieve.near(self, new: [Code], limit: Size, first: Size, edit survivors: L
   (back, forward) = (max(-growth, 0) + slack, max(growth, 0) + slack)
 
   // Each edit spoils at most one letter of the longer word.
-  @sift(new, -back, forward, limit - max(growth, 0), first, edit survivors)
-}
-
-// Adds the words from `first` on that may have `new` at position `at` to `survivors`.
-pub fn Sieve.containing(self, new: [Code], at: Size, first: Size, edit survivors: List<u32>) {
-  @sift(new, at, at, 0, first, edit survivors)
-}
-
-// Finds the words that have all but `allowed_misses` of the letters of `new`, each of them from
-// `low` to `high` places after where `new` has it.
-fn Sieve.sift(
-  self,
-  new: [Code],
-  low: Int,
-  high: Int,
-  allowed_misses: Int,
-  first: Size,
-  edit survivors: List<u32>,
-) {
-  if first >= @size { return }
-
-  var probes = List<Probe>(), misses = allowed_misses
+  var misses = limit - max(growth, 0), probes = List<Probe>()
   probes.reserve(new.size)
   for position, code in new {
-    (from, to) = (max(position + low, 0), min(position + high, @length - 1))
+    (from, to) = (max(position - back, 0), min(position + forward, @length - 1))
     if from > to or code > alphabet_size {
       misses -= 1
     } else if @probe(code, from, to) is some(probe) {
@@ -108,6 +87,7 @@ fn Sieve.sift(
     2 => @scan<3>(probes, first, edit survivors)
     3 => @scan<4>(probes, first, edit survivors)
     4 => @scan<5>(probes, first, edit survivors)
+    5 | 6 => @scan<7>(probes, first, edit survivors)
     else => if misses > 0 { @scan<1>([], first, edit survivors) }
   }
 }

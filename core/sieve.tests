@@ -29,17 +29,6 @@ test "a word always survives if it's within the limit" (_run: u32) {
   }
 }
 
-test "a word always survives a search for some of its own letters" (_run: u32) {
-  stored = any_word("abcdefz", 1 + Sim.below(12))
-  for from in 0..stored.size {
-    for to in from..=stored.size {
-      var survivors = List<u32>()
-      sieve_of([stored]).containing(codes_of(stored[from..to]), from, 0, edit survivors)
-      expect survivors == [0]
-    }
-  }
-}
-
 test "across blocks and groups, near words survive and few others do" {
   var rng = random.new(1)
   texts = List.filled_by(4700, _ => random_word(edit rng, "abcdefghijklmnopqrstuvwxyz", 6))

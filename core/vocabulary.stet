@@ -1,6 +1,7 @@
 // Every word in a register's names, and the search for those that are like a part of a new name.
 
-import ./lexicon { Lexicon }
+import ./edges { EdgeIndex, letters_at }
+import ./lexicon { Edge, Lexicon }
 import ./likeness {
   similar_words, Grade, allowed_edits, fragment_grade, min_fragment_letters, needs_transpositions,
 }
@@ -8,7 +9,8 @@ import ./names { is_initial }
 import ./shelf { Shelf }
 import ./words {
   Code, Word, codes_of, foreign_section, irregular, irregular_number, irregular_section, is_regular,
-  length_of, letters_in, max_length, mixed_section, of_letters, pack, section_of, unpack,
+  length_of, letters_in, letters_of, max_length, mixed_section, of_letters, pack, section_of,
+  unpack,
 }
 
 // A stored word, and its number in its section.
@@ -18,13 +20,15 @@ pub data Similar { word: Word, number: u32, grade: Grade }
 
 pub type Vocabulary {
   shelves: List<Shelf>,  // By length.
+  starts: EdgeIndex = EdgeIndex.new(:start),
+  ends: EdgeIndex = EdgeIndex.new(:end),
   mixed: Lexicon,
   foreign: Lexicon,
   recalled: Map<Word, Recall> = Map(),
 }
 
-// What sifting found for a common word, when each shelf had `sizes` words. Shelves only grow, so a
-// search for that word need only sift those that have come since.
+// What the shelves and the edges gave for a common word, when each shelf had `sizes` words. Shelves
+// only grow, so a search for that word need only look at those that have come since.
 type Recall { sizes: ShelfSizes = [0; max_length + 1], similar: List<Similar> = [] }
 
 type ShelfSizes = [Size; max_length + 1]
@@ -46,7 +50,13 @@ pub fn Vocabulary.add(edit self, text: Str) -> Entry {
 }
 
 pub fn Vocabulary.add_regular(edit self, word: Word) -> Entry {
-  Entry { word, number: @shelves[section_of(word)].add(word) }
+  edit shelf = @shelves[section_of(word)]
+  if shelf.find(word) is some(number) { return Entry { word, number } }
+
+  number = shelf.add(word)
+  @starts.add(word, number)
+  @ends.add(word, number)
+  Entry { word, number }
 }
 
 // Starts to load what `add_regular` will need.
@@ -62,7 +72,7 @@ pub fn Vocabulary.prepare(edit self, word: Word) {
   if not is_regular(word) or length_of(word) == 1 { return }
 
   var recall = replace(edit @recalled.get_or_insert(word, Recall {}), Recall {})
-  @add_sifted(codes_of(unpack(word)), recall.sizes, edit recall.similar)
+  @add_searched(codes_of(unpack(word)), recall.sizes, edit recall.similar)
   for length, shelf in @shelves { recall.sizes[length] = shelf.words.size }
   @recalled[word] = recall
 }
@@ -81,9 +91,9 @@ pub fn Vocabulary.add_similar(self, part: Str, edit found: List<Similar>) {
   new = codes_of(part)
   if pack(part) is some(word) and @recalled.get(word) is some(recall) {
     found.extend(recall.similar)
-    @add_sifted(new, recall.sizes, edit found)
+    @add_searched(new, recall.sizes, edit found)
   } else {
-    @add_sifted(new, [0; max_length + 1], edit found)
+    @add_searched(new, [0; max_length + 1], edit found)
   }
 
   @add_shorter_fragments(new, edit found)
@@ -114,21 +124,49 @@ fn are_near(length: Int, other_length: Int) -> Bool {
 
 // Adds the misspellings, and the longer words that `new` is a fragment of, apart from the first
 // `skipped` words of each shelf.
-fn Vocabulary.add_sifted(self, new: [Code], skipped: ShelfSizes, edit found: List<Similar>) {
+fn Vocabulary.add_searched(self, new: [Code], skipped: ShelfSizes, edit found: List<Similar>) {
   var scratch = List<u32>()
   for length, shelf in @shelves {
-    first = skipped[length]
-    if first == shelf.words.size { continue }
+    if skipped[length] == shelf.words.size or not are_near(new.size, length) { continue }
 
-    if are_near(new.size, length) {
-      limit = allowed_edits(new.size, length)
-      shelf.each_neighbor(new, limit, first, edit scratch, (number, edits) => {
-        found.push(Similar { word: shelf.words[number], number, grade: u32(edits) })
-      })
-    } else if min_fragment_letters <= new.size < length {
-      shelf.each_extension(new, first, edit scratch, number => {
-        found.push(Similar { word: shelf.words[number], number, grade: fragment_grade })
-      })
+    limit = allowed_edits(new.size, length)
+    shelf.each_neighbor(new, limit, skipped[length], edit scratch, (number, edits) => {
+      found.push(Similar { word: shelf.words[number], number, grade: u32(edits) })
+    })
+  }
+
+  if min_fragment_letters <= new.size < max_length {
+    @add_extensions(of_letters(letters_in(new), new.size), skipped, edit found)
+  }
+}
+
+fn Vocabulary.add_extensions(self, new: Word, skipped: ShelfSizes, edit found: List<Similar>) {
+  size = length_of(new)
+  var min_length = size + 1
+  while min_length <= max_length and are_near(size, min_length) { min_length += 1 }
+  if min_length > max_length { return }
+
+  var candidates = List<(Size, u32)>()
+  for edge in Edge.all {
+    candidates.clear()
+    index = if edge is :start { @starts } else { @ends }
+    index.each_candidate(
+      new,
+      min_length,
+      (length, number) => number < skipped[length],
+      (length, number) => {
+        @shelves[length].words.prefetch(number)
+        candidates.push((length, number))
+      },
+    )
+
+    for (length, number) in candidates {
+      word = @shelves[length].words[number]
+
+      // A word that has `new` at both edges is only added for its start.
+      if Edge.all.first_where(one => letters_at(one, word, size) == letters_of(new, size)) == edge {
+        found.push(Similar { word, number, grade: fragment_grade })
+      }
     }
   }
 }

@@ -1,7 +1,7 @@
 import sim
 import ./likeness { likeness_of }
 import ./plain { plain_likeness }
-import ./samples { any_similar_names }
+import ./samples { any_similar_names, any_word }
 
 fn vocabulary_of(texts: [Text]) -> Vocabulary {
   var vocabulary = Vocabulary.new()
@@ -33,6 +33,12 @@ test "similar words are the ones that the plain version finds, however they're s
   texts = Set.of(any_similar_names(15).flat_map(name => name.words().map(word => copy word))).keys()
   vocabulary = vocabulary_of(texts)
   for part in texts.first_items(10) { vocabulary.expect_plain_answer(texts, part) }
+}
+
+test "fragments are found at either edge, and once if they're at both" (_run: u32) {
+  alphabet: Str = sim.one_of(["ab", "abq", "az"])
+  texts = Set.of(List.filled_by(200, _ => any_word(alphabet, 1 + Sim.below(12)))).keys()
+  vocabulary_of(texts).expect_plain_answer(texts, any_word(alphabet, 2 + Sim.below(7)))
 }
 
 test "preparing a search changes no answer, whatever is added before and after" (_run: u32) {
