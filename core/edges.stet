@@ -6,6 +6,7 @@ import ./words { Length, Word, hash_of, length_of, letters_of, of_letters }
 const key_letters = 3     // This many letters at a word's edge choose its bucket.
 const tested_letters = 5  // This many are kept there.
 const bucket_bits = 10
+const slots_per_line = 8
 
 // A word's number on its shelf. `mark` has its length, below the letters at its edge.
 data Slot { number: u32, mark: u32 }
@@ -35,6 +36,13 @@ pub fn EdgeIndex.add(edit self, word: Word, number: u32) {
   if length_of(word) <= key_letters { return }
   if @buckets.is_empty() { @buckets = List.filled(1 << bucket_bits, []) }
   @buckets[@bucket_of(word)].push(Slot { number, mark: @mark_of(word) })
+}
+
+// Starts to load what `each_candidate` will read, or only the latest of it.
+pub fn EdgeIndex.prefetch(self, new: Word, is_only_latest: Bool) {
+  bucket = @buckets.get(@bucket_of(new)) else return
+  first = if is_only_latest { bucket.size - bucket.size / 8 } else { 0 }
+  for at in first..bucket.size + slots_per_line by slots_per_line { bucket.prefetch(at) }
 }
 
 // Visits the length and the number of every word of at least `min_length` letters that has `new` at

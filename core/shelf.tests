@@ -31,12 +31,17 @@ test "neighbors and their distances match the plain version" (seed: u32) {
   new = random_word(edit rng, "{alphabet.repeat(5)}я", length)
   (limit, first) = (rng.below(8), rng.below(2) * rng.below(count))
 
-  var expected = List<(u32, Int)>(), found = List<(u32, Int)>(), scratch = List<u32>()
+  var expected = List<(u32, Int)>(), found = List<(u32, Int)>()
   for number in first..shelf.words.size {
     edits = plain_distance(new, unpack(shelf.words[number]))
     if edits <= limit { expected.push((u32(number), edits)) }
   }
 
-  shelf.each_neighbor(codes_of(new), limit, first, edit scratch, (n, e) => found.push((n, e)))
+  var started = shelf.start_search(codes_of(new), limit, first)
+  if edit started is some(search) {
+    shelf.sift(edit search)
+    shelf.each_neighbor(codes_of(new), search, (number, edits) => found.push((number, edits)))
+  }
+
   expect found.sorted() == expected
 }

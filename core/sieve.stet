@@ -8,8 +8,9 @@
 import masks
 import ./words { Code, Length, Word, alphabet_size, code_at }
 
-const block_size = 512  // Rows are cut into blocks of this many words.
-const group_size = 8    // The survivors of this many blocks are collected together.
+const block_size = 512   // Rows are cut into blocks of this many words.
+const group_size = 8     // The survivors of this many blocks are collected together.
+const blocks_ahead = 12  // Each row is loaded this far ahead.
 
 type Block = [u64; block_size / 64]
 
@@ -21,11 +22,8 @@ pub type Sieve {
   size: Size = 0,
   stride: Size = 0,
   blocks: List<Block> = [],
+  densities: List<F32> = [],  // The share of each row's bits that were set, when it last grew.
 }
-
-// Asks whether a word is in either of two rows, given by where they start. They're usually the
-// same.
-data Probe { first: Size, second: Size }
 
 // A longer word is allowed more edits, which can move its letters further.
 pub fn Sieve.new(length: Length) -> Sieve {
@@ -48,21 +46,33 @@ pub fn Sieve.add(edit self, word: Word) {
   @size += 1
 }
 
-fn Sieve.lengthen_rows(edit self) {
+simd fn Sieve.lengthen_rows(edit self) {
   // With an odd stride, the rows' newest blocks don't compete for the same places in the cache.
   (rows, stride) = (alphabet_size * @windows(), (@stride + @stride / 4 + 1) | 1)
   var blocks = List<Block>.filled(rows * stride, [0; 8])
-  for row in 0..rows {
-    blocks.chunk(row, stride)[..@stride].copy_from(@blocks.chunk(row, @stride))
-  }
+  @densities = List.filled_by(rows, row => {
+    filled = @blocks.chunk(row, @stride)
+    blocks.chunk(row, stride)[..@stride].copy_from(filled)
+    F32(filled.sum(block => block.sum(bits => bits.count_ones()))) / F32(max(@size, 1))
+  })
 
   (@blocks, @stride) = (blocks, stride)
 }
 
-// Adds the words from `first` on that may be within `limit` edits of `new` to `survivors`.
-pub fn Sieve.near(self, new: [Code], limit: Size, first: Size, edit survivors: List<u32>) {
+// Asks whether a word is in either of two rows, given by where they start. They're usually the
+// same. `density` is about the share of words that are.
+data Probe { first: Size, second: Size, density: F32 }
+
+// A word from `first` on survives if it misses no more than `misses` of the probes.
+pub type Plan { probes: List<Probe>, misses: Int, first: Size }
+
+const max_misses = 6
+
+// Plans a search for the words from `first` on that may be within `limit` edits of `new`, and
+// starts to load what it will read. Returns none if there can't be any.
+pub fn Sieve.plan(self, new: [Code], limit: Size, first: Size) -> Plan? {
   growth = @length - new.size
-  if growth.abs() > limit or first >= @size { return }
+  if growth.abs() > limit or first >= @size { return none }
 
   // A letter that survives the edits has moved this far at most, since the rest of the word has to
   // move back, or on, to its own length.
@@ -81,41 +91,85 @@ pub fn Sieve.near(self, new: [Code], limit: Size, first: Size, edit survivors: L
     }
   }
 
-  match misses {
-    0 => @scan<1>(probes, first, edit survivors)
-    1 => @scan<2>(probes, first, edit survivors)
-    2 => @scan<3>(probes, first, edit survivors)
-    3 => @scan<4>(probes, first, edit survivors)
-    4 => @scan<5>(probes, first, edit survivors)
-    5 | 6 => @scan<7>(probes, first, edit survivors)
-    else => if misses > 0 { @scan<1>([], first, edit survivors) }
+  if misses < 0 { return none }
+  if misses > max_misses { return Plan { probes: [], misses: 0, first } }
+  if @size - first > group_size * block_size { keep_telling(edit probes, misses) }
+
+  start = first / block_size
+  for block in start..min(start + blocks_ahead, @size.ceil_div(block_size)) {
+    for probe in probes { @prefetch(probe, block) }
   }
+
+  Plan { probes, misses, first }
 }
 
 // Returns none if two windows can't cover the positions, and then every word has to pass.
 fn Sieve.probe(self, code: Code, from: Size, to: Size) -> Probe? {
-  base = (Int(code) - 1) * @windows()
-  (starting, ending) = ((base + from + @width - 1) * @stride, (base + to) * @stride)
   if to - from >= 2 * @width { return none }
-  if to - from >= @width { return Probe { first: starting, second: ending } }
 
-  // Of the windows that would do, one that hangs over the word's edge lets the fewest words pass.
-  row = if from + to < @length { ending } else { starting }
-  Probe { first: row, second: row }
+  base = (Int(code) - 1) * @windows()
+  (starting, ending) = (base + from + @width - 1, base + to)
+  if to - from >= @width {
+    density = min(@densities[starting] * 1.3, 1.0)
+    return Probe { first: starting * @stride, second: ending * @stride, density }
+  }
+
+  row = if @densities[ending] < @densities[starting] { ending } else { starting }
+  Probe { first: row * @stride, second: row * @stride, density: @densities[row] }
+}
+
+// Once only this share of the words is left, comparing them is quicker than reading another row.
+const few_enough: F32 = 0.0015
+
+// Keeps only as many of the probes as are worth reading, starting from those that fewest words
+// pass. Leaving one out lets more words survive, and can't lose any.
+fn keep_telling(edit probes: List<Probe>, misses: Int) {
+  probes.sort_by(probe => probe.density)
+
+  // `within[n + 1]` estimates the share of words that have missed at most n.
+  var within: [F32; max_misses + 2] = [0.0, 1.0, 1.0, 1.0, 1.0, 1.0, 1.0, 1.0]
+  for index in 0..probes.size {
+    density = probes[index].density
+    for n in reverse 1..within.size {
+      within[n] = within[n - 1] + density * (within[n] - within[n - 1])
+    }
+
+    if within[misses + 1] < few_enough { return probes.truncate(index + 1) }
+  }
+}
+
+inline fn Sieve.prefetch(self, probe: Probe, block: Size) {
+  @blocks.prefetch(probe.first + block)
+  @blocks.prefetch(probe.second + block)
+}
+
+// Returns the numbers of the words that survive, in no particular order.
+pub fn Sieve.sift(self, plan: Plan) -> List<u32> {
+  match plan.misses {
+    0 => @scan<1>(plan)
+    1 => @scan<2>(plan)
+    2 => @scan<3>(plan)
+    3 => @scan<4>(plan)
+    4 => @scan<5>(plan)
+    else => @scan<max_misses + 1>(plan)
+  }
 }
 
 // Finds the words that miss fewer than `too_many` of the probes.
-simd fn Sieve.scan<too_many>(self, probes: [Probe], first: Size, edit survivors: List<u32>) {
+simd fn Sieve.scan<too_many>(self, plan: Plan) -> List<u32> {
   blocks = @size.ceil_div(block_size)
-  var passed = [u64(0); 64]
-  for start in first / block_size..blocks by group_size {
+  var survivors = List<u32>(), passed = [u64(0); 64]
+  survivors.reserve(64)
+  for start in plan.first / block_size..blocks by group_size {
     count = min(group_size, blocks - start)
     for offset in 0..count {
       block = start + offset
+      ahead = min(block + blocks_ahead, blocks - 1)
 
       // A bit of `within[n]` is set while its word has missed at most n probes.
       var within = [[u64.max_value(); 8]; too_many]
-      for probe in probes {
+      for probe in plan.probes {
+        @prefetch(probe, ahead)
         (one, other) = (@blocks[probe.first + block], @blocks[probe.second + block])
         for n in reverse 1..too_many {
           for k in 0..8 {
@@ -134,9 +188,11 @@ simd fn Sieve.scan<too_many>(self, probes: [Probe], first: Size, edit survivors:
     while busy != 0 {
       lane = busy.trailing_zeros()
       number = start * block_size + lane * 64 + passed[lane].trailing_zeros()
-      if first <= number < @size { survivors.push(u32(number)) }
+      if plan.first <= number < @size { survivors.push(u32(number)) }
       passed[lane] = masks.clear_first_set_bit(passed[lane])
       busy &= ~(u64(Int(passed[lane] == 0)) << lane)
     }
   }
+
+  survivors
 }

@@ -11,9 +11,8 @@ fn sieve_of(texts: [Text]) -> Sieve {
 }
 
 fn Sieve.survivors(self, new: Str, limit: Size, first: Size = 0) -> List<u32> {
-  var survivors = List<u32>()
-  @near(codes_of(new), limit, first, edit survivors)
-  survivors
+  plan = @plan(codes_of(new), limit, first) else return []
+  @sift(plan).sorted()
 }
 
 test "a word always survives if it's within the limit" (_run: u32) {

@@ -6,7 +6,7 @@ import ./likeness {
   similar_words, Grade, allowed_edits, fragment_grade, min_fragment_letters, needs_transpositions,
 }
 import ./names { is_initial }
-import ./shelf { Shelf }
+import ./shelf { Search, Shelf }
 import ./words {
   Code, Word, codes_of, foreign_section, irregular, irregular_number, irregular_section, is_regular,
   length_of, letters_in, letters_of, max_length, mixed_section, of_letters, pack, section_of,
@@ -26,6 +26,8 @@ pub type Vocabulary {
   foreign: Lexicon,
   recalled: Map<Word, Recall> = Map(),
 }
+  tested claim @shelves.size == max_length + 1
+  tested claim every length, shelf in @shelves { shelf.length == length }
 
 // What the shelves and the edges gave for a common word, when each shelf had `sizes` words. Shelves
 // only grow, so a search for that word need only look at those that have come since.
@@ -125,27 +127,47 @@ fn are_near(length: Int, other_length: Int) -> Bool {
 // Adds the misspellings, and the longer words that `new` is a fragment of, apart from the first
 // `skipped` words of each shelf.
 fn Vocabulary.add_searched(self, new: [Code], skipped: ShelfSizes, edit found: List<Similar>) {
-  var scratch = List<u32>()
+  var searches = List<Search>()
+  searches.reserve(max_length)
   for length, shelf in @shelves {
-    if skipped[length] == shelf.words.size or not are_near(new.size, length) { continue }
+    if shelf.start_search(new, allowed_edits(new.size, length), skipped[length]) is some(search) {
+      searches.push(search)
+    }
+  }
 
-    limit = allowed_edits(new.size, length)
-    shelf.each_neighbor(new, limit, skipped[length], edit scratch, (number, edits) => {
+  // Any longer word that starts or ends with `new` is too long to be a misspelling.
+  var min_length = new.size + 1
+  while min_length <= max_length and are_near(new.size, min_length) { min_length += 1 }
+  stem: Word? = if new.size >= min_fragment_letters and min_length <= max_length {
+    of_letters(letters_in(new), new.size)
+  } else {
+    none
+  }
+
+  if stem is some(word) {
+    @starts.prefetch(word, skipped[min_length] > 0)
+    @ends.prefetch(word, skipped[min_length] > 0)
+  }
+
+  for edit search in searches { @shelves[search.length].sift(edit search) }
+  if stem is some(word) { @add_extensions(word, min_length, skipped, edit found) }
+
+  for search in searches {
+    shelf = @shelves[search.length]
+    shelf.each_neighbor(new, search, (number, edits) => {
       found.push(Similar { word: shelf.words[number], number, grade: u32(edits) })
     })
   }
-
-  if min_fragment_letters <= new.size < max_length {
-    @add_extensions(of_letters(letters_in(new), new.size), skipped, edit found)
-  }
 }
 
-fn Vocabulary.add_extensions(self, new: Word, skipped: ShelfSizes, edit found: List<Similar>) {
+fn Vocabulary.add_extensions(
+  self,
+  new: Word,
+  min_length: Size,
+  skipped: ShelfSizes,
+  edit found: List<Similar>,
+) {
   size = length_of(new)
-  var min_length = size + 1
-  while min_length <= max_length and are_near(size, min_length) { min_length += 1 }
-  if min_length > max_length { return }
-
   var candidates = List<(Size, u32)>()
   for edge in Edge.all {
     candidates.clear()
