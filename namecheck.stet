@@ -209,6 +209,7 @@ fn Register.collect_name(self, edit closest: Closest, new_name: Str) {
 
   hits = @index.search(Name(new_name))
   for hit in hits { @holders.prefetch(hit.id) }
+  for hit in hits { @holders.prefetch_items(hit.id) }
   if closest.leads.is_empty() { closest.positions = IdTable.new(hits.size) }
   closest.leads.reserve(hits.size)
 

@@ -14,6 +14,12 @@ pub fn IdLists.count(self) -> Size { @heads.size }
 // Starts to load what `add` or `get` will need.
 pub fn IdLists.prefetch(self, number: u32) { @heads.prefetch(number) }
 
+// Starts to load what `get` will need next, once `prefetch` has had time.
+pub inline fn IdLists.prefetch_items(self, number: u32) {
+  head = @heads[number]
+  @longer.prefetch(Int(head.id) * Int(head.detail == 0))
+}
+
 // Adds an item to a list, or starts the next list with it. Returns the list's size.
 pub inline fn IdLists.add(edit self, number: u32, item: Item) -> Size {
   require number <= @count(), item.detail != 0

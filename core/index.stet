@@ -5,7 +5,7 @@ import ./id_table { IdTable }
 import ./likeness { Likeness }
 import ./name_parts { NameParts }
 import ./names { Name, max_simple_parts, read_simple }
-import ./pairing { Closeness, Link, best_pairs, closeness_of }
+import ./pairing { Closeness, Link, closeness_of, keep_best_pairs }
 import ./postings { NameId, Outline, Postings }
 import ./query { Query }
 import ./vocabulary { Entry, Vocabulary }
@@ -111,27 +111,27 @@ pub fn NameIndex.search(self, name: Name) -> List<Hit> {
   var hits = @inexact_hits(name, exact)
   if exact is some(id) {
     pairs = name.parts.map(part => Pair { new: part, stored: part, likeness: :same })
-    hits.push(Hit { id, closeness: :exact, pairs })
+    hits.insert(hits.partition_point(hit => hit.id < id), Hit { id, closeness: :exact, pairs })
   }
 
-  hits.sort_by_int(hit => hit.id)
   hits
 }
 
 fn NameIndex.inexact_hits(self, name: Name, exact: NameId?) -> List<Hit> {
   query = Query(name.parts, @vocabulary)
-  var hits = List<Hit>(), links = List<Link>()
   candidates = @postings.candidates(query.parts, query.similar, @is_simple.size)
   for id in candidates { @parts.prefetch(id) }
+
+  var hits = List<Hit>(), links = List<Link>()
+  hits.reserve_exact(candidates.size + 1)
   for id in candidates {
     if id == exact { continue }
 
     stored_parts = @parts.of(id)
     query.link(stored_parts, @vocabulary, edit links)
-    links.sort_by(link => link.new)
-    chosen = best_pairs(links, name.parts.size, stored_parts.size)
-    closeness = closeness_of(chosen, name.parts.size, stored_parts.size) else continue
-    pairs = chosen.map(link => Pair {
+    keep_best_pairs(edit links, name.parts.size, stored_parts.size)
+    closeness = closeness_of(links, name.parts.size, stored_parts.size) else continue
+    pairs = links.map(link => Pair {
       new: name.parts[link.new],
       stored: @vocabulary.text_of(stored_parts[link.stored]),
       likeness: link.likeness,

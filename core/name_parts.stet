@@ -19,10 +19,7 @@ pub fn NameParts.push(edit self, parts: [Word]) {
 }
 
 // Starts to load what `of` will need.
-pub fn NameParts.prefetch(self, id: u32) {
-  @records[id].prefetch(0)
-  @records[id].prefetch(2)
-}
+pub fn NameParts.prefetch(self, id: u32) { @records.prefetch(id) }
 
 pub inline fn NameParts.of(self, id: u32) -> [Word] {
   [first, second, third] = @records[id]

@@ -41,24 +41,81 @@ fn score(likeness: Likeness) -> u32 {
   }
 }
 
-// Returns the links with the highest total score that use no part twice. Taking the best link first
-// wouldn't do, since it may use up the only partner of another part. No two of `links` may join the
-// same two parts.
-pub fn best_pairs(links: [Link], new_count: Size, stored_count: Size) -> List<Link> {
-  if are_separate(links) { return copy links }
+// Keeps the links with the highest total score that use no part twice, in the order of their new
+// parts. Taking the best link first wouldn't do, since it may use up the only partner of another
+// part. No two of `links` may join the same two parts.
+pub fn keep_best_pairs(edit links: List<Link>, new_count: Size, stored_count: Size) {
+  if not are_separate(links) and not keep_clear_winners(edit links) {
+    keep_assigned(edit links, new_count, stored_count)
+  }
 
+  for sorted in 1..links.size {
+    for at in reverse 0..sorted {
+      if links[at].new < links[at + 1].new { break }
+      links.swap(at, at + 1)
+    }
+  }
+}
+
+fn are_rivals(one: Link, other: Link) -> Bool {
+  (one.new == other.new) | (one.stored == other.stored)
+}
+
+// Usually no part has two links, and then there's nothing to choose.
+fn are_separate(links: [Link]) -> Bool {
+  every i, link in links { links[..i].all(other => not are_rivals(link, other)) }
+}
+
+// With more links than this, it's quicker to solve the assignment problem.
+const few_links = 16
+
+// A link is in every best pairing if it's worth more than any two that it keeps out. If such links
+// settle the whole pairing, this keeps them. Otherwise it returns false, and changes nothing.
+fn keep_clear_winners(edit links: List<Link>) -> Bool {
+  if links.size > few_links { return false }
+
+  var left = (u32(1) << links.size) - 1, winners: u32 = 0
+  while left != 0 {
+    (winner, beaten) = clear_winner(links, left) else return false
+    winners |= 1 << winner
+    left &= ~beaten
+  }
+
+  var count = 0
+  for at in 0..links.size {
+    links[count] = links[at]
+    count += Int((winners >> at) & 1)
+  }
+
+  links.truncate(count)
+  true
+}
+
+// Among the links whose bits are set in `left`, finds a winner, and the bits of it and its rivals.
+fn clear_winner(links: [Link], left: u32) -> (Size, u32)? {
+  for at, link in links {
+    if (left >> at) & 1 == 0 { continue }
+
+    var same_new: u32 = 0, same_stored: u32 = 0, beaten: u32 = 0
+    for other_at, other in links {
+      worth = if other_at != at and (left >> other_at) & 1 == 1 { score(other.likeness) } else { 0 }
+      same_new = max(same_new, if other.new == link.new { worth } else { 0 })
+      same_stored = max(same_stored, if other.stored == link.stored { worth } else { 0 })
+      beaten |= u32(Int(are_rivals(link, other))) << other_at
+    }
+
+    if score(link.likeness) > same_new + same_stored { return (at, beaten) }
+  }
+
+  none
+}
+
+fn keep_assigned(edit links: List<Link>, new_count: Size, stored_count: Size) {
   var costs = List.filled(new_count * stored_count, top_score)
   for link in links {
     costs[link.new * stored_count + link.stored] -= score(link.likeness)
   }
 
   partners = graph.min_cost_assignment(new_count, stored_count, costs)
-  links.filter(link => partners[link.new] == u32(link.stored))
-}
-
-// Usually no part has two links, and then there's nothing to choose.
-fn are_separate(links: [Link]) -> Bool {
-  every i, link in links {
-    links[..i].all(other => other.new != link.new and other.stored != link.stored)
-  }
+  links.retain(link => partners[link.new] == u32(link.stored))
 }

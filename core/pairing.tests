@@ -2,6 +2,11 @@ import sim
 
 fn link(new: Size, stored: Size, likeness: Likeness) -> Link { Link { new, stored, likeness } }
 
+fn best_pairs(take links: List<Link>, new_count: Size, stored_count: Size) -> List<Link> {
+  keep_best_pairs(edit links, new_count, stored_count)
+  links
+}
+
 test "the best link is given up when that lets two parts pair" {
   links = [link(0, 0, :same), link(0, 1, :misspelled(1)), link(1, 0, :misspelled(1))]
   expect best_pairs(links, 2, 2) == links[1..]
@@ -51,6 +56,11 @@ test "the pairing is the best one, and matches if any pairing would" (_run: u32)
     expect Set.of(pairs.map(pair => pair.new)).size == pairs.size
     expect Set.of(pairs.map(pair => pair.stored)).size == pairs.size
     expect pairs.sum(pair => Int(score(pair.likeness))) == plain_best_score(links)
+
+    // No shortcut settles a tie in a way of its own.
+    var assigned = copy links
+    keep_assigned(edit assigned, new_count, stored_count)
+    expect pairs == assigned
 
     could_match = links.any(a => {
       a.likeness is not :initial and links.any(b => a.new != b.new and a.stored != b.stored)

@@ -87,6 +87,9 @@ fn Postings.of(self, similar: Similar) -> [Posting] {
   @by_section[section_of(similar.word)].get(similar.number)
 }
 
+const postings_per_line = 8
+const postings_ahead = 256
+
 // Returns every name that matches one with these parts, and a few that don't, in order. `similar`
 // has the similar words of each part.
 pub fn Postings.candidates(
@@ -99,9 +102,13 @@ pub fn Postings.candidates(
     for one in alike { @prefetch(one.word, one.number) }
   }
 
+  for alike in similar {
+    for one in alike { @by_section[section_of(one.word)].prefetch_items(one.number) }
+  }
+
   runs = similar.map(alike => alike.map(one => @of(one)))
   counts = runs.map(part_runs => part_runs.sum(run => {
-    run.prefetch(0)
+    for at in 0..min(run.size, postings_ahead) by postings_per_line { run.prefetch(at) }
     run.size
   }))
 
@@ -141,7 +148,8 @@ inline fn Search.visit(edit self, runs: [[Posting]], beside: (u32, u32), should_
   edit found = @found[..]
   var count = @count
   for run in runs {
-    for posting in run {
+    for index, posting in run {
+      run.prefetch(index + postings_ahead)
       at = Int(posting.id >> 6) & (marks.size - 1)
       is_marked = u32.wrap(marks[at] >> (posting.id & 63))
       has_initial = wanted_short_codes >> (posting.detail & 31)
