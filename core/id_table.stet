@@ -40,7 +40,7 @@ pub inline fn IdTable.find(self, hash: u64, is_it: fn(u32) -> Bool) -> u32? {
 pub inline fn IdTable.add(edit self, hash_of: fn(u32) -> u64?) -> u32 {
   id = u32(@count)
   @count += 1
-  if 2 * @count > @slots.size {
+  if 4 * @count > 3 * @slots.size {
     @bits += 1
     @slots = List.filled(1 << @bits, 0)
     for earlier in 0..id {

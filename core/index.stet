@@ -75,6 +75,7 @@ pub fn NameIndex.add(edit self, written: Str) -> NameId {
 }
 
 fn NameIndex.add_simple(edit self, parts: [Word]) -> NameId {
+  @simple_ids.prefetch(hash_of_parts(parts))
   for word in parts { @vocabulary.prefetch(word) }
   if @find_simple(parts) is some(known) { return known }
 
@@ -120,14 +121,16 @@ pub fn NameIndex.search(self, name: Name) -> List<Hit> {
 fn NameIndex.inexact_hits(self, name: Name, exact: NameId?) -> List<Hit> {
   query = Query(name.parts, @vocabulary)
   candidates = @postings.candidates(query.parts, query.similar, @is_simple.size)
-  for id in candidates { @parts.prefetch(id) }
+
+  // Reading them all first lets the waits for memory overlap.
+  candidates_parts = candidates.map(id => @parts.of(id))
 
   var hits = List<Hit>(), links = List<Link>()
   hits.reserve_exact(candidates.size + 1)
-  for id in candidates {
+  for at, id in candidates {
     if id == exact { continue }
 
-    stored_parts = @parts.of(id)
+    stored_parts = candidates_parts[at]
     query.link(stored_parts, @vocabulary, edit links)
     keep_best_pairs(edit links, name.parts.size, stored_parts.size)
     closeness = closeness_of(links, name.parts.size, stored_parts.size) else continue

@@ -18,9 +18,6 @@ pub fn NameParts.push(edit self, parts: [Word]) {
   }
 }
 
-// Starts to load what `of` will need.
-pub fn NameParts.prefetch(self, id: u32) { @records.prefetch(id) }
-
 pub inline fn NameParts.of(self, id: u32) -> [Word] {
   [first, second, third] = @records[id]
   if first == 0 { return @spilled[Int(second)..Int(third)] }
