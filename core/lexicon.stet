@@ -1,12 +1,18 @@
-// A set of words, stored so that one new word can be compared with 32 of them at a time.
+// A set of words of any length and in any script, stored so that one new word can be compared with
+// 32 of them at a time.
 //
 // Words of the same length share a shelf, which is cut into batches of 32. A batch is stored
 // sideways: a row holds the letter at one position of each of its words, so a row is a vector and
 // a word is a lane.
 
+import ./sieve { Sieve }
+import ./words { Code, shared_code_of }
+
 const lanes = 32
 const block_size = 8   // A lane is a byte, which has a bit for each of eight letters.
 const wide_planes = 3  // Any Char fits in three bytes.
+
+const sifted_size = 64  // A shelf gets a sieve once it has this many words.
 
 type Row = [u8; lanes]
 
@@ -19,13 +25,14 @@ pub type Lexicon {
   pub readonly words: List<Text> = [],
   ids: Map<Text, WordId> = Map(),
   shelves: Map<Shape, Shelf> = Map(),
+  by_edge: Map<u64, List<WordId>> = Map(),  // By `edge_key`.
 }
 
 // A letter takes one row for each of its bytes, which are called planes. Most words need only one.
 data Shape { length: Size, planes: Size }
 
 // The lanes of the last batch that have no word yet hold zeros.
-type Shelf { ids: List<WordId> = [], rows: List<Row> = [] }
+type Shelf { ids: List<WordId> = [], rows: List<Row> = [], sieve: Sieve? = none }
 
 pub fn Lexicon.new() -> Lexicon { Lexicon {} }
 
@@ -53,7 +60,32 @@ pub fn Lexicon.add(edit self, word: Str) -> WordId {
   }
 
   shelf.ids.push(id)
+  if edit shelf.sieve is some(sieve) {
+    sieve.add(position => shared_code_of(letters[position]))
+  } else if shelf.ids.size == sifted_size {
+    shelf.sieve = sieve_of(shelf.ids.map(one => @words[one].char_list()))
+  }
+
+  for edge in Edge.all {
+    if edge_key(letters, edge) is some(key) { @by_edge.get_or_insert(key, []).push(id) }
+  }
+
   id
+}
+
+fn sieve_of(words: [List<Char>]) -> Sieve {
+  var sieve = Sieve.new(words[0].size)
+  for letters in words { sieve.add(position => shared_code_of(letters[position])) }
+  sieve
+}
+
+// Returns the batches that may have a word within `limit` edits of one with these codes.
+fn Shelf.batches_near(self, codes: [Code], limit: Size) -> List<u32> {
+  sieve = @sieve else return List.filled_by(@ids.size.ceil_div(lanes), batch => u32(batch))
+  plan = sieve.plan(codes, limit, 0) else return []
+  var batches = sieve.sift(plan).map(number => number / lanes)
+  batches.dedup()
+  batches
 }
 
 fn planes_for(letters: [Char]) -> Size {
@@ -66,17 +98,24 @@ fn byte_of(letter: Char, plane: Int) -> u8 { u8.wrap(Int(letter) >> (8 * plane))
 // order. An edit inserts, removes or replaces one Char.
 pub fn Lexicon.neighbors(self, word: Str, limit_for: fn(Int) -> Int) -> List<Neighbor> {
   letters = word.char_list()
-  blocks = letters.chunks(block_size).map(chunk => Block.new(chunk))
-  var found = List<Neighbor>()
+  codes = letters.map(letter => shared_code_of(letter))
+  var blocks = List<Block>(), found = List<Neighbor>()
   for shape, shelf in @shelves {
     // No distance is more than the longer length, or less than the difference in length.
     limit = min(limit_for(shape.length), max(shape.length, letters.size))
     if (shape.length - letters.size).abs() > limit { continue }
 
+    batches = shelf.batches_near(codes, limit)
+    if batches.is_empty() { continue }
+
+    if blocks.is_empty() {
+      blocks = letters.chunks(block_size).map(chunk => Block.new(chunk))
+    }
+
     if shape.planes == 1 {
-      scan_distances<1>(shelf, shape.length, blocks, u32(limit), edit found)
+      scan_distances<1>(shelf, batches, shape.length, blocks, u32(limit), edit found)
     } else {
-      scan_distances<wide_planes>(shelf, shape.length, blocks, u32(limit), edit found)
+      scan_distances<wide_planes>(shelf, batches, shape.length, blocks, u32(limit), edit found)
     }
   }
 
@@ -117,6 +156,7 @@ data Steps { up: Row, down: Row }
 
 simd fn scan_distances<planes>(
   shelf: Shelf,
+  batches: [u32],
   length: Size,
   blocks: [Block],
   limit: u32,
@@ -125,8 +165,8 @@ simd fn scan_distances<planes>(
   height = length * planes
   no_steps = Steps { up: [0; lanes], down: [0; lanes] }
   var carries = List.filled(if blocks.size > 1 { length } else { 0 }, no_steps)
-  for batch in 0..shelf.ids.size.ceil_div(lanes) {
-    rows = shelf.rows[batch * height..(batch + 1) * height]
+  for batch in batches {
+    rows = shelf.rows.chunk(batch, height)
 
     // The table's last column starts at `length`, and its steps lead down to the distance.
     var edits = [u32(length); lanes]
@@ -211,58 +251,32 @@ inline fn count_bits(row: Row, mask: u8) -> Row {
 
 pub type Edge = start | end
 
-// Returns each stored word that begins (or ends) with `word`, or that `word` begins (or ends)
-// with, in no particular order. The shorter of the two has to have at least `min_letters` letters.
-pub fn Lexicon.overlaps(self, word: Str, edge: Edge, min_letters: Size) -> List<WordId> {
-  letters = word.char_list()
-  var found = List<WordId>(), wanted = List<u8>()
-  for shape, shelf in @shelves {
-    count = min(shape.length, letters.size)
-    if count < min_letters { continue }
+pub const edge_letters = 3
 
-    (shared, skipped) = match edge {
-      :start => (letters[..count], 0)
-      :end => (letters[letters.size - count..], shape.length - count)
-    }
+// The letters at one edge of a word, as a number. Returns none if the word is too short.
+fn edge_key(letters: [Char], edge: Edge) -> u64? {
+  if letters.size < edge_letters { return none }
 
-    if planes_for(shared) > shape.planes { continue }
-
-    wanted.clear()
-    for letter in shared {
-      for plane in 0..shape.planes { wanted.push(byte_of(letter, plane)) }
-    }
-
-    scan_rows(shelf, shape.length * shape.planes, skipped * shape.planes, wanted, edit found)
+  var key = u64(Int(edge))
+  shared = if edge is :start {
+    letters.first_items(edge_letters)
+  } else {
+    letters.last_items(edge_letters)
   }
 
-  found
+  for letter in shared { key = key << 21 | u64(Int(letter)) }
+  key
 }
 
-// Finds the words that have the bytes `wanted` in consecutive rows, starting at `first_row`.
-simd fn scan_rows(
-  shelf: Shelf,
-  height: Size,
-  first_row: Size,
-  wanted: [u8],
-  edit found: List<WordId>,
-) {
-  for batch in 0..shelf.ids.size.ceil_div(lanes) {
-    var hits = u32.max_value()
-    for offset, byte in wanted {
-      row = shelf.rows[batch * height + first_row + offset]
-      var equal: u32 = 0
-      for k in 0..lanes {
-        equal |= if row[k] == byte { u32(1) << k } else { 0 }
-      }
-
-      hits &= equal
-
-      // Two rows rule out nearly every batch, but a test after only one is hard to predict.
-      if offset > 0 and hits == 0 { break }
-    }
-
-    shelf.each_hit(batch, hits, (id, _) => found.push(id))
-  }
+// Returns each stored word that begins (or ends) with `word`, or that `word` begins (or ends)
+// with, in no particular order. The shorter of the two has to have at least `edge_letters` letters.
+pub fn Lexicon.overlaps(self, word: Str, edge: Edge) -> List<WordId> {
+  key = edge_key(word.char_list(), edge) else return []
+  ids = @by_edge.get(key) else return []
+  ids.filter(id => match edge {
+    :start => @words[id].starts_with(word) or word.starts_with(@words[id])
+    :end => @words[id].ends_with(word) or word.ends_with(@words[id])
+  })
 }
 
 // Visits the id and the lane of each word in the batch whose bit is set in `hits`.

@@ -52,6 +52,19 @@ test "distances match the plain version across batches and blocks" (seed: u32) {
   expect_plain_distances(words, word, rng.below(12))
 }
 
+test "no neighbor is lost on a shelf that has a sieve" (seed: u32) {
+  var rng = random.new(seed)
+  alphabet = alphabets[rng.below(alphabets.size)]
+  length = 4 + rng.below(12)
+  words = List.filled_by(3 * sifted_size, _ => random_word(edit rng, alphabet, length))
+  for _ in 0..3 {
+    var letters = words[rng.below(words.size)].char_list()
+    for _ in 0..rng.below(3) { letters.remove(rng.below(letters.size)) }
+    for _ in 0..rng.below(3) { letters.insert(rng.below(letters.size), 'я') }
+    expect_plain_distances(words, Text.from_chars(letters), rng.below(6))
+  }
+}
+
 test "distances match the plain version for all short words of two letters" {
   var words: List<Text> = [""]
   for index in 0..63 { words.append([words[index] + "a", words[index] + "b"]) }
@@ -78,7 +91,6 @@ test "overlaps match a search of every word" (seed: u32, edge: Edge) {
 
   length = rng.below(7)
   word = random_word(edit rng, alphabet, length)
-  min_letters = rng.below(4)
 
   var expected = List<WordId>()
   for id, stored in Set.of(words).keys() {
@@ -87,8 +99,8 @@ test "overlaps match a search of every word" (seed: u32, edge: Edge) {
       :end => stored.ends_with(word) or word.ends_with(stored)
     }
 
-    if does_overlap and min(length, stored.char_count()) >= min_letters { expected.push(u32(id)) }
+    if does_overlap and min(length, stored.char_count()) >= 3 { expected.push(u32(id)) }
   }
 
-  expect lexicon_of(words).overlaps(word, edge, min_letters).sorted() == expected
+  expect lexicon_of(words).overlaps(word, edge).sorted() == expected
 }

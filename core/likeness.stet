@@ -1,7 +1,6 @@
 // Decides which stored parts could be the same word as a part of a new name.
 
-import ./lexicon { Lexicon, WordId }
-import ./names { is_initial }
+import ./lexicon { Edge, Lexicon, WordId, edge_letters }
 
 pub type Likeness =
   | same
@@ -32,7 +31,7 @@ pub fn likeness_of(grade: Grade) -> Likeness {
   if grade == fragment_grade { :fragment } else { :misspelled(grade) }
 }
 
-pub const min_fragment_letters = 3
+pub const min_fragment_letters = edge_letters
 
 // One edit is allowed for every three letters of the longer word, and always at least one. A single
 // letter is one edit from every other, so it gets none.
@@ -43,38 +42,37 @@ pub fn allowed_edits(length: Int, other_length: Int) -> Int {
 // Two letters that changed places are two edits apart, which is more than a short word is allowed.
 pub fn needs_transpositions(length: Int) -> Bool { allowed_edits(length, length) < 2 }
 
-// Returns the stored words that are like `part`, each with the closest way in which it is.
-pub fn similar_words(lexicon: Lexicon, part: Str) -> Map<WordId, Likeness> {
+// Returns the stored words that are the same as `part`, misspellings or fragments, each with the
+// closest of those that it is.
+pub fn similar_words(lexicon: Lexicon, part: Str) -> Map<WordId, Grade> {
   length = part.char_count()
 
   // Each search replaces the weaker findings of those before it.
-  var similar = Map<WordId, Likeness>()
-  for id in lexicon.overlaps(part, :start, 1) { similar[id] = :initial }
-  if is_initial(part) { return similar }
-
-  for id in lexicon.overlaps(part, :start, min_fragment_letters) { similar[id] = :fragment }
-  for id in lexicon.overlaps(part, :end, min_fragment_letters) { similar[id] = :fragment }
+  var similar = Map<WordId, Grade>()
+  for edge in Edge.all {
+    for id in lexicon.overlaps(part, edge) { similar[id] = fragment_grade }
+  }
 
   if needs_transpositions(length) {
-    for swapped in transpositions(part) {
-      if lexicon.find(swapped) is some(id) { similar[id] = :misspelled(2) }
-    }
+    each_transposition(part.char_list(), swapped => {
+      if lexicon.find(Text.from_chars(swapped)) is some(id) { similar[id] = 2 }
+    })
   }
 
   for near in lexicon.neighbors(part, stored_length => allowed_edits(length, stored_length)) {
-    similar[near.id] = if near.edits == 0 { :same } else { :misspelled(near.edits) }
+    similar[near.id] = u32(near.edits)
   }
 
   similar
 }
 
-fn transpositions(word: Str) -> List<Text> {
-  var swapped = List<Text>()
-  for second in 1..word.char_count() {
-    var letters = word.char_list()
-    letters.swap(second - 1, second)
-    swapped.push(letters.map(letter => "{letter}").join(""))
-  }
+// Visits each different word that's made by swapping two neighboring letters.
+pub fn each_transposition<T: Equal + Plain>(take letters: List<T>, visit: fn([T])) {
+  for second in 1..letters.size {
+    if letters[second - 1] == letters[second] { continue }
 
-  swapped
+    letters.swap(second - 1, second)
+    visit(letters)
+    letters.swap(second - 1, second)
+  }
 }

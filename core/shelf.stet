@@ -3,7 +3,7 @@
 import masks
 import ./id_table { IdTable }
 import ./sieve { Plan, Sieve }
-import ./words { Code, Length, Word, distances, hash_of, lanes }
+import ./words { Code, Length, Word, code_at, distances, hash_of, lanes }
 
 // Words are numbered from 0, in the order in which they were added.
 pub type Shelf {
@@ -27,7 +27,7 @@ pub fn Shelf.find(self, word: Word) -> u32? {
 // Adds a word that isn't there yet, and returns its number.
 pub fn Shelf.add(edit self, word: Word) -> u32 {
   @words.push(word)
-  @sieve.add(word)
+  @sieve.add(position => code_at(word, position))
   @numbers.add(number => hash_of(@words[number]))
 }
 

@@ -1,4 +1,4 @@
-// Rules out most of the regular words of one length, 512 at a time, before any distance is
+// Rules out most of the words of one length, 512 at a time, before any distance is
 // computed.
 //
 // For each letter and each window of a few positions, there's a row with a bit for every word,
@@ -6,7 +6,7 @@
 // way, so a word that's near a new one has most of the new one's letters in the right windows.
 
 import masks
-import ./words { Code, Length, Word, alphabet_size, code_at }
+import ./words { Code, alphabet_size }
 
 const block_size = 512   // Rows are cut into blocks of this many words.
 const group_size = 8     // The survivors of this many blocks are collected together.
@@ -17,7 +17,7 @@ type Block = [u64; block_size / 64]
 // Window j covers the `width` positions that end at j, so those at each end cover fewer letters.
 // The rows lie end to end in `blocks`, `stride` apart, so that a search reads memory in order.
 pub type Sieve {
-  length: Length,
+  length: Size,
   width: Size,
   size: Size = 0,
   stride: Size = 0,
@@ -26,20 +26,21 @@ pub type Sieve {
 }
 
 // A longer word is allowed more edits, which can move its letters further.
-pub fn Sieve.new(length: Length) -> Sieve {
+pub fn Sieve.new(length: Size) -> Sieve {
   Sieve { length, width: if length < 8 { 3 } else { 4 } }
 }
 
 fn Sieve.windows(self) -> Size { @length + @width - 1 }
 
-// Words are numbered from 0, in the order in which they're added.
-pub fn Sieve.add(edit self, word: Word) {
+// Adds a word, given the code at each position. Words are numbered from 0, in the order in which
+// they're added.
+pub inline fn Sieve.add(edit self, code_at: fn(Size) -> Code) {
   if @size == @stride * block_size { @lengthen_rows() }
 
   (windows, stride) = (@windows(), @stride)
   (block, lane, bit) = (@size / block_size, @size % block_size / 64, u64(1) << (@size % 64))
   for position in 0..@length {
-    first = (Int(code_at(word, position)) - 1) * windows + position
+    first = (Int(code_at(position)) - 1) * windows + position
     for row in first..first + @width { @blocks[row * stride + block][lane] |= bit }
   }
 
@@ -143,7 +144,7 @@ inline fn Sieve.prefetch(self, probe: Probe, block: Size) {
   @blocks.prefetch(probe.second + block)
 }
 
-// Returns the numbers of the words that survive, in no particular order.
+// Returns the numbers of the words that survive, in order.
 pub fn Sieve.sift(self, plan: Plan) -> List<u32> {
   match plan.misses {
     0 => @scan<1>(plan)

@@ -2,22 +2,26 @@ import random
 import sim
 import ./plain { plain_distance }
 import ./samples { any_word, random_word }
-import ./words { codes_of, pack }
+import ./words { codes_of }
 
 fn sieve_of(texts: [Text]) -> Sieve {
   var sieve = Sieve.new(texts[0].size)
-  for text in texts { sieve.add(pack(text) else panic("not a regular word")) }
+  for text in texts {
+    codes = codes_of(text)
+    sieve.add(position => codes[position])
+  }
+
   sieve
 }
 
 fn Sieve.survivors(self, new: Str, limit: Size, first: Size = 0) -> List<u32> {
   plan = @plan(codes_of(new), limit, first) else return []
-  @sift(plan).sorted()
+  @sift(plan)
 }
 
 test "a word always survives if it's within the limit" (_run: u32) {
   alphabet: Str = sim.one_of(["abc", "abcdefz", "abcdefghijklmnopqrstuvwxyz"])
-  stored = any_word(alphabet, 1 + Sim.below(12))
+  stored = any_word(alphabet, 1 + Sim.below(20))
   sieve = sieve_of([stored])
   for _ in 0..20 {
     // Letters are moved furthest when they're added at one end and removed from the other.

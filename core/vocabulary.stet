@@ -3,7 +3,8 @@
 import ./edges { EdgeIndex, letters_at }
 import ./lexicon { Edge, Lexicon }
 import ./likeness {
-  similar_words, Grade, allowed_edits, fragment_grade, min_fragment_letters, needs_transpositions,
+  similar_words, Grade, allowed_edits, each_transposition, fragment_grade, min_fragment_letters,
+  needs_transpositions,
 }
 import ./names { is_initial }
 import ./shelf { Search, Shelf }
@@ -99,21 +100,16 @@ pub fn Vocabulary.add_similar(self, part: Str, edit found: List<Similar>) {
   }
 
   @add_shorter_fragments(new, edit found)
-  if needs_transpositions(new.size) { @add_transpositions(new, edit found) }
+  if needs_transpositions(new.size) {
+    each_transposition(new, swapped => @add_if_stored(swapped, 2, edit found))
+  }
 }
 
 fn Vocabulary.add_irregular(self, part: Str, section: Int, edit found: List<Similar>) {
   lexicon = @lexicon(section)
   if lexicon.words.is_empty() { return }
 
-  for number, alike in similar_words(lexicon, part) {
-    grade = match alike {
-      :same => 0
-      :misspelled(edits) => u32(edits)
-      :fragment => fragment_grade
-      :initial => continue
-    }
-
+  for number, grade in similar_words(lexicon, part) {
     found.push(Similar { word: irregular(lexicon.words[number], number), number, grade })
   }
 }
@@ -200,17 +196,6 @@ fn Vocabulary.add_shorter_fragments(self, new: [Code], edit found: List<Similar>
     (start, end) = (new.first_items(length), new.last_items(length))
     @add_if_stored(start, fragment_grade, edit found)
     if end != start { @add_if_stored(end, fragment_grade, edit found) }
-  }
-}
-
-fn Vocabulary.add_transpositions(self, new: [Code], edit found: List<Similar>) {
-  var swapped = copy new
-  for second in 1..new.size {
-    if new[second - 1] == new[second] { continue }
-
-    swapped.swap(second - 1, second)
-    @add_if_stored(swapped, 2, edit found)
-    swapped.swap(second - 1, second)
   }
 }
 

@@ -18,6 +18,9 @@ fn code_of(letter: Char) -> Code {
   if letter is 'a'..='z' { u8(Int(letter) - 'a' + 1) } else { other_letter }
 }
 
+// Gives every letter a code from 1 to 26, so that other letters share those of a to z.
+pub fn shared_code_of(letter: Char) -> Code { u8((Int(letter) - 'a').floor_mod(alphabet_size) + 1) }
+
 pub fn codes_of(text: Str) -> List<Code> {
   var codes = List<Code>()
   codes.reserve(text.size)
@@ -75,11 +78,11 @@ pub fn is_regular(word: Word) -> Bool { section_of(word) <= max_length }
 
 const short_mark: u64 = 1 << 36
 
-// Any other word is known by its number in its section. It too starts with a code from 1 to 26,
-// which is the same for words that start with the same letter.
+// Any other word is known by its number in its section. It too starts with a code, which is
+// the shared one of its first letter.
 pub fn irregular(text: Str, number: u32) -> Word {
   first = text.chars.first() else panic("a word is never empty")
-  code = u64((Int(first) - 'a').floor_mod(alphabet_size) + 1)
+  code = u64(shared_code_of(first))
   code << 59
     | (if text.char_count() <= 2 { short_mark } else { 0 })
     | u64(number) << 4
