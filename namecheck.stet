@@ -117,13 +117,7 @@ pub fn Register.check(self, parties: [Party], role_table: RoleTable) -> Report {
     }
   }
 
-  Report {
-    findings: parties.map(party => Finding {
-      party,
-      incomplete_names: incomplete_names_of(party),
-      matches: @matches_for(party, role_table),
-    }),
-  }
+  Report { findings: parties.map(party => @finding_for(party, role_table)) }
 }
 
 spec fn Register.returns_everyone(self, written: Str, matches: [Match]) -> Bool {
@@ -146,35 +140,38 @@ spec fn describes(found: Match, person: Person, new_role: Str, role_table: RoleT
     and (found.concern == :conflict) == is_conflict
 }
 
-fn incomplete_names_of(party: Party) -> List<IncompleteName> {
-  tested claim if result.is_empty() {
+fn Register.finding_for(self, party: Party, role_table: RoleTable) -> Finding {
+  tested claim if result.incomplete_names.is_empty() {
     gap_in(party.name) is none and every alias in party.aliases { gap_in(alias) is none }
   }
 
-  var incomplete = List<IncompleteName>()
-  if gap_in(party.name) is some(gap) { incomplete.push(IncompleteName { name: party.name, gap }) }
-  for name in party.aliases {
-    if gap_in(name) is some(gap) { incomplete.push(IncompleteName { name, gap }) }
-  }
-
-  incomplete
-}
-
-fn Register.matches_for(self, party: Party, role_table: RoleTable) -> List<Match> {
-  tested claim @returns_everyone(party.name, result)
-  tested claim every alias in party.aliases { @returns_everyone(alias, result) }
-  tested claim every found in result {
+  tested claim @returns_everyone(party.name, result.matches)
+  tested claim every alias in party.aliases { @returns_everyone(alias, result.matches) }
+  tested claim every found in result.matches {
     any person in @people { describes(found, person, party.role, role_table) }
   }
 
-  var closest = Closest {}
-  @collect_name(edit closest, party.name)
-  for alias in party.aliases { @collect_name(edit closest, alias) }
+  var closest = Closest {}, incomplete_names = List<IncompleteName>()
+  @look_for(party.name, edit closest, edit incomplete_names)
+  for alias in party.aliases { @look_for(alias, edit closest, edit incomplete_names) }
 
-  @prefetch_people(closest.leads)
+  Finding {
+    party,
+    incomplete_names,
+    matches: @matches_of(take closest.leads, party.role, role_table),
+  }
+}
+
+fn Register.matches_of(
+  self,
+  take leads: List<Lead>,
+  new_role: Str,
+  role_table: RoleTable,
+) -> List<Match> {
+  @prefetch_people(leads)
   var matches = List<Match>()
-  matches.reserve_exact(closest.leads.size)
-  for lead in take closest.leads { matches.push(@explain(lead, party.role, role_table)) }
+  matches.reserve_exact(leads.size)
+  for lead in take leads { matches.push(@explain(lead, new_role, role_table)) }
 
   matches.sort_by_int(found => rank(found))
   matches
@@ -203,11 +200,19 @@ inline fn Closest.offer(edit self, take lead: Lead) {
   _ = @positions.add(at => hash_of(@leads[at].holder.id))
 }
 
-// Offers everyone who matches one name.
-fn Register.collect_name(self, edit closest: Closest, new_name: Str) {
+// Offers everyone who matches one name, and lists the name if it's incomplete.
+fn Register.look_for(
+  self,
+  new_name: Str,
+  edit closest: Closest,
+  edit incomplete: List<IncompleteName>,
+) {
   from new_name
 
-  hits = @index.search(Name(new_name))
+  name = Name(new_name)
+  if name.gap is some(gap) { incomplete.push(IncompleteName { name: new_name, gap }) }
+
+  hits = @index.search(name)
   for hit in hits { @holders.prefetch(hit.id) }
   for hit in hits { @holders.prefetch_items(hit.id) }
   if closest.leads.is_empty() { closest.positions = IdTable.new(hits.size) }

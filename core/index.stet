@@ -124,6 +124,7 @@ fn NameIndex.inexact_hits(self, name: Name, exact: NameId?) -> List<Hit> {
 
   // Reading them all first lets the waits for memory overlap.
   candidates_parts = candidates.map(id => @parts.of(id))
+  for parts in candidates_parts { parts.prefetch(0) }
 
   var hits = List<Hit>(), links = List<Link>()
   hits.reserve_exact(candidates.size + 1)
