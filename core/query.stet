@@ -11,10 +11,52 @@ pub type Query {
   pub readonly parts: List<Word>,             // Those that aren't regular have no number.
   pub readonly similar: List<List<Similar>>,  // For each part.
   outline: Outline,
-  clues: List<Clue>,  // The same similar words, as a hash table whose empty slots have the word 0.
+  clues: Clues,
 }
 
-data Clue { word: Word = 0, part: u32 = 0, grade: Grade = 0 }
+// The similar words of all the parts, as a hash table whose empty slots have the word 0. A word
+// that's like several parts has one slot, and its other clues are chained in `more`.
+type Clues { slots: List<Clue>, more: List<Clue> = [] }
+
+// `next` is one more than a position in `more`, or 0 at the end of a chain.
+data Clue { word: Word = 0, part: u32 = 0, grade: Grade = 0, next: u32 = 0 }
+
+fn Clues.new(similar: [List<Similar>]) -> Clues {
+  count = similar.sum(alike => alike.size)
+  var clues = Clues { slots: List.filled(2 << u64(count).bit_width(), Clue {}) }
+  for part, alike in similar {
+    for one in alike {
+      at = clues.slot_of(one.word)
+      var clue = Clue { word: one.word, part: u32(part), grade: one.grade }
+      if clues.slots[at].word != 0 {
+        clues.more.push(clues.slots[at])
+        clue.next = u32(clues.more.size)
+      }
+
+      clues.slots[at] = clue
+    }
+  }
+
+  clues
+}
+
+// Returns the slot that has this word, or the empty one that would.
+inline fn Clues.slot_of(self, word: Word) -> Size {
+  var at = Int(hash_of(word).mul_high(u64(@slots.size)))
+  while (@slots[at].word != word) & (@slots[at].word != 0) { at = (at + 1) & (@slots.size - 1) }
+  at
+}
+
+inline fn Clues.each_about(self, word: Word, visit: fn(Clue)) {
+  var clue = @slots[@slot_of(word)]
+  if clue.word == 0 { return }
+
+  visit(clue)
+  while clue.next != 0 {
+    clue = @more[clue.next - 1]
+    visit(clue)
+  }
+}
 
 pub fn Query.new(texts: [Text], vocabulary: Vocabulary) -> Query {
   from texts
@@ -26,34 +68,17 @@ pub fn Query.new(texts: [Text], vocabulary: Vocabulary) -> Query {
     found
   })
 
-  var clues = List.filled(2 << u64(similar.sum(alike => alike.size)).bit_width(), Clue {})
-  for part, alike in similar {
-    for one in alike {
-      var at = home(one.word, clues)
-      while clues[at].word != 0 { at = (at + 1) & (clues.size - 1) }
-      clues[at] = Clue { word: one.word, part: u32(part), grade: one.grade }
-    }
-  }
-
-  Query { texts, outline: Outline(parts), parts, similar, clues }
+  Query { texts, outline: Outline(parts), parts, clues: Clues(similar), similar }
 }
-
-fn home(word: Word, clues: [Clue]) -> Size { Int(hash_of(word).mul_high(u64(clues.size))) }
 
 // Replaces `links` with all of those between the new parts and the stored ones.
 pub fn Query.link(self, stored_parts: [Word], vocabulary: Vocabulary, edit links: List<Link>) {
   links.clear()
   for stored, word in stored_parts {
     first = links.size
-    var at = home(word, @clues)
-    while @clues[at].word != 0 {
-      clue = @clues[at]
-      if clue.word == word {
-        links.push(Link { new: clue.part, stored, likeness: likeness_of(clue.grade) })
-      }
-
-      at = (at + 1) & (@clues.size - 1)
-    }
+    @clues.each_about(word, clue => {
+      links.push(Link { new: clue.part, stored, likeness: likeness_of(clue.grade) })
+    })
 
     if not @outline.may_link_by_initial(word) { continue }
 
