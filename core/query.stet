@@ -62,12 +62,7 @@ pub fn Query.new(texts: [Text], vocabulary: Vocabulary) -> Query {
   from texts
 
   parts = texts.map(text => pack(text) else irregular(text, 0))
-  similar = texts.map(text => {
-    var found = List<Similar>()
-    vocabulary.add_similar(text, edit found)
-    found
-  })
-
+  similar = texts.map(text => vocabulary.similar_to(text))
   Query { texts, outline: Outline(parts), parts, clues: Clues(similar), similar }
 }
 

@@ -3,15 +3,14 @@
 import ./edges { EdgeIndex, letters_at }
 import ./lexicon { Edge, Lexicon }
 import ./likeness {
-  similar_words, Grade, allowed_edits, each_transposition, fragment_grade, min_fragment_letters,
-  needs_transpositions,
+  Grade, allowed_edits, each_transposition, fragment_grade, min_fragment_letters,
+  needs_transpositions, similar_words,
 }
 import ./names { is_initial }
 import ./shelf { Search, Shelf }
 import ./words {
   Code, Word, codes_of, foreign_section, irregular, irregular_number, irregular_section, is_regular,
-  length_of, letters_in, letters_of, max_length, mixed_section, of_letters, pack, section_of,
-  unpack,
+  length_of, letters_of, max_length, mixed_section, of_codes, pack, section_of, unpack,
 }
 
 // A stored word, and its number in its section.
@@ -62,7 +61,7 @@ pub fn Vocabulary.add_regular(edit self, word: Word) -> Entry {
   Entry { word, number }
 }
 
-// Starts to load what `add_regular` will need.
+// Starts to load what adding or finding a regular word will need.
 pub fn Vocabulary.prefetch(self, word: Word) { @shelves[section_of(word)].prefetch(word) }
 
 pub fn Vocabulary.text_of(self, word: Word) -> Text {
@@ -80,18 +79,21 @@ pub fn Vocabulary.prepare(edit self, word: Word) {
   @recalled[word] = recall
 }
 
-// Adds each stored word that's the same as `part`, a misspelling or a fragment to `found`, once and
-// with the closest of those that it is. Initials are left out, since they're like so many words.
-pub fn Vocabulary.add_similar(self, part: Str, edit found: List<Similar>) {
-  if is_initial(part) { return }
+// Returns each stored word that's the same as `part`, a misspelling or a fragment, once and with
+// the closest of those that it is. Initials are left out, since they're like so many words.
+pub fn Vocabulary.similar_to(self, part: Str) -> List<Similar> {
+  var found = List<Similar>()
+  if is_initial(part) { return found }
 
   // Words that have no letter in common aren't alike.
-  is_foreign = irregular_section(part) == foreign_section
   if pack(part) is none { @add_irregular(part, foreign_section, edit found) }
   @add_irregular(part, mixed_section, edit found)
-  if is_foreign { return }
+  if irregular_section(part) == foreign_section { return found }
 
   new = codes_of(part)
+  guesses = guesses_for(new)
+  for guess in guesses { @prefetch(guess.word) }
+
   if pack(part) is some(word) and @recalled.get(word) is some(recall) {
     found.extend(recall.similar)
     @add_searched(new, recall.sizes, edit found)
@@ -99,10 +101,12 @@ pub fn Vocabulary.add_similar(self, part: Str, edit found: List<Similar>) {
     @add_searched(new, [0; max_length + 1], edit found)
   }
 
-  @add_shorter_fragments(new, edit found)
-  if needs_transpositions(new.size) {
-    each_transposition(new, swapped => @add_if_stored(swapped, 2, edit found))
+  for guess in guesses {
+    number = @shelves[length_of(guess.word)].find(guess.word) else continue
+    found.push(Similar { word: guess.word, number, grade: guess.grade })
   }
+
+  found
 }
 
 fn Vocabulary.add_irregular(self, part: Str, section: Int, edit found: List<Similar>) {
@@ -131,11 +135,11 @@ fn Vocabulary.add_searched(self, new: [Code], skipped: ShelfSizes, edit found: L
     }
   }
 
-  // Any longer word that starts or ends with `new` is too long to be a misspelling.
+  // `new` is only a fragment of words that are too long to be misspellings of it.
   var min_length = new.size + 1
   while min_length <= max_length and are_near(new.size, min_length) { min_length += 1 }
   stem: Word? = if new.size >= min_fragment_letters and min_length <= max_length {
-    of_letters(letters_in(new), new.size)
+    of_codes(new)
   } else {
     none
   }
@@ -189,17 +193,24 @@ fn Vocabulary.add_extensions(
   }
 }
 
-fn Vocabulary.add_shorter_fragments(self, new: [Code], edit found: List<Similar>) {
+// A word that may or may not be stored.
+data Guess { word: Word, grade: Grade }
+
+// Returns the similar words that are few enough to look up one by one: the fragments of `new` that
+// are too short to be misspellings, and the transpositions that are too many edits away.
+fn guesses_for(new: [Code]) -> List<Guess> {
+  var guesses = List<Guess>()
   for length in min_fragment_letters..=min(new.size, max_length) {
     if are_near(new.size, length) { break }
 
-    (start, end) = (new.first_items(length), new.last_items(length))
-    @add_if_stored(start, fragment_grade, edit found)
-    if end != start { @add_if_stored(end, fragment_grade, edit found) }
+    (start, end) = (of_codes(new.first_items(length)), of_codes(new.last_items(length)))
+    guesses.push(Guess { word: start, grade: fragment_grade })
+    if end != start { guesses.push(Guess { word: end, grade: fragment_grade }) }
   }
-}
 
-fn Vocabulary.add_if_stored(self, codes: [Code], grade: Grade, edit found: List<Similar>) {
-  word = of_letters(letters_in(codes), codes.size)
-  if @shelves[codes.size].find(word) is some(number) { found.push(Similar { word, number, grade }) }
+  if needs_transpositions(new.size) {
+    each_transposition(new, swapped => guesses.push(Guess { word: of_codes(swapped), grade: 2 }))
+  }
+
+  guesses
 }

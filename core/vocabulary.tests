@@ -16,9 +16,7 @@ fn Vocabulary.expect_plain_answer(self, stored: [Text], part: Str) {
     if alike == "initial" { none } else { (copy text, alike) }
   })
 
-  var found = List<Similar>()
-  @add_similar(part, edit found)
-  expect found.map(one => (@text_of(one.word), "{likeness_of(one.grade)}")).sorted()
+  expect @similar_to(part).map(one => (@text_of(one.word), "{likeness_of(one.grade)}")).sorted()
     == expected.sorted()
 }
 

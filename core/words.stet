@@ -48,12 +48,13 @@ pub fn of_letters(letters: u64, length: Length) -> Word {
   letters <<% (64 - 5 * length) | u64(length)
 }
 
-pub fn letters_in(codes: [Code]) -> u64 {
-  require codes.size <= max_length
+// If a code is `other_letter`, the result is equal to no stored word.
+pub fn of_codes(codes: [Code]) -> Word {
+  require 0 < codes.size <= max_length
 
   var letters: u64 = 0
   for code in codes { letters = letters <<% 5 | u64(code) }
-  letters
+  of_letters(letters, codes.size)
 }
 
 // Returns the first `length` letters, as `of_letters` takes them.
