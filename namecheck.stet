@@ -63,7 +63,7 @@ pub fn Register.add(edit self, take person: Person) {
   spec position = old @people.size
 
   // The person is filed under all of their names, and nobody else is lost.
-  tested claim @people == old @people + [old person]
+  claim @people == old @people + [old person]
   tested claim @is_filed(old person.name, position)
   tested claim every alias in old person.aliases { @is_filed(alias, position) }
   tested claim every name: Text, other: Size {
@@ -95,23 +95,23 @@ pub fn gap_in(name: Str) -> Gap? { Name(name).gap }
 // Looks for every party, by their name and each of their aliases. No match is left out, however
 // many there are and even if the table calls them harmless.
 pub fn Register.check(self, parties: [Party], role_table: RoleTable) -> Report {
-  tested claim result.findings.size == parties.size
+  claim result.findings.size == parties.size
 
   // A name too incomplete to check is never clear.
-  tested claim every at, party in parties {
+  claim every at, party in parties {
     if result.findings[at].verdict() == :clear {
       gap_in(party.name) is none and every alias in party.aliases { gap_in(alias) is none }
     }
   }
 
   // An exact name or alias is always returned.
-  tested claim every at, party in parties {
+  claim every at, party in parties {
     @returns_everyone(party.name, result.findings[at].matches)
       and every alias in party.aliases { @returns_everyone(alias, result.findings[at].matches) }
   }
 
   // Each match is weighed by that person's own cases.
-  tested claim every at, party in parties {
+  claim every at, party in parties {
     every found in result.findings[at].matches {
       any person in @people { describes(found, person, party.role, role_table) }
     }
@@ -141,19 +141,24 @@ spec fn describes(found: Match, person: Person, new_role: Str, role_table: RoleT
 }
 
 fn Register.finding_for(self, party: Party, role_table: RoleTable) -> Finding {
-  tested claim if result.incomplete_names.is_empty() {
+  claim if result.incomplete_names.is_empty() {
     gap_in(party.name) is none and every alias in party.aliases { gap_in(alias) is none }
   }
 
-  tested claim @returns_everyone(party.name, result.matches)
-  tested claim every alias in party.aliases { @returns_everyone(alias, result.matches) }
-  tested claim every found in result.matches {
+  claim @returns_everyone(party.name, result.matches)
+  claim every alias in party.aliases { @returns_everyone(alias, result.matches) }
+  claim every found in result.matches {
     any person in @people { describes(found, person, party.role, role_table) }
   }
 
   var closest = Closest {}, incomplete_names = List<IncompleteName>()
   @look_for(party.name, edit closest, edit incomplete_names)
-  for alias in party.aliases { @look_for(alias, edit closest, edit incomplete_names) }
+  for index, alias in party.aliases {
+    invariant @has_everyone(closest.leads, party.name)
+    invariant every done in party.aliases[..index] { @has_everyone(closest.leads, done) }
+
+    @look_for(alias, edit closest, edit incomplete_names)
+  }
 
   Finding {
     party,
@@ -168,13 +173,32 @@ fn Register.matches_of(
   new_role: Str,
   role_table: RoleTable,
 ) -> List<Match> {
+  claim every lead in old leads {
+    any found in result { @comes_from(found, lead) }
+  }
+
+  claim every found in result {
+    any person in @people { describes(found, person, new_role, role_table) }
+  }
+
   @prefetch_people(leads)
   var matches = List<Match>()
   matches.reserve_exact(leads.size)
-  for lead in take leads { matches.push(@explain(lead, new_role, role_table)) }
+  for index, lead in take leads {
+    invariant matches.size == index
+    invariant every at in 0..index { @comes_from(matches[at], (old leads)[at]) }
+
+    matches.push(@explain(lead, new_role, role_table))
+  }
 
   matches.sort_by_int(found => rank(found))
   matches
+}
+
+spec fn Register.comes_from(self, found: Match, lead: Lead) -> Bool {
+  lead.holder.id < @people.size
+    and found.person_id == @people[lead.holder.id].id
+    and found.closeness == lead.closeness
 }
 
 // Harmless matches come last, and otherwise the order is by closeness and then by concern.
@@ -188,8 +212,32 @@ data Lead { holder: Holder, new_name: Str, closeness: Closeness, pairs: List<Pai
 // Each person's closest lead so far, in the order in which they were first met.
 type Closest { leads: List<Lead> = [], positions: IdTable = IdTable.new() }
 
+spec fn has_exact(leads: [Lead], person: Int) -> Bool {
+  any lead in leads { lead.holder.id == person and lead.closeness == :exact }
+}
+
+spec fn keeps_exact(before: [Lead], after: [Lead]) -> Bool {
+  every person: Size {
+    if has_exact(before, person) { has_exact(after, person) }
+  }
+}
+
+spec fn Register.has_everyone(self, leads: [Lead], written: Str) -> Bool {
+  every person: Size {
+    if @is_filed(written, person) { has_exact(leads, person) }
+  }
+}
+
+spec fn Register.has_holders(self, leads: [Lead], hit: Hit) -> Bool {
+  if hit.closeness != :exact { return true }
+  hit.id < @holders.count() and every holder in @holders.get(hit.id) { has_exact(leads, holder.id) }
+}
+
 // Keeps the lead, unless its person already has one that's as close.
-inline fn Closest.offer(edit self, take lead: Lead) {
+fn Closest.offer(edit self, take lead: Lead) {
+  claim keeps_exact(old @leads, @leads)
+  claim if old lead.closeness == :exact { has_exact(@leads, old lead.holder.id) }
+
   person = lead.holder.id
   if @positions.find(hash_of(person), at => @leads[at].holder.id == person) is some(at) {
     if Int(lead.closeness) < Int(@leads[at].closeness) { @leads[at] = lead }
@@ -209,6 +257,10 @@ fn Register.look_for(
 ) {
   from new_name
 
+  claim incomplete.size == old incomplete.size + Int(gap_in(new_name) is not none)
+  claim keeps_exact(old closest.leads, closest.leads)
+  claim @has_everyone(closest.leads, new_name)
+
   name = Name(new_name)
   if name.gap is some(gap) { incomplete.push(IncompleteName { name: new_name, gap }) }
 
@@ -218,19 +270,26 @@ fn Register.look_for(
   if closest.leads.is_empty() { closest.positions = IdTable.new(hits.size) }
   closest.leads.reserve(hits.size)
 
-  for hit in take hits {
-    holders = @holders.get(hit.id)
-    closeness = hit.closeness
-    for holder in holders[..holders.size - 1] {
-      closest.offer(Lead { holder, new_name, closeness, pairs: hit.pairs })
-    }
+  spec all_hits = hits
+  for index, hit in take hits {
+    invariant keeps_exact(old closest.leads, closest.leads)
+    invariant every done in all_hits[..index] { @has_holders(closest.leads, done) }
 
-    closest.offer(Lead {
-      holder: holders[holders.size - 1],
-      new_name,
-      closeness,
-      pairs: take hit.pairs,
-    })
+    @offer_holders(edit closest, new_name, hit)
+  }
+}
+
+// The last holder gets the hit's own pairs, so most hits need no copy of them.
+fn Register.offer_holders(self, edit closest: Closest, new_name: Str, take hit: Hit) {
+  from new_name
+
+  claim keeps_exact(old closest.leads, closest.leads)
+  claim @has_holders(closest.leads, old hit)
+
+  holders = @holders.get(hit.id)
+  for index, holder in holders {
+    pairs = if index + 1 < holders.size { copy hit.pairs } else { hit.pairs.take() }
+    closest.offer(Lead { holder, new_name, closeness: hit.closeness, pairs })
   }
 }
 
@@ -266,8 +325,8 @@ fn name_of(person: Person, holder: Holder) -> Str {
 }
 
 fn Register.explain(self, take lead: Lead, new_role: Str, role_table: RoleTable) -> Match {
-  tested claim describes(result, @people[lead.holder.id], new_role, role_table)
-  tested claim result.closeness == lead.closeness
+  claim describes(result, @people[lead.holder.id], new_role, role_table)
+  claim @comes_from(result, old lead)
 
   person = @people[lead.holder.id]
   weighed = role_table.weigh(new_role, person.cases)

@@ -219,6 +219,29 @@ test "every detail of the matches, and their order, is as the plain version has 
   expect register_of(people).finding(party).matches == plain_matches(people, party)
 }
 
+test "everyone is still found exactly, however many are added after them" (_run: u32) {
+  written = any_similar_names(40) + List.filled_by(40, _ => any_name())
+  people = List.filled_by(40, n => person("{n}", written[n], "client", [written[40 + n]]))
+  register = register_of(people)
+  for _ in 0..5 {
+    one = sim.one_of(people)
+    matches = register.finding(opponent(sim.one_of([one.name] + one.aliases))).matches
+    expect matches.any(found => found.person_id == one.id and found.closeness == :exact)
+  }
+}
+
+test "a search for a common word still finds the similar ones that were added last" {
+  people = List.filled_by(130, n => person("{n}", "Maria Unit{n}", "client"))
+    + ["Marie Lee", "Marianella Lee", "Annamaria Lee", "Mar Lee", "Mraia Lee", "M. Lee"].map(
+      name => person(name, name, "witness")
+    )
+
+  register = register_of(people)
+  expect register.finding(opponent("Maria Lee")).matches.size == 6
+  party = opponent(each("Maria Lee", "Maria", "Maria U.", "Maria Unit7"))
+  expect register.finding(party).matches == plain_matches(people, party)
+}
+
 test "the order of the words never matters, in a party or in the register" (seed: u32) {
   var rng = random.new(seed), stored = List.filled_by(20, _ => any_words()), new = any_words()
   before = summary(stored, new)

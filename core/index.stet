@@ -103,9 +103,7 @@ fn NameIndex.file(edit self, part: Entry, id: NameId, outline: Outline) {
 
 // Returns every stored name that matches, in the order in which they were added.
 pub fn NameIndex.search(self, name: Name) -> List<Hit> {
-  tested claim if @find(name) is some(id) {
-    result.any(hit => hit.id == id and hit.closeness == :exact)
-  }
+  claim if @find(name) is some(id) { result.any(hit => hit.id == id and hit.closeness == :exact) }
 
   // The exact name is found by its key, so that no rule about likeness can hide it.
   exact = @find(name)

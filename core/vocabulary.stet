@@ -26,8 +26,8 @@ pub type Vocabulary {
   foreign: Lexicon,
   recalled: Map<Word, Recall> = Map(),
 }
-  tested claim @shelves.size == max_length + 1
-  tested claim every length, shelf in @shelves { shelf.length == length }
+  claim @shelves.size == max_length + 1
+  claim every length, shelf in @shelves { shelf.length == length }
 
 // What the shelves and the edges gave for a common word, when each shelf had `sizes` words. Shelves
 // only grow, so a search for that word need only look at those that have come since.
