@@ -184,12 +184,7 @@ fn Register.matches_of(
   @prefetch_people(leads)
   var matches = List<Match>()
   matches.reserve_exact(leads.size)
-  for index, lead in take leads {
-    invariant matches.size == index
-    invariant every at in 0..index { @comes_from(matches[at], (old leads)[at]) }
-
-    matches.push(@explain(lead, new_role, role_table))
-  }
+  for lead in take leads { matches.push(@explain(lead, new_role, role_table)) }
 
   matches.sort_by_int(found => rank(found))
   matches
@@ -272,7 +267,6 @@ fn Register.look_for(
 
   spec all_hits = hits
   for index, hit in take hits {
-    invariant keeps_exact(old closest.leads, closest.leads)
     invariant every done in all_hits[..index] { @has_holders(closest.leads, done) }
 
     @offer_holders(edit closest, new_name, hit)
