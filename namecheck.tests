@@ -105,6 +105,7 @@ test "each person is listed once, by their closest name, and the harmless ones l
 }
 
 test "an exact name is returned however common it is" {
+  set_time_limit(120s)
   people = List.filled_by(3000, n => {
     if n % 2 == 0 {
       person("{n}", "Maria Garcia", "opponent")

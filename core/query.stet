@@ -61,6 +61,8 @@ inline fn Clues.each_about(self, word: Word, visit: fn(Clue)) {
 pub fn Query.new(texts: [Text], vocabulary: Vocabulary) -> Query {
   from texts
 
+  require texts.all(text => not text.is_empty())
+
   parts = texts.map(text => pack(text) else irregular(text, 0))
   similar = texts.map(text => vocabulary.similar_to(text))
   Query { texts, outline: Outline(parts), parts, clues: Clues(similar), similar }

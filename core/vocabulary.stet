@@ -45,6 +45,8 @@ fn Vocabulary.lexicon(self, section: Int) -> edit Lexicon {
 }
 
 pub fn Vocabulary.add(edit self, text: Str) -> Entry {
+  require not text.is_empty()
+
   if pack(text) is some(word) { return @add_regular(word) }
 
   number = @lexicon(irregular_section(text)).add(text)

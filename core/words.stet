@@ -82,6 +82,8 @@ const short_mark: u64 = 1 << 36
 // Any other word is known by its number in its section. It too starts with a code, which is
 // the shared one of its first letter.
 pub fn irregular(text: Str, number: u32) -> Word {
+  require not text.is_empty()
+
   first = text.chars.first() else panic("a word is never empty")
   code = u64(shared_code_of(first))
   code << 59
