@@ -1,5 +1,4 @@
-// Rules out most of the words of one length, 512 at a time, before any distance is
-// computed.
+// Rules out most of the words of one length, 512 at a time, before any distance is computed.
 //
 // For each letter and each window of a few positions, there's a row with a bit for every word,
 // which is set if the word has that letter in that window. An edit can only move a letter a little
@@ -111,6 +110,7 @@ fn Sieve.probe(self, code: Code, from: Size, to: Size) -> Probe? {
   base = (Int(code) - 1) * @windows()
   (starting, ending) = (base + from + @width - 1, base + to)
   if to - from >= @width {
+    // The two windows overlap, so the second adds only a few words.
     density = min(@densities[starting] * 1.3, 1.0)
     return Probe { first: starting * @stride, second: ending * @stride, density }
   }
