@@ -206,6 +206,9 @@ data Lead { holder: Holder, new_name: Str, closeness: Closeness, pairs: List<Pai
 
 // Each person's closest lead so far, in the order in which they were first met.
 type Closest { leads: List<Lead> = [], positions: IdTable = IdTable.new() }
+  claim @positions.hashes.size == @leads.size
+  claim every at, lead in @leads { @positions.hashes[at] == hash_of(lead.holder.id) }
+  claim @leads.all_distinct(lead => lead.holder.id)
 
 spec fn has_exact(leads: [Lead], person: Int) -> Bool {
   any lead in leads { lead.holder.id == person and lead.closeness == :exact }

@@ -87,6 +87,8 @@ fn NameIndex.add_simple(edit self, parts: [Word]) -> NameId {
 
 // Gives a new name its id.
 fn NameIndex.number(edit self, parts: [Word], is_simple: Bool) -> NameId {
+  proved require not parts.has(0)
+
   @parts.push(parts)
   @is_simple.push(is_simple)
   @simple_ids.add(id => if @is_simple[id] { hash_of_parts(@parts.of(id)) } else { none })

@@ -12,6 +12,8 @@ pub type Shelf {
   numbers: IdTable,
   sieve: Sieve,
 }
+  claim @numbers.hashes.size == @words.size
+  claim every number, word in @words { @numbers.hashes[number] == hash_of(word) }
 
 pub fn Shelf.new(length: Length) -> Shelf {
   Shelf { length, words: [], numbers: IdTable.new(), sieve: Sieve.new(length) }
@@ -21,11 +23,15 @@ pub fn Shelf.new(length: Length) -> Shelf {
 pub fn Shelf.prefetch(self, word: Word) { @numbers.prefetch(hash_of(word)) }
 
 pub fn Shelf.find(self, word: Word) -> u32? {
+  claim if result is some(number) { @words.get(number) == word } else { not @words.has(word) }
+
   @numbers.find(hash_of(word), number => @words[number] == word)
 }
 
 // Adds a word that isn't there yet, and returns its number.
 pub fn Shelf.add(edit self, word: Word) -> u32 {
+  claim @words == old @words + [word] and result == old @words.size
+
   @words.push(word)
   @sieve.add(position => code_at(word, position))
   @numbers.add(number => hash_of(@words[number]))
