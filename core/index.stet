@@ -4,12 +4,12 @@
 import ./id_table { IdTable }
 import ./likeness { Likeness }
 import ./name_parts { NameParts }
-import ./names { Name, max_simple_parts, read_simple }
+import ./names { Name, max_simple_parts, read_simple, simple_parts_of }
 import ./pairing { Closeness, Link, closeness_of, keep_best_pairs }
 import ./postings { NameId, Outline, Postings }
 import ./query { Query }
 import ./vocabulary { Entry, Vocabulary }
-import ./words { Word, hash_of, pack }
+import ./words { Word, hash_of }
 
 // A part of the new name and its partner in the stored name, both folded.
 pub data Pair { new: Text, stored: Text, likeness: Likeness }
@@ -28,13 +28,6 @@ pub type NameIndex {
 
 pub fn NameIndex.new() -> NameIndex { NameIndex {} }
 
-// Returns none if the name isn't simple.
-fn simple_parts_of(name: Name) -> List<Word>? {
-  if name.key != name.parts.join(" ") { return none }
-  parts = name.parts.filter_map(part => pack(part))
-  if parts.size == name.parts.size { parts } else { none }
-}
-
 fn hash_of_parts(parts: [Word]) -> u64 {
   var hash: u64 = 0
   for word in parts { hash = hash_of(hash ^ word) }
@@ -42,7 +35,11 @@ fn hash_of_parts(parts: [Word]) -> u64 {
 }
 
 pub fn NameIndex.find(self, name: Name) -> NameId? {
-  if simple_parts_of(name) is some(parts) { @find_simple(parts) } else { @other_ids.get(name.key) }
+  if simple_parts_of(name.key) is some(parts) {
+    @find_simple(parts)
+  } else {
+    @other_ids.get(name.key)
+  }
 }
 
 fn NameIndex.find_simple(self, parts: [Word]) -> NameId? {
@@ -62,7 +59,7 @@ pub fn NameIndex.add(edit self, written: Str) -> NameId {
   if read_simple(written, edit words) is some(count) { return @add_simple(words[..count]) }
 
   name = Name(written)
-  if simple_parts_of(name) is some(parts) { return @add_simple(parts) }
+  if simple_parts_of(name.key) is some(parts) { return @add_simple(parts) }
   if @other_ids.get(name.key) is some(known) { return known }
 
   entries = name.parts.map(part => @vocabulary.add(part))

@@ -1,6 +1,6 @@
 // Turns a name as someone typed it into the parts that are compared.
 
-part simple_names
+part simple_names, proofs/names
 
 import text_search
 import unicode
@@ -58,10 +58,34 @@ const anonymous_given_names = word_set("john jane baby")
 
 fn word_set(text: Str) -> Set<Text> { Set.of(text.words().map(word => copy word)) }
 
+// The words of a folded name, in the order in which they're written. `open` is the start of a word
+// that came just before these letters.
+spec fn words_in(letters: [Char], open: [u8]) -> [[u8]] {
+  decreases letters.size
+
+  letter = letters.first() else return closed(open)
+  rest = letters[1..]
+  if is_silent(letter) { return words_in(rest, open) }
+  if not is_part_of_word(letter) { return closed(open) + words_in(rest, []) }
+  if is_whole_word(letter) {
+    return closed(open) + ["{letter}".bytes] + words_in(rest, [])
+  }
+
+  words_in(rest, open + "{letter}".bytes)
+}
+
+spec fn closed(open: [u8]) -> [[u8]] {
+  if open.is_empty() { [] } else { [open] }
+}
+
+spec fn key_from(folded: [Char]) -> [u8] { in_order(words_in(folded, [])).join(" ") }
+
 pub fn Name.new(written: Str) -> Name {
+  claim result.key == key_from(fold(written).chars.remaining())
+
   folded = fold(written)
   compounds = split(folded)
-  words = compounds.flat_map(compound => compound).sorted()
+  words = sorted_words(compounds)
   parts = parts_among(words)
 
   gap: Gap? = if is_marked_missing(folded) {
@@ -77,8 +101,18 @@ pub fn Name.new(written: Str) -> Name {
   Name { key: words.join(" "), parts, gap }
 }
 
-fn parts_among(sorted_words: [Text]) -> List<Text> {
-  var named = sorted_words.filter(word => not titles.has(word) and not placeholders.has(word))
+fn sorted_words(compounds: [Compound]) -> List<Text> {
+  claim result == in_order(compounds.flat_map(compound => compound))
+
+  var words = compounds.flat_map(compound => compound)
+  spec unsorted = words
+  words.sort()
+  proof has_one_order(words, unsorted)
+  words
+}
+
+fn parts_among(words: [Text]) -> List<Text> {
+  var named = words.filter(word => not titles.has(word) and not placeholders.has(word))
   named.dedup()
   main_parts = named.filter(word => not particles.has(word))
 
@@ -138,8 +172,46 @@ fn is_whole_word(letter: Char) -> Bool {
 
 // Removes differences of case, accents and width.
 fn fold(written: Str) -> Text {
-  if written.is_ascii() { return written.lower_ascii() }
+  claim if is_latin(written.chars.remaining()) {
+    result.chars.remaining() == latin_folded(written.chars.remaining())
+  }
 
+  fold_latin(written) else fold_any(written)
+}
+
+// The ASCII character that each one folds to, up to the end of the Latin letters.
+const latin_folds: List<Char?> = List.filled_by(0x250, code => latin_fold_of(code))
+
+fn latin_fold_of(code: Int) -> Char? {
+  letter = try Char.of(u32(code))
+  if code < 0x80 { return letter.lower_ascii() }
+  folded = fold_any("{letter}")
+  if folded.size == 1 and folded[0] is 'a'..='z' { Char(folded[0]) } else { none }
+}
+
+fn latin_fold(letter: Char) -> Char? { try latin_folds.get(Int(letter)) }
+
+spec fn is_latin(letters: [Char]) -> Bool {
+  every letter in letters { latin_fold(letter) is not none }
+}
+
+spec fn latin_folded(letters: [Char]) -> [Char] {
+  letters.map(letter => latin_fold(letter) else letter)
+}
+
+// Returns none if some character isn't in the table.
+fn fold_latin(written: Str) -> Text? {
+  spec letters = written.chars.remaining()
+
+  claim (result is not none) == is_latin(letters)
+  claim if result is some(folded) { folded.chars.remaining() == latin_folded(letters) }
+
+  unfolded = written.char_list()
+  folded = unfolded.filter_map(letter => latin_fold(letter))
+  if folded.size == unfolded.size { Text.from_chars(folded) } else { none }
+}
+
+fn fold_any(written: Str) -> Text {
   // NFKC would turn an acute accent that was typed as an apostrophe into a space.
   plain = unicode.fold_full(unicode.nfkc(written.replace("´", "'")))
   text_search.fold(plain).replace("þ", "th")
@@ -149,24 +221,40 @@ fn fold(written: Str) -> Text {
 type Compound = List<Text>
 
 fn split(folded: Str) -> List<Compound> {
-  var compounds = List<Compound>(), is_in_compound = false, is_in_word = false
-  for letter in folded.chars {
+  spec all = words_in(folded.chars.remaining(), [])
+
+  claim result.flat_map(compound => compound) == all
+
+  var compounds = List<Compound>(), words = List<Text>(), word = ""
+  letters = folded.char_list()
+  for at, letter in letters {
+    invariant compounds.flat_map(compound => compound) + words + words_in(letters[at..], word)
+      == all
+
+    proof unfold words_in(letters[at..], word)
+    prove letters[at..][1..] == letters[at + 1..]
     if is_silent(letter) { continue }
-    if not is_part_of_word(letter) {
-      is_in_word = false
-      if letter is not '-' | '\u{2010}' | '\u{2013}' { is_in_compound = false }
+    if is_part_of_word(letter) and not is_whole_word(letter) {
+      word.push_char(letter)
       continue
     }
 
-    stands_alone = is_whole_word(letter)
-    if stands_alone or not is_in_compound { compounds.push([]) }
-    edit words = compounds[compounds.size - 1]
-    if stands_alone or not is_in_word { words.push("") }
-    words[words.size - 1].push_char(letter)
-    is_in_compound = not stands_alone
-    is_in_word = not stands_alone
+    spec done = compounds.flat_map(compound => compound) + words + closed(word)
+    if not word.is_empty() { words.push(replace(edit word, "")) }
+    if letter is not '-' | '\u{2010}' | '\u{2013}' and not words.is_empty() {
+      compounds.push(words.take())
+    }
+
+    prove compounds.flat_map(compound => compound) + words == done
+    if is_part_of_word(letter) {
+      prove words.is_empty()
+      compounds.push(["{letter}"])
+      prove compounds.flat_map(compound => compound) == done + ["{letter}".bytes]
+    }
   }
 
+  if not word.is_empty() { words.push(word) }
+  if not words.is_empty() { compounds.push(words) }
   compounds
 }
 

@@ -133,6 +133,17 @@ test "the shortcut reads every letter and mark as the long way does, whatever is
   }
 }
 
+test "the table folds Latin letters as Unicode does, whatever is next to them" {
+  latin = List
+    .filled_by(latin_folds.size, code => Char.of(u32(code)) else panic("not a character"))
+    .filter(letter => latin_fold(letter) is not none)
+
+  for letter in latin {
+    written = latin.map(other => "{letter}{other}").join("")
+    expect fold_latin(written) == fold_any(written)
+  }
+}
+
 test "the shortcut leaves every listed word to the long way" {
   for word in titles.union(particles).union(placeholders) {
     expect simple_key("Ana {word}") is none

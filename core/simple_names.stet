@@ -3,28 +3,109 @@
 
 part of names
 
-import ./words { Word, hash_of, max_length, of_letters, pack }
+import ./words {
+  Word, appends_code, ends_with_codes, hash_of, is_packable, is_packed, max_length, of_letters,
+  pack, packs_text, sorts_as_text, spelling, spells_letters,
+}
 
 pub const max_simple_parts = 8
+
+// Whether these are the words of a simple name: regular, in order, each once, and none listed.
+pub spec fn are_simple(parts: [Word]) -> Bool {
+  (every word in parts { is_packed(word) and not is_listed(word) })
+    and every later in 0..parts.size {
+      every earlier in 0..later { parts[earlier] < parts[later] }
+    }
+}
+
+spec fn spellings(parts: [Word]) -> [[u8]] { parts.map(word => spelling(word)) }
+
+pub spec fn key_of(parts: [Word]) -> [u8] { spellings(parts).join(" ") }
+
+// Returns the parts of the name with this key, or none if it isn't simple.
+pub fn simple_parts_of(key: Str) -> List<Word>? {
+  claim if result is some(parts) { are_simple(parts) and key_of(parts) == key }
+  claim if result is none {
+    every parts: List<Word> { not are_simple(parts) or key_of(parts) != key }
+  }
+
+  var parts = List<Word>()
+  if key.is_empty() { return parts }
+
+  texts = key.split(' ').list()
+  for at, text in texts {
+    invariant are_simple(parts) and spellings(parts) == key.parts(' ')[..at]
+
+    prove every all: List<Word> {
+      if are_simple(all) and key_of(all) == key {
+        is_packable(text) and every word: Word {
+          if is_packed(word) and spelling(word) == text { are_simple(parts + [word]) }
+        }
+      }
+    } by {
+      is_next_part(key, parts, all)
+    }
+
+    word = try pack(text)
+    if is_listed(word) or (parts.last() is some(last) and last >= word) { return none }
+    parts.push(word)
+  }
+
+  proof parts_rejoin(key, spellings(parts), " ")
+  parts
+}
 
 // Puts the parts of `Name(written)` at the start of `parts`, in order, and returns how many there
 // are. They're also all the words of its key. Returns none if the name has to be read the long way.
 pub fn read_simple(written: Str, edit parts: [Word; max_simple_parts]) -> Size? {
+  spec all = words_in(latin_folded(written.chars.remaining()), [])
+
+  claim if result is some(count) {
+    count <= max_simple_parts
+      and are_simple(parts[..count])
+      and key_of(parts[..count]) == Name(written).key
+  }
+
   var count: Size = 0, letters: u64 = 0, length: Size = 0
+  spec var done: [[u8]] = []
+  spec var open: [u8] = []
   for letter in written.chars {
+    invariant is_latin(written.chars.remaining()) == is_latin(_rest.chars.remaining())
+    invariant done + words_in(latin_folded(_rest.chars.remaining()), open) == all
+    invariant count <= max_simple_parts and are_simple(parts[..count])
+    invariant is_permutation(spellings(parts[..count]), done)
+    invariant is_read(open, letters, length)
+
     reading = try readings.get(Int(letter))
+    proof reads_letter(letter)
     if reading < silent {
+      proof appends_code(letters, open, reading)
+      spec open = open + [reading + 0x60]
       letters = letters <<% 5 | u64(reading)
       length += 1
     } else if reading == unusual {
       return none
     } else if reading == separator and length > 0 {
-      count = try with_part(edit parts, count, letters, length)
+      count = try with_part(edit parts, count, letters, length, proof_only(open))
+      spec done = done + [open]
+      spec open = []
       length = 0
     }
   }
 
-  if length > 0 { with_part(edit parts, count, letters, length) } else { count }
+  if length > 0 {
+    count = try with_part(edit parts, count, letters, length, proof_only(open))
+  }
+
+  proof has_simple_key(parts[..count], all)
+  count
+}
+
+// Whether `letters` and `length` are what reading this word leaves.
+spec fn is_read(text: [u8], letters: u64, length: Int) -> Bool {
+  text.size == length
+    and ends_with_codes(letters, text)
+    and every byte in text { 'a' <= byte <= 'z' }
 }
 
 // Inserts a word among the first `count` parts, and returns their new count.
@@ -33,34 +114,60 @@ inline fn with_part(
   count: Size,
   letters: u64,
   length: Size,
+  text: ProofOnly<List<u8>>,
 ) -> Size? {
+  proved require length > 0 and is_read(text, letters, length)
+  proved require count <= max_simple_parts and are_simple(parts[..count])
+  claim if result is some(more) {
+    more <= max_simple_parts
+      and are_simple(parts[..more])
+      and is_permutation(spellings(parts[..more]), spellings((old parts)[..count]) + [text])
+  }
+
   if length > max_length or count == max_simple_parts { return none }
 
   var word = of_letters(letters, length)
-  if may_be_listed[filter_slot(word)] and listed_words.has(word) { return none }
+  proof packs_text(letters, text)
+  if is_listed(word) { return none }
 
-  for edit part in parts[..count] {
+  spec all = parts[..count] + [word]
+  for at in 0..count {
+    invariant is_permutation(parts[..count] + [word], all)
+    invariant are_simple(parts[..count]) and is_packed(word) and not is_listed(word)
+    invariant every earlier in 0..at { parts[earlier] < word }
+
+    part = parts[at]
+    proof trades_places(parts[..count], word, at)
+    spec before = parts[..count]
     if part == word { return none }
-    (part, word) = (min(part, word), max(part, word))
+    (parts[at], word) = (min(part, word), max(part, word))
+    prove parts[..count] == before.with_item_at(at, parts[at])
   }
 
+  spec smaller = parts[..count]
   parts[count] = word
+  prove parts[..count + 1] == smaller + [word]
+  proof permutation_map(parts[..count + 1], all, one => spelling(one))
+  prove spellings(all) == spellings((old parts)[..count]) + [text]
   count + 1
 }
 
 // How each character is read, up to the end of the Latin letters. A reading that's below these is
 // the code of the one letter that the character folds to.
-const readings: List<u8> = List.filled_by(0x250, code => reading_of(code))
+const readings: List<u8> = latin_folds.map(folded => reading_of(folded))
 const silent: u8 = 32
 const separator: u8 = 33
 const unusual: u8 = 34
 
-fn reading_of(code: Int) -> u8 {
-  letter = Char.of(u32(code)) else return unusual
-  folded = fold("{letter}")
-  if folded.size == 1 and folded[0] is 'a'..='z' { return folded[0] - 'a' + 1 }
-  if code >= 0x80 or is_part_of_word(letter) { return unusual }
-  if is_silent(letter) { silent } else { separator }
+fn reading_of(folded: Char?) -> u8 {
+  letter = folded else return unusual
+  if is_silent(letter) { return silent }
+  if not is_part_of_word(letter) { return separator }
+  if letter is 'a'..='z' { u8(Int(letter) - 'a' + 1) } else { unusual }
+}
+
+inline fn is_listed(word: Word) -> Bool {
+  may_be_listed[filter_slot(word)] and listed_words.has(word)
 }
 
 const listed_words: Set<Word> =

@@ -3,6 +3,8 @@
 // Nearly every word is regular: it has up to 12 letters, all from a to z. Those are packed five
 // bits each from the top, with the length in the bottom four bits, so they sort as their text does.
 
+part proofs/words
+
 pub type Word = u64
 
 // A letter's place in the alphabet, from 1 to 26, or `other_letter`.
@@ -28,16 +30,51 @@ pub fn codes_of(text: Str) -> List<Code> {
   codes
 }
 
+pub spec fn is_packable(text: [u8]) -> Bool {
+  1 <= text.size <= max_length and every byte in text { 'a' <= byte <= 'z' }
+}
+
+// Whether this is a regular word, with a letter in each of its places and zeros after them.
+pub spec fn is_packed(word: Word) -> Bool {
+  opaque
+
+  1 <= section_of(word) <= max_length and every position in 0..max_length {
+    code = code_at(word, position)
+    if position < section_of(word) { 1 <= code <= alphabet_size } else { code == 0 }
+  }
+}
+
+// The text of a regular word.
+pub spec fn spelling(word: Word) -> [u8] {
+  opaque
+
+  range_list(0, min(section_of(word), max_length)).map(position => code_at(word, position) + 0x60)
+}
+
+// Whether `letters` ends with the codes of this text, which may be too long to fit.
+pub spec fn ends_with_codes(letters: u64, text: [u8]) -> Bool {
+  every back in 0..max_length {
+    back >= text.size or ((letters >> (5 * back)) & 31) + 0x60 == text[text.size - 1 - back]
+  }
+}
+
 // Returns none if the word isn't regular.
 pub fn pack(text: Str) -> Word? {
+  claim (result is not none) == is_packable(text)
+  claim if result is some(word) { is_packed(word) and spelling(word) == text }
+
   if text.is_empty() or text.size > max_length { return none }
 
   var letters: u64 = 0
-  for byte in text.bytes {
+  for at, byte in text.bytes {
+    invariant ends_with_codes(letters, text.bytes[..at])
+
     if byte is not 'a'..='z' { return none }
+    proof appends_code(letters, text.bytes[..at], byte & 31)
     letters = letters <<% 5 | u64(byte & 31)
   }
 
+  proof packs_text(letters, text)
   of_letters(letters, text.size)
 }
 

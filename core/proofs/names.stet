@@ -1,0 +1,111 @@
+// Why a name's key doesn't depend on how it was read.
+
+part of names
+
+// An insertion sort.
+spec fn in_order(words: [[u8]]) -> [[u8]] {
+  claim is_permutation(result, words) and is_in_order(result)
+
+  last = words.last() else return []
+  inserted(in_order(words[..words.size - 1]), last)
+}
+
+spec fn inserted(sorted: [[u8]], word: [u8]) -> [[u8]] {
+  claim is_permutation(result, sorted + [word])
+  claim if is_in_order(sorted) { is_in_order(result) }
+
+  at = sorted.find_where(other => word.less(other)) else sorted.size
+  sorted[..at] + [word] + sorted[at..]
+}
+
+spec fn is_in_order(words: [[u8]]) -> Bool { words.sorted((a, b) => a.less(b)) }
+
+proof fn has_one_order(sorted: [[u8]], words: [[u8]]) {
+  require is_permutation(sorted, words), is_in_order(sorted)
+  claim sorted == in_order(words)
+
+  permutation_sorted(sorted, in_order(words), (a, b) => a.less(b))
+}
+
+proof fn has_simple_key(parts: [Word], words: [[u8]]) {
+  require are_simple(parts), is_permutation(spellings(parts), words)
+  claim key_of(parts) == in_order(words).join(" ")
+
+  prove every later in 0..parts.size {
+    every earlier in 0..later { spelling(parts[earlier]).less(spelling(parts[later])) }
+  } by {
+    sorts_as_text(parts[earlier], parts[later])
+  }
+
+  has_one_order(spellings(parts), words)
+}
+
+proof fn spells_once(a: [Word], b: [Word]) {
+  claim if are_simple(a) and are_simple(b) and spellings(a) == spellings(b) { a == b }
+
+  if are_simple(a) and are_simple(b) and spellings(a) == spellings(b) {
+    prove every at in 0..a.size { a[at] == b[at] } by { sorts_as_text(a[at], b[at]) }
+  }
+}
+
+proof fn trades_places(parts: [Word], word: Word, at: Int) {
+  require 0 <= at < parts.size
+  claim is_permutation(parts.with_item_at(at, word) + [parts[at]], parts + [word])
+}
+
+proof fn reads_letter(letter: Char) {
+  require Int(letter) < readings.size
+  claim readings[Int(letter)] == reading_of(latin_fold(letter))
+}
+
+// No two simple names have the same key.
+pub proof fn has_own_key(a: [Word], b: [Word]) {
+  claim if are_simple(a) and are_simple(b) and key_of(a) == key_of(b) { a == b }
+
+  key_has_parts(a)
+  key_has_parts(b)
+  spells_once(a, b)
+}
+
+// A key can be split into its words again.
+proof fn key_has_parts(parts: [Word]) {
+  decreases parts.size
+  claim if are_simple(parts) and parts.size > 0 {
+    key_of(parts).size > 0 and key_of(parts).parts(' ') == spellings(parts)
+  }
+
+  if are_simple(parts) and parts.size > 0 {
+    (rest, last) = (parts[..parts.size - 1], parts[parts.size - 1])
+    spells_letters(last)
+    key_has_parts(rest)
+    parts_join(key_of(rest), ' ', spelling(last))
+  }
+}
+
+// If a key is that of a simple name, each of its words goes on from those before it.
+proof fn is_next_part(key: [u8], parts: [Word], all: [Word]) {
+  spec texts = key.parts(' ')
+
+  require key.size > 0, parts.size < texts.size
+  require are_simple(parts), spellings(parts) == texts[..parts.size]
+
+  claim if are_simple(all) and key_of(all) == key {
+    is_packable(texts[parts.size]) and every word: Word {
+      if is_packed(word) and spelling(word) == texts[parts.size] { are_simple(parts + [word]) }
+    }
+  }
+
+  if are_simple(all) and key_of(all) == key {
+    key_has_parts(all)
+    next = all[parts.size]
+    spells_letters(next)
+    prove spellings(all[..parts.size]) == spellings(parts)
+    spells_once(parts, all[..parts.size])
+    prove are_simple(parts + [next])
+    prove every word: Word {
+      if is_packed(word) and spelling(word) == spelling(next) { word == next }
+    } by {
+      sorts_as_text(word, next)
+    }
+  }
+}
