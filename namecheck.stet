@@ -12,7 +12,7 @@ import ./core/id_lists { IdLists, Item }
 import ./core/id_table { IdTable }
 import ./core/index { Hit, NameIndex }
 import ./core/likeness
-import ./core/names { Name }
+import ./core/names { Name, key_for }
 import ./core/pairing
 import ./core/report
 import ./core/roles { overall_concern }
@@ -44,6 +44,11 @@ pub type Register {
   index: NameIndex = NameIndex.new(),
   holders: IdLists = IdLists.new(),  // Who has each name, by its id in the index.
 }
+  // Everyone is filed under their name and each of their aliases.
+  claim every at, person in @people {
+    is_filed(@index, @holders, key_for(person.name), at)
+      and every alias in person.aliases { is_filed(@index, @holders, key_for(alias), at) }
+  }
 
 // The id is a position in `people`. The detail is `main_name`, or counts on from that for an alias.
 type Holder = Item
@@ -52,11 +57,23 @@ const main_name = 1
 
 pub fn Register.new() -> Register { Register {} }
 
-// Whether this name leads to the person at this position.
-spec fn Register.is_filed(self, written: Str, person: Int) -> Bool {
-  @index.find(Name(written)) is some(id)
-    and id < @holders.count()
-    and any holder in @holders.get(id) { holder.id == person }
+// Whether the name with this key leads to the person at this position.
+spec fn is_filed(names: NameIndex, holders: IdLists, key: [u8], person: Int) -> Bool {
+  any id, known in names.keys {
+    known == key and holders.items(id).any(holder => holder.id == person)
+  }
+}
+
+spec fn Register.is_filed(self, key: [u8], person: Int) -> Bool {
+  is_filed(@index, @holders, key, person)
+}
+
+spec fn Register.keeps_filed(self, before: Register) -> Bool {
+  every key in before.index.keys {
+    every person: Size {
+      if before.is_filed(key, person) { @is_filed(key, person) }
+    }
+  }
 }
 
 pub fn Register.add(edit self, take person: Person) {
@@ -64,14 +81,15 @@ pub fn Register.add(edit self, take person: Person) {
 
   // The person is filed under all of their names, and nobody else is lost.
   claim @people == old @people + [old person]
-  tested claim @is_filed(old person.name, position)
-  tested claim every alias in old person.aliases { @is_filed(alias, position) }
-  tested claim every name: Text, other: Size {
-    if (old self).is_filed(name, other) { @is_filed(name, other) }
-  }
+  claim @is_filed(key_for(old person.name), position)
+  claim every alias in old person.aliases { @is_filed(key_for(alias), position) }
+  claim @keeps_filed(old self)
 
   @add_name(person.name, Holder { id: u32(@people.size), detail: main_name })
   for alias, written in person.aliases {
+    invariant @keeps_filed(old self) and @is_filed(key_for(person.name), position)
+    invariant every done in person.aliases[..alias] { @is_filed(key_for(done), position) }
+
     @add_name(written, Holder { id: u32(@people.size), detail: u32(main_name + 1 + alias) })
   }
 
@@ -79,10 +97,8 @@ pub fn Register.add(edit self, take person: Person) {
 }
 
 fn Register.add_name(edit self, written: Str, holder: Holder) {
-  tested claim @is_filed(written, holder.id)
-  tested claim every name: Text, other: Size {
-    if (old self).is_filed(name, other) { @is_filed(name, other) }
-  }
+  claim @is_filed(key_for(written), holder.id)
+  claim @keeps_filed(old self)
 
   _ = @holders.add(@index.add(written), holder)
 }
@@ -122,7 +138,7 @@ pub fn Register.check(self, parties: [Party], role_table: RoleTable) -> Report {
 
 spec fn Register.returns_everyone(self, written: Str, matches: [Match]) -> Bool {
   every at, person in @people {
-    if @is_filed(written, at) {
+    if @is_filed(key_for(written), at) {
       any found in matches { found.person_id == person.id and found.closeness == :exact }
     }
   }
@@ -222,13 +238,13 @@ spec fn keeps_exact(before: [Lead], after: [Lead]) -> Bool {
 
 spec fn Register.has_everyone(self, leads: [Lead], written: Str) -> Bool {
   every person: Size {
-    if @is_filed(written, person) { has_exact(leads, person) }
+    if @is_filed(key_for(written), person) { has_exact(leads, person) }
   }
 }
 
 spec fn Register.has_holders(self, leads: [Lead], hit: Hit) -> Bool {
   if hit.closeness != :exact { return true }
-  hit.id < @holders.count() and every holder in @holders.get(hit.id) { has_exact(leads, holder.id) }
+  every holder in @holders.items(hit.id) { has_exact(leads, holder.id) }
 }
 
 // Keeps the lead, unless its person already has one that's as close.

@@ -4,7 +4,10 @@
 import ./id_table { IdTable }
 import ./likeness { Likeness }
 import ./name_parts { NameParts }
-import ./names { Name, max_simple_parts, read_simple, simple_parts_of }
+import ./names {
+  Name, are_simple, has_own_key, is_simple_key, key_for, key_of, max_simple_parts, read_simple,
+  simple_parts_of,
+}
 import ./pairing { Closeness, Link, closeness_of, keep_best_pairs }
 import ./postings { NameId, Outline, Postings }
 import ./query { Query }
@@ -16,7 +19,7 @@ pub data Pair { new: Text, stored: Text, likeness: Likeness }
 
 pub data Hit { id: NameId, closeness: Closeness, pairs: List<Pair> }
 
-// A name is simple if its key is just its parts, and they're all regular. Nearly every name is.
+// Nearly every name is simple, and is known by its packed parts. Any other is known by its key.
 pub type NameIndex {
   simple_ids: IdTable = IdTable.new(),   // By the names' parts.
   other_ids: Map<Text, NameId> = Map(),  // By the names' keys.
@@ -24,9 +27,26 @@ pub type NameIndex {
   parts: NameParts = NameParts.new(),
   vocabulary: Vocabulary = Vocabulary.new(),
   postings: Postings = Postings.new(),
+  pub readonly keys: ProofOnly<List<List<u8>>> = proof_only([]),  // By NameId.
 }
+  claim @keys.all_distinct(key => key)
+  claim @keys.size == @is_simple.size == @parts.names.size == @simple_ids.hashes.size
+  claim every key, id in @other_ids { @keys.get(id) == key.bytes and not is_simple_key(key) }
+  claim every id, key in @keys {
+    parts = @parts.names[id]
+    if @is_simple[id] {
+      are_simple(parts) and key_of(parts) == key and @simple_ids.hashes[id] == hash_of_parts(parts)
+    } else {
+      @simple_ids.hashes[id] is none
+        and any text, other in @other_ids { other == id and text == key }
+    }
+  }
 
-pub fn NameIndex.new() -> NameIndex { NameIndex {} }
+pub fn NameIndex.new() -> NameIndex {
+  claim result.keys.is_empty()
+
+  NameIndex {}
+}
 
 fn hash_of_parts(parts: [Word]) -> u64 {
   var hash: u64 = 0
@@ -34,7 +54,19 @@ fn hash_of_parts(parts: [Word]) -> u64 {
   hash
 }
 
+// Whether this is the id of the name with this key, or none because there's no such name.
+spec fn NameIndex.is_answer(self, id: NameId?, key: [u8]) -> Bool {
+  if id is some(known) { @keys.get(known) == key } else { not @keys.has(key) }
+}
+
+// Whether `after` has this key at `id`, and is otherwise the same as `before`.
+pub spec fn has_gained(before: [[u8]], after: [[u8]], key: [u8], id: Int) -> Bool {
+  after.get(id) == key and (after == before or (id == before.size and after == before + [key]))
+}
+
 pub fn NameIndex.find(self, name: Name) -> NameId? {
+  claim @is_answer(result, name.key)
+
   if simple_parts_of(name.key) is some(parts) {
     @find_simple(parts)
   } else {
@@ -43,17 +75,27 @@ pub fn NameIndex.find(self, name: Name) -> NameId? {
 }
 
 fn NameIndex.find_simple(self, parts: [Word]) -> NameId? {
+  proved require are_simple(parts)
+  claim @is_answer(result, key_of(parts))
+
+  prove every id, key in @keys {
+    if key == key_of(parts) { @is_simple[id] and @parts.names[id] == parts }
+  } by {
+    has_own_key(parts, @parts.names[id])
+  }
+
   @simple_ids.find(hash_of_parts(parts), id => @parts.of(id) == parts)
 }
 
 // Returns the name's id, which is a new one only if the name is new.
 pub fn NameIndex.add(edit self, written: Str) -> NameId {
-  tested claim @find(Name(written)) == result
-  tested claim every other: Text {
+  claim has_gained(old @keys, @keys, key_for(written), result)
+  claim @find(Name(written)) == result
+  claim every other: Text {
     Name(other).key == Name(written).key or @find(Name(other)) == (old self).find(Name(other))
   }
 
-  tested claim if (old self).find(Name(written)) is some(known) { result == known }
+  claim if (old self).find(Name(written)) is some(known) { result == known }
 
   var words = [u64(0); max_simple_parts]
   if read_simple(written, edit words) is some(count) { return @add_simple(words[..count]) }
@@ -64,31 +106,40 @@ pub fn NameIndex.add(edit self, written: Str) -> NameId {
 
   entries = name.parts.map(part => @vocabulary.add(part))
   parts = entries.map(entry => entry.word)
-  id = @number(parts, is_simple: false)
+  id = @number(parts, name.key)
   outline = Outline(parts)
   for entry in entries { @file(entry, id, outline) }
-  @other_ids[name.key] = id
   id
 }
 
 fn NameIndex.add_simple(edit self, parts: [Word]) -> NameId {
+  proved require are_simple(parts)
+  claim has_gained(old @keys, @keys, key_of(parts), result)
+
   @simple_ids.prefetch(hash_of_parts(parts))
   for word in parts { @vocabulary.prefetch(word) }
   if @find_simple(parts) is some(known) { return known }
 
-  id = @number(parts, is_simple: true)
+  id = @number(parts, other_key: none)
   outline = Outline(parts)
   for word in parts { @file(@vocabulary.add_regular(word), id, outline) }
   id
 }
 
-// Gives a new name its id.
-fn NameIndex.number(edit self, parts: [Word], is_simple: Bool) -> NameId {
-  proved require not parts.has(0)
+// Gives a new name its id. A simple name has no `other_key`.
+inline fn NameIndex.number(edit self, parts: [Word], other_key: Str?) -> NameId {
+  spec key = if other_key is some(text) { text.bytes } else { key_of(parts) }
 
+  proved require not parts.has(0) and not @keys.has(key)
+  proved require if other_key is none { are_simple(parts) } else { not is_simple_key(key) }
+  claim result == old @keys.size and @keys == old @keys + [key]
+
+  @keys = proof_only(@keys + [key])
   @parts.push(parts)
-  @is_simple.push(is_simple)
-  @simple_ids.add(id => if @is_simple[id] { hash_of_parts(@parts.of(id)) } else { none })
+  @is_simple.push(other_key is none)
+  id = @simple_ids.add(one => if @is_simple[one] { hash_of_parts(@parts.of(one)) } else { none })
+  if other_key is some(text) { @other_ids[text] = id }
+  id
 }
 
 // A word that's in many stored names will be in many new ones. So each time that it gains this many
@@ -102,7 +153,9 @@ fn NameIndex.file(edit self, part: Entry, id: NameId, outline: Outline) {
 
 // Returns every stored name that matches, in the order in which they were added.
 pub fn NameIndex.search(self, name: Name) -> List<Hit> {
-  claim if @find(name) is some(id) { result.any(hit => hit.id == id and hit.closeness == :exact) }
+  claim every id, key in @keys {
+    if key == name.key { result.any(hit => hit.id == id and hit.closeness == :exact) }
+  }
 
   // The exact name is found by its key, so that no rule about likeness can hide it.
   exact = @find(name)

@@ -78,10 +78,20 @@ spec fn closed(open: [u8]) -> [[u8]] {
   if open.is_empty() { [] } else { [open] }
 }
 
-spec fn key_from(folded: [Char]) -> [u8] { in_order(words_in(folded, [])).join(" ") }
+// The key of a name: its words, folded and sorted.
+pub spec fn key_for(written: Str) -> [u8] {
+  opaque
+
+  in_order(words_in(folded_letters(written), [])).join(" ")
+}
+
+spec fn folded_letters(written: Str) -> [Char] {
+  letters = written.chars.remaining()
+  if is_latin(letters) { latin_folded(letters) } else { fold_any(written).chars.remaining() }
+}
 
 pub fn Name.new(written: Str) -> Name {
-  claim result.key == key_from(fold(written).chars.remaining())
+  claim result.key == key_for(written)
 
   folded = fold(written)
   compounds = split(folded)
@@ -172,9 +182,7 @@ fn is_whole_word(letter: Char) -> Bool {
 
 // Removes differences of case, accents and width.
 fn fold(written: Str) -> Text {
-  claim if is_latin(written.chars.remaining()) {
-    result.chars.remaining() == latin_folded(written.chars.remaining())
-  }
+  claim result.chars.remaining() == folded_letters(written)
 
   fold_latin(written) else fold_any(written)
 }

@@ -22,12 +22,14 @@ spec fn spellings(parts: [Word]) -> [[u8]] { parts.map(word => spelling(word)) }
 
 pub spec fn key_of(parts: [Word]) -> [u8] { spellings(parts).join(" ") }
 
+pub spec fn is_simple_key(key: [u8]) -> Bool {
+  any parts: List<Word> { are_simple(parts) and key_of(parts) == key }
+}
+
 // Returns the parts of the name with this key, or none if it isn't simple.
 pub fn simple_parts_of(key: Str) -> List<Word>? {
   claim if result is some(parts) { are_simple(parts) and key_of(parts) == key }
-  claim if result is none {
-    every parts: List<Word> { not are_simple(parts) or key_of(parts) != key }
-  }
+  claim if result is none { not is_simple_key(key) }
 
   var parts = List<Word>()
   if key.is_empty() { return parts }
@@ -63,7 +65,7 @@ pub fn read_simple(written: Str, edit parts: [Word; max_simple_parts]) -> Size? 
   claim if result is some(count) {
     count <= max_simple_parts
       and are_simple(parts[..count])
-      and key_of(parts[..count]) == Name(written).key
+      and key_of(parts[..count]) == key_for(written)
   }
 
   var count: Size = 0, letters: u64 = 0, length: Size = 0

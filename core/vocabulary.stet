@@ -46,6 +46,7 @@ fn Vocabulary.lexicon(self, section: Int) -> edit Lexicon {
 
 pub fn Vocabulary.add(edit self, text: Str) -> Entry {
   require not text.is_empty()
+  claim result.word != 0
 
   if pack(text) is some(word) { return @add_regular(word) }
 
@@ -54,6 +55,8 @@ pub fn Vocabulary.add(edit self, text: Str) -> Entry {
 }
 
 pub fn Vocabulary.add_regular(edit self, word: Word) -> Entry {
+  claim result.word == word
+
   edit shelf = @shelves[section_of(word)]
   if shelf.find(word) is some(number) { return Entry { word, number } }
 
