@@ -8,6 +8,8 @@
 
 pub module
 
+part proofs/namecheck
+
 import ./core/id_lists { IdLists, Item }
 import ./core/id_table { IdTable }
 import ./core/index { Hit, NameIndex }
@@ -120,31 +122,85 @@ pub fn Register.check(self, parties: [Party], role_table: RoleTable) -> Report {
     }
   }
 
-  // An exact name or alias is always returned.
-  claim every at, party in parties {
-    @returns_everyone(party.name, result.findings[at].matches)
-      and every alias in party.aliases { @returns_everyone(alias, result.findings[at].matches) }
-  }
-
-  // Each match is weighed by that person's own cases.
-  claim every at, party in parties {
-    every found in result.findings[at].matches {
-      any person in @people { describes(found, person, party.role, role_table) }
-    }
-  }
+  // An exact name or alias is always returned, and each match is weighed by that person's own
+  // cases.
+  claim every at, party in parties { @is_answer(result.findings[at].matches, party, role_table) }
 
   Report { findings: parties.map(party => @finding_for(party, role_table)) }
 }
 
-spec fn Register.returns_everyone(self, written: Str, matches: [Match]) -> Bool {
+// Ids needn't be unique, so people are told apart by their positions in `people`.
+spec fn Register.is_answer(self, matches: [Match], party: Party, role_table: RoleTable) -> Bool {
+  any positions: List<Size> {
+    @are_about(matches, positions, party.role, role_table)
+      and @returns_exact(matches, positions, party)
+      and @returns_found(matches, positions, party)
+  }
+}
+
+// Each match is about the person at its position, and no two are about the same one.
+spec fn Register.are_about(
+  self,
+  matches: [Match],
+  positions: [Size],
+  new_role: Str,
+  role_table: RoleTable,
+) -> Bool {
+  positions.size == matches.size
+    and positions.all_distinct(person => person)
+    and every at, found in matches {
+      @people.get(positions[at]) is some(person) and describes(found, person, new_role, role_table)
+    }
+}
+
+// Everyone who has one of the party's names, as a name or an alias, is an exact match.
+spec fn Register.returns_exact(self, matches: [Match], positions: [Size], party: Party) -> Bool {
   every at, person in @people {
-    if @is_filed(key_for(written), at) {
-      any found in matches { found.person_id == person.id and found.closeness == :exact }
+    if goes_by(person, party.name) or any alias in party.aliases { goes_by(person, alias) } {
+      is_listed(matches, positions, at, :exact)
     }
   }
 }
 
+spec fn goes_by(person: Person, written: Str) -> Bool {
+  key_for(person.name) == key_for(written)
+    or any alias in person.aliases { key_for(alias) == key_for(written) }
+}
+
+// The matches are just the people whose names the search finds, each by their closest.
+spec fn Register.returns_found(self, matches: [Match], positions: [Size], party: Party) -> Bool {
+  every person: Size, closeness: Closeness {
+    is_listed(matches, positions, person, closeness) == @finds_party(party, person, closeness)
+  }
+}
+
+spec fn is_listed(matches: [Match], positions: [Size], person: Int, closeness: Closeness) -> Bool {
+  any at, found in matches {
+    positions.get(at) == person and is_within(found.closeness, closeness)
+  }
+}
+
+spec fn is_within(one: Closeness, other: Closeness) -> Bool { Int(one) <= Int(other) }
+
+spec fn Register.finds_party(self, party: Party, person: Int, closeness: Closeness) -> Bool {
+  @finds(party.name, person, closeness)
+    or any alias in party.aliases { @finds(alias, person, closeness) }
+}
+
+// Whether a search for this name leads to this person, at least this closely.
+spec fn Register.finds(self, written: Str, person: Int, closeness: Closeness) -> Bool {
+  opaque
+
+  any hit in @index.search(Name(written)) { @leads_to(hit, person, closeness) }
+}
+
+spec fn Register.leads_to(self, hit: Hit, person: Int, closeness: Closeness) -> Bool {
+  is_within(hit.closeness, closeness) and @holders.items(hit.id).any(holder => holder.id == person)
+}
+
 spec fn describes(found: Match, person: Person, new_role: Str, role_table: RoleTable) -> Bool {
+  opaque
+
   is_harmless = person.cases.size > 0
     and every earlier in person.cases { role_table.concern(new_role, earlier.role) == :harmless }
   is_conflict = any earlier in person.cases {
@@ -152,8 +208,15 @@ spec fn describes(found: Match, person: Person, new_role: Str, role_table: RoleT
   }
 
   found.person_id == person.id
+    and found.person_name == person.name
     and (found.concern == :harmless) == is_harmless
     and (found.concern == :conflict) == is_conflict
+    and found.roles.size == person.cases.size
+    and every at, earlier in person.cases {
+      found.roles[at].case_id == earlier.case_id
+        and found.roles[at].role == earlier.role
+        and found.roles[at].concern == role_table.concern(new_role, earlier.role)
+    }
 }
 
 fn Register.finding_for(self, party: Party, role_table: RoleTable) -> Finding {
@@ -161,26 +224,32 @@ fn Register.finding_for(self, party: Party, role_table: RoleTable) -> Finding {
     gap_in(party.name) is none and every alias in party.aliases { gap_in(alias) is none }
   }
 
-  claim @returns_everyone(party.name, result.matches)
-  claim every alias in party.aliases { @returns_everyone(alias, result.matches) }
-  claim every found in result.matches {
-    any person in @people { describes(found, person, party.role, role_table) }
-  }
+  claim @is_answer(result.matches, party, role_table)
 
   var closest = Closest {}, incomplete_names = List<IncompleteName>()
   @look_for(party.name, edit closest, edit incomplete_names)
   for index, alias in party.aliases {
     invariant @has_everyone(closest.leads, party.name)
     invariant every done in party.aliases[..index] { @has_everyone(closest.leads, done) }
+    invariant every person: Size, closeness: Closeness {
+      has_lead(closest.leads, person, closeness)
+        == (@finds(party.name, person, closeness)
+          or any done in party.aliases[..index] { @finds(done, person, closeness) })
+    }
 
     @look_for(alias, edit closest, edit incomplete_names)
   }
 
-  Finding {
-    party,
-    incomplete_names,
-    matches: @matches_of(take closest.leads, party.role, role_table),
+  spec leads = closest.leads
+  matches = @matches_of(take closest.leads, party.role, role_table)
+  prove every positions: List<Size> {
+    if @are_about(matches, positions, party.role, role_table)
+        and come_from(matches, positions, leads) {
+      @returns_exact(matches, positions, party) and @returns_found(matches, positions, party)
+    }
   }
+
+  Finding { party, incomplete_names, matches }
 }
 
 fn Register.matches_of(
@@ -189,27 +258,26 @@ fn Register.matches_of(
   new_role: Str,
   role_table: RoleTable,
 ) -> List<Match> {
-  claim every lead in old leads {
-    any found in result { @comes_from(found, lead) }
+  proved require leads.all_distinct(lead => lead.holder.id)
+  claim any positions: List<Size> {
+    @are_about(result, positions, new_role, role_table) and come_from(result, positions, old leads)
   }
 
-  claim every found in result {
-    any person in @people { describes(found, person, new_role, role_table) }
-  }
-
+  spec all = leads
   @prefetch_people(leads)
   var matches = List<Match>()
   matches.reserve_exact(leads.size)
-  for lead in take leads { matches.push(@explain(lead, new_role, role_table)) }
+  for at, lead in take leads {
+    invariant matches.size == at
+    invariant every done, found in matches { @explains(found, all[done], new_role, role_table) }
 
+    matches.push(@explain(lead, new_role, role_table))
+  }
+
+  spec unsorted = matches
   matches.sort_by_int(found => rank(found))
+  proof keeps_positions(self, all, unsorted, matches, new_role, role_table)
   matches
-}
-
-spec fn Register.comes_from(self, found: Match, lead: Lead) -> Bool {
-  lead.holder.id < @people.size
-    and found.person_id == @people[lead.holder.id].id
-    and found.closeness == lead.closeness
 }
 
 // Harmless matches come last, and otherwise the order is by closeness and then by concern.
@@ -226,31 +294,12 @@ type Closest { leads: List<Lead> = [], positions: IdTable = IdTable.new() }
   claim every at, lead in @leads { @positions.hashes[at] == hash_of(lead.holder.id) }
   claim @leads.all_distinct(lead => lead.holder.id)
 
-spec fn has_exact(leads: [Lead], person: Int) -> Bool {
-  any lead in leads { lead.holder.id == person and lead.closeness == :exact }
-}
-
-spec fn keeps_exact(before: [Lead], after: [Lead]) -> Bool {
-  every person: Size {
-    if has_exact(before, person) { has_exact(after, person) }
-  }
-}
-
-spec fn Register.has_everyone(self, leads: [Lead], written: Str) -> Bool {
-  every person: Size {
-    if @is_filed(key_for(written), person) { has_exact(leads, person) }
-  }
-}
-
-spec fn Register.has_holders(self, leads: [Lead], hit: Hit) -> Bool {
-  if hit.closeness != :exact { return true }
-  every holder in @holders.items(hit.id) { has_exact(leads, holder.id) }
-}
-
 // Keeps the lead, unless its person already has one that's as close.
 fn Closest.offer(edit self, take lead: Lead) {
-  claim keeps_exact(old @leads, @leads)
-  claim if old lead.closeness == :exact { has_exact(@leads, old lead.holder.id) }
+  claim every person: Size, closeness: Closeness {
+    has_lead(@leads, person, closeness)
+      == (has_lead(old @leads, person, closeness) or is_lead_to(old lead, person, closeness))
+  }
 
   person = lead.holder.id
   if @positions.find(hash_of(person), at => @leads[at].holder.id == person) is some(at) {
@@ -272,8 +321,11 @@ fn Register.look_for(
   from new_name
 
   claim incomplete.size == old incomplete.size + Int(gap_in(new_name) is not none)
-  claim keeps_exact(old closest.leads, closest.leads)
   claim @has_everyone(closest.leads, new_name)
+  claim every person: Size, closeness: Closeness {
+    has_lead(closest.leads, person, closeness)
+      == (has_lead(old closest.leads, person, closeness) or @finds(new_name, person, closeness))
+  }
 
   name = Name(new_name)
   if name.gap is some(gap) { incomplete.push(IncompleteName { name: new_name, gap }) }
@@ -286,7 +338,11 @@ fn Register.look_for(
 
   spec all_hits = hits
   for index, hit in take hits {
-    invariant every done in all_hits[..index] { @has_holders(closest.leads, done) }
+    invariant every person: Size, closeness: Closeness {
+      has_lead(closest.leads, person, closeness)
+        == (has_lead(old closest.leads, person, closeness)
+          or any done in all_hits[..index] { @leads_to(done, person, closeness) })
+    }
 
     @offer_holders(edit closest, new_name, hit)
   }
@@ -296,11 +352,20 @@ fn Register.look_for(
 fn Register.offer_holders(self, edit closest: Closest, new_name: Str, take hit: Hit) {
   from new_name
 
-  claim keeps_exact(old closest.leads, closest.leads)
-  claim @has_holders(closest.leads, old hit)
+  claim every person: Size, closeness: Closeness {
+    has_lead(closest.leads, person, closeness)
+      == (has_lead(old closest.leads, person, closeness) or @leads_to(old hit, person, closeness))
+  }
 
   holders = @holders.get(hit.id)
   for index, holder in holders {
+    invariant every person: Size, closeness: Closeness {
+      has_lead(closest.leads, person, closeness)
+        == (has_lead(old closest.leads, person, closeness)
+          or (is_within(hit.closeness, closeness)
+            and holders[..index].any(done => done.id == person)))
+    }
+
     pairs = if index + 1 < holders.size { copy hit.pairs } else { hit.pairs.take() }
     closest.offer(Lead { holder, new_name, closeness: hit.closeness, pairs })
   }
@@ -338,8 +403,7 @@ fn name_of(person: Person, holder: Holder) -> Str {
 }
 
 fn Register.explain(self, take lead: Lead, new_role: Str, role_table: RoleTable) -> Match {
-  claim describes(result, @people[lead.holder.id], new_role, role_table)
-  claim @comes_from(result, old lead)
+  claim @explains(result, old lead, new_role, role_table)
 
   person = @people[lead.holder.id]
   weighed = role_table.weigh(new_role, person.cases)

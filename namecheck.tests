@@ -211,7 +211,7 @@ test "every detail of the matches, and their order, is as the plain version has 
   }
 
   people = List.filled_by(Sim.below(30), id => Person {
-    ..any_person(id),
+    ..any_person(id % 20),  // So some share an id.
     name: sim.one_of(spellings),
     aliases: List.filled_by(Sim.below(3), _ => sim.one_of(spellings)),
   })
@@ -388,4 +388,17 @@ test "a name with a description in it is never clear, and still finds itself" (_
 
 test "every description is treated as father is, in any name" (_run: u32) {
   for description in office_descriptions { expect_treated_alike(description, "father") }
+}
+
+test "people who share an id are each returned, with their own cases" {
+  register = register_of([
+    person("1", "Ann Lee", "opponent"),
+    person("1", "Ann Lee", "client"),
+    person("1", "Anne Lee", "witness"),
+    person("1", "Ann Lee", "opponent"),
+  ])
+
+  matches = register.finding(opponent("Ann Lee", ["Lee, Ann"])).matches
+  expect matches.map(found => (found.closeness, found.concern))
+    == [(:exact, :conflict), (:close, :review), (:exact, :harmless), (:exact, :harmless)]
 }
