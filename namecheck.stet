@@ -14,7 +14,7 @@ import ./core/id_lists { IdLists, Item }
 import ./core/id_table { IdTable }
 import ./core/index { Hit, NameIndex }
 import ./core/likeness
-import ./core/names { Name, key_for }
+import ./core/names { Name, ignores_order, key_for }
 import ./core/pairing
 import ./core/report
 import ./core/roles { overall_concern }
@@ -217,6 +217,29 @@ spec fn describes(found: Match, person: Person, new_role: Str, role_table: RoleT
         and found.roles[at].role == earlier.role
         and found.roles[at].concern == role_table.concern(new_role, earlier.role)
     }
+}
+
+// Swapping a party's given and family names hides no match, and makes none less close.
+pub proof fn Register.ignores_order(self, given: Str, family: Str) {
+  spec usual = "{given} {family}"
+  spec swapped = "{family} {given}"
+
+  require given.size + family.size < 1 << 48
+  require Name(usual) returns _, @index.search(Name(usual)) returns _
+  require Name(swapped) returns _, @index.search(Name(swapped)) returns _
+
+  claim every person: Size, closeness: Closeness {
+    @finds(usual, person, closeness) == @finds(swapped, person, closeness)
+  }
+
+  ignores_order(given, family)
+  prove identical(@index.search(Name(usual)), @index.search(Name(swapped)))
+  prove every person: Size, closeness: Closeness {
+    @finds(usual, person, closeness) == @finds(swapped, person, closeness)
+  } by {
+    unfold @finds(usual, person, closeness)
+    unfold @finds(swapped, person, closeness)
+  }
 }
 
 fn Register.finding_for(self, party: Party, role_table: RoleTable) -> Finding {

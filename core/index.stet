@@ -64,14 +64,10 @@ pub spec fn has_gained(before: [[u8]], after: [[u8]], key: [u8], id: Int) -> Boo
   after.get(id) == key and (after == before or (id == before.size and after == before + [key]))
 }
 
-pub fn NameIndex.find(self, name: Name) -> NameId? {
-  claim @is_answer(result, name.key)
+fn NameIndex.find(self, key: Str) -> NameId? {
+  claim @is_answer(result, key)
 
-  if simple_parts_of(name.key) is some(parts) {
-    @find_simple(parts)
-  } else {
-    @other_ids.get(name.key)
-  }
+  if simple_parts_of(key) is some(parts) { @find_simple(parts) } else { @other_ids.get(key) }
 }
 
 fn NameIndex.find_simple(self, parts: [Word]) -> NameId? {
@@ -90,23 +86,53 @@ fn NameIndex.find_simple(self, parts: [Word]) -> NameId? {
 // Returns the name's id, which is a new one only if the name is new.
 pub fn NameIndex.add(edit self, written: Str) -> NameId {
   claim has_gained(old @keys, @keys, key_for(written), result)
-  claim @find(Name(written)) == result
+  claim @find(Name(written).key) == result
   claim every other: Text {
-    Name(other).key == Name(written).key or @find(Name(other)) == (old self).find(Name(other))
+    Name(other).key == Name(written).key
+      or @find(Name(other).key) == (old self).find(Name(other).key)
   }
 
-  claim if (old self).find(Name(written)) is some(known) { result == known }
+  claim if (old self).find(Name(written).key) is some(known) { result == known }
+
+  // Only the name's key and parts matter, and those don't depend on the order of its words.
+  claim if Name(written) returns name {
+    if (old self).with_name(name.key, name.parts) returns after { identical((self, result), after) }
+  }
 
   var words = [u64(0); max_simple_parts]
-  if read_simple(written, edit words) is some(count) { return @add_simple(words[..count]) }
+  if read_simple(written, edit words) is some(count) {
+    prove every parts: List<Word> {
+      if are_simple(parts) and key_of(parts) == key_for(written) { parts == words[..count] }
+    } by {
+      has_own_key(parts, words[..count])
+    }
+
+    return @add_simple(words[..count])
+  }
 
   name = Name(written)
-  if simple_parts_of(name.key) is some(parts) { return @add_simple(parts) }
-  if @other_ids.get(name.key) is some(known) { return known }
+  @add_name(name.key, name.parts)
+}
 
-  entries = name.parts.map(part => @vocabulary.add(part))
+fn NameIndex.with_name(self, key: Str, texts: [Text]) -> (NameIndex, NameId) {
+  var index = copy self
+  id = index.add_name(key, texts)
+  (index, id)
+}
+
+fn NameIndex.add_name(edit self, key: Str, texts: [Text]) -> NameId {
+  if simple_parts_of(key) is some(parts) { @add_simple(parts) } else { @add_other(key, texts) }
+}
+
+fn NameIndex.add_other(edit self, key: Str, texts: [Text]) -> NameId {
+  proved require not is_simple_key(key)
+  claim has_gained(old @keys, @keys, key, result)
+
+  if @other_ids.get(key) is some(known) { return known }
+
+  entries = texts.map(text => @vocabulary.add(text))
   parts = entries.map(entry => entry.word)
-  id = @number(parts, name.key)
+  id = @number(parts, key)
   outline = Outline(parts)
   for entry in entries { @file(entry, id, outline) }
   id
@@ -158,8 +184,8 @@ pub fn NameIndex.search(self, name: Name) -> List<Hit> {
   }
 
   // The exact name is found by its key, so that no rule about likeness can hide it.
-  exact = @find(name)
-  var hits = @inexact_hits(name, exact)
+  exact = @find(name.key)
+  var hits = @inexact_hits(name.parts, exact)
   if exact is some(id) {
     pairs = name.parts.map(part => Pair { new: part, stored: part, likeness: :same })
     hits.insert(hits.partition_point(hit => hit.id < id), Hit { id, closeness: :exact, pairs })
@@ -168,8 +194,8 @@ pub fn NameIndex.search(self, name: Name) -> List<Hit> {
   hits
 }
 
-fn NameIndex.inexact_hits(self, name: Name, exact: NameId?) -> List<Hit> {
-  query = Query(name.parts, @vocabulary)
+fn NameIndex.inexact_hits(self, new_parts: [Text], exact: NameId?) -> List<Hit> {
+  query = Query(new_parts, @vocabulary)
   candidates = @postings.candidates(query.parts, query.similar, @is_simple.size)
 
   // Reading them all first lets the waits for memory overlap.
@@ -183,10 +209,10 @@ fn NameIndex.inexact_hits(self, name: Name, exact: NameId?) -> List<Hit> {
 
     stored_parts = candidates_parts[at]
     query.link(stored_parts, @vocabulary, edit links)
-    keep_best_pairs(edit links, name.parts.size, stored_parts.size)
-    closeness = closeness_of(links, name.parts.size, stored_parts.size) else continue
+    keep_best_pairs(edit links, new_parts.size, stored_parts.size)
+    closeness = closeness_of(links, new_parts.size, stored_parts.size) else continue
     pairs = links.map(link => Pair {
-      new: name.parts[link.new],
+      new: new_parts[link.new],
       stored: @vocabulary.text_of(stored_parts[link.stored]),
       likeness: link.likeness,
     })

@@ -82,12 +82,11 @@ spec fn closed(open: [u8]) -> [[u8]] {
 pub spec fn key_for(written: Str) -> [u8] {
   opaque
 
-  in_order(words_in(folded_letters(written), [])).join(" ")
+  in_order(words_in(folded_letters(written.chars.remaining()), [])).join(" ")
 }
 
-spec fn folded_letters(written: Str) -> [Char] {
-  letters = written.chars.remaining()
-  if is_latin(letters) { latin_folded(letters) } else { fold_any(written).chars.remaining() }
+spec fn folded_letters(letters: [Char]) -> [Char] {
+  if is_latin(letters) { latin_folded(letters) } else { pieces_folded(letters) }
 }
 
 pub fn Name.new(written: Str) -> Name {
@@ -119,6 +118,18 @@ fn sorted_words(compounds: [Compound]) -> List<Text> {
   words.sort()
   proof has_one_order(words, unsorted)
   words
+}
+
+// Given and family names can change places.
+pub proof fn ignores_order(given: Str, family: Str) {
+  require given.size + family.size < 1 << 48
+  claim key_for("{given} {family}") == key_for("{family} {given}")
+  claim Name("{given} {family}").key == Name("{family} {given}").key
+  claim Name("{given} {family}").parts == Name("{family} {given}").parts
+
+  joins_letters(given, family)
+  joins_letters(family, given)
+  swaps_words(given.chars.remaining(), family.chars.remaining())
 }
 
 fn parts_among(words: [Text]) -> List<Text> {
@@ -182,9 +193,41 @@ fn is_whole_word(letter: Char) -> Bool {
 
 // Removes differences of case, accents and width.
 fn fold(written: Str) -> Text {
-  claim result.chars.remaining() == folded_letters(written)
+  claim result.chars.remaining() == folded_letters(written.chars.remaining())
 
-  fold_latin(written) else fold_any(written)
+  fold_latin(written) else text_of(fold_pieces(written.char_list()))
+}
+
+fn text_of(letters: [Char]) -> Text {
+  claim result.chars.remaining() == letters
+
+  Text.from_chars(letters)
+}
+
+// What's between two spaces is folded by itself, so it's folded alike wherever it stands.
+fn fold_pieces(letters: [Char]) -> List<Char> {
+  claim result == pieces_folded(letters)
+
+  pieces = letters.split_where(letter => letter == ' ')
+  var folded = List<Char>()
+  for at, piece in pieces {
+    invariant folded == pieces[..at].flat_map(done => piece_folded(done) + [' '])
+
+    folded.append(fold_piece(piece))
+    folded.push(' ')
+  }
+
+  folded
+}
+
+fn fold_piece(piece: [Char]) -> List<Char> { fold_any(Text.from_chars(piece)).char_list() }
+
+spec fn pieces_folded(letters: [Char]) -> [Char] {
+  letters.split_where(letter => letter == ' ').flat_map(piece => piece_folded(piece) + [' '])
+}
+
+spec fn piece_folded(piece: [Char]) -> [Char] {
+  if piece.size <= 1 << 48 { fold_piece(piece) } else { [] }
 }
 
 // The ASCII character that each one folds to, up to the end of the Latin letters.
@@ -216,7 +259,7 @@ fn fold_latin(written: Str) -> Text? {
 
   unfolded = written.char_list()
   folded = unfolded.filter_map(letter => latin_fold(letter))
-  if folded.size == unfolded.size { Text.from_chars(folded) } else { none }
+  if folded.size == unfolded.size { text_of(folded) } else { none }
 }
 
 fn fold_any(written: Str) -> Text {

@@ -144,6 +144,23 @@ test "the table folds Latin letters as Unicode does, whatever is next to them" {
   }
 }
 
+test "folding a piece at a time gives the words that folding the whole would" (text: Text) {
+  edges: List<Text> = [
+    "\u{301}",
+    "\u{338}",
+    "\u{345}",
+    "\u{1161}",
+    "\u{3099}",
+    "\u{a8}",
+    "Σ",
+    "ᄀ",
+    "か",
+    "й",
+  ]
+  written = "{text} {sim.one_of(edges)}{any_name()}{sim.one_of(edges)} {sim.one_of(edges)}"
+  expect split(fold(written)) == split(fold_any(written))
+}
+
 test "the shortcut leaves every listed word to the long way" {
   for word in titles.union(particles).union(placeholders) {
     expect simple_key("Ana {word}") is none

@@ -109,3 +109,70 @@ proof fn is_next_part(key: [u8], parts: [Word], all: [Word]) {
     }
   }
 }
+
+proof fn joins_letters(a: Str, b: Str) {
+  require a.size + b.size < 1 << 48
+  claim "{a} {b}".chars.remaining() == a.chars.remaining() + [' '] + b.chars.remaining()
+
+  utf8_chars_join(a, " ")
+  utf8_chars_join(a.bytes + " ", b)
+}
+
+// No word reaches across a space.
+proof fn ends_words(a: [Char], b: [Char], open: [u8]) {
+  decreases a.size
+  claim words_in(a + [' '] + b, open) == words_in(a, open) + words_in(b, [])
+
+  prove is_space_a_separator
+
+  unfold words_in(a + [' '] + b, open)
+  if a.first() is some(letter) {
+    prove (a + [' '] + b)[1..] == a[1..] + [' '] + b
+    ends_words(a[1..], b, open)
+    ends_words(a[1..], b, [])
+    ends_words(a[1..], b, open + "{letter}".bytes)
+  }
+}
+
+const is_space_a_separator: Bool = not is_silent(' ') and not is_part_of_word(' ')
+
+proof fn ends_pieces(a: [Char], b: [Char]) {
+  claim (a + [' '] + b).split_where(letter => letter == ' ')
+    == a.split_where(letter => letter == ' ') + b.split_where(letter => letter == ' ')
+}
+
+proof fn folds_pieces_apart(a: [Char], b: [Char]) {
+  claim words_in(pieces_folded(a + [' '] + b), [])
+    == words_in(pieces_folded(a), []) + words_in(pieces_folded(b), [])
+
+  ends_pieces(a, b)
+  first = pieces_folded(a)
+  prove pieces_folded(a + [' '] + b) == first + pieces_folded(b)
+  prove first.last() == ' '
+  ends_words(first[..first.size - 1], pieces_folded(b), [])
+  ends_words(first[..first.size - 1], [], [])
+}
+
+proof fn folds_latin_apart(a: [Char], b: [Char]) {
+  claim is_latin(a + [' '] + b) == (is_latin(a) and is_latin(b))
+  claim words_in(latin_folded(a + [' '] + b), [])
+    == words_in(latin_folded(a), []) + words_in(latin_folded(b), [])
+
+  prove latin_folded(a + [' '] + b) == latin_folded(a) + [' '] + latin_folded(b)
+
+  ends_words(latin_folded(a), latin_folded(b), [])
+}
+
+proof fn swaps_words(a: [Char], b: [Char]) {
+  spec one = words_in(folded_letters(a + [' '] + b), [])
+  spec other = words_in(folded_letters(b + [' '] + a), [])
+
+  claim in_order(one) == in_order(other)
+
+  folds_latin_apart(a, b)
+  folds_latin_apart(b, a)
+  folds_pieces_apart(a, b)
+  folds_pieces_apart(b, a)
+  prove is_permutation(one, other)
+  has_one_order(in_order(one), other)
+}
