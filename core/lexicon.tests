@@ -1,5 +1,5 @@
 import random
-import ./plain { plain_distance }
+import ./distance { plain_distance }
 import ./samples { random_word }
 
 fn lexicon_of(words: [Text]) -> Lexicon {

@@ -1,11 +1,12 @@
 // The plain version of a search, which compares a new name with one stored name at a time.
 
 import graph
+import ./distance { plain_distance }
 import ./index { Pair }
 import ./likeness { Likeness }
 import ./names { Name }
 import ./pairing { Closeness }
-import ./plain { plain_distance, plain_likeness }
+import ./plain { plain_likeness }
 
 pub data Comparison { closeness: Closeness, pairs: List<Pair> }
 

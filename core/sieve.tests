@@ -1,6 +1,6 @@
 import random
 import sim
-import ./plain { plain_distance }
+import ./distance { plain_distance }
 import ./samples { any_word, random_word }
 import ./words { codes_of }
 

@@ -3,7 +3,12 @@
 // Nearly every word is regular: it has up to 12 letters, all from a to z. Those are packed five
 // bits each from the top, with the length in the bottom four bits, so they sort as their text does.
 
-part proofs/words
+part proofs/words, proofs/word_distances
+
+import ./distance {
+  cell, crosses_square, edit_distance, far_step, is_symmetric, reads_backward, recodes, step_across,
+  step_down,
+}
 
 pub type Word = u64
 
@@ -24,11 +29,15 @@ fn code_of(letter: Char) -> Code {
 pub fn shared_code_of(letter: Char) -> Code { u8((Int(letter) - 'a').floor_mod(alphabet_size) + 1) }
 
 pub fn codes_of(text: Str) -> List<Code> {
+  claim result == codes_for(text.chars.remaining())
+
   var codes = List<Code>()
   codes.reserve(text.size)
   for letter in text.chars { codes.push(code_of(letter)) }
   codes
 }
+
+pub spec fn codes_for(letters: [Char]) -> [Code] { letters.map(letter => code_of(letter)) }
 
 pub spec fn is_packable(text: [u8]) -> Bool {
   1 <= text.size <= max_length and every byte in text { 'a' <= byte <= 'z' }
@@ -146,6 +155,11 @@ pub fn code_at(word: Word, position: Int) -> Code {
   u8((word >> (59 - 5 * position)) & 31)
 }
 
+// The codes of a word's first letters.
+pub spec fn codes_in(word: Word, length: Length) -> [Code] {
+  range_list(0, length).map(position => code_at(word, position))
+}
+
 pub fn unpack(word: Word) -> Text {
   var letters: [Ascii; max_length] = [0; max_length]
   for position in 0..max_length { letters[position] = code_at(word, position) | 0x60 }
@@ -170,32 +184,69 @@ const bottoms: u64 = 0x0084_2108_4210_8421
 // Carries go from a word's end to its start, so `new` is read backward too.
 pub simd fn distances(new: [Code], batch: [Word; lanes], length: Length) -> [Int; lanes] {
   require length > 0
+  claim every k in 0..lanes { result[k] == edit_distance(new, codes_in(batch[k], length)) }
 
   var stored = [u64(0); lanes], up = [u64.max_value(); lanes], down = [u64(0); lanes]
   for k in 0..lanes { stored[k] = letters_of(batch[k], length) }
 
-  for code in reverse new {
-    repeated = u64(code) * bottoms
-    for k in 0..lanes {
-      different = stored[k] ^ repeated
-      equal = ~(((different & rests) +% rests) | different) & tops
-      vertical = equal | down[k]
-      horizontal = (((equal & up[k]) +% up[k]) ^ up[k]) | equal
+  prove every k in 0..lanes { is_column(up[k], down[k], batch[k], length, new, 0) } by {
+    starts_column(batch[k], length, new)
+  }
 
-      // The table's top edge counts 0, 1, 2 and so on, so all of its steps are up.
-      across_up = (down[k] | ~(horizontal | up[k])) <<% 5 | 16
-      across_down = (up[k] & horizontal) <<% 5
-      up[k] = across_down | ~(vertical | across_up)
-      down[k] = across_up & vertical
+  for at, code in reverse new {
+    invariant every k in 0..lanes {
+      is_column(up[k], down[k], batch[k], length, new, new.size - at)
+    }
+
+    for k in 0..lanes {
+      invariant every lane in 0..lanes {
+        is_column(up[lane], down[lane], batch[lane], length, new, new.size - at - Int(lane >= k))
+      }
+
+      proof moves_column(up[k], down[k], batch[k], length, new, new.size - at - 1)
+      next = next_column(up[k], down[k], places_of(code, stored[k]))
+      (up[k], down[k]) = (next.up, next.down)
     }
   }
 
   // The table's last column starts at the size of `new`, and its steps lead down to the distance.
-  used = tops >> (5 * (max_length - length))
   var edits = [0; lanes]
   for k in 0..lanes {
-    edits[k] = new.size +% (up[k] & used).count_ones() -% (down[k] & used).count_ones()
+    invariant every lane in 0..k {
+      edits[lane] == edit_distance(new, codes_in(batch[lane], length))
+    }
+
+    proof ends_column(up[k], down[k], batch[k], length, new)
+    edits[k] = new.size +% count_steps(up[k], length) -% count_steps(down[k], length)
   }
 
   edits
+}
+
+// The steps down a column of the table, and those that led across to it.
+data Column { up: u64, down: u64, across_up: u64, across_down: u64 }
+
+// Sets the top bit of each letter that has this code.
+inline fn places_of(code: Code, stored: u64) -> u64 {
+  different = stored ^ (u64(code) * bottoms)
+  ~(((different & rests) +% rests) | different) & tops
+}
+
+inline fn next_column(up: u64, down: u64, equal: u64) -> Column {
+  vertical = equal | down
+  horizontal = (((equal & up) +% up) ^ up) | equal
+
+  // The table's top edge counts 0, 1, 2 and so on, so all of its steps are up.
+  across_up = (down | ~(horizontal | up)) <<% 5 | 16
+  across_down = (up & horizontal) <<% 5
+  Column {
+    up: across_down | ~(vertical | across_up),
+    down: across_up & vertical,
+    across_up,
+    across_down,
+  }
+}
+
+inline fn count_steps(steps: u64, length: Length) -> Int {
+  (steps & (tops >> (5 * (max_length - length)))).count_ones()
 }

@@ -1,5 +1,5 @@
 import sim
-import ./plain { plain_distance }
+import ./distance { plain_distance }
 import ./samples { any_word }
 
 fn packed(text: Str) -> Word { pack(text) else panic("not a regular word") }
