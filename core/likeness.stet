@@ -1,6 +1,7 @@
 // Decides which stored parts could be the same word as a part of a new name.
 
 import ./lexicon { Edge, Lexicon, WordId, edge_letters }
+import ./words { Word }
 
 pub type Likeness =
   | same
@@ -24,6 +25,9 @@ pub type Grade = u32
 
 pub const fragment_grade: Grade = u32.max_value() - 1
 pub const initial_grade: Grade = u32.max_value()
+
+// A stored word that's like a new one, and its number in its section.
+pub data Similar { word: Word, number: u32, grade: Grade }
 
 pub fn likeness_of(grade: Grade) -> Likeness {
   if grade == 0 { return :same }

@@ -6,7 +6,8 @@
 
 import sorted/numbers
 import ./id_lists { IdLists, Item }
-import ./vocabulary { Entry, Similar }
+import ./likeness { Similar }
+import ./vocabulary { Entry }
 import ./words { Word, code_at, is_short, section_of, sections }
 
 // Names are numbered from 0, in the order in which they were first added.

@@ -1,9 +1,9 @@
 // A new name, with all that's needed to link its parts to those of any stored name.
 
-import ./likeness { Grade, likeness_of }
+import ./likeness { Grade, Similar, likeness_of }
 import ./pairing { Link }
 import ./postings { Outline }
-import ./vocabulary { Similar, Vocabulary }
+import ./vocabulary { Vocabulary }
 import ./words { Word, hash_of, irregular, is_regular, is_short, length_of, letters_of, pack }
 
 pub type Query {

@@ -31,7 +31,7 @@ test "neighbors and their distances match the plain version" (seed: u32) {
   new = random_word(edit rng, "{alphabet.repeat(5)}я", length)
   (limit, first) = (rng.below(8), rng.below(2) * rng.below(count))
 
-  var expected = List<(u32, Int)>(), found = List<(u32, Int)>()
+  var expected = List<(u32, Int)>(), found = List<Similar>()
   for number in first..shelf.words.size {
     edits = plain_distance(new, unpack(shelf.words[number]))
     if edits <= limit { expected.push((u32(number), edits)) }
@@ -40,8 +40,8 @@ test "neighbors and their distances match the plain version" (seed: u32) {
   var started = shelf.start_search(codes_of(new), limit, first)
   if edit started is some(search) {
     shelf.sift(edit search)
-    shelf.each_neighbor(codes_of(new), search, (number, edits) => found.push((number, edits)))
+    shelf.add_neighbors(codes_of(new), search, edit found)
   }
 
-  expect found.sorted() == expected
+  expect found.map(one => (one.number, Int(one.grade))).sorted() == expected
 }

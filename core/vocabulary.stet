@@ -3,20 +3,18 @@
 import ./edges { EdgeIndex, letters_at }
 import ./lexicon { Edge, Lexicon }
 import ./likeness {
-  Grade, allowed_edits, each_transposition, fragment_grade, min_fragment_letters,
+  Grade, Similar, allowed_edits, each_transposition, fragment_grade, min_fragment_letters,
   needs_transpositions, similar_words,
 }
 import ./names { is_initial }
 import ./shelf { Search, Shelf }
 import ./words {
-  Code, Word, codes_of, foreign_section, irregular, irregular_number, irregular_section, is_regular,
-  length_of, letters_of, max_length, mixed_section, of_codes, pack, section_of, unpack,
+  Code, Word, codes_of, foreign_section, irregular, irregular_number, irregular_section, is_packed,
+  is_regular, length_of, letters_of, max_length, mixed_section, of_codes, pack, section_of, unpack,
 }
 
 // A stored word, and its number in its section.
 pub data Entry { word: Word, number: u32 }
-
-pub data Similar { word: Word, number: u32, grade: Grade }
 
 pub type Vocabulary {
   shelves: List<Shelf>,  // By length.
@@ -55,6 +53,7 @@ pub fn Vocabulary.add(edit self, text: Str) -> Entry {
 }
 
 pub fn Vocabulary.add_regular(edit self, word: Word) -> Entry {
+  proved require is_packed(word)
   claim result.word == word
 
   edit shelf = @shelves[section_of(word)]
@@ -158,10 +157,7 @@ fn Vocabulary.add_searched(self, new: [Code], skipped: ShelfSizes, edit found: L
   if stem is some(word) { @add_extensions(word, min_length, skipped, edit found) }
 
   for search in searches {
-    shelf = @shelves[search.length]
-    shelf.each_neighbor(new, search, (number, edits) => {
-      found.push(Similar { word: shelf.words[number], number, grade: u32(edits) })
-    })
+    @shelves[search.length].add_neighbors(new, search, edit found)
   }
 }
 

@@ -130,3 +130,12 @@ pub proof fn compares_as_text(letters: [Char], word: Word) {
   recodes(letters, stored, codes_for(letters), codes, letters.size, codes.size)
   recodes(codes_for(letters), codes, letters, stored, letters.size, codes.size)
 }
+
+// How a loop goes through the lanes whose bits are set.
+pub proof fn takes_first_lane(hits: u32) {
+  require hits != 0
+  claim has_bit32(hits, hits.trailing_zeros()) by bits
+  claim every k in 0..lanes {
+    has_bit32(hits & (hits - 1), k) == (has_bit32(hits, k) and k != hits.trailing_zeros())
+  } by bits
+}
