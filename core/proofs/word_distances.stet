@@ -135,6 +135,7 @@ pub proof fn compares_as_text(letters: [Char], word: Word) {
 pub proof fn takes_first_lane(hits: u32) {
   require hits != 0
   claim has_bit32(hits, hits.trailing_zeros()) by bits
+  claim every k in 0..lanes { k >= hits.trailing_zeros() or not has_bit32(hits, k) } by bits
   claim every k in 0..lanes {
     has_bit32(hits & (hits - 1), k) == (has_bit32(hits, k) and k != hits.trailing_zeros())
   } by bits
