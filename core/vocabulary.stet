@@ -1,6 +1,6 @@
 // Every word in a register's names, and the search for those that are like a part of a new name.
 
-import ./edges { EdgeIndex, letters_at }
+import ./edges { EdgeIndex, Place, letters_at }
 import ./lexicon { Edge, Lexicon }
 import ./likeness {
   Grade, Similar, allowed_edits, each_transposition, fragment_grade, min_fragment_letters,
@@ -169,22 +169,14 @@ fn Vocabulary.add_extensions(
   edit found: List<Similar>,
 ) {
   size = length_of(new)
-  var candidates = List<(Size, u32)>()
+  var candidates = List<Place>()
   for edge in Edge.all {
     candidates.clear()
     index = if edge is :start { @starts } else { @ends }
-    index.each_candidate(
-      new,
-      min_length,
-      (length, number) => number < skipped[length],
-      (length, number) => {
-        @shelves[length].words.prefetch(number)
-        candidates.push((length, number))
-      },
-    )
-
-    for (length, number) in candidates {
-      word = @shelves[length].words[number]
+    index.add_candidates(new, min_length, skipped, edit candidates)
+    for place in candidates { @shelves[place.length].words.prefetch(place.number) }
+    for place in candidates {
+      (word, number) = (@shelves[place.length].words[place.number], place.number)
 
       // A word that has `new` at both edges is only added for its start.
       if Edge.all.first_where(one => letters_at(one, word, size) == letters_of(new, size)) == edge {
