@@ -130,3 +130,29 @@ pub proof fn reads_backward<T: Exact>(a: [T], b: [T], i: Int, j: Int) {
     prove end[1..] == a[a.size - (i - 1)..] and other_end[1..] == b[b.size - (j - 1)..]
   }
 }
+
+// A word that's inside another is no further from it than their lengths are.
+pub proof fn lines_up<T: Exact>(a: [T], b: [T], shift: Int, i: Int, j: Int) {
+  require 0 <= i <= a.size, shift >= 0, i + shift <= j <= b.size
+  require every p in 0..i { a[p] == b[p + shift] }
+  decreases i + j
+  claim cell(a, b, i, j) == j - i
+
+  unfold cell(a, b, i, j)
+  if i > 0 {
+    lines_up(a, b, shift, if j == i + shift { i - 1 } else { i }, j - 1)
+  }
+}
+
+pub proof fn shares_no_letter<T: Exact>(a: [T], b: [T], i: Int, j: Int) {
+  require 0 <= i <= a.size, 0 <= j <= b.size, every letter in a { not b.has(letter) }
+  decreases i + j
+  claim cell(a, b, i, j) == max(i, j)
+
+  unfold cell(a, b, i, j)
+  if i > 0 and j > 0 {
+    shares_no_letter(a, b, i - 1, j - 1)
+    shares_no_letter(a, b, i - 1, j)
+    shares_no_letter(a, b, i, j - 1)
+  }
+}

@@ -3,7 +3,10 @@
 part proofs/edges
 
 import ./lexicon { Edge }
-import ./words { Length, Word, hash_of, length_of, letters_of, max_length, of_letters, section_of }
+import ./words {
+  Length, Word, code_at, hash_of, length_of, letters_of, max_length, of_letters, reads_code,
+  section_of,
+}
 
 const key_letters = 3     // This many letters at a word's edge choose its bucket.
 const tested_letters = 5  // This many are kept there.

@@ -31,6 +31,8 @@ pub type Lexicon {
   shelves: Map<Shape, Shelf> = Map(),
   by_edge: Map<u64, List<WordId>> = Map(),  // By `edge_key`.
 }
+  claim every word, id in @ids { @words.get(id) == word }
+
   // The shelves have all of the words, and no others.
   claim every shape, shelf in @shelves { shelf.shape == shape and shelf.has_only(@words) }
   claim every id in 0..@words.size {
@@ -53,13 +55,18 @@ type Shelf {
   claim every at, word in @words { is_stored(@rows, @shape, at, word) }
   claim if @sieve is some(sieve) { sieve.length == @shape.length and is_sieve_of(sieve, @words) }
 
-pub fn Lexicon.new() -> Lexicon { Lexicon {} }
+pub fn Lexicon.new() -> Lexicon {
+  claim result.words.is_empty()
+
+  Lexicon {}
+}
 
 pub fn Lexicon.find(self, word: Str) -> WordId? { @ids.get(word) }
 
 // Returns the word's id, which is a new one only if the word is new.
 pub fn Lexicon.add(edit self, word: Str) -> WordId {
   claim @words == old @words or @words == old @words + [word]
+  claim @words.get(result) == word
 
   if @find(word) is some(known) { return known }
 

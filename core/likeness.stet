@@ -1,5 +1,6 @@
 // Decides which stored parts could be the same word as a part of a new name.
 
+import ./distance { edit_distance }
 import ./lexicon { Edge, Lexicon, WordId, edge_letters }
 import ./words { Word }
 
@@ -43,12 +44,30 @@ pub fn allowed_edits(length: Int, other_length: Int) -> Int {
   if min(length, other_length) < 2 { 0 } else { max(max(length, other_length) / 3, 1) }
 }
 
+// README.md's rule for words of these lengths that are this many edits apart.
+pub spec fn is_within_edits(edits: Int, length: Int, other_length: Int) -> Bool {
+  edits == 0
+    or (min(length, other_length) >= 2 and (edits == 1 or 3 * edits <= max(length, other_length)))
+}
+
+// The distance between two words, or none if it's more than that.
+pub spec fn few_edits(a: [Char], b: [Char]) -> Int? {
+  edits = edit_distance(a, b)
+  if is_within_edits(edits, a.size, b.size) { edits } else { none }
+}
+
 // Two letters that changed places are two edits apart, which is more than a short word is allowed.
 pub fn needs_transpositions(length: Int) -> Bool { allowed_edits(length, length) < 2 }
 
 // Returns the stored words that are the same as `part`, misspellings or fragments, each with the
 // closest of those that it is.
 pub fn similar_words(lexicon: Lexicon, part: Str) -> Map<WordId, Grade> {
+  claim every id, stored in lexicon.words {
+    if few_edits(part.chars.remaining(), stored.chars.remaining()) is some(edits) {
+      any key, grade in result { key == id and grade == edits }
+    }
+  }
+
   length = part.char_count()
 
   // Each search replaces the weaker findings of those before it.
@@ -63,7 +82,10 @@ pub fn similar_words(lexicon: Lexicon, part: Str) -> Map<WordId, Grade> {
     })
   }
 
-  for near in lexicon.neighbors(part, stored_length => allowed_edits(length, stored_length)) {
+  neighbors = lexicon.neighbors(part, stored_length => allowed_edits(length, stored_length))
+  for at, near in neighbors {
+    invariant every done in neighbors[..at] { similar.get(done.id) == done.edits }
+
     similar[near.id] = u32(near.edits)
   }
 

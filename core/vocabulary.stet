@@ -1,16 +1,21 @@
 // Every word in a register's names, and the search for those that are like a part of a new name.
 
-import ./edges { EdgeIndex, Place, letters_at }
+part proofs/vocabulary
+
+import ./distance { lines_up, shares_no_letter }
+import ./edges { EdgeIndex, Place, has_at, has_codes_at, letters_at }
 import ./lexicon { Edge, Lexicon }
 import ./likeness {
-  Grade, Similar, allowed_edits, each_transposition, fragment_grade, min_fragment_letters,
-  needs_transpositions, similar_words,
+  few_edits, is_within_edits, Grade, Similar, allowed_edits, each_transposition, fragment_grade,
+  min_fragment_letters, needs_transpositions, similar_words,
 }
 import ./names { is_initial }
-import ./shelf { Search, Shelf }
+import ./shelf { Search, Shelf, edits_to }
 import ./words {
-  Code, Word, codes_of, foreign_section, irregular, irregular_number, irregular_section, is_packed,
-  is_regular, length_of, letters_of, max_length, mixed_section, of_codes, pack, section_of, unpack,
+  Code, Word, is_packable, code_at, codes_for, codes_in, has_same_codes, compares_as_text, spelling,
+  spells_letters, codes_of, foreign_section, irregular, irregular_number, irregular_section,
+  is_packed, is_regular, length_of, letters_of, max_length, mixed_section, of_codes, pack,
+  section_of, unpack,
 }
 
 // A stored word, and its number in its section.
@@ -26,6 +31,17 @@ pub type Vocabulary {
 }
   claim @shelves.size == max_length + 1
   claim every length, shelf in @shelves { shelf.length == length }
+  claim is_index_of(@starts, :start, @shelves) and is_index_of(@ends, :end, @shelves)
+  claim every text in @foreign.words {
+    not text.is_empty() and irregular_section(text) == foreign_section
+  }
+
+  // A kept search has all that a new one would find among the words that were there.
+  claim every word, recall in @recalled {
+    is_recall_of(recall, word, @shelves)
+      and @starts.has_first(recall.sizes)
+      and @ends.has_first(recall.sizes)
+  }
 
 // What the shelves and the edges gave for a common word, when each shelf had `sizes` words. Shelves
 // only grow, so a search for that word need only look at those that have come since.
@@ -44,7 +60,7 @@ fn Vocabulary.lexicon(self, section: Int) -> edit Lexicon {
 
 pub fn Vocabulary.add(edit self, text: Str) -> Entry {
   require not text.is_empty()
-  claim result.word != 0
+  claim result.word != 0 and @has(result, text.chars.remaining()) and @keeps(old self)
 
   if pack(text) is some(word) { return @add_regular(word) }
 
@@ -54,12 +70,13 @@ pub fn Vocabulary.add(edit self, text: Str) -> Entry {
 
 pub fn Vocabulary.add_regular(edit self, word: Word) -> Entry {
   proved require is_packed(word)
-  claim result.word == word
+  claim result.word == word and @has(result, letters_in(word)) and @keeps(old self)
 
   edit shelf = @shelves[section_of(word)]
   if shelf.find(word) is some(number) { return Entry { word, number } }
 
   number = shelf.add(word)
+  prove sizes_of(@shelves) == sizes_of(old @shelves).with_item_at(section_of(word), number + 1)
   @starts.add(word, number)
   @ends.add(word, number)
   Entry { word, number }
@@ -75,19 +92,41 @@ pub fn Vocabulary.text_of(self, word: Word) -> Text {
 
 // Searches for a word ahead of time, or brings that search up to date. It changes no answer.
 pub fn Vocabulary.prepare(edit self, word: Word) {
+  claim @keeps(old self)
+
   if not is_regular(word) or length_of(word) == 1 { return }
 
   var recall = replace(edit @recalled.get_or_insert(word, Recall {}), Recall {})
-  @add_searched(codes_of(unpack(word)), recall.sizes, edit recall.similar)
+  codes = List.filled_by(length_of(word), position => code_at(word, position))
+  prove codes == codes_in(word, length_of(word))
+  @add_searched(codes, recall.sizes, edit recall.similar)
   for length, shelf in @shelves { recall.sizes[length] = shelf.words.size }
+  prove recall.sizes == sizes_of(@shelves)
   @recalled[word] = recall
 }
 
 // Returns each stored word that's the same as `part`, a misspelling or a fragment, once and with
 // the closest of those that it is. Initials are left out, since they're like so many words.
 pub fn Vocabulary.similar_to(self, part: Str) -> List<Similar> {
+  spec letters = part.chars.remaining()
+
+  // No word that's within the allowed edits is lost, and each has the plain version's distance.
+  claim is_initial(part) or every entry: Entry, stored: List<Char> {
+    if @has(entry, stored) and few_edits(letters, stored) is some(edits) {
+      has_similar(result, entry.word, entry.number, edits)
+    }
+  }
+
   var found = List<Similar>()
   if is_initial(part) { return found }
+
+  prove every entry: Entry, stored: List<Char> {
+    if @has(entry, stored) and few_edits(letters, stored) is some(edits) {
+      is_searched(part, entry.word, edits)
+    }
+  } by {
+    @searches_section(part, entry, stored)
+  }
 
   // Words that have no letter in common aren't alike.
   if pack(part) is none { @add_irregular(part, foreign_section, edit found) }
@@ -98,14 +137,11 @@ pub fn Vocabulary.similar_to(self, part: Str) -> List<Similar> {
   guesses = guesses_for(new)
   for guess in guesses { @prefetch(guess.word) }
 
-  if pack(part) is some(word) and @recalled.get(word) is some(recall) {
-    found.extend(recall.similar)
-    @add_searched(new, recall.sizes, edit found)
-  } else {
-    @add_searched(new, [0; max_length + 1], edit found)
-  }
-
+  @add_regular_words(part, new, edit found)
+  spec searched = found
   for guess in guesses {
+    invariant searched.is_prefix_of(found)
+
     number = @shelves[length_of(guess.word)].find(guess.word) else continue
     found.push(Similar { word: guess.word, number, grade: guess.grade })
   }
@@ -113,7 +149,31 @@ pub fn Vocabulary.similar_to(self, part: Str) -> List<Similar> {
   found
 }
 
+// Finishes the search that was kept for this part, or else makes a whole one.
+fn Vocabulary.add_regular_words(self, part: Str, new: [Code], edit found: List<Similar>) {
+  proved require new == codes_for(part.chars.remaining())
+  claim @adds_graded(old found, found, new)
+  claim every shelf in @shelves {
+    every number in 0..shelf.words.size { has_if_graded(found, new, shelf, number) }
+  }
+
+  if pack(part) is some(word) and @recalled.get(word) is some(recall) {
+    proof has_same_codes(part, word)
+    found.extend(recall.similar)
+    @add_searched(new, recall.sizes, edit found)
+  } else {
+    @add_searched(new, [0; max_length + 1], edit found)
+  }
+}
+
 fn Vocabulary.add_irregular(self, part: Str, section: Int, edit found: List<Similar>) {
+  claim (old found).is_prefix_of(found)
+  claim every number, text in @lexicon(section).words {
+    if few_edits(part.chars.remaining(), text.chars.remaining()) is some(edits) {
+      has_similar(found, irregular(text, u32(number)), number, edits)
+    }
+  }
+
   lexicon = @lexicon(section)
   if lexicon.words.is_empty() { return }
 
@@ -131,17 +191,14 @@ fn are_near(length: Int, other_length: Int) -> Bool {
 // Adds the misspellings, and the longer words that `new` is a fragment of, apart from the first
 // `skipped` words of each shelf.
 fn Vocabulary.add_searched(self, new: [Code], skipped: ShelfSizes, edit found: List<Similar>) {
-  var searches = List<Search>()
-  searches.reserve(max_length)
-  for length, shelf in @shelves {
-    if shelf.start_search(new, allowed_edits(new.size, length), skipped[length]) is some(search) {
-      searches.push(search)
-    }
+  proved require @starts.has_first(skipped) and @ends.has_first(skipped)
+  claim @adds_graded(old found, found, new)
+  claim every length, shelf in @shelves {
+    every number in skipped[length]..shelf.words.size { has_if_graded(found, new, shelf, number) }
   }
 
-  // `new` is only a fragment of words that are too long to be misspellings of it.
-  var min_length = new.size + 1
-  while min_length <= max_length and are_near(new.size, min_length) { min_length += 1 }
+  var searches = @start_searches(new, skipped)
+  min_length = min_extension(new.size)
   stem: Word? = if new.size >= min_fragment_letters and min_length <= max_length {
     of_codes(new)
   } else {
@@ -153,37 +210,154 @@ fn Vocabulary.add_searched(self, new: [Code], skipped: ShelfSizes, edit found: L
     @ends.prefetch(word, skipped[min_length] > 0)
   }
 
-  for edit search in searches { @shelves[search.length].sift(edit search) }
-  if stem is some(word) { @add_extensions(word, min_length, skipped, edit found) }
+  @sift(edit searches, proof_only(new), skipped)
+  if stem is some(word) {
+    @add_extensions(word, proof_only(new), min_length, skipped, edit found)
+  }
 
-  for search in searches {
+  @add_neighbors(new, searches, skipped, edit found)
+  prove every length, shelf in @shelves {
+    every number in skipped[length]..shelf.words.size { has_if_graded(found, new, shelf, number) }
+  } by {
+    settles_grade(new, shelf.words[number])
+  }
+}
+
+// A word is only a fragment of those that are too long to be misspellings of it.
+fn min_extension(length: Size) -> Size {
+  claim result > length
+  claim every longer in length + 1..=max_length { are_near(length, longer) == (longer < result) }
+
+  var longer = length + 1
+  while longer <= max_length and are_near(length, longer) { longer += 1 }
+  longer
+}
+
+fn Vocabulary.start_searches(self, new: [Code], skipped: ShelfSizes) -> List<Search> {
+  claim @are_enough(result, new, skipped, @shelves.size)
+  claim every search in result { @is_planned(search, new, skipped) }
+
+  var searches = List<Search>()
+  searches.reserve(max_length)
+  for length, shelf in @shelves {
+    invariant @are_enough(searches, new, skipped, length)
+    invariant every search in searches { @is_planned(search, new, skipped) }
+
+    if shelf.start_search(new, allowed_edits(new.size, length), skipped[length]) is some(search) {
+      searches.push(search)
+    }
+  }
+
+  searches
+}
+
+fn Vocabulary.sift(self, edit searches: [Search], new: ProofOnly<List<Code>>, skipped: ShelfSizes) {
+  proved require every search in searches { @is_planned(search, new, skipped) }
+  claim every at, search in searches {
+    search.length == (old searches)[at].length and @is_sifted(search, new, skipped)
+  }
+
+  for at in 0..searches.size {
+    invariant every done in 0..at {
+      searches[done].length == (old searches)[done].length
+        and @is_sifted(searches[done], new, skipped)
+    }
+
+    @shelves[searches[at].length].sift(edit searches[at])
+  }
+}
+
+fn Vocabulary.add_neighbors(
+  self,
+  new: [Code],
+  searches: [Search],
+  skipped: ShelfSizes,
+  edit found: List<Similar>,
+) {
+  proved require every search in searches { @is_sifted(search, new, skipped) }
+  claim @adds_graded(old found, found, new)
+  claim every search in searches { @has_neighbors(found, new, skipped, search.length) }
+
+  for at, search in searches {
+    invariant @adds_graded(old found, found, new)
+    invariant every done in searches[..at] { @has_neighbors(found, new, skipped, done.length) }
+
     @shelves[search.length].add_neighbors(new, search, edit found)
   }
 }
 
-fn Vocabulary.add_extensions(
+inline fn Vocabulary.add_extensions(
   self,
-  new: Word,
+  stem: Word,
+  new: ProofOnly<List<Code>>,
   min_length: Size,
   skipped: ShelfSizes,
   edit found: List<Similar>,
 ) {
-  size = length_of(new)
-  var candidates = List<Place>()
-  for edge in Edge.all {
-    candidates.clear()
-    index = if edge is :start { @starts } else { @ends }
-    index.add_candidates(new, min_length, skipped, edit candidates)
-    for place in candidates { @shelves[place.length].words.prefetch(place.number) }
-    for place in candidates {
-      (word, number) = (@shelves[place.length].words[place.number], place.number)
-
-      // A word that has `new` at both edges is only added for its start.
-      if Edge.all.first_where(one => letters_at(one, word, size) == letters_of(new, size)) == edge {
-        found.push(Similar { word, number, grade: fragment_grade })
-      }
+  proved require @starts.has_first(skipped) and @ends.has_first(skipped)
+  proved require is_stem(stem, new, min_length)
+  claim @adds_graded(old found, found, new)
+  claim every length in min_length..=max_length {
+    every number in skipped[length]..@shelves[length].words.size {
+      word = @shelves[length].words[number]
+      if is_extension(word, new) { has_fragment(found, word, number) }
     }
   }
+
+  var candidates = List<Place>()
+  @starts.add_candidates(stem, min_length, skipped, edit candidates)
+  @add_at_edge(:start, stem, new, min_length, candidates, edit found)
+
+  spec at_start = candidates
+  candidates.clear()
+  @ends.add_candidates(stem, min_length, skipped, edit candidates)
+  @add_at_edge(:end, stem, new, min_length, candidates, edit found)
+
+  prove every length in min_length..=max_length {
+    every number in skipped[length]..@shelves[length].words.size {
+      word = @shelves[length].words[number]
+      if is_extension(word, new) { has_fragment(found, word, number) }
+    }
+  } by {
+    word = @shelves[length].words[number]
+    extends_stem(word, stem, new, min_length)
+    prove not has_at(:start, word, stem) or at_start.has(Place { length, number: u32(number) })
+    prove not has_at(:end, word, stem) or candidates.has(Place { length, number: u32(number) })
+  }
+}
+
+fn Vocabulary.add_at_edge(
+  self,
+  edge: Edge,
+  stem: Word,
+  new: ProofOnly<List<Code>>,
+  min_length: Size,
+  candidates: [Place],
+  edit found: List<Similar>,
+) {
+  proved require is_stem(stem, new, min_length)
+  proved require every place in candidates { place.length >= min_length }
+  claim @adds_graded(old found, found, new)
+  claim every place in candidates { @has_if_at(found, place, edge, stem) }
+
+  for place in candidates { @shelves[place.length].words.prefetch(place.number) }
+  for at, place in candidates {
+    invariant @adds_graded(old found, found, new)
+    invariant every done in candidates[..at] { @has_if_at(found, done, edge, stem) }
+
+    word = @shelves[place.length].words[place.number]
+    proof extends_stem(word, stem, new, min_length)
+    if edge_with(word, stem) == edge {
+      found.push(Similar { word, number: place.number, grade: fragment_grade })
+    }
+  }
+}
+
+// A word that has `stem` at both edges is only added for its start.
+fn edge_with(word: Word, stem: Word) -> Edge? {
+  size = length_of(stem)
+  if letters_at(:start, word, size) == letters_of(stem, size) { return :start }
+  if letters_at(:end, word, size) == letters_of(stem, size) { :end } else { none }
 }
 
 // A word that may or may not be stored.

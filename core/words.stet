@@ -97,9 +97,22 @@ pub fn of_letters(letters: u64, length: Length) -> Word {
 // If a code is `other_letter`, the result is equal to no stored word.
 pub fn of_codes(codes: [Code]) -> Word {
   require 0 < codes.size <= max_length
+  claim section_of(result) == codes.size and every at, code in codes { code_at(result, at) == code }
 
+  spec text = codes.map(code => u8(code + 0x60))
   var letters: u64 = 0
-  for code in codes { letters = letters <<% 5 | u64(code) }
+  for at, code in codes {
+    invariant ends_with_codes(letters, text[..at])
+
+    proof appends_code(letters, text[..at], code)
+    letters = letters <<% 5 | u64(code)
+  }
+
+  prove every at, code in codes { code_at(of_letters(letters, codes.size), at) == code } by {
+    places_letters(letters, codes.size, at)
+  }
+
+  proof places_letters(letters, codes.size, 0)
   of_letters(letters, codes.size)
 }
 
@@ -129,13 +142,16 @@ const short_mark: u64 = 1 << 36
 // the shared one of its first letter.
 pub fn irregular(text: Str, number: u32) -> Word {
   require not text.is_empty()
+  claim section_of(result) == irregular_section(text) and irregular_number(result) == number
 
   first = text.chars.first() else panic("a word is never empty")
-  code = u64(shared_code_of(first))
-  code << 59
-    | (if text.char_count() <= 2 { short_mark } else { 0 })
-    | u64(number) << 4
-    | u64(irregular_section(text))
+  of_fields(shared_code_of(first), text.char_count() <= 2, number, irregular_section(text))
+}
+
+fn of_fields(code: Code, is_brief: Bool, number: u32, section: Section) -> Word {
+  claim section_of(result) == section and irregular_number(result) == number by bits
+
+  u64(code) << 59 | (if is_brief { short_mark } else { 0 }) | u64(number) << 4 | u64(section)
 }
 
 pub fn irregular_section(text: Str) -> Section {

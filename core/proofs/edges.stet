@@ -81,3 +81,49 @@ proof fn splits_mark(letters: u32, length: u32, mask: u32) {
 proof fn masks_alike(a: u32, b: u32, mask: u32) {
   claim a & mask != b & mask or (a ^ b) & mask == 0 by bits
 }
+
+pub proof fn has_codes_at(edge: Edge, word: Word, part: Word) {
+  require 0 < section_of(part) < section_of(word) <= max_length
+
+  spec size = section_of(part)
+  spec shift = if edge is :start { 0 } else { section_of(word) - size }
+
+  claim has_at(edge, word, part)
+    == every at in 0..size { code_at(word, shift + at) == code_at(part, at) }
+
+  (letters, wanted) = (letters_at(edge, word, size), letters_of(part, size))
+  prove every back in 0..size {
+    code_in(letters, back) == code_at(word, shift + size - 1 - back)
+      and code_in(wanted, back) == code_at(part, size - 1 - back)
+  } by {
+    reads_code(part, size, back)
+    reads_code(word, shift + size, back)
+    keeps_code(letters_of(word, section_of(word)), size, back)
+  }
+
+  prove every at in 0..size {
+    (code_at(word, shift + at) == code_at(part, at))
+      == (code_in(letters, size - 1 - at) == code_in(wanted, size - 1 - at))
+  }
+
+  fills_letters(word, size)
+  fills_letters(part, size)
+  compares_codes(letters_of(word, shift + size), wanted, size)
+  prove every back in 0..size {
+    code_in(letters, back) == code_in(letters_of(word, shift + size), back)
+  } by {
+    keeps_code(letters_of(word, shift + size), size, back)
+  }
+}
+
+fn code_in(letters: u64, back: Length) -> u64 { (letters >> (5 * back)) & 31 }
+
+proof fn keeps_code(letters: u64, size: Length, back: Length) {
+  require back < size
+  claim code_in(cut(:end, letters, size), back) == code_in(letters, back) by bits
+}
+
+proof fn compares_codes(a: u64, b: u64, size: Length) {
+  claim (cut(:end, a, size) == cut(:end, b, size))
+    == every back in 0..max_length { back >= size or code_in(a, back) == code_in(b, back) } by bits
+}

@@ -52,7 +52,7 @@ proof fn follows_rule(up: u64, down: u64, equal: u64, i: Length) {
     or step_at(next.across_up, next.across_down, i + 1) == far_step(is_same, across, step) by bits
 }
 
-proof fn reads_code(word: Word, length: Length, i: Length) {
+pub proof fn reads_code(word: Word, length: Length, i: Length) {
   require i < length
   claim (letters_of(word, length) >> (5 * i)) & 31 == code_at(word, length - 1 - i) by bits
 }
@@ -139,4 +139,11 @@ pub proof fn takes_first_lane(hits: u32) {
   claim every k in 0..lanes {
     has_bit32(hits & (hits - 1), k) == (has_bit32(hits, k) and k != hits.trailing_zeros())
   } by bits
+}
+
+pub proof fn has_same_codes(text: Str, word: Word) {
+  require is_packed(word), is_regular(word), spelling(word) == text
+  claim codes_for(text.chars.remaining()) == codes_in(word, section_of(word))
+
+  spells_letters(word)
 }
