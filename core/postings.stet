@@ -4,11 +4,13 @@
 // similar words are visited, and each is kept if a second similar word leads to it too, or if the
 // first letters of its other parts allow a link by an initial.
 
+part proofs/postings
+
 import sorted/numbers
 import ./id_lists { IdLists, Item }
 import ./likeness { Similar }
 import ./vocabulary { Entry }
-import ./words { Word, code_at, is_short, section_of, sections }
+import ./words { Code, Word, code_at, is_short, section_of, sections }
 
 // Names are numbered from 0, in the order in which they were first added.
 pub type NameId = u32
@@ -46,12 +48,19 @@ fn start_of(word: Word) -> u32 { u32(1) << code_at(word, 0) }
 fn short_start_of(word: Word) -> u32 { u32(Int(is_short(word))) << code_at(word, 0) }
 
 pub fn Outline.new(parts: [Word]) -> Outline {
+  claim result.describes(parts)
+
   var outline = Outline {}
-  for word in parts {
+  for at, word in parts {
+    invariant outline.has_starts(parts[..at])
+
+    proof outline.all.adds_code(code_at(word, 0), true)
+    proof outline.short.adds_code(code_at(word, 0), is_short(word))
     outline.all.add(start_of(word))
     outline.short.add(short_start_of(word))
   }
 
+  proof outline.leaves_out_one(parts)
   outline
 }
 
@@ -73,18 +82,37 @@ pub fn Postings.prefetch(self, word: Word, number: u32) {
 // Files a name under one of its parts, and returns how many names have that word now. A section's
 // words have to get their first names in order.
 pub fn Postings.add(edit self, part: Entry, name: NameId, outline: Outline) -> Size {
+  claim @keeps(old self)
+  claim every stored: List<Word> {
+    every at, word in stored {
+      if outline.describes(stored) and word == part.word { @is_filed(part, name, stored, at) }
+    }
+  }
+
   (starts, short_starts) = outline.beside(part.word)
+  posting = Posting { id: name, detail: detail_of(starts, short_starts) }
+  @by_section[section_of(part.word)].add(part.number, posting)
+}
+
+fn detail_of(starts: u32, short_starts: u32) -> u32 {
+  claim starts != 0 or result & 31 == always_kept by bits
+  claim every code in 0..32 {
+    (not has_bit32(starts, code) or has_bit32(result, code + 5))
+      and (not has_bit32(short_starts, code) or result & 31 == code or result & 31 == always_kept)
+  } by bits
+
   short_code = if starts == 0 or short_starts.count_ones() > 1 {
     always_kept
   } else {
     short_starts.trailing_zeros() % 32
   }
 
-  posting = Posting { id: name, detail: starts << 5 | u32(short_code) }
-  @by_section[section_of(part.word)].add(part.number, posting)
+  starts << 5 | u32(short_code)
 }
 
 fn Postings.of(self, similar: Similar) -> [Posting] {
+  claim result == @postings_of(entry_of(similar))
+
   @by_section[section_of(similar.word)].get(similar.number)
 }
 
@@ -99,6 +127,27 @@ pub fn Postings.candidates(
   similar: [List<Similar>],
   name_count: Size,
 ) -> List<NameId> {
+  proved require similar.size == parts.size
+
+  // A name is kept if two of the new parts lead to it.
+  claim every name: NameId {
+    every one, alike in similar {
+      every other in 0..one {
+        if @reaches(alike, name) and @reaches(similar[other], name) { result.has(name) }
+      }
+    }
+  }
+
+  // It's also kept if one does, and that's enough or an initial may give the second link.
+  claim every name: NameId, stored: List<Word>, at: Int {
+    every part, alike in similar {
+      if alike.any(one => @is_filed(entry_of(one), name, stored, at))
+          and is_supported(parts, part, stored, at) {
+        result.has(name)
+      }
+    }
+  }
+
   for alike in similar {
     for one in alike { @prefetch(one.word, one.number) }
   }
@@ -107,7 +156,48 @@ pub fn Postings.candidates(
     for one in alike { @by_section[section_of(one.word)].prefetch_items(one.number) }
   }
 
-  runs = similar.map(alike => alike.map(one => @of(one)))
+  runs = similar.map(alike => @runs_of(alike))
+  outline = Outline(parts)
+  found = names_in(runs, parts, outline, name_count)
+  prove every part, alike in similar {
+    every name: NameId {
+      if @reaches(alike, name) { is_among(runs[part], name) }
+    }
+  }
+
+  prove every name: NameId, stored: List<Word>, at: Int {
+    every part, alike in similar {
+      if alike.any(one => @is_filed(entry_of(one), name, stored, at))
+          and is_supported(parts, part, stored, at) {
+        found.has(name)
+      }
+    }
+  } by {
+    @finds_supported(alike, runs[part], outline.beside(parts[part]), parts, part, name, stored, at)
+  }
+
+  found
+}
+
+fn Postings.runs_of(self, alike: [Similar]) -> List<[Posting]> {
+  claim result.size == alike.size
+    and every at, run in result { run == @postings_of(entry_of(alike[at])) }
+
+  alike.map(one => @of(one))
+}
+
+inline fn names_in(
+  runs: [List<[Posting]>],
+  parts: [Word],
+  outline: Outline,
+  name_count: Size,
+) -> List<NameId> {
+  proved require runs.size == parts.size
+  claim every part, word in parts { has_wanted(result, runs[part], outline.beside(word)) }
+  claim every one in 0..runs.size {
+    every other in 0..one { has_shared(result, runs[one], runs[other]) }
+  }
+
   counts = runs.map(part_runs => part_runs.sum(run => {
     for at in 0..min(run.size, postings_ahead) by postings_per_line { run.prefetch(at) }
     run.size
@@ -117,48 +207,112 @@ pub fn Postings.candidates(
   last = counts.find_max_by(count => count) else return []
   total = counts.sum()
   var search = Search.new(total, min(name_count, 256 * (total - counts[last])))
-  outline = Outline(parts)
   for part, word in parts {
+    invariant every done in 0..part { done == last or search.has_marked(runs[done]) }
+    invariant every done in 0..part {
+      done == last or has_wanted(search.names(), runs[done], outline.beside(parts[done]))
+    }
+
+    invariant every done in 0..part {
+      every other in 0..done {
+        done == last or other == last or has_shared(search.names(), runs[done], runs[other])
+      }
+    }
+
     if part != last {
       search.visit(runs[part], outline.beside(word), should_mark: true)
     }
   }
 
   search.visit(runs[last], outline.beside(parts[last]), should_mark: false)
+  prove every other in 0..runs.size {
+    other == last or has_shared(search.names(), runs[last], runs[other])
+  }
 
-  var found = take search.found
-  found.truncate(search.count)
-  numbers.sort_u32s(edit found)
-  found.dedup()
-  found
+  search.finish()
 }
 
 // `marks` has a bit for each name that has been visited. It's kept small, so names may share one.
 type Search { marks: List<u64>, found: List<NameId>, count: Size = 0 }
+  claim @count <= @found.size
 
 fn Search.new(visits: Size, marks: Size) -> Search {
   Search { marks: List.filled(1 << u64(marks / 64).bit_width(), 0), found: List.filled(visits, 0) }
 }
 
 inline fn Search.visit(edit self, runs: [[Posting]], beside: (u32, u32), should_mark: Bool) {
-  (starts, short_starts) = beside
-  wanted_starts = short_starts << 5
-  wanted_short_codes = if starts == 0 { u32.max_value() } else { starts | 1 << always_kept }
-
-  edit marks = @marks[..]
-  edit found = @found[..]
-  var count = @count
-  for run in runs {
-    for index, posting in run {
-      run.prefetch(index + postings_ahead)
-      at = Int(posting.id >> 6) & (marks.size - 1)
-      is_marked = u32.wrap(marks[at] >> (posting.id & 63))
-      has_initial = wanted_short_codes >> (posting.detail & 31)
-      found[count] = posting.id
-      count += Int(((is_marked | has_initial) & 1) | (posting.detail & wanted_starts) != 0)
-      if should_mark { marks[at] |= u64(1) << (posting.id & 63) }
-    }
+  claim @grows_from(old self)
+  claim not should_mark or @has_marked(runs)
+  claim every run in runs {
+    every posting in run { is_handled(posting, old @marks, beside, @names()) }
   }
 
-  @count = count
+  for at, run in runs {
+    invariant @grows_from(old self) and (not should_mark or @has_marked(runs[..at]))
+    invariant every done in runs[..at] {
+      every posting in done { is_handled(posting, old @marks, beside, @names()) }
+    }
+
+    @count = visit_run(run, beside, should_mark, edit @marks, edit @found, @count)
+  }
+}
+
+// Returns the new count of the names in `found`.
+inline fn visit_run(
+  run: [Posting],
+  beside: (u32, u32),
+  should_mark: Bool,
+  edit marks: [u64],
+  edit found: [NameId],
+  first: Size,
+) -> Size {
+  proved require first <= found.size
+  claim first <= result <= found.size and found[..first] == (old found)[..first]
+  claim has_all_marks(marks, old marks)
+  claim every posting in run {
+    is_handled(posting, old marks, beside, found[..result])
+      and (not should_mark or is_marked(marks, posting.id))
+  }
+
+  var count = first
+  for index, posting in run {
+    invariant first <= count <= found.size and found[..first] == (old found)[..first]
+    invariant has_all_marks(marks, old marks)
+    invariant every done in run[..index] {
+      is_handled(done, old marks, beside, found[..count])
+        and (not should_mark or is_marked(marks, done.id))
+    }
+
+    run.prefetch(index + postings_ahead)
+    at = mark_at(marks.size, posting.id)
+    found[count] = posting.id
+    count += Int(is_kept(posting, marks[at], beside))
+    proof sets_mark(marks[at], posting.id)
+    if should_mark { marks[at] |= u64(1) << (posting.id & 63) }
+  }
+
+  count
+}
+
+inline fn mark_at(size: Size, name: NameId) -> Int { Int(name >> 6) & (size - 1) }
+
+inline fn is_kept(posting: Posting, marks: u64, beside: (u32, u32)) -> Bool {
+  claim result == (has_bit(marks, posting.id & 63) or is_wanted(posting.detail, beside))
+
+  (starts, short_starts) = beside
+  wanted_short_codes = if starts == 0 { u32.max_value() } else { starts | 1 << always_kept }
+  mark = u32.wrap(marks >> (posting.id & 63))
+  has_initial = wanted_short_codes >> (posting.detail & 31)
+  ((mark | has_initial) & 1) | (posting.detail & (short_starts <<% 5)) != 0
+}
+
+fn Search.finish(take self) -> List<NameId> {
+  claim every name: NameId { result.has(name) == (old self).names().has(name) }
+
+  count = @count
+  var found = take @found
+  found.truncate(count)
+  numbers.sort_u32s(edit found)
+  found.dedup()
+  found
 }
