@@ -1,15 +1,17 @@
 // The distinct names in a register, and the search for those that match a new name. A name is
 // stored and compared once, however many people have it.
 
+part proofs/index
+
 import ./id_table { IdTable }
-import ./likeness { Likeness }
+import ./likeness { Likeness, Similar }
 import ./name_parts { NameParts }
 import ./names {
   Name, are_simple, has_own_key, is_simple_key, key_for, key_of, max_simple_parts, read_simple,
   simple_parts_of,
 }
 import ./pairing { Closeness, Link, closeness_of, keep_best_pairs }
-import ./postings { NameId, Outline, Postings }
+import ./postings { NameId, Outline, Postings, entry_of, is_supported }
 import ./query { Query }
 import ./vocabulary { Entry, Vocabulary }
 import ./words { Word, hash_of }
@@ -32,6 +34,11 @@ pub type NameIndex {
   claim @keys.all_distinct(key => key)
   claim @keys.size == @is_simple.size == @parts.names.size == @simple_ids.hashes.size
   claim every key, id in @other_ids { @keys.get(id) == key.bytes and not is_simple_key(key) }
+  claim every id, parts in @parts.names {
+    id <= u32.max_value()
+      and every at in 0..parts.size { is_findable(@vocabulary, @postings, u32(id), parts, at) }
+  }
+
   claim every id, key in @keys {
     parts = @parts.names[id]
     if @is_simple[id] {
@@ -130,12 +137,25 @@ fn NameIndex.add_other(edit self, key: Str, texts: [Text]) -> NameId {
 
   if @other_ids.get(key) is some(known) { return known }
 
-  entries = texts.map(text => @vocabulary.add(text))
+  var entries = List<Entry>()
+  for text in texts {
+    invariant @vocabulary.keeps(old @vocabulary)
+    invariant every entry in entries { entry.word != 0 and is_stored(@vocabulary, entry) }
+
+    entries.push(@vocabulary.add(text))
+  }
+
   parts = entries.map(entry => entry.word)
-  id = @number(parts, key)
-  outline = Outline(parts)
-  for entry in entries { @file(entry, id, outline) }
-  id
+  (id, outline) = (u32(@is_simple.size), Outline(parts))
+  for at, entry in entries {
+    invariant @vocabulary.keeps(old @vocabulary) and @postings.keeps(old @postings)
+    invariant every one in entries { is_stored(@vocabulary, one) }
+    invariant every done in 0..at { is_findable(@vocabulary, @postings, id, parts, done) }
+
+    file(edit @vocabulary, edit @postings, entry, id, outline)
+  }
+
+  @number(parts, key)
 }
 
 fn NameIndex.add_simple(edit self, parts: [Word]) -> NameId {
@@ -146,10 +166,16 @@ fn NameIndex.add_simple(edit self, parts: [Word]) -> NameId {
   for word in parts { @vocabulary.prefetch(word) }
   if @find_simple(parts) is some(known) { return known }
 
-  id = @number(parts, other_key: none)
-  outline = Outline(parts)
-  for word in parts { @file(@vocabulary.add_regular(word), id, outline) }
-  id
+  (id, outline) = (u32(@is_simple.size), Outline(parts))
+  for at, word in parts {
+    invariant @vocabulary.keeps(old @vocabulary) and @postings.keeps(old @postings)
+    invariant every done in 0..at { is_findable(@vocabulary, @postings, id, parts, done) }
+
+    entry = @vocabulary.add_regular(word)
+    file(edit @vocabulary, edit @postings, entry, id, outline)
+  }
+
+  @number(parts, other_key: none)
 }
 
 // Gives a new name its id. A simple name has no `other_key`.
@@ -158,6 +184,10 @@ inline fn NameIndex.number(edit self, parts: [Word], other_key: Str?) -> NameId 
 
   proved require not parts.has(0) and not @keys.has(key)
   proved require if other_key is none { are_simple(parts) } else { not is_simple_key(key) }
+  proved require @keys.size <= u32.max_value() and every at in 0..parts.size {
+    is_findable(@vocabulary, @postings, u32(@keys.size), parts, at)
+  }
+
   claim result == old @keys.size and @keys == old @keys + [key]
 
   @keys = proof_only(@keys + [key])
@@ -172,9 +202,25 @@ inline fn NameIndex.number(edit self, parts: [Word], other_key: Str?) -> NameId 
 // names, the search for it is brought up to date.
 const names_per_preparation = 64
 
-fn NameIndex.file(edit self, part: Entry, id: NameId, outline: Outline) {
-  names = @postings.add(part, id, outline)
-  if names % names_per_preparation == 0 { @vocabulary.prepare(part.word) }
+fn file(
+  edit vocabulary: Vocabulary,
+  edit postings: Postings,
+  part: Entry,
+  id: NameId,
+  outline: Outline,
+) {
+  proved require is_stored(vocabulary, part)
+  claim vocabulary.keeps(old vocabulary) and postings.keeps(old postings)
+  claim every parts: List<Word> {
+    every at, word in parts {
+      if outline.describes(parts) and word == part.word {
+        is_findable(vocabulary, postings, id, parts, at)
+      }
+    }
+  }
+
+  names = postings.add(part, id, outline)
+  if names % names_per_preparation == 0 { vocabulary.prepare(part.word) }
 }
 
 // Returns every stored name that matches, in the order in which they were added.
@@ -194,9 +240,47 @@ pub fn NameIndex.search(self, name: Name) -> List<Hit> {
   hits
 }
 
+// Returns the stored names that are worth comparing with a new one.
+fn NameIndex.candidates(self, query: Query) -> List<NameId> {
+  proved require query.is_from(@vocabulary)
+
+  // A name is kept if two of the new parts are within the allowed edits of its own.
+  claim every id: NameId {
+    every one in 0..query.texts.size {
+      every other in 0..one {
+        if @has_near(id, query.texts[one]) and @has_near(id, query.texts[other]) { result.has(id) }
+      }
+    }
+  }
+
+  // So it is if one is, and that's enough or an initial may give the second pair.
+  claim every id: NameId, at: Int {
+    every part, text in query.texts {
+      if @is_near(id, at, text) and is_supported(query.parts, part, @parts.names[id], at) {
+        result.has(id)
+      }
+    }
+  }
+
+  prove every id: NameId, at: Int {
+    every part, text in query.texts {
+      if @is_near(id, at, text) {
+        @postings.reaches(query.similar[part], id)
+          and query.similar[part].any(
+            one => @postings.is_filed(entry_of(one), id, @parts.names[id], at)
+          )
+      }
+    }
+  } by {
+    @leads_back(text, query.similar[part], id, at)
+  }
+
+  @postings.candidates(query.parts, query.similar, @is_simple.size)
+}
+
 fn NameIndex.inexact_hits(self, new_parts: [Text], exact: NameId?) -> List<Hit> {
   query = Query(new_parts, @vocabulary)
-  candidates = @postings.candidates(query.parts, query.similar, @is_simple.size)
+  candidates = @candidates(query)
 
   // Reading them all first lets the waits for memory overlap.
   candidates_parts = candidates.map(id => @parts.of(id))

@@ -7,7 +7,7 @@ import ./vocabulary { Vocabulary }
 import ./words { Word, hash_of, irregular, is_regular, is_short, length_of, letters_of, pack }
 
 pub type Query {
-  texts: [Text],
+  pub readonly texts: [Text],
   pub readonly parts: List<Word>,             // Those that aren't regular have no number.
   pub readonly similar: List<List<Similar>>,  // For each part.
   outline: Outline,
@@ -58,10 +58,16 @@ inline fn Clues.each_about(self, word: Word, visit: fn(Clue)) {
   }
 }
 
+pub spec fn Query.is_from(self, vocabulary: Vocabulary) -> Bool {
+  @parts.size == @texts.size == @similar.size
+    and every part, text in @texts { vocabulary.has_all_near(text, @similar[part]) }
+}
+
 pub fn Query.new(texts: [Text], vocabulary: Vocabulary) -> Query {
   from texts
 
   require texts.all(text => not text.is_empty())
+  claim result.is_from(vocabulary)
 
   parts = texts.map(text => pack(text) else irregular(text, 0))
   similar = texts.map(text => vocabulary.similar_to(text))

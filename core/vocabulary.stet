@@ -111,11 +111,7 @@ pub fn Vocabulary.similar_to(self, part: Str) -> List<Similar> {
   spec letters = part.chars.remaining()
 
   // No word that's within the allowed edits is lost, and each has the plain version's distance.
-  claim is_initial(part) or every entry: Entry, stored: List<Char> {
-    if @has(entry, stored) and few_edits(letters, stored) is some(edits) {
-      has_similar(result, entry.word, entry.number, edits)
-    }
-  }
+  claim @has_all_near(part, result)
 
   var found = List<Similar>()
   if is_initial(part) { return found }

@@ -30,7 +30,7 @@ spec fn Vocabulary.adds_graded(self, before: [Similar], found: [Similar], new: [
     and every at in before.size..found.size { is_graded(found[at], new, @shelves) }
 }
 
-pub spec fn has_similar(found: [Similar], word: Word, number: Int, grade: Int) -> Bool {
+spec fn has_similar(found: [Similar], word: Word, number: Int, grade: Int) -> Bool {
   any one in found {
     one.word == word and one.number == number and one.grade == grade
   }
@@ -174,6 +174,26 @@ pub spec fn Vocabulary.has(self, entry: Entry, letters: [Char]) -> Bool {
     and not text.is_empty()
     and irregular(text, entry.number) == entry.word
     and letters == text.chars.remaining()
+}
+
+// Whether `found` has each word that's within the allowed edits of a part, with its distance.
+pub spec fn Vocabulary.has_all_near(self, part: Str, found: [Similar]) -> Bool {
+  is_initial(part) or every entry: Entry, stored: List<Char> {
+    if @has(entry, stored) and few_edits(part.chars.remaining(), stored) is some(edits) {
+      has_similar(found, entry.word, entry.number, edits)
+    }
+  }
+}
+
+pub spec fn Vocabulary.is_near(self, part: Str, word: Word) -> Bool {
+  not is_initial(part) and few_edits(part.chars.remaining(), @letters_for(word)) is not none
+}
+
+spec fn Vocabulary.letters_for(self, word: Word) -> [Char] {
+  if is_regular(word) { return letters_in(word) }
+
+  texts = if section_of(word) == mixed_section { @mixed.words } else { @foreign.words }
+  if texts.get(irregular_number(word)) is some(text) { text.chars.remaining() } else { [] }
 }
 
 pub spec fn Vocabulary.keeps(self, before: Vocabulary) -> Bool {
