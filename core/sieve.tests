@@ -5,6 +5,8 @@ import ./samples { any_word, random_word }
 import ./words { codes_of }
 
 fn sieve_of(texts: [Text]) -> Sieve {
+  require texts.all(text => text.bytes.all(byte => byte is 'a'..='z'))
+
   var sieve = Sieve.new(texts[0].size)
   for text in texts {
     codes = codes_of(text)
