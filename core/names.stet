@@ -264,8 +264,13 @@ fn fold_latin(written: Str) -> Text? {
 
 fn fold_any(written: Str) -> Text {
   // NFKC would turn an acute accent that was typed as an apostrophe into a space.
-  plain = unicode.fold_full(unicode.nfkc(written.replace("´", "'")))
-  text_search.fold(plain).replace("þ", "th")
+  if written.contains("´") { return fold_unicode(written.replace("´", "'")) }
+  fold_unicode(written)
+}
+
+fn fold_unicode(written: Str) -> Text {
+  folded = text_search.fold(unicode.fold_full(unicode.nfkc(written)))
+  if folded.contains("þ") { folded.replace("þ", "th") } else { folded }
 }
 
 // A word on its own, or several that are joined by hyphens.

@@ -94,7 +94,7 @@ pub fn Postings.add(edit self, part: Entry, name: NameId, outline: Outline) -> S
   @by_section[section_of(part.word)].add(part.number, posting)
 }
 
-fn detail_of(starts: u32, short_starts: u32) -> u32 {
+inline fn detail_of(starts: u32, short_starts: u32) -> u32 {
   claim starts != 0 or result & 31 == always_kept by bits
   claim every code in 0..32 {
     (not has_bit32(starts, code) or has_bit32(result, code + 5))
