@@ -1,5 +1,6 @@
+import random
 import ./plain { plain_parts_match }
-import ./samples { any_name, office_descriptions, office_titles }
+import ./samples { any_name, office_descriptions, office_titles, random_word }
 
 fn compare(new: Str, stored: Str) -> Closeness? {
   var index = NameIndex.new()
@@ -72,6 +73,15 @@ test "names get the same id exactly when they have the same key, however they're
   }
 }
 
+fn plain_search(new: Name, stored: [Name]) -> List<NameId> {
+  var found = List<NameId>()
+  for id, name in stored {
+    if name.key == new.key or plain_parts_match(new.parts, name.parts) { found.push(u32(id)) }
+  }
+
+  found
+}
+
 test "a search finds the same names as comparing with each one" (_run: u32) {
   var index = NameIndex.new(), stored = List<Name>()
   for _ in 0..40 {
@@ -80,12 +90,26 @@ test "a search finds the same names as comparing with each one" (_run: u32) {
   }
 
   new = Name(any_name())
-  var expected = List<NameId>()
-  for id, name in stored {
-    if name.key == new.key or plain_parts_match(new.parts, name.parts) { expected.push(u32(id)) }
-  }
+  expect index.search(new).map(hit => hit.id) == plain_search(new, stored)
+}
 
-  expect index.search(new).map(hit => hit.id) == expected
+// A search is only kept for a word that's in 64 names, and names only share marks if there are
+// many.
+test "so it does as a large index grows, with its searches kept and its marks shared" {
+  set_time_limit(120s)
+  var rng = random.new(1), index = NameIndex.new(), stored = List<Name>()
+  given: List<Text> = ["ana", "anabel", "joana", "mariana", "a"]
+  for count in 1..=3000 {
+    length = 2 + rng.below(9)
+    word = random_word(edit rng, "aanbeljя", length)
+    written = "{given[rng.below(given.size)]} {word}"
+    if index.add(written) == stored.size { stored.push(Name(written)) }
+    if count % 750 != 0 { continue }
+
+    for new in [Name("ana"), Name("anabel {word}"), Name("joana ana"), Name("a {word}")] {
+      expect index.search(new).map(hit => hit.id) == plain_search(new, stored)
+    }
+  }
 }
 
 // Every word that one wrong, missing, extra or transposed letter makes of an ASCII word.
