@@ -233,13 +233,6 @@ pub proof fn Register.ignores_order(self, given: Str, family: Str) {
   }
 
   ignores_order(given, family)
-  prove identical(@index.search(Name(usual)), @index.search(Name(swapped)))
-  prove every person: Size, closeness: Closeness {
-    @finds(usual, person, closeness) == @finds(swapped, person, closeness)
-  } by {
-    unfold @finds(usual, person, closeness)
-    unfold @finds(swapped, person, closeness)
-  }
 }
 
 fn Register.finding_for(self, party: Party, role_table: RoleTable) -> Finding {
@@ -291,6 +284,7 @@ fn Register.matches_of(
   var matches = List<Match>()
   matches.reserve_exact(leads.size)
   for at, lead in take leads {
+    // Each match is weighed by the person at its own lead's position.
     invariant matches.size == at
     invariant every done, found in matches { @explains(found, all[done], new_role, role_table) }
 

@@ -28,8 +28,6 @@ pub fn plain_distance(first: Str, second: Str) -> Int {
 
     var row: List<Int> = [i + 1]
     for j in 0..b.size {
-      invariant row.size == j + 1 and every at, edits in row { edits == cell(a, b, i + 1, at) }
-
       replaced = above[j] + if a[i] == b[j] { 0 } else { 1 }
       row.push(min(replaced, min(above[j + 1], row[j]) + 1))
     }
@@ -62,8 +60,6 @@ pub proof fn crosses_square<T: Exact>(a: [T], b: [T], i: Int, j: Int) {
 
   claim step_down(a, b, i, j + 1) == far_step(a[i] == b[j], down, across)
   claim step_across(a, b, i + 1, j) == far_step(a[i] == b[j], across, down)
-
-  unfold cell(a, b, i + 1, j + 1)
 }
 
 pub proof fn is_symmetric<T: Exact>(a: [T], b: [T], i: Int, j: Int) {
@@ -106,10 +102,6 @@ proof fn drops_first<T: Exact>(a: [T], b: [T], i: Int, j: Int) {
   if i > 1 { drops_first(a, b, i - 1, j) }
   if j > 1 { drops_first(a, b, i, j - 1) }
   if i > 1 and j > 1 { drops_first(a, b, i - 1, j - 1) }
-  unfold cell(a, b, i, j)
-  unfold cell(a[1..], b[1..], i - 1, j - 1)
-  unfold cell(a[1..], b, i - 1, j)
-  unfold cell(a, b[1..], i, j - 1)
 }
 
 pub proof fn reads_backward<T: Exact>(a: [T], b: [T], i: Int, j: Int) {
@@ -121,13 +113,11 @@ pub proof fn reads_backward<T: Exact>(a: [T], b: [T], i: Int, j: Int) {
 
   claim cell(a.reversed(), b.reversed(), i, j) == edit_distance(end, other_end)
 
-  unfold cell(a.reversed(), b.reversed(), i, j)
   if i > 0 and j > 0 {
     reads_backward(a, b, i - 1, j - 1)
     reads_backward(a, b, i - 1, j)
     reads_backward(a, b, i, j - 1)
     drops_first(end, other_end, i, j)
-    prove end[1..] == a[a.size - (i - 1)..] and other_end[1..] == b[b.size - (j - 1)..]
   }
 }
 
@@ -138,7 +128,6 @@ pub proof fn lines_up<T: Exact>(a: [T], b: [T], shift: Int, i: Int, j: Int) {
   decreases i + j
   claim cell(a, b, i, j) == j - i
 
-  unfold cell(a, b, i, j)
   if i > 0 {
     lines_up(a, b, shift, if j == i + shift { i - 1 } else { i }, j - 1)
   }
@@ -149,7 +138,6 @@ pub proof fn shares_no_letter<T: Exact>(a: [T], b: [T], i: Int, j: Int) {
   decreases i + j
   claim cell(a, b, i, j) == max(i, j)
 
-  unfold cell(a, b, i, j)
   if i > 0 and j > 0 {
     shares_no_letter(a, b, i - 1, j - 1)
     shares_no_letter(a, b, i - 1, j)

@@ -94,10 +94,6 @@ pub inline fn EdgeIndex.add_candidates(
   (wanted, mask) = (@mark_of(new), @mask_for(length_of(new)))
   bucket = @buckets[@bucket_of(new)]
   for at, slot in reverse bucket {
-    invariant every place in candidates {
-      (old candidates).has(place) or place.length >= min_length
-    }
-
     invariant every done in bucket[at..] {
       if (done.mark ^ wanted) & mask == 0 and done.place().length >= min_length {
         candidates.has(done.place())

@@ -61,13 +61,6 @@ spec fn is_placed(slots: [u32], bits: Bits, id: Int, hash: u64) -> Bool {
   is_ahead(slots, bits, id, tag_of(hash, bits), home(hash, bits))
 }
 
-proof fn stays_ahead(slots: [u32], bits: Bits, id: Int, tag: u32, at: Int) {
-  require 0 <= at < slots.size
-  claim if is_ahead(slots, bits, id, tag, at) and not is_slot_for(slots[at], bits, id, tag) {
-    is_ahead(slots, bits, id, tag, if at + 1 == slots.size { 0 } else { at + 1 })
-  }
-}
-
 inline fn step(slots: [u32], bits: Bits, at: Size) -> Size {
   proved require at < slots.size and slots.size == 1 << bits
   claim result == if at + 1 == slots.size { 0 } else { at + 1 }
@@ -75,8 +68,6 @@ inline fn step(slots: [u32], bits: Bits, at: Size) -> Size {
     if is_ahead(slots, bits, id, tag, at) and not is_slot_for(slots[at], bits, id, tag) {
       is_ahead(slots, bits, id, tag, result)
     }
-  } by {
-    stays_ahead(slots, bits, id, tag, at)
   }
 
   (at + 1) & (slots.size - 1)

@@ -138,18 +138,11 @@ fn NameIndex.add_other(edit self, key: Str, texts: [Text]) -> NameId {
   if @other_ids.get(key) is some(known) { return known }
 
   var entries = List<Entry>()
-  for text in texts {
-    invariant @vocabulary.keeps(old @vocabulary)
-    invariant every entry in entries { entry.word != 0 and is_stored(@vocabulary, entry) }
-
-    entries.push(@vocabulary.add(text))
-  }
+  for text in texts { entries.push(@vocabulary.add(text)) }
 
   parts = entries.map(entry => entry.word)
   (id, outline) = (u32(@is_simple.size), Outline(parts))
   for at, entry in entries {
-    invariant @vocabulary.keeps(old @vocabulary) and @postings.keeps(old @postings)
-    invariant every one in entries { is_stored(@vocabulary, one) }
     invariant every done in 0..at { is_findable(@vocabulary, @postings, id, parts, done) }
 
     file(edit @vocabulary, edit @postings, entry, id, outline)
@@ -168,7 +161,6 @@ fn NameIndex.add_simple(edit self, parts: [Word]) -> NameId {
 
   (id, outline) = (u32(@is_simple.size), Outline(parts))
   for at, word in parts {
-    invariant @vocabulary.keeps(old @vocabulary) and @postings.keeps(old @postings)
     invariant every done in 0..at { is_findable(@vocabulary, @postings, id, parts, done) }
 
     entry = @vocabulary.add_regular(word)

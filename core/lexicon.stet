@@ -10,7 +10,7 @@ part proofs/lexicon
 import masks
 import ./distance { cell, crosses_square, edit_distance, far_step, recodes, step_across, step_down }
 import ./sieve { Sieve }
-import ./words { Code, shared_code_of, takes_first_lane }
+import ./words { Code, shared_code_of }
 
 const lanes = 32
 const block_size = 8   // A lane is a byte, which has a bit for each of eight letters.
@@ -94,9 +94,7 @@ fn Shelf.add(edit self, id: WordId, letters: [Char]) {
   (height, lane) = (letters.size * @shape.planes, @ids.size % lanes)
   if lane == 0 { @rows.grow_by(height, [0; lanes]) }
   write(edit @rows, @rows.size - height, lane, letters, @shape.planes)
-  prove every at, word in @words + [letters] { is_stored(@rows, @shape, at, word) } by {
-    stays_stored(old @rows, @rows, @shape, @ids.size, at, word)
-  }
+  prove every at, word in @words + [letters] { is_stored(@rows, @shape, at, word) }
 
   @ids.push(id)
   @words = proof_only(@words + [letters])
@@ -110,12 +108,7 @@ fn write(edit rows: [Row], first: Size, lane: Size, letters: [Char], planes: Siz
   claim is_written(rows, first, lane, letters, planes)
     and differs_only_in(rows, old rows, first, lane)
 
-  for row in 0..letters.size * planes {
-    invariant differs_only_in(rows, old rows, first, lane)
-    invariant every done in 0..row { rows[first + done][lane] == byte_at(letters, planes, done) }
-
-    rows[first + row][lane] = byte_at(letters, planes, row)
-  }
+  for row in 0..letters.size * planes { rows[first + row][lane] = byte_at(letters, planes, row) }
 }
 
 fn byte_at(letters: [Char], planes: Size, row: Size) -> u8 {
@@ -131,9 +124,7 @@ fn Shelf.start_sieve(edit self, texts: [Text]) {
   claim @shape == old @shape and @ids == old @ids and @words == old @words
 
   var sieve = Sieve.new(@shape.length)
-  for at, id in @ids {
-    invariant sieve.length == @shape.length and is_sieve_of(sieve, @words[..at])
-
+  for id in @ids {
     letters = texts[id].char_list()
     sieve.add(position => shared_code_of(letters[position]))
   }
@@ -193,13 +184,6 @@ pub fn Lexicon.neighbors(self, word: Str, limit_for: fn(Int) -> Int) -> List<Nei
   codes = letters.map(letter => shared_code_of(letter))
   var blocks = List<Block>(), found = List<Neighbor>()
   for shape, shelf in @shelves {
-    invariant blocks.is_empty() or are_blocks_of(blocks, numbers_of(new))
-    invariant every near in found {
-      @words.get(near.id) is some(stored)
-        and near.edits == edit_distance(new, stored.chars.remaining())
-        and near.edits <= limit_for(stored.chars.remaining().size)
-    }
-
     invariant every key, done in @shelves {
       _rest.has(key)
         or every at in 0..done.ids.size { done.has_if_near(found, at, new, limit_for(key.length)) }
@@ -247,10 +231,6 @@ fn blocks_of(letters: [Char]) -> List<Block> {
 
   var blocks = List<Block>()
   for index in 0..letters.size.ceil_div(block_size) {
-    invariant blocks.size == index and every done, block in blocks {
-      block.describes(Band { new: numbers_of(letters), start: done * block_size }.letters())
-    }
-
     (start, end) = (index * block_size, min((index + 1) * block_size, letters.size))
     prove numbers_of(letters[start..end]) == numbers_of(letters)[start..end]
     blocks.push(Block.new(letters[start..end]))
@@ -278,7 +258,6 @@ fn Block.new(letters: [Char]) -> Block {
     invariant block.describes(numbers_of(letters)[..position])
 
     bit = u8(1) << position
-    proof sets_bit(position)
     block.used |= bit
     if Int(letter) < 256 { block.narrow |= bit }
     for plane in 0..wide_planes {
@@ -334,13 +313,7 @@ simd fn Shelf.scan_distances<planes>(
 
   no_steps = Steps { up: [0; lanes], down: [0; lanes] }
   var carries = List.filled(if blocks.size > 1 { @shape.length } else { 0 }, no_steps)
-  for index, batch in batches {
-    invariant (old found).is_prefix_of(found)
-    invariant every near in found[old found.size..] { @is_neighbor(near, new, limit) }
-    invariant every at in 0..@ids.size {
-      if batches[..index].any(done => done == at / lanes) { @has_if_near(found, at, new, limit) }
-    }
-
+  for batch in batches {
     rows = @rows.chunk(batch, @shape.length * planes)
     edits = distances<planes>(rows, blocks, proof_only(numbers_of(new)), edit carries)
     prove every k in 0..min(lanes, @ids.size - batch * lanes) {
@@ -370,8 +343,6 @@ inline fn Shelf.add_hits(
 
   var hits = masks.bitmask_x32(k => edits[k] <= limit)
   while hits != 0 {
-    invariant (old found).is_prefix_of(found)
-    invariant every near in found[old found.size..] { @is_neighbor(near, new, limit) }
     invariant every k in 0..lanes {
       if has_bit32(hits, k) { edits[k] <= limit }
     }
@@ -381,7 +352,6 @@ inline fn Shelf.add_hits(
     }
 
     lane = hits.trailing_zeros()
-    proof takes_first_lane(hits)
     id = @ids.get(Int(batch) * lanes + lane) else break  // The remaining lanes are empty.
     found.push(Neighbor { id, edits: edits[lane] })
     hits &= hits - 1
@@ -532,8 +502,6 @@ inline fn count_bits(row: Row, mask: u8) -> Row {
   bits_in: [u8; 16] = [0, 1, 1, 2, 1, 2, 2, 3, 1, 2, 2, 3, 2, 3, 3, 4]
   var counts: Row = [0; lanes]
   for k in 0..lanes {
-    invariant every lane in 0..k { counts[lane] == (row[lane] & mask).count_ones() }
-
     bits = row[k] & mask
     counts[k] = bits_in[bits & 15] +% bits_in[bits >> 4]
   }

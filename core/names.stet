@@ -114,9 +114,7 @@ fn sorted_words(compounds: [Compound]) -> List<Text> {
   claim result == in_order(compounds.flat_map(compound => compound))
 
   var words = compounds.flat_map(compound => compound)
-  spec unsorted = words
   words.sort()
-  proof has_one_order(words, unsorted)
   words
 }
 
@@ -288,7 +286,6 @@ fn split(folded: Str) -> List<Compound> {
       == all
 
     proof unfold words_in(letters[at..], word)
-    prove letters[at..][1..] == letters[at + 1..]
     if is_silent(letter) { continue }
     if is_part_of_word(letter) and not is_whole_word(letter) {
       word.push_char(letter)

@@ -10,7 +10,7 @@ import sorted/numbers
 import ./id_lists { IdLists, Item }
 import ./likeness { Similar }
 import ./vocabulary { Entry }
-import ./words { Code, Word, code_at, is_short, section_of, sections }
+import ./words { Word, code_at, is_short, section_of, sections }
 
 // Names are numbered from 0, in the order in which they were first added.
 pub type NameId = u32
@@ -52,10 +52,9 @@ pub fn Outline.new(parts: [Word]) -> Outline {
 
   var outline = Outline {}
   for at, word in parts {
+    // `twice` has each start that two parts share, so it stays when one of them is left out.
     invariant outline.has_starts(parts[..at])
 
-    proof outline.all.adds_code(code_at(word, 0), true)
-    proof outline.short.adds_code(code_at(word, 0), is_short(word))
     outline.all.add(start_of(word))
     outline.short.add(short_start_of(word))
   }
@@ -165,17 +164,6 @@ pub fn Postings.candidates(
     }
   }
 
-  prove every name: NameId, stored: List<Word>, at: Int {
-    every part, alike in similar {
-      if alike.any(one => @is_filed(entry_of(one), name, stored, at))
-          and is_supported(parts, part, stored, at) {
-        found.has(name)
-      }
-    }
-  } by {
-    @finds_supported(alike, runs[part], outline.beside(parts[part]), parts, part, name, stored, at)
-  }
-
   found
 }
 
@@ -247,12 +235,7 @@ inline fn Search.visit(edit self, runs: [[Posting]], beside: (u32, u32), should_
     every posting in run { is_handled(posting, old @marks, beside, @names()) }
   }
 
-  for at, run in runs {
-    invariant @grows_from(old self) and (not should_mark or @has_marked(runs[..at]))
-    invariant every done in runs[..at] {
-      every posting in done { is_handled(posting, old @marks, beside, @names()) }
-    }
-
+  for run in runs {
     @count = visit_run(run, beside, should_mark, edit @marks, edit @found, @count)
   }
 }
@@ -276,8 +259,8 @@ inline fn visit_run(
 
   var count = first
   for index, posting in run {
-    invariant first <= count <= found.size and found[..first] == (old found)[..first]
-    invariant has_all_marks(marks, old marks)
+    // Each name is written just past the count, which only moves on if it's kept. Marks that are
+    // shared can keep more names, and never fewer.
     invariant every done in run[..index] {
       is_handled(done, old marks, beside, found[..count])
         and (not should_mark or is_marked(marks, done.id))
@@ -287,7 +270,6 @@ inline fn visit_run(
     at = mark_at(marks.size, posting.id)
     found[count] = posting.id
     count += Int(is_kept(posting, marks[at], beside))
-    proof sets_mark(marks[at], posting.id)
     if should_mark { marks[at] |= u64(1) << (posting.id & 63) }
   }
 

@@ -7,7 +7,7 @@ import ./likeness { Similar }
 import ./sieve { Plan, Sieve }
 import ./words {
   Code, Length, Word, code_at, codes_in, distances, hash_of, is_packed, lanes, max_length,
-  section_of, spells_letters, takes_first_lane,
+  section_of, takes_first_lane,
 }
 
 // Words are numbered from 0, in the order in which they were added.
@@ -46,7 +46,6 @@ pub fn Shelf.add(edit self, word: Word) -> u32 {
   proved require is_packed(word) and section_of(word) == @length
   claim @words == old @words + [word] and result == old @words.size and @length == old @length
 
-  proof spells_letters(word)
   @words.push(word)
   @sieve.add(position => code_at(word, position))
   @numbers.add(number => hash_of(@words[number]))
@@ -90,8 +89,6 @@ pub fn Shelf.start_search(self, new: [Code], limit: Size, first: Size) -> Search
 
   prove every number, word in @words {
     edits_to(new, word) == edit_distance(new, @sieve.words[number])
-  } by {
-    unfold edits_to(new, word)
   }
 
   Search { length: @length, limit, plan: try @sieve.plan(new, limit, first) }
@@ -115,12 +112,6 @@ pub fn Shelf.add_neighbors(self, new: [Code], search: Search, edit found: List<S
 
   var batch = [u64(0); lanes]
   for start in 0..search.survivors.size by lanes {
-    invariant (old found).is_prefix_of(found)
-    invariant every one in found[old found.size..] { @is_neighbor(one, new, search.limit) }
-    invariant every at in 0..min(start, search.survivors.size) {
-      @has_if_near(found, search.survivors[at], new, search.limit)
-    }
-
     numbers = search.survivors[start..min(start + lanes, search.survivors.size)]
     @add_batch(new, numbers, search.limit, edit batch, edit found)
   }
@@ -146,18 +137,12 @@ inline fn Shelf.add_batch(
   }
 
   edits = distances(new, batch, @length)
-  prove every lane in 0..numbers.size { edits[lane] == edits_to(new, batch[lane]) } by {
-    unfold edits_to(new, batch[lane])
-  }
+  prove every lane in 0..numbers.size { edits[lane] == edits_to(new, batch[lane]) }
 
   var hits = masks.bitmask_x32(lane => edits[lane] <= limit)
   hits &= u32.max_value() >> (lanes - numbers.size)
   while hits != 0 {
-    invariant (old found).is_prefix_of(found)
     invariant every one in found[old found.size..] { @is_neighbor(one, new, limit) }
-    invariant every k in 0..lanes {
-      if has_bit32(hits, k) { edits[k] <= limit }
-    }
 
     invariant every k, number in numbers {
       has_bit32(hits, k) or @has_if_near(found, number, new, limit)

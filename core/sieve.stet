@@ -83,13 +83,10 @@ simd fn Sieve.lengthen_rows(edit self) {
   var blocks = List<Block>.filled(rows * stride, [0; 8])
   var densities = List<F32>.filled(rows, 0.0)
   for row in 0..rows {
-    invariant blocks.size == rows * stride
     invariant every done in 0..row { has_row(blocks, stride, @blocks, @stride, done) }
 
-    spec before = blocks
     filled = @blocks.chunk(row, @stride)
     blocks.chunk(row, stride)[..@stride].copy_from(filled)
-    proof copies_row(before, blocks, stride, @blocks, @stride, row)
     count = filled.sum(block => block.sum(bits => bits.count_ones()))
     densities[row] = F32(count) / F32(max(@size, 1))
   }
@@ -257,7 +254,6 @@ simd fn Sieve.scan<too_many>(self, plan: Plan) -> List<u32> {
   var survivors = List<u32>(), passed = [u64(0); 64]
   survivors.reserve(64)
   for start in plan.first / block_size..blocks by group_size {
-    invariant every number in survivors { plan.first <= number < @size }
     invariant every number in plan.first..min(start * block_size, @size) {
       if @count_misses(plan.probes, number) < too_many { survivors.any(kept => kept == number) }
     }
@@ -333,8 +329,6 @@ inline fn collect(
   // Few words pass, so one mask for the whole group saves many unpredictable branches.
   var busy = masks.bitmask_x64(k => passed[k] != 0) & (u64.max_value() >> (64 - 8 * count))
   while busy != 0 {
-    invariant (old survivors).is_prefix_of(survivors)
-    invariant every number in survivors[old survivors.size..] { from <= number < to }
     invariant every k in 0..64 { has_bit(busy, k) == (k < 8 * count and passed[k] != 0) }
     invariant every number in max(base, from)..min(base + count * block_size, to) {
       if is_set(all, number - base) {
@@ -343,9 +337,7 @@ inline fn collect(
     }
 
     lane = busy.trailing_zeros()
-    proof takes_first_bit(busy)
     proof takes_first_bit(passed[lane])
-    proof clears_bit_if(busy, lane, masks.clear_first_set_bit(passed[lane]) == 0)
     number = base + lane * 64 + passed[lane].trailing_zeros()
     if from <= number < to { survivors.push(u32(number)) }
     passed[lane] = masks.clear_first_set_bit(passed[lane])

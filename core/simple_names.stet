@@ -140,10 +140,8 @@ inline fn with_part(
 
     part = parts[at]
     proof trades_places(parts[..count], word, at)
-    spec before = parts[..count]
     if part == word { return none }
     (parts[at], word) = (min(part, word), max(part, word))
-    prove parts[..count] == before.with_item_at(at, parts[at])
   }
 
   spec smaller = parts[..count]

@@ -6,16 +6,16 @@ import ./distance { lines_up, shares_no_letter }
 import ./edges { EdgeIndex, Place, has_at, has_codes_at, letters_at }
 import ./lexicon { Edge, Lexicon }
 import ./likeness {
-  few_edits, is_within_edits, Grade, Similar, allowed_edits, each_transposition, fragment_grade,
+  Grade, Similar, allowed_edits, each_transposition, few_edits, fragment_grade, is_within_edits,
   min_fragment_letters, needs_transpositions, similar_words,
 }
 import ./names { is_initial }
 import ./shelf { Search, Shelf, edits_to }
 import ./words {
-  Code, Word, is_packable, code_at, codes_for, codes_in, has_same_codes, compares_as_text, spelling,
-  spells_letters, codes_of, foreign_section, irregular, irregular_number, irregular_section,
-  is_packed, is_regular, length_of, letters_of, max_length, mixed_section, of_codes, pack,
-  section_of, unpack,
+  Code, Word, code_at, codes_for, codes_in, codes_of, compares_as_text, foreign_section,
+  has_same_codes, irregular, irregular_number, irregular_section, is_packable, is_packed,
+  is_regular, length_of, letters_of, max_length, mixed_section, of_codes, pack, section_of,
+  spelling, spells_letters, unpack,
 }
 
 // A stored word, and its number in its section.
@@ -76,7 +76,6 @@ pub fn Vocabulary.add_regular(edit self, word: Word) -> Entry {
   if shelf.find(word) is some(number) { return Entry { word, number } }
 
   number = shelf.add(word)
-  prove sizes_of(@shelves) == sizes_of(old @shelves).with_item_at(section_of(word), number + 1)
   @starts.add(word, number)
   @ends.add(word, number)
   Entry { word, number }
@@ -134,10 +133,7 @@ pub fn Vocabulary.similar_to(self, part: Str) -> List<Similar> {
   for guess in guesses { @prefetch(guess.word) }
 
   @add_regular_words(part, new, edit found)
-  spec searched = found
   for guess in guesses {
-    invariant searched.is_prefix_of(found)
-
     number = @shelves[length_of(guess.word)].find(guess.word) else continue
     found.push(Similar { word: guess.word, number, grade: guess.grade })
   }
@@ -236,9 +232,6 @@ fn Vocabulary.start_searches(self, new: [Code], skipped: ShelfSizes) -> List<Sea
   var searches = List<Search>()
   searches.reserve(max_length)
   for length, shelf in @shelves {
-    invariant @are_enough(searches, new, skipped, length)
-    invariant every search in searches { @is_planned(search, new, skipped) }
-
     if shelf.start_search(new, allowed_edits(new.size, length), skipped[length]) is some(search) {
       searches.push(search)
     }
@@ -275,7 +268,6 @@ fn Vocabulary.add_neighbors(
   claim every search in searches { @has_neighbors(found, new, skipped, search.length) }
 
   for at, search in searches {
-    invariant @adds_graded(old found, found, new)
     invariant every done in searches[..at] { @has_neighbors(found, new, skipped, done.length) }
 
     @shelves[search.length].add_neighbors(new, search, edit found)

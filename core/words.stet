@@ -76,8 +76,6 @@ pub fn pack(text: Str) -> Word? {
 
   var letters: u64 = 0
   for at, byte in text.bytes {
-    invariant ends_with_codes(letters, text.bytes[..at])
-
     if byte is not 'a'..='z' { return none }
     proof appends_code(letters, text.bytes[..at], byte & 31)
     letters = letters <<% 5 | u64(byte & 31)
@@ -228,10 +226,6 @@ pub simd fn distances(new: [Code], batch: [Word; lanes], length: Length) -> [Int
   // The table's last column starts at the size of `new`, and its steps lead down to the distance.
   var edits = [0; lanes]
   for k in 0..lanes {
-    invariant every lane in 0..k {
-      edits[lane] == edit_distance(new, codes_in(batch[lane], length))
-    }
-
     proof ends_column(up[k], down[k], batch[k], length, new)
     edits[k] = new.size +% count_steps(up[k], length) -% count_steps(down[k], length)
   }

@@ -67,7 +67,6 @@ proof fn keeps_positions(
   tags = leads.map(lead => Size(lead.holder.id))
   positions = moved(tags, unsorted, sorted)
   permutation_distinct(positions, tags, person => person)
-  permutation_has_same_items(positions, tags)
   prove register.are_about(sorted, positions, new_role, role_table)
   prove come_from(sorted, positions, leads)
 }

@@ -101,13 +101,7 @@ pub proof fn has_codes_at(edge: Edge, word: Word, part: Word) {
     keeps_code(letters_of(word, section_of(word)), size, back)
   }
 
-  prove every at in 0..size {
-    (code_at(word, shift + at) == code_at(part, at))
-      == (code_in(letters, size - 1 - at) == code_in(wanted, size - 1 - at))
-  }
-
   fills_letters(word, size)
-  fills_letters(part, size)
   compares_codes(letters_of(word, shift + size), wanted, size)
   prove every back in 0..size {
     code_in(letters, back) == code_in(letters_of(word, shift + size), back)

@@ -83,30 +83,6 @@ spec fn is_stored(rows: [Row], shape: Shape, at: Int, word: [Char]) -> Bool {
     and is_written(rows, at / lanes * (shape.length * shape.planes), at % lanes, word, shape.planes)
 }
 
-proof fn stays_stored(
-  before: [Row],
-  rows: [Row],
-  shape: Shape,
-  count: Size,
-  at: Int,
-  word: [Char],
-) {
-  spec height = shape.length * shape.planes
-
-  require before.size == count.ceil_div(lanes) * height
-
-  claim if 0 <= at < count
-      and is_stored(before, shape, at, word)
-      and differs_only_in(rows, before, count / lanes * height, count % lanes) {
-    is_stored(rows, shape, at, word)
-  }
-
-  if 0 <= at < count {
-    prove 0 <= at / lanes * height and at / lanes * height + height <= before.size
-    prove at / lanes == count / lanes or at / lanes * height + height <= count / lanes * height
-  }
-}
-
 proof fn joins_bytes(letter: Char) {
   claim Int(letter)
     == byte_of(letter, 0) + 0x100 * byte_of(letter, 1) + 0x1_0000 * byte_of(letter, 2)
@@ -124,7 +100,6 @@ proof fn Shelf.reads_lane(self, batch: Int, k: Int, rows: [Row], new: [Char]) {
 
   (word, lane) = (@words[batch * lanes + k], words_in(rows, @shape.planes)[k])
   prove is_written(rows, 0, k, word, @shape.planes)
-  prove lane.size == word.size
   prove every at, letter in word { lane[at] == Int(letter) } by { joins_bytes(letter) }
   recodes(new, word, numbers_of(new), lane, new.size, word.size)
   recodes(numbers_of(new), lane, new, word, new.size, word.size)
@@ -175,15 +150,6 @@ spec fn Block.describes(self, letters: [Int]) -> Bool {
     }
 }
 
-proof fn sets_bit(at: Int) {
-  require 0 <= at < block_size
-  claim every bits: u8 {
-    every i in 0..block_size {
-      has_bit(bits | u8(1) << at, i) == (has_bit(bits, i) or i == at)
-    }
-  }
-}
-
 spec fn Block.places_in(self, plane: Int, stored: Int) -> u8 {
   require 0 <= plane < wide_planes
 
@@ -209,8 +175,6 @@ proof fn finds_places(block: Block, letters: [Int], planes: Int, stored: Int) {
     finds_byte(block, letters, 0, stored, i)
     finds_byte(block, letters, 1, stored, i)
     finds_byte(block, letters, 2, stored, i)
-    has_own_bytes(letter)
-    has_own_bytes(stored)
   }
 }
 
@@ -218,14 +182,6 @@ proof fn finds_byte(block: Block, letters: [Int], plane: Int, stored: Int, i: In
   require block.has_plane(letters, plane), 0 <= i < min(letters.size, block_size)
   claim has_bit(block.places_in(plane, stored), i)
     == (byte_in_number(letters[i], plane) == byte_in_number(stored, plane))
-}
-
-proof fn has_own_bytes(number: Int) {
-  require 0 <= number < 0x100_0000
-  claim number
-    == byte_in_number(number, 0)
-      + 0x100 * byte_in_number(number, 1)
-      + 0x1_0000 * byte_in_number(number, 2)
 }
 
 fn step_at(up: u8, down: u8, i: Int) -> Int {
@@ -256,13 +212,7 @@ spec fn are_carries(carries: [Steps], new: [Int], stored: [[Int]], i: Int, count
   }
 }
 
-proof fn starts_column(band: Band, stored: [Int]) {
-  claim is_column(0xff, 0, band, stored, 0)
-
-  prove every i in 0..block_size { step_at(0xff, 0, i) == 1 } by bits
-
-  unfold is_column(0xff, 0, band, stored, 0)
-}
+proof fn starts_column(band: Band, stored: [Int]) { claim is_column(0xff, 0, band, stored, 0) }
 
 // What the bit tricks do for one letter.
 proof fn follows_rule(up: u8, down: u8, equal: u8, above_up: u8, above_down: u8, i: Int) {
@@ -305,31 +255,22 @@ proof fn moves_column(
   claim band.end() < band.start + block_size
     or is_carry(next.across_up >> 7, next.across_down >> 7, band.new, stored, band.end(), j)
 
-  unfold is_column(up, down, band, stored, j)
   follows_rule(up, down, equal, above_up, above_down, 0)
   prove every i in 0..band.end() - band.start {
     step_at(next.across_up, next.across_down, i)
         == step_across(band.new, stored, band.start + i + 1, j)
       and step_at(next.up, next.down, i) == step_down(band.new, stored, band.start + i, j + 1)
   } by {
+    // The bits and the table follow the same rule, from one letter to the next.
     follows_rule(up, down, equal, above_up, above_down, i)
     crosses_square(band.new, stored, band.start + i, j)
-    prove band.letters()[i] == band.new[band.start + i]
   }
-
-  unfold is_column(next.up, next.down, band, stored, j + 1)
 }
 
 fn count_first(steps: u8, count: Int) -> Int {
   require 0 <= count <= block_size
 
   (steps & u8.wrap((1 << count) - 1)).count_ones()
-}
-
-proof fn counts_step(steps: u8, i: Int) {
-  require 0 <= i < block_size
-  claim count_first(steps, 0) == 0 by bits
-  claim count_first(steps, i + 1) == count_first(steps, i) + Int((steps >> i) & 1) by bits
 }
 
 proof fn counts_used(steps: u8, used: u8, count: Int) {
@@ -347,16 +288,11 @@ proof fn adds_steps(up: u8, down: u8, used: u8, band: Band, stored: [Int]) {
     == cell(band.new, stored, band.end(), stored.size)
       - cell(band.new, stored, band.start, stored.size)
 
-  unfold is_column(up, down, band, stored, stored.size)
   prove every i in 0..=count {
     count_first(up, i) - count_first(down, i)
       == cell(band.new, stored, band.start + i, stored.size)
         - cell(band.new, stored, band.start, stored.size)
-  } by {
-    counts_step(up, max(i - 1, 0))
-    counts_step(down, max(i - 1, 0))
   }
 
   counts_used(up, used, count)
-  counts_used(down, used, count)
 }

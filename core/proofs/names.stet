@@ -23,8 +23,6 @@ spec fn is_in_order(words: [[u8]]) -> Bool { words.sorted((a, b) => a.less(b)) }
 proof fn has_one_order(sorted: [[u8]], words: [[u8]]) {
   require is_permutation(sorted, words), is_in_order(sorted)
   claim sorted == in_order(words)
-
-  permutation_sorted(sorted, in_order(words), (a, b) => a.less(b))
 }
 
 proof fn has_simple_key(parts: [Word], words: [[u8]]) {
@@ -63,7 +61,6 @@ pub proof fn has_own_key(a: [Word], b: [Word]) {
   claim if are_simple(a) and are_simple(b) and key_of(a) == key_of(b) { a == b }
 
   key_has_parts(a)
-  key_has_parts(b)
   spells_once(a, b)
 }
 
@@ -76,7 +73,6 @@ proof fn key_has_parts(parts: [Word]) {
 
   if are_simple(parts) and parts.size > 0 {
     (rest, last) = (parts[..parts.size - 1], parts[parts.size - 1])
-    spells_letters(last)
     key_has_parts(rest)
     parts_join(key_of(rest), ' ', spelling(last))
   }
@@ -114,7 +110,6 @@ proof fn joins_letters(a: Str, b: Str) {
   require a.size + b.size < 1 << 48
   claim "{a} {b}".chars.remaining() == a.chars.remaining() + [' '] + b.chars.remaining()
 
-  utf8_chars_join(a, " ")
   utf8_chars_join(a.bytes + " ", b)
 }
 
@@ -147,7 +142,6 @@ proof fn folds_pieces_apart(a: [Char], b: [Char]) {
 
   ends_pieces(a, b)
   first = pieces_folded(a)
-  prove pieces_folded(a + [' '] + b) == first + pieces_folded(b)
   prove first.last() == ' '
   ends_words(first[..first.size - 1], pieces_folded(b), [])
   ends_words(first[..first.size - 1], [], [])
@@ -157,8 +151,6 @@ proof fn folds_latin_apart(a: [Char], b: [Char]) {
   claim is_latin(a + [' '] + b) == (is_latin(a) and is_latin(b))
   claim words_in(latin_folded(a + [' '] + b), [])
     == words_in(latin_folded(a), []) + words_in(latin_folded(b), [])
-
-  prove latin_folded(a + [' '] + b) == latin_folded(a) + [' '] + latin_folded(b)
 
   ends_words(latin_folded(a), latin_folded(b), [])
 }

@@ -81,27 +81,9 @@ spec fn Outline.has_starts(self, parts: [Word]) -> Bool {
     }
 }
 
-proof fn Starts.adds_code(self, code: Code, is_added: Bool) {
-  spec bit = u32(Int(is_added)) << code
-
-  claim every k in 0..32 {
-    is_new = is_added and k == code
-    has_bit32(@once | bit, k) == (has_bit32(@once, k) or is_new)
-      and has_bit32(@twice | (@once & bit), k)
-        == (has_bit32(@twice, k) or (is_new and has_bit32(@once, k)))
-      and has_bit32(@without(bit), k)
-        == (has_bit32(@twice, k) or (has_bit32(@once, k) and not is_new))
-  }
-}
-
 proof fn Outline.leaves_out_one(self, parts: [Word]) {
   require @has_starts(parts)
   claim @describes(parts)
-
-  prove every at, word in parts { are_beside(@beside(word), parts, at) } by {
-    @all.adds_code(code_at(word, 0), true)
-    @short.adds_code(code_at(word, 0), is_short(word))
-  }
 }
 
 spec fn is_wanted(detail: u32, beside: (u32, u32)) -> Bool {
@@ -109,28 +91,6 @@ spec fn is_wanted(detail: u32, beside: (u32, u32)) -> Bool {
     or detail & 31 == always_kept
     or has_bit32(beside.0, detail & 31)
     or detail & (beside.1 <<% 5) != 0
-}
-
-proof fn wants_supported(
-  detail: u32,
-  beside: (u32, u32),
-  new: [Word],
-  part: Int,
-  stored: [Word],
-  at: Int,
-) {
-  require are_beside(beside, new, part)
-  claim if describes_rest(detail, stored, at) and is_supported(new, part, stored, at) {
-    is_wanted(detail, beside)
-  }
-
-  shares_start(detail, beside.1)
-}
-
-proof fn shares_start(detail: u32, starts: u32) {
-  claim every code in 0..32 {
-    not (has_bit32(detail, code + 5) and has_bit32(starts, code)) or detail & (starts <<% 5) != 0
-  } by bits
 }
 
 spec fn is_marked(marks: [u64], name: NameId) -> Bool {
@@ -143,12 +103,6 @@ spec fn has_all_marks(marks: [u64], before: [u64]) -> Bool {
   marks.size == before.size and every at, bits in before {
     every k in 0..64 { has_bit(marks[at], k) or not has_bit(bits, k) }
   }
-}
-
-proof fn sets_mark(bits: u64, name: NameId) {
-  claim every k in 0..64 {
-    has_bit(bits | u64(1) << (name & 63), k) == (has_bit(bits, k) or k == name & 63)
-  } by bits
 }
 
 // Whether a name is in `found` if it has to be.
@@ -184,32 +138,4 @@ spec fn has_shared(found: [NameId], runs: [[Posting]], others: [[Posting]]) -> B
   every name: NameId {
     found.has(name) or not (is_among(runs, name) and is_among(others, name))
   }
-}
-
-proof fn Postings.finds_supported(
-  self,
-  alike: [Similar],
-  runs: [[Posting]],
-  beside: (u32, u32),
-  new: [Word],
-  part: Int,
-  name: NameId,
-  stored: [Word],
-  at: Int,
-) {
-  require are_beside(beside, new, part), runs.size == alike.size
-  require every index, run in runs { run == @postings_of(entry_of(alike[index])) }
-  claim if alike.any(one => @is_filed(entry_of(one), name, stored, at))
-      and is_supported(new, part, stored, at) {
-    any run in runs {
-      run.any(posting => posting.id == name and is_wanted(posting.detail, beside))
-    }
-  }
-
-  index = alike.find_where(one => @is_filed(entry_of(one), name, stored, at)) else return
-  run = runs[index]
-  place = run.find_where(
-    posting => posting.id == name and describes_rest(posting.detail, stored, at)
-  ) else return
-  wants_supported(run[place].detail, beside, new, part, stored, at)
 }

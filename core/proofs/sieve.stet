@@ -43,20 +43,6 @@ spec fn has_row(blocks: [Block], stride: Int, before: [Block], old_stride: Int, 
   }
 }
 
-proof fn copies_row(
-  before: [Block],
-  blocks: [Block],
-  stride: Int,
-  source: [Block],
-  old_stride: Int,
-  row: Int,
-) {
-  require row >= 0, 0 <= old_stride <= stride
-  require every done in 0..row { has_row(before, stride, source, old_stride, done) }
-  require every at in 0..row * stride { blocks.get(at) == before.get(at) }
-  claim every done in 0..row { has_row(blocks, stride, source, old_stride, done) }
-}
-
 proof fn stays_entered(before: Grid, grid: Grid, number: Int, word: [Code]) {
   spec windows = grid.length + grid.width - 1
 
@@ -67,11 +53,6 @@ proof fn stays_entered(before: Grid, grid: Grid, number: Int, word: [Code]) {
   }
 
   claim is_entered(grid, number, word)
-
-  prove every at, code in word { has_letter(grid, number, at, code) } by {
-    first = (code - 1) * windows + at
-    prove grid.width <= 0 or (0 <= first and first + grid.width <= alphabet_size * windows)
-  }
 }
 
 proof fn is_in_window(grid: Grid, number: Int, word: [Code], at: Int, window: Int) {
@@ -88,14 +69,6 @@ proof fn takes_first_bit(bits: u64) {
   claim every k in 0..64 {
     has_bit(masks.clear_first_set_bit(bits), k) == (has_bit(bits, k) and k != bits.trailing_zeros())
   }
-}
-
-proof fn clears_bit_if(bits: u64, at: Int, should_clear: Bool) {
-  require 0 <= at < 64
-  claim every k in 0..64 {
-    has_bit(bits & ~(u64(Int(should_clear)) << at), k)
-      == (has_bit(bits, k) and not (should_clear and k == at))
-  } by bits
 }
 
 spec fn Sieve.passes(self, probe: Probe, number: Int) -> Bool {
@@ -146,19 +119,7 @@ proof fn Sieve.applies_probe(
 
   prove every number in block * block_size..(block + 1) * block_size {
     if @count_misses(probes[..=at], number) <= misses { is_set(bits, number % block_size) }
-  } by {
-    k = number % block_size / 64
-    combines_bits(fewer[k], before[k], one[k], other[k], number % block_size % 64)
-    prove number / block_size == block
-    prove @count_misses(probes[..=at], number)
-      == @count_misses(probes[..at], number) + Int(not @passes(probes[at], number))
   }
-}
-
-proof fn combines_bits(a: u64, b: u64, c: u64, d: u64, k: Int) {
-  require 0 <= k < 64
-  claim has_bit(a | (b & (c | d)), k)
-    == (has_bit(a, k) or (has_bit(b, k) and (has_bit(c, k) or has_bit(d, k))))
 }
 
 // How many of the first `count` letters of `new` aren't in `word`, at or near the same position.
@@ -197,7 +158,6 @@ proof fn has_few_strays(
     strays(new, word, back, forward, i) <= cell(new, word, i, j) - max(j - i, 0)
   }
 
-  unfold cell(new, word, i, j)
   if i > 0 and j > 0 {
     has_few_strays(new, word, limit, back, forward, i - 1, j - 1)
     has_few_strays(new, word, limit, back, forward, i - 1, j)

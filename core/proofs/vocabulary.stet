@@ -140,8 +140,6 @@ proof fn extends_stem(word: Word, stem: Word, new: [Code], min_length: Int) {
 
   has_codes_at(:start, word, stem)
   has_codes_at(:end, word, stem)
-  unfold is_extension(word, new)
-  unfold edits_to(new, word)
 }
 
 // An extension is as far away as it's longer, so it's a misspelling unless it's too long.
@@ -151,8 +149,6 @@ proof fn settles_grade(new: [Code], word: Word) {
     3 <= new.size < section_of(word) and edits_to(new, word) == section_of(word) - new.size
   }
 
-  unfold is_extension(word, new)
-  unfold edits_to(new, word)
   if is_extension(word, new) {
     codes = codes_in(word, section_of(word))
     shift = if codes[..new.size] == new { 0 } else { codes.size - new.size }
@@ -225,13 +221,11 @@ proof fn Vocabulary.searches_section(self, part: Str, entry: Entry, stored: [Cha
   if is_regular(entry.word) {
     spells_letters(entry.word)
     compares_as_text(letters, entry.word)
-    unfold edits_to(codes_for(letters), entry.word)
     if irregular_section(part) == foreign_section {
       has_no_latin(part)
       shares_no_letter(letters, stored, letters.size, stored.size)
     }
   } else if section_of(entry.word) != mixed_section and is_packable(part) {
-    has_no_latin(@foreign.words[entry.number])
     shares_no_letter(letters, stored, letters.size, stored.size)
   }
 }

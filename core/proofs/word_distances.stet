@@ -22,18 +22,12 @@ spec fn is_column(up: u64, down: u64, word: Word, length: Length, new: [Code], j
 
 proof fn starts_column(word: Word, length: Length, new: [Code]) {
   claim is_column(u64.max_value(), 0, word, length, new, 0)
-
-  prove every i in 0..max_length { step_at(u64.max_value(), 0, i) == 1 } by bits
-
-  unfold is_column(u64.max_value(), 0, word, length, new, 0)
 }
 
 proof fn finds_places(code: Code, stored: u64, i: Length) {
   require i < max_length
   claim places_of(code, stored) & ~tops == 0
-  claim has_bit(places_of(code, stored), 5 * i + 4) == ((stored >> (5 * i)) & 31 == code) by {
-    cases code
-  }
+  claim has_bit(places_of(code, stored), 5 * i + 4) == ((stored >> (5 * i)) & 31 == code)
 }
 
 // What the bit tricks do for one letter.
@@ -67,8 +61,6 @@ proof fn moves_column(up: u64, down: u64, word: Word, length: Length, new: [Code
 
   (a, b) = (codes_in(word, length).reversed(), new.reversed())
   (stored, code) = (letters_of(word, length), new[new.size - 1 - j])
-  unfold is_column(up, down, word, length, new, j)
-  finds_places(code, stored, 0)
   follows_rule(up, down, equal, 0)
   prove every i in 0..length {
     step_at(next.across_up, next.across_down, i) == step_across(a, b, i, j)
@@ -87,8 +79,6 @@ proof fn moves_column(up: u64, down: u64, word: Word, length: Length, new: [Code
     follows_rule(up, down, equal, i)
     crosses_square(a, b, i, j)
   }
-
-  unfold is_column(next.up, next.down, word, length, new, j + 1)
 }
 
 proof fn counts_step(steps: u64, i: Length) {
@@ -103,7 +93,6 @@ proof fn ends_column(up: u64, down: u64, word: Word, length: Length, new: [Code]
     == edit_distance(new, codes_in(word, length))
 
   codes = codes_in(word, length)
-  unfold is_column(up, down, word, length, new, new.size)
   prove every i in 0..=length {
     new.size + count_steps(up, i) - count_steps(down, i)
       == cell(codes.reversed(), new.reversed(), i, new.size)
@@ -126,7 +115,6 @@ pub proof fn compares_as_text(letters: [Char], word: Word) {
 
   claim edit_distance(codes_for(letters), codes) == edit_distance(letters, stored)
 
-  spells_letters(word)
   recodes(letters, stored, codes_for(letters), codes, letters.size, codes.size)
   recodes(codes_for(letters), codes, letters, stored, letters.size, codes.size)
 }
@@ -144,6 +132,4 @@ pub proof fn takes_first_lane(hits: u32) {
 pub proof fn has_same_codes(text: Str, word: Word) {
   require is_packed(word), is_regular(word), spelling(word) == text
   claim codes_for(text.chars.remaining()) == codes_in(word, section_of(word))
-
-  spells_letters(word)
 }

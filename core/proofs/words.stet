@@ -8,9 +8,6 @@ pub proof fn appends_code(letters: u64, text: [u8], code: u8) {
 
   longer = letters <<% 5 | u64(code)
   prove longer & 31 == code by bits
-  prove every back in 1..max_length {
-    (longer >> (5 * back)) & 31 == (letters >> (5 * (back - 1))) & 31
-  } by bits
 }
 
 proof fn places_letters(letters: u64, length: Length, position: Length) {
@@ -32,9 +29,6 @@ pub proof fn packs_text(letters: u64, text: [u8]) {
   } by {
     places_letters(letters, text.size, position)
   }
-
-  unfold is_packed(word)
-  unfold spelling(word)
 }
 
 pub proof fn spells_letters(word: Word) {
@@ -44,9 +38,6 @@ pub proof fn spells_letters(word: Word) {
     code_at(word, position)
       == if position < section_of(word) { spelling(word)[position] - 0x60 } else { 0 }
   }
-
-  unfold is_packed(word)
-  unfold spelling(word)
 }
 
 // The first place at which two words differ decides their order.
@@ -67,11 +58,9 @@ proof fn sorts_from(a: Word, b: Word, at: Int) {
   claim (a == b) == (spelling(a) == spelling(b))
 
   spells_letters(a)
-  spells_letters(b)
   if at < spelling(a).size and at < spelling(b).size and spelling(a)[at] == spelling(b)[at] {
     sorts_from(a, b, at + 1)
   } else {
-    less_past(spelling(a), spelling(b), at)
     first_difference(a, b, at)
     first_difference(b, a, at)
     if spelling(a) == spelling(b) { first_difference(a, b, max_length) }
