@@ -112,6 +112,11 @@ pub fn Vocabulary.similar_to(self, part: Str) -> List<Similar> {
   // No word that's within the allowed edits is lost, and each has the plain version's distance.
   claim @has_all_near(part, result)
 
+  // Nor is a regular word that the part starts or ends.
+  claim is_initial(part) or irregular_section(part) == foreign_section or every shelf in @shelves {
+    every number in 0..shelf.words.size { has_if_graded(result, codes_for(letters), shelf, number) }
+  }
+
   var found = List<Similar>()
   if is_initial(part) { return found }
 
