@@ -60,6 +60,6 @@ test "on a large shelf too, whichever word the search starts from" {
   for number in [0, 4095, 4096, 8999] {
     stored = unpack(shelf.words[number])
     new = "{stored[1..]}{random_word(edit rng, "aez", number % 3)}"
-    shelf.expect_plain_neighbors(new, 2 + number % 4, each(0, 4096, 4607))
+    for first in [0, 4096, 4607] { shelf.expect_plain_neighbors(new, 2 + number % 4, first) }
   }
 }
