@@ -402,3 +402,8 @@ test "people who share an id are each returned, with their own cases" {
   expect matches.map(found => (found.closeness, found.concern))
     == [(:exact, :conflict), (:close, :review), (:exact, :harmless), (:exact, :harmless)]
 }
+
+test "the landlord's son is a description, and not a name" {
+  name = each("the landlord's son", "my husband’s lawyer", "John Doe's son", "Novak's case-worker")
+  expect outline_of(name) == (:incomplete, [], [:placeholder])
+}
