@@ -1,5 +1,5 @@
 import sim
-import ./samples { any_name, any_similar_names, with_word }
+import ./samples { any_name, any_similar_names, any_words, with_word }
 import ./words { unpack }
 
 fn parts_of(written: Str) -> Text { Name(written).parts.join(" ") }
@@ -82,6 +82,24 @@ test "no titles make one name complete, however they're joined" (_run: u32) {
   }
 
   expect gap_of(written) == :too_few_words
+}
+
+// A word as a possessive, with any kind of apostrophe, or with a hyphen somewhere in it, or both.
+fn any_punctuated(word: Str) -> Text {
+  at = 1 + Sim.below(word.size - 1)
+  hyphenated = word[..at] + sim.one_of(["-", "\u{2010}", "\u{2011}", "\u{2013}"]) + word[at..]
+  ending = sim.one_of(["'s", "’s", "‘s", "`s", "´s", "ʼs", "′s"])
+  sim.one_of([word + ending, hyphenated + ending, copy hyphenated])
+}
+
+test "no apostrophe or hyphen makes a name of a listed word" (_run: u32) {
+  for word in placeholders {
+    expect gap_of(with_word(any_words(), any_punctuated(word)).join(" ")) == :placeholder
+  }
+
+  for word in titles {
+    expect gap_of(with_word(["Garcia"], any_punctuated(word)).join(" ")) is not none
+  }
 }
 
 test "a key keeps the words that aren't compared" {
