@@ -1,10 +1,9 @@
 # Notes
 
 ## Open questions
-- Should the possessive of a description count as that description? An apostrophe is dropped, so
-  "owner's" is the unlisted word "owners", and "the owner's son" and "the landlord's son" can be
-  cleared. Counting it would stop that, and also keep a company such as Mother's Market from being
-  cleared automatically.
+- Should the plural of a description count as that description? Only listed words do, so "her
+  landlords" and "the neighbors upstairs" can be cleared. Counting plurals would also keep a company
+  such as Novak Brothers from being cleared automatically.
 
 ## Rules that must always hold
 1. An exact name or recorded alias is always returned, however common it is, even if it has a title
@@ -23,6 +22,8 @@
 - One-word names, "Acme LLC", "Family Dollar" and "Wei Du" lack two full words, so they're never
   cleared automatically. Any two full words pass, even "Mary Ann" or "Señora Garcia Lopez".
 - A listed word is set aside even where it's really a name, as in "Dona Garcia" or "Peter Friend".
+- When deciding whether a name is complete, a possessive counts as the word itself. So "the owner's
+  son" is never cleared automatically, and nor is a company such as Mother's Market.
 - Two letters that changed places are two changes, and still a misspelling.
 - Each person is listed once for a party, under their closest name. Harmless matches come last, and
   otherwise the order is by closeness and then by concern.

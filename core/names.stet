@@ -97,11 +97,18 @@ pub fn Name.new(written: Str) -> Name {
   words = sorted_words(compounds)
   parts = parts_among(words)
 
+  // "Owner's" is compared as "owners", but it's still a description.
+  bare = if folded.chars.any(letter => is_apostrophe(letter)) {
+    split(without_possessives(folded))
+  } else {
+    compounds
+  }
+
   gap: Gap? = if is_marked_missing(folded) {
     :missing_pieces
-  } else if has_placeholder(words) {
+  } else if has_placeholder(bare) {
     :placeholder
-  } else if parts.count(part => is_full_word(part)) < 2 or count_full(compounds) < 2 {
+  } else if parts.count(part => is_full_word(part)) < 2 or count_full(bare) < 2 {
     :too_few_words
   } else {
     none
@@ -166,7 +173,29 @@ fn looks_like_two_initials(word: Str) -> Bool {
   word.ends_with("j") or not word.bytes.any(byte => "aeiouy".bytes.has(byte))
 }
 
-fn has_placeholder(words: [Text]) -> Bool {
+fn without_possessives(folded: Str) -> Text {
+  letters = folded.char_list()
+  var kept = ""
+  for at, letter in letters {
+    follows_apostrophe = letters.get(at - 1) is some(before) and is_apostrophe(before)
+    if letter == 's' and follows_apostrophe and not has_word_at(letters, at + 1) { continue }
+    kept.push_char(letter)
+  }
+
+  kept
+}
+
+fn has_word_at(letters: [Char], at: Int) -> Bool {
+  letters.get(at) is some(letter) and is_part_of_word(letter)
+}
+
+// A hyphenated word is read both ways, for the sake of "ex-wife" and of "case-worker".
+fn has_placeholder(compounds: [Compound]) -> Bool {
+  var words = compounds.flat_map(compound => compound)
+  for compound in compounds {
+    if compound.size > 1 { words.push(compound.join("")) }
+  }
+
   is_doe = words.has("doe") and words.any(word => anonymous_given_names.has(word))
   is_doe or words.any(word => placeholders.has(word))
 }
@@ -313,8 +342,10 @@ fn split(folded: Str) -> List<Compound> {
 
 // These neither count as letters nor end a word, so O'Brien is the same as OBrien.
 fn is_silent(letter: Char) -> Bool {
-  letter is '\'' | '`' | '‘' | '’' or unicode.is_default_ignorable(letter)
+  is_apostrophe(letter) or unicode.is_default_ignorable(letter)
 }
+
+fn is_apostrophe(letter: Char) -> Bool { letter is '\'' | '`' | '‘' | '’' }
 
 // Marks are kept since they're the vowels of many scripts, and digits since companies use them.
 fn is_part_of_word(letter: Char) -> Bool {

@@ -38,6 +38,8 @@ test gap_of {
   "王明"                  => none
   "Comfort Doe"           => none
   "Mr. John Q. Smith"     => none
+  "Trader Joe's"          => none
+  "Ana D'Sa"              => none
   ""                      => :too_few_words
   "Garcia"                => :too_few_words
   "M. Garcia"             => :too_few_words
