@@ -407,3 +407,8 @@ test "the landlord's son is a description, and not a name" {
   name = each("the landlord's son", "my husband’s lawyer", "John Doe's son", "Novak's case-worker")
   expect outline_of(name) == (:incomplete, [], [:placeholder])
 }
+
+test "an ordinal or an apartment number isn't a given name" {
+  name = each("Mr Novak, 3rd", "Mrs Novak #4A", "Novak B12", "Tenant1 Novak", "John Doe2")
+  expect outline_of(name) == (:incomplete, [], [:too_few_words])
+}
