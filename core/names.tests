@@ -1,5 +1,5 @@
 import sim
-import ./samples { any_name, any_similar_names, any_words, with_word }
+import ./samples { any_name, any_similar_names, any_word, any_words, with_word }
 import ./words { unpack }
 
 fn parts_of(written: Str) -> Text { Name(written).parts.join(" ") }
@@ -84,6 +84,17 @@ test "no titles make one name complete, however they're joined" (_run: u32) {
   }
 
   expect gap_of(written) == :too_few_words
+}
+
+// Such as 1980, 3rd or B12, with the digits of any script.
+fn any_number() -> Text {
+  any_word("abeu", Sim.below(3))
+    + any_word("0149٣५７", 1 + Sim.below(4))
+    + any_word("adehrt", Sim.below(3))
+}
+
+test "no number makes one name complete" (_run: u32) {
+  expect gap_of(with_word(["Garcia"], any_number()).join(" ")) == :too_few_words
 }
 
 // A word as a possessive, with any kind of apostrophe, or with a hyphen somewhere in it, or both.
