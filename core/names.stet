@@ -163,7 +163,7 @@ fn count_full(compounds: [Compound]) -> Size {
 
 fn is_full_word(word: Str) -> Bool {
   if titles.has(word) or particles.has(word) or is_initial(word) { return false }
-  if word.bytes.all(byte => byte.is_digit()) { return false }
+  if word.is_empty() or word.bytes.any(byte => byte.is_digit()) { return false }
   not looks_like_two_initials(word)
 }
 
