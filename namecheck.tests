@@ -412,3 +412,8 @@ test "an ordinal or an apartment number isn't a given name" {
   name = each("Mr Novak, 3rd", "Mrs Novak #4A", "Novak B12", "Tenant1 Novak", "John Doe2")
   expect outline_of(name) == (:incomplete, [], [:too_few_words])
 }
+
+test "initials aren't a given name, in any script" {
+  name = each("JRR Novak", "ВВ Новак", "ΓΚ Νόβακ", "के. शर्मा", "மு. குமார்")
+  expect outline_of(name) == (:incomplete, [], [:too_few_words])
+}
