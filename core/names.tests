@@ -97,6 +97,18 @@ test "no number makes one name complete" (_run: u32) {
   expect gap_of(with_word(["Garcia"], any_number()).join(" ")) == :too_few_words
 }
 
+// Up to three consonants of one alphabet, or one letter with its marks. There's no G, since Ng is a
+// name.
+fn any_initials() -> Text {
+  alphabet: Str = sim.one_of(["bcçdfhjklmnñpqrstvwz", "бвгджзклмнпрстфхцчшщ", "βγδζθκλμνξπρστφχψ"])
+  marked = any_word("कजडपर", 1) + any_word("\u{93c}\u{940}\u{947}", 1 + Sim.below(2))
+  sim.one_of([any_word(alphabet, 1 + Sim.below(3)), marked])
+}
+
+test "no initials make one name complete" (_run: u32) {
+  expect gap_of(with_word(["Garcia"], any_initials()).join(" ")) is not none
+}
+
 // A word as a possessive, with any kind of apostrophe, or with a hyphen somewhere in it, or both.
 fn any_punctuated(word: Str) -> Text {
   at = 1 + Sim.below(word.size - 1)
