@@ -33,8 +33,9 @@
   parts for matching, but one word when deciding whether a name is complete. A title in it doesn't
   make it a full word, so "Detective-Sergeant Garcia-Lopez" is incomplete.
 - Each Han or Hangul character is a word of its own, which only pairs with the same character.
-- A repeated word counts once. A word with a digit in it (1980, 3rd, 4A), or two letters that look
-  like initials (JD, AJ), can pair but isn't a full word.
+- A repeated word counts once. A word with a digit in it (1980, 3rd, 4A) can pair, but isn't a full
+  word. Nor is what looks like initials: one letter with any marks, two that end in J, or up to
+  three Latin, Cyrillic or Greek consonants, apart from Ng. So "PNC Bank" is incomplete.
 - Jr and Sr are set aside like titles, so a father and his son are a close match.
 - Particles are only compared in a name that would otherwise be empty, just initials, or one full
   word and initials.

@@ -162,16 +162,22 @@ fn count_full(compounds: [Compound]) -> Size {
 }
 
 fn is_full_word(word: Str) -> Bool {
-  if titles.has(word) or particles.has(word) or is_initial(word) { return false }
-  if word.is_empty() or word.bytes.any(byte => byte.is_digit()) { return false }
-  not looks_like_two_initials(word)
+  if titles.has(word) or particles.has(word) { return false }
+  if word.bytes.any(byte => byte.is_digit()) { return false }
+  not looks_like_initials(word)
 }
 
-// Such as JD or AJ, written without periods.
-fn looks_like_two_initials(word: Str) -> Bool {
-  if word.size != 2 or word == "ng" { return false }
-  word.ends_with("j") or not word.bytes.any(byte => "aeiouy".bytes.has(byte))
+// One letter, with any marks, or a few that were written without periods, such as JD, AJ or JRR.
+fn looks_like_initials(word: Str) -> Bool {
+  length = word.char_list().count(letter => unicode.is_letter(letter))
+  if length < 2 { return not word.chars.any(letter => is_whole_word(letter)) }
+  if length > 3 or word == "ng" { return false }
+  (length == 2 and word.ends_with("j")) or word.chars.all(letter => consonants.has(letter))
 }
+
+// Latin, Cyrillic and Greek. In Arabic or Hebrew, a whole name may have nothing but consonants.
+const consonants: Set<Char> =
+  Set.of("bcdfghjklmnpqrstvwxzбвгджзклмнпрстфхцчшщβγδζθκλμνξπρστφχψ".char_list())
 
 fn without_possessives(folded: Str) -> Text {
   letters = folded.char_list()

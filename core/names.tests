@@ -38,6 +38,9 @@ test gap_of {
   "王明"                  => none
   "Comfort Doe"           => none
   "Mr. John Q. Smith"     => none
+  "Ян Ли"                 => none
+  "علي حسن"               => none
+  "राम कुमार"              => none
   "Trader Joe's"          => none
   "Ana D'Sa"              => none
   ""                      => :too_few_words
