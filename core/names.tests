@@ -76,6 +76,12 @@ test "two titles that are joined by a hyphen aren't a name" {
   expect gap_of("Det-Udom Garcia-Lopez") is none
 }
 
+test "nor are initials or particles that are joined by a hyphen" {
+  expect gap_of("M-A Garcia-Lopez") == :too_few_words
+  expect gap_of("Mrs de-la Cruz-Lopez") == :too_few_words
+  expect gap_of("A-Ra Garcia-Lopez") is none
+}
+
 test "no titles make one name complete, however they're joined" (_run: u32) {
   name: Text = sim.one_of(["Garcia", "Garcia-Lopez", "J. Garcia-Lopez", "de la Cruz-Lopez", "王"])
   var words: List<Text> = [name]
