@@ -118,6 +118,18 @@ test "no initials make one name complete" (_run: u32) {
   expect gap_of(with_word(["Garcia"], any_initials()).join(" ")) is not none
 }
 
+test "hyphens never make a full word out of words that aren't" (_run: u32) {
+  words = List.filled_by(2 + Sim.below(3), _ => sim.one_of([
+    sim.one_of(titles.keys()),
+    sim.one_of(particles.keys()),
+    any_word("aejmи", 1),
+    any_initials(),
+    any_number(),
+  ]))
+
+  expect gap_of(with_word(["Garcia-Lopez"], words.join("-")).join(" ")) is not none
+}
+
 // A word as a possessive, with any kind of apostrophe, or with a hyphen somewhere in it, or both.
 fn any_punctuated(word: Str) -> Text {
   at = 1 + Sim.below(word.size - 1)
