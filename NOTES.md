@@ -30,8 +30,9 @@
 - The register accepts any name, even a blank one, and doesn't require ids to be unique.
 - Roles are compared exactly, including case. A misspelled role has no rule, so it needs a review.
 - An apostrophe is dropped, and other punctuation separates parts. A hyphenated word is several
-  parts for matching, but one word when deciding whether a name is complete. A title in it doesn't
-  make it a full word, so "Detective-Sergeant Garcia-Lopez" is incomplete.
+  parts for matching, but one word when deciding whether a name is complete. It's only a full word
+  if one of its parts is, so "Detective-Sergeant Garcia-Lopez" and "M-A Garcia-Lopez" are
+  incomplete.
 - Each Han or Hangul character is a word of its own, which only pairs with the same character.
 - A repeated word counts once. A word with a digit in it (1980, 3rd, 4A) can pair, but isn't a full
   word. Nor is what looks like initials: one letter with any marks, two that end in J, or up to

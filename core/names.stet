@@ -149,13 +149,12 @@ fn parts_among(words: [Text]) -> List<Text> {
 }
 
 // A hyphen separates parts, but Jean-Pierre or Garcia-Lopez is still only half of a name, and
-// Detective-Sergeant is no name at all.
+// Detective-Sergeant or M-A is no name at all.
 fn count_full(compounds: [Compound]) -> Size {
   var full = Set<Text>()
   for compound in compounds {
     whole = compound.join("")
-    untitled = compound.filter(word => not titles.has(word)).join("")
-    if is_full_word(whole) and is_full_word(untitled) { full.add(whole) }
+    if is_full_word(whole) and compound.any(word => is_full_word(word)) { full.add(whole) }
   }
 
   full.size
