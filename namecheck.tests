@@ -417,3 +417,10 @@ test "initials aren't a given name, in any script" {
   name = each("JRR Novak", "ВВ Новак", "ΓΚ Νόβακ", "के. शर्मा", "மு. குமார்")
   expect outline_of(name) == (:incomplete, [], [:too_few_words])
 }
+
+test "a name that's partly blanked out is never clear" {
+  expect outline_of("XXXXX Garcia") == (:possible_conflict, [:partial], [:placeholder])
+  expect outline_of("Maria Gxxxxx") == (:incomplete, [], [:placeholder])
+  name = each("Maria ####ia", "Maria ████ia", "Peter Nov---", "Pe¿er Novak", "محمد عل؟")
+  expect outline_of(name) == (:incomplete, [], [:missing_pieces])
+}
