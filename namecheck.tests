@@ -424,3 +424,7 @@ test "a name that's partly blanked out is never clear" {
   name = each("Maria ####ia", "Maria ████ia", "Peter Nov---", "Pe¿er Novak", "محمد عل؟")
   expect outline_of(name) == (:incomplete, [], [:missing_pieces])
 }
+
+test "a row of Xs of any length is treated as Unknown is, in any name" (_run: u32) {
+  for length in 2..=16 { expect_treated_alike("X".repeat(length), "Unknown") }
+}

@@ -148,6 +148,13 @@ test "no apostrophe or hyphen makes a name of a listed word" (_run: u32) {
   }
 }
 
+test "a row of any one mark, anywhere in a name, makes it incomplete" (_run: u32) {
+  letters = "Maria Elena Garcia".char_list()
+  at = Sim.below(letters.size + 1)
+  row = any_word("xX#-–—~=+%@!/×•·○●□■█", 1).repeat(3 + Sim.below(20))
+  expect gap_of(Text.from_chars(letters[..at]) + row + Text.from_chars(letters[at..])) is not none
+}
+
 test "a key keeps the words that aren't compared" {
   expect Name("Smith, John Jr.").key == "john jr smith"
   expect Name("Unknown").key == "unknown"
