@@ -425,6 +425,6 @@ test "a name that's partly blanked out is never clear" {
   expect outline_of(name) == (:incomplete, [], [:missing_pieces])
 }
 
-test "a row of Xs of any length is treated as Unknown is, in any name" (_run: u32) {
-  for length in 2..=16 { expect_treated_alike("X".repeat(length), "Unknown") }
+test "a row of Xs of any length is treated as FNU is, in any name" (_run: u32) {
+  for length in 2..=16 { expect_treated_alike("X".repeat(length), "FNU") }
 }

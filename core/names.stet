@@ -45,7 +45,7 @@ const particles = word_set("""
 // FNU and LNU stand for "first name unknown" and "last name unknown". Son is left out, since it's
 // also an ordinary name.
 const placeholders = word_set("""
-  unknown unkown unknow uknown unk unnamed anonymous fnu lnu nfn nln tbd tba xx xxx xxxx
+  unknown unkown unknow uknown unk unnamed anonymous fnu lnu nfn nln tbd tba
   none null not known name surname
   illegible redacted withheld refused declined someone somebody desconocido desconocida
   client clients landlord landlady tenant employer husband wife spouse ex boyfriend girlfriend
@@ -53,6 +53,11 @@ const placeholders = word_set("""
   brother sister daughter uncle aunt cousin nephew niece grandmother grandfather
   stepmother stepfather partner friend boss manager owner supervisor caseworker
   """)
+
+// A row of Xs is one too, however long it is.
+fn is_placeholder(word: Str) -> Bool {
+  placeholders.has(word) or (word.size >= 2 and word.bytes.all(byte => byte == 'x'))
+}
 
 const anonymous_given_names = word_set("john jane baby")
 
@@ -138,7 +143,7 @@ pub proof fn ignores_order(given: Str, family: Str) {
 }
 
 fn parts_among(words: [Text]) -> List<Text> {
-  var named = words.filter(word => not titles.has(word) and not placeholders.has(word))
+  var named = words.filter(word => not titles.has(word) and not is_placeholder(word))
   named.dedup()
   main_parts = named.filter(word => not particles.has(word))
 
@@ -202,13 +207,24 @@ fn has_placeholder(compounds: [Compound]) -> Bool {
   }
 
   is_doe = words.has("doe") and words.any(word => anonymous_given_names.has(word))
-  is_doe or words.any(word => placeholders.has(word))
+  is_doe or words.any(word => is_placeholder(word) or word.contains("xxx"))
 }
 
-// U+FFFD is what's left of a letter that was read in the wrong encoding.
+// U+061F is the Arabic question mark, and U+FFFD is what's left of a letter that was read in the
+// wrong encoding.
 fn is_marked_missing(folded: Str) -> Bool {
-  ["?", "*", "..", "__", "\u{fffd}"].any(mark => folded.contains(mark))
+  ["?", "¿", "\u{61f}", "*", "..", "__", "\u{fffd}"].any(mark => folded.contains(mark))
+    or has_row_of_marks(folded.char_list())
     or folded.words().any(word => word.trim_chars(punctuation) == "n/a")
+}
+
+// Such as ### or ---. A row of commas or spaces only separates words.
+fn has_row_of_marks(letters: [Char]) -> Bool {
+  any at in 2..letters.size {
+    mark = letters[at]
+    letters[at - 2] == letters[at - 1] == mark
+      and not (is_part_of_word(mark) or is_silent(mark) or mark.is_space() or mark == ',')
+  }
 }
 
 const punctuation = ascii_set(",.()[]")

@@ -41,6 +41,9 @@ test gap_of {
   "Ян Ли"                 => none
   "علي حسن"               => none
   "राम कुमार"              => none
+  "Jamie Foxx"            => none
+  "Garcia,,,   Maria"     => none
+  "Maria Garcia--Lopez"   => none
   "Trader Joe's"          => none
   "Ana D'Sa"              => none
   ""                      => :too_few_words
@@ -139,7 +142,7 @@ fn any_punctuated(word: Str) -> Text {
 }
 
 test "no apostrophe or hyphen makes a name of a listed word" (_run: u32) {
-  for word in placeholders {
+  for word in placeholders.keys() + rows_of_xs {
     expect gap_of(with_word(any_words(), any_punctuated(word)).join(" ")) == :placeholder
   }
 
@@ -233,7 +236,7 @@ test "folding a piece at a time gives the words that folding the whole would" (t
 }
 
 test "the shortcut leaves every listed word to the long way" {
-  for word in titles.union(particles).union(placeholders) {
+  for word in titles.union(particles).union(placeholders).keys() + rows_of_xs {
     expect simple_key("Ana {word}") is none
   }
 }

@@ -170,8 +170,11 @@ inline fn is_listed(word: Word) -> Bool {
   may_be_listed[filter_slot(word)] and listed_words.has(word)
 }
 
-const listed_words: Set<Word> =
-  Set.of(titles.union(particles).union(placeholders).keys().filter_map(word => pack(word)))
+const rows_of_xs: List<Text> = List.filled_by(max_length - 1, extra => "x".repeat(2 + extra))
+
+const listed_words: Set<Word> = Set.of(
+  (titles.union(particles).union(placeholders).keys() + rows_of_xs).filter_map(word => pack(word))
+)
 
 // One look here shows that nearly any other word isn't listed.
 const may_be_listed: [Bool; 4096] = filter_of(listed_words)
