@@ -428,3 +428,10 @@ test "a name that's partly blanked out is never clear" {
 test "a row of Xs of any length is treated as FNU is, in any name" (_run: u32) {
   for length in 2..=16 { expect_treated_alike("X".repeat(length), "FNU") }
 }
+
+test "a client whose given name was recorded as N/A is found" {
+  register = register_of([person("1", "Garcia, N/A", "client")])
+  expect outline(register.finding(opponent("Maria Garcia"))) == (:possible_conflict, [:partial], [])
+  expect outline_of("N/A Garcia") == (:possible_conflict, [:partial], [:missing_pieces])
+  expect outline_of("Peter Paul,N/A") == (:incomplete, [], [:missing_pieces])
+}
