@@ -435,3 +435,11 @@ test "a client whose given name was recorded as N/A is found" {
   expect outline_of("N/A Garcia") == (:possible_conflict, [:partial], [:missing_pieces])
   expect outline_of("Peter Paul,N/A") == (:incomplete, [], [:missing_pieces])
 }
+
+test "every mark for a missing name is treated as ??? is, whatever is around it" (_run: u32) {
+  for mark in ["N/A", "Ｎ\u{ff0f}Ａ", "*", "…", "__", "###", "\u{fffd}"] {
+    before: Text = sim.one_of(["", "(", "\"", "'", "#", "Ann,", "Ann-", "Ann/", "Иван:"])
+    after: Text = sim.one_of(["", ")", "\"", "'", ";", ",Li", "-Li", "/Li"])
+    expect_treated_alike("{before}{mark}{after}", "{before}???{after}")
+  }
+}
