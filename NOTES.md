@@ -25,8 +25,9 @@
 - When deciding whether a name is complete, a possessive counts as the word itself. So "the owner's
   son" is never cleared automatically, and nor is a company such as Mother's Market.
 - Something is marked as missing by a question mark, an asterisk, two periods or underscores, three
-  of any other mark but a comma, an unreadable character or N/A. A word of two or more Xs is a
-  placeholder, and three in a row inside a word also make a name incomplete.
+  of any other mark but a comma, an unreadable character or N/A. Marks aren't compared, so "Garcia,
+  N/A" is exactly "Garcia". A word of two or more Xs is a placeholder, and three in a row inside a
+  word also make a name incomplete.
 - Two letters that changed places are two changes, and still a misspelling.
 - Each person is listed once for a party, under their closest name. Harmless matches come last, and
   otherwise the order is by closeness and then by concern.

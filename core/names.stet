@@ -215,7 +215,6 @@ fn has_placeholder(compounds: [Compound]) -> Bool {
 fn is_marked_missing(folded: Str) -> Bool {
   ["?", "¿", "\u{61f}", "*", "..", "__", "\u{fffd}"].any(mark => folded.contains(mark))
     or has_row_of_marks(folded.char_list())
-    or folded.words().any(word => word.trim_chars(punctuation) == "n/a")
 }
 
 // Such as ### or ---. A row of commas or spaces only separates words.
@@ -227,8 +226,6 @@ fn has_row_of_marks(letters: [Char]) -> Bool {
   }
 }
 
-const punctuation = ascii_set(",.()[]")
-
 pub fn is_initial(part: Str) -> Bool {
   part.char_count() == 1 and not part.chars.any(letter => is_whole_word(letter))
 }
@@ -239,7 +236,7 @@ fn is_whole_word(letter: Char) -> Bool {
   Int(letter) >= 0x1100 and unicode.script(letter) is :han | :hangul
 }
 
-// Removes differences of case, accents and width.
+// Removes differences of case, accents and width, and turns N/A into question marks.
 fn fold(written: Str) -> Text {
   claim result.chars.remaining() == folded_letters(written.chars.remaining())
 
@@ -283,6 +280,7 @@ const latin_folds: List<Char?> = List.filled_by(0x250, code => latin_fold_of(cod
 
 fn latin_fold_of(code: Int) -> Char? {
   letter = try Char.of(u32(code))
+  if letter == '/' { return none }  // It may be part of N/A, which isn't folded letter by letter.
   if code < 0x80 { return letter.lower_ascii() }
   folded = fold_any("{letter}")
   if folded.size == 1 and folded[0] is 'a'..='z' { Char(folded[0]) } else { none }
@@ -317,8 +315,21 @@ fn fold_any(written: Str) -> Text {
 }
 
 fn fold_unicode(written: Str) -> Text {
-  folded = text_search.fold(unicode.fold_full(unicode.nfkc(written)))
-  if folded.contains("þ") { folded.replace("þ", "th") } else { folded }
+  var folded = text_search.fold(unicode.fold_full(unicode.nfkc(written)))
+  if folded.contains("þ") { folded = folded.replace("þ", "th") }
+  if folded.contains("n/a") { folded = mark_not_available(folded) }
+  folded
+}
+
+// Left as it is, N/A would be compared as two initials.
+fn mark_not_available(folded: Str) -> Text {
+  var letters = folded.char_list()
+  for at in 0..letters.size - 2 {
+    stands_alone = not has_word_at(letters, at - 1) and not has_word_at(letters, at + 3)
+    if stands_alone and letters[at..at + 3] == ['n', '/', 'a'] { letters[at..at + 3].fill('?') }
+  }
+
+  Text.from_chars(letters)
 }
 
 // A word on its own, or several that are joined by hyphens.

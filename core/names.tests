@@ -22,6 +22,9 @@ test parts_of {
   "Ana Garcia Garcia"         => "ana garcia"
   "Mr Bin Du"                 => "bin du"
   "Maria LNU"                 => "maria"
+  "Maria N/A"                 => "maria"
+  "N. A. Garcia"              => "a garcia n"
+  "Juan/A. N/Ana"             => "a ana juan n"
   " - "                       => ""
 }
 
