@@ -443,3 +443,10 @@ test "every mark for a missing name is treated as ??? is, whatever is around it"
     expect_treated_alike("{before}{mark}{after}", "{before}???{after}")
   }
 }
+
+test "a short family name is found whether or not its particle is joined to it" {
+  (new, stored) =
+    each(("Jose Desa", "José de Sá"), ("José de Sá", "Jose Desa"), ("De ia Ann", "Delia Ann"))
+  register = register_of([person("1", stored, "client")])
+  expect outline(register.finding(opponent(new))) == (:possible_conflict, [:partial], [])
+}
