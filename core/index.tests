@@ -1,6 +1,7 @@
 import random
+import sim
 import ./plain { plain_parts_match }
-import ./samples { any_name, office_descriptions, office_titles, random_word }
+import ./samples { any_name, any_word, office_descriptions, office_titles, random_word }
 
 fn compare(new: Str, stored: Str) -> Closeness? {
   var index = NameIndex.new()
@@ -142,5 +143,25 @@ test "a slip that turns a name into a listed word doesn't hide it" {
       expect compare("{listed} {rest}", "{word} {rest}") is not none
       expect compare("{word} {rest}", "{listed} {rest}") is not none
     }
+  }
+}
+
+test "nor does one slip hide a complete name, whatever else is in it" (_run: u32) {
+  word: Text = sim.one_of(["ann", "dan", "ian", "sid", "fox", "john", "cruz", "delia", "donna"])
+  rest = any_name() + sim.one_of(["", " de la", " 3rd", " JRR"])
+  if Name("{word} {rest}").gap is not none { return }
+
+  for slip in slips(word) {
+    expect compare("{slip} {rest}", "{word} {rest}") is not none
+    expect compare("{word} {rest}", "{slip} {rest}") is not none
+  }
+}
+
+test "a space after a particle never hides a name" (_run: u32) {
+  for particle in ["de", "del", "di", "da", "du", "la", "van", "al", "el", "bin", "de la"] {
+    apart = "{particle} {any_word("aeonrs", 1 + Sim.below(5))}"
+    joined = apart.replace(" ", "")
+    expect compare("Jose {apart}", "Jose {joined}") is not none
+    expect compare("Jose {joined}", "Jose {apart}") is not none
   }
 }
