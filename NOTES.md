@@ -42,6 +42,6 @@
   word. Nor is what looks like initials: one letter with any marks, two that end in J, or up to
   three Latin, Cyrillic or Greek consonants, apart from Ng. So "PNC Bank" is incomplete.
 - Jr and Sr are set aside like titles, so a father and his son are a close match.
-- Particles are only compared in a name that would otherwise be empty, just initials, or one full
-  word and initials.
+- Particles are compared, unless the rest of the name is just one full word, or has two of three or
+  more letters.
 - A printed report shows line breaks and control characters in a name as spaces.

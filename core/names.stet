@@ -147,10 +147,12 @@ fn parts_among(words: [Text]) -> List<Text> {
   named.dedup()
   main_parts = named.filter(word => not particles.has(word))
 
-  // A word on its own matches any name that has it. Otherwise a name without two full words, such
-  // as Bin Du or Al J. Smith, needs its particles to pair with.
-  full_words = main_parts.count(part => is_full_word(part))
-  if full_words >= 2 or (full_words == 1 and main_parts.size == 1) { main_parts } else { named }
+  // A word on its own matches any name that has it. Otherwise a name without two full words of
+  // three or more letters, such as Bin Du, Al J. Smith or José de Sá, needs its particles to pair
+  // with.
+  is_lone_word = main_parts is [word] and is_full_word(word)
+  long_words = main_parts.count(part => count_letters(part) >= 3 and is_full_word(part))
+  if is_lone_word or long_words >= 2 { main_parts } else { named }
 }
 
 // A hyphen separates parts, but Jean-Pierre or Garcia-Lopez is still only half of a name, and
@@ -173,10 +175,16 @@ fn is_full_word(word: Str) -> Bool {
 
 // One letter, with any marks, or a few that were written without periods, such as JD, AJ or JRR.
 fn looks_like_initials(word: Str) -> Bool {
-  length = word.char_list().count(letter => unicode.is_letter(letter))
+  length = count_letters(word)
   if length < 2 { return not word.chars.any(letter => is_whole_word(letter)) }
   if length > 3 or word == "ng" { return false }
   (length == 2 and word.ends_with("j")) or word.chars.all(letter => consonants.has(letter))
+}
+
+fn count_letters(word: Str) -> Size {
+  var count: Size = 0
+  for letter in word.chars { count += Int(unicode.is_letter(letter)) }
+  count
 }
 
 // Latin, Cyrillic and Greek. In Arabic or Hebrew, a whole name may have nothing but consonants.
