@@ -42,6 +42,6 @@
   word. Nor is what looks like initials: one letter with any marks, two that end in J, or up to
   three Latin, Cyrillic or Greek consonants, apart from Ng. So "PNC Bank" is incomplete.
 - Jr and Sr are set aside like titles, so a father and his son are a close match.
-- Particles are compared, unless the rest of the name is just one full word, or has two of three or
-  more letters.
+- Particles are set aside if the rest of the name has two full words of three or more letters, or is
+  a single word that's full or that long. Otherwise they're compared, as in "José de Sá".
 - A printed report shows line breaks and control characters in a name as spaces.

@@ -23,6 +23,8 @@ test compare {
   "Smith", "John Smith"                      => :partial
   "John Smith", "FNU Smith"                  => :partial
   "Maryann Delacruz", "Mary Ann de la Cruz"  => :partial
+  "Jan Vlk", "de Vlk"                        => :partial
+  "Maria Garcia", "de Garc1a"                => :partial
   "Albert Smith", "Al J. Smith"              => :partial
   "Da n Okafor", "Dan Okafor"                => :close
   "Xiaoming Wang", "Wang Xiao Ming"          => :partial

@@ -150,7 +150,7 @@ fn parts_among(words: [Text]) -> List<Text> {
   // A word on its own matches any name that has it. Otherwise a name without two full words of
   // three or more letters, such as Bin Du, Al J. Smith or José de Sá, needs its particles to pair
   // with.
-  is_lone_word = main_parts is [word] and is_full_word(word)
+  is_lone_word = main_parts is [word] and (is_full_word(word) or count_letters(word) >= 3)
   long_words = main_parts.count(part => count_letters(part) >= 3 and is_full_word(part))
   if is_lone_word or long_words >= 2 { main_parts } else { named }
 }
