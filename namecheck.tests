@@ -450,3 +450,10 @@ test "a short family name is found whether or not its particle is joined to it" 
   register = register_of([person("1", stored, "client")])
   expect outline(register.finding(opponent(new))) == (:possible_conflict, [:partial], [])
 }
+
+test "a client whose given and family names are the same is found by a misspelling" {
+  stored = each("Mohamed A. Mohamed", "Mohamed Hassan Mohamed")
+  register = register_of([person("1", stored, "client")])
+  expect outline(register.finding(opponent("Mohammed Mohamed")))
+    == (:possible_conflict, [:close], [])
+}

@@ -25,6 +25,8 @@ test compare {
   "Maryann Delacruz", "Mary Ann de la Cruz"  => :partial
   "Jan Vlk", "de Vlk"                        => :partial
   "Maria Garcia", "de Garc1a"                => :partial
+  "Jo n Jo", "John Jo"                       => :partial
+  "汪丽丽", "王丽丽"                         => :partial
   "Albert Smith", "Al J. Smith"              => :partial
   "Da n Okafor", "Dan Okafor"                => :close
   "Xiaoming Wang", "Wang Xiao Ming"          => :partial
