@@ -169,3 +169,11 @@ test "a space after a particle never hides a name" (_run: u32) {
     expect compare("Jose {joined}", "Jose {apart}") is not none
   }
 }
+
+test "two words in common make a match, whatever else the names have" (_run: u32) {
+  for _ in 0..10 {
+    shared =
+      List.filled_by(2, _ => copy sim.one_of(["Ali", "Mohamed", "Li", "Иван", "丽"])).join(" ")
+    expect compare("{any_name()} {shared}", "{shared} {any_name()}") is not none
+  }
+}
