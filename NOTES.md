@@ -38,9 +38,11 @@
   if one of its parts is, so "Detective-Sergeant Garcia-Lopez" and "M-A Garcia-Lopez" are
   incomplete.
 - Each Han or Hangul character is a word of its own, which only pairs with the same character.
-- A repeated word counts once. A word with a digit in it (1980, 3rd, 4A) can pair, but isn't a full
-  word. Nor is what looks like initials: one letter with any marks, two that end in J, or up to
-  three Latin, Cyrillic or Greek consonants, apart from Ng. So "PNC Bank" is incomplete.
+- A repeated word can pair twice. With nothing beside it, as in "Garcia Garcia", it's a one-word
+  name.
+- A word with a digit in it (1980, 3rd, 4A) can pair, but isn't a full word. Nor is what looks like
+  initials: one letter with any marks, two that end in J, or up to three Latin, Cyrillic or Greek
+  consonants, apart from Ng. So "PNC Bank" is incomplete.
 - Jr and Sr are set aside like titles, so a father and his son are a close match.
 - Particles are set aside if the rest of the name has two full words of three or more letters, or is
   a single word that's full or that long. Otherwise they're compared, as in "José de Sá".

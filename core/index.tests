@@ -170,7 +170,7 @@ test "a space after a particle never hides a name" (_run: u32) {
   }
 }
 
-test "two words in common make a match, whatever else the names have" (_run: u32) {
+test "two full words in common make a match, whatever else the names have" (_run: u32) {
   for _ in 0..10 {
     shared =
       List.filled_by(2, _ => copy sim.one_of(["Ali", "Mohamed", "Li", "Иван", "丽"])).join(" ")

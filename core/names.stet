@@ -16,13 +16,13 @@ pub type Name {
   // Two names are exactly the same if their keys are. A key has every word, folded and sorted.
   pub readonly key: Text,
 
-  // The folded words and initials that help to tell people apart, each once. They're sorted, so
-  // nothing that uses a Name can depend on the order in which it was written.
+  // The folded words and initials that help to tell people apart, each at most twice. They're
+  // sorted, so nothing that uses a Name can depend on the order in which it was written.
   pub readonly parts: List<Text>,
 
   pub readonly gap: Gap?,
 }
-  claim if @gap is none { @parts.count(part => is_full_word(part)) >= 2 }
+  claim if @gap is none { has_two_full_words(@parts) }
 
 // Unrelated people and companies share these words, so they're no evidence of a match. Don, Pastor
 // and Judge are left out, since they're also ordinary names. Each list is written in lower case and
@@ -113,7 +113,7 @@ pub fn Name.new(written: Str) -> Name {
     :missing_pieces
   } else if has_placeholder(bare) {
     :placeholder
-  } else if parts.count(part => is_full_word(part)) < 2 or count_full(bare) < 2 {
+  } else if not has_two_full_words(parts) or count_full(bare) < 2 {
     :too_few_words
   } else {
     none
@@ -143,16 +143,33 @@ pub proof fn ignores_order(given: Str, family: Str) {
 }
 
 fn parts_among(words: [Text]) -> List<Text> {
-  var named = words.filter(word => not titles.has(word) and not is_placeholder(word))
-  named.dedup()
-  main_parts = named.filter(word => not particles.has(word))
+  // A word may be both a given and a family name, and a match never needs more than two pairs.
+  var named = List<Text>()
+  for at, word in words {
+    is_third = at >= 2 and words[at - 2] == word
+    if not (is_third or titles.has(word) or is_placeholder(word)) { named.push(word) }
+  }
 
-  // A word on its own matches any name that has it. Otherwise a name without two full words of
-  // three or more letters, such as Bin Du, Al J. Smith or José de Sá, needs its particles to pair
-  // with.
-  is_lone_word = main_parts is [word] and (is_full_word(word) or count_letters(word) >= 3)
+  // A word on its own matches any name that has it.
+  main_parts = named.filter(word => not particles.has(word))
+  if only_word(named) is some(word) { return [word] }
+  if only_word(main_parts) is some(word) and (is_full_word(word) or count_letters(word) >= 3) {
+    return [word]
+  }
+
+  // A name without two full words of three or more letters, such as Bin Du, Al J. Smith or José de
+  // Sá, needs its particles to pair with.
   long_words = main_parts.count(part => count_letters(part) >= 3 and is_full_word(part))
-  if is_lone_word or long_words >= 2 { main_parts } else { named }
+  if long_words >= 2 { main_parts } else { named }
+}
+
+fn only_word(words: [Text]) -> Str? {
+  first = try words.first()
+  if words.all(word => word == first) { first } else { none }
+}
+
+fn has_two_full_words(parts: [Text]) -> Bool {
+  parts.any(one => is_full_word(one) and parts.any(other => other != one and is_full_word(other)))
 }
 
 // A hyphen separates parts, but Jean-Pierre or Garcia-Lopez is still only half of a name, and

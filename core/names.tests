@@ -19,7 +19,10 @@ test parts_of {
   "राम कुमार"                  => "कुमार राम"
   "王小明"                    => "小 明 王"
   "김민수"                    => "김 민 수"
-  "Ana Garcia Garcia"         => "ana garcia"
+  "Ana Garcia Garcia"         => "ana garcia garcia"
+  "Ali Ali Ali Hassan"        => "ali ali hassan"
+  "Garcia de Garcia"          => "garcia"
+  "Bin Bin"                   => "bin"
   "Mr Bin Du"                 => "bin du"
   "Maria LNU"                 => "maria"
   "Maria N/A"                 => "maria"

@@ -1,6 +1,6 @@
 // Checks every word of the reports on a large office's intakes. The digest was taken from the
-// version that compared each new word with every stored one, so it covers all of the shortcuts that
-// only a large register takes.
+// version that compared each new word with every stored one, given today's rule for repeated words.
+// So it covers all of the shortcuts that only a large register takes.
 
 import codec
 import namecheck { Register }
@@ -8,7 +8,7 @@ import random
 import sha256 { Sha256 }
 import ../bench/office
 
-const expected = "2d7feef33b68169bc0e974bfa45078762734e6a6fca43d1e893ae7a736fd1335"
+const expected = "eefe55fbf570bfe3eef8b61ed24c004ecc521fe7b1b6b3c1d87dd09d6fd3de04"
 
 data ReportsChanged { digest: Text }
 
