@@ -1,6 +1,22 @@
 # Notes
 
 ## Open questions
+Each of these can clear a party who may be a former client.
+- Should a record with only one full word match on that word alone? Anything unlisted beside it has
+  to pair too, so Elena Garcia finds "Mrs Garcia", but not "Mrs Garcia 2019" or "Dr. Garcia, M.D.".
+  The same goes for a record with a placeholder, such as "Garcia (first name unknown)" or "Elena
+  Gxxxxx". Matching every incomplete record on one pair would return "J. Garcia" for every Garcia.
+- Should a listed word still pair with itself, since it may be a name? It's set aside, so "Van Minh
+  Nguyen" doesn't find "Van T. Nguyen", nor "Dona Garcia Lopez" "Dona M. Garcia". Pairing it would
+  also match "Ana de Leon" with "Jose de Leon".
+- Should a listed word be recognized with periods in it? "L.N.U." and "L.L.C." are read as initials,
+  so "Maria Elena L.N.U." is complete, and Acme Homes doesn't find "Acme L.L.C.". Real initials such
+  as J.R. and M.D. would be lost.
+- Should a short word in capitals count as initials? With a vowel it's a name, so "JA Smith" is
+  complete and doesn't find John Smith. Going by capitals would make "LI Na" incomplete.
+- Should ß, æ and þ count as one letter? Each is folded to two, so "Hans Weib" is two edits from
+  Hans Weiß, and doesn't find him. Allowing for that would need a name's unfolded length.
+- Should Roe and Does be listed, as Doe is? "Jane Roe" and "John Does 1-10" pass as names.
 - Should the plural of a description count as that description? Only listed words do, so "her
   landlords" and "the neighbors upstairs" can be cleared. Counting plurals would also keep a company
   such as Novak Brothers from being cleared automatically.
@@ -13,7 +29,7 @@
 4. A name too incomplete to check is never reported as clear.
 5. A match is never cleared unless the office's table calls every role that the person had harmless.
 6. One wrong, missing, extra or transposed letter, in a word of three or more, never hides a
-   complete name.
+   complete name. Letters are counted once they're folded.
 7. A listed title with only one name beside it, or a name with a listed description in it, is never
    reported as clear.
 
