@@ -308,7 +308,7 @@ test outline_of {
   "Peter Novak's brother"                      => (:incomplete, [], [:placeholder])
   "property manager"                           => (:incomplete, [], [:placeholder])
   "Son Novak"                                  => (:clear, [], [])
-  "Novak Brothers"                             => (:clear, [], [])
+  "Novak Brothers"                             => (:incomplete, [], [:placeholder])
 }
 
 test "a title and a family name find a client with that family name" {
@@ -456,4 +456,37 @@ test "a client whose given and family names are the same is found by a misspelli
   register = register_of([person("1", stored, "client")])
   expect outline(register.finding(opponent("Mohammed Mohamed")))
     == (:possible_conflict, [:close], [])
+}
+
+// Each record is a former client, whose id is that name.
+fn clients(names: [Str]) -> Register {
+  register_of(names.map(name => person(name, name, "client")))
+}
+
+// An opponent's verdict, and the id and closeness of each match.
+fn Register.answer(self, name: Str) -> (Verdict, List<(Text, Closeness)>) {
+  finding = @finding(opponent(name))
+  (finding.verdict(), finding.matches.map(found => (found.person_id, found.closeness)))
+}
+
+test "Jane Roe and her landlords are stand-ins, and not names" {
+  register = clients(["Peter Novak"])
+  name = each(
+    "Jane Roe",
+    "Roe, Richard",
+    "John Does 1-10",
+    "Does 1 through 10",
+    "her landlords",
+    "the neighbors upstairs",
+    "Novak Brothers",
+  )
+
+  expect outline(register.finding(opponent(name))) == (:incomplete, [], [:placeholder])
+  expect register.answer("Susan Roe") == (:clear, [])
+}
+
+test "Roe, Does and plural descriptions still pair as words" {
+  register = clients(["Jane Doe", "Jane Roe", "John Does 1-10", "Novak Brothers"])
+  expect register.answer(each("Jane Novak", "John Novak")) == (:clear, [])
+  expect register.answer("Novak Brothers") == (:possible_conflict, [("Novak Brothers", :exact)])
 }
