@@ -3,7 +3,8 @@ import sim
 import ./core/model { plain_compare }
 import ./core/plain { plain_parts_match }
 import ./core/samples {
-  any_name, any_similar_names, any_words, office_descriptions, office_titles, with_word,
+  all_descriptions, any_name, any_similar_names, any_words, office_descriptions, office_titles,
+  with_word,
 }
 
 fn office_table() -> RoleTable {
@@ -489,4 +490,22 @@ test "Roe, Does and plural descriptions still pair as words" {
   register = clients(["Jane Doe", "Jane Roe", "John Does 1-10", "Novak Brothers"])
   expect register.answer(each("Jane Novak", "John Novak")) == (:clear, [])
   expect register.answer("Novak Brothers") == (:possible_conflict, [("Novak Brothers", :exact)])
+}
+
+test "no stand-in is ever clear, in any name, spelling or position" (_run: u32) {
+  stand_ins: List<List<Text>> = all_descriptions.map(description => ["{description}s"])
+    + [["Does"], ["case-workers"], ["neighbors'"]]
+    + [["John", "Roe"], ["Jane", "Roe"], ["Richard", "Roe"], ["Baby", "Roe's"]]
+
+  for stand_in in stand_ins {
+    var words = any_words() + ["Peter", "Novak"]
+    for word in stand_in { words = with_word(words, word) }
+    expect outline(Register.new().finding(opponent(words.join(" "))))
+      == (:incomplete, [], [:placeholder])
+  }
+}
+
+test "a name that only looks like a stand-in can be cleared" {
+  name = each("Richard Doe", "Susan Doe's Diner", "Jane Monroe", "Peter Names", "Peter Novak Sons")
+  expect outline_of(name) == (:clear, [], [])
 }

@@ -68,6 +68,11 @@ pub const office_descriptions: List<Text> = [
   "owner", "supervisor", "caseworker",
 ]
 
+pub const all_descriptions: List<Text> = office_descriptions + [
+  "client", "clients", "landlord", "landlady", "tenant", "employer", "husband", "wife", "spouse",
+  "ex", "boyfriend", "girlfriend", "mother", "neighbor", "neighbour", "roommate",
+]
+
 // One of the ways in which someone might type a word.
 pub fn any_spelling(word: Str) -> Text {
   accented = sim.one_of([copy word, unicode.nfd(word), word.replace("ñ", "n").replace("e", "é")])
