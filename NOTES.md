@@ -16,10 +16,6 @@ Each of these can clear a party who may be a former client.
   complete and doesn't find John Smith. Going by capitals would make "LI Na" incomplete.
 - Should ß, æ and þ count as one letter? Each is folded to two, so "Hans Weib" is two edits from
   Hans Weiß, and doesn't find him. Allowing for that would need a name's unfolded length.
-- Should Roe and Does be listed, as Doe is? "Jane Roe" and "John Does 1-10" pass as names.
-- Should the plural of a description count as that description? Only listed words do, so "her
-  landlords" and "the neighbors upstairs" can be cleared. Counting plurals would also keep a company
-  such as Novak Brothers from being cleared automatically.
 
 ## Rules that must always hold
 1. An exact name or recorded alias is always returned, however common it is, even if it has a title
@@ -40,6 +36,9 @@ Each of these can clear a party who may be a former client.
 - A listed word is set aside even where it's really a name, as in "Dona Garcia" or "Peter Friend".
 - When deciding whether a name is complete, a possessive counts as the word itself. So "the owner's
   son" is never cleared automatically, and nor is a company such as Mother's Market.
+- A name has a placeholder if it has Doe with John, Jane or Baby, Roe with one of those or Richard,
+  Does, or a listed description with an s added. Those words still pair. So Novak Brothers is never
+  cleared automatically, but Richard Doe and "her bosses" can be.
 - Something is marked as missing by a question mark, an asterisk, two periods or underscores, three
   of any other mark but a comma, an unreadable character or N/A. Marks aren't compared, so "Garcia,
   N/A" is exactly "Garcia". A word of two or more Xs is a placeholder, and three in a row inside a

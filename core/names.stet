@@ -41,25 +41,32 @@ const particles = word_set("""
   de del della di da das dos du la las los van von der den ter al el bin binti bint ibn st
   """)
 
-// What intake staff write when they don't know a name, including descriptions of who someone is.
-// FNU and LNU stand for "first name unknown" and "last name unknown". Son is left out, since it's
-// also an ordinary name.
-const placeholders = word_set("""
+// What intake staff write when they don't know a name. FNU and LNU stand for "first name unknown"
+// and "last name unknown".
+const unknowns = word_set("""
   unknown unkown unknow uknown unk unnamed anonymous fnu lnu nfn nln tbd tba
   none null not known name surname
   illegible redacted withheld refused declined someone somebody desconocido desconocida
+  """)
+
+// Or they say who someone is. Son is left out, since it's also an ordinary name.
+const descriptions = word_set("""
   client clients landlord landlady tenant employer husband wife spouse ex boyfriend girlfriend
   mother father neighbor neighbour roommate
   brother sister daughter uncle aunt cousin nephew niece grandmother grandfather
   stepmother stepfather partner friend boss manager owner supervisor caseworker
   """)
 
+const placeholders = unknowns.union(descriptions)
+
 // A row of Xs is one too, however long it is.
 fn is_placeholder(word: Str) -> Bool {
   placeholders.has(word) or (word.size >= 2 and word.bytes.all(byte => byte == 'x'))
 }
 
-const anonymous_given_names = word_set("john jane baby")
+// Doe and Roe are real family names, unless they're with one of these.
+const given_with_doe = word_set("john jane baby")
+const given_with_roe = word_set("john jane richard baby")
 
 fn word_set(text: Str) -> Set<Text> { Set.of(text.words().map(word => copy word)) }
 
@@ -231,8 +238,16 @@ fn has_placeholder(compounds: [Compound]) -> Bool {
     if compound.size > 1 { words.push(compound.join("")) }
   }
 
-  is_doe = words.has("doe") and words.any(word => anonymous_given_names.has(word))
-  is_doe or words.any(word => is_placeholder(word) or word.contains("xxx"))
+  is_doe = words.has("doe") and words.any(word => given_with_doe.has(word))
+  is_roe = words.has("roe") and words.any(word => given_with_roe.has(word))
+  is_doe
+    or is_roe
+    or words.any(word => is_placeholder(word) or is_plural_stand_in(word) or word.contains("xxx"))
+}
+
+// These are still compared, since they may be part of a real name, as in Novak Brothers.
+fn is_plural_stand_in(word: Str) -> Bool {
+  word.strip_suffix("s") is some(one) and (one == "doe" or descriptions.has(one))
 }
 
 // U+061F is the Arabic question mark, and U+FFFD is what's left of a letter that was read in the
