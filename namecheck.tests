@@ -509,3 +509,15 @@ test "a name that only looks like a stand-in can be cleared" {
   name = each("Richard Doe", "Susan Doe's Diner", "Jane Monroe", "Peter Names", "Peter Novak Sons")
   expect outline_of(name) == (:clear, [], [])
 }
+
+test "two capitals aren't a given name, if the name has small letters" {
+  register = clients(["John Smith"])
+  expect outline(register.finding(opponent(each("JA Smith", "Smith, JA", "LI Na"))))
+    == (:incomplete, [], [:too_few_words])
+  expect register.answer(each("Li Na", "JA SMITH", "Peter JA Novak")) == (:clear, [])
+}
+
+test "two capitals still pair as a word" {
+  expect clients(["Li Na", "Li Nan"]).answer("LI Na")
+    == (:possible_conflict, [("Li Na", :exact), ("Li Nan", :close)])
+}
