@@ -1,4 +1,5 @@
 import sim
+import unicode
 import ./samples { any_name, any_similar_names, any_word, any_words, with_word }
 import ./words { unpack }
 
@@ -125,6 +126,30 @@ fn any_initials() -> Text {
 
 test "no initials make one name complete" (_run: u32) {
   expect gap_of(with_word(["Garcia"], any_initials()).join(" ")) is not none
+}
+
+// In any script, and with their accents typed in either way.
+fn any_two_capitals() -> Text {
+  capitals = any_word(sim.one_of(["AEIJLNGOUY", "ÁÉÑÖŁÆÞJ", "АИЙОВЯ", "ΑΈΓΩ", "ＡＪＯ"]), 2)
+  sim.one_of([unicode.nfd(capitals), capitals])
+}
+
+test "no two capitals make one name complete, whatever is around them" (_run: u32) {
+  before: Text = sim.one_of(["", "(", "\"", "‘", "Mr.", "M-", "OA\u{2011}"])
+  after: Text = sim.one_of(["", ")", ".", ",", "’", "'s", "´S", "ʼs", "/EA", "\u{200b}"])
+  initials = before + any_two_capitals() + after
+  rest: Text = sim.one_of(["Garcia", "Garcia-Lopez", "Mrs GARCIA", "de la CRUZ", "Иванов"])
+  expect gap_of(sim.one_of(["{initials} {rest}", "{rest},{initials}"])) == :too_few_words
+}
+
+test "two capitals take nothing from a name that's complete without them" (_run: u32) {
+  name: Text = sim.one_of(["Jo Li", "Ana D'SA", "LI-Wei Ng", "ANA Lee", "Yu Æsa", "王明", "Ян Ли"])
+  expect gap_of("{name} {any_two_capitals()}") is none and gap_of("JO LI {name}") is none
+}
+
+test "case doesn't matter in a name that's all in capitals" (_run: u32) {
+  name = unicode.upper("{any_name()} {any_two_capitals()}")
+  expect gap_of(name) == gap_of(unicode.lower(name))
 }
 
 test "hyphens never make a full word out of words that aren't" (_run: u32) {
