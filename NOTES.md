@@ -12,8 +12,6 @@ Each of these can clear a party who may be a former client.
 - Should a listed word be recognized with periods in it? "L.N.U." and "L.L.C." are read as initials,
   so "Maria Elena L.N.U." is complete, and Acme Homes doesn't find "Acme L.L.C.". Real initials such
   as J.R. and M.D. would be lost.
-- Should a short word in capitals count as initials? With a vowel it's a name, so "JA Smith" is
-  complete and doesn't find John Smith. Going by capitals would make "LI Na" incomplete.
 - Should ß, æ and þ count as one letter? Each is folded to two, so "Hans Weib" is two edits from
   Hans Weiß, and doesn't find him. Allowing for that would need a name's unfolded length.
 
@@ -58,6 +56,8 @@ Each of these can clear a party who may be a former client.
 - A word with a digit in it (1980, 3rd, 4A) can pair, but isn't a full word. Nor is what looks like
   initials: one letter with any marks, two that end in J, or up to three Latin, Cyrillic or Greek
   consonants, apart from Ng. So "PNC Bank" is incomplete.
+- When deciding whether a name is complete, nor is a word of two capitals, if the name has a
+  lower-case letter anywhere. So "JA Smith" and "LI Na" are incomplete. It still pairs as a word.
 - Jr and Sr are set aside like titles, so a father and his son are a close match.
 - Particles are set aside if the rest of the name has two full words of three or more letters, or is
   a single word that's full or that long. Otherwise they're compared, as in "José de Sá".

@@ -120,7 +120,7 @@ pub fn Name.new(written: Str) -> Name {
     :missing_pieces
   } else if has_placeholder(bare) {
     :placeholder
-  } else if not has_two_full_words(parts) or count_full(bare) < 2 {
+  } else if not has_two_full_words(parts) or count_full(bare) < 2 or relies_on_capitals(written) {
     :too_few_words
   } else {
     none
@@ -191,6 +191,38 @@ fn count_full(compounds: [Compound]) -> Size {
   full.size
 }
 
+// Whether a name lacks two full words once those of two capitals are taken as initials, as in "JA
+// Smith". In a name that has no small letter, capitals show nothing.
+fn relies_on_capitals(written: Str) -> Bool {
+  if not has_capitals_together(written) { return false }
+  if not written.chars.any(letter => unicode.category(letter).label == "Ll") { return false }
+
+  others = split(without_possessives(fold_around_case(written))).map(compound => {
+    compound.filter(word => not is_two_capitals(word)).map(word => fold_letters(word))
+  })
+
+  count_full(others) < 2
+}
+
+// Few names have two capitals with no small letter or space between them.
+fn has_capitals_together(written: Str) -> Bool {
+  var follows_capital = false
+  for letter in written.chars {
+    if unicode.is_upper(letter) {
+      if follows_capital { return true }
+      follows_capital = true
+    } else if letter is ' ' | 'a'..='z' {
+      follows_capital = false
+    }
+  }
+
+  false
+}
+
+fn is_two_capitals(word: Str) -> Bool {
+  word.char_count() == 2 and word.chars.all(letter => unicode.is_upper(letter))
+}
+
 fn is_full_word(word: Str) -> Bool {
   if titles.has(word) or particles.has(word) { return false }
   if word.bytes.any(byte => byte.is_digit()) { return false }
@@ -220,7 +252,7 @@ fn without_possessives(folded: Str) -> Text {
   var kept = ""
   for at, letter in letters {
     follows_apostrophe = letters.get(at - 1) is some(before) and is_apostrophe(before)
-    if letter == 's' and follows_apostrophe and not has_word_at(letters, at + 1) { continue }
+    if letter is 's' | 'S' and follows_apostrophe and not has_word_at(letters, at + 1) { continue }
     kept.push_char(letter)
   }
 
@@ -349,16 +381,34 @@ fn fold_latin(written: Str) -> Text? {
 }
 
 fn fold_any(written: Str) -> Text {
-  // NFKC would turn an acute accent that was typed as an apostrophe into a space.
-  if written.contains("´") { return fold_unicode(written.replace("´", "'")) }
-  fold_unicode(written)
-}
-
-fn fold_unicode(written: Str) -> Text {
-  var folded = text_search.fold(unicode.fold_full(unicode.nfkc(written)))
-  if folded.contains("þ") { folded = folded.replace("þ", "th") }
+  var folded = fold_letters(normalize(written))
   if folded.contains("n/a") { folded = mark_not_available(folded) }
   folded
+}
+
+// Folds all but the capital and small letters, so that the words can be seen as they're written.
+fn fold_around_case(written: Str) -> Text {
+  letters = normalize(written).char_list()
+  var text = ""
+  for run in letters.chunks_by(letter => has_case(letter)) {
+    unfolded = Text.from_chars(run)
+    text.add(if has_case(run[0]) { unfolded } else { fold_letters(unfolded) })
+  }
+
+  text
+}
+
+fn has_case(letter: Char) -> Bool { unicode.is_upper(letter) or unicode.is_lower(letter) }
+
+fn normalize(written: Str) -> Text {
+  // NFKC would turn an acute accent that was typed as an apostrophe into a space.
+  if written.contains("´") { return unicode.nfkc(written.replace("´", "'")) }
+  unicode.nfkc(written)
+}
+
+fn fold_letters(normalized: Str) -> Text {
+  folded = text_search.fold(unicode.fold_full(normalized))
+  if folded.contains("þ") { folded.replace("þ", "th") } else { folded }
 }
 
 // Left as it is, N/A would be compared as two initials.
