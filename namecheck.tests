@@ -521,3 +521,12 @@ test "two capitals still pair as a word" {
   expect clients(["Li Na", "Li Nan"]).answer("LI Na")
     == (:possible_conflict, [("Li Na", :exact), ("Li Nan", :close)])
 }
+
+test "L.L.C. and L.N.U. are the words that they spell, and J.R.R. is initials" {
+  register = clients(["Acme L.L.C.", "J.R.R. Smith"])
+  expect register.answer("Acme Homes") == (:possible_conflict, [("Acme L.L.C.", :partial)])
+  expect register.answer("Acme LLC") == (:possible_conflict, [("Acme L.L.C.", :exact)])
+  expect register.answer("John Smith") == (:possible_conflict, [("J.R.R. Smith", :partial)])
+  expect outline(register.finding(opponent(each("Maria Elena L.N.U.", "Maria Elena l.n.u"))))
+    == (:incomplete, [], [:placeholder])
+}
