@@ -182,6 +182,37 @@ test "no apostrophe or hyphen makes a name of a listed word" (_run: u32) {
   }
 }
 
+fn dotted(word: Str, period: Str = ".") -> Text {
+  word.char_list().map(letter => "{letter}").join(period)
+}
+
+test "a listed word is read alike with periods in it, whatever is around it" (_run: u32) {
+  for word in titles.union(placeholders).keys() + rows_of_xs {
+    if word.size < 3 { continue }
+
+    spelled = sim.one_of([word, unicode.upper(word), word.replace("e", "É")])
+    before = any_name() + sim.one_of([" ", ",", " (", " '", "-", " Inc.", " 1.", " 王"])
+    after: Text = sim.one_of(["", ".", ".,", ".)", "'", "'s", ".Homes", "-Li", "王", ". J. Li"])
+    written = before + dotted(spelled, sim.one_of([".", ".", "．"])) + after
+    expect Name(written) == Name(before + spelled + after)
+    expect simple_key(written) is none
+  }
+}
+
+test "any other letters with periods are initials" (_run: u32) {
+  listed = sim.one_of(titles.union(placeholders).keys())
+  word: Text = sim.one_of([
+    sim.one_of(["jr", "md", "xx", "ex", "van", "doe", "owners"]),
+    "q{listed}",
+    "{listed}q",
+    any_word("aejqи", 3 + Sim.below(3)),
+  ])
+
+  expect Name("{dotted(word)}. Garcia") == Name("{dotted(word, " ")} Garcia")
+  expect Name("{dotted(listed, ". ")}. Garcia") == Name("{dotted(listed, " ")} Garcia")
+  expect parts_of("Bal.l.c O'l.l.c") == "bal c c l l ol" and parts_of("l.l.cs") == "cs l l"
+}
+
 test "a row of any one mark, anywhere in a name, makes it incomplete" (_run: u32) {
   letters = "Maria Elena Garcia".char_list()
   at = Sim.below(letters.size + 1)
