@@ -9,9 +9,6 @@ Each of these can clear a party who may be a former client.
 - Should a listed word still pair with itself, since it may be a name? It's set aside, so "Van Minh
   Nguyen" doesn't find "Van T. Nguyen", nor "Dona Garcia Lopez" "Dona M. Garcia". Pairing it would
   also match "Ana de Leon" with "Jose de Leon".
-- Should a listed word be recognized with periods in it? "L.N.U." and "L.L.C." are read as initials,
-  so "Maria Elena L.N.U." is complete, and Acme Homes doesn't find "Acme L.L.C.". Real initials such
-  as J.R. and M.D. would be lost.
 - Should ß, æ and þ count as one letter? Each is folded to two, so "Hans Weib" is two edits from
   Hans Weiß, and doesn't find him. Allowing for that would need a name's unfolded length.
 
@@ -32,6 +29,9 @@ Each of these can clear a party who may be a former client.
 - One-word names, "Acme LLC", "Family Dollar" and "Wei Du" lack two full words, so they're never
   cleared automatically. Any two full words pass, even "Mary Ann" or "Señora Garcia Lopez".
 - A listed word is set aside even where it's really a name, as in "Dona Garcia" or "Peter Friend".
+- Three or more single letters that are joined by periods, with no spaces, count in every way as the
+  title or placeholder that they spell, as L.L.C. and X.X.X. do. The whole run has to spell it, so
+  J.L.L.C. stays initials. So do M.D., a particle (V.A.N.) and D.O.E.
 - When deciding whether a name is complete, a possessive counts as the word itself. So "the owner's
   son" is never cleared automatically, and nor is a company such as Mother's Market.
 - A name has a placeholder if it has Doe with John, Jane or Baby, Roe with one of those or Richard,

@@ -94,11 +94,16 @@ spec fn closed(open: [u8]) -> [[u8]] {
 pub spec fn key_for(written: Str) -> [u8] {
   opaque
 
-  in_order(words_in(folded_letters(written.chars.remaining()), [])).join(" ")
+  in_order(words_in(folded_letters(written), [])).join(" ")
 }
 
-spec fn folded_letters(letters: [Char]) -> [Char] {
-  if is_latin(letters) { latin_folded(letters) } else { pieces_folded(letters) }
+spec fn folded_letters(written: Str) -> [Char] {
+  letters = written.chars.remaining()
+  if is_latin(letters) and not has_inner_period(written) {
+    latin_folded(letters)
+  } else {
+    pieces_folded(letters)
+  }
 }
 
 pub fn Name.new(written: Str) -> Name {
@@ -144,9 +149,7 @@ pub proof fn ignores_order(given: Str, family: Str) {
   claim Name("{given} {family}").key == Name("{family} {given}").key
   claim Name("{given} {family}").parts == Name("{family} {given}").parts
 
-  joins_letters(given, family)
-  joins_letters(family, given)
-  swaps_words(given.chars.remaining(), family.chars.remaining())
+  swaps_words(given, family)
 }
 
 fn parts_among(words: [Text]) -> List<Text> {
@@ -251,12 +254,17 @@ fn without_possessives(folded: Str) -> Text {
   letters = folded.char_list()
   var kept = ""
   for at, letter in letters {
-    follows_apostrophe = letters.get(at - 1) is some(before) and is_apostrophe(before)
-    if letter is 's' | 'S' and follows_apostrophe and not has_word_at(letters, at + 1) { continue }
-    kept.push_char(letter)
+    if not is_possessive_s(letters, at) { kept.push_char(letter) }
   }
 
   kept
+}
+
+fn is_possessive_s(letters: [Char], at: Int) -> Bool {
+  letters.get(at) is some('s' | 'S')
+    and letters.get(at - 1) is some(before)
+    and is_apostrophe(before)
+    and not has_word_at(letters, at + 1)
 }
 
 fn has_word_at(letters: [Char], at: Int) -> Bool {
@@ -308,11 +316,18 @@ fn is_whole_word(letter: Char) -> Bool {
   Int(letter) >= 0x1100 and unicode.script(letter) is :han | :hangul
 }
 
-// Removes differences of case, accents and width, and turns N/A into question marks.
+// Removes differences of case, accents and width. It also turns N/A into question marks, and L.L.C.
+// into the word that it spells.
 fn fold(written: Str) -> Text {
-  claim result.chars.remaining() == folded_letters(written.chars.remaining())
+  claim result.chars.remaining() == folded_letters(written)
 
-  fold_latin(written) else text_of(fold_pieces(written.char_list()))
+  if not has_inner_period(written) and fold_latin(written) is some(folded) { return folded }
+  text_of(fold_pieces(written.char_list()))
+}
+
+// It may be part of L.L.C., which isn't folded letter by letter.
+fn has_inner_period(written: Str) -> Bool {
+  any at in 1..written.size { written[at - 1] == '.' and written[at] != ' ' }
 }
 
 fn text_of(letters: [Char]) -> Text {
@@ -383,6 +398,7 @@ fn fold_latin(written: Str) -> Text? {
 fn fold_any(written: Str) -> Text {
   var folded = fold_letters(normalize(written))
   if folded.contains("n/a") { folded = mark_not_available(folded) }
+  if has_inner_period(folded) { folded = join_listed_words(folded) }
   folded
 }
 
@@ -420,6 +436,42 @@ fn mark_not_available(folded: Str) -> Text {
   }
 
   Text.from_chars(letters)
+}
+
+// Takes the periods out from between three or more single letters that spell a title or a
+// placeholder. Two are likelier to be initials, as J.R. and M.D. are.
+fn join_listed_words(folded: Str) -> Text {
+  letters = folded.char_list()
+  var joined = "", start = 0
+  while start < letters.size {
+    var end = start + 1
+    if is_single_letter(letters, start) {
+      while letters.get(end) == '.' and is_single_letter(letters, end + 1) { end += 2 }
+    }
+
+    run = Text.from_chars(letters[start..end])
+    word = run.replace(".", "")
+    joined.add(
+      if word.size >= 3 and (titles.has(word) or is_placeholder(word)) { word } else { run }
+    )
+    start = end
+  }
+
+  joined
+}
+
+// Whether there's a letter here that's a word by itself, or would be without a possessive.
+fn is_single_letter(letters: [Char], at: Int) -> Bool {
+  letter = letters.get(at) else return false
+  if not unicode.is_letter(letter) or is_whole_word(letter) { return false }
+
+  before = letters[..at].last_where(other => not is_silent(other))
+  after = letters[at + 1..].first_where(other => not is_silent(other))
+  not continues_word(before) and (not continues_word(after) or is_possessive_s(letters, at + 2))
+}
+
+fn continues_word(neighbor: Char?) -> Bool {
+  neighbor is some(letter) and is_part_of_word(letter) and not is_whole_word(letter)
 }
 
 // A word on its own, or several that are joined by hyphens.

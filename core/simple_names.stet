@@ -68,6 +68,8 @@ pub fn read_simple(written: Str, edit parts: [Word; max_simple_parts]) -> Size? 
       and key_of(parts[..count]) == key_for(written)
   }
 
+  if has_inner_period(written) { return none }
+
   var count: Size = 0, letters: u64 = 0, length: Size = 0
   spec var done: [[u8]] = []
   spec var open: [u8] = []

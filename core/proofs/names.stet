@@ -155,12 +155,17 @@ proof fn folds_latin_apart(a: [Char], b: [Char]) {
   ends_words(latin_folded(a), latin_folded(b), [])
 }
 
-proof fn swaps_words(a: [Char], b: [Char]) {
-  spec one = words_in(folded_letters(a + [' '] + b), [])
-  spec other = words_in(folded_letters(b + [' '] + a), [])
+proof fn swaps_words(given: Str, family: Str) {
+  spec one = words_in(folded_letters("{given} {family}"), [])
+  spec other = words_in(folded_letters("{family} {given}"), [])
+
+  require given.size + family.size < 1 << 48
 
   claim in_order(one) == in_order(other)
 
+  (a, b) = (given.chars.remaining(), family.chars.remaining())
+  joins_letters(given, family)
+  joins_letters(family, given)
   folds_latin_apart(a, b)
   folds_latin_apart(b, a)
   folds_pieces_apart(a, b)
