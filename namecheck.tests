@@ -530,3 +530,30 @@ test "L.L.C. and L.N.U. are the words that they spell, and J.R.R. is initials" {
   expect outline(register.finding(opponent(each("Maria Elena L.N.U.", "Maria Elena l.n.u"))))
     == (:incomplete, [], [:placeholder])
 }
+
+test "a half-known client is found by one full word" {
+  half_known = ["Garcia (first name unknown)", "Elena Gxxxxx", "Mrs Garcia 2019"]
+  register = clients(half_known + ["J. Garcia", "Maria Garcia (landlord)"])
+  expect register.answer("Elena Garcia")
+    == (:possible_conflict, half_known.map(name => (copy name, Closeness.partial)))
+  expect register.answer("Garsia, Pedro")
+    == (:possible_conflict, [(half_known[0], :partial), (half_known[2], :partial)])
+  expect register.answer("Pedro G. Novak") == (:clear, [])
+}
+
+test "a half-known record and a whole one with the same words are told apart" {
+  names = each(["Maria Garcia", "Maria Garcia ???"], ["Maria Garcia ???", "Maria Garcia"])
+  register = clients(names)
+  expect register.answer("Maria Lopez") == (:possible_conflict, [("Maria Garcia ???", :partial)])
+  expect register.answer(each("Maria Garcia", "Maria Garcia ???"))
+    == (:possible_conflict, names.map(name => (copy name, Closeness.exact)))
+}
+
+test "a half-known alias is found by one full word" {
+  register = register_of([person("1", "Elena Novak", "client", ["Mrs de la Cruz 2019"])])
+  finding = register.finding(opponent("Rosa Cruz"))
+  expect outline(finding) == (:possible_conflict, [:partial], [])
+  expect finding.matches[0].stored_name == "Mrs de la Cruz 2019"
+  expect finding.matches[0].pairs == [Pair { new: "cruz", stored: "cruz", likeness: :same }]
+  expect register.answer("Rosa Novak") == (:clear, [])
+}
