@@ -3,8 +3,8 @@ import sim
 import ./core/model { plain_compare }
 import ./core/plain { plain_parts_match }
 import ./core/samples {
-  all_descriptions, any_name, any_similar_names, any_words, office_descriptions, office_titles,
-  with_word,
+  all_descriptions, any_name, any_sign_of_missing, any_similar_names, any_words,
+  office_descriptions, office_titles, with_word,
 }
 
 fn office_table() -> RoleTable {
@@ -556,4 +556,56 @@ test "a half-known alias is found by one full word" {
   expect finding.matches[0].stored_name == "Mrs de la Cruz 2019"
   expect finding.matches[0].pairs == [Pair { new: "cruz", stored: "cruz", likeness: :same }]
   expect register.answer("Rosa Novak") == (:clear, [])
+}
+
+// Full words, each with a word that pairs with it. No two rows are alike.
+const full_words: List<(Text, Text)> = [
+  ("Okafor", "Okafro"),
+  ("Ng", "Ngo"),
+  ("O'Brien", "Brian"),
+  ("Петров", "Петро"),
+  ("陳", "陳"),
+  ("Wolfeschlegelstein", "Wolf"),
+]
+
+test "a record that says that some is missing is found by any of its full words" (_run: u32) {
+  for _ in 0..20 {
+    (word, alike) = sim.one_of(full_words)
+    record = with_word(with_word(any_words(), word), any_sign_of_missing()).join(" ")
+    register = register_of([
+      person("whole", Name(record).key, "opponent"),
+      sim.one_of([person("1", record, "client"), person("1", "Peter Novak", "client", [record])]),
+    ])
+
+    party = with_word(any_words(), sim.one_of([word, alike])).join(" ")
+    expect register.finding(opponent(party)).verdict() == :possible_conflict
+  }
+}
+
+test "numbers beside a one-word record never hide it" (_run: u32) {
+  (word, alike) = sim.one_of(full_words)
+  var record: List<Text> = [sim.one_of(["", "Mrs", "de la", "landlord", word]), word]
+  for _ in 0..=Sim.below(3) {
+    record = with_word(record, sim.one_of(["2019", "#4A", "3rd", "B12", "٣", "1-10", "{word}2"]))
+  }
+
+  party = with_word(any_words(), sim.one_of([word, alike, "{word}2"])).join(" ")
+  expect clients([record.join(" ")]).answer(party).0 == :possible_conflict
+}
+
+test "any other record still needs two pairs, whatever the party says is missing" (_run: u32) {
+  (word, _) = sim.one_of(full_words)
+  others: List<Text> = ["J.", "J. 2019", "Jane Doe", "Jane Roe", "Does", "Ana 2019", "Ana Foxx"]
+  described = "Ana {sim.one_of(all_descriptions)}{sim.one_of(["", "s", "'s"])}"
+  names: List<Text> = (others + [described]).map(other => "{word} {other}")
+  register = clients(names.map(name => name[..]))
+  expect register.answer("Peter {word}") == (:clear, [])
+  expect register.answer("Peter {word} {any_sign_of_missing()}") == (:incomplete, [])
+}
+
+test "an initial, a number or a particle isn't enough to find a half-known record" (_run: u32) {
+  register = clients(["de Okafor J. PNC 2019 {any_sign_of_missing()}"])
+  for word in ["O.", "Ok", "J.", "John", "PNC", "2019", "de"] {
+    expect register.answer("Yu Wu {word}").1 == []
+  }
 }

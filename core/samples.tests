@@ -73,6 +73,22 @@ pub const all_descriptions: List<Text> = office_descriptions + [
   "ex", "boyfriend", "girlfriend", "mother", "neighbor", "neighbour", "roommate",
 ]
 
+const unknown_words: List<Text> = [
+  "unknown", "unkown", "unknow", "uknown", "unk", "unnamed", "anonymous", "FNU", "LNU", "NFN",
+  "NLN", "TBD", "TBA", "none", "null", "not", "known", "name", "surname", "illegible", "redacted",
+  "withheld", "refused", "declined", "someone", "somebody", "desconocido", "desconocida",
+]
+
+// One of the ways in which a record can say that some of a name is missing.
+pub fn any_sign_of_missing() -> Text {
+  sim.one_of([
+    sim.one_of(["?", "¿", "؟", "*", "..", "…", "__", "---", "###", "███", "\u{fffd}", "N/A", "Q?"]),
+    sim.one_of(["XX", "Gxxx", "xxxia", "X-X", "Qx-xx", "Qx'xx", "X".repeat(3 + Sim.below(20))]),
+    sim.one_of(["with-held", "L.N.U.", "LNU's", "(first name unknown)", "Ｕｎｋ", "Иван/LNU"]),
+    sim.one_of(unknown_words),
+  ])
+}
+
 // One of the ways in which someone might type a word.
 pub fn any_spelling(word: Str) -> Text {
   accented = sim.one_of([copy word, unicode.nfd(word), word.replace("ñ", "n").replace("e", "é")])
