@@ -2,10 +2,6 @@
 
 ## Open questions
 Each of these can clear a party who may be a former client.
-- Should a record with only one full word match on that word alone? Anything unlisted beside it has
-  to pair too, so Elena Garcia finds "Mrs Garcia", but not "Mrs Garcia 2019" or "Dr. Garcia, M.D.".
-  The same goes for a record with a placeholder, such as "Garcia (first name unknown)" or "Elena
-  Gxxxxx". Matching every incomplete record on one pair would return "J. Garcia" for every Garcia.
 - Should a listed word still pair with itself, since it may be a name? It's set aside, so "Van Minh
   Nguyen" doesn't find "Van T. Nguyen", nor "Dona Garcia Lopez" "Dona M. Garcia". Pairing it would
   also match "Ana de Leon" with "Jose de Leon".
@@ -23,6 +19,8 @@ Each of these can clear a party who may be a former client.
    complete name. Letters are counted once they're folded.
 7. A listed title with only one name beside it, or a name with a listed description in it, is never
    reported as clear.
+8. A record that says that some of the name is missing is returned to any party who has one of its
+   full words.
 
 ## Other rules
 - A check with no parties is incomplete.
@@ -41,6 +39,10 @@ Each of these can clear a party who may be a former client.
   of any other mark but a comma, an unreadable character or N/A. Marks aren't compared, so "Garcia,
   N/A" is exactly "Garcia". A word of two or more Xs is a placeholder, and three in a row inside a
   word also make a name incomplete.
+- Each name and alias of a person is half known or not by itself. Every word in `unknowns` makes it
+  so, including "name" and "someone". Any unlisted word in a note is a full word like the rest, so
+  First Bank finds "Garcia (first name unknown)". "Mrs Garcia-Lopez 2019" has two parts besides its
+  number, so it needs two pairs, as "Mrs Garcia-Lopez" does.
 - Two letters that changed places are two changes, and still a misspelling.
 - Each person is listed once for a party, under their closest name. Harmless matches come last, and
   otherwise the order is by closeness and then by concern.

@@ -1,9 +1,10 @@
 import random
 import sim
 import ./core/model { plain_compare }
-import ./core/plain { plain_parts_match }
+import ./core/names { Writing }
+import ./core/plain { plain_names_match }
 import ./core/samples {
-  all_descriptions, any_name, any_sign_of_missing, any_similar_names, any_words,
+  all_descriptions, any_marked_name, any_name, any_sign_of_missing, any_similar_names, any_words,
   office_descriptions, office_titles, with_word,
 }
 
@@ -134,8 +135,8 @@ fn any_person(id: Int) -> Person {
 
   Person {
     id: "{id}",
-    name: any_name(),
-    aliases: List.filled_by(Sim.below(3), _ => any_name()),
+    name: any_marked_name(),
+    aliases: List.filled_by(Sim.below(3), _ => any_marked_name()),
     cases,
   }
 }
@@ -146,7 +147,7 @@ test "a check agrees with going through the register by hand" (_run: u32) {
   new_names = ([party.name] + party.aliases).map(written => Name(written))
   met = people.filter(one => ([one.name] + one.aliases).any(written => {
     stored = Name(written)
-    new_names.any(new => new.key == stored.key or plain_parts_match(new.parts, stored.parts))
+    new_names.any(new => plain_names_match(new, stored))
   }))
 
   expected: Verdict = if met.any(one => one.cases.any(earlier => earlier.role == "client")) {
@@ -169,10 +170,11 @@ test "a check agrees with going through the register by hand" (_run: u32) {
 // The plain version of a party's matches, with all of their details and in their order.
 fn plain_matches(people: [Person], party: Party) -> List<Match> {
   // Names are visited in the order in which they first appear in the register.
-  var holders = Map<Text, List<(Int, Text)>>()
+  var holders = Map<(Text, Writing), List<(Int, Text)>>()
   for at, one in people {
     for written in [one.name] + one.aliases {
-      holders.get_or_insert(Name(written).key, []).push((at, written))
+      name = Name(written)
+      holders.get_or_insert((name.key, name.writing), []).push((at, written))
     }
   }
 
@@ -208,7 +210,7 @@ test "every detail of the matches, and their order, is as the plain version has 
   spellings = if Sim.below(2) == 0 {
     any_similar_names(25)
   } else {
-    List.filled_by(25, _ => any_name())
+    List.filled_by(25, _ => any_marked_name())
   }
 
   people = List.filled_by(Sim.below(30), id => Person {
@@ -233,7 +235,7 @@ test "everyone is still found exactly, however many are added after them" (_run:
 }
 
 test "a search for a common word still finds the similar ones that were added last" {
-  people = List.filled_by(130, n => person("{n}", "Maria Unit{n}", "client"))
+  people = List.filled_by(130, n => person("{n}", "Maria Rosa Unit{n}", "client"))
     + ["Marie Lee", "Marianella Lee", "Annamaria Lee", "Mar Lee", "Mraia Lee", "M. Lee"].map(
       name => person(name, name, "witness")
     )

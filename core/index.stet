@@ -7,8 +7,8 @@ import ./id_table { IdTable }
 import ./likeness { Likeness, Similar }
 import ./name_parts { NameParts }
 import ./names {
-  Name, are_simple, has_own_key, is_simple_key, key_for, key_of, max_simple_parts, read_simple,
-  simple_parts_of,
+  Name, Writing, are_simple, has_own_key, is_full_word, is_half_known, is_simple_key, writing_of,
+  key_for, key_of, max_simple_parts, read_simple, simple_parts_of,
 }
 import ./pairing { Closeness, Link, closeness_of, keep_best_pairs }
 import ./postings { NameId, Outline, Postings, entry_of, is_supported }
@@ -21,19 +21,31 @@ pub data Pair { new: Text, stored: Text, likeness: Likeness }
 
 pub data Hit { id: NameId, closeness: Closeness, pairs: List<Pair> }
 
-// Nearly every name is simple, and is known by its packed parts. Any other is known by its key.
+// Nearly every name is simple and plainly written, and is known by its packed parts. Any other is
+// known by its key and its writing, since "Ana Diaz ???" matches more names than Ana Diaz does.
 pub type NameIndex {
-  simple_ids: IdTable = IdTable.new(),   // By the names' parts.
-  other_ids: Map<Text, NameId> = Map(),  // By the names' keys.
-  is_simple: List<Bool> = [],            // By NameId.
+  simple_ids: IdTable = IdTable.new(),     // By the names' parts.
+  others: Map<Text, List<Other>> = Map(),  // By the names' keys.
+  is_simple: List<Bool> = [],              // By NameId.
+  half_known: Set<NameId> = Set(),
   parts: NameParts = NameParts.new(),
   vocabulary: Vocabulary = Vocabulary.new(),
   postings: Postings = Postings.new(),
   pub readonly keys: ProofOnly<List<List<u8>>> = proof_only([]),  // By NameId.
 }
-  claim @keys.all_distinct(key => key)
+  claim every id, key in @keys {
+    every earlier in 0..id {
+      not (@is_simple[id] and @is_simple[earlier] and @keys[earlier] == key)
+    }
+  }
+
   claim @keys.size == @is_simple.size == @parts.names.size == @simple_ids.hashes.size
-  claim every key, id in @other_ids { @keys.get(id) == key.bytes and not is_simple_key(key) }
+  claim every key, alike in @others {
+    alike.all_distinct(other => other.writing) and every other in alike {
+      @keys.get(other.id) == key.bytes and not (is_simple_key(key) and other.writing.is_plain())
+    }
+  }
+
   claim every id, parts in @parts.names {
     id <= u32.max_value()
       and every at in 0..parts.size { is_findable(@vocabulary, @postings, u32(id), parts, at) }
@@ -45,9 +57,11 @@ pub type NameIndex {
       are_simple(parts) and key_of(parts) == key and @simple_ids.hashes[id] == hash_of_parts(parts)
     } else {
       @simple_ids.hashes[id] is none
-        and any text, other in @other_ids { other == id and text == key }
+        and any text, alike in @others { text == key and alike.any(other => other.id == id) }
     }
   }
+
+data Other { id: NameId, writing: Writing }
 
 pub fn NameIndex.new() -> NameIndex {
   claim result.keys.is_empty()
@@ -61,28 +75,41 @@ fn hash_of_parts(parts: [Word]) -> u64 {
   hash
 }
 
-// Whether this is the id of the name with this key, or none because there's no such name.
-spec fn NameIndex.is_answer(self, id: NameId?, key: [u8]) -> Bool {
-  if id is some(known) { @keys.get(known) == key } else { not @keys.has(key) }
-}
-
 // Whether `after` has this key at `id`, and is otherwise the same as `before`.
 pub spec fn has_gained(before: [[u8]], after: [[u8]], key: [u8], id: Int) -> Bool {
   after.get(id) == key and (after == before or (id == before.size and after == before + [key]))
 }
 
-fn NameIndex.find(self, key: Str) -> NameId? {
-  claim @is_answer(result, key)
+// Returns every stored name that has this key, however it's written.
+fn NameIndex.with_key(self, key: Str) -> List<NameId> {
+  claim every id: NameId { result.has(id) == (@keys.get(id) == key.bytes) }
 
-  if simple_parts_of(key) is some(parts) { @find_simple(parts) } else { @other_ids.get(key) }
+  var ids = List<NameId>()
+  if simple_parts_of(key) is some(parts) and @find_simple(parts) is some(id) { ids.push(id) }
+  if @others.get(key) is some(alike) { ids.append(alike.map(other => other.id)) }
+  ids
+}
+
+// The id that a name is stored under.
+spec fn NameIndex.find(self, name: Name) -> NameId? {
+  if name.writing.is_plain() and simple_parts_of(name.key) is some(parts) {
+    return @find_simple(parts)
+  }
+
+  @find_other(name.key, name.writing)
+}
+
+fn NameIndex.find_other(self, key: Str, writing: Writing) -> NameId? {
+  (try @others.get(key)).first_where(other => other.writing == writing)?.id
 }
 
 fn NameIndex.find_simple(self, parts: [Word]) -> NameId? {
   proved require are_simple(parts)
-  claim @is_answer(result, key_of(parts))
+  claim every id, key in @keys { (@is_simple[id] and key == key_of(parts)) == (result == id) }
+  claim if result is some(id) { id < @keys.size }
 
   prove every id, key in @keys {
-    if key == key_of(parts) { @is_simple[id] and @parts.names[id] == parts }
+    if @is_simple[id] and key == key_of(parts) { @parts.names[id] == parts }
   } by {
     has_own_key(parts, @parts.names[id])
   }
@@ -93,21 +120,24 @@ fn NameIndex.find_simple(self, parts: [Word]) -> NameId? {
 // Returns the name's id, which is a new one only if the name is new.
 pub fn NameIndex.add(edit self, written: Str) -> NameId {
   claim has_gained(old @keys, @keys, key_for(written), result)
-  claim @find(Name(written).key) == result
+  claim @find(Name(written)) == result
   claim every other: Text {
-    Name(other).key == Name(written).key
-      or @find(Name(other).key) == (old self).find(Name(other).key)
+    (Name(other).key == Name(written).key and Name(other).writing == Name(written).writing)
+      or @find(Name(other)) == (old self).find(Name(other))
   }
 
-  claim if (old self).find(Name(written).key) is some(known) { result == known }
+  claim if (old self).find(Name(written)) is some(known) { result == known }
 
-  // Only the name's key and parts matter, and those don't depend on the order of its words.
+  // Only the name's key, parts and writing matter, and those don't depend on the order of its
+  // words.
   claim if Name(written) returns name {
-    if (old self).with_name(name.key, name.parts) returns after { identical((self, result), after) }
+    if (old self).with_name(name.key, name.parts, name.writing) returns after {
+      identical((self, result), after)
+    }
   }
 
   var words = [u64(0); max_simple_parts]
-  if read_simple(written, edit words) is some(count) {
+  if read_simple(written, edit words) is some(count) and writing_of(written).is_plain() {
     prove every parts: List<Word> {
       if are_simple(parts) and key_of(parts) == key_for(written) { parts == words[..count] }
     } by {
@@ -118,37 +148,41 @@ pub fn NameIndex.add(edit self, written: Str) -> NameId {
   }
 
   name = Name(written)
-  @add_name(name.key, name.parts)
+  @add_name(name.key, name.parts, name.writing)
 }
 
-fn NameIndex.with_name(self, key: Str, texts: [Text]) -> (NameIndex, NameId) {
+fn NameIndex.with_name(self, key: Str, texts: [Text], writing: Writing) -> (NameIndex, NameId) {
   var index = copy self
-  id = index.add_name(key, texts)
+  id = index.add_name(key, texts, writing)
   (index, id)
 }
 
-fn NameIndex.add_name(edit self, key: Str, texts: [Text]) -> NameId {
-  if simple_parts_of(key) is some(parts) { @add_simple(parts) } else { @add_other(key, texts) }
+fn NameIndex.add_name(edit self, key: Str, texts: [Text], writing: Writing) -> NameId {
+  if writing.is_plain() and simple_parts_of(key) is some(parts) { return @add_simple(parts) }
+  @add_other(key, texts, writing)
 }
 
-fn NameIndex.add_other(edit self, key: Str, texts: [Text]) -> NameId {
-  proved require not is_simple_key(key)
+fn NameIndex.add_other(edit self, key: Str, texts: [Text], writing: Writing) -> NameId {
+  proved require not (is_simple_key(key) and writing.is_plain())
   claim has_gained(old @keys, @keys, key, result)
 
-  if @other_ids.get(key) is some(known) { return known }
+  if @find_other(key, writing) is some(known) { return known }
 
   var entries = List<Entry>()
   for text in texts { entries.push(@vocabulary.add(text)) }
 
   parts = entries.map(entry => entry.word)
   (id, outline) = (u32(@is_simple.size), Outline(parts))
+  is_enough = is_half_known(texts, writing)
   for at, entry in entries {
     invariant every done in 0..at { is_findable(@vocabulary, @postings, id, parts, done) }
 
-    file(edit @vocabulary, edit @postings, entry, id, outline)
+    file(edit @vocabulary, edit @postings, entry, id, outline, is_enough)
   }
 
-  @number(parts, key)
+  _ = @number(parts, key, writing)
+  if is_enough { @half_known.add(id) }
+  id
 }
 
 fn NameIndex.add_simple(edit self, parts: [Word]) -> NameId {
@@ -167,15 +201,20 @@ fn NameIndex.add_simple(edit self, parts: [Word]) -> NameId {
     file(edit @vocabulary, edit @postings, entry, id, outline)
   }
 
-  @number(parts, other_key: none)
+  @number(parts, other_key: none, writing: Writing {})
 }
 
 // Gives a new name its id. A simple name has no `other_key`.
-inline fn NameIndex.number(edit self, parts: [Word], other_key: Str?) -> NameId {
+inline fn NameIndex.number(edit self, parts: [Word], other_key: Str?, writing: Writing) -> NameId {
   spec key = if other_key is some(text) { text.bytes } else { key_of(parts) }
 
-  proved require not parts.has(0) and not @keys.has(key)
-  proved require if other_key is none { are_simple(parts) } else { not is_simple_key(key) }
+  proved require not parts.has(0)
+  proved require if other_key is some(text) {
+    not (is_simple_key(key) and writing.is_plain()) and @find_other(text, writing) is none
+  } else {
+    are_simple(parts) and @find_simple(parts) is none
+  }
+
   proved require @keys.size <= u32.max_value() and every at in 0..parts.size {
     is_findable(@vocabulary, @postings, u32(@keys.size), parts, at)
   }
@@ -186,7 +225,7 @@ inline fn NameIndex.number(edit self, parts: [Word], other_key: Str?) -> NameId 
   @parts.push(parts)
   @is_simple.push(other_key is none)
   id = @simple_ids.add(one => if @is_simple[one] { hash_of_parts(@parts.of(one)) } else { none })
-  if other_key is some(text) { @other_ids[text] = id }
+  if other_key is some(text) { @others.get_or_insert(text, []).push(Other { id, writing }) }
   id
 }
 
@@ -200,6 +239,7 @@ fn file(
   part: Entry,
   id: NameId,
   outline: Outline,
+  is_enough: Bool = false,
 ) {
   proved require is_stored(vocabulary, part)
   claim vocabulary.keeps(old vocabulary) and postings.keeps(old postings)
@@ -211,7 +251,7 @@ fn file(
     }
   }
 
-  names = postings.add(part, id, outline)
+  names = postings.add(part, id, outline, is_enough)
   if names % names_per_preparation == 0 { vocabulary.prepare(part.word) }
 }
 
@@ -221,10 +261,10 @@ pub fn NameIndex.search(self, name: Name) -> List<Hit> {
     if key == name.key { result.any(hit => hit.id == id and hit.closeness == :exact) }
   }
 
-  // The exact name is found by its key, so that no rule about likeness can hide it.
-  exact = @find(name.key)
+  // Exact names are found by their key, so that no rule about likeness can hide them.
+  exact = @with_key(name.key)
   var hits = @inexact_hits(name.parts, exact)
-  if exact is some(id) {
+  for id in exact {
     pairs = name.parts.map(part => Pair { new: part, stored: part, likeness: :same })
     hits.insert(hits.partition_point(hit => hit.id < id), Hit { id, closeness: :exact, pairs })
   }
@@ -270,7 +310,7 @@ fn NameIndex.candidates(self, query: Query) -> List<NameId> {
   @postings.candidates(query.parts, query.similar, @is_simple.size)
 }
 
-fn NameIndex.inexact_hits(self, new_parts: [Text], exact: NameId?) -> List<Hit> {
+fn NameIndex.inexact_hits(self, new_parts: [Text], exact: [NameId]) -> List<Hit> {
   query = Query(new_parts, @vocabulary)
   candidates = @candidates(query)
 
@@ -281,12 +321,27 @@ fn NameIndex.inexact_hits(self, new_parts: [Text], exact: NameId?) -> List<Hit> 
   var hits = List<Hit>(), links = List<Link>()
   hits.reserve_exact(candidates.size + 1)
   for at, id in candidates {
-    if id == exact { continue }
+    if exact.has(id) { continue }
 
     stored_parts = candidates_parts[at]
     query.link(stored_parts, @vocabulary, edit links)
     keep_best_pairs(edit links, new_parts.size, stored_parts.size)
-    closeness = closeness_of(links, new_parts.size, stored_parts.size) else continue
+    closeness = closeness_of(links, new_parts.size, stored_parts.size) else {
+      if not @half_known.has(id) { continue }
+
+      // The pair that's enough may have lost to one with a number.
+      query.link(stored_parts, @vocabulary, edit links)
+      links.retain(link => {
+        link.likeness is not :initial
+          and is_full_word(@vocabulary.text_of(stored_parts[link.stored]))
+      })
+
+      if links.is_empty() { continue }
+
+      keep_best_pairs(edit links, new_parts.size, stored_parts.size)
+      Closeness.partial
+    }
+
     pairs = links.map(link => Pair {
       new: new_parts[link.new],
       stored: @vocabulary.text_of(stored_parts[link.stored]),

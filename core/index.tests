@@ -1,7 +1,9 @@
 import random
 import sim
-import ./plain { plain_parts_match }
-import ./samples { any_name, any_word, office_descriptions, office_titles, random_word }
+import ./plain { plain_names_match }
+import ./samples {
+  any_marked_name, any_name, any_word, office_descriptions, office_titles, random_word,
+}
 
 fn compare(new: Str, stored: Str) -> Closeness? {
   var index = NameIndex.new()
@@ -48,11 +50,13 @@ test "a hit says which parts paired" {
   ]
 }
 
-test "names get the same id exactly when they have the same key, however they're read" {
+test "names get the same id exactly when they have the same key and writing, however they're read" {
   written: List<Text> = [
     "Maria Garcia",
     "GARCÍA, MARÍA",
     "Mari\u{301}a Garcia",
+    "Maria Garcia ???",
+    "Garcia*, Maria",
     "Mrs Maria Garcia",
     "Maria Maria Garcia",
     "Strauß Ana",
@@ -71,17 +75,17 @@ test "names get the same id exactly when they have the same key, however they're
     "Ana Wolfeschlegel",
   ]
 
-  var index = NameIndex.new(), keys = Set<Text>()
+  var index = NameIndex.new(), seen = List<(Text, Writing)>()
   for name in written + written {
-    keys.add(Name(name).key)
-    expect keys.keys()[index.add(name)] == Name(name).key
+    _ = seen.push_unique((Name(name).key, Name(name).writing))
+    expect seen[index.add(name)] == (Name(name).key, Name(name).writing)
   }
 }
 
 fn plain_search(new: Name, stored: [Name]) -> List<NameId> {
   var found = List<NameId>()
   for id, name in stored {
-    if name.key == new.key or plain_parts_match(new.parts, name.parts) { found.push(u32(id)) }
+    if plain_names_match(new, name) { found.push(u32(id)) }
   }
 
   found
@@ -90,11 +94,11 @@ fn plain_search(new: Name, stored: [Name]) -> List<NameId> {
 test "a search finds the same names as comparing with each one" (_run: u32) {
   var index = NameIndex.new(), stored = List<Name>()
   for _ in 0..40 {
-    written = any_name()
+    written = any_marked_name()
     if index.add(written) == stored.size { stored.push(Name(written)) }
   }
 
-  new = Name(any_name())
+  new = Name(any_marked_name())
   expect index.search(new).map(hit => hit.id) == plain_search(new, stored)
 }
 

@@ -4,9 +4,9 @@ import graph
 import ./distance { plain_distance }
 import ./index { Pair }
 import ./likeness { Likeness }
-import ./names { Name }
+import ./names { Name, is_full_word }
 import ./pairing { Closeness }
-import ./plain { plain_likeness }
+import ./plain { plain_is_half_known, plain_likeness }
 
 pub data Comparison { closeness: Closeness, pairs: List<Pair> }
 
@@ -17,9 +17,18 @@ pub fn plain_compare(new: Name, stored: Name) -> Comparison? {
     return Comparison { closeness: :exact, pairs }
   }
 
-  pairs = plain_pairs(new.parts, stored.parts)
+  pairs = plain_pairs(new.parts, stored.parts, (_, _) => true)
   shorter = min(new.parts.size, stored.parts.size)
-  if pairs.size < min(shorter, 2) or pairs.all(pair => pair.likeness is :initial) { return none }
+  if pairs.size < min(shorter, 2) or pairs.all(pair => pair.likeness is :initial) {
+    if not plain_is_half_known(stored) { return none }
+
+    enough = plain_pairs(
+      new.parts,
+      stored.parts,
+      (word, likeness) => is_full_word(word) and likeness is not :initial,
+    )
+    return if enough.is_empty() { none } else { Comparison { closeness: :partial, pairs: enough } }
+  }
 
   whole_words = pairs.count(pair => pair.likeness is :same | :misspelled(_))
   Comparison {
@@ -29,8 +38,12 @@ pub fn plain_compare(new: Name, stored: Name) -> Comparison? {
 }
 
 // Always solves the whole assignment problem, which also settles ties.
-fn plain_pairs(new: [Text], stored: [Text]) -> List<Pair> {
-  likenesses = new.flat_map(part => stored.map(other => likeness_of(part, other)))
+fn plain_pairs(new: [Text], stored: [Text], may_pair: fn(Str, Likeness) -> Bool) -> List<Pair> {
+  likenesses: List<Likeness?> = new.flat_map(part => stored.map(other => {
+    likeness = try likeness_of(part, other)
+    if may_pair(other, likeness) { likeness } else { none }
+  }))
+
   if likenesses.all(likeness => likeness is none) { return [] }
 
   costs = likenesses.map(likeness => cost(likeness))

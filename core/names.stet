@@ -1,6 +1,6 @@
 // Turns a name as someone typed it into the parts that are compared.
 
-part simple_names, proofs/names
+part simple_names, writing, proofs/names
 
 import text_search
 import unicode
@@ -20,6 +20,7 @@ pub type Name {
   // sorted, so nothing that uses a Name can depend on the order in which it was written.
   pub readonly parts: List<Text>,
 
+  pub readonly writing: Writing,
   pub readonly gap: Gap?,
 }
   claim if @gap is none { has_two_full_words(@parts) }
@@ -60,8 +61,13 @@ const descriptions = word_set("""
 const placeholders = unknowns.union(descriptions)
 
 // A row of Xs is one too, however long it is.
-fn is_placeholder(word: Str) -> Bool {
-  placeholders.has(word) or (word.size >= 2 and word.bytes.all(byte => byte == 'x'))
+fn is_placeholder(word: Str) -> Bool { placeholders.has(word) or is_row_of_xs(word) }
+
+fn is_row_of_xs(word: Str) -> Bool { word.size >= 2 and word.bytes.all(byte => byte == 'x') }
+
+// Whether a word says that a name isn't known, or has been blanked out.
+fn is_unknown(word: Str) -> Bool {
+  unknowns.has(word) or is_row_of_xs(word) or word.contains("xxx")
 }
 
 // Doe and Roe are real family names, unless they're with one of these.
@@ -107,7 +113,7 @@ spec fn folded_letters(written: Str) -> [Char] {
 }
 
 pub fn Name.new(written: Str) -> Name {
-  claim result.key == key_for(written)
+  claim result.key == key_for(written) and result.writing == writing_of(written)
 
   folded = fold(written)
   compounds = split(folded)
@@ -131,7 +137,7 @@ pub fn Name.new(written: Str) -> Name {
     none
   }
 
-  Name { key: words.join(" "), parts, gap }
+  Name { key: words.join(" "), parts, writing: writing_of(written), gap }
 }
 
 fn sorted_words(compounds: [Compound]) -> List<Text> {
@@ -148,6 +154,7 @@ pub proof fn ignores_order(given: Str, family: Str) {
   claim key_for("{given} {family}") == key_for("{family} {given}")
   claim Name("{given} {family}").key == Name("{family} {given}").key
   claim Name("{given} {family}").parts == Name("{family} {given}").parts
+  claim Name("{given} {family}").writing == Name("{family} {given}").writing
 
   swaps_words(given, family)
 }
@@ -226,11 +233,11 @@ fn is_two_capitals(word: Str) -> Bool {
   word.char_count() == 2 and word.chars.all(letter => unicode.is_upper(letter))
 }
 
-fn is_full_word(word: Str) -> Bool {
-  if titles.has(word) or particles.has(word) { return false }
-  if word.bytes.any(byte => byte.is_digit()) { return false }
-  not looks_like_initials(word)
+pub fn is_full_word(word: Str) -> Bool {
+  not (titles.has(word) or particles.has(word) or has_digit(word) or looks_like_initials(word))
 }
+
+fn has_digit(word: Str) -> Bool { word.bytes.any(byte => byte.is_digit()) }
 
 // One letter, with any marks, or a few that were written without periods, such as JD, AJ or JRR.
 fn looks_like_initials(word: Str) -> Bool {
@@ -272,17 +279,22 @@ fn has_word_at(letters: [Char], at: Int) -> Bool {
 }
 
 // A hyphenated word is read both ways, for the sake of "ex-wife" and of "case-worker".
-fn has_placeholder(compounds: [Compound]) -> Bool {
+fn words_both_ways(compounds: [Compound]) -> List<Text> {
   var words = compounds.flat_map(compound => compound)
   for compound in compounds {
     if compound.size > 1 { words.push(compound.join("")) }
   }
 
+  words
+}
+
+fn has_placeholder(compounds: [Compound]) -> Bool {
+  words = words_both_ways(compounds)
   is_doe = words.has("doe") and words.any(word => given_with_doe.has(word))
   is_roe = words.has("roe") and words.any(word => given_with_roe.has(word))
   is_doe
     or is_roe
-    or words.any(word => is_placeholder(word) or is_plural_stand_in(word) or word.contains("xxx"))
+    or words.any(word => is_unknown(word) or descriptions.has(word) or is_plural_stand_in(word))
 }
 
 // These are still compared, since they may be part of a real name, as in Novak Brothers.

@@ -1,6 +1,8 @@
 import sim
 import unicode
-import ./samples { any_name, any_similar_names, any_word, any_words, with_word }
+import ./samples {
+  any_name, any_sign_of_missing, any_similar_names, any_spelling, any_word, any_words, with_word,
+}
 import ./words { unpack }
 
 fn parts_of(written: Str) -> Text { Name(written).parts.join(" ") }
@@ -295,6 +297,14 @@ test "folding a piece at a time gives the words that folding the whole would" (t
   ]
   written = "{text} {sim.one_of(edges)}{any_name()}{sim.one_of(edges)} {sim.one_of(edges)}"
   expect split(fold(written)) == split(fold_any(written))
+}
+
+test "no piece that's passed over as ordinary says that something is missing" (_run: u32) {
+  for _ in 0..20 {
+    word = sim.one_of([any_sign_of_missing(), any_word("aXxẋ.,-'", Sim.below(16))])
+    piece = any_spelling(word) + sim.one_of(["", ".", ","])
+    expect not (is_ordinary(piece) and says_missing(piece))
+  }
 }
 
 test "the shortcut leaves every listed word to the long way" {

@@ -2,6 +2,7 @@
 // code.
 
 import ./distance { plain_distance }
+import ./names { Name, is_full_word }
 
 // How two folded parts are alike, in the words of README.md, or none if they aren't.
 pub fn plain_likeness(first: Str, second: Str) -> Text? {
@@ -27,13 +28,23 @@ pub fn plain_likeness(first: Str, second: Str) -> Text? {
   if long.starts_with(short) { "initial" } else { none }
 }
 
-// Whether two lists of folded parts match, by trying every way to choose the pairs.
-pub fn plain_parts_match(new: [Text], stored: [Text]) -> Bool {
+// Whether a record is found by any one of its full words.
+pub fn plain_is_half_known(stored: Name) -> Bool {
+  words = stored.key.words().filter(word => not word.chars.any(letter => letter.is_digit()))
+  stored.writing.says_missing or Name(words.join(" ")).parts.size == 1
+}
+
+// Whether two names match, by trying every way to choose the pairs.
+pub fn plain_names_match(new_name: Name, stored_name: Name) -> Bool {
+  if new_name.key == stored_name.key { return true }
+
+  (new, stored) = (new_name.parts, stored_name.parts)
   for i, a in new {
     for j, b in stored {
       likeness = plain_likeness(a, b) else continue
       if likeness == "initial" { continue }
       if new.size == 1 or stored.size == 1 { return true }
+      if is_full_word(b) and plain_is_half_known(stored_name) { return true }
 
       for k, c in new {
         for l, d in stored {

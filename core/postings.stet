@@ -21,7 +21,7 @@ pub type NameId = u32
 type Posting = Item
 
 // In place of a short part's code, this keeps a name whatever the new one is. It's for a name with
-// several short parts, or with no other part at all.
+// several short parts, or with no other part at all, or that's only half known.
 const always_kept = 31
 
 pub type Postings { by_section: List<IdLists> }
@@ -79,9 +79,17 @@ pub fn Postings.prefetch(self, word: Word, number: u32) {
 }
 
 // Files a name under one of its parts, and returns how many names have that word now. A section's
-// words have to get their first names in order.
-pub fn Postings.add(edit self, part: Entry, name: NameId, outline: Outline) -> Size {
+// words have to get their first names in order. If one link `is_enough`, the name is kept as it
+// would be if it had no other part.
+pub fn Postings.add(
+  edit self,
+  part: Entry,
+  name: NameId,
+  outline: Outline,
+  is_enough: Bool = false,
+) -> Size {
   claim @keeps(old self)
+  claim not is_enough or @is_filed(part, name, [part.word], 0)
   claim every stored: List<Word> {
     every at, word in stored {
       if outline.describes(stored) and word == part.word { @is_filed(part, name, stored, at) }
@@ -89,18 +97,18 @@ pub fn Postings.add(edit self, part: Entry, name: NameId, outline: Outline) -> S
   }
 
   (starts, short_starts) = outline.beside(part.word)
-  posting = Posting { id: name, detail: detail_of(starts, short_starts) }
+  posting = Posting { id: name, detail: detail_of(starts, short_starts, is_enough) }
   @by_section[section_of(part.word)].add(part.number, posting)
 }
 
-inline fn detail_of(starts: u32, short_starts: u32) -> u32 {
-  claim starts != 0 or result & 31 == always_kept by bits
+inline fn detail_of(starts: u32, short_starts: u32, is_enough: Bool) -> u32 {
+  claim (starts != 0 and not is_enough) or result & 31 == always_kept by bits
   claim every code in 0..32 {
     (not has_bit32(starts, code) or has_bit32(result, code + 5))
       and (not has_bit32(short_starts, code) or result & 31 == code or result & 31 == always_kept)
   } by bits
 
-  short_code = if starts == 0 or short_starts.count_ones() > 1 {
+  short_code = if is_enough or starts == 0 or short_starts.count_ones() > 1 {
     always_kept
   } else {
     short_starts.trailing_zeros() % 32

@@ -14,6 +14,9 @@ pub fn any_words() -> List<Text> { List.filled_by(1 + Sim.below(4), _ => sim.one
 
 pub fn any_name() -> Text { any_words().join(" ") }
 
+// Often the same words as another name, but with a mark or a number.
+pub fn any_marked_name() -> Text { any_name() + sim.one_of(["", "", "", "?", " 2019", " Ann4"]) }
+
 pub fn any_word(alphabet: Str, length: Size) -> Text {
   letters = alphabet.char_list()
   Text.from_chars(List.filled_by(length, _ => sim.one_of(letters)))

@@ -1,6 +1,7 @@
-// Checks every word of the reports on a large office's intakes. The digest was taken from the
-// version that compared each new word with every stored one, given today's rule for repeated words.
-// So it covers all of the shortcuts that only a large register takes.
+// Checks every word of the reports on a large office's intakes. They're those of the version that
+// compared each new word with every stored one, given today's rule for repeated words, and with
+// eight more matches for a half-known record. So this covers all of the shortcuts that only a large
+// register takes.
 
 import codec
 import namecheck { Register }
@@ -8,7 +9,7 @@ import random
 import sha256 { Sha256 }
 import ../bench/office
 
-const expected = "eefe55fbf570bfe3eef8b61ed24c004ecc521fe7b1b6b3c1d87dd09d6fd3de04"
+const expected = "dc2e96d46a9bbf29e6827e0cbae1c27eb99ab4e7c17c472b9cbcfcfef3f68fc6"
 
 data ReportsChanged { digest: Text }
 
