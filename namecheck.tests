@@ -611,3 +611,20 @@ test "an initial, a number or a particle isn't enough to find a half-known recor
     expect register.answer("Yu Wu {word}").1 == []
   }
 }
+
+test "Hans Weib finds Hans Weiß, and not Hans Weiss" {
+  names = each(["Hans Weiss", "Hans Weiß"], ["Hans Weiß", "Hans Weiss"])
+  register = clients(names)
+  expect register.answer("Hans Weib") == (:possible_conflict, [("Hans Weiß", :close)])
+  expect register.finding(opponent("Hans Weib")).matches[0].pairs[1]
+    == Pair { new: "weib", stored: "weiss", likeness: :misspelled(2) }
+  expect register.answer(each("Hans Weiss", "Hans Weiß"))
+    == (:possible_conflict, names.map(name => (copy name, Closeness.exact)))
+}
+
+test "ß and þ are one letter in the party's name or the record, and ss is still two" {
+  register = clients(["Hans Weib", "Anna Þór", "Hans Ross"])
+  expect register.answer("Hans Weiß") == (:possible_conflict, [("Hans Weib", :close)])
+  expect register.answer("Anna Por") == (:possible_conflict, [("Anna Þór", :close)])
+  expect register.answer("Hans Rob") == (:clear, [])
+}
