@@ -1,5 +1,6 @@
 import random
 import sim
+import ./distance { plain_distance }
 import ./plain { plain_names_match }
 import ./samples {
   any_marked_name, any_name, any_word, office_descriptions, office_titles, random_word,
@@ -121,20 +122,21 @@ test "so it does as a large index grows, with its searches kept and its marks sh
   }
 }
 
-// Every word that one wrong, missing, extra or transposed letter makes of an ASCII word.
-fn slips(word: Str) -> List<Text> {
-  var found = List<Text>()
-  for at in 0..=word.size {
-    (before, rest) = (word[..at], word[at..])
-    if rest.size >= 1 { found.push("{before}{rest[1..]}") }
-    if rest.size >= 2 { found.push("{before}{rest[1..2]}{rest[..1]}{rest[2..]}") }
-    for letter in "aeinsvx -".chars {
-      found.push("{before}{letter}{rest}")
-      if rest.size >= 1 { found.push("{before}{letter}{rest[1..]}") }
+// Every word that one wrong, missing, extra or transposed letter makes of a word.
+fn slips(word: Str, alphabet: Str = "aeinsvx -") -> List<Text> {
+  letters = word.char_list()
+  var found = List<List<Char>>()
+  for at in 0..=letters.size {
+    (before, rest) = (letters[..at], letters[at..])
+    if rest.size >= 1 { found.push(before + rest[1..]) }
+    if rest.size >= 2 { found.push(before + [rest[1], rest[0]] + rest[2..]) }
+    for letter in alphabet.chars {
+      found.push(before + [letter] + rest)
+      if rest.size >= 1 { found.push(before + [letter] + rest[1..]) }
     }
   }
 
-  found
+  found.map(slip => Text.from_chars(slip))
 }
 
 test "one slip in a word never hides a name" {
@@ -163,6 +165,56 @@ test "nor does one slip hide a complete name, whatever else is in it" (_run: u32
     expect compare("{slip} {rest}", "{word} {rest}") is not none
     expect compare("{word} {rest}", "{slip} {rest}") is not none
   }
+}
+
+// Returns the first hit for a name, in an index of one other.
+fn hit_for(new: Str, stored: Str) -> Hit? {
+  var index = NameIndex.new()
+  _ = index.add(stored)
+  index.search(Name(new)).first()
+}
+
+test "one slip in a word as it's written is a misspelling, with its true distance" (_run: u32) {
+  word = any_word(sim.one_of(["ßæœþbw", "ẞÆŒÞǼǣÓk", "æþвя", "kkwwoß"]), 3 + Sim.below(4))
+  for slip in slips(word, "ßÞæœwя") {
+    (new, stored) = sim.one_of([(word, slip), (slip, word)])
+    hit = hit_for("{new} Ximenez", "Ximenez {stored}") else panic("{new} misses {stored}")
+    pair = hit.pairs.first_where(pair => pair.new != "ximenez") else panic("{new} has no pair")
+    edits = plain_distance(Name(new).key, Name(stored).key)
+    expect (pair.new, pair.stored) == (Name(new).key, Name(stored).key)
+    expect (hit.closeness, pair.likeness)
+      == if edits == 0 { (:exact, :same) } else { (:close, :misspelled(edits)) }
+  }
+}
+
+test "nor does a slip of ß, æ, œ or þ hide a complete name, whatever else is in it" (_run: u32) {
+  word: Text = sim.one_of(["Weiß", "Þór", "Þea", "Læs", "Cœur", "Sæþór", "Dan", "Mia", "Bæ-Ann"])
+  rest = sim.one_of([any_name(), "B. Li", "de Sá", "Groß"]) + sim.one_of(["", " de la", "'s"])
+  if Name("{word} {rest}").gap is not none { return }
+
+  for slip in slips(word, "ßþb") {
+    expect compare("{slip} {rest}", "{word} {rest}") is not none
+    expect compare("{word} {rest}", "{slip} {rest}") is not none
+  }
+}
+
+test "such a slip is a link like any other" {
+  (new, stored) = each(
+    ("Por", "Anna Þór"),
+    ("Anna Por", "Mrs Þór"),
+    ("Bjorn Por", "B. Þór"),
+    ("B. Por", "Bjorn Þór"),
+    ("Anna Por", "Jon Þór ???"),
+    ("Anna Þór", "Jon Por ???"),
+  )
+
+  expect compare(new, stored) == :partial
+}
+
+test "two slips are still too many, and one letter alone is still no misspelling" {
+  (new, stored) = each(("Waib", "Weiß"), ("Pur", "Þór"), ("Bob", "Þoß"), ("P.", "Þ."), ("Þo", "O."))
+  expect compare("Hans {new}", "Hans {stored}") is none
+  expect compare("Hans {stored}", "Hans {new}") is none
 }
 
 test "a space after a particle never hides a name" (_run: u32) {
