@@ -5,8 +5,6 @@ Each of these can clear a party who may be a former client.
 - Should a listed word still pair with itself, since it may be a name? It's set aside, so "Van Minh
   Nguyen" doesn't find "Van T. Nguyen", nor "Dona Garcia Lopez" "Dona M. Garcia". Pairing it would
   also match "Ana de Leon" with "Jose de Leon".
-- Should ß, æ and þ count as one letter? Each is folded to two, so "Hans Weib" is two edits from
-  Hans Weiß, and doesn't find him. Allowing for that would need a name's unfolded length.
 
 ## Rules that must always hold
 1. An exact name or recorded alias is always returned, however common it is, even if it has a title
@@ -15,8 +13,8 @@ Each of these can clear a party who may be a former client.
 3. Swapping given and family names never hides a match.
 4. A name too incomplete to check is never reported as clear.
 5. A match is never cleared unless the office's table calls every role that the person had harmless.
-6. One wrong, missing, extra or transposed letter, in a word of three or more, never hides a
-   complete name. Letters are counted once they're folded.
+6. One wrong, missing, extra or transposed letter, in a word of three or more as it's written, never
+   hides a complete name.
 7. A listed title with only one name beside it, or a name with a listed description in it, is never
    reported as clear.
 8. A record that says that some of the name is missing is returned to any party who has one of its
@@ -44,6 +42,8 @@ Each of these can clear a party who may be a former client.
   First Bank finds "Garcia (first name unknown)". "Mrs Garcia-Lopez 2019" has two parts besides its
   number, so it needs two pairs, as "Mrs Garcia-Lopez" does.
 - Two letters that changed places are two changes, and still a misspelling.
+- ß, æ, œ and þ count as one letter for a slip in either case, and with accents. As with other
+  letters, that goes for a word of two as well, so "Bo" is a misspelling of "Bæ".
 - Each person is listed once for a party, under their closest name. Harmless matches come last, and
   otherwise the order is by closeness and then by concern.
 - The register accepts any name, even a blank one, and doesn't require ids to be unique.

@@ -1,5 +1,5 @@
-// What an edit distance is, and the plain version that works one out. The search never calls this
-// code. It's what the vector routines and the sieve are proved against.
+// What an edit distance is, and the plain version that works one out. It's what the vector routines
+// and the sieve are proved against. The search only calls it for a slip of a letter such as ß.
 
 // The fewest letters that have to be inserted, removed or replaced to turn `a` into `b`.
 pub spec fn edit_distance<T: Exact>(a: [T], b: [T]) -> Int { cell(a, b, a.size, b.size) }

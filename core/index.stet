@@ -7,8 +7,8 @@ import ./id_table { IdTable }
 import ./likeness { Likeness, Similar }
 import ./name_parts { NameParts }
 import ./names {
-  Name, Writing, are_simple, has_own_key, is_full_word, is_half_known, is_simple_key, writing_of,
-  key_for, key_of, max_simple_parts, read_simple, simple_parts_of,
+  Name, Writing, are_simple, has_own_key, is_full_word, is_half_known, is_simple_key,
+  unfolded_parts, writing_of, key_for, key_of, max_simple_parts, read_simple, simple_parts_of,
 }
 import ./pairing { Closeness, Link, closeness_of, keep_best_pairs }
 import ./postings { NameId, Outline, Postings, entry_of, is_supported }
@@ -28,6 +28,7 @@ pub type NameIndex {
   others: Map<Text, List<Other>> = Map(),  // By the names' keys.
   is_simple: List<Bool> = [],              // By NameId.
   half_known: Set<NameId> = Set(),
+  unfolded: Map<NameId, List<Form>> = Map(),  // The parts that are written with ligatures.
   parts: NameParts = NameParts.new(),
   vocabulary: Vocabulary = Vocabulary.new(),
   postings: Postings = Postings.new(),
@@ -62,6 +63,9 @@ pub type NameIndex {
   }
 
 data Other { id: NameId, writing: Writing }
+
+// A way of writing the part at this position.
+data Form { at: Size, word: Word }
 
 pub fn NameIndex.new() -> NameIndex {
   claim result.keys.is_empty()
@@ -180,6 +184,15 @@ fn NameIndex.add_other(edit self, key: Str, texts: [Text], writing: Writing) -> 
     file(edit @vocabulary, edit @postings, entry, id, outline, is_enough)
   }
 
+  // Weiß is filed under "weiß" as well as "weiss", so that one slip from either leads to it.
+  for part in unfolded_parts(texts, writing) {
+    entry = @vocabulary.add(part.text)
+    var forms = copy parts
+    forms[part.at] = entry.word
+    file(edit @vocabulary, edit @postings, entry, id, Outline(forms), is_enough)
+    @unfolded.get_or_insert(id, []).push(Form { at: part.at, word: entry.word })
+  }
+
   _ = @number(parts, key, writing)
   if is_enough { @half_known.add(id) }
   id
@@ -263,7 +276,7 @@ pub fn NameIndex.search(self, name: Name) -> List<Hit> {
 
   // Exact names are found by their key, so that no rule about likeness can hide them.
   exact = @with_key(name.key)
-  var hits = @inexact_hits(name.parts, exact)
+  var hits = @inexact_hits(name.parts, name.writing, exact)
   for id in exact {
     pairs = name.parts.map(part => Pair { new: part, stored: part, likeness: :same })
     hits.insert(hits.partition_point(hit => hit.id < id), Hit { id, closeness: :exact, pairs })
@@ -310,8 +323,8 @@ fn NameIndex.candidates(self, query: Query) -> List<NameId> {
   @postings.candidates(query.parts, query.similar, @is_simple.size)
 }
 
-fn NameIndex.inexact_hits(self, new_parts: [Text], exact: [NameId]) -> List<Hit> {
-  query = Query(new_parts, @vocabulary)
+fn NameIndex.inexact_hits(self, new_parts: [Text], writing: Writing, exact: [NameId]) -> List<Hit> {
+  query = Query(new_parts, @vocabulary, unfolded_parts(new_parts, writing))
   candidates = @candidates(query)
 
   // Reading them all first lets the waits for memory overlap.
@@ -324,13 +337,13 @@ fn NameIndex.inexact_hits(self, new_parts: [Text], exact: [NameId]) -> List<Hit>
     if exact.has(id) { continue }
 
     stored_parts = candidates_parts[at]
-    query.link(stored_parts, @vocabulary, edit links)
+    @link(query, id, stored_parts, edit links)
     keep_best_pairs(edit links, new_parts.size, stored_parts.size)
     closeness = closeness_of(links, new_parts.size, stored_parts.size) else {
       if not @half_known.has(id) { continue }
 
       // The pair that's enough may have lost to one with a number.
-      query.link(stored_parts, @vocabulary, edit links)
+      @link(query, id, stored_parts, edit links)
       links.retain(link => {
         link.likeness is not :initial
           and is_full_word(@vocabulary.text_of(stored_parts[link.stored]))
@@ -352,4 +365,16 @@ fn NameIndex.inexact_hits(self, new_parts: [Text], exact: [NameId]) -> List<Hit>
   }
 
   hits
+}
+
+// Replaces `links` with all of those between the new parts and a stored name's.
+inline fn NameIndex.link(self, query: Query, id: NameId, parts: [Word], edit links: List<Link>) {
+  query.link(parts, @vocabulary, edit links)
+  if not query.has_slips() { return }
+
+  for at, word in parts { query.link_slips(word, parts, at, @vocabulary, edit links) }
+  forms = @unfolded.get(id) else return
+  for form in forms {
+    query.link_slips(form.word, parts, form.at, @vocabulary, edit links)
+  }
 }

@@ -59,6 +59,19 @@ pub spec fn few_edits(a: [Char], b: [Char]) -> Int? {
 // Two letters that changed places are two edits apart, which is more than a short word is allowed.
 pub fn needs_transpositions(length: Int) -> Bool { allowed_edits(length, length) < 2 }
 
+// Whether one wrong, missing, extra or transposed letter is all that's between two similar words.
+pub fn is_slip(word: Str, other: Str, grade: Grade) -> Bool {
+  if grade != 2 { return grade == 1 }
+
+  var letters = word.char_list()
+  others = other.char_list()
+  at = letters.common_prefix(others).size
+  if at + 1 >= letters.size { return false }
+
+  letters.swap(at, at + 1)
+  letters == others
+}
+
 // Returns the stored words that are the same as `part`, misspellings or fragments, each with the
 // closest of those that it is.
 pub fn similar_words(lexicon: Lexicon, part: Str) -> Map<WordId, Grade> {

@@ -6,7 +6,7 @@ import ./index { Pair }
 import ./likeness { Likeness }
 import ./names { Name, is_full_word }
 import ./pairing { Closeness }
-import ./plain { plain_is_half_known, plain_likeness }
+import ./plain { plain_is_half_known, plain_likeness_in }
 
 pub data Comparison { closeness: Closeness, pairs: List<Pair> }
 
@@ -17,16 +17,13 @@ pub fn plain_compare(new: Name, stored: Name) -> Comparison? {
     return Comparison { closeness: :exact, pairs }
   }
 
-  pairs = plain_pairs(new.parts, stored.parts, (_, _) => true)
+  pairs = plain_pairs(new, stored, (_, _) => true)
   shorter = min(new.parts.size, stored.parts.size)
   if pairs.size < min(shorter, 2) or pairs.all(pair => pair.likeness is :initial) {
     if not plain_is_half_known(stored) { return none }
 
-    enough = plain_pairs(
-      new.parts,
-      stored.parts,
-      (word, likeness) => is_full_word(word) and likeness is not :initial,
-    )
+    enough =
+      plain_pairs(new, stored, (word, likeness) => is_full_word(word) and likeness is not :initial)
     return if enough.is_empty() { none } else { Comparison { closeness: :partial, pairs: enough } }
   }
 
@@ -38,9 +35,14 @@ pub fn plain_compare(new: Name, stored: Name) -> Comparison? {
 }
 
 // Always solves the whole assignment problem, which also settles ties.
-fn plain_pairs(new: [Text], stored: [Text], may_pair: fn(Str, Likeness) -> Bool) -> List<Pair> {
+fn plain_pairs(
+  new_name: Name,
+  stored_name: Name,
+  may_pair: fn(Str, Likeness) -> Bool,
+) -> List<Pair> {
+  (new, stored) = (new_name.parts, stored_name.parts)
   likenesses: List<Likeness?> = new.flat_map(part => stored.map(other => {
-    likeness = try likeness_of(part, other)
+    likeness = try likeness_of(new_name, part, stored_name, other)
     if may_pair(other, likeness) { likeness } else { none }
   }))
 
@@ -57,8 +59,8 @@ fn plain_pairs(new: [Text], stored: [Text], may_pair: fn(Str, Likeness) -> Bool)
   pairs
 }
 
-pub fn likeness_of(part: Str, stored: Str) -> Likeness? {
-  match try plain_likeness(part, stored) {
+fn likeness_of(new_name: Name, part: Str, stored_name: Name, stored: Str) -> Likeness? {
+  match try plain_likeness_in(new_name, part, stored_name, stored) {
     "same" => :same
     "initial" => :initial
     "one is part of the other" => :fragment

@@ -299,6 +299,14 @@ test "folding a piece at a time gives the words that folding the whole would" (t
   expect split(fold(written)) == split(fold_any(written))
 }
 
+fn ligature_words_of(written: Str) -> Text { Name(written).writing.ligature_words.join(" ") }
+
+test ligature_words_of {
+  "Hans Weiss"            => ""
+  "ÞÓR WEIẞ-Groß, Weiß"   => "groß weiß þor"
+  "d´Œil Æ\u{301}sa王Ｓæ" => "dœil sæ æsa"
+}
+
 test "no piece that's passed over as ordinary says that something is missing" (_run: u32) {
   for _ in 0..20 {
     word = sim.one_of([any_sign_of_missing(), any_word("aXxẋ.,-'", Sim.below(16))])

@@ -14,18 +14,41 @@ pub fn plain_likeness(first: Str, second: Str) -> Text? {
   }
 
   edits = plain_distance(first, second)
-  is_transposed =
-    a.size == b.size and (any i in 1..a.size { a[..i - 1] + [a[i], a[i - 1]] + a[i + 1..] == b })
-
   if edits == 0 { return "same" }
   if short.char_count() == 1 { return none }
   if edits == 1 { return "1 letter change" }
-  if 3 * edits <= long.char_count() or is_transposed { return "{edits} letter changes" }
+  if 3 * edits <= long.char_count() or is_transposed(a, b) { return "{edits} letter changes" }
   if short.char_count() >= 3 and (long.starts_with(short) or long.ends_with(short)) {
     return "one is part of the other"
   }
 
   if long.starts_with(short) { "initial" } else { none }
+}
+
+fn is_transposed(a: [Char], b: [Char]) -> Bool {
+  a.size == b.size and (any i in 1..a.size { a[..i - 1] + [a[i], a[i - 1]] + a[i + 1..] == b })
+}
+
+// A part, and each way in which a name writes it with ß, æ, œ or þ.
+fn plain_forms(part: Str, name: Name) -> List<Text> {
+  [copy part] + name.writing.ligature_words.filter(word => {
+    word.replace("ß", "ss").replace("æ", "ae").replace("œ", "oe").replace("þ", "th") == part
+  })
+}
+
+// How the parts of two names are alike, given how those names are written.
+pub fn plain_likeness_in(new: Name, part: Str, stored: Name, other: Str) -> Text? {
+  if part == other or (new.writing.is_plain() and stored.writing.is_plain()) {
+    return plain_likeness(part, other)
+  }
+
+  is_slip = plain_forms(part, new).any(a => plain_forms(other, stored).any(b => {
+    min(a.char_count(), b.char_count()) >= 2
+      and (plain_distance(a, b) == 1 or is_transposed(a.char_list(), b.char_list()))
+  }))
+
+  if not is_slip { return plain_likeness(part, other) }
+  plain_distance(part, other).with_noun("letter change", "letter changes")
 }
 
 // Whether a record is found by any one of its full words.
@@ -41,14 +64,16 @@ pub fn plain_names_match(new_name: Name, stored_name: Name) -> Bool {
   (new, stored) = (new_name.parts, stored_name.parts)
   for i, a in new {
     for j, b in stored {
-      likeness = plain_likeness(a, b) else continue
+      likeness = plain_likeness_in(new_name, a, stored_name, b) else continue
       if likeness == "initial" { continue }
       if new.size == 1 or stored.size == 1 { return true }
       if is_full_word(b) and plain_is_half_known(stored_name) { return true }
 
       for k, c in new {
         for l, d in stored {
-          if k != i and l != j and plain_likeness(c, d) is not none { return true }
+          if k != i and l != j and plain_likeness_in(new_name, c, stored_name, d) is not none {
+            return true
+          }
         }
       }
     }

@@ -1,6 +1,8 @@
 // A new name, with all that's needed to link its parts to those of any stored name.
 
-import ./likeness { Grade, Similar, likeness_of }
+import ./distance { plain_distance }
+import ./likeness { Grade, Similar, is_slip, likeness_of }
+import ./names { Unfolded, has_ligature }
 import ./pairing { Link }
 import ./postings { Outline }
 import ./vocabulary { Vocabulary }
@@ -12,6 +14,9 @@ pub type Query {
   pub readonly similar: List<List<Similar>>,  // For each part.
   outline: Outline,
   clues: Clues,
+
+  // The stored words that are one slip from some parts, where either is written with a ligature.
+  slips: Map<Word, List<Size>>,
 }
 
 // The similar words of all the parts, as a hash table whose empty slots have the word 0. A word
@@ -63,15 +68,38 @@ pub spec fn Query.is_from(self, vocabulary: Vocabulary) -> Bool {
     and every part, text in @texts { vocabulary.has_all_near(text, @similar[part]) }
 }
 
-pub fn Query.new(texts: [Text], vocabulary: Vocabulary) -> Query {
+pub fn Query.new(texts: [Text], vocabulary: Vocabulary, unfolded: [Unfolded] = []) -> Query {
   from texts
 
   require texts.all(text => not text.is_empty())
   claim result.is_from(vocabulary)
 
   parts = texts.map(text => pack(text) else irregular(text, 0))
-  similar = texts.map(text => vocabulary.similar_to(text))
-  Query { texts, outline: Outline(parts), parts, clues: Clues(similar), similar }
+  var similar = texts.map(text => vocabulary.similar_to(text))
+  clues = Clues(similar)
+
+  var slips = Map<Word, List<Size>>()
+  for part, alike in similar {
+    for one in alike {
+      if is_regular(one.word) { continue }
+
+      stored = vocabulary.text_of(one.word)
+      if has_ligature(stored) and is_slip(texts[part], stored, one.grade) {
+        slips.get_or_insert(one.word, []).push(part)
+      }
+    }
+  }
+
+  for part in unfolded {
+    for one in vocabulary.similar_to(part.text) {
+      if not is_slip(part.text, vocabulary.text_of(one.word), one.grade) { continue }
+
+      slips.get_or_insert(one.word, []).push(part.at)
+      similar[part.at].push(one)
+    }
+  }
+
+  Query { texts, outline: Outline(parts), parts, clues, similar, slips }
 }
 
 // Replaces `links` with all of those between the new parts and the stored ones.
@@ -90,6 +118,30 @@ pub fn Query.link(self, stored_parts: [Word], vocabulary: Vocabulary, edit links
         links.push(Link { new, stored, likeness: :initial })
       }
     }
+  }
+}
+
+pub fn Query.has_slips(self) -> Bool { not @slips.is_empty() }
+
+// Makes a misspelling of each new part that's one slip from `form`, which is the stored part at
+// `stored` either folded or as it's written. The distance is still that of the folded words.
+pub fn Query.link_slips(
+  self,
+  form: Word,
+  stored_parts: [Word],
+  stored: Size,
+  vocabulary: Vocabulary,
+  edit links: List<Link>,
+) {
+  parts = @slips.get(form) else return
+  for new in parts {
+    if links.find_where(link => link.new == new and link.stored == stored) is some(at) {
+      if links[at].likeness is :same | :misspelled(_) { continue }
+      _ = links.remove(at)
+    }
+
+    edits = plain_distance(@texts[new], vocabulary.text_of(stored_parts[stored]))
+    links.push(Link { new, stored, likeness: :misspelled(edits) })
   }
 }
 

@@ -14,8 +14,12 @@ pub fn any_words() -> List<Text> { List.filled_by(1 + Sim.below(4), _ => sim.one
 
 pub fn any_name() -> Text { any_words().join(" ") }
 
-// Often the same words as another name, but with a mark or a number.
-pub fn any_marked_name() -> Text { any_name() + sim.one_of(["", "", "", "?", " 2019", " Ann4"]) }
+// Often the same words as another name, but with a mark, a number or a ligature.
+pub fn any_marked_name() -> Text {
+  any_name()
+    + sim.one_of(["", "", "", " Groß", " Gross", " Grob", " Gro", " Anæ"])
+    + sim.one_of(["", "", "", "?", " 2019", " Ann4"])
+}
 
 pub fn any_word(alphabet: Str, length: Size) -> Text {
   letters = alphabet.char_list()
@@ -32,7 +36,7 @@ pub fn random_word(edit rng: random.Rng, alphabet: Str, length: Int) -> Text {
 // Names whose words are all made from two stems, by cutting them short or by a few slips. They're
 // of every length up to 20, and some have letters other than a to z.
 pub fn any_similar_names(count: Size) -> List<Text> {
-  alphabet: Str = sim.one_of(["ab", "abcdez", "aeilnrst", "aabbcc1я"])
+  alphabet: Str = sim.one_of(["ab", "abcdez", "aeilnrst", "aabbcc1я", "ßsbæaþ"])
   letters = alphabet.char_list()
   stems = List.filled_by(2, _ => List.filled_by(1 + Sim.below(20), _ => sim.one_of(letters)))
   List.filled_by(count, _ => {

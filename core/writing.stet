@@ -4,13 +4,19 @@
 
 part of names
 
-pub data Writing { says_missing: Bool = false }
+pub data Writing {
+  says_missing: Bool = false,
+  ligature_words: List<Text> = [],  // Folded apart from their ligatures, as "weiß" is, and sorted.
+}
 
-pub fn Writing.is_plain(self) -> Bool { not @says_missing }
+pub fn Writing.is_plain(self) -> Bool { not @says_missing and @ligature_words.is_empty() }
 
 pub fn writing_of(written: Str) -> Writing {
   pieces = written.split(' ').filter(piece => not is_ordinary(piece))
-  Writing { says_missing: pieces.any(piece => says_missing(piece)) }
+  var ligature_words = pieces.flat_map(piece => ligature_words_in(piece))
+  ligature_words.sort()
+  ligature_words.dedup()
+  Writing { says_missing: pieces.any(piece => says_missing(piece)), ligature_words }
 }
 
 // Whether a record is one that a single full word can match. It either says that some of the name
@@ -26,6 +32,44 @@ fn says_missing(piece: Str) -> Bool {
   folded = fold(piece)
   is_marked_missing(folded)
     or words_both_ways(split(without_possessives(folded))).any(word => is_unknown(word))
+}
+
+// These letters are folded to two, but one slip changes both. They're all called ligatures here.
+table ligature_of(letter: Char) -> Char? {
+  'ß' or 'ẞ'                             => 'ß'
+  'æ' or 'Æ' or 'ǣ' or 'Ǣ' or 'ǽ' or 'Ǽ' => 'æ'
+  'œ' or 'Œ'                             => 'œ'
+  'þ' or 'Þ'                             => 'þ'
+  else                                   => none
+}
+
+pub fn has_ligature(text: Str) -> Bool { text.chars.any(letter => ligature_of(letter) is not none) }
+
+fn ligature_words_in(piece: Str) -> List<Text> {
+  if not has_ligature(piece) { return [] }
+
+  words = split(fold_around_case(piece)).flatten().filter(word => has_ligature(word))
+  words.map(word => word.chars.map(letter => fold_unless_ligature(letter)).join(""))
+}
+
+fn fold_unless_ligature(letter: Char) -> Text {
+  if ligature_of(letter) is some(ligature) { "{ligature}" } else { fold_letters("{letter}") }
+}
+
+// A part as it was written with its ligatures, and its position among the parts.
+pub data Unfolded { at: Size, text: Text }
+
+pub fn unfolded_parts(parts: [Text], writing: Writing) -> List<Unfolded> {
+  var unfolded = List<Unfolded>()
+  for text in writing.ligature_words {
+    folded = fold_letters(text)
+    for at in parts.partition_point(part => part < folded)..parts.size {
+      if parts[at] != folded { break }
+      unfolded.push(Unfolded { at, text })
+    }
+  }
+
+  unfolded
 }
 
 // A shortcut for the piece that nearly every name is made of: one regular word that isn't listed
