@@ -3,7 +3,6 @@ import unicode
 import ./samples {
   any_name, any_sign_of_missing, any_similar_names, any_spelling, any_word, any_words, with_word,
 }
-import ./words { unpack }
 
 fn parts_of(written: Str) -> Text { Name(written).parts.join(" ") }
 
@@ -307,11 +306,29 @@ test ligature_words_of {
   "d´Œil Æ\u{301}sa王Ｓæ" => "dœil sæ æsa"
 }
 
-test "no piece that's passed over as ordinary says that something is missing" (_run: u32) {
-  for _ in 0..20 {
-    word = sim.one_of([any_sign_of_missing(), any_word("aXxẋ.,-'", Sim.below(16))])
-    piece = any_spelling(word) + sim.one_of(["", ".", ","])
-    expect not (is_ordinary(piece) and says_missing(piece))
+fn expect_nothing_missed(piece: Str) {
+  expect not is_ordinary(piece) or not (says_missing(piece) or has_ligature(piece))
+}
+
+test "no piece that's passed over as ordinary has a ligature or says that some is missing" (
+  _run: u32,
+) {
+  for word in unknowns.keys() + rows_of_xs {
+    for piece in [word, any_punctuated(word), "Christophers-{word}", "{word}-Li"] {
+      expect_nothing_missed(any_spelling(piece))
+    }
+  }
+
+  for _ in 0..100 {
+    piece = sim.one_of([any_sign_of_missing(), any_word("aXxẋßя.,--'", Sim.below(16))])
+    expect_nothing_missed(any_spelling(piece) + sim.one_of(["", ".", ","]))
+  }
+}
+
+test "nor does a row of any one character" {
+  set_time_limit(120s)
+  for code in 0..0x20000 {
+    if Char.of(u32(code)) is some(letter) { expect_nothing_missed("{letter}{letter}{letter}.") }
   }
 }
 

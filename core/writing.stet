@@ -72,18 +72,43 @@ pub fn unfolded_parts(parts: [Text], writing: Writing) -> List<Unfolded> {
   unfolded
 }
 
-// A shortcut for the piece that nearly every name is made of: one regular word that isn't listed
-// and has no row of Xs, perhaps with a period or a comma after it.
-fn is_ordinary(piece: Str) -> Bool {
-  var letters: u64 = 0, length: Size = 0, xs: Size = 0
-  for letter in piece.trim_suffix(",").trim_suffix(".").chars {
-    reading = readings.get(Int(letter)) else return false
-    if reading >= silent { return false }
+// A shortcut for the pieces that nearly every name is made of, which needn't be folded to see that
+// they have no ligature and don't say that something is missing.
+inline fn is_ordinary(piece: Str) -> Bool {
+  word = piece.trim_suffix(",").trim_suffix(".")
+  is_ordinary_latin(word) or word.chars.all(letter => is_in_other_script(letter))
+}
 
-    letters = letters <<% 5 | u64(reading)
-    length += 1
-    xs += Int(reading == 'x' - 'a' + 1)
+// A word, or several with single hyphens between them, that isn't unknown when read either way.
+inline fn is_ordinary_latin(compound: Str) -> Bool {
+  var letters: u64 = 0, length = 0, joined_length = 0, xs = 0
+  for letter in compound.chars {
+    reading = readings.get(Int(letter)) else return false
+    if reading < silent {
+      letters = letters <<% 5 | u64(reading)
+      length += 1
+      xs += Int(reading == 'x' - 'a' + 1)
+    } else if letter == '-' and is_known(letters, length) {
+      joined_length += replace(edit length, 0)
+    } else {
+      return false
+    }
   }
 
-  0 < length <= max_length and xs < 3 and not is_listed(of_letters(letters, length))
+  xs < 3
+    and is_known(letters, length)
+    and (joined_length == 0 or is_known(letters, joined_length + length))
+}
+
+// Whether the last codes in `letters` are a word, and not one that's listed as unknown.
+inline fn is_known(letters: u64, length: Int) -> Bool {
+  if length == 0 { return false }
+  if length > max_length { return true }
+
+  word = of_letters(letters, length)
+  not (is_listed(word) and is_unknown(unpack(word)))
+}
+
+fn is_in_other_script(letter: Char) -> Bool {
+  unicode.is_letter(letter) and unicode.script(letter) is not :latin | :common
 }
