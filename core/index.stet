@@ -7,8 +7,8 @@ import ./id_table { IdTable }
 import ./likeness { Likeness, Similar }
 import ./name_parts { NameParts }
 import ./names {
-  Name, Writing, are_simple, has_own_key, is_full_word, is_half_known, is_simple_key,
-  unfolded_parts, writing_of, key_for, key_of, max_simple_parts, read_simple, simple_parts_of,
+  Name, Unfolded, Writing, are_simple, has_own_key, is_full_word, is_half_known, is_simple_key,
+  key_for, key_of, max_simple_parts, read_simple, simple_parts_of, unfolded_parts, writing_of,
 }
 import ./pairing { Closeness, Link, closeness_of, keep_best_pairs }
 import ./postings { NameId, Outline, Postings, entry_of, is_supported }
@@ -33,17 +33,24 @@ pub type NameIndex {
   vocabulary: Vocabulary = Vocabulary.new(),
   postings: Postings = Postings.new(),
   pub readonly keys: ProofOnly<List<List<u8>>> = proof_only([]),  // By NameId.
+  writings: ProofOnly<List<Writing>> = proof_only([]),            // By NameId.
 }
+  claim @keys.size
+    == @writings.size
+    == @is_simple.size
+    == @parts.names.size
+    == @simple_ids.hashes.size
+
+  // No name is stored twice.
   claim every id, key in @keys {
-    every earlier in 0..id {
-      not (@is_simple[id] and @is_simple[earlier] and @keys[earlier] == key)
-    }
+    every earlier in 0..id { @keys[earlier] != key or @writings[earlier] != @writings[id] }
   }
 
-  claim @keys.size == @is_simple.size == @parts.names.size == @simple_ids.hashes.size
   claim every key, alike in @others {
-    alike.all_distinct(other => other.writing) and every other in alike {
-      @keys.get(other.id) == key.bytes and not (is_simple_key(key) and other.writing.is_plain())
+    every other in alike {
+      @keys.get(other.id) == key.bytes
+        and @writings[other.id] == other.writing
+        and not (is_simple_key(key) and other.writing.is_plain())
     }
   }
 
@@ -52,10 +59,19 @@ pub type NameIndex {
       and every at in 0..parts.size { is_findable(@vocabulary, @postings, u32(id), parts, at) }
   }
 
+  // A half-known name is found by each of its words, as if it had no other.
+  claim every id in @half_known {
+    @parts.names.get(id) is some(parts)
+      and every word in parts { is_findable(@vocabulary, @postings, id, [word], 0) }
+  }
+
   claim every id, key in @keys {
     parts = @parts.names[id]
     if @is_simple[id] {
-      are_simple(parts) and key_of(parts) == key and @simple_ids.hashes[id] == hash_of_parts(parts)
+      are_simple(parts)
+        and key_of(parts) == key
+        and @writings[id].is_plain()
+        and @simple_ids.hashes[id] == hash_of_parts(parts)
     } else {
       @simple_ids.hashes[id] is none
         and any text, alike in @others { text == key and alike.any(other => other.id == id) }
@@ -94,26 +110,32 @@ fn NameIndex.with_key(self, key: Str) -> List<NameId> {
   ids
 }
 
-// The id that a name is stored under.
-spec fn NameIndex.find(self, name: Name) -> NameId? {
-  if name.writing.is_plain() and simple_parts_of(name.key) is some(parts) {
-    return @find_simple(parts)
-  }
-
-  @find_other(name.key, name.writing)
+spec fn NameIndex.is_at(self, id: Int, key: [u8], writing: Writing) -> Bool {
+  @keys.get(id) == key and @writings.get(id) == writing
 }
 
-fn NameIndex.find_other(self, key: Str, writing: Writing) -> NameId? {
+// Whether this name is at `id`, and the names are otherwise those of `before`.
+spec fn NameIndex.gains(self, before: NameIndex, key: [u8], writing: Writing, id: Int) -> Bool {
+  has_gained(before.keys, @keys, key, id)
+    and @is_at(id, key, writing)
+    and before.writings.is_prefix_of(@writings)
+}
+
+fn NameIndex.find(self, key: Str, writing: Writing) -> NameId? {
+  claim every id: NameId { (result == id) == @is_at(id, key, writing) }
+
+  if writing.is_plain() and simple_parts_of(key) is some(parts) { return @find_simple(parts) }
   (try @others.get(key)).first_where(other => other.writing == writing)?.id
 }
 
 fn NameIndex.find_simple(self, parts: [Word]) -> NameId? {
   proved require are_simple(parts)
-  claim every id, key in @keys { (@is_simple[id] and key == key_of(parts)) == (result == id) }
-  claim if result is some(id) { id < @keys.size }
+  claim every id: NameId { (result == id) == @is_at(id, key_of(parts), Writing {}) }
 
   prove every id, key in @keys {
-    if @is_simple[id] and key == key_of(parts) { @parts.names[id] == parts }
+    if key == key_of(parts) and @writings[id].is_plain() {
+      @is_simple[id] and @parts.names[id] == parts
+    }
   } by {
     has_own_key(parts, @parts.names[id])
   }
@@ -124,13 +146,16 @@ fn NameIndex.find_simple(self, parts: [Word]) -> NameId? {
 // Returns the name's id, which is a new one only if the name is new.
 pub fn NameIndex.add(edit self, written: Str) -> NameId {
   claim has_gained(old @keys, @keys, key_for(written), result)
-  claim @find(Name(written)) == result
+  claim @find(Name(written).key, Name(written).writing) == result
   claim every other: Text {
     (Name(other).key == Name(written).key and Name(other).writing == Name(written).writing)
-      or @find(Name(other)) == (old self).find(Name(other))
+      or @find(Name(other).key, Name(other).writing)
+        == (old self).find(Name(other).key, Name(other).writing)
   }
 
-  claim if (old self).find(Name(written)) is some(known) { result == known }
+  claim if (old self).find(Name(written).key, Name(written).writing) is some(known) {
+    result == known
+  }
 
   // Only the name's key, parts and writing matter, and those don't depend on the order of its
   // words.
@@ -168,9 +193,9 @@ fn NameIndex.add_name(edit self, key: Str, texts: [Text], writing: Writing) -> N
 
 fn NameIndex.add_other(edit self, key: Str, texts: [Text], writing: Writing) -> NameId {
   proved require not (is_simple_key(key) and writing.is_plain())
-  claim has_gained(old @keys, @keys, key, result)
+  claim @gains(old self, key, writing, result)
 
-  if @find_other(key, writing) is some(known) { return known }
+  if @find(key, writing) is some(known) { return known }
 
   var entries = List<Entry>()
   for text in texts { entries.push(@vocabulary.add(text)) }
@@ -180,27 +205,24 @@ fn NameIndex.add_other(edit self, key: Str, texts: [Text], writing: Writing) -> 
   is_enough = is_half_known(texts, writing)
   for at, entry in entries {
     invariant every done in 0..at { is_findable(@vocabulary, @postings, id, parts, done) }
+    invariant not is_enough
+      or every word in parts[..at] { is_findable(@vocabulary, @postings, id, [word], 0) }
 
     file(edit @vocabulary, edit @postings, entry, id, outline, is_enough)
   }
 
-  // Weiß is filed under "weiß" as well as "weiss", so that one slip from either leads to it.
-  for part in unfolded_parts(texts, writing) {
-    entry = @vocabulary.add(part.text)
-    var forms = copy parts
-    forms[part.at] = entry.word
-    file(edit @vocabulary, edit @postings, entry, id, Outline(forms), is_enough)
-    @unfolded.get_or_insert(id, []).push(Form { at: part.at, word: entry.word })
-  }
+  unfolded = unfolded_parts(texts, writing)
+  forms = file_unfolded(edit @vocabulary, edit @postings, unfolded, id, parts, is_enough)
 
   _ = @number(parts, key, writing)
   if is_enough { @half_known.add(id) }
+  if not forms.is_empty() { @unfolded[id] = forms }
   id
 }
 
 fn NameIndex.add_simple(edit self, parts: [Word]) -> NameId {
   proved require are_simple(parts)
-  claim has_gained(old @keys, @keys, key_of(parts), result)
+  claim @gains(old self, key_of(parts), Writing {}, result)
 
   @simple_ids.prefetch(hash_of_parts(parts))
   for word in parts { @vocabulary.prefetch(word) }
@@ -221,20 +243,18 @@ fn NameIndex.add_simple(edit self, parts: [Word]) -> NameId {
 inline fn NameIndex.number(edit self, parts: [Word], other_key: Str?, writing: Writing) -> NameId {
   spec key = if other_key is some(text) { text.bytes } else { key_of(parts) }
 
-  proved require not parts.has(0)
-  proved require if other_key is some(text) {
-    not (is_simple_key(key) and writing.is_plain()) and @find_other(text, writing) is none
-  } else {
-    are_simple(parts) and @find_simple(parts) is none
-  }
-
+  proved require not parts.has(0) and every id in 0..@keys.size { not @is_at(id, key, writing) }
+  proved require (other_key is none) == (is_simple_key(key) and writing.is_plain())
+  proved require other_key is not none or are_simple(parts)
   proved require @keys.size <= u32.max_value() and every at in 0..parts.size {
     is_findable(@vocabulary, @postings, u32(@keys.size), parts, at)
   }
 
   claim result == old @keys.size and @keys == old @keys + [key]
+  claim @writings == old @writings + [writing] and @parts.names == old @parts.names + [parts]
 
   @keys = proof_only(@keys + [key])
+  @writings = proof_only(@writings + [writing])
   @parts.push(parts)
   @is_simple.push(other_key is none)
   id = @simple_ids.add(one => if @is_simple[one] { hash_of_parts(@parts.of(one)) } else { none })
@@ -256,6 +276,7 @@ fn file(
 ) {
   proved require is_stored(vocabulary, part)
   claim vocabulary.keeps(old vocabulary) and postings.keeps(old postings)
+  claim not is_enough or is_findable(vocabulary, postings, id, [part.word], 0)
   claim every parts: List<Word> {
     every at, word in parts {
       if outline.describes(parts) and word == part.word {
@@ -266,6 +287,31 @@ fn file(
 
   names = postings.add(part, id, outline, is_enough)
   if names % names_per_preparation == 0 { vocabulary.prepare(part.word) }
+}
+
+// Weiß is filed under "weiß" as well as "weiss", so that one slip from either leads to it.
+fn file_unfolded(
+  edit vocabulary: Vocabulary,
+  edit postings: Postings,
+  unfolded: [Unfolded],
+  id: NameId,
+  parts: [Word],
+  is_enough: Bool,
+) -> List<Form> {
+  claim vocabulary.keeps(old vocabulary) and postings.keeps(old postings)
+
+  var forms = List<Form>()
+  for part in unfolded {
+    invariant vocabulary.keeps(old vocabulary) and postings.keeps(old postings)
+
+    entry = vocabulary.add(part.text)
+    var words = copy parts
+    words[part.at] = entry.word
+    file(edit vocabulary, edit postings, entry, id, Outline(words), is_enough)
+    forms.push(Form { at: part.at, word: entry.word })
+  }
+
+  forms
 }
 
 // Returns every stored name that matches, in the order in which they were added.
@@ -305,6 +351,25 @@ fn NameIndex.candidates(self, query: Query) -> List<NameId> {
         result.has(id)
       }
     }
+  }
+
+  // One is always enough for a half-known name.
+  claim every id in @half_known {
+    every text in query.texts {
+      if @has_near(id, text) { result.has(id) }
+    }
+  }
+
+  prove every id: NameId, at: Int {
+    every part, text in query.texts {
+      if @half_known.has(id) and @is_near(id, at, text) {
+        query.similar[part].any(
+          one => @postings.is_filed(entry_of(one), id, [@parts.names[id][at]], 0)
+        )
+      }
+    }
+  } by {
+    @leads_back(text, query.similar[part], id, at)
   }
 
   prove every id: NameId, at: Int {

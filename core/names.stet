@@ -157,6 +157,7 @@ pub proof fn ignores_order(given: Str, family: Str) {
   claim Name("{given} {family}").writing == Name("{family} {given}").writing
 
   swaps_words(given, family)
+  swaps_pieces(given, family)
 }
 
 fn parts_among(words: [Text]) -> List<Text> {

@@ -11,8 +11,18 @@ pub data Writing {
 
 pub fn Writing.is_plain(self) -> Bool { not @says_missing and @ligature_words.is_empty() }
 
-pub fn writing_of(written: Str) -> Writing {
-  pieces = written.split(' ').filter(piece => not is_ordinary(piece))
+pub fn writing_of(written: Str) -> Writing { writing_in(unusual_pieces(written)) }
+
+// They're sorted, so the order in which they were written can't matter.
+fn unusual_pieces(written: Str) -> List<Str> {
+  claim result == in_order(unusual_in(written))
+
+  var pieces = written.split(' ').filter(piece => not is_ordinary(piece))
+  pieces.sort()
+  pieces
+}
+
+fn writing_in(pieces: [Str]) -> Writing {
   var ligature_words = pieces.flat_map(piece => ligature_words_in(piece))
   ligature_words.sort()
   ligature_words.dedup()

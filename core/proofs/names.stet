@@ -173,3 +173,27 @@ proof fn swaps_words(given: Str, family: Str) {
   prove is_permutation(one, other)
   has_one_order(in_order(one), other)
 }
+
+spec fn unusual_in(written: [u8]) -> [[u8]] {
+  written.parts(' ').filter(piece => is_unusual(piece))
+}
+
+spec fn is_unusual(piece: [u8]) -> Bool {
+  piece.size <= 1 << 48 and piece.utf8() is some(text) and not is_ordinary(text)
+}
+
+proof fn swaps_pieces(given: Str, family: Str) {
+  spec one = unusual_in("{given} {family}")
+  spec other = unusual_in("{family} {given}")
+
+  require given.size + family.size < 1 << 48
+
+  claim in_order(one) == in_order(other)
+
+  parts_join(given, ' ', family)
+  parts_join(family, ' ', given)
+  prove one == unusual_in(given) + unusual_in(family)
+  prove other == unusual_in(family) + unusual_in(given)
+  prove is_permutation(one, other)
+  has_one_order(in_order(one), other)
+}
