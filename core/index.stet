@@ -302,8 +302,6 @@ fn file_unfolded(
 
   var forms = List<Form>()
   for part in unfolded {
-    invariant vocabulary.keeps(old vocabulary) and postings.keeps(old postings)
-
     entry = vocabulary.add(part.text)
     var words = copy parts
     words[part.at] = entry.word

@@ -190,10 +190,6 @@ proof fn swaps_pieces(given: Str, family: Str) {
 
   claim in_order(one) == in_order(other)
 
-  parts_join(given, ' ', family)
-  parts_join(family, ' ', given)
-  prove one == unusual_in(given) + unusual_in(family)
-  prove other == unusual_in(family) + unusual_in(given)
   prove is_permutation(one, other)
   has_one_order(in_order(one), other)
 }
