@@ -28,4 +28,14 @@ fn main() {
     register.add(person)
     must_find(register, invented.garbled(person.name), person)
   }
+
+  for (recorded, name) in [
+    ("{long_word.name}ß", "{long_word.name}b"),
+    ("{many_words.name} Weiß ???", "Qux Weib"),
+    ("Qux {"x.".repeat(10_000)}", "Ana Qux"),
+  ] {
+    person = Person { id: name, name: recorded }
+    register.add(person)
+    must_find(register, name, person)
+  }
 }
