@@ -2,9 +2,9 @@
 
 ## Open questions
 Each of these can clear a party who may be a former client.
-- Should a listed word still pair with itself, since it may be a name? It's set aside, so "Van Minh
-  Nguyen" doesn't find "Van T. Nguyen", nor "Dona Garcia Lopez" "Dona M. Garcia". Pairing it would
-  also match "Ana de Leon" with "Jose de Leon".
+- Should other characters that fold to two letters count as one, such as ĳ, ﬁ and the Greek ᾳ? They
+  count as two, since names without ß, æ, œ or þ have to match as before. So "Thas" misses "Thĳs".
+- Should Richard Doe be a stand-in, as Richard Roe is? Only Roe was asked for, so it can be cleared.
 
 ## Rules that must always hold
 1. An exact name or recorded alias is always returned, however common it is, even if it has a title
@@ -32,7 +32,7 @@ Each of these can clear a party who may be a former client.
   son" is never cleared automatically, and nor is a company such as Mother's Market.
 - A name has a placeholder if it has Doe with John, Jane or Baby, Roe with one of those or Richard,
   Does, or a listed description with an s added. Those words still pair. So Novak Brothers is never
-  cleared automatically, but Richard Doe and "her bosses" can be.
+  cleared automatically, but "her bosses" can be.
 - Something is marked as missing by a question mark, an asterisk, two periods or underscores, three
   of any other mark but a comma, an unreadable character or N/A. Marks aren't compared, so "Garcia,
   N/A" is exactly "Garcia". A word of two or more Xs is a placeholder, and three in a row inside a
@@ -58,8 +58,9 @@ Each of these can clear a party who may be a former client.
 - A word with a digit in it (1980, 3rd, 4A) can pair, but isn't a full word. Nor is what looks like
   initials: one letter with any marks, two that end in J, or up to three Latin, Cyrillic or Greek
   consonants, apart from Ng. So "PNC Bank" is incomplete.
-- When deciding whether a name is complete, nor is a word of two capitals, if the name has a
-  lower-case letter anywhere. So "JA Smith" and "LI Na" are incomplete. It still pairs as a word.
+- When deciding whether a name is complete, a word of two capitals isn't full if the name has a
+  lower-case letter anywhere. So "LI Na" is incomplete. It still pairs as a word, and as a full one
+  in a half-known record.
 - Jr and Sr are set aside like titles, so a father and his son are a close match.
 - Particles are set aside if the rest of the name has two full words of three or more letters, or is
   a single word that's full or that long. Otherwise they're compared, as in "José de Sá".

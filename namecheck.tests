@@ -628,3 +628,14 @@ test "ß and þ are one letter in the party's name or the record, and ss is stil
   expect register.answer("Anna Por") == (:possible_conflict, [("Anna Þór", :close)])
   expect register.answer("Hans Rob") == (:clear, [])
 }
+
+test "the limits that README.md gives are as it says" {
+  (new, stored) = each(
+    ("Van Minh Nguyen", "Van T. Nguyen"),
+    ("JA SMITH", "John Smith"),
+    ("Elena Garcia", "Dr. Garcia, M.D."),
+    ("Elena Garcia", "Garcia (upstairs neighbor)"),
+  )
+
+  expect clients([stored]).answer(new) == (:clear, [])
+}
