@@ -208,7 +208,8 @@ fn relies_on_capitals(written: Str) -> Bool {
   if not has_capitals_together(written) { return false }
   if not written.chars.any(letter => unicode.category(letter).label == "Ll") { return false }
 
-  others = split(without_possessives(fold_around_case(written))).map(compound => {
+  cased = join_listed_words(fold_around_case(written))
+  others = split(without_possessives(cased)).map(compound => {
     compound.filter(word => not is_two_capitals(word)).map(word => fold_letters(word))
   })
 
@@ -453,8 +454,8 @@ fn mark_not_available(folded: Str) -> Text {
 
 // Takes the periods out from between three or more single letters that spell a title or a
 // placeholder. Two are likelier to be initials, as J.R. and M.D. are.
-fn join_listed_words(folded: Str) -> Text {
-  letters = folded.char_list()
+fn join_listed_words(text: Str) -> Text {
+  letters = text.char_list()
   var joined = "", start = 0
   while start < letters.size {
     var end = start + 1
@@ -463,14 +464,18 @@ fn join_listed_words(folded: Str) -> Text {
     }
 
     run = Text.from_chars(letters[start..end])
-    word = run.replace(".", "")
     joined.add(
-      if word.size >= 3 and (titles.has(word) or is_placeholder(word)) { word } else { run }
+      if end - start >= 5 and spells_listed_word(run) { run.replace(".", "") } else { run }
     )
     start = end
   }
 
   joined
+}
+
+fn spells_listed_word(dotted: Str) -> Bool {
+  word = fold_letters(dotted.replace(".", ""))
+  titles.has(word) or is_placeholder(word)
 }
 
 // Whether there's a letter here that's a word by itself, or would be without a possessive.

@@ -200,6 +200,10 @@ test "a listed word is read alike with periods in it, whatever is around it" (_r
   }
 }
 
+test "so it is beside a hyphen, when a name is searched for two capitals" {
+  expect Name("Ann An-N.E.E.") == Name("Ann An-NEE.")
+}
+
 test "any other letters with periods are initials" (_run: u32) {
   listed = sim.one_of(titles.union(placeholders).keys())
   word: Text = sim.one_of([
