@@ -1,10 +1,8 @@
 # Notes
 
 ## Open questions
-Each of these can clear a party who may be a former client.
-- Should other characters that fold to two letters count as one, such as ĳ, ﬁ and the Greek ᾳ? They
-  count as two, since names without ß, æ, œ or þ have to match as before. So "Thas" misses "Thĳs".
-- Should Richard Doe be a stand-in, as Richard Roe is? Only Roe was asked for, so it can be cleared.
+- Should a short form such as "Wm." be enough to find a half-known record, once it's in a group? It
+  isn't a full word, so William Okafor is clear against "Wm. Gxxxxx", as he is with no groups.
 
 ## Rules that must always hold
 1. An exact name or recorded alias is always returned, however common it is, even if it has a title
@@ -19,6 +17,11 @@ Each of these can clear a party who may be a former client.
    reported as clear.
 8. A record that says that some of the name is missing is returned to any party who has one of its
    full words.
+9. A complete name is always returned to a party who has that name with any of its words replaced by
+   words that share a group with them.
+10. Adding a group never removes a match, makes one less close, or clears a party who wasn't clear.
+11. Who is returned, and how closely, doesn't depend on the order in which people and groups were
+    added.
 
 ## Other rules
 - A check with no parties is incomplete.
@@ -30,9 +33,9 @@ Each of these can clear a party who may be a former client.
   J.L.L.C. stays initials. So do M.D., a particle (V.A.N.) and D.O.E.
 - When deciding whether a name is complete, a possessive counts as the word itself. So "the owner's
   son" is never cleared automatically, and nor is a company such as Mother's Market.
-- A name has a placeholder if it has Doe with John, Jane or Baby, Roe with one of those or Richard,
-  Does, or a listed description with an s added. Those words still pair. So Novak Brothers is never
-  cleared automatically, but "her bosses" can be.
+- A name has a placeholder if it has Doe or Roe with John, Jane, Richard or Baby, or has Does or a
+  listed description with an s added. Those words still pair. So Novak Brothers is never cleared
+  automatically, but "her bosses" can be.
 - Something is marked as missing by a question mark, an asterisk, two periods or underscores, three
   of any other mark but a comma, an unreadable character or N/A. Marks aren't compared, so "Garcia,
   N/A" is exactly "Garcia". A word of two or more Xs is a placeholder, and three in a row inside a
@@ -52,7 +55,8 @@ Each of these can clear a party who may be a former client.
   parts for matching, but one word when deciding whether a name is complete. It's only a full word
   if one of its parts is, so "Detective-Sergeant Garcia-Lopez" and "M-A Garcia-Lopez" are
   incomplete.
-- Each Han or Hangul character is a word of its own, which only pairs with the same character.
+- Each Han or Hangul character is a word of its own, which only pairs with the same character, or
+  through a group.
 - A repeated word can pair twice. With nothing beside it, as in "Garcia Garcia", it's a one-word
   name.
 - A word with a digit in it (1980, 3rd, 4A) can pair, but isn't a full word. Nor is what looks like
@@ -65,3 +69,9 @@ Each of these can clear a party who may be a former client.
 - Particles are set aside if the rest of the name has two full words of three or more letters, or is
   a single word that's full or that long. Otherwise they're compared, as in "José de Sá".
 - A printed report shows line breaks and control characters in a name as spaces.
+- A group's entry is judged once it's folded, so "Æ" is two letters, and a letter with marks is one.
+  It counts as a placeholder if it would in a name, as "landlord's", "landlords" and "Gxxxxx" do.
+- A slip through a group is between folded words, so there ß, æ, œ and þ are two letters each.
+- Where a part could pair with either of two others, a listed equivalent is worth a little less than
+  any misspelling, and nearly being one a little less than being part of the other. But if a group
+  links any parts of two names, and some pairing makes them close, that pairing is taken.
