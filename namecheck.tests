@@ -477,6 +477,7 @@ test "Jane Roe and her landlords are stand-ins, and not names" {
   name = each(
     "Jane Roe",
     "Roe, Richard",
+    "Richard Doe",
     "John Does 1-10",
     "Does 1 through 10",
     "her landlords",
@@ -496,7 +497,7 @@ test "Roe, Does and plural descriptions still pair as words" {
 
 test "no stand-in is ever clear, in any name, spelling or position" (_run: u32) {
   stand_ins: List<List<Text>> = all_descriptions.map(description => ["{description}s"])
-    + [["Does"], ["case-workers"], ["neighbors'"]]
+    + [["Does"], ["case-workers"], ["neighbors'"], ["Richard", "Doe"]]
     + [["John", "Roe"], ["Jane", "Roe"], ["Richard", "Roe"], ["Baby", "Roe's"]]
 
   for stand_in in stand_ins {
@@ -508,7 +509,7 @@ test "no stand-in is ever clear, in any name, spelling or position" (_run: u32) 
 }
 
 test "a name that only looks like a stand-in can be cleared" {
-  name = each("Richard Doe", "Susan Doe's Diner", "Jane Monroe", "Peter Names", "Peter Novak Sons")
+  name = each("Susan Doe", "Susan Doe's Diner", "Jane Monroe", "Peter Names", "Peter Novak Sons")
   expect outline_of(name) == (:clear, [], [])
 }
 
@@ -635,6 +636,7 @@ test "the limits that README.md gives are as it says" {
     ("JA SMITH", "John Smith"),
     ("Elena Garcia", "Dr. Garcia, M.D."),
     ("Elena Garcia", "Garcia (upstairs neighbor)"),
+    ("Thas Bakker", "Thĳs Bakker"),
   )
 
   expect clients([stored]).answer(new) == (:clear, [])

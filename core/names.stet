@@ -71,8 +71,7 @@ fn is_unknown(word: Str) -> Bool {
 }
 
 // Doe and Roe are real family names, unless they're with one of these.
-const given_with_doe = word_set("john jane baby")
-const given_with_roe = word_set("john jane richard baby")
+const stand_in_given_names = word_set("john jane richard baby")
 
 fn word_set(text: Str) -> Set<Text> { Set.of(text.words().map(word => copy word)) }
 
@@ -292,10 +291,8 @@ fn words_both_ways(compounds: [Compound]) -> List<Text> {
 
 fn has_placeholder(compounds: [Compound]) -> Bool {
   words = words_both_ways(compounds)
-  is_doe = words.has("doe") and words.any(word => given_with_doe.has(word))
-  is_roe = words.has("roe") and words.any(word => given_with_roe.has(word))
-  is_doe
-    or is_roe
+  has_doe_or_roe = words.has("doe") or words.has("roe")
+  (has_doe_or_roe and words.any(word => stand_in_given_names.has(word)))
     or words.any(word => is_unknown(word) or descriptions.has(word) or is_plural_stand_in(word))
 }
 
