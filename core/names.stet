@@ -1,6 +1,6 @@
 // Turns a name as someone typed it into the parts that are compared.
 
-part simple_names, writing, proofs/names
+part group_entries, simple_names, writing, proofs/names
 
 import text_search
 import unicode

@@ -341,3 +341,66 @@ test "the shortcut leaves every listed word to the long way" {
     expect simple_key("Ana {word}") is none
   }
 }
+
+test fault_in {
+  "Bob"        => none
+  " Wm. "      => none
+  "O'Brien"    => none
+  "Doe"        => none
+  "Æ"          => none
+  "Ян"         => none
+  "王"         => none
+  "김"         => none
+  ""           => :not_one_word
+  "Mary Ann"   => :not_one_word
+  "Mary-Ann"   => :not_one_word
+  "Bob Bob"    => :not_one_word
+  "Mr Bob"     => :not_one_word
+  "J.R."       => :not_one_word
+  "王伟"       => :not_one_word
+  "B."         => :single_letter
+  "É"          => :single_letter
+  "Я"          => :single_letter
+  "के"          => :single_letter
+  "Bob2"       => :has_digit
+  "Bob٣"       => :has_digit
+  "Bob²"       => :has_digit
+  "Bob๓"       => :has_digit
+  "7"          => :has_digit
+  "Bobby?"     => :marked_missing
+  "Bob…"       => :marked_missing
+  "Bob, N/A"   => :marked_missing
+  "Mr"         => :listed_word
+  "DOÑA"       => :listed_word
+  "L.L.C."     => :listed_word
+  "Al"         => :listed_word
+  "unknown"    => :listed_word
+  "XX"         => :listed_word
+  "Gxxxxx"     => :listed_word
+  "landlord"   => :listed_word
+  "landlord's" => :listed_word
+  "landlords"  => :listed_word
+  "Bos's"      => :listed_word
+}
+
+test "a group's words are folded, and each is kept once" {
+  expect read_group(["PEPE", "José", "Jose", "Weiß", "Wm."]) == ["jose", "pepe", "weiss", "wm"]
+}
+
+test "a group is refused for its first bad entry, before its words are counted" {
+  expect read_group(["Robert", "Bob", "Al", "Jr"]) fails :bad_entry(BadEntry {
+    entry: "Al",
+    fault: :listed_word,
+  })
+
+  expect read_group(["B."]) fails :bad_entry(BadEntry { entry: "B.", fault: :single_letter })
+  expect read_group(["Robert", "ROBERT"]) fails :too_few_words
+  expect read_group([]) fails :too_few_words
+}
+
+test "any entry that's accepted is a part of a name that has it" (entry: Text) {
+  if fault_in(entry) is not none { return }
+
+  word = Name(entry).key
+  expect Name("Peter de Novak {entry}").parts.has(word) and not is_initial(word)
+}
