@@ -14,18 +14,21 @@ import ./core/id_lists { IdLists, Item }
 import ./core/id_table { IdTable }
 import ./core/index { Hit, NameIndex }
 import ./core/likeness
-import ./core/names { Name, ignores_order, key_for }
+import ./core/names { Name, ignores_order, key_for, read_group }
 import ./core/pairing
 import ./core/report
 import ./core/roles { overall_concern }
 import ./core/words { hash_of }
 
+pub type BadEntry = names.BadEntry
 pub type CaseRole = roles.CaseRole
 pub type Closeness = pairing.Closeness
 pub type Concern = roles.Concern
 pub type Contradiction = roles.Contradiction
+pub type EntryFault = names.EntryFault
 pub type Finding = report.Finding
 pub type Gap = names.Gap
+pub type GroupRefusal = names.GroupRefusal
 pub type IncompleteName = report.IncompleteName
 pub type Likeness = likeness.Likeness
 pub type Match = report.Match
@@ -103,6 +106,12 @@ fn Register.add_name(edit self, written: Str, holder: Holder) {
   claim @keeps_filed(old self)
 
   _ = @holders.add(@index.add(written), holder)
+}
+
+// Lets some words stand for each other in all later checks, as Robert, Bob and Bobby may. Each
+// entry has to be one word. Groups don't chain, so two words only pair if one group has both.
+pub fn Register.add_group(edit self, entries: [Text]) fails GroupRefusal {
+  @index.add_group(read_group(entries))
 }
 
 // Says why a name is too incomplete to check, or returns none if it's complete. An intake form can

@@ -641,3 +641,104 @@ test "the limits that README.md gives are as it says" {
 
   expect clients([stored]).answer(new) == (:clear, [])
 }
+
+fn clients_with(groups: [List<Text>], names: [Str]) -> Register {
+  var register = Register.new()
+  for group in groups { register.add_group(group) }
+  for name in names { register.add(person(name, name, "client")) }
+  register
+}
+
+// The line of the report that explains an opponent's first match.
+fn Register.explanation(self, name: Str) -> Text {
+  "{@finding(opponent(name)).matches[0]}".lines()[1].trim()
+}
+
+test "a group applies to everyone, whether it's added before them, after them or twice" {
+  group: List<Text> = ["Robert", "Bob", "Bobby"]
+  names = ["Robert Smith", "Bobby Smith", "Robert Jones"]
+  expect clients(names).answer("Smyth, BOB") == (:possible_conflict, [("Bobby Smith", :partial)])
+
+  (before, after) = each((0, 1), (1, 0), (1, 1), (0, 2))
+  var register = clients_with(List.filled(before, group), names)
+  for _ in 0..after { register.add_group(group) }
+  expect register.answer("Smyth, BOB")
+    == (:possible_conflict, [("Robert Smith", :close), ("Bobby Smith", :close)])
+  expect register.explanation("Smyth, BOB")
+    == "bob/robert: listed as equivalent, smyth/smith: 1 letter change"
+  expect register.answer("Robert Smith")
+    == (:possible_conflict, [("Robert Smith", :exact), ("Bobby Smith", :close)])
+}
+
+test "groups don't chain" {
+  register =
+    clients_with([["Edward", "Ted", "Ed"], ["Theodore", "Ted"]], ["Edward Novak", "Theodore Novak"])
+  expect register.answer("Ted Novak")
+    == (:possible_conflict, [("Edward Novak", :close), ("Theodore Novak", :close)])
+  expect register.answer("Edward Novak") == (:possible_conflict, [("Edward Novak", :exact)])
+  expect register.answer("Ed Novak") == (:possible_conflict, [("Edward Novak", :close)])
+  expect register.explanation("Ed Novak") == "ed/edward: listed as equivalent, novak/novak: same"
+}
+
+test "a listed equivalent is shown after letter changes and before a fragment, in any script" {
+  register = clients_with(
+    [["Christopher", "Chris"], ["Stephen", "Steven"], ["王", "Wang"], ["伟", "Wei"]],
+    ["Christopher Hall", "Stephen Clark", "王伟"],
+  )
+
+  (new, stored, explanation) = each(
+    ("Chris Hall", "Christopher Hall", "chris/christopher: listed as equivalent, hall/hall: same"),
+    ("Steven Clark", "Stephen Clark", "clark/clark: same, steven/stephen: 2 letter changes"),
+    ("Wei Wang", "王伟", "wang/王: listed as equivalent, wei/伟: listed as equivalent"),
+  )
+
+  expect register.answer(new) == (:possible_conflict, [(stored, :close)])
+  expect register.explanation(new) == explanation
+}
+
+test "a listed equivalent can be the one pair for a one-word name or a half-known record" {
+  register =
+    clients_with([["William", "Bill", "Wm."]], ["William Jones", "Bill Gxxxxx", "W. Novak"])
+  expect register.answer("Bill")
+    == (:possible_conflict, [("William Jones", :partial), ("Bill Gxxxxx", :partial)])
+  expect register.answer("Wm. Jones")
+    == (:possible_conflict, [("William Jones", :close), ("Bill Gxxxxx", :partial)])
+  expect outline(register.finding(opponent(each("Bill", "Wm. Jones")))).2 == [:too_few_words]
+  expect register.answer(each("William Okafor", "Bill Novak"))
+    == (:possible_conflict, [("Bill Gxxxxx", :partial)])
+}
+
+test "a group applies to aliases, on either side" {
+  var register = register_of([person("1", "Luis Ortega", "client", ["Jose Ruiz"])])
+  register.add_group(["José", "PEPE"])
+  finding = register.finding(each(opponent("Pepe Ruiz"), opponent("Carlos Vega", ["Ruiz, Pepe"])))
+  expect outline(finding) == (:possible_conflict, [:close], [])
+  expect finding.matches[0].stored_name == "Jose Ruiz"
+  expect finding.matches[0].pairs[0] == Pair { new: "pepe", stored: "jose", likeness: :equivalent }
+  expect register.answer("Pepe Ortega") == (:clear, [])
+}
+
+test "a group that's refused changes nothing" {
+  var register = clients(["Robert Smith"])
+  expect register.add_group(["Robert", "Bob", "Al", "Jr"]) fails :bad_entry(BadEntry {
+    entry: "Al",
+    fault: :listed_word,
+  })
+
+  for entry in ["Mary Ann", "Mary-Ann", "", "B.", "Bob2", "Bobby?", "Mr", "unknown", "landlord"] {
+    var refused: Text? = none
+    register.add_group(["Robert", "Bob", entry]) catch :bad_entry(bad) { refused = bad.entry }
+    expect refused == entry
+  }
+
+  expect register.add_group(["Robert", "ROBERT"]) fails :too_few_words
+  expect register.add_group([]) fails :too_few_words
+  expect register.answer(each("Bob Smith", "Susan Doe")) == (:clear, [])
+  expect outline(register.finding(opponent("Richard Doe"))) == (:incomplete, [], [:placeholder])
+}
+
+test "a refusal says what's wrong" {
+  expect "{GroupRefusal.bad_entry(BadEntry { entry: "B.", fault: :single_letter })}"
+    == "a group can't have \"B.\": it's a single letter"
+  expect "{GroupRefusal.too_few_words}" == "the group has fewer than two different words"
+}

@@ -3,6 +3,7 @@
 
 part proofs/index
 
+import ./groups { Groups }
 import ./id_table { IdTable }
 import ./likeness { Likeness, Similar }
 import ./name_parts { NameParts }
@@ -32,6 +33,7 @@ pub type NameIndex {
   parts: NameParts = NameParts.new(),
   vocabulary: Vocabulary = Vocabulary.new(),
   postings: Postings = Postings.new(),
+  groups: Groups = Groups.new(),
   pub readonly keys: ProofOnly<List<List<u8>>> = proof_only([]),  // By NameId.
   writings: ProofOnly<List<Writing>> = proof_only([]),            // By NameId.
 }
@@ -312,6 +314,9 @@ fn file_unfolded(
   forms
 }
 
+// `words` are as `read_group` gives them.
+pub fn NameIndex.add_group(edit self, words: [Text]) { @groups.add(words) }
+
 // Returns every stored name that matches, in the order in which they were added.
 pub fn NameIndex.search(self, name: Name) -> List<Hit> {
   claim every id, key in @keys {
@@ -387,7 +392,7 @@ fn NameIndex.candidates(self, query: Query) -> List<NameId> {
 }
 
 fn NameIndex.inexact_hits(self, new_parts: [Text], writing: Writing, exact: [NameId]) -> List<Hit> {
-  query = Query(new_parts, @vocabulary, unfolded_parts(new_parts, writing))
+  query = Query(new_parts, @vocabulary, @groups, unfolded_parts(new_parts, writing))
   candidates = @candidates(query)
 
   // Reading them all first lets the waits for memory overlap.

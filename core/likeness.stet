@@ -7,6 +7,7 @@ import ./words { Word }
 pub type Likeness =
   | same
   | misspelled(Int)  // This holds the edit distance.
+  | equivalent  // One of the office's groups has both.
   | fragment  // One starts or ends the other, as with Chris and Christopher, or Cruz and Delacruz.
   | initial  // One or two letters start the other. That only supports a match, and can't make one.
 
@@ -15,6 +16,7 @@ Likeness is Shown {
     match self {
       :same => "same"
       :misspelled(edits) => edits.with_noun("letter change", "letter changes")
+      :equivalent => "listed as equivalent"
       :fragment => "one is part of the other"
       :initial => "initial"
     }
@@ -24,6 +26,7 @@ Likeness is Shown {
 // A likeness as one number, which is lower if it's closer. Any other value is an edit distance.
 pub type Grade = u32
 
+pub const equivalent_grade: Grade = u32.max_value() - 2
 pub const fragment_grade: Grade = u32.max_value() - 1
 pub const initial_grade: Grade = u32.max_value()
 
@@ -32,8 +35,9 @@ pub data Similar { word: Word, number: u32, grade: Grade }
 
 pub fn likeness_of(grade: Grade) -> Likeness {
   if grade == 0 { return :same }
-  if grade == initial_grade { return :initial }
-  if grade == fragment_grade { :fragment } else { :misspelled(grade) }
+  if grade < equivalent_grade { return :misspelled(grade) }
+  if grade == equivalent_grade { return :equivalent }
+  if grade == fragment_grade { :fragment } else { :initial }
 }
 
 pub const min_fragment_letters = edge_letters

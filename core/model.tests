@@ -72,6 +72,7 @@ fn cost(likeness: Likeness?) -> u32 {
   match likeness {
     some(:same) => 0
     some(:misspelled(edits)) => 10 * u32(min(edits, 15))
+    some(:equivalent) => 160
     some(:fragment) => 200
     some(:initial) => 700
     none => 1000

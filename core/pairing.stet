@@ -24,9 +24,11 @@ pub fn closeness_of(pairs: [Link], new_count: Size, stored_count: Size) -> Close
   if pairs.size < pairs_needed(shorter) { return none }
   if pairs.all(pair => pair.likeness is :initial) { return none }
 
-  whole_words = pairs.count(pair => pair.likeness is :same | :misspelled(_))
+  whole_words = pairs.count(pair => joins_whole_words(pair))
   if whole_words >= 2 and whole_words == shorter { :close } else { :partial }
 }
+
+fn joins_whole_words(link: Link) -> Bool { link.likeness is :same | :misspelled(_) | :equivalent }
 
 const top_score: u32 = 1000
 
@@ -36,6 +38,7 @@ fn score(likeness: Likeness) -> u32 {
   match likeness {
     :same => top_score
     :misspelled(edits) => top_score - 10 * u32(min(edits, 15))
+    :equivalent => 840
     :fragment => 800
     :initial => 300
   }

@@ -1,6 +1,7 @@
 // A new name, with all that's needed to link its parts to those of any stored name.
 
 import ./distance { plain_distance }
+import ./groups { Groups }
 import ./likeness { Grade, Similar, is_slip, likeness_of }
 import ./names { Unfolded, has_ligature }
 import ./pairing { Link }
@@ -26,23 +27,27 @@ type Clues { slots: List<Clue>, more: List<Clue> = [] }
 // `next` is one more than a position in `more`, or 0 at the end of a chain.
 data Clue { word: Word = 0, part: u32 = 0, grade: Grade = 0, next: u32 = 0 }
 
-fn Clues.new(similar: [List<Similar>]) -> Clues {
-  count = similar.sum(alike => alike.size)
-  var clues = Clues { slots: List.filled(2 << u64(count).bit_width(), Clue {}) }
-  for part, alike in similar {
-    for one in alike {
-      at = clues.slot_of(one.word)
-      var clue = Clue { word: one.word, part: u32(part), grade: one.grade }
-      if clues.slots[at].word != 0 {
-        clues.more.push(clues.slots[at])
-        clue.next = u32(clues.more.size)
-      }
+fn Clues.new(capacity: Size) -> Clues {
+  Clues { slots: List.filled(2 << u64(capacity).bit_width(), Clue {}) }
+}
 
-      clues.slots[at] = clue
+// One part's words have to be added before the next's. If it has this word already, that keeps the
+// closer of the two grades, and the result is false.
+inline fn Clues.add(edit self, part: Size, one: Similar) -> Bool {
+  edit slot = @slots[@slot_of(one.word)]
+  var clue = Clue { word: one.word, part: u32(part), grade: one.grade }
+  if slot.word != 0 {
+    if slot.part == part {
+      slot.grade = min(slot.grade, one.grade)
+      return false
     }
+
+    @more.push(slot)
+    clue.next = u32(@more.size)
   }
 
-  clues
+  slot = clue
+  true
 }
 
 // Returns the slot that has this word, or the empty one that would.
@@ -68,7 +73,12 @@ pub spec fn Query.is_from(self, vocabulary: Vocabulary) -> Bool {
     and every part, text in @texts { vocabulary.has_all_near(text, @similar[part]) }
 }
 
-pub fn Query.new(texts: [Text], vocabulary: Vocabulary, unfolded: [Unfolded] = []) -> Query {
+pub fn Query.new(
+  texts: [Text],
+  vocabulary: Vocabulary,
+  groups: Groups,
+  unfolded: [Unfolded] = [],
+) -> Query {
   from texts
 
   require texts.all(text => not text.is_empty())
@@ -76,7 +86,14 @@ pub fn Query.new(texts: [Text], vocabulary: Vocabulary, unfolded: [Unfolded] = [
 
   parts = texts.map(text => pack(text) else irregular(text, 0))
   var similar = texts.map(text => vocabulary.similar_to(text))
-  clues = Clues(similar)
+  grouped = texts.map(text => groups.similar_to(text, vocabulary))
+  var clues = Clues(similar.sum(alike => alike.size) + grouped.sum(alike => alike.size))
+  for part in 0..texts.size {
+    for one in similar[part] { _ = clues.add(part, one) }
+    for one in grouped[part] {
+      if clues.add(part, one) { similar[part].push(one) }
+    }
+  }
 
   var slips = Map<Word, List<Size>>()
   for part, alike in similar {

@@ -12,7 +12,7 @@ fn likeness(part: Str, stored: Str) -> Likeness? {
   var vocabulary = Vocabulary.new()
   entry = vocabulary.add(stored)
   parts: List<Text> = [part]
-  Query(parts, vocabulary).likeness_to(entry.word, vocabulary)
+  Query(parts, vocabulary, Groups()).likeness_to(entry.word, vocabulary)
 }
 
 test likeness {
@@ -47,7 +47,7 @@ test "all short words are alike just as the plain version says" {
   entries = words.map(word => vocabulary.add(word))
 
   for at, part in words {
-    query = Query(words[at..=at], vocabulary)
+    query = Query(words[at..=at], vocabulary, Groups())
     for id, stored in words {
       expect query.likeness_to(entries[id].word, vocabulary).map(found => "{found}")
         == plain_likeness(part, stored)

@@ -81,6 +81,15 @@ pub fn Vocabulary.add_regular(edit self, word: Word) -> Entry {
   Entry { word, number }
 }
 
+pub fn Vocabulary.find(self, text: Str) -> Entry? {
+  if pack(text) is some(word) {
+    return Entry { word, number: try @shelves[section_of(word)].find(word) }
+  }
+
+  number = try @lexicon(irregular_section(text)).find(text)
+  Entry { word: irregular(text, number), number }
+}
+
 // Starts to load what adding or finding a regular word will need.
 pub fn Vocabulary.prefetch(self, word: Word) { @shelves[section_of(word)].prefetch(word) }
 
