@@ -742,3 +742,52 @@ test "a refusal says what's wrong" {
     == "a group can't have \"B.\": it's a single letter"
   expect "{GroupRefusal.too_few_words}" == "the group has fewer than two different words"
 }
+
+test "one slip from a group's word of five or more letters is nearly a listed equivalent" {
+  register = clients_with(
+    [["Robert", "Bob"], ["James", "Jim"], ["Margaret", "Peggy"]],
+    ["Robret Smith", "James Hill", "Margaret Okafor", "Margret Okafor"],
+  )
+
+  expect register.answer("Bob Smith") == (:possible_conflict, [("Robret Smith", :partial)])
+  expect register.explanation("Bob Smith")
+    == "bob/robret: nearly a listed equivalent, smith/smith: same"
+  expect register.finding(opponent("Bob Smith")).matches[0].pairs[0].likeness == :near_equivalent
+  expect register.answer("Pegy Okafor") == (:possible_conflict, [("Margaret Okafor", :partial)])
+  expect register.answer("Tim Hill") == (:clear, [])
+}
+
+// How two given names pair, if the only group has the words of `group`.
+fn likeness_with(group: Str, new: Str, stored: Str) -> Likeness? {
+  register = clients_with([group.words().map(word => copy word)], ["{stored} Okafor"])
+  found = try register.finding(opponent("{new} Okafor")).matches.first()
+  found.pairs.first_where(pair => pair.new != "okafor")?.likeness
+}
+
+test likeness_with {
+  "Robert Bob", "Robert", "Robret"           => :misspelled(2)
+  "Weiss Weib", "Weib", "Weiß"               => :misspelled(2)
+  "Christopher Chris", "Chris", "Christophe" => :fragment
+  "Edward Ed", "Ed", "Edwrd"                 => :near_equivalent
+  "Robert Bob", "Bob", "Rob3rt"              => :near_equivalent
+  "Александр Шура", "Алексанрд", "Шура"      => :near_equivalent
+  "Wolfeschlegel Bob", "Bob", "Wolfeschlege" => :near_equivalent
+  "Zhang 张", "张", "Zhamg"                  => :near_equivalent
+  "Weiß Blanco", "Blanco", "Weiß"            => :equivalent
+  "Weiß Blanco", "Blanco", "Weis"            => :near_equivalent
+  "Weiß Blanco", "Blanco", "Weib"            => none
+  "Weise Blanco", "Blanco", "Weiße"          => :near_equivalent
+  "Weide Blanco", "Blanco", "Weiße"          => none
+  "Иван Ваня", "Ваня", "Иваг"                => none
+  "Robert Bob", "Bob", "Rupert"              => none
+  "Robert Bob", "Bob", "Robertson"           => none
+  "Robert Bob", "Bob", "Bert"                => none
+  "Robert Bob", "Bob", "R."                  => none
+  "Robert Bob", "Ro", "Bob"                  => none
+}
+
+test "a slip through a group can be the one pair too" {
+  (new, stored) = each(("Bob", "Robret Smith"), ("Robret Smith", "Bob"), ("Bob Li", "Robret Gxxx"))
+  expect clients_with([["Robert", "Bob"]], [stored]).answer(new)
+    == (:possible_conflict, [(stored, :partial)])
+}

@@ -1,22 +1,30 @@
 // An office's groups of words that may stand for each other, and the search for the stored words
 // that they link to a part of a new name.
 
-import ./likeness { Grade, Similar, equivalent_grade }
+import ./likeness { Grade, Similar, equivalent_grade, near_equivalent_grade }
+import ./slip_lists { SlipLists }
 import ./vocabulary { Entry, Vocabulary }
 
 pub type Groups {
   groups: List<List<Text>> = [],
   by_word: Map<Text, List<Size>> = Map(),  // The positions of the groups that have each word.
+  slips: SlipLists = SlipLists.new(),
 }
 
 pub fn Groups.new() -> Groups { Groups {} }
 
 // `words` are as `read_group` gives them.
-pub fn Groups.add(edit self, words: [Text]) {
+pub fn Groups.add(edit self, words: [Text], vocabulary: Vocabulary) {
   if @by_word.get(words[0]) is some(known) and known.any(at => @groups[at] == words) { return }
 
   for word in words { @by_word.get_or_insert(word, []).push(@groups.size) }
   @groups.push(words)
+  for word in words { @slips.add_listed(word, vocabulary) }
+}
+
+// This has to be called for each word that the vocabulary gains.
+pub fn Groups.add_stored(edit self, entry: Entry, vocabulary: Vocabulary) {
+  @slips.add_stored(entry, vocabulary)
 }
 
 // Returns each other word that shares a group with this one, once for each such group.
@@ -27,11 +35,22 @@ fn Groups.equivalents_of(self, word: Str) -> List<Text> {
 
 // Returns the stored words that a group links to `part`. One may come several times.
 pub fn Groups.similar_to(self, part: Str, vocabulary: Vocabulary) -> List<Similar> {
-  @stored_equivalents(part, vocabulary).map(entry => graded(entry, equivalent_grade))
-}
+  var found = List<Similar>()
+  if @groups.is_empty() { return found }
 
-fn Groups.stored_equivalents(self, word: Str, vocabulary: Vocabulary) -> List<Entry> {
-  @equivalents_of(word).filter_map(other => vocabulary.find(other))
+  for other in @equivalents_of(part) {
+    if vocabulary.find(other) is some(entry) { found.push(graded(entry, equivalent_grade)) }
+    for entry in @slips.stored_near(other) { found.push(graded(entry, near_equivalent_grade)) }
+  }
+
+  // If the slip is in the new part, the stored word can't have one too.
+  for listed in @slips.listed_near(part) {
+    for other in @equivalents_of(listed) {
+      if vocabulary.find(other) is some(entry) { found.push(graded(entry, near_equivalent_grade)) }
+    }
+  }
+
+  found
 }
 
 fn graded(entry: Entry, grade: Grade) -> Similar {

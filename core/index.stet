@@ -210,11 +210,12 @@ fn NameIndex.add_other(edit self, key: Str, texts: [Text], writing: Writing) -> 
     invariant not is_enough
       or every word in parts[..at] { is_findable(@vocabulary, @postings, id, [word], 0) }
 
-    file(edit @vocabulary, edit @postings, entry, id, outline, is_enough)
+    file(edit @vocabulary, edit @postings, edit @groups, entry, id, outline, is_enough)
   }
 
   unfolded = unfolded_parts(texts, writing)
-  forms = file_unfolded(edit @vocabulary, edit @postings, unfolded, id, parts, is_enough)
+  forms =
+    file_unfolded(edit @vocabulary, edit @postings, edit @groups, unfolded, id, parts, is_enough)
 
   _ = @number(parts, key, writing)
   if is_enough { @half_known.add(id) }
@@ -235,7 +236,7 @@ fn NameIndex.add_simple(edit self, parts: [Word]) -> NameId {
     invariant every done in 0..at { is_findable(@vocabulary, @postings, id, parts, done) }
 
     entry = @vocabulary.add_regular(word)
-    file(edit @vocabulary, edit @postings, entry, id, outline)
+    file(edit @vocabulary, edit @postings, edit @groups, entry, id, outline)
   }
 
   @number(parts, other_key: none, writing: Writing {})
@@ -271,6 +272,7 @@ const names_per_preparation = 64
 fn file(
   edit vocabulary: Vocabulary,
   edit postings: Postings,
+  edit groups: Groups,
   part: Entry,
   id: NameId,
   outline: Outline,
@@ -288,6 +290,7 @@ fn file(
   }
 
   names = postings.add(part, id, outline, is_enough)
+  if names == 1 { groups.add_stored(part, vocabulary) }
   if names % names_per_preparation == 0 { vocabulary.prepare(part.word) }
 }
 
@@ -295,6 +298,7 @@ fn file(
 fn file_unfolded(
   edit vocabulary: Vocabulary,
   edit postings: Postings,
+  edit groups: Groups,
   unfolded: [Unfolded],
   id: NameId,
   parts: [Word],
@@ -307,7 +311,7 @@ fn file_unfolded(
     entry = vocabulary.add(part.text)
     var words = copy parts
     words[part.at] = entry.word
-    file(edit vocabulary, edit postings, entry, id, Outline(words), is_enough)
+    file(edit vocabulary, edit postings, edit groups, entry, id, Outline(words), is_enough)
     forms.push(Form { at: part.at, word: entry.word })
   }
 
@@ -315,7 +319,7 @@ fn file_unfolded(
 }
 
 // `words` are as `read_group` gives them.
-pub fn NameIndex.add_group(edit self, words: [Text]) { @groups.add(words) }
+pub fn NameIndex.add_group(edit self, words: [Text]) { @groups.add(words, @vocabulary) }
 
 // Returns every stored name that matches, in the order in which they were added.
 pub fn NameIndex.search(self, name: Name) -> List<Hit> {

@@ -9,6 +9,7 @@ pub type Likeness =
   | misspelled(Int)  // This holds the edit distance.
   | equivalent  // One of the office's groups has both.
   | fragment  // One starts or ends the other, as with Chris and Christopher, or Cruz and Delacruz.
+  | near_equivalent  // One is in a group, and the other is one slip from another of its words.
   | initial  // One or two letters start the other. That only supports a match, and can't make one.
 
 Likeness is Shown {
@@ -18,6 +19,7 @@ Likeness is Shown {
       :misspelled(edits) => edits.with_noun("letter change", "letter changes")
       :equivalent => "listed as equivalent"
       :fragment => "one is part of the other"
+      :near_equivalent => "nearly a listed equivalent"
       :initial => "initial"
     }
   }
@@ -26,8 +28,9 @@ Likeness is Shown {
 // A likeness as one number, which is lower if it's closer. Any other value is an edit distance.
 pub type Grade = u32
 
-pub const equivalent_grade: Grade = u32.max_value() - 2
-pub const fragment_grade: Grade = u32.max_value() - 1
+pub const equivalent_grade: Grade = u32.max_value() - 3
+pub const fragment_grade: Grade = u32.max_value() - 2
+pub const near_equivalent_grade: Grade = u32.max_value() - 1
 pub const initial_grade: Grade = u32.max_value()
 
 // A stored word that's like a new one, and its number in its section.
@@ -37,7 +40,8 @@ pub fn likeness_of(grade: Grade) -> Likeness {
   if grade == 0 { return :same }
   if grade < equivalent_grade { return :misspelled(grade) }
   if grade == equivalent_grade { return :equivalent }
-  if grade == fragment_grade { :fragment } else { :initial }
+  if grade == fragment_grade { return :fragment }
+  if grade == near_equivalent_grade { :near_equivalent } else { :initial }
 }
 
 pub const min_fragment_letters = edge_letters
@@ -63,17 +67,20 @@ pub spec fn few_edits(a: [Char], b: [Char]) -> Int? {
 // Two letters that changed places are two edits apart, which is more than a short word is allowed.
 pub fn needs_transpositions(length: Int) -> Bool { allowed_edits(length, length) < 2 }
 
-// Whether one wrong, missing, extra or transposed letter is all that's between two similar words.
+// Whether one wrong, missing, extra or transposed letter is all that's between two words.
+pub fn are_one_slip_apart(a: [Char], b: [Char]) -> Bool {
+  at = a.common_prefix(b).size
+  if a.size > b.size { return a[at + 1..] == b[at..] }
+  if a.size < b.size { return a[at..] == b[at + 1..] }
+  if at == a.size { return false }
+
+  a[at + 1..] == b[at + 1..]
+    or (a[at] == b[at + 1] and a[at + 1] == b[at] and a[at + 2..] == b[at + 2..])
+}
+
+// The same for two similar words, whose grade usually settles it.
 pub fn is_slip(word: Str, other: Str, grade: Grade) -> Bool {
-  if grade != 2 { return grade == 1 }
-
-  var letters = word.char_list()
-  others = other.char_list()
-  at = letters.common_prefix(others).size
-  if at + 1 >= letters.size { return false }
-
-  letters.swap(at, at + 1)
-  letters == others
+  grade == 1 or (grade == 2 and are_one_slip_apart(word.char_list(), other.char_list()))
 }
 
 // Returns the stored words that are the same as `part`, misspellings or fragments, each with the

@@ -74,6 +74,7 @@ fn cost(likeness: Likeness?) -> u32 {
     some(:misspelled(edits)) => 10 * u32(min(edits, 15))
     some(:equivalent) => 160
     some(:fragment) => 200
+    some(:near_equivalent) => 210
     some(:initial) => 700
     none => 1000
   }

@@ -40,6 +40,7 @@ fn score(likeness: Likeness) -> u32 {
     :misspelled(edits) => top_score - 10 * u32(min(edits, 15))
     :equivalent => 840
     :fragment => 800
+    :near_equivalent => 790
     :initial => 300
   }
 }

@@ -29,6 +29,10 @@ fn is_transposed(a: [Char], b: [Char]) -> Bool {
   a.size == b.size and (any i in 1..a.size { a[..i - 1] + [a[i], a[i - 1]] + a[i + 1..] == b })
 }
 
+pub fn plain_is_slip(a: Str, b: Str) -> Bool {
+  plain_distance(a, b) == 1 or (a != b and is_transposed(a.char_list(), b.char_list()))
+}
+
 // A part, and each way in which a name writes it with ß, æ, œ or þ.
 fn plain_forms(part: Str, name: Name) -> List<Text> {
   [copy part] + name.writing.ligature_words.filter(word => {
@@ -43,8 +47,7 @@ pub fn plain_likeness_in(new: Name, part: Str, stored: Name, other: Str) -> Text
   }
 
   is_slip = plain_forms(part, new).any(a => plain_forms(other, stored).any(b => {
-    min(a.char_count(), b.char_count()) >= 2
-      and (plain_distance(a, b) == 1 or is_transposed(a.char_list(), b.char_list()))
+    min(a.char_count(), b.char_count()) >= 2 and plain_is_slip(a, b)
   }))
 
   if not is_slip { return plain_likeness(part, other) }
