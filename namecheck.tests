@@ -791,3 +791,8 @@ test "a slip through a group can be the one pair too" {
   expect clients_with([["Robert", "Bob"]], [stored]).answer(new)
     == (:possible_conflict, [(stored, :partial)])
 }
+
+test "a name is close if groups pair all of it, even where another pairing is worth more" {
+  register = clients_with([["Jack", "John"], ["Jack", "Johnathan"]], ["Jack Johnathan"])
+  expect register.answer("John Jack") == (:possible_conflict, [("Jack Johnathan", :close)])
+}

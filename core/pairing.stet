@@ -48,9 +48,17 @@ fn score(likeness: Likeness) -> u32 {
 // Keeps the links with the highest total score that use no part twice, in the order of their new
 // parts. Taking the best link first wouldn't do, since it may use up the only partner of another
 // part. No two of `links` may join the same two parts.
+//
+// If some link goes through a group, a pairing that's close comes before any that isn't. Otherwise
+// adding a group could raise a partial pairing's score above that of a close one.
 pub fn keep_best_pairs(edit links: List<Link>, new_count: Size, stored_count: Size) {
-  if not are_separate(links) and not keep_clear_winners(edit links) {
-    keep_assigned(edit links, new_count, stored_count)
+  if not are_separate(links) {
+    if links.any(link => link.likeness is :equivalent | :near_equivalent)
+        and best_close_pairs(links, new_count, stored_count) is some(pairs) {
+      links = pairs
+    } else if not keep_clear_winners(edit links) {
+      keep_assigned(edit links, new_count, stored_count)
+    }
   }
 
   for sorted in 1..links.size {
@@ -59,6 +67,17 @@ pub fn keep_best_pairs(edit links: List<Link>, new_count: Size, stored_count: Si
       links.swap(at, at + 1)
     }
   }
+}
+
+// Returns none if no pairing is close.
+fn best_close_pairs(links: [Link], new_count: Size, stored_count: Size) -> List<Link>? {
+  shorter = min(new_count, stored_count)
+  var pairs = links.filter(link => joins_whole_words(link))
+  if pairs.size < shorter { return none }
+
+  // No gain in the other scores can make up for a part that's left out.
+  keep_assigned(edit pairs, new_count, stored_count, unpaired_cost: top_score * u32(shorter))
+  if closeness_of(pairs, new_count, stored_count) == :close { pairs } else { none }
 }
 
 fn are_rivals(one: Link, other: Link) -> Bool {
@@ -114,10 +133,15 @@ fn clear_winner(links: [Link], left: u32) -> (Size, u32)? {
   none
 }
 
-fn keep_assigned(edit links: List<Link>, new_count: Size, stored_count: Size) {
-  var costs = List.filled(new_count * stored_count, top_score)
+fn keep_assigned(
+  edit links: List<Link>,
+  new_count: Size,
+  stored_count: Size,
+  unpaired_cost: u32 = top_score,
+) {
+  var costs = List.filled(new_count * stored_count, unpaired_cost)
   for link in links {
-    costs[link.new * stored_count + link.stored] -= score(link.likeness)
+    costs[link.new * stored_count + link.stored] = top_score - score(link.likeness)
   }
 
   partners = graph.min_cost_assignment(new_count, stored_count, costs)

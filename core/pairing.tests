@@ -69,3 +69,21 @@ test "the pairing is the best one, and matches if any pairing would" (_run: u32)
     expect (closeness_of(pairs, new_count, stored_count) is not none) == could_match
   }
 }
+
+// Each new part is a misspelling of the stored one beside it, and the same as the next.
+test "a link through a group doesn't spoil a close pairing" {
+  (count, edits, added) =
+    each((2, 15, link(1, 0, :near_equivalent)), (4, 6, link(3, 0, :near_equivalent)))
+
+  var links = List.filled_by(count, at => link(at, at, :misspelled(edits)))
+    + List.filled_by(count - 1, at => link(at, at + 1, :same))
+  expect closeness_of(best_pairs(links, count, count), count, count) == :close
+  links.push(added)
+  expect closeness_of(best_pairs(links, count, count), count, count) == :close
+}
+
+test "seven listed equivalents are taken over six parts that are the same" {
+  equivalents = List.filled_by(7, at => link(at, at, :equivalent))
+  same = List.filled_by(6, at => link(at, at + 1, :same))
+  expect best_pairs(equivalents + same, 7, 7) == equivalents
+}
