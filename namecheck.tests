@@ -168,7 +168,7 @@ test "a check agrees with going through the register by hand" (_run: u32) {
 }
 
 // The plain version of a party's matches, with all of their details and in their order.
-fn plain_matches(people: [Person], party: Party) -> List<Match> {
+fn plain_matches(people: [Person], party: Party, groups: [List<Text>] = []) -> List<Match> {
   // Names are visited in the order in which they first appear in the register.
   var holders = Map<(Text, Writing), List<(Int, Text)>>()
   for at, one in people {
@@ -181,7 +181,7 @@ fn plain_matches(people: [Person], party: Party) -> List<Match> {
   var closest = Map<Int, Match>()
   for new_name in [party.name] + party.aliases {
     for _, with_this_name in holders {
-      compared = plain_compare(Name(new_name), Name(with_this_name[0].1)) else continue
+      compared = plain_compare(Name(new_name), Name(with_this_name[0].1), groups) else continue
       for (at, stored_name) in with_this_name {
         if closest.get(at) is some(found) and Int(found.closeness) <= Int(compared.closeness) {
           continue
@@ -795,4 +795,110 @@ test "a slip through a group can be the one pair too" {
 test "a name is close if groups pair all of it, even where another pairing is worth more" {
   register = clients_with([["Jack", "John"], ["Jack", "Johnathan"]], ["Jack Johnathan"])
   expect register.answer("John Jack") == (:possible_conflict, [("Jack Johnathan", :close)])
+}
+
+// People, a party and groups that are all drawn from the same few words. Those of the groups are
+// folded.
+data Office { people: List<Person>, party: Party, groups: List<List<Text>> }
+
+fn any_office() -> Office {
+  spellings = if Sim.below(2) == 0 {
+    any_similar_names(8) + any_similar_names(8)
+  } else {
+    List.filled_by(16, _ => any_marked_name())
+  }
+
+  Office {
+    people: List.filled_by(Sim.below(20), id => Person {
+      ..any_person(id),
+      name: sim.one_of(spellings),
+      aliases: List.filled_by(Sim.below(2), _ => sim.one_of(spellings)),
+    }),
+    party: opponent(
+      sim.one_of(spellings),
+      List.filled_by(Sim.below(2), _ => sim.one_of(spellings)),
+    ),
+    groups: any_groups(spellings),
+  }
+}
+
+fn any_groups(spellings: [Text]) -> List<List<Text>> {
+  words = Name(spellings.join(" ")).key.words().map(word => copy word)
+  drawn = List.filled_by(12, _ => List.filled_by(2 + Sim.below(3), _ => sim.one_of(words)))
+  drawn.filter(group => {
+    _ = read_group(group) catch _ { return false }
+    true
+  })
+}
+
+// Adds the people in order, and each group at any point among them.
+fn Office.register(self) -> Register {
+  points = @groups.map(_ => Sim.below(@people.size + 1))
+  var register = Register.new()
+  for count in 0..=@people.size {
+    for at, group in @groups {
+      if points[at] == count { register.add_group(group) }
+    }
+
+    if @people.get(count) is some(one) { register.add(one) }
+  }
+
+  register
+}
+
+test "with groups too, every detail of the matches is as the plain version has it" (_run: u32) {
+  set_time_limit(120s)
+  office = any_office()
+  matches = office.register().finding(office.party).matches
+  expect matches == plain_matches(office.people, office.party, office.groups)
+
+  new_names = ([office.party.name] + office.party.aliases).map(written => Name(written))
+  met = office.people.filter(one => ([one.name] + one.aliases).any(written => {
+    new_names.any(new => plain_names_match(new, Name(written), office.groups))
+  }))
+
+  expect matches.map(found => found.person_id).sorted() == met.map(one => one.id).sorted()
+}
+
+fn closeness_by_id(finding: Finding) -> Map<Text, Closeness> {
+  Map.of(finding.matches, found => (found.person_id, found.closeness))
+}
+
+test "adding a group loses no match, makes none less close and clears nobody" (_run: u32) {
+  office = any_office()
+  var register = register_of(office.people)
+  for group in office.groups {
+    before = register.finding(office.party)
+    register.add_group(group)
+    after = register.finding(office.party)
+    for id, closeness in closeness_by_id(before) {
+      expect closeness_by_id(after).get(id) is some(now) and Int(now) <= Int(closeness)
+    }
+
+    expect before.verdict() == :clear or after.verdict() != :clear
+    expect after.incomplete_names == before.incomplete_names
+  }
+}
+
+test "the order of people and groups doesn't change who is returned, or how closely" (seed: u32) {
+  var rng = random.new(seed), office = any_office()
+  before = closeness_by_id(office.register().finding(office.party))
+  rng.shuffle(edit office.people)
+  rng.shuffle(edit office.groups)
+  for edit group in office.groups { rng.shuffle(edit group) }
+  expect closeness_by_id(office.register().finding(office.party)) == before
+}
+
+test "a complete name is found with any of its words replaced through groups" (_run: u32) {
+  names = any_similar_names(4) + List.filled_by(8, _ => any_marked_name())
+  groups = any_groups(names + ["Wm JJ Bo 伟 Doe Jane"])
+  people = names.map(name => person(name, name, "client"))
+  register = Office { people, party: opponent(""), groups }.register()
+  for name in names.filter(one => gap_in(one) is none) {
+    replaced = name.words().map(word => {
+      sim.one_of([copy word] + groups.filter(group => group.has(Name(word).key)).flatten())
+    })
+
+    expect closeness_by_id(register.finding(opponent(replaced.join(" ")))).has(name)
+  }
 }

@@ -40,8 +40,33 @@ fn plain_forms(part: Str, name: Name) -> List<Text> {
   })
 }
 
+// How the parts of two names are alike with an office's groups, whose words are folded.
+pub fn plain_likeness_with(
+  groups: [List<Text>],
+  new: Name,
+  part: Str,
+  stored: Name,
+  other: Str,
+) -> Text? {
+  direct = plain_likeness_in(new, part, stored, other)
+  if direct is not none and direct != "one is part of the other" and direct != "initial" {
+    return direct
+  }
+
+  if groups.any(group => group.has(part) and group.has(other)) { return "listed as equivalent" }
+  if direct == "one is part of the other" { return direct }
+
+  is_near = groups.any(group => group.any(word => {
+    word.char_count() >= 5
+      and ((group.has(part) and plain_is_slip(other, word))
+        or (group.has(other) and plain_is_slip(part, word)))
+  }))
+
+  if is_near { "nearly a listed equivalent" } else { direct }
+}
+
 // How the parts of two names are alike, given how those names are written.
-pub fn plain_likeness_in(new: Name, part: Str, stored: Name, other: Str) -> Text? {
+fn plain_likeness_in(new: Name, part: Str, stored: Name, other: Str) -> Text? {
   if part == other or (new.writing.is_plain() and stored.writing.is_plain()) {
     return plain_likeness(part, other)
   }
@@ -61,20 +86,22 @@ pub fn plain_is_half_known(stored: Name) -> Bool {
 }
 
 // Whether two names match, by trying every way to choose the pairs.
-pub fn plain_names_match(new_name: Name, stored_name: Name) -> Bool {
+pub fn plain_names_match(new_name: Name, stored_name: Name, groups: [List<Text>] = []) -> Bool {
   if new_name.key == stored_name.key { return true }
 
   (new, stored) = (new_name.parts, stored_name.parts)
   for i, a in new {
     for j, b in stored {
-      likeness = plain_likeness_in(new_name, a, stored_name, b) else continue
+      likeness = plain_likeness_with(groups, new_name, a, stored_name, b) else continue
       if likeness == "initial" { continue }
       if new.size == 1 or stored.size == 1 { return true }
       if is_full_word(b) and plain_is_half_known(stored_name) { return true }
 
       for k, c in new {
         for l, d in stored {
-          if k != i and l != j and plain_likeness_in(new_name, c, stored_name, d) is not none {
+          if k != i
+              and l != j
+              and plain_likeness_with(groups, new_name, c, stored_name, d) is not none {
             return true
           }
         }
