@@ -18,6 +18,7 @@ import ./core/names { Name, ignores_order, key_for, read_group }
 import ./core/pairing
 import ./core/report
 import ./core/roles { overall_concern }
+import ./core/starter { starter_groups }
 import ./core/words { hash_of }
 
 pub type BadEntry = names.BadEntry
@@ -112,6 +113,13 @@ fn Register.add_name(edit self, written: Str, holder: Holder) {
 // entry has to be one word. Groups don't chain, so two words only pair if one group has both.
 pub fn Register.add_group(edit self, entries: [Text]) fails GroupRefusal {
   @index.add_group(read_group(entries))
+}
+
+// Adds the groups of common English and Spanish nicknames and spellings in core/starter.stet.
+pub fn Register.add_starter_groups(edit self) {
+  for group in starter_groups {
+    @add_group(group) catch _ { panic("no starter group is refused") }
+  }
 }
 
 // Says why a name is too incomplete to check, or returns none if it's complete. An intake form can

@@ -902,3 +902,30 @@ test "a complete name is found with any of its words replaced through groups" (_
     expect closeness_by_id(register.finding(opponent(replaced.join(" ")))).has(name)
   }
 }
+
+test "the starter list has at least 100 different groups" {
+  expect Set.of(starter_groups.map(group => read_group(group))).size >= 100
+}
+
+test "everyday nicknames are found once the starter list is added, and not before" {
+  given_names = [
+    ("Robert", "Bob"),
+    ("William", "Bill"),
+    ("Margaret", "Peggy"),
+    ("Michael", "Mike"),
+    ("James", "Jim"),
+    ("Elizabeth", "Liz"),
+    ("Francisco", "Paco"),
+    ("Sean", "Shawn"),
+    ("Muhammad", "Mohamed"),
+  ]
+
+  var register =
+    register_of(given_names.map(((legal, _)) => person(legal, "{legal} Okafor", "client")))
+  for (_, other) in given_names { expect register.answer("{other} Okafor") == (:clear, []) }
+
+  register.add_starter_groups()
+  for (legal, other) in given_names {
+    expect register.answer("{other} Okafor") == (:possible_conflict, [(legal, :close)])
+  }
+}

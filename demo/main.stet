@@ -42,12 +42,15 @@ const people: List<Person> = [
 const sample_case: List<Party> = [
   Party { name: "Jose Delacruz", role: "client" },
   Party { name: "Lindquist, Kathryn", role: "opponent" },
+  Party { name: "Kitty Okafor", role: "opponent" },
   Party { name: "Harbour View Rentals", role: "opponent" },
   Party { name: "Mr. Novak", role: "opponent" },
 ]
 
 fn main() {
   var register = Register.new()
+  register.add_starter_groups()
+  register.add_group(["Wang", "Wong", "王"])
   for person in people { register.add(person) }
 
   named = Env.args().map(name => Party { name: name.utf8_lossy(), role: "opponent" })
