@@ -84,6 +84,13 @@ pub fn person(edit rng: Rng, number: Int) -> Person {
   Person { id: "P-{number}", name, aliases, cases }
 }
 
+// A common name and four rare words. A thousand of these put nearly every common name in a few
+// groups, and add few matches for that work.
+pub fn group(edit rng: Rng) -> List<Text> {
+  common = one_of(edit rng, given_names + family_names)
+  [common] + List.filled_by(4, _ => rare_word(edit rng))
+}
+
 // Two to four parties, of whom half are in the register.
 pub fn intake(edit rng: Rng, people: [Person]) -> List<Party> {
   List.filled_by(2 + rng.below(3), _ => {
