@@ -112,6 +112,9 @@ fn Register.add_name(edit self, written: Str, holder: Holder) {
 // Lets some words stand for each other in all later checks, as Robert, Bob and Bobby may. Each
 // entry has to be one word. Groups don't chain, so two words only pair if one group has both.
 pub fn Register.add_group(edit self, entries: [Text]) fails GroupRefusal {
+  claim @people == old @people
+  claim if fails { identical(self, old self) }
+
   @index.add_group(read_group(entries))
 }
 

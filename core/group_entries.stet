@@ -27,6 +27,10 @@ GroupRefusal is Shown {
 
 // Returns a group's different words, folded and sorted.
 pub fn read_group(entries: [Text]) -> List<Text> fails GroupRefusal {
+  claim if entries.first_where(entry => fault_in(entry) is not none) is some(first) {
+    fails :bad_entry(bad) and bad.entry == first and fault_in(first) == bad.fault
+  }
+
   for entry in entries {
     if fault_in(entry) is some(fault) { fail :bad_entry(BadEntry { entry, fault }) }
   }

@@ -10,14 +10,43 @@ pub type Groups {
   by_word: Map<Text, List<Size>> = Map(),  // The positions of the groups that have each word.
   slips: SlipLists = SlipLists.new(),
 }
+  claim every word, positions in @by_word {
+    every at in positions { @groups.get(at) is some(group) and group.has(word) }
+  }
+
+  claim every at, group in @groups {
+    every word in group { is_filed(@by_word, word, at) }
+  }
+
+spec fn is_filed(by_word: Map<Text, List<Size>>, word: Str, at: Int) -> Bool {
+  by_word.get(word) is some(positions) and positions.any(one => one == at)
+}
+
+spec fn Groups.has_both(self, word: Str, other: Str) -> Bool {
+  any group in @groups { group.has(word) and group.has(other) }
+}
 
 pub fn Groups.new() -> Groups { Groups {} }
 
 // `words` are as `read_group` gives them.
 pub fn Groups.add(edit self, words: [Text], vocabulary: Vocabulary) {
+  // No group is lost, and groups don't chain.
+  claim every word: Text, other: Text {
+    @has_both(word, other)
+      == ((old self).has_both(word, other) or (words.has(word) and words.has(other)))
+  }
+
   if @by_word.get(words[0]) is some(known) and known.any(at => @groups[at] == words) { return }
 
-  for word in words { @by_word.get_or_insert(word, []).push(@groups.size) }
+  for count, word in words {
+    invariant every done in words[..count] { is_filed(@by_word, done, @groups.size) }
+    invariant every at, group in @groups {
+      every other in group { is_filed(@by_word, other, at) }
+    }
+
+    @by_word.get_or_insert(word, []).push(@groups.size)
+  }
+
   @groups.push(words)
   for word in words { @slips.add_listed(word, vocabulary) }
 }
@@ -29,6 +58,10 @@ pub fn Groups.add_stored(edit self, entry: Entry, vocabulary: Vocabulary) {
 
 // Returns each other word that shares a group with this one, once for each such group.
 fn Groups.equivalents_of(self, word: Str) -> List<Text> {
+  claim every other: Text {
+    result.has(other) == (other != word and @has_both(word, other))
+  }
+
   positions = @by_word.get(word) else return []
   positions.flat_map(at => @groups[at].filter(other => other != word))
 }
