@@ -304,8 +304,10 @@ fn Register.matches_of(
   var matches = List<Match>()
   matches.reserve_exact(leads.size)
   for at, lead in take leads {
-    // Each match is weighed by the person at its own lead's position.
+    // There's a match for each lead so far.
     invariant matches.size == at
+
+    // Each is weighed by the person at its own lead's position.
     invariant every done, found in matches { @explains(found, all[done], new_role, role_table) }
 
     matches.push(@explain(lead, new_role, role_table))

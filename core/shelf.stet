@@ -142,6 +142,7 @@ inline fn Shelf.add_batch(
   var hits = masks.bitmask_x32(lane => edits[lane] <= limit)
   hits &= u32.max_value() >> (lanes - numbers.size)
   while hits != 0 {
+    // Only words that are within the limit have been added.
     invariant every one in found[old found.size..] { @is_neighbor(one, new, limit) }
 
     invariant every k, number in numbers {

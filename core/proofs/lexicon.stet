@@ -261,8 +261,10 @@ proof fn moves_column(
         == step_across(band.new, stored, band.start + i + 1, j)
       and step_at(next.up, next.down, i) == step_down(band.new, stored, band.start + i, j + 1)
   } by {
-    // The bits and the table follow the same rule, from one letter to the next.
+    // The bits follow one rule from each letter to the next.
     follows_rule(up, down, equal, above_up, above_down, i)
+
+    // The table follows the same one.
     crosses_square(band.new, stored, band.start + i, j)
   }
 }
