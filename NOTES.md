@@ -73,5 +73,5 @@
   It counts as a placeholder if it would in a name, as "landlord's", "landlords" and "Gxxxxx" do.
 - A slip through a group is between folded words, so there ß, æ, œ and þ are two letters each.
 - Where a part could pair with either of two others, a listed equivalent is worth a little less than
-  any misspelling, and nearly being one a little less than being part of the other. But if a group
-  links any parts of two names, and some pairing makes them close, that pairing is taken.
+  any misspelling, and nearly being one a little less than being part of the other. But if any parts
+  of two names can pair in those two ways, and some pairing makes the names close, it's taken.
