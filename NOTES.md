@@ -1,8 +1,12 @@
 # Notes
 
 ## Open questions
-- Should a short form such as "Wm." be enough to find a half-known record, once it's in a group? It
-  isn't a full word, so William Okafor is clear against "Wm. Gxxxxx", as he is with no groups.
+- Should rule 8 give way for business words? They're still full words, so for now it outranks the
+  rule that they make no match alone, and Birch Property Management still finds "Gxxxxx Property
+  Management" and "Oak Management ???". That takes the very same word, so Birch Rentals is clear
+  against "Oak Rental ???".
+- Should rule 6 cover a stray space? It's only about letters. So "El m Property Management" is clear
+  against Elm Property Management, since "El" is set aside and "m" pairs with nothing there.
 
 ## Rules that must always hold
 1. An exact name or recorded alias is always returned, however common it is, even if it has a title
@@ -22,8 +26,15 @@
 10. Adding a group never removes a match, makes one less close, or clears a party who wasn't clear.
 11. Who is returned, and how closely, doesn't depend on the order in which people and groups were
     added.
+12. The rule about business words loses or changes no exact or close match.
+13. Nor does it change how two names match if either has no business word, or if an own part of one
+    can pair with a part of the other.
 
 ## Other rules
+- Two names don't match if each has an own part, and no own part of either can pair with any part of
+  the other, unless rule 8 says that they do. A record that's only half known by its numbers doesn't
+  say that anything is missing, so Birch Holdings is clear against "2019 Holdings".
+- A business word is judged without its apostrophe, so "Home's" is one, and "Bank's" is an own part.
 - A check with no parties is incomplete.
 - One-word names, "Acme LLC", "Family Dollar" and "Wei Du" lack two full words, so they're never
   cleared automatically. Any two full words pass, even "Mary Ann" or "Señora Garcia Lopez".
