@@ -708,6 +708,10 @@ test "a listed equivalent can be the one pair for a one-word name or a half-know
     == (:possible_conflict, [("Bill Gxxxxx", :partial)])
 }
 
+test "Wm. isn't a full word, even when it's in a group" {
+  expect clients_with([["William", "Wm."]], ["Wm. Gxxxxx"]).answer("William Okafor") == (:clear, [])
+}
+
 test "a group applies to aliases, on either side" {
   var register = register_of([person("1", "Luis Ortega", "client", ["Jose Ruiz"])])
   register.add_group(["José", "PEPE"])
