@@ -5,7 +5,7 @@ import ./core/names { Writing }
 import ./core/plain { plain_names_match }
 import ./core/samples {
   all_descriptions, any_marked_name, any_name, any_sign_of_missing, any_similar_names, any_words,
-  office_descriptions, office_titles, with_word,
+  office_business_words, office_descriptions, office_titles, with_word,
 }
 
 fn office_table() -> RoleTable {
@@ -932,4 +932,109 @@ test "everyday nicknames are found once the starter list is added, and not befor
   for (legal, other) in given_names {
     expect register.answer("{other} Okafor") == (:possible_conflict, [(legal, :close)])
   }
+}
+
+test "two companies don't match by their line of business alone" {
+  register =
+    clients(["Oak Property Management LLC", "Elm Property Management", "Lakeside Credit Union"])
+  name = each("Birch Property Management", "MANAGEMENT, Birch Próperty", "Teachers Credit Union")
+  expect register.answer(name) == (:clear, [])
+  expect register.answer("Elm Property Management")
+    == (:possible_conflict, [("Elm Property Management", :exact)])
+}
+
+test "business words still pair and are shown, once an own part pairs" {
+  stored = "Harbor Property Management"
+  register = clients([stored])
+  expect register.answer("Harbour Property Management") == (:possible_conflict, [(stored, :close)])
+  expect register.explanation("Harbour Property Management")
+    == "harbour/harbor: 1 letter change, management/management: same, property/property: same"
+
+  name =
+    each("Harbor Realty Management", "Harborview Property Management", "H. Property Management")
+  expect register.answer(name) == (:possible_conflict, [(stored, :partial)])
+}
+
+test "a name with no own part matches by its business words" {
+  register = clients(["Housing Authority", "Dayton Housing Authority"])
+  expect register.answer("Springfield Housing Authority")
+    == (:possible_conflict, [("Housing Authority", :close)])
+  expect register.answer("The Housing Authority")
+    == (:possible_conflict, [("Housing Authority", :close), ("Dayton Housing Authority", :close)])
+}
+
+test "a misspelled or unlisted business word is an own part" {
+  register = clients(["Oak Property Management", "Oak Auto Sales"])
+  expect register.answer("Birch Property Managment")
+    == (:possible_conflict, [("Oak Property Management", :partial)])
+  expect register.answer("Birch Auto Sales") == (:possible_conflict, [("Oak Auto Sales", :partial)])
+  expect register.answer("the manager of Birch Property Management") == (:incomplete, [])
+}
+
+test "an own part of either name can pair with a business word" {
+  register = clients(["Oak Homes Realty"])
+  expect register.answer("Birch Holmes Realty")
+    == (:possible_conflict, [("Oak Homes Realty", :partial)])
+  expect register.answer("Birch Homes Realty") == (:clear, [])
+  expect clients(["Birch Holmes Realty"]).answer("Oak Homes Realty")
+    == (:possible_conflict, [("Birch Holmes Realty", :partial)])
+}
+
+test "an own part that can pair counts, even if the best pairing leaves it out" {
+  expect clients(["Oak Property Management"]).explanation("P. Birch Property Management")
+    == "management/management: same, property/property: same"
+}
+
+test "an initial or a number is an own part" {
+  name = each("H. Property Management", "21 Property Management")
+  expect clients([name]).answer("Oak Property Management") == (:clear, [])
+  expect clients(["Oak Property Management"]).answer(name) == (:clear, [])
+}
+
+test "each of a company's names and aliases is judged by itself" {
+  register = register_of([
+    person("1", "Oak Property Management", "client", ["Cedar Property Management Group"]),
+  ])
+  by_alias = register.finding(opponent("Cedar Management Services"))
+  expect outline(by_alias) == (:possible_conflict, [:partial], [])
+  expect by_alias.matches[0].stored_name == "Cedar Property Management Group"
+  expect register.answer("Birch Property Management") == (:clear, [])
+  expect outline(register.finding(opponent("Birch Property Management", ["Oak Management"])))
+    == (:possible_conflict, [:close], [])
+}
+
+test "own parts can pair through a group" {
+  var register = clients(["Robert Real Estate"])
+  expect register.answer("Bob Real Estate") == (:clear, [])
+  register.add_group(["Robert", "Bob"])
+  expect register.answer("Bob Real Estate")
+    == (:possible_conflict, [("Robert Real Estate", :close)])
+}
+
+test "a group of business words doesn't make them own parts" {
+  register = clients_with([["Management", "Mgmt"]], ["Oak Property Management"])
+  expect register.answer("Birch Property Mgmt") == (:clear, [])
+}
+
+test "every listed business word is one, and a full word, in any spelling or position" (_run: u32) {
+  for word in office_business_words {
+    register = clients([with_word(["Oak", "Bank"], word).join(" ")])
+    expect register.answer(with_word(["Birch", "Bank"], word).join(" ")) == (:clear, [])
+    expect gap_in(with_word(["Birch"], word).join(" ")) is none
+  }
+}
+
+test "a record that says that some is missing is found by any of its business words" (_run: u32) {
+  for word in office_business_words {
+    record = with_word(with_word(any_words(), word), any_sign_of_missing()).join(" ")
+    party = with_word(any_words(), word).join(" ")
+    expect clients([record]).answer(party).0 == :possible_conflict
+  }
+}
+
+test "that takes the very same word, and a record that says so" {
+  register = clients(["Oak Rental", "Oak Rental ???", "2019 Holdings", "Elm Real Estate"])
+  expect register.answer("Birch Rental") == (:possible_conflict, [("Oak Rental ???", :partial)])
+  expect register.answer(each("Birch Rentals", "Birch Holdings")) == (:clear, [])
+  expect register.answer("Birch ??? Real Estate") == (:incomplete, [])
 }

@@ -3,6 +3,7 @@
 
 part proofs/index
 
+import ./business { is_business_word, share_only_business }
 import ./groups { Groups }
 import ./id_table { IdTable }
 import ./likeness { Likeness, Similar }
@@ -29,6 +30,7 @@ pub type NameIndex {
   others: Map<Text, List<Other>> = Map(),  // By the names' keys.
   is_simple: List<Bool> = [],              // By NameId.
   half_known: Set<NameId> = Set(),
+  says_missing: Set<NameId> = Set(),          // The half-known names that say so.
   unfolded: Map<NameId, List<Form>> = Map(),  // The parts that are written with ligatures.
   parts: NameParts = NameParts.new(),
   vocabulary: Vocabulary = Vocabulary.new(),
@@ -219,6 +221,7 @@ fn NameIndex.add_other(edit self, key: Str, texts: [Text], writing: Writing) -> 
 
   _ = @number(parts, key, writing)
   if is_enough { @half_known.add(id) }
+  if writing.says_missing { @says_missing.add(id) }
   if not forms.is_empty() { @unfolded[id] = forms }
   id
 }
@@ -403,6 +406,7 @@ fn NameIndex.inexact_hits(self, new_parts: [Text], writing: Writing, exact: [Nam
   candidates_parts = candidates.map(id => @parts.of(id))
   for parts in candidates_parts { parts.prefetch(0) }
 
+  has_business_word = query.parts.any(part => is_business_word(part))
   var hits = List<Hit>(), links = List<Link>()
   hits.reserve_exact(candidates.size + 1)
   for at, id in candidates {
@@ -410,6 +414,8 @@ fn NameIndex.inexact_hits(self, new_parts: [Text], writing: Writing, exact: [Nam
 
     stored_parts = candidates_parts[at]
     @link(query, id, stored_parts, edit links)
+    if has_business_word and @is_other_company(id, query.parts, links) { continue }
+
     keep_best_pairs(edit links, new_parts.size, stored_parts.size)
     closeness = closeness_of(links, new_parts.size, stored_parts.size) else {
       if not @half_known.has(id) { continue }
@@ -437,6 +443,13 @@ fn NameIndex.inexact_hits(self, new_parts: [Text], writing: Writing, exact: [Nam
   }
 
   hits
+}
+
+// Whether a stored name is left out for having only its line of business in common with a new one.
+// One that says that some of it is missing is still found by anyone who has one of its full words.
+fn NameIndex.is_other_company(self, id: NameId, new_parts: [Word], links: [Link]) -> Bool {
+  share_only_business(new_parts, @parts.of(id), links)
+    and not (@says_missing.has(id) and links.any(link => link.likeness is :same))
 }
 
 // Replaces `links` with all of those between the new parts and a stored name's.

@@ -6,12 +6,18 @@ import ./index { Pair }
 import ./likeness { Likeness }
 import ./names { Name, is_full_word }
 import ./pairing { Closeness }
-import ./plain { plain_is_half_known, plain_likeness_with }
+import ./plain { plain_is_half_known, plain_is_other_company, plain_likeness_with }
 
 pub data Comparison { closeness: Closeness, pairs: List<Pair> }
 
 // Returns none if the names don't match.
 pub fn plain_compare(new: Name, stored: Name, groups: [List<Text>] = []) -> Comparison? {
+  if plain_is_other_company(new, stored, groups) { return none }
+  plain_pairing(new, stored, groups)
+}
+
+// How two names would match if there were no business words.
+pub fn plain_pairing(new: Name, stored: Name, groups: [List<Text>]) -> Comparison? {
   if new.key == stored.key {
     pairs = new.parts.map(part => Pair { new: part, stored: part, likeness: :same })
     return Comparison { closeness: :exact, pairs }

@@ -3,6 +3,7 @@
 
 import ./distance { plain_distance }
 import ./names { Name, is_full_word }
+import ./samples { office_business_words }
 
 // How two folded parts are alike, in the words of README.md, or none if they aren't.
 pub fn plain_likeness(first: Str, second: Str) -> Text? {
@@ -85,9 +86,26 @@ pub fn plain_is_half_known(stored: Name) -> Bool {
   stored.writing.says_missing or Name(words.join(" ")).parts.size == 1
 }
 
+// Whether the rule about business words keeps two names from matching.
+pub fn plain_is_other_company(new: Name, stored: Name, groups: [List<Text>]) -> Bool {
+  if [new, stored].any(name => name.parts.all(is_own) or not name.parts.any(is_own)) {
+    return false
+  }
+
+  has_full_word = stored.parts.any(part => is_full_word(part) and new.parts.has(part))
+  if stored.writing.says_missing and has_full_word { return false }
+
+  not new.parts.any(a => stored.parts.any(b => {
+    (is_own(a) or is_own(b)) and plain_likeness_with(groups, new, a, stored, b) is not none
+  }))
+}
+
+fn is_own(part: Str) -> Bool { not office_business_words.has(part) }
+
 // Whether two names match, by trying every way to choose the pairs.
 pub fn plain_names_match(new_name: Name, stored_name: Name, groups: [List<Text>] = []) -> Bool {
   if new_name.key == stored_name.key { return true }
+  if plain_is_other_company(new_name, stored_name, groups) { return false }
 
   (new, stored) = (new_name.parts, stored_name.parts)
   for i, a in new {

@@ -80,6 +80,13 @@ pub const all_descriptions: List<Text> = office_descriptions + [
   "ex", "boyfriend", "girlfriend", "mother", "neighbor", "neighbour", "roommate",
 ]
 
+// These too are written out, so that the list in business.stet can't change unnoticed.
+pub const office_business_words: List<Text> = [
+  "apartments", "associates", "association", "authority", "bank", "credit", "department", "estate",
+  "financial", "group", "holdings", "homes", "housing", "insurance", "investments", "management",
+  "mgmt", "properties", "property", "real", "realty", "rental", "rentals", "services", "union",
+]
+
 const unknown_words: List<Text> = [
   "unknown", "unkown", "unknow", "uknown", "unk", "unnamed", "anonymous", "FNU", "LNU", "NFN",
   "NLN", "TBD", "TBA", "none", "null", "not", "known", "name", "surname", "illegible", "redacted",
