@@ -1,11 +1,12 @@
 import random
 import sim
-import ./core/model { plain_compare }
+import ./core/model { plain_compare, plain_pairing }
 import ./core/names { Writing }
-import ./core/plain { plain_names_match }
+import ./core/plain { plain_likeness_with, plain_names_match }
 import ./core/samples {
-  all_descriptions, any_marked_name, any_name, any_sign_of_missing, any_similar_names, any_words,
-  office_business_words, office_descriptions, office_titles, with_word,
+  all_descriptions, any_company_name, any_marked_name, any_name, any_sign_of_missing,
+  any_similar_names, any_words, office_business_words, office_descriptions, office_titles,
+  with_word,
 }
 
 fn office_table() -> RoleTable {
@@ -812,6 +813,14 @@ fn any_office() -> Office {
     List.filled_by(16, _ => any_marked_name())
   }
 
+  any_office_with(spellings)
+}
+
+fn any_office_of_companies() -> Office {
+  any_office_with(List.filled_by(16, _ => any_company_name()))
+}
+
+fn any_office_with(spellings: [Text]) -> Office {
   Office {
     people: List.filled_by(Sim.below(20), id => Person {
       ..any_person(id),
@@ -852,7 +861,7 @@ fn Office.register(self) -> Register {
 
 test "with groups too, every detail of the matches is as the plain version has it" (_run: u32) {
   set_time_limit(120s)
-  office = any_office()
+  office = each(any_office(), any_office_of_companies())
   matches = office.register().finding(office.party).matches
   expect matches == plain_matches(office.people, office.party, office.groups)
 
@@ -869,7 +878,7 @@ fn closeness_by_id(finding: Finding) -> Map<Text, Closeness> {
 }
 
 test "adding a group loses no match, makes none less close and clears nobody" (_run: u32) {
-  office = any_office()
+  office = each(any_office(), any_office_of_companies())
   var register = register_of(office.people)
   for group in office.groups {
     before = register.finding(office.party)
@@ -885,7 +894,7 @@ test "adding a group loses no match, makes none less close and clears nobody" (_
 }
 
 test "the order of people and groups doesn't change who is returned, or how closely" (seed: u32) {
-  var rng = random.new(seed), office = any_office()
+  var rng = random.new(seed), office = each(any_office(), any_office_of_companies())
   before = closeness_by_id(office.register().finding(office.party))
   rng.shuffle(edit office.people)
   rng.shuffle(edit office.groups)
@@ -894,7 +903,10 @@ test "the order of people and groups doesn't change who is returned, or how clos
 }
 
 test "a complete name is found with any of its words replaced through groups" (_run: u32) {
-  names = any_similar_names(4) + List.filled_by(8, _ => any_marked_name())
+  names = each(
+    any_similar_names(4) + List.filled_by(8, _ => any_marked_name()),
+    List.filled_by(12, _ => any_company_name()),
+  )
   groups = any_groups(names + ["Wm JJ Bo 伟 Doe Jane"])
   people = names.map(name => person(name, name, "client"))
   register = Office { people, party: opponent(""), groups }.register()
@@ -1037,4 +1049,26 @@ test "that takes the very same word, and a record that says so" {
   expect register.answer("Birch Rental") == (:possible_conflict, [("Oak Rental ???", :partial)])
   expect register.answer(each("Birch Rentals", "Birch Holdings")) == (:clear, [])
   expect register.answer("Birch ??? Real Estate") == (:incomplete, [])
+}
+
+test "business words only ever remove a partial match in which no own part can pair" (_run: u32) {
+  names = List.filled_by(12, _ => any_company_name())
+  groups = any_groups(names).first_items(Sim.below(3))
+  party = any_company_name()
+  matches = clients_with(groups, names.map(name => name[..])).finding(opponent(party)).matches
+  for record in names {
+    (new, stored) = (Name(party), Name(record))
+    before = plain_pairing(new, stored, groups)
+    if matches.first_where(found => found.person_id == record) is some(found) {
+      expect before?.closeness == found.closeness and before?.pairs == found.pairs
+    } else if before is some(lost) {
+      expect lost.closeness == :partial
+      for a in new.parts {
+        for b in stored.parts {
+          if plain_likeness_with(groups, new, a, stored, b) is none { continue }
+          expect office_business_words.has(a) and office_business_words.has(b)
+        }
+      }
+    }
+  }
 }

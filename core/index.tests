@@ -3,7 +3,8 @@ import sim
 import ./distance { plain_distance }
 import ./plain { plain_names_match }
 import ./samples {
-  any_marked_name, any_name, any_word, office_descriptions, office_titles, random_word,
+  any_company_name, any_marked_name, any_name, any_word, office_descriptions, office_titles,
+  random_word,
 }
 
 fn compare(new: Str, stored: Str) -> Closeness? {
@@ -162,6 +163,18 @@ test "nor does one slip hide a complete name, whatever else is in it" (_run: u32
   if Name("{word} {rest}").gap is not none { return }
 
   for slip in slips(word) {
+    expect compare("{slip} {rest}", "{word} {rest}") is not none
+    expect compare("{word} {rest}", "{slip} {rest}") is not none
+  }
+}
+
+test "nor does one hide a company, even if it makes or spoils a business word" (_run: u32) {
+  word: Text =
+    sim.one_of(["elm", "dan", "cox", "Þór", "weiß", "banks", "neal", "bank", "real", "mgmt"])
+  rest = sim.one_of([any_company_name(), "Realty", "de la Realty", "Credit Union"])
+  if Name("{word} {rest}").gap is not none { return }
+
+  for slip in slips(word, "aervß") {
     expect compare("{slip} {rest}", "{word} {rest}") is not none
     expect compare("{word} {rest}", "{slip} {rest}") is not none
   }

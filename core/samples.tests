@@ -21,6 +21,22 @@ pub fn any_marked_name() -> Text {
     + sim.one_of(["", "", "", "?", " 2019", " Ann4"])
 }
 
+const business_words: List<Text> = [
+  "Property", "Properties", "Management", "Mgmt", "Real", "Realty", "Homes", "Bank",
+]
+
+// Some of these can pair with a business word, and some are set aside.
+const other_company_words: List<Text> = [
+  "Oak", "Oakley", "Birch", "Elm", "Li", "Иван", "王", "Weiß", "Weib", "Holmes", "Managment",
+  "Eubank", "Þank", "H.", "O.", "21", "de", "LLC", "???", "Gxxx",
+]
+
+pub fn any_company_name() -> Text {
+  var name = List.filled_by(sim.one_of([2, 2, 2, 1, 3, 0]), _ => sim.one_of(business_words))
+  for _ in 0..sim.one_of([1, 1, 2, 0]) { name = with_word(name, sim.one_of(other_company_words)) }
+  name.join(" ")
+}
+
 pub fn any_word(alphabet: Str, length: Size) -> Text {
   letters = alphabet.char_list()
   Text.from_chars(List.filled_by(length, _ => sim.one_of(letters)))
