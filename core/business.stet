@@ -1,6 +1,6 @@
 // The words for a line of business, which many unrelated companies have in their names.
 
-import ./pairing { Link }
+import ./pairing { Link, closeness_of }
 import ./words { Word, pack }
 
 // Unlike titles, these are parts of a name, and full words. Any other part is one of its own.
@@ -21,7 +21,38 @@ fn has_own_part(parts: [Word]) -> Bool { parts.any(part => not is_business_word(
 // Whether each name has an own part, and none of those can pair with anything. `links` has to have
 // every link between the two, since one counts even if the best pairing leaves it out.
 pub fn share_only_business(new: [Word], stored: [Word], links: [Link]) -> Bool {
+  // No close match is lost, however the parts are paired.
+  claim every pairs: List<Link> {
+    if result and is_pairing(pairs, links) { closeness_of(pairs, new.size, stored.size) != :close }
+  } by {
+    leaves_own_part(pairs, new, link => link.new)
+    leaves_own_part(pairs, stored, link => link.stored)
+  }
+
+  // Nor is any match with a name that has no business word.
+  claim if result and not links.is_empty() {
+    new.any(part => is_business_word(part)) and stored.any(part => is_business_word(part))
+  }
+
   links.all(link => is_business_word(new[link.new]) and is_business_word(stored[link.stored]))
     and has_own_part(new)
     and has_own_part(stored)
+}
+
+spec fn is_pairing(pairs: [Link], links: [Link]) -> Bool {
+  pairs.all_distinct(link => link.new)
+    and pairs.all_distinct(link => link.stored)
+    and every link in pairs { links.has(link) }
+}
+
+// Pairs that only use business words can't cover a name that has an own part.
+proof fn leaves_own_part(pairs: [Link], parts: [Word], position: fn(Link) -> Int) {
+  require pairs.all_distinct(position), parts.any(part => not is_business_word(part))
+  require every link in pairs {
+    parts.get(position(link)) is some(part) and is_business_word(part)
+  }
+
+  claim pairs.size < parts.size
+
+  pigeonhole_in_range(pairs, position, 0, parts.size)
 }

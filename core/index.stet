@@ -63,6 +63,10 @@ pub type NameIndex {
       and every at in 0..parts.size { is_findable(@vocabulary, @postings, u32(id), parts, at) }
   }
 
+  claim every id: NameId {
+    @says_missing.has(id) == (@writings.get(id) is some(writing) and writing.says_missing)
+  }
+
   // A half-known name is found by each of its words, as if it had no other.
   claim every id in @half_known {
     @parts.names.get(id) is some(parts)
@@ -221,7 +225,6 @@ fn NameIndex.add_other(edit self, key: Str, texts: [Text], writing: Writing) -> 
 
   _ = @number(parts, key, writing)
   if is_enough { @half_known.add(id) }
-  if writing.says_missing { @says_missing.add(id) }
   if not forms.is_empty() { @unfolded[id] = forms }
   id
 }
@@ -265,6 +268,7 @@ inline fn NameIndex.number(edit self, parts: [Word], other_key: Str?, writing: W
   @is_simple.push(other_key is none)
   id = @simple_ids.add(one => if @is_simple[one] { hash_of_parts(@parts.of(one)) } else { none })
   if other_key is some(text) { @others.get_or_insert(text, []).push(Other { id, writing }) }
+  if writing.says_missing { @says_missing.add(id) }
   id
 }
 
@@ -448,6 +452,8 @@ fn NameIndex.inexact_hits(self, new_parts: [Text], writing: Writing, exact: [Nam
 // Whether a stored name is left out for having only its line of business in common with a new one.
 // One that says that some of it is missing is still found by anyone who has one of its full words.
 fn NameIndex.is_other_company(self, id: NameId, new_parts: [Word], links: [Link]) -> Bool {
+  claim if @writings[id].says_missing and links.any(link => link.likeness is :same) { not result }
+
   share_only_business(new_parts, @parts.of(id), links)
     and not (@says_missing.has(id) and links.any(link => link.likeness is :same))
 }
