@@ -5,8 +5,8 @@
   rule that they make no match alone, and Birch Property Management still finds "Gxxxxx Property
   Management" and "Oak Management ???". That takes the very same word, so Birch Rentals is clear
   against "Oak Rental ???".
-- Should rule 6 cover a stray space? It's only about letters. So "El m Property Management" is clear
-  against Elm Property Management, since "El" is set aside and "m" pairs with nothing there.
+- Should rule 6 cover a stray space? It's only about letters. So "El m Real Estate" is clear against
+  Elm Real Estate, since "El" is set aside and "m" pairs with nothing there.
 
 ## Rules that must always hold
 1. An exact name or recorded alias is always returned, however common it is, even if it has a title
