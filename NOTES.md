@@ -1,12 +1,7 @@
 # Notes
 
 ## Open questions
-- Should rule 8 give way for business words? They're still full words, so for now it outranks the
-  rule that they make no match alone, and Birch Property Management still finds "Gxxxxx Property
-  Management" and "Oak Management ???". That takes the very same word, so Birch Rentals is clear
-  against "Oak Rental ???".
-- Should rule 6 cover a stray space? It's only about letters. So "El m Real Estate" is clear against
-  Elm Real Estate, since "El" is set aside and "m" pairs with nothing there.
+None.
 
 ## Rules that must always hold
 1. An exact name or recorded alias is always returned, however common it is, even if it has a title
@@ -34,6 +29,9 @@
 - Two names don't match if each has an own part, and no own part of either can pair with any part of
   the other, unless rule 8 says that they do. A record that's only half known by its numbers doesn't
   say that anything is missing, so Birch Holdings is clear against "2019 Holdings".
+- Rule 8 outranks the rule about business words, so Birch Property Management finds "Oak Management
+  ???". That takes the very same word, so Birch Rentals is clear against "Oak Rental ???".
+- Rule 6 is only about letters. A stray space isn't a slip.
 - A business word is judged without its apostrophe, so "Home's" is one, and "Bank's" is an own part.
 - A check with no parties is incomplete.
 - One-word names, "Acme LLC", "Family Dollar" and "Wei Du" lack two full words, so they're never
@@ -51,6 +49,7 @@
   of any other mark but a comma, an unreadable character or N/A. Marks aren't compared, so "Garcia,
   N/A" is exactly "Garcia". A word of two or more Xs is a placeholder, and three in a row inside a
   word also make a name incomplete.
+- A row of apostrophes or lone accents, such as ¯¯¯, doesn't mark anything as missing.
 - Each name and alias of a person is half known or not by itself. Every word in `unknowns` makes it
   so, including "name" and "someone". Any unlisted word in a note is a full word like the rest, so
   First Bank finds "Garcia (first name unknown)". "Mrs Garcia-Lopez 2019" has two parts besides its
@@ -58,8 +57,9 @@
 - Two letters that changed places are two changes, and still a misspelling.
 - ß, æ, œ and þ count as one letter for a slip in either case, and with accents. As with other
   letters, that goes for a word of two as well, so "Bo" is a misspelling of "Bæ".
-- Each person is listed once for a party, under their closest name. Harmless matches come last, and
-  otherwise the order is by closeness and then by concern.
+- Each person is listed once for a party, under their closest name. That goes only by exact, close
+  or partial, and not by letter changes. Harmless matches come last, and otherwise the order is by
+  closeness and then by concern.
 - The register accepts any name, even a blank one, and doesn't require ids to be unique.
 - Roles are compared exactly, including case. A misspelled role has no rule, so it needs a review.
 - An apostrophe is dropped, and other punctuation separates parts. A hyphenated word is several
