@@ -1073,3 +1073,21 @@ test "business words only ever remove a partial match in which no own part can p
     }
   }
 }
+
+// The answer for an opponent who finds just this client.
+fn only(stored: Str, closeness: Closeness) -> (Verdict, List<(Text, Closeness)>) {
+  (:possible_conflict, [(stored, closeness)])
+}
+
+test "initials without periods pair as an initial, but not with a business word" {
+  register = clients(["JD Smith", "Smith, AJ", "TD Bank", "PNC Property Management"])
+  expect register.answer("John David Smith") == only("JD Smith", :partial)
+  expect register.answer("Alan Smith") == only("Smith, AJ", :partial)
+  expect register.answer("Truist Bank") == only("TD Bank", :partial)
+  expect register.explanation("John David Smith") == "john/jd: initial, smith/smith: same"
+  for name in ["David Smith", "John Novak", "Birch Property Management"] {
+    expect register.answer(name) == (:clear, [])
+  }
+
+  expect clients(["John Smith"]).answer("JD Smith") == only("John Smith", :partial)
+}
