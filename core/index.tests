@@ -3,8 +3,8 @@ import sim
 import ./distance { plain_distance }
 import ./plain { plain_names_match }
 import ./samples {
-  any_company_name, any_marked_name, any_name, any_word, office_descriptions, office_titles,
-  random_word,
+  any_company_name, any_marked_name, any_name, any_spelling, any_word, office_descriptions,
+  office_titles, random_word,
 }
 
 fn compare(new: Str, stored: Str) -> Closeness? {
@@ -244,5 +244,17 @@ test "two full words in common make a match, whatever else the names have" (_run
     shared =
       List.filled_by(2, _ => copy sim.one_of(["Ali", "Mohamed", "Li", "Иван", "丽"])).join(" ")
     expect compare("{any_name()} {shared}", "{shared} {any_name()}") is not none
+  }
+}
+
+test "initials match a given name that starts as they do, with or without periods" (_run: u32) {
+  alphabet: Str = each("bcçdfhjklmnpqrstvwz", "бвгджзклмнпрстфхцчшщ", "βγδζθκλμνξπρστφχψ")
+  letters = sim.one_of([any_word(alphabet, 2 + Sim.below(2)), any_word("aeiouy", 1) + "j"])
+  given = "{letters.char_list()[0]}{any_word("aeiou", 3 + Sim.below(12))}"
+  rest: Text = sim.one_of(["", "Q.", "Q. Gu", "Gutierrez"])
+  for initials in [letters, letters.chars.map(letter => "{letter}.").join("")] {
+    short = "{any_spelling(initials)} Okafor"
+    expect compare(short, "{given} {rest} Okafor") is not none
+    expect compare("{given} {rest} Okafor", short) is not none
   }
 }

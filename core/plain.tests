@@ -1,6 +1,7 @@
 // Slow, obvious versions that the tests compare the package with. They call none of the search's
 // code.
 
+import unicode
 import ./distance { plain_distance }
 import ./names { Name, is_full_word }
 import ./samples { office_business_words }
@@ -23,7 +24,19 @@ pub fn plain_likeness(first: Str, second: Str) -> Text? {
     return "one is part of the other"
   }
 
-  if long.starts_with(short) { "initial" } else { none }
+  is_initial = long.starts_with(short) or may_stand_for(short, long) or may_stand_for(long, short)
+  if is_initial { "initial" } else { none }
+}
+
+// Whether the first is initials without periods, and the second may be the word that they begin
+// with.
+pub fn may_stand_for(initials: Str, word: Str) -> Bool {
+  letters = initials.char_list()
+  consonants = "bcdfghjklmnpqrstvwxzбвгджзклмнпрстфхцчшщβγδζθκλμνξπρστφχψ"
+  are_initials = (letters is [first, 'j'] and unicode.is_letter(first))
+    or (2 <= letters.size <= 3 and letters.all(letter => consonants.chars.has(letter)))
+
+  are_initials and initials != "ng" and word.chars.first() == letters[0] and is_own(word)
 }
 
 fn is_transposed(a: [Char], b: [Char]) -> Bool {

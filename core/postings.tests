@@ -1,5 +1,6 @@
 import random
 import sim
+import ./plain { may_stand_for }
 import ./vocabulary { Vocabulary }
 
 // Names that are filed as the index files them. A name's id is its position times `spacing`.
@@ -37,7 +38,7 @@ fn Filed.candidates(self, new: [Text], alike: [List<Text>]) -> List<Int> {
 }
 
 fn is_initial_of(short: Str, long: Str) -> Bool {
-  short.char_count() <= 2 and long.starts_with(short)
+  (short.char_count() <= 2 and long.starts_with(short)) or may_stand_for(short, long)
 }
 
 // README.md's rule for a match, by trying every two pairs.
@@ -102,7 +103,7 @@ test is_candidate {
 
 const pool: List<Text> = [
   "a", "an", "ana", "ann", "b", "bo", "bob", "z", "zoe", "diaz", "ruiz", "lee", "3m", "3", "и",
-  "иван", "王", "wolfeschlegelstein",
+  "иван", "王", "wolfeschlegelstein", "aj", "dbr", "вера", "ввп",
 ]
 
 fn any_texts(most: Size) -> List<Text> {

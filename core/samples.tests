@@ -7,7 +7,7 @@ import unicode
 const words: List<Text> = [
   "Ann", "Anna", "Hanna", "Annabel", "Bel", "An", "A.", "J", "Jo", "John", "Jhon", "Johnson", "Son",
   "Li", "Lu", "García", "Garza", "Christopherson", "Kristofferson", "Иван", "Иоан", "王", "de",
-  "Mr", "Unknown",
+  "Mr", "Unknown", "AJ", "JRR",
 ]
 
 pub fn any_words() -> List<Text> { List.filled_by(1 + Sim.below(4), _ => sim.one_of(words)) }
@@ -28,7 +28,7 @@ const business_words: List<Text> = [
 // Some of these can pair with a business word, and some are set aside.
 const other_company_words: List<Text> = [
   "Oak", "Oakley", "Birch", "Elm", "Li", "Иван", "王", "Weiß", "Weib", "Holmes", "Managment",
-  "Eubank", "Þank", "H.", "O.", "21", "de", "LLC", "???", "Gxxx",
+  "Eubank", "Þank", "H.", "O.", "BH", "PNC", "21", "de", "LLC", "???", "Gxxx",
 ]
 
 pub fn any_company_name() -> Text {
