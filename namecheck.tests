@@ -635,6 +635,7 @@ test "the limits that README.md gives are as it says" {
   (new, stored) = each(
     ("Van Minh Nguyen", "Van T. Nguyen"),
     ("JA SMITH", "John Smith"),
+    ("John Smith", "JA Smith"),
     ("Elena Garcia", "Dr. Garcia, M.D."),
     ("Elena Garcia", "Garcia (upstairs neighbor)"),
     ("Thas Bakker", "Thĳs Bakker"),

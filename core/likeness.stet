@@ -10,7 +10,7 @@ pub type Likeness =
   | equivalent  // One of the office's groups has both.
   | fragment  // One starts or ends the other, as with Chris and Christopher, or Cruz and Delacruz.
   | near_equivalent  // One is in a group, and the other is one slip from another of its words.
-  | initial  // One or two letters start the other. That only supports a match, and can't make one.
+  | initial  // As J, Jo or JD is of John. That only supports a match, and can't make one.
 
 Likeness is Shown {
   fn text(self) -> Text {

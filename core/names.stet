@@ -248,15 +248,16 @@ fn looks_like_initials(word: Str) -> Bool {
   (length == 2 and word.ends_with("j")) or word.chars.all(letter => consonants.has(letter))
 }
 
+// Two or three initials that were written without periods, and nothing else.
+pub fn is_bare_initials(part: Str) -> Bool {
+  2 <= part.char_count() == count_letters(part) and looks_like_initials(part)
+}
+
 fn count_letters(word: Str) -> Size {
   var count: Size = 0
   for letter in word.chars { count += Int(unicode.is_letter(letter)) }
   count
 }
-
-// Latin, Cyrillic and Greek. In Arabic or Hebrew, a whole name may have nothing but consonants.
-const consonants: Set<Char> =
-  Set.of("bcdfghjklmnpqrstvwxzбвгджзклмнпрстфхцчшщβγδζθκλμνξπρστφχψ".char_list())
 
 fn without_possessives(folded: Str) -> Text {
   letters = folded.char_list()

@@ -1,9 +1,10 @@
 // A new name, with all that's needed to link its parts to those of any stored name.
 
+import ./business { is_business_word }
 import ./distance { plain_distance }
 import ./groups { Groups }
 import ./likeness { Grade, Similar, is_slip, likeness_of }
-import ./names { Unfolded, has_ligature }
+import ./names { Unfolded, has_ligature, is_bare_initials }
 import ./pairing { Link }
 import ./postings { Outline }
 import ./vocabulary { Vocabulary }
@@ -162,14 +163,21 @@ pub fn Query.link_slips(
   }
 }
 
-// Whether one of the two has only one or two letters, and starts the other.
+// Whether one of the two is short and starts the other, or is bare initials whose first letter
+// does.
 fn Query.links_by_initial(self, new: Size, word: Word, vocabulary: Vocabulary) -> Bool {
   part = @parts[new]
   if not is_short(part) and not is_short(word) { return false }
   if is_regular(part) and is_regular(word) {
-    return letters_of(part ^ word, min(length_of(part), length_of(word))) == 0
+    if letters_of(part ^ word, 1) != 0 { return false }
+    if letters_of(part ^ word, min(length_of(part), length_of(word))) == 0 { return true }
   }
 
   text = vocabulary.text_of(word)
-  text.starts_with(@texts[new]) or @texts[new].starts_with(text)
+  if text.chars.first() != @texts[new].chars.first() { return false }
+
+  text.starts_with(@texts[new])
+    or @texts[new].starts_with(text)
+    or (is_bare_initials(@texts[new]) and not is_business_word(word))
+    or (is_bare_initials(text) and not is_business_word(part))
 }

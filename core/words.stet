@@ -143,7 +143,9 @@ pub fn irregular(text: Str, number: u32) -> Word {
   claim section_of(result) == irregular_section(text) and irregular_number(result) == number
 
   first = text.chars.first() else panic("a word is never empty")
-  of_fields(shared_code_of(first), text.char_count() <= 2, number, irregular_section(text))
+  length = text.char_count()
+  is_brief = length <= 2 or (length == 3 and text.chars.all(letter => consonants.has(letter)))
+  of_fields(shared_code_of(first), is_brief, number, irregular_section(text))
 }
 
 fn of_fields(code: Code, is_brief: Bool, number: u32, section: Section) -> Word {
@@ -158,9 +160,23 @@ pub fn irregular_section(text: Str) -> Section {
 
 pub fn irregular_number(word: Word) -> u32 { u32.wrap(word >> 4) }
 
-// Whether it has only one or two letters.
+// Latin, Cyrillic and Greek. In Arabic or Hebrew, a whole name may have nothing but consonants.
+pub const consonants: Set<Char> =
+  Set.of("bcdfghjklmnpqrstvwxzбвгджзклмнпрстфхцчшщβγδζθκλμνξπρστφχψ".char_list())
+
+// It has a bit for the code of each Latin one.
+const consonant_codes: u32 = u32(
+  consonants.keys().filter(letter => letter is 'a'..='z').sum(letter => 1 << Int(code_of(letter)))
+)
+
+// Whether it may pair as an initial: it has only one or two letters, or is three consonants.
 pub fn is_short(word: Word) -> Bool {
-  if is_regular(word) { length_of(word) <= 2 } else { word & short_mark != 0 }
+  if not is_regular(word) { return word & short_mark != 0 }
+  length_of(word) <= 2 or (length_of(word) == 3 and starts_with_three_consonants(word))
+}
+
+fn starts_with_three_consonants(word: Word) -> Bool {
+  every position in 0..3 { (consonant_codes >> code_at(word, position)) & 1 == 1 }
 }
 
 pub fn code_at(word: Word, position: Int) -> Code {

@@ -1,6 +1,6 @@
 // Checks every word of the reports on a large office's intakes. They're those of the version that
-// compared each new word with every stored one, given today's rule for repeated words, and with
-// eight more matches for a half-known record. So this covers all of the shortcuts that only a large
+// compared each new word with every stored one, apart from what later rules add for repeated words,
+// half-known records and bare initials. So this covers all of the shortcuts that only a large
 // register takes.
 
 import codec
@@ -9,7 +9,7 @@ import random
 import sha256 { Sha256 }
 import ../bench/office
 
-const expected = "dc2e96d46a9bbf29e6827e0cbae1c27eb99ab4e7c17c472b9cbcfcfef3f68fc6"
+const expected = "a7e7b68f60898ca12a168665dc18eebd8aa99b491b9efefd9951937f10079faa"
 
 data ReportsChanged { digest: Text }
 
