@@ -1092,3 +1092,11 @@ test "initials without periods pair as an initial, but not with a business word"
 
   expect clients(["John Smith"]).answer("JD Smith") == only("John Smith", :partial)
 }
+
+test "a garbled accent marks something as missing" {
+  register = clients(["Maria MuÃ±oz"])
+  expect register.answer("Maria Muñoz") == only("Maria MuÃ±oz", :partial)
+  expect register.answer("JosÃ© PeÃ±a Lopez") == (:incomplete, [])
+  expect register.answer("JOÃO CONCEIÇÃO") == (:clear, [])
+  expect clients(["Maria Muñoz"]).answer("Maria MuÃ±oz") == (:incomplete, [])
+}
