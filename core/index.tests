@@ -3,7 +3,7 @@ import sim
 import ./distance { plain_distance }
 import ./plain { plain_names_match }
 import ./samples {
-  any_company_name, any_marked_name, any_name, any_spelling, any_word, office_descriptions,
+  any_company_name, any_marked_name, any_name, any_spelling, any_word, misread, office_descriptions,
   office_titles, random_word,
 }
 
@@ -256,5 +256,12 @@ test "initials match a given name that starts as they do, with or without period
     short = "{any_spelling(initials)} Okafor"
     expect compare(short, "{given} {rest} Okafor") is not none
     expect compare("{given} {rest} Okafor", short) is not none
+  }
+}
+
+test "no misread letter of Latin-1 hides a record" (_run: u32) {
+  for code in 0xc0..=0xff {
+    word = any_word("MOuz", Sim.below(3)) + "{Char(u8(code))}" + any_word("MOuz", Sim.below(3))
+    expect compare("Elena {word}", misread("Elena {word}")) is not none
   }
 }

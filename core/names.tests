@@ -1,7 +1,8 @@
 import sim
 import unicode
 import ./samples {
-  any_name, any_sign_of_missing, any_similar_names, any_spelling, any_word, any_words, with_word,
+  any_name, any_sign_of_missing, any_similar_names, any_spelling, any_word, any_words, misread,
+  with_word,
 }
 
 fn parts_of(written: Str) -> Text { Name(written).parts.join(" ") }
@@ -223,6 +224,19 @@ test "a row of any one mark, anywhere in a name, makes it incomplete" (_run: u32
   at = Sim.below(letters.size + 1)
   row = any_word("xX#-–—~=+%@!/×•·○●□■█", 1).repeat(3 + Sim.below(20))
   expect gap_of(Text.from_chars(letters[..at]) + row + Text.from_chars(letters[at..])) is not none
+}
+
+test "any letter of Latin-1 makes a name incomplete if it's misread, and not otherwise" (
+  _run: u32,
+) {
+  letters = "Maria Garcia".char_list()
+  for code in 0xc0..=0xff {
+    at = Sim.below(letters.size + 1)
+    written = Text.from_chars(letters[..at] + [Char(u8(code))] + letters[at..])
+    garbled = misread(written)
+    expect gap_of(sim.one_of([written, unicode.nfd(written)])) is none
+    expect gap_of(sim.one_of([garbled, garbled.replace("Ã", "A\u{303}")])) == :missing_pieces
+  }
 }
 
 test "a key keeps the words that aren't compared" {

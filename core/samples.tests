@@ -109,6 +109,15 @@ const unknown_words: List<Text> = [
   "withheld", "refused", "declined", "someone", "somebody", "desconocido", "desconocida",
 ]
 
+// UTF-8 as it looks once it has been read as Latin-1 or as Windows-1252.
+pub fn misread(text: Str) -> Text {
+  windows = "€\u{81}‚ƒ„…†‡ˆ‰Š‹Œ\u{8d}Ž\u{8f}\u{90}‘’“”•–—˜™š›œ\u{9d}žŸ".char_list()
+  is_windows = sim.one_of([false, true])
+  Text.from_chars(text.bytes.map(byte => {
+    if is_windows and byte is 0x80..=0x9f { windows[byte - 0x80] } else { Char(byte) }
+  }))
+}
+
 // One of the ways in which a record can say that some of a name is missing.
 pub fn any_sign_of_missing() -> Text {
   sim.one_of([
