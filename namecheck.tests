@@ -636,6 +636,7 @@ test "the limits that README.md gives are as it says" {
     ("Van Minh Nguyen", "Van T. Nguyen"),
     ("JA SMITH", "John Smith"),
     ("John Smith", "JA Smith"),
+    ("Raúl Muñoz", "Ra?l Mu?oz"),
     ("Elena Garcia", "Dr. Garcia, M.D."),
     ("Elena Garcia", "Garcia (upstairs neighbor)"),
     ("Thas Bakker", "Thĳs Bakker"),

@@ -126,7 +126,7 @@ pub fn Name.new(written: Str) -> Name {
     compounds
   }
 
-  gap: Gap? = if is_marked_missing(folded) {
+  gap: Gap? = if is_marked_missing(folded) or is_garbled(written) {
     :missing_pieces
   } else if has_placeholder(bare) {
     :placeholder
@@ -316,6 +316,21 @@ fn has_row_of_marks(letters: [Char]) -> Bool {
     letters[at - 2] == letters[at - 1] == mark
       and not (is_part_of_word(mark) or is_silent(mark) or mark.is_space() or mark == ',')
   }
+}
+
+// Whether some letters aren't those that were meant. Folding would hide that.
+fn is_garbled(written: Str) -> Bool { not written.is_ascii() and has_misread_accent(written) }
+
+// UTF-8 that was read as Latin-1 has Ã± for ñ. Like any accented letter, Ã may be two characters.
+fn has_misread_accent(written: Str) -> Bool {
+  var previous: Char = ' ', follows_a_tilde = false
+  for letter in written.chars {
+    if follows_a_tilde and Int(letter) >= 0x80 { return true }
+    follows_a_tilde = letter == 'Ã' or (previous == 'A' and letter == '\u{303}')
+    previous = letter
+  }
+
+  false
 }
 
 pub fn is_initial(part: Str) -> Bool {

@@ -41,6 +41,7 @@ pub fn is_half_known(parts: [Text], writing: Writing) -> Bool {
 fn says_missing(piece: Str) -> Bool {
   folded = fold(piece)
   is_marked_missing(folded)
+    or is_garbled(piece)
     or words_both_ways(split(without_possessives(folded))).any(word => is_unknown(word))
 }
 
@@ -89,12 +90,13 @@ inline fn is_ordinary(piece: Str) -> Bool {
   is_ordinary_latin(word) or word.chars.all(letter => is_in_other_script(letter))
 }
 
-// A word, or several with single hyphens between them, that isn't unknown when read either way.
+// A word, or several with single hyphens between them, that isn't unknown when read either way. It
+// has no Ã, which may start a misread accent.
 inline fn is_ordinary_latin(compound: Str) -> Bool {
   var letters: u64 = 0, length = 0, joined_length = 0, xs = 0
   for letter in compound.chars {
     reading = readings.get(Int(letter)) else return false
-    if reading < silent {
+    if reading < silent and letter != 'Ã' {
       letters = letters <<% 5 | u64(reading)
       length += 1
       xs += Int(reading == 'x' - 'a' + 1)
