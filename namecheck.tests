@@ -1101,3 +1101,11 @@ test "a garbled accent marks something as missing" {
   expect register.answer("JOÃO CONCEIÇÃO") == (:clear, [])
   expect clients(["Maria Muñoz"]).answer("Maria MuÃ±oz") == (:incomplete, [])
 }
+
+test "a hyphen or a space doesn't hide a company" {
+  register = clients(["Coop Credit Union", "De Sá Real Estate"])
+  expect register.answer("Co-op Credit Union") == only("Coop Credit Union", :partial)
+  expect register.answer("Credit Union Op Co") == only("Coop Credit Union", :partial)
+  expect register.answer("Desa Real Estate") == only("De Sá Real Estate", :partial)
+  expect register.answer("Teachers Credit Union Co") == (:clear, [])
+}
