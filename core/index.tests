@@ -4,7 +4,7 @@ import ./distance { plain_distance }
 import ./plain { plain_names_match }
 import ./samples {
   any_company_name, any_marked_name, any_name, any_spelling, any_word, misread, office_descriptions,
-  office_titles, random_word,
+  office_titles, random_word, with_word,
 }
 
 fn compare(new: Str, stored: Str) -> Closeness? {
@@ -264,4 +264,24 @@ test "no misread letter of Latin-1 hides a record" (_run: u32) {
     word = any_word("MOuz", Sim.below(3)) + "{Char(u8(code))}" + any_word("MOuz", Sim.below(3))
     expect compare("Elena {word}", misread("Elena {word}")) is not none
   }
+}
+
+test "no hyphen or space in a company's own word hides it, in any order of its words" (_run: u32) {
+  listed: List<Text> = ["co", "de", "la", "van", "the", "st", "ex", "not", "real"]
+  for start in listed + office_titles + office_descriptions + [any_word("ako", 1 + Sim.below(4))] {
+    end = sim.one_of([any_word(sim.one_of(["opsá", "иван"]), 1 + Sim.below(3)), sim.one_of(listed)])
+    apart = sim.one_of([
+      "{start}-{end} Credit Union",
+      with_word(with_word(["Credit", "Union"], start), end).join(" "),
+    ])
+
+    expect compare(apart, "{start}{end} Credit Union") is not none
+    expect compare("{start}{end} Credit Union", apart) is not none
+  }
+}
+
+test "that takes two words that spell just that own part" {
+  (apart, joined) = each(("Oak Co", "Coco"), ("Co-op", "Coops"), ("Co-o-p", "Coop"))
+  expect compare("{apart} Real Estate", "{joined} Real Estate") is none
+  expect compare("{joined} Real Estate", "{apart} Real Estate") is none
 }

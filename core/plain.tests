@@ -107,10 +107,20 @@ pub fn plain_is_other_company(new: Name, stored: Name, groups: [List<Text>]) -> 
 
   has_full_word = stored.parts.any(part => is_full_word(part) and new.parts.has(part))
   if stored.writing.says_missing and has_full_word { return false }
+  if spells_own_part(new, stored) or spells_own_part(stored, new) { return false }
 
   not new.parts.any(a => stored.parts.any(b => {
     (is_own(a) or is_own(b)) and plain_likeness_with(groups, new, a, stored, b) is not none
   }))
+}
+
+fn spells_own_part(name: Name, other: Name) -> Bool {
+  words = name.key.words().list()
+  any i, first in words {
+    any j, second in words {
+      i != j and other.parts.has(first + second) and is_own(first + second)
+    }
+  }
 }
 
 fn is_own(part: Str) -> Bool { not office_business_words.has(part) }

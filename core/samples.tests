@@ -25,10 +25,12 @@ const business_words: List<Text> = [
   "Property", "Properties", "Management", "Mgmt", "Real", "Realty", "Homes", "Bank",
 ]
 
-// Some of these can pair with a business word, and some are set aside.
+// Some of these can pair with a business word, some are set aside, and some spell another if
+// joined.
 const other_company_words: List<Text> = [
   "Oak", "Oakley", "Birch", "Elm", "Li", "Иван", "王", "Weiß", "Weib", "Holmes", "Managment",
-  "Eubank", "Þank", "H.", "O.", "BH", "PNC", "21", "de", "LLC", "???", "Gxxx",
+  "Eubank", "Þank", "H.", "O.", "BH", "PNC", "21", "de", "LLC", "???", "Gxxx", "Co-op", "Coop",
+  "Deli",
 ]
 
 pub fn any_company_name() -> Text {
