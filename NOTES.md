@@ -1,7 +1,8 @@
 # Notes
 
 ## Open questions
-None.
+- Should two joined words count as a pair? They only lift the rule about business words, and the
+  names still need two other pairs. So "Co-op Bank" is clear against Coop Bank.
 
 ## Rules that must always hold
 1. An exact name or recorded alias is always returned, however common it is, even if it has a title
@@ -27,8 +28,10 @@ None.
 
 ## Other rules
 - Two names don't match if each has an own part, and no own part of either can pair with any part of
-  the other, unless rule 8 says that they do. A record that's only half known by its numbers doesn't
-  say that anything is missing, so Birch Holdings is clear against "2019 Holdings".
+  the other, unless rule 8 says that they do, or two words of one spell an own part of the other. A
+  record that's only half known by its numbers doesn't say that anything is missing, so Birch
+  Holdings is clear against "2019 Holdings".
+- Any two words can spell that part, even a placeholder or a description, as in "Ex-Cel".
 - Rule 8 outranks the rule about business words, so Birch Property Management finds "Oak Management
   ???". That takes the very same word, so Birch Rentals is clear against "Oak Rental ???".
 - Rule 6 is only about letters. A stray space isn't a slip.

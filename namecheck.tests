@@ -640,7 +640,6 @@ test "the limits that README.md gives are as it says" {
     ("Elena Garcia", "Dr. Garcia, M.D."),
     ("Elena Garcia", "Garcia (upstairs neighbor)"),
     ("Thas Bakker", "Thĳs Bakker"),
-    ("De Sá Real Estate", "Desa Real Estate"),
   )
 
   expect clients([stored]).answer(new) == (:clear, [])

@@ -1,5 +1,6 @@
 // The words for a line of business, which many unrelated companies have in their names.
 
+import ./likeness { min_fragment_letters }
 import ./pairing { Link, closeness_of }
 import ./words { Word, pack }
 
@@ -37,6 +38,30 @@ pub fn share_only_business(new: [Word], stored: [Word], links: [Link]) -> Bool {
   links.all(link => is_business_word(new[link.new]) and is_business_word(stored[link.stored]))
     and has_own_part(new)
     and has_own_part(stored)
+}
+
+// Returns the own parts that two of a name's words spell when they're joined, as "co" and "op" do.
+// It leaves out those that one of its parts starts, or is long enough to end, since those can pair.
+pub fn joined_words(key: Str, sorted_parts: [Text]) -> Set<Text> {
+  pieces = key.words()
+    .filter(word => word.char_count() < min_fragment_letters or is_set_aside(word, sorted_parts))
+
+  var joined = Set<Text>()
+  for at, start in pieces {
+    is_repeat = at > 0 and pieces[at - 1] == start
+    if is_repeat or not is_set_aside(start, sorted_parts) { continue }
+
+    for other, end in pieces {
+      if other != at { joined.add(start + end) }
+    }
+  }
+
+  joined.retain(text => not (pack(text) is some(word) and is_business_word(word)))
+  joined
+}
+
+fn is_set_aside(word: Str, sorted_parts: [Text]) -> Bool {
+  sorted_parts.get(sorted_parts.partition_point(part => part < word)) != word
 }
 
 spec fn is_pairing(pairs: [Link], links: [Link]) -> Bool {

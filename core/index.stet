@@ -3,7 +3,7 @@
 
 part proofs/index
 
-import ./business { is_business_word, share_only_business }
+import ./business { is_business_word, joined_words, share_only_business }
 import ./groups { Groups }
 import ./id_table { IdTable }
 import ./likeness { Likeness, Similar }
@@ -30,8 +30,9 @@ pub type NameIndex {
   others: Map<Text, List<Other>> = Map(),  // By the names' keys.
   is_simple: List<Bool> = [],              // By NameId.
   half_known: Set<NameId> = Set(),
-  says_missing: Set<NameId> = Set(),          // The half-known names that say so.
-  unfolded: Map<NameId, List<Form>> = Map(),  // The parts that are written with ligatures.
+  says_missing: Set<NameId> = Set(),                // The half-known names that say so.
+  unfolded: Map<NameId, List<Form>> = Map(),        // The parts that are written with ligatures.
+  by_joined_word: Map<Text, List<NameId>> = Map(),  // The names that have a business word.
   parts: NameParts = NameParts.new(),
   vocabulary: Vocabulary = Vocabulary.new(),
   postings: Postings = Postings.new(),
@@ -226,6 +227,10 @@ fn NameIndex.add_other(edit self, key: Str, texts: [Text], writing: Writing) -> 
   _ = @number(parts, key, writing)
   if is_enough { @half_known.add(id) }
   if not forms.is_empty() { @unfolded[id] = forms }
+  if parts.any(part => is_business_word(part)) {
+    for word in joined_words(key, texts) { @by_joined_word.get_or_insert(word, []).push(id) }
+  }
+
   id
 }
 
@@ -336,7 +341,7 @@ pub fn NameIndex.search(self, name: Name) -> List<Hit> {
 
   // Exact names are found by their key, so that no rule about likeness can hide them.
   exact = @with_key(name.key)
-  var hits = @inexact_hits(name.parts, name.writing, exact)
+  var hits = @inexact_hits(name.key, name.parts, name.writing, exact)
   for id in exact {
     pairs = name.parts.map(part => Pair { new: part, stored: part, likeness: :same })
     hits.insert(hits.partition_point(hit => hit.id < id), Hit { id, closeness: :exact, pairs })
@@ -402,7 +407,13 @@ fn NameIndex.candidates(self, query: Query) -> List<NameId> {
   @postings.candidates(query.parts, query.similar, @is_simple.size)
 }
 
-fn NameIndex.inexact_hits(self, new_parts: [Text], writing: Writing, exact: [NameId]) -> List<Hit> {
+fn NameIndex.inexact_hits(
+  self,
+  key: Str,
+  new_parts: [Text],
+  writing: Writing,
+  exact: [NameId],
+) -> List<Hit> {
   query = Query(new_parts, @vocabulary, @groups, unfolded_parts(new_parts, writing))
   candidates = @candidates(query)
 
@@ -411,6 +422,7 @@ fn NameIndex.inexact_hits(self, new_parts: [Text], writing: Writing, exact: [Nam
   for parts in candidates_parts { parts.prefetch(0) }
 
   has_business_word = query.parts.any(part => is_business_word(part))
+  joins = if has_business_word { @joins_with(key, new_parts) } else { Joins {} }
   var hits = List<Hit>(), links = List<Link>()
   hits.reserve_exact(candidates.size + 1)
   for at, id in candidates {
@@ -418,7 +430,7 @@ fn NameIndex.inexact_hits(self, new_parts: [Text], writing: Writing, exact: [Nam
 
     stored_parts = candidates_parts[at]
     @link(query, id, stored_parts, edit links)
-    if has_business_word and @is_other_company(id, query.parts, links) { continue }
+    if has_business_word and @is_other_company(id, query.parts, links, joins) { continue }
 
     keep_best_pairs(edit links, new_parts.size, stored_parts.size)
     closeness = closeness_of(links, new_parts.size, stored_parts.size) else {
@@ -449,13 +461,31 @@ fn NameIndex.inexact_hits(self, new_parts: [Text], writing: Writing, exact: [Nam
   hits
 }
 
+// The stored words that two of a new name's words spell when they're joined, and the stored names
+// whose words spell one of its parts in that way.
+data Joins { words: List<Word> = [], names: Set<NameId> = Set() }
+
+fn NameIndex.joins_with(self, key: Str, new_parts: [Text]) -> Joins {
+  words = joined_words(key, new_parts).filter_map(text => @vocabulary.find(text)?.word)
+  var names = Set<NameId>()
+  for part in new_parts { names.extend(@by_joined_word.get(part) else []) }
+  Joins { words, names }
+}
+
 // Whether a stored name is left out for having only its line of business in common with a new one.
 // One that says that some of it is missing is still found by anyone who has one of its full words.
-fn NameIndex.is_other_company(self, id: NameId, new_parts: [Word], links: [Link]) -> Bool {
+fn NameIndex.is_other_company(
+  self,
+  id: NameId,
+  new_parts: [Word],
+  links: [Link],
+  joins: Joins,
+) -> Bool {
   claim if @writings[id].says_missing and links.any(link => link.likeness is :same) { not result }
 
   share_only_business(new_parts, @parts.of(id), links)
     and not (@says_missing.has(id) and links.any(link => link.likeness is :same))
+    and not (joins.names.has(id) or joins.words.any(word => @parts.of(id).has(word)))
 }
 
 // Replaces `links` with all of those between the new parts and a stored name's.
