@@ -1108,3 +1108,10 @@ test "a hyphen or a space doesn't hide a company" {
   expect register.answer("Desa Real Estate") == only("De Sá Real Estate", :partial)
   expect register.answer("Teachers Credit Union Co") == (:clear, [])
 }
+
+test "a possessive doesn't hide a half-known client" {
+  family = each("Ng", "Lo", "Do")
+  stored = "{family}'s son (name unknown)"
+  expect clients([stored]).answer("Amy {family}") == only(stored, :partial)
+  expect clients([stored]).answer("Amy Novak") == (:clear, [])
+}
