@@ -3,8 +3,8 @@ import sim
 import ./distance { plain_distance }
 import ./plain { plain_names_match }
 import ./samples {
-  any_company_name, any_marked_name, any_name, any_spelling, any_word, misread, office_descriptions,
-  office_titles, random_word, with_word,
+  any_company_name, any_marked_name, any_name, any_sign_of_missing, any_spelling, any_word,
+  any_words, misread, office_descriptions, office_titles, random_word, with_word,
 }
 
 fn compare(new: Str, stored: Str) -> Closeness? {
@@ -284,4 +284,16 @@ test "that takes two words that spell just that own part" {
   (apart, joined) = each(("Oak Co", "Coco"), ("Co-op", "Coops"), ("Co-o-p", "Coop"))
   expect compare("{apart} Real Estate", "{joined} Real Estate") is none
   expect compare("{joined} Real Estate", "{apart} Real Estate") is none
+}
+
+test "a record that says that some is missing is found by any full word's possessive" (_run: u32) {
+  // With an s, each of these is a listed word or a business word, or looks like initials.
+  tricky: List<Text> = ["Ng", "Lo", "Do", "Mis", "Missu", "Bos", "Anonymou", "Rental", "Service"]
+  drawn = List.filled_by(10, _ => any_word(sim.one_of(["adglnoé", "иван"]), 2 + Sim.below(3)))
+  for word in tricky + drawn.filter(one => Name(one).parts.any(part => is_full_word(part))) {
+    possessive = sim.one_of(["", "(", "Qu-"]) + word + sim.one_of(["'s", "’s", "`s", "´s", "ʼs"])
+    others = sim.one_of([any_words(), ["Oak"], []])
+    record = with_word(with_word(others, possessive), any_sign_of_missing()).join(" ")
+    expect compare(with_word(any_words(), word).join(" "), record) is not none
+  }
 }
