@@ -16,7 +16,7 @@
 7. A listed title with only one name beside it, or a name with a listed description in it, is never
    reported as clear.
 8. A record that says that some of the name is missing is returned to any party who has one of its
-   full words.
+   full words, even if the record has it as a possessive.
 9. A complete name is always returned to a party who has that name with any of its words replaced by
    words that share a group with them.
 10. Adding a group never removes a match, makes one less close, or clears a party who wasn't clear.
@@ -59,6 +59,8 @@
   so, including "name" and "someone". Any unlisted word in a note is a full word like the rest, so
   First Bank finds "Garcia (first name unknown)". "Mrs Garcia-Lopez 2019" has two parts besides its
   number, so it needs two pairs, as "Mrs Garcia-Lopez" does.
+- A record that only rule 8's possessive finds is shown with the word itself, as "lo/lo: same". That
+  takes the very same word, so Amy Li is clear against "Lo's son (name unknown)".
 - Two letters that changed places are two changes, and still a misspelling.
 - ß, æ, œ and þ count as one letter for a slip in either case, and with accents. As with other
   letters, that goes for a word of two as well, so "Bo" is a misspelling of "Bæ".

@@ -1115,3 +1115,10 @@ test "a possessive doesn't hide a half-known client" {
   expect clients([stored]).answer("Amy {family}") == only(stored, :partial)
   expect clients([stored]).answer("Amy Novak") == (:clear, [])
 }
+
+test "that takes the very word, as a possessive, in a record that says that some is missing" {
+  register = clients(["Los son (name unknown)", "Lo's son", "Lo's son (name unknown)"])
+  expect register.answer("Amy Lo") == only("Lo's son (name unknown)", :partial)
+  expect register.explanation("Amy Lo") == "lo/lo: same"
+  expect register.answer("Amy Li") == (:clear, [])
+}

@@ -33,6 +33,7 @@ pub type NameIndex {
   says_missing: Set<NameId> = Set(),                // The half-known names that say so.
   unfolded: Map<NameId, List<Form>> = Map(),        // The parts that are written with ligatures.
   by_joined_word: Map<Text, List<NameId>> = Map(),  // The names that have a business word.
+  by_possessor: Map<Text, List<NameId>> = Map(),    // The names that say that some is missing.
   parts: NameParts = NameParts.new(),
   vocabulary: Vocabulary = Vocabulary.new(),
   postings: Postings = Postings.new(),
@@ -274,6 +275,7 @@ inline fn NameIndex.number(edit self, parts: [Word], other_key: Str?, writing: W
   id = @simple_ids.add(one => if @is_simple[one] { hash_of_parts(@parts.of(one)) } else { none })
   if other_key is some(text) { @others.get_or_insert(text, []).push(Other { id, writing }) }
   if writing.says_missing { @says_missing.add(id) }
+  for word in writing.possessors { @by_possessor.get_or_insert(word, []).push(id) }
   id
 }
 
@@ -342,12 +344,34 @@ pub fn NameIndex.search(self, name: Name) -> List<Hit> {
   // Exact names are found by their key, so that no rule about likeness can hide them.
   exact = @with_key(name.key)
   var hits = @inexact_hits(name.key, name.parts, name.writing, exact)
+  @add_possessive_hits(name.parts, exact, edit hits)
   for id in exact {
     pairs = name.parts.map(part => Pair { new: part, stored: part, likeness: :same })
     hits.insert(hits.partition_point(hit => hit.id < id), Hit { id, closeness: :exact, pairs })
   }
 
   hits
+}
+
+// Adds the names that only match by having a new part's possessive. Those are found by the word
+// itself, since with its s it may not be a full word, or even a part, as "Lo's" isn't.
+fn NameIndex.add_possessive_hits(self, new_parts: [Text], exact: [NameId], edit hits: List<Hit>) {
+  var found = Map<NameId, List<Pair>>()
+  for part in new_parts {
+    ids = @by_possessor.get(part) else continue
+    for id in ids {
+      found.get_or_insert(id, []).push_unique(Pair { new: part, stored: part, likeness: :same })
+    }
+  }
+
+  if found.is_empty() { return }
+
+  known = Set.of(exact + hits.map(hit => hit.id))
+  for id, pairs in found {
+    if not known.has(id) { hits.push(Hit { id, closeness: :partial, pairs }) }
+  }
+
+  hits.sort_by_int(hit => hit.id)
 }
 
 // Returns the stored names that are worth comparing with a new one.

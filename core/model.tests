@@ -12,11 +12,18 @@ pub data Comparison { closeness: Closeness, pairs: List<Pair> }
 
 // Returns none if the names don't match.
 pub fn plain_compare(new: Name, stored: Name, groups: [List<Text>] = []) -> Comparison? {
-  if plain_is_other_company(new, stored, groups) { return none }
-  plain_pairing(new, stored, groups)
+  if not plain_is_other_company(new, stored, groups)
+      and plain_pairing(new, stored, groups) is some(comparison) {
+    return comparison
+  }
+
+  pairs = stored.writing.possessors
+    .filter(word => new.parts.has(word))
+    .map(word => Pair { new: word, stored: word, likeness: :same })
+  if pairs.is_empty() { none } else { Comparison { closeness: :partial, pairs } }
 }
 
-// How two names would match if there were no business words.
+// How two names would match by their parts, if there were no business words.
 pub fn plain_pairing(new: Name, stored: Name, groups: [List<Text>]) -> Comparison? {
   if new.key == stored.key {
     pairs = new.parts.map(part => Pair { new: part, stored: part, likeness: :same })

@@ -324,6 +324,15 @@ test ligature_words_of {
   "d´Œil Æ\u{301}sa王Ｓæ" => "dœil sæ æsa"
 }
 
+fn possessors_of(written: Str) -> Text { Name(written).writing.possessors.join(" ") }
+
+test possessors_of {
+  "Ng's son"                    => ""
+  "NG’S son ???"                => "ng"
+  "Ng's/Ana-Lo's, Ng's unknown" => "lo ng"
+  "JD's Da's 4's D'Sa Los ???"  => ""
+}
+
 fn expect_nothing_missed(piece: Str) {
   expect not is_ordinary(piece) or not (says_missing(piece) or has_ligature(piece))
 }

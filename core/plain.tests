@@ -128,6 +128,7 @@ fn is_own(part: Str) -> Bool { not office_business_words.has(part) }
 // Whether two names match, by trying every way to choose the pairs.
 pub fn plain_names_match(new_name: Name, stored_name: Name, groups: [List<Text>] = []) -> Bool {
   if new_name.key == stored_name.key { return true }
+  if stored_name.writing.possessors.any(word => new_name.parts.has(word)) { return true }
   if plain_is_other_company(new_name, stored_name, groups) { return false }
 
   (new, stored) = (new_name.parts, stored_name.parts)

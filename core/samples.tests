@@ -14,10 +14,10 @@ pub fn any_words() -> List<Text> { List.filled_by(1 + Sim.below(4), _ => sim.one
 
 pub fn any_name() -> Text { any_words().join(" ") }
 
-// Often the same words as another name, but with a mark, a number or a ligature.
+// Often the same words as another name, but with a mark, a number, a ligature or a possessive.
 pub fn any_marked_name() -> Text {
   any_name()
-    + sim.one_of(["", "", "", " Groß", " Gross", " Grob", " Gro", " Anæ"])
+    + sim.one_of(["", "", "", " Groß", " Gross", " Grob", " Gro", " Anæ", " Lo", " Lo's", " Los"])
     + sim.one_of(["", "", "", "?", " 2019", " Ann4"])
 }
 

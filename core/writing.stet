@@ -7,9 +7,15 @@ part of names
 pub data Writing {
   says_missing: Bool = false,
   ligature_words: List<Text> = [],  // Folded apart from their ligatures, as "weiß" is, and sorted.
+
+  // If it says that something is missing, these are the full words whose possessives it has, as
+  // "Ng's" has "ng". They're folded and sorted.
+  possessors: List<Text> = [],
 }
 
-pub fn Writing.is_plain(self) -> Bool { not @says_missing and @ligature_words.is_empty() }
+pub fn Writing.is_plain(self) -> Bool {
+  not @says_missing and @ligature_words.is_empty() and @possessors.is_empty()
+}
 
 pub fn writing_of(written: Str) -> Writing { writing_in(unusual_pieces(written)) }
 
@@ -23,10 +29,20 @@ fn unusual_pieces(written: Str) -> List<Str> {
 }
 
 fn writing_in(pieces: [Str]) -> Writing {
-  var ligature_words = pieces.flat_map(piece => ligature_words_in(piece))
-  ligature_words.sort()
-  ligature_words.dedup()
-  Writing { says_missing: pieces.any(piece => says_missing(piece)), ligature_words }
+  is_missing = pieces.any(piece => says_missing(piece))
+  Writing {
+    says_missing: is_missing,
+    ligature_words: gather(pieces, ligature_words_in),
+    possessors: if is_missing { gather(pieces, possessors_in) } else { [] },
+  }
+}
+
+// Returns the different words that the pieces give, sorted.
+fn gather(pieces: [Str], words_of: fn(Str) -> List<Text>) -> List<Text> {
+  var words = pieces.flat_map(piece => words_of(piece))
+  words.sort()
+  words.dedup()
+  words
 }
 
 // Whether a record is one that a single full word can match. It either says that some of the name
@@ -43,6 +59,13 @@ fn says_missing(piece: Str) -> Bool {
   is_marked_missing(folded)
     or is_garbled(piece)
     or words_both_ways(split(without_possessives(folded))).any(word => is_unknown(word))
+}
+
+fn possessors_in(piece: Str) -> List<Text> {
+  folded = fold(piece)
+  as_written = Set.of(split(folded).flatten())
+  bare = split(without_possessives(folded)).flatten()
+  bare.filter(word => is_full_word(word) and not as_written.has(word))
 }
 
 // These letters are folded to two, but one slip changes both. They're all called ligatures here.
