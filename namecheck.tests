@@ -1122,3 +1122,16 @@ test "that takes the very word, as a possessive, in a record that says that some
   expect register.explanation("Amy Lo") == "lo/lo: same"
   expect register.answer("Amy Li") == (:clear, [])
 }
+
+test "և, ำ and ĳ are one letter each for a slip" {
+  (armenian, thai, dutch) = ("Սևակ Պետրոսյան", "สมชาย คำดี", "Thĳs Bakker")
+  register = clients([armenian, thai, dutch])
+  for given in ["Սվակ", "Սակ", "Սաևկ"] {
+    expect register.answer("{given} Պետրոսյան") == only(armenian, :close)
+  }
+
+  expect register.answer("สมชาย คมดี") == only(thai, :close)
+  expect register.answer("Thas Bakker") == only(dutch, :close)
+  expect register.answer("Thijs Bakker") == only(dutch, :exact)
+  expect clients(["Սվակ Պետրոսյան"]).answer(armenian) == only("Սվակ Պետրոսյան", :close)
+}
