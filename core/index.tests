@@ -1,5 +1,6 @@
 import random
 import sim
+import unicode
 import ./distance { plain_distance }
 import ./plain { plain_names_match }
 import ./samples {
@@ -187,16 +188,43 @@ fn hit_for(new: Str, stored: Str) -> Hit? {
   index.search(Name(new)).first()
 }
 
+fn expect_misspelling(new: Str, stored: Str) {
+  hit = hit_for("{new} Ximenez", "Ximenez {stored}") else panic("{new} misses {stored}")
+  pair = hit.pairs.first_where(pair => pair.new != "ximenez") else panic("{new} has no pair")
+  edits = plain_distance(Name(new).key, Name(stored).key)
+  expect (pair.new, pair.stored) == (Name(new).key, Name(stored).key)
+  expect (hit.closeness, pair.likeness)
+    == if edits == 0 { (:exact, :same) } else { (:close, :misspelled(edits)) }
+}
+
 test "one slip in a word as it's written is a misspelling, with its true distance" (_run: u32) {
-  word = any_word(sim.one_of(["ßæœþbw", "ẞÆŒÞǼǣÓk", "æþвя", "kkwwoß"]), 3 + Sim.below(4))
+  alphabet: Str = each(
+    sim.one_of(["ßæœþbw", "ẞÆŒÞǼǣÓk", "æþвя", "kkwwoß"]),
+    sim.one_of(["ĳĲﬁﬃǅǳÓｋ", "ᾳᾼᾷῳΣςά", "ևﬓՍակ", "ำคดี้", "\u{95b}\u{958}जरा", "ﻻﻼﷲلاأ"]),
+  )
+
+  word = any_word(alphabet, 3 + Sim.below(4))
   for slip in slips(word, "ßÞæœwя") {
     (new, stored) = sim.one_of([(word, slip), (slip, word)])
-    hit = hit_for("{new} Ximenez", "Ximenez {stored}") else panic("{new} misses {stored}")
-    pair = hit.pairs.first_where(pair => pair.new != "ximenez") else panic("{new} has no pair")
-    edits = plain_distance(Name(new).key, Name(stored).key)
-    expect (pair.new, pair.stored) == (Name(new).key, Name(stored).key)
-    expect (hit.closeness, pair.likeness)
-      == if edits == 0 { (:exact, :same) } else { (:close, :misspelled(edits)) }
+    expect_misspelling(new, stored)
+  }
+}
+
+// The later planes have no letters but Han. Marks are the vowels of many scripts.
+test "so it is at every letter or mark that folds to several within a word" {
+  set_time_limit(120s)
+  for code in 0x80..0x20000 {
+    letter = Char.of(u32(code)) else continue
+    if unicode.category(letter).label[0] is not 'L' | 'M' { continue }
+
+    word = "O{letter}w"
+    key = Name(word).key
+    if key.char_count() <= 3 or key.has(' ') { continue }
+
+    for slip in slips(word, "k{letter}") {
+      expect_misspelling(word, slip)
+      expect_misspelling(slip, word)
+    }
   }
 }
 
