@@ -62,8 +62,10 @@
 - A record that only rule 8's possessive finds is shown with the word itself, as "lo/lo: same". That
   takes the very same word, so Amy Li is clear against "Lo's son (name unknown)".
 - Two letters that changed places are two changes, and still a misspelling.
-- ß, æ, œ and þ count as one letter for a slip in either case, and with accents. As with other
-  letters, that goes for a word of two as well, so "Bo" is a misspelling of "Bæ".
+- A letter that's written as one character, and folds to several within a word, counts as one for a
+  slip in either case, and with accents. So does such a vowel sign, but not a symbol or a numeral,
+  such as ™ or Ⅲ. As with other letters, that goes for a word of two as well, so "Bo" is a
+  misspelling of "Bæ".
 - Each person is listed once for a party, under their closest name. That goes only by exact, close
   or partial, and not by letter changes. Harmless matches come last, and otherwise the order is by
   closeness and then by concern.
@@ -89,7 +91,7 @@
 - A printed report shows line breaks and control characters in a name as spaces.
 - A group's entry is judged once it's folded, so "Æ" is two letters, and a letter with marks is one.
   It counts as a placeholder if it would in a name, as "landlord's", "landlords" and "Gxxxxx" do.
-- A slip through a group is between folded words, so there ß, æ, œ and þ are two letters each.
+- A slip through a group is between folded words, so there ß, ĳ and և are two letters each.
 - Where a part could pair with either of two others, a listed equivalent is worth a little less than
   any misspelling, and nearly being one a little less than being part of the other. But if any parts
   of two names can pair in those two ways, and some pairing makes the names close, it's taken.

@@ -639,7 +639,6 @@ test "the limits that README.md gives are as it says" {
     ("Raúl Muñoz", "Ra?l Mu?oz"),
     ("Elena Garcia", "Dr. Garcia, M.D."),
     ("Elena Garcia", "Garcia (upstairs neighbor)"),
-    ("Thas Bakker", "Thĳs Bakker"),
   )
 
   expect clients([stored]).answer(new) == (:clear, [])
@@ -783,6 +782,7 @@ test likeness_with {
   "Weiß Blanco", "Blanco", "Weiß"            => :equivalent
   "Weiß Blanco", "Blanco", "Weis"            => :near_equivalent
   "Weiß Blanco", "Blanco", "Weib"            => none
+  "Thĳs Matt", "Matt", "Thas"                => none
   "Weise Blanco", "Blanco", "Weiße"          => :near_equivalent
   "Weide Blanco", "Blanco", "Weiße"          => none
   "Иван Ваня", "Ваня", "Иваг"                => none

@@ -557,3 +557,5 @@ fn is_part_of_word(letter: Char) -> Bool {
   label = unicode.category(letter).label
   label.starts_with("L") or label.starts_with("M") or label.starts_with("N")
 }
+
+fn is_combining(letter: Char) -> Bool { unicode.category(letter).label.starts_with("M") }

@@ -316,12 +316,35 @@ test "folding a piece at a time gives the words that folding the whole would" (t
   expect split(fold(written)) == split(fold_any(written))
 }
 
-fn ligature_words_of(written: Str) -> Text { Name(written).writing.ligature_words.join(" ") }
+fn ligature_words_of(written: Str) -> Text {
+  Name(written).writing.ligature_words.map(word => word.0).join(" ")
+}
 
 test ligature_words_of {
   "Hans Weiss"            => ""
   "ÞÓR WEIẞ-Groß, Weiß"   => "groß weiß þor"
   "d´Œil Æ\u{301}sa王Ｓæ" => "dœil sæ æsa"
+  "THĲS Ｇriﬃn ՍևԱԿ"      => "griﬃn thĳs սևակ"
+  "Marceŀlina Acme™ Ⅲ"    => ""
+}
+
+test "a word with a ligature is a part of its name, even if an apostrophe keeps its marks apart" {
+  name = Name("Qu\u{94d}'\u{93c}ß")
+  expect unfolded_parts(name.parts, name.writing) == [Unfolded { at: 0, text: "qu\u{94d}\u{93c}ß" }]
+}
+
+test "a ligature never changes where words start and end" (before: Text, after: Text) {
+  written = "{before}{sim.one_of(ligatures.keys())}{after}"
+  expect split(fold_around_ligatures(written)).flatten().size
+    == split(fold_letters(normalize(written))).flatten().size
+}
+
+test "a word with a ligature is a part of its name, whatever marks are in it" (_run: u32) {
+  marks = "\u{301}\u{306}\u{345}\u{5bc}\u{64e}\u{654}\u{93c}\u{94d}\u{e49}\u{f71}\u{3099}\u{200d}"
+  for _ in 0..50 {
+    name = Name("Qu" + any_word("ßǅﬁᾳևำ\u{95b}\u{f73}ﭏﻻヿaиΣ'{marks}", 1 + Sim.below(5)))
+    expect unfolded_parts(name.parts, name.writing).size == name.writing.ligature_words.size
+  }
 }
 
 fn possessors_of(written: Str) -> Text { Name(written).writing.possessors.join(" ") }

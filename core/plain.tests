@@ -11,7 +11,7 @@ pub fn plain_likeness(first: Str, second: Str) -> Text? {
   a = first.char_list()
   b = second.char_list()
   (short, long) = if a.size <= b.size { (first, second) } else { (second, first) }
-  if short.char_count() == 1 and Int(short.char_list()[0]) < 0x1100 {
+  if short.char_count() == 1 and unicode.script(short.char_list()[0]) is not :han | :hangul {
     return if long.starts_with(short) { "initial" } else { none }
   }
 
@@ -47,11 +47,10 @@ pub fn plain_is_slip(a: Str, b: Str) -> Bool {
   plain_distance(a, b) == 1 or (a != b and is_transposed(a.char_list(), b.char_list()))
 }
 
-// A part, and each way in which a name writes it with ß, æ, œ or þ.
+// A part, and each way in which a name writes it with a letter that folds to several.
 fn plain_forms(part: Str, name: Name) -> List<Text> {
-  [copy part] + name.writing.ligature_words.filter(word => {
-    word.replace("ß", "ss").replace("æ", "ae").replace("œ", "oe").replace("þ", "th") == part
-  })
+  [copy part]
+    + name.writing.ligature_words.map(word => word.0).filter(word => Name(word).key == part)
 }
 
 // How the parts of two names are alike with an office's groups, whose words are folded.

@@ -54,7 +54,7 @@ pub fn random_word(edit rng: random.Rng, alphabet: Str, length: Int) -> Text {
 // Names whose words are all made from two stems, by cutting them short or by a few slips. They're
 // of every length up to 20, and some have letters other than a to z.
 pub fn any_similar_names(count: Size) -> List<Text> {
-  alphabet: Str = sim.one_of(["ab", "abcdez", "aeilnrst", "aabbcc1я", "ßsbæaþ"])
+  alphabet: Str = sim.one_of(["ab", "abcdez", "aeilnrst", "aabbcc1я", "ßsbæaþ", "ĳijﬃfև"])
   letters = alphabet.char_list()
   stems = List.filled_by(2, _ => List.filled_by(1 + Sim.below(20), _ => sim.one_of(letters)))
   List.filled_by(count, _ => {

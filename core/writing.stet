@@ -6,7 +6,10 @@ part of names
 
 pub data Writing {
   says_missing: Bool = false,
-  ligature_words: List<Text> = [],  // Folded apart from their ligatures, as "weiß" is, and sorted.
+
+  // Each word that has a ligature, folded apart from that and in full, as in ("weiß", "weiss").
+  // They're sorted.
+  ligature_words: List<(Text, Text)> = [],
 
   // If it says that something is missing, these are the full words whose possessives it has, as
   // "Ng's" has "ng". They're folded and sorted.
@@ -38,7 +41,7 @@ fn writing_in(pieces: [Str]) -> Writing {
 }
 
 // Returns the different words that the pieces give, sorted.
-fn gather(pieces: [Str], words_of: fn(Str) -> List<Text>) -> List<Text> {
+fn gather<T: Ordered + Equal + Owned>(pieces: [Str], words_of: fn(Str) -> List<T>) -> List<T> {
   var words = pieces.flat_map(piece => words_of(piece))
   words.sort()
   words.dedup()
@@ -68,26 +71,54 @@ fn possessors_in(piece: Str) -> List<Text> {
   bare.filter(word => is_full_word(word) and not as_written.has(word))
 }
 
-// These letters are folded to two, but one slip changes both. They're all called ligatures here.
-table ligature_of(letter: Char) -> Char? {
-  'ß' or 'ẞ'                             => 'ß'
-  'æ' or 'Æ' or 'ǣ' or 'Ǣ' or 'ǽ' or 'Ǽ' => 'æ'
-  'œ' or 'Œ'                             => 'œ'
-  'þ' or 'Þ'                             => 'þ'
-  else                                   => none
+// Some letters, such as ß, ĳ and և, fold to several within a word, but one slip changes them all.
+// They're all called ligatures here. This gives the one that stands for all those that fold alike.
+const ligatures: Map<Char, Char> = find_ligatures()
+
+// Marks are the vowels of many scripts. The later planes have no letters but Han.
+fn find_ligatures() -> Map<Char, Char> {
+  var found = Map<Char, Char>(), by_folded = Map<Text, Char>()
+  for code in 0..0x20000 {
+    letter = Char.of(u32(code)) else continue
+    if not (unicode.is_letter(letter) or is_combining(letter)) { continue }
+
+    folded = fold_letters(normalize("{letter}"))
+    if folded.char_count() > 1 and split(folded) == [[folded]] {
+      found[letter] = by_folded.get_or_insert(folded, unicode.lower_char(letter))
+    }
+  }
+
+  found
 }
 
-pub fn has_ligature(text: Str) -> Bool { text.chars.any(letter => ligature_of(letter) is not none) }
+pub fn has_ligature(text: Str) -> Bool { text.chars.any(letter => ligatures.has(letter)) }
 
-fn ligature_words_in(piece: Str) -> List<Text> {
+fn ligature_words_in(piece: Str) -> List<(Text, Text)> {
   if not has_ligature(piece) { return [] }
 
-  words = split(fold_around_case(piece)).flatten().filter(word => has_ligature(word))
-  words.map(word => word.chars.map(letter => fold_unless_ligature(letter)).join(""))
+  // A ligature stays within its word, so the two lists line up.
+  folded = split(fold_letters(normalize(piece))).flatten()
+  unfolded = split(fold_around_ligatures(piece)).flatten()
+  var words = List<(Text, Text)>()
+  for at, word in unfolded {
+    if has_ligature(word) { words.push((word, folded[at])) }
+  }
+
+  words
 }
 
-fn fold_unless_ligature(letter: Char) -> Text {
-  if ligature_of(letter) is some(ligature) { "{ligature}" } else { fold_letters("{letter}") }
+fn fold_around_ligatures(written: Str) -> Text {
+  var folded = "", between = ""
+  for letter in written.chars {
+    if ligatures.get(letter) is some(ligature) {
+      folded.add(fold_letters(normalize(replace(edit between, ""))))
+      folded.push_char(ligature)
+    } else {
+      between.push_char(letter)
+    }
+  }
+
+  folded + fold_letters(normalize(between))
 }
 
 // A part as it was written with its ligatures, and its position among the parts.
@@ -95,8 +126,7 @@ pub data Unfolded { at: Size, text: Text }
 
 pub fn unfolded_parts(parts: [Text], writing: Writing) -> List<Unfolded> {
   var unfolded = List<Unfolded>()
-  for text in writing.ligature_words {
-    folded = fold_letters(text)
+  for (text, folded) in writing.ligature_words {
     for at in parts.partition_point(part => part < folded)..parts.size {
       if parts[at] != folded { break }
       unfolded.push(Unfolded { at, text })
@@ -145,5 +175,7 @@ inline fn is_known(letters: u64, length: Int) -> Bool {
 }
 
 fn is_in_other_script(letter: Char) -> Bool {
-  unicode.is_letter(letter) and unicode.script(letter) is not :latin | :common
+  unicode.is_letter(letter)
+    and unicode.script(letter) is not :latin | :common
+    and not ligatures.has(letter)
 }
