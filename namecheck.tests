@@ -1135,3 +1135,10 @@ test "և, ำ and ĳ are one letter each for a slip" {
   expect register.answer("Thijs Bakker") == only(dutch, :exact)
   expect clients(["Սվակ Պետրոսյան"]).answer(armenian) == only("Սվակ Պետրոսյան", :close)
 }
+
+test "another script's hyphen doesn't make a family name complete" {
+  register = clients(["Peter Novak"])
+  name = each("Mrs. כהן\u{5be}לוי", "Mr. Տեր\u{58a}Պետրոսյան", "Mrs. ガルシア\u{30a0}ロペス")
+  expect outline(register.finding(opponent(name))) == (:incomplete, [], [:too_few_words])
+  expect register.answer("Արամ Տեր\u{58a}Պետրոսյան") == (:clear, [])
+}
