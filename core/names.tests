@@ -107,6 +107,27 @@ test "no titles make one name complete, however they're joined" (_run: u32) {
   expect gap_of(written) == :too_few_words
 }
 
+// All the characters of a general category.
+fn characters_in(category: Str) -> List<Char> {
+  ranges = unicode.category_ranges(category) else panic("not a category")
+  var found = List<Char>()
+  for range in ranges.chunks(2) {
+    for code in range[0]..=range[1] { found.push(Char.of(u32(code)) else panic("not a character")) }
+  }
+
+  found
+}
+
+test "a name is read alike with any dashes in place of its hyphens" (_run: u32) {
+  dashes = characters_in("Pd")
+  hyphenated: List<Text> = ["Mrs Garcia-Lopez", "Ana with-held", "Ana Gar---", "JA-Li Weiß-Ng's"]
+  for written in hyphenated + [any_words().join("-")] {
+    mixed = written.chars.map(letter => if letter == '-' { sim.one_of(dashes) } else { letter })
+    expect Name(Text.from_chars(mixed)) == Name(written)
+    for dash in dashes { expect Name(written.replace("-", "{dash}")) == Name(written) }
+  }
+}
+
 // Such as 1980, 3rd or B12, with the digits of any script.
 fn any_number() -> Text {
   any_word("abeu", Sim.below(3))
