@@ -9,7 +9,8 @@
    or a description in it, and whatever the role table says about it.
 2. Every edit distance is exactly the one that the plain version gives.
 3. Swapping given and family names never hides a match.
-4. A name too incomplete to check is never reported as clear.
+4. A name too incomplete to check is never reported as clear, whatever script its hyphens and digits
+   are in.
 5. A match is never cleared unless the office's table calls every role that the person had harmless.
 6. One wrong, missing, extra or transposed letter, in a word of three or more as it's written, never
    hides a complete name.

@@ -343,8 +343,8 @@ fn is_whole_word(letter: Char) -> Bool {
   Int(letter) >= 0x1100 and unicode.script(letter) is :han | :hangul
 }
 
-// Removes differences of case, accents and width. It also turns N/A into question marks, and L.L.C.
-// into the word that it spells.
+// Removes differences of case, accents and width. It also turns any dash into a hyphen, N/A into
+// question marks, and L.L.C. into the word that it spells.
 fn fold(written: Str) -> Text {
   claim result.chars.remaining() == folded_letters(written)
 
@@ -450,8 +450,15 @@ fn normalize(written: Str) -> Text {
 }
 
 fn fold_letters(normalized: Str) -> Text {
-  folded = text_search.fold(unicode.fold_full(normalized))
-  if folded.contains("þ") { folded.replace("þ", "th") } else { folded }
+  var folded = text_search.fold(unicode.fold_full(normalized))
+  if folded.contains("þ") { folded = folded.replace("þ", "th") }
+  if not folded.chars.any(letter => is_other_dash(letter)) { return folded }
+  Text.from_chars(folded.chars.map(letter => if is_other_dash(letter) { '-' } else { letter }))
+}
+
+// The Armenian hyphen is the first after ASCII's, so most letters needn't be looked up.
+fn is_other_dash(letter: Char) -> Bool {
+  Int(letter) >= 0x58a and unicode.category(letter) == :dash_punctuation
 }
 
 // Left as it is, N/A would be compared as two initials.
@@ -528,9 +535,7 @@ fn split(folded: Str) -> List<Compound> {
 
     spec done = compounds.flat_map(compound => compound) + words + closed(word)
     if not word.is_empty() { words.push(replace(edit word, "")) }
-    if letter is not '-' | '\u{2010}' | '\u{2013}' and not words.is_empty() {
-      compounds.push(words.take())
-    }
+    if letter != '-' and not words.is_empty() { compounds.push(words.take()) }
 
     prove compounds.flat_map(compound => compound) + words == done
     if is_part_of_word(letter) {
