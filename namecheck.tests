@@ -1142,3 +1142,11 @@ test "another script's hyphen doesn't make a family name complete" {
   expect outline(register.finding(opponent(name))) == (:incomplete, [], [:too_few_words])
   expect register.answer("Արամ Տեր\u{58a}Պետրոսյան") == (:clear, [])
 }
+
+test "another script's digits are digits" {
+  register = clients(["Mrs Garcia ២០១៩", "પટેલ ૨૦૧૯"])
+  expect register.answer("Elena Garcia") == only("Mrs Garcia ២០១៩", :partial)
+  expect register.answer("રમેશ પટેલ") == only("પટેલ ૨૦૧૯", :partial)
+  expect outline(register.finding(opponent("Mrs Novak Apt૪")))
+    == (:incomplete, [], [:too_few_words])
+}
