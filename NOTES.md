@@ -83,6 +83,8 @@
 - A word with a digit in it (1980, 3rd, 4A) can pair, but isn't a full word. Nor is what looks like
   initials: one letter with any marks, two that end in J, or up to three Latin, Cyrillic or Greek
   consonants, apart from Ng. So "PNC Bank" is incomplete.
+- Only some scripts' digits fold to 0 to 9. So the Arabic ٢٠١٩ pairs with 2019, and the Khmer ២០១៩
+  doesn't.
 - When deciding whether a name is complete, a word of two capitals isn't full if the name has a
   lower-case letter anywhere. So "LI Na" is incomplete. It still pairs as a word, and as a full one
   in a half-known record.

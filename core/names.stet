@@ -238,7 +238,7 @@ pub fn is_full_word(word: Str) -> Bool {
   not (titles.has(word) or particles.has(word) or has_digit(word) or looks_like_initials(word))
 }
 
-fn has_digit(word: Str) -> Bool { word.bytes.any(byte => byte.is_digit()) }
+fn has_digit(word: Str) -> Bool { word.chars.any(letter => unicode.is_digit(letter)) }
 
 // One letter, with any marks, or a few that were written without periods, such as JD, AJ or JRR.
 fn looks_like_initials(word: Str) -> Bool {

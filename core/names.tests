@@ -139,6 +139,14 @@ test "no number makes one name complete" (_run: u32) {
   expect gap_of(with_word(["Garcia"], any_number()).join(" ")) == :too_few_words
 }
 
+test "every decimal digit counts as one, in a party, a record or a group" {
+  for digit in characters_in("Nd") {
+    name = Name("Mrs Garcia Apt{digit}")
+    expect name.gap == :too_few_words and is_half_known(name.parts, name.writing)
+    expect fault_in("Bob{digit}") == :has_digit
+  }
+}
+
 // Up to three consonants of one alphabet, or one letter with its marks. There's no G, since Ng is a
 // name.
 fn any_initials() -> Text {

@@ -94,7 +94,7 @@ fn plain_likeness_in(new: Name, part: Str, stored: Name, other: Str) -> Text? {
 
 // Whether a record is found by any one of its full words.
 pub fn plain_is_half_known(stored: Name) -> Bool {
-  words = stored.key.words().filter(word => not word.chars.any(letter => letter.is_digit()))
+  words = stored.key.words().filter(word => not word.chars.any(letter => unicode.is_digit(letter)))
   stored.writing.says_missing or Name(words.join(" ")).parts.size == 1
 }
 
