@@ -1150,3 +1150,11 @@ test "another script's digits are digits" {
   expect outline(register.finding(opponent("Mrs Novak Apt૪")))
     == (:incomplete, [], [:too_few_words])
 }
+
+test "a look-alike letter marks something as missing" {
+  (first, all) = ("M\u{430}ria Garcia", "Maria Garcia".replace("a", "\u{430}"))
+  expect outline_of(all) == (:incomplete, [], [:missing_pieces])
+  expect outline_of(first) == (:possible_conflict, [:close], [:missing_pieces])
+  expect outline_of("Иван Novak") == (:clear, [], [])
+  expect clients([all]).answer("Maria Garcia") == only(all, :partial)
+}
