@@ -268,6 +268,29 @@ test "any letter of Latin-1 makes a name incomplete if it's misread, and not oth
   }
 }
 
+test "a Latin letter marks something as missing just when it's beside a Cyrillic or Greek one" (
+  _run: u32,
+) {
+  letters = characters_in("LC")
+  latin = letters.filter(letter => unicode.script(letter) == :latin)
+  others = letters.filter(letter => unicode.script(letter) is :cyrillic | :greek)
+  for _ in 0..50 {
+    (one, other) = ("{sim.one_of(latin)}", "{sim.one_of(others)}")
+    (first, second) = sim.one_of([(one, other), (other, one)])
+    for between in ["", "\u{ad}", " ", "-", "'", "1"] {
+      is_beside = between is "" | "\u{ad}"  // A soft hyphen can't be seen.
+      written = "Maria Garcia {first}{between}{second}"
+      name = Name(sim.one_of([written, unicode.nfd(written)]))
+      expect (name.gap == :missing_pieces, name.writing.says_missing) == (is_beside, is_beside)
+    }
+  }
+}
+
+test "no other neighbors do" {
+  expect gap_of(each("Ивαн Петров", "Ana王 Garcia", "Anaա Garcia", "Наша Ромашка™", "Иван ПетровⅢ"))
+    is none
+}
+
 test "a key keeps the words that aren't compared" {
   expect Name("Smith, John Jr.").key == "john jr smith"
   expect Name("Unknown").key == "unknown"
