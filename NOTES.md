@@ -53,8 +53,10 @@
   of any other mark but a comma, an unreadable character or N/A. Marks aren't compared, so "Garcia,
   N/A" is exactly "Garcia". A word of two or more Xs is a placeholder, and three in a row inside a
   word also make a name incomplete.
-- Ã directly before a character outside ASCII marks something as missing, even if its tilde is a
-  character of its own. A small ã doesn't.
+- A capital Ã directly before a character outside ASCII marks something as missing, even if its
+  tilde is a character of its own.
+- So does a Latin letter beside a Cyrillic or Greek one, even with an accent or an invisible
+  character between them. A group refuses an entry that's garbled in either way.
 - A row of apostrophes or lone accents, such as ¯¯¯, doesn't mark anything as missing.
 - Each name and alias of a person is half known or not by itself. Every word in `unknowns` makes it
   so, including "name" and "someone". Any unlisted word in a note is a full word like the rest, so

@@ -319,7 +319,9 @@ fn has_row_of_marks(letters: [Char]) -> Bool {
 }
 
 // Whether some letters aren't those that were meant. Folding would hide that.
-fn is_garbled(written: Str) -> Bool { not written.is_ascii() and has_misread_accent(written) }
+fn is_garbled(written: Str) -> Bool {
+  not written.is_ascii() and (has_misread_accent(written) or mixes_alphabets(written))
+}
 
 // UTF-8 that was read as Latin-1 has Ã± for ñ. Like any accented letter, Ã may be two characters.
 fn has_misread_accent(written: Str) -> Bool {
@@ -328,6 +330,25 @@ fn has_misread_accent(written: Str) -> Bool {
     if follows_a_tilde and Int(letter) >= 0x80 { return true }
     follows_a_tilde = letter == 'Ã' or (previous == 'A' and letter == '\u{303}')
     previous = letter
+  }
+
+  false
+}
+
+// Whether a Latin letter is directly beside a Cyrillic or Greek one, which may look just like one
+// of its own. An accent or an invisible character doesn't come between them.
+fn mixes_alphabets(written: Str) -> Bool {
+  var previous = unicode.Script.common
+  for letter in written.chars {
+    is_letter = unicode.is_letter(letter)
+    if not is_letter and (is_combining(letter) or unicode.is_default_ignorable(letter)) { continue }
+
+    script = if is_letter { unicode.script(letter) } else { unicode.Script.common }
+    if (previous, script) is (:latin, :cyrillic | :greek) | (:cyrillic | :greek, :latin) {
+      return true
+    }
+
+    previous = script
   }
 
   false

@@ -1,7 +1,7 @@
 // Checks every word of the reports on a large office's intakes. They're those of the version that
 // compared each new word with every stored one, apart from what later rules add for repeated words,
-// half-known records and bare initials. So this covers all of the shortcuts that only a large
-// register takes.
+// half-known records, bare initials and look-alike letters. So this covers all of the shortcuts
+// that only a large register takes.
 
 import codec
 import namecheck { Register }
@@ -9,7 +9,7 @@ import random
 import sha256 { Sha256 }
 import ../bench/office
 
-const expected = "a7e7b68f60898ca12a168665dc18eebd8aa99b491b9efefd9951937f10079faa"
+const expected = "6113088a362356a7d97b59a4de31ed9cb802595dfb2ca5b3bafa39bab28cd886"
 
 data ReportsChanged { digest: Text }
 
