@@ -377,6 +377,7 @@ test ligature_words_of {
   "ÞÓR WEIẞ-Groß, Weiß"   => "groß weiß þor"
   "d´Œil Æ\u{301}sa王Ｓæ" => "dœil sæ æsa"
   "THĲS Ｇriﬃn ՍևԱԿ"      => "griﬃn thĳs սևակ"
+  "Weiß'N/A"              => "weiß"
   "Marceŀlina Acme™ Ⅲ"    => ""
 }
 
@@ -385,10 +386,25 @@ test "a word with a ligature is a part of its name, even if an apostrophe keeps 
   expect unfolded_parts(name.parts, name.writing) == [Unfolded { at: 0, text: "qu\u{94d}\u{93c}ß" }]
 }
 
-test "a ligature never changes where words start and end" (before: Text, after: Text) {
-  written = "{before}{sim.one_of(ligatures.keys())}{after}"
-  expect split(fold_around_ligatures(written)).flatten().size
-    == split(fold_letters(normalize(written))).flatten().size
+test "a word with a ligature is one of its name's, whatever is around it" (
+  before: Text,
+  after: Text,
+) {
+  name = Name("{before}{sim.one_of(ligatures.keys())}{after}")
+  expect not name.writing.ligature_words.is_empty()
+  for (_, folded) in name.writing.ligature_words { expect name.key.words().has(folded) }
+}
+
+test "so it is with any one character on either side of it" {
+  set_time_limit(120s)
+  for code in 0..0x20000 {
+    letter = Char.of(u32(code)) else continue
+    if letter == ' ' or unicode.category(letter) is :unassigned | :private_use { continue }
+
+    piece = "a{letter}ß{letter}a"
+    words = split(fold(piece)).flatten()
+    for (_, folded) in ligature_words_in(piece) { expect words.has(folded) }
+  }
 }
 
 test "a word with a ligature is a part of its name, whatever marks are in it" (_run: u32) {

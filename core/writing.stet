@@ -96,15 +96,33 @@ pub fn has_ligature(text: Str) -> Bool { text.chars.any(letter => ligatures.has(
 fn ligature_words_in(piece: Str) -> List<(Text, Text)> {
   if not has_ligature(piece) { return [] }
 
-  // A ligature stays within its word, so the two lists line up.
-  folded = split(fold_letters(normalize(piece))).flatten()
-  unfolded = split(fold_around_ligatures(piece)).flatten()
-  var words = List<(Text, Text)>()
-  for at, word in unfolded {
-    if has_ligature(word) { words.push((word, folded[at])) }
+  words = written_words(mark_not_available(piece.lower_ascii()))
+  words.filter(word => has_ligature(word)).map(word => {
+    (without_silent(fold_around_ligatures(word)), without_silent(fold_letters(normalize(word))))
+  })
+}
+
+// Splits a piece where its folded words end, and keeps its ligatures. Any other character has to be
+// normalized first, since a word may end inside it, as in ½.
+fn written_words(piece: Str) -> List<Text> {
+  var letters = List<Char>()
+  for letter in piece.chars {
+    if Int(letter) < 0x80 or ligatures.has(letter) {
+      letters.push(letter)
+    } else {
+      letters.append(normalize("{letter}").char_list())
+    }
   }
 
-  words
+  letters.split_where(letter => ends_word(letter)).map(word => Text.from_chars(word))
+}
+
+fn ends_word(written: Char) -> Bool {
+  fold_letters("{written}").chars.any(letter => not (is_silent(letter) or continues_word(letter)))
+}
+
+fn without_silent(word: Str) -> Text {
+  Text.from_chars(word.char_list().filter(letter => not is_silent(letter)))
 }
 
 fn fold_around_ligatures(written: Str) -> Text {
