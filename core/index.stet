@@ -489,6 +489,11 @@ fn NameIndex.inexact_hits(
 // whose words spell one of its parts in that way.
 data Joins { words: List<Word> = [], names: Set<NameId> = Set() }
 
+// This is asked of every company in a line of business, and there are seldom any joins.
+inline fn Joins.has(self, id: NameId, parts: [Word]) -> Bool {
+  (not @names.is_empty() and @names.has(id)) or @words.any(word => parts.has(word))
+}
+
 fn NameIndex.joins_with(self, key: Str, new_parts: [Text]) -> Joins {
   words = joined_words(key, new_parts).filter_map(text => @vocabulary.find(text)?.word)
   var names = Set<NameId>()
@@ -509,7 +514,7 @@ fn NameIndex.is_other_company(
 
   share_only_business(new_parts, @parts.of(id), links)
     and not (@says_missing.has(id) and links.any(link => link.likeness is :same))
-    and not (joins.names.has(id) or joins.words.any(word => @parts.of(id).has(word)))
+    and not joins.has(id, @parts.of(id))
 }
 
 // Replaces `links` with all of those between the new parts and a stored name's.

@@ -238,7 +238,11 @@ pub fn is_full_word(word: Str) -> Bool {
   not (titles.has(word) or particles.has(word) or has_digit(word) or looks_like_initials(word))
 }
 
-fn has_digit(word: Str) -> Bool { word.chars.any(letter => unicode.is_digit(letter)) }
+// The first digits after ASCII's start with the byte D9, so most words needn't be decoded.
+fn has_digit(word: Str) -> Bool {
+  word.bytes.any(byte => byte.is_digit() or byte >= 0xd9)
+    and word.chars.any(letter => unicode.is_digit(letter))
+}
 
 // One letter, with any marks, or a few that were written without periods, such as JD, AJ or JRR.
 fn looks_like_initials(word: Str) -> Bool {
@@ -253,9 +257,14 @@ pub fn is_bare_initials(part: Str) -> Bool {
   2 <= part.char_count() == count_letters(part) and looks_like_initials(part)
 }
 
+// It stops at four, since no rule tells longer words apart.
 fn count_letters(word: Str) -> Size {
   var count: Size = 0
-  for letter in word.chars { count += Int(unicode.is_letter(letter)) }
+  for letter in word.chars {
+    count += Int(unicode.is_letter(letter))
+    if count == 4 { break }
+  }
+
   count
 }
 
@@ -338,6 +347,10 @@ fn has_misread_accent(written: Str) -> Bool {
 // Whether a Latin letter is directly beside a Cyrillic or Greek one, which may look just like one
 // of its own. An accent or an invisible character doesn't come between them.
 fn mixes_alphabets(written: Str) -> Bool {
+  // Most names needn't be looked up. Greek starts at U+0370, and Latin doesn't resume until U+1D00.
+  if written.chars.all(letter => Int(letter) < 0x370) { return false }
+  if written.chars.all(letter => letter < 'A' or 0x370 <= Int(letter) < 0x1d00) { return false }
+
   var previous = unicode.Script.common
   for letter in written.chars {
     is_letter = unicode.is_letter(letter)
@@ -580,6 +593,8 @@ fn is_apostrophe(letter: Char) -> Bool { letter is '\'' | '`' | '‘' | '’' }
 
 // Marks are kept since they're the vowels of many scripts, and digits since companies use them.
 fn is_part_of_word(letter: Char) -> Bool {
+  if letter is 'a'..='z' { return true }
+
   label = unicode.category(letter).label
   label.starts_with("L") or label.starts_with("M") or label.starts_with("N")
 }
