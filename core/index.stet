@@ -69,6 +69,10 @@ pub type NameIndex {
     @says_missing.has(id) == (@writings.get(id) is some(writing) and writing.says_missing)
   }
 
+  claim every id, writing in @writings {
+    every word in writing.possessors { is_under(@by_possessor, word, id) }
+  }
+
   // A half-known name is found by each of its words, as if it had no other.
   claim every id in @half_known {
     @parts.names.get(id) is some(parts)
@@ -87,6 +91,10 @@ pub type NameIndex {
         and any text, alike in @others { text == key and alike.any(other => other.id == id) }
     }
   }
+
+spec fn is_under(by_word: Map<Text, List<NameId>>, word: Str, id: Int) -> Bool {
+  by_word.get(word) is some(ids) and ids.any(one => one == id)
+}
 
 data Other { id: NameId, writing: Writing }
 
@@ -229,7 +237,7 @@ fn NameIndex.add_other(edit self, key: Str, texts: [Text], writing: Writing) -> 
   if is_enough { @half_known.add(id) }
   if not forms.is_empty() { @unfolded[id] = forms }
   if parts.any(part => is_business_word(part)) {
-    for word in joined_words(key, texts) { @by_joined_word.get_or_insert(word, []).push(id) }
+    file_under(edit @by_joined_word, joined_words(key, texts).keys(), id)
   }
 
   id
@@ -275,8 +283,24 @@ inline fn NameIndex.number(edit self, parts: [Word], other_key: Str?, writing: W
   id = @simple_ids.add(one => if @is_simple[one] { hash_of_parts(@parts.of(one)) } else { none })
   if other_key is some(text) { @others.get_or_insert(text, []).push(Other { id, writing }) }
   if writing.says_missing { @says_missing.add(id) }
-  for word in writing.possessors { @by_possessor.get_or_insert(word, []).push(id) }
+  file_under(edit @by_possessor, writing.possessors, id)
   id
+}
+
+fn file_under(edit by_word: Map<Text, List<NameId>>, words: [Text], id: NameId) {
+  claim every word in words { is_under(by_word, word, id) }
+  claim every word: Text, other: Int {
+    if is_under(old by_word, word, other) { is_under(by_word, word, other) }
+  }
+
+  for at, word in words {
+    invariant every done in words[..at] { is_under(by_word, done, id) }
+    invariant every known: Text, other: Int {
+      if is_under(old by_word, known, other) { is_under(by_word, known, other) }
+    }
+
+    by_word.get_or_insert(word, []).push(id)
+  }
 }
 
 // A word that's in many stored names will be in many new ones. So each time that it gains this many
@@ -341,6 +365,11 @@ pub fn NameIndex.search(self, name: Name) -> List<Hit> {
     if key == name.key { result.any(hit => hit.id == id and hit.closeness == :exact) }
   }
 
+  // A name that was stored with a word's possessive is returned to anyone who has that word.
+  claim every id, writing in @writings {
+    if name.parts.any(part => writing.possessors.has(part)) { result.any(hit => hit.id == id) }
+  }
+
   // Exact names are found by their key, so that no rule about likeness can hide them.
   exact = @with_key(name.key)
   var hits = @inexact_hits(name.key, name.parts, name.writing, exact)
@@ -356,10 +385,24 @@ pub fn NameIndex.search(self, name: Name) -> List<Hit> {
 // Adds the names that only match by having a new part's possessive. Those are found by the word
 // itself, since with its s it may not be a full word, or even a part, as "Lo's" isn't.
 fn NameIndex.add_possessive_hits(self, new_parts: [Text], exact: [NameId], edit hits: List<Hit>) {
+  claim every id: NameId {
+    if new_parts.any(part => is_under(@by_possessor, part, id)) {
+      exact.has(id) or hits.any(hit => hit.id == id)
+    }
+  }
+
   var found = Map<NameId, List<Pair>>()
-  for part in new_parts {
+  for at, part in new_parts {
+    invariant every done in new_parts[..at] {
+      every id: NameId { found.has(id) or not is_under(@by_possessor, done, id) }
+    }
+
     ids = @by_possessor.get(part) else continue
-    for id in ids {
+    spec before = found
+    for count, id in ids {
+      invariant every known: NameId { found.has(known) or not before.has(known) }
+      invariant every done in ids[..count] { found.has(done) }
+
       found.get_or_insert(id, []).push_unique(Pair { new: part, stored: part, likeness: :same })
     }
   }
@@ -368,6 +411,12 @@ fn NameIndex.add_possessive_hits(self, new_parts: [Text], exact: [NameId], edit 
 
   known = Set.of(exact + hits.map(hit => hit.id))
   for id, pairs in found {
+    invariant every one: NameId {
+      if known.has(one) or (found.has(one) and not _rest.has(one)) {
+        exact.has(one) or hits.any(hit => hit.id == one)
+      }
+    }
+
     if not known.has(id) { hits.push(Hit { id, closeness: :partial, pairs }) }
   }
 
