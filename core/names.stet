@@ -560,7 +560,6 @@ fn split(folded: Str) -> List<Compound> {
     invariant compounds.flat_map(compound => compound) + words + words_in(letters[at..], word)
       == all
 
-    proof unfold words_in(letters[at..], word)
     if is_silent(letter) { continue }
     if is_part_of_word(letter) and not is_whole_word(letter) {
       word.push_char(letter)
