@@ -75,10 +75,13 @@ fn possessors_in(piece: Str) -> List<Text> {
 // They're all called ligatures here. This gives the one that stands for all those that fold alike.
 const ligatures: Map<Char, Char> = find_ligatures()
 
-// Marks are the vowels of many scripts. The later planes have no letters but Han.
+// Marks are the vowels of many scripts. To keep builds quick, this skips the blocks that have no
+// ligature, and a test covers those.
 fn find_ligatures() -> Map<Char, Char> {
   var found = Map<Char, Char>(), by_folded = Map<Text, Char>()
-  for code in 0..0x20000 {
+  for code in 0..0x10800 {
+    if code is 0x1000..=0x1cff | 0x3100..=0xa6ff | 0xa800..=0xfaff { continue }
+
     letter = Char.of(u32(code)) else continue
     if not (unicode.is_letter(letter) or is_combining(letter)) { continue }
 
