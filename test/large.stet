@@ -33,6 +33,10 @@ fn main() {
     ("{long_word.name}ß", "{long_word.name}b"),
     ("{many_words.name} Weiß ???", "Qux Weib"),
     ("Qux {"x.".repeat(10_000)}", "Ana Qux"),
+    ("Ana {"ﬃ".repeat(3000)}", "Ana {"ﬃ".repeat(2999)}b"),
+    ("{many_words.name.replace(" ", "'s,")},Lo's,Ã±", "Qux Lo"),
+    ("{"Co-op de la ".repeat(3000)}Credit Union", "Coop Credit Union"),
+    ("JRR Ximenez", "Jonquil Ximenez"),
   ] {
     person = Person { id: name, name: recorded }
     register.add(person)
