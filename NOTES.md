@@ -1,6 +1,10 @@
 # Notes
 
 ## Open questions
+- Should rule 6 cover a letter whose folding ends its word? The Catalan ŀ folds to l and a dot, and
+  not to several letters within a word. So Gaxla Puig is clear against Gaŀla Puig.
+- Should a party's possessive count for rule 8? Only a record's does. So "Ng's Fish Market" is clear
+  against "Ng's son (name unknown)".
 - Should two joined words count as a pair? They only lift the rule about business words, and the
   names still need two other pairs. So "Co-op Bank" is clear against Coop Bank.
 

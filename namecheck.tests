@@ -634,6 +634,8 @@ test "ß and þ are one letter in the party's name or the record, and ss is stil
 test "the limits that README.md gives are as it says" {
   (new, stored) = each(
     ("Van Minh Nguyen", "Van T. Nguyen"),
+    ("Anil Kumar Das", "A. K. Das"),
+    ("Estate of Garcia", "Elena Garcia"),
     ("JA SMITH", "John Smith"),
     ("John Smith", "JA Smith"),
     ("Raúl Muñoz", "Ra?l Mu?oz"),
@@ -1157,4 +1159,18 @@ test "a look-alike letter marks something as missing" {
   expect outline_of(first) == (:possible_conflict, [:close], [:missing_pieces])
   expect outline_of("Иван Novak") == (:clear, [], [])
   expect clients([all]).answer("Maria Garcia") == only(all, :partial)
+}
+
+test "a row of apostrophes or lone accents doesn't mark anything as missing" {
+  expect outline_of(each("Maria Elena ¯¯¯", "Maria Elena '''")) == (:clear, [], [])
+}
+
+test "the open questions' examples are as NOTES.md says" {
+  (new, stored) = each(
+    ("Gaxla Puig", "Gaŀla Puig"),
+    ("Co-op Bank", "Coop Bank"),
+    ("Ng's Fish Market", "Ng's son (name unknown)"),
+  )
+
+  expect clients([stored]).answer(new) == (:clear, [])
 }
