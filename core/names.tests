@@ -378,6 +378,7 @@ test ligature_words_of {
   "d´Œil Æ\u{301}sa王Ｓæ" => "dœil sæ æsa"
   "THĲS Ｇriﬃn ՍևԱԿ"      => "griﬃn thĳs սևակ"
   "Weiß'N/A"              => "weiß"
+  "N/A\u{202e}Æ"          => "aæ"
   "Marceŀlina Acme™ Ⅲ"    => ""
 }
 

@@ -99,10 +99,18 @@ pub fn has_ligature(text: Str) -> Bool { text.chars.any(letter => ligatures.has(
 fn ligature_words_in(piece: Str) -> List<(Text, Text)> {
   if not has_ligature(piece) { return [] }
 
-  words = written_words(mark_not_available(piece.lower_ascii()))
+  words = written_words(without_not_available(piece))
   words.filter(word => has_ligature(word)).map(word => {
     (without_silent(fold_around_ligatures(word)), without_silent(fold_letters(normalize(word))))
   })
+}
+
+// N/A is no part of any word, and can only be recognized once it's folded.
+fn without_not_available(piece: Str) -> Text {
+  if not normalize(piece).has('/') { return piece }
+
+  folded = fold_around_ligatures(piece)
+  if folded.contains("n/a") { mark_not_available(folded) } else { piece }
 }
 
 // Splits a piece where its folded words end, and keeps its ligatures. Any other character has to be
