@@ -641,9 +641,26 @@ test "the limits that README.md gives are as it says" {
     ("Raúl Muñoz", "Ra?l Mu?oz"),
     ("Elena Garcia", "Dr. Garcia, M.D."),
     ("Elena Garcia", "Garcia (upstairs neighbor)"),
+    ("Señora Garcia Lopez", "Elena Garcia"),
+    ("Elena Garcia", "Mrs. Garcia-Lopez"),
+    ("Elena Garcia", "Garcia et al."),
+    ("John McDonald", "Mr. Mc Donald"),
+    ("Acme Homes", "Acme, L.P."),
+    ("Oak Mgmt", "Oak Management"),
+    ("NYC Housing Authority", "New York City Housing Authority"),
+    ("Raúl Muñoz", "RaÃºl MuÃ±oz"),
+    ("Gaxla Puig", "Gaŀla Puig"),
+    ("Ng's Fish Market", "Ng's son (name unknown)"),
+    ("Co-op Bank", "Coop Bank"),
   )
 
   expect clients([stored]).answer(new) == (:clear, [])
+}
+
+test "an alias with no words is exactly the same as any other with none" {
+  register = register_of([person("1", "Peter Novak", "client", [each("N/A", "-")])])
+  expect outline(register.finding(opponent("Amy Chen", ["N/A"])))
+    == (:possible_conflict, [:exact], [:missing_pieces])
 }
 
 fn clients_with(groups: [List<Text>], names: [Str]) -> Register {
@@ -1163,14 +1180,4 @@ test "a look-alike letter marks something as missing" {
 
 test "a row of apostrophes or lone accents doesn't mark anything as missing" {
   expect outline_of(each("Maria Elena ¯¯¯", "Maria Elena '''")) == (:clear, [], [])
-}
-
-test "the open questions' examples are as NOTES.md says" {
-  (new, stored) = each(
-    ("Gaxla Puig", "Gaŀla Puig"),
-    ("Co-op Bank", "Coop Bank"),
-    ("Ng's Fish Market", "Ng's son (name unknown)"),
-  )
-
-  expect clients([stored]).answer(new) == (:clear, [])
 }
