@@ -1181,3 +1181,63 @@ test "a look-alike letter marks something as missing" {
 test "a row of apostrophes or lone accents doesn't mark anything as missing" {
   expect outline_of(each("Maria Elena ¯¯¯", "Maria Elena '''")) == (:clear, [], [])
 }
+
+test "a record with a possessive is shown by its usual pairs, if it has enough" {
+  register = clients(["Ng's son (name unknown)"])
+  expect outline(register.finding(opponent("Ng's son")))
+    == (:possible_conflict, [:close], [:too_few_words])
+  expect register.explanation("Ng's son") == "ngs/ngs: same, son/son: same"
+}
+
+test "a party's alias finds a possessive in a person's alias" {
+  register = register_of([person("1", "Peter Novak", "witness", ["Lo's son (name unknown)"])])
+  finding = register.finding(opponent("Amy Chen", ["Amy Lo"]))
+  expect outline(finding) == (:needs_review, [:partial], [])
+
+  found = finding.matches[0]
+  expect (found.new_name, found.stored_name) == ("Amy Lo", "Lo's son (name unknown)")
+  expect found.pairs == [Pair { new: "lo", stored: "lo", likeness: :same }]
+}
+
+test "initials without periods don't pair through a group" {
+  register = clients_with([["Robert", "Bob"]], ["JD Smith", "RJ Smith"])
+  expect register.answer("Robert Smith") == only("RJ Smith", :partial)
+  expect register.explanation("Robert Smith") == "robert/rj: initial, smith/smith: same"
+  expect register.answer("Bob Smith") == (:clear, [])
+}
+
+test "one check makes both exceptions to the rule about business words" {
+  register = clients(["Coop Credit Union", "Oak Credit Union ???", "Elm Credit Union"])
+  expect register.answer("Co-op Credit Union")
+    == (:possible_conflict, [("Coop Credit Union", :partial), ("Oak Credit Union ???", :partial)])
+  for found in register.finding(opponent("Co-op Credit Union")).matches {
+    expect found.pairs
+      == ["credit", "union"].map(word => Pair { new: word, stored: word, likeness: :same })
+  }
+}
+
+test "a company's own part can pair by a slip at ß" {
+  register = clients(["Weiß Property Management", "Weiss Property Management"])
+  expect register.answer("Weib Property Management") == only("Weiß Property Management", :close)
+  expect register.explanation("Weib Property Management")
+    == "management/management: same, property/property: same, weib/weiss: 2 letter changes"
+}
+
+test "garbled letters keep a party from being cleared only if they're in the party's name" {
+  register = register_of([person("1", "Maria MuÃ±oz", "opponent")])
+  (whole, garbled) =
+    (register.finding(opponent("Maria Lopez")), register.finding(opponent("MuÃ±oz, Maria")))
+  expect outline(whole) == (:clear, [:partial], [])
+  expect outline(garbled) == (:incomplete, [:exact], [:missing_pieces])
+  expect (whole.matches + garbled.matches).all(found => found.concern == :harmless)
+}
+
+test "a group is refused for an entry with a look-alike letter" {
+  var register = clients(["Maria Garcia"])
+  expect register.add_group(["Maria", "Masha", "M\u{430}ry"]) fails :bad_entry(BadEntry {
+    entry: "M\u{430}ry",
+    fault: :marked_missing,
+  })
+
+  expect register.answer("Masha Garcia") == (:clear, [])
+}
