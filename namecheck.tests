@@ -8,24 +8,9 @@ import ./core/samples {
   any_similar_names, any_words, office_business_words, office_descriptions, office_titles,
   with_word,
 }
-
-fn office_table() -> RoleTable {
-  RoleTable([
-    Rule { new_role: "opponent", earlier_role: "client", concern: :conflict },
-    Rule { new_role: "opponent", earlier_role: "witness", concern: :review },
-    Rule { new_role: "opponent", earlier_role: "opponent", concern: :harmless },
-    Rule { new_role: "client", earlier_role: "client", concern: :harmless },
-  ])
-}
-
-fn person(id: Str, name: Str, role: Str, aliases: [Text] = []) -> Person {
-  Person { id, name, aliases, cases: [CaseRole { case_id: "C-{id}", role }] }
-}
-
-fn register_of(people: [Person]) -> Register {
-  var register = Register.new()
-  for one in people { register.add(one) }
-  register
+import ./tests/helpers {
+  Answer, answer, check_one, clear, clients, conflicts, explanation, incomplete, office_table, only,
+  opponent, person, register_of,
 }
 
 fn office_register() -> Register {
@@ -37,10 +22,6 @@ fn office_register() -> Register {
     Person { id: "5", name: "Noor Haddad" },
   ])
 }
-
-fn opponent(name: Str, aliases: [Text] = []) -> Party { Party { name, role: "opponent", aliases } }
-
-fn Register.finding(self, party: Party) -> Finding { @check([party], office_table()).findings[0] }
 
 fn verdict_on(names: [Str]) -> Verdict {
   office_register().check(names.map(name => opponent(name)), office_table()).verdict()
@@ -64,12 +45,12 @@ test verdict_on {
 }
 
 test "the same person matters differently on each side" {
-  finding = office_register().finding(Party { name: "Maria Garcia", role: "client" })
+  finding = check_one(office_register(), Party { name: "Maria Garcia", role: "client" })
   expect finding.verdict() == :clear and finding.matches.map(found => found.person_id) == ["1"]
 }
 
 test "a party's former name finds a person's former name" {
-  expect office_register().finding(opponent("Mia Novak", ["Okafor, Marie"])).matches == [
+  expect check_one(office_register(), opponent("Mia Novak", ["Okafor, Marie"])).matches == [
     Match {
       person_id: "1",
       person_name: "María García",
@@ -87,7 +68,7 @@ test "a party's former name finds a person's former name" {
 }
 
 test "an incomplete alias keeps a party from being cleared" {
-  finding = office_register().finding(opponent("Peter Novak", ["Pete"]))
+  finding = check_one(office_register(), opponent("Peter Novak", ["Pete"]))
   expect finding.verdict() == :incomplete
   expect finding.incomplete_names == [IncompleteName { name: "Pete", gap: :too_few_words }]
 }
@@ -101,7 +82,7 @@ test "each person is listed once, by their closest name, and the harmless ones l
     person("close", "Anna Lee", "client"),
   ])
 
-  matches = register.finding(opponent("Ann Lee")).matches
+  matches = check_one(register, opponent("Ann Lee")).matches
   expect matches.map(found => found.person_id)
     == ["conflict", "review", "close", "partial", "harmless"]
   expect matches[1].stored_name == "Lee, Ann"
@@ -117,14 +98,14 @@ test "an exact name is returned however common it is" {
     }
   })
 
-  matches = register_of(people).finding(opponent("Maria Garcia")).matches
+  matches = check_one(register_of(people), opponent("Maria Garcia")).matches
   expect matches.map(found => found.person_id) == people.map(one => one.id)
   expect matches.all(found => found.closeness == :exact)
 }
 
 test "any text at all finds itself, as a name or an alias" (name: Text, other: Text) {
   register = register_of([person("1", name, "client"), person("2", other, "client", [name])])
-  finding = register.finding(each(opponent(name), opponent(other, [name])))
+  finding = check_one(register, each(opponent(name), opponent(other, [name])))
   expect finding.matches.map(found => found.closeness) == [:exact, :exact]
 }
 
@@ -163,7 +144,7 @@ test "a check agrees with going through the register by hand" (_run: u32) {
     :clear
   }
 
-  finding = register_of(people).finding(party)
+  finding = check_one(register_of(people), party)
   expect finding.matches.map(found => found.person_id).sorted() == met.map(one => one.id).sorted()
   expect finding.verdict() == expected
 }
@@ -221,7 +202,7 @@ test "every detail of the matches, and their order, is as the plain version has 
   })
 
   party = opponent(sim.one_of(spellings), List.filled_by(Sim.below(3), _ => sim.one_of(spellings)))
-  expect register_of(people).finding(party).matches == plain_matches(people, party)
+  expect check_one(register_of(people), party).matches == plain_matches(people, party)
 }
 
 test "everyone is still found exactly, however many are added after them" (_run: u32) {
@@ -230,7 +211,7 @@ test "everyone is still found exactly, however many are added after them" (_run:
   register = register_of(people)
   for _ in 0..5 {
     one = sim.one_of(people)
-    matches = register.finding(opponent(sim.one_of([one.name] + one.aliases))).matches
+    matches = check_one(register, opponent(sim.one_of([one.name] + one.aliases))).matches
     expect matches.any(found => found.person_id == one.id and found.closeness == :exact)
   }
 }
@@ -242,23 +223,24 @@ test "a search for a common word still finds the similar ones that were added la
     )
 
   register = register_of(people)
-  expect register.finding(opponent("Maria Lee")).matches.size == 6
+  expect check_one(register, opponent("Maria Lee")).matches.size == 6
   party = opponent(each("Maria Lee", "Maria", "Maria U.", "Maria Unit7"))
-  expect register.finding(party).matches == plain_matches(people, party)
+  expect check_one(register, party).matches == plain_matches(people, party)
 }
 
 test "the order of the words never matters, in a party or in the register" (seed: u32) {
   var rng = random.new(seed), stored = List.filled_by(20, _ => any_words()), new = any_words()
-  before = summary(stored, new)
+  before = answer_and_pairs(stored, new)
   rng.shuffle(edit new)
   for edit words in stored { rng.shuffle(edit words) }
-  expect summary(stored, new) == before
+  expect answer_and_pairs(stored, new) == before
 }
 
-fn summary(stored: [List<Text>], new: [Text]) -> (Verdict, List<(Text, Closeness, List<Pair>)>) {
+// Each name is given as its words, and each record is a witness.
+fn answer_and_pairs(stored: [List<Text>], new: [Text]) -> (Answer, List<List<Pair>>) {
   people = List.filled_by(stored.size, id => person("{id}", stored[id].join(" "), "witness"))
-  finding = register_of(people).finding(opponent(new.join(" ")))
-  (finding.verdict(), finding.matches.map(found => (found.person_id, found.closeness, found.pairs)))
+  finding = check_one(register_of(people), opponent(new.join(" ")))
+  (Answer(finding), finding.matches.map(found => found.pairs))
 }
 
 test "a report explains each match and each gap" {
@@ -288,31 +270,22 @@ test "a report explains each match and each gap" {
     """
 }
 
-fn garcia_register() -> Register { register_of([person("1", "Maria Garcia", "client")]) }
+// The answer for an opponent, if the only record is Maria Garcia.
+fn against_garcia(name: Str) -> Answer { answer(clients(["Maria Garcia"]), name) }
 
-// A finding's verdict, the closeness of each match and the gap in each incomplete name.
-fn outline(finding: Finding) -> (Verdict, List<Closeness>, List<Gap>) {
-  closenesses = finding.matches.map(found => found.closeness)
-  (finding.verdict(), closenesses, finding.incomplete_names.map(name => name.gap))
-}
-
-fn outline_of(name: Str) -> (Verdict, List<Closeness>, List<Gap>) {
-  outline(garcia_register().finding(opponent(name)))
-}
-
-test outline_of {
-  "Detective Novak"                            => (:incomplete, [], [:too_few_words])
-  "Officer Peter Novak"                        => (:clear, [], [])
-  "Doctor Maria Garcia"                        => (:possible_conflict, [:close], [])
-  "Department of Children and Family Services" => (:clear, [], [])
-  "Don Novak"                                  => (:clear, [], [])
-  "Pastor Novak"                               => (:clear, [], [])
-  "Judge Novak"                                => (:clear, [], [])
-  "Peter Novak's father"                       => (:incomplete, [], [:placeholder])
-  "Peter Novak's brother"                      => (:incomplete, [], [:placeholder])
-  "property manager"                           => (:incomplete, [], [:placeholder])
-  "Son Novak"                                  => (:clear, [], [])
-  "Novak Brothers"                             => (:incomplete, [], [:placeholder])
+test against_garcia {
+  "Detective Novak"                            => incomplete(:too_few_words)
+  "Officer Peter Novak"                        => clear
+  "Doctor Maria Garcia"                        => only("Maria Garcia", :close)
+  "Department of Children and Family Services" => clear
+  "Don Novak"                                  => clear
+  "Pastor Novak"                               => clear
+  "Judge Novak"                                => clear
+  "Peter Novak's father"                       => incomplete(:placeholder)
+  "Peter Novak's brother"                      => incomplete(:placeholder)
+  "property manager"                           => incomplete(:placeholder)
+  "Son Novak"                                  => clear
+  "Novak Brothers"                             => incomplete(:placeholder)
 }
 
 test "a title and a family name find a client with that family name" {
@@ -325,21 +298,20 @@ test "a title and a family name find a client with that family name" {
     "the Garcia family",
   )
 
-  finding = garcia_register().finding(opponent(name))
-  expect outline(finding) == (:possible_conflict, [:partial], [:too_few_words])
+  finding = check_one(clients(["Maria Garcia"]), opponent(name))
+  expect Answer(finding) == only("Maria Garcia", :partial, [:too_few_words])
   expect finding.matches[0].pairs == [Pair { new: "garcia", stored: "garcia", likeness: :same }]
 }
 
 test "a client who was recorded by a title and a family name is found" {
   register = register_of([person("1", "Officer Garcia", "client")])
-  expect outline(register.finding(opponent("Maria Garcia"))) == (:possible_conflict, [:partial], [])
-  expect outline(register.finding(opponent("garcia, officer")))
-    == (:possible_conflict, [:exact], [:too_few_words])
+  expect answer(register, "Maria Garcia") == only("1", :partial)
+  expect answer(register, "garcia, officer") == only("1", :exact, [:too_few_words])
 }
 
 test "an alias that's a title and a family name is incomplete" {
-  finding = garcia_register().finding(opponent("Peter Novak", ["Mister Novak"]))
-  expect outline(finding) == (:incomplete, [], [:too_few_words])
+  finding = check_one(clients(["Maria Garcia"]), opponent("Peter Novak", ["Mister Novak"]))
+  expect Answer(finding) == incomplete(:too_few_words)
   expect finding.incomplete_names[0].name == "Mister Novak"
 }
 
@@ -349,10 +321,10 @@ test "a title and one name are never clear, and never hide a client with that na
     titled = with_word([name], title).join(" ")
     full = with_word([name], "Maria").join(" ")
 
-    expect Register.new().finding(opponent(titled)).verdict() == :incomplete
+    expect check_one(Register.new(), opponent(titled)).verdict() == :incomplete
     for (new, stored) in [(titled, full), (full, titled), (titled, titled)] {
       register = register_of([person("1", stored, "client")])
-      expect register.finding(opponent(new)).verdict() == :possible_conflict
+      expect check_one(register, opponent(new)).verdict() == :possible_conflict
     }
   }
 }
@@ -365,9 +337,10 @@ fn expect_treated_alike(word: Str, model: Str) {
   stored_with_model = stored.map(words => words + [copy model])
   (new_with_word, new_with_model) = (with_word(new, word), new + [copy model])
 
-  expect summary(stored, new_with_word) == summary(stored, new_with_model)
-  expect summary(stored_with_word, new) == summary(stored_with_model, new)
-  expect summary(stored_with_word, new_with_word) == summary(stored_with_model, new_with_model)
+  expect answer_and_pairs(stored, new_with_word) == answer_and_pairs(stored, new_with_model)
+  expect answer_and_pairs(stored_with_word, new) == answer_and_pairs(stored_with_model, new)
+  expect answer_and_pairs(stored_with_word, new_with_word)
+    == answer_and_pairs(stored_with_model, new_with_model)
 }
 
 test "every title is treated as Mrs is, in any name" (_run: u32) {
@@ -375,8 +348,8 @@ test "every title is treated as Mrs is, in any name" (_run: u32) {
 }
 
 test "a description still finds the person whose name is in it" {
-  finding = garcia_register().finding(opponent("Maria's sister"))
-  expect outline(finding) == (:possible_conflict, [:partial], [:placeholder])
+  finding = check_one(clients(["Maria Garcia"]), opponent("Maria's sister"))
+  expect Answer(finding) == only("Maria Garcia", :partial, [:placeholder])
   expect finding.matches[0].pairs
     == [Pair { new: "marias", stored: "maria", likeness: :misspelled(1) }]
 }
@@ -386,7 +359,11 @@ test "a name with a description in it is never clear, and still finds itself" (_
     name = with_word(any_words(), description).join(" ")
     party = sim.one_of([opponent(name), opponent("Peter Novak", [name])])
     register = register_of([person("1", name, "opponent"), person("2", "Wu", "opponent", [name])])
-    expect outline(register.finding(party)) == (:incomplete, [:exact, :exact], [:placeholder])
+    expect Answer(check_one(register, party)) == Answer {
+      verdict: :incomplete,
+      matches: [("1", :exact), ("2", :exact)],
+      gaps: [:placeholder],
+    }
   }
 }
 
@@ -402,31 +379,31 @@ test "people who share an id are each returned, with their own cases" {
     person("1", "Ann Lee", "opponent"),
   ])
 
-  matches = register.finding(opponent("Ann Lee", ["Lee, Ann"])).matches
+  matches = check_one(register, opponent("Ann Lee", ["Lee, Ann"])).matches
   expect matches.map(found => (found.closeness, found.concern))
     == [(:exact, :conflict), (:close, :review), (:exact, :harmless), (:exact, :harmless)]
 }
 
 test "the landlord's son is a description, and not a name" {
   name = each("the landlord's son", "my husband’s lawyer", "John Doe's son", "Novak's case-worker")
-  expect outline_of(name) == (:incomplete, [], [:placeholder])
+  expect against_garcia(name) == incomplete(:placeholder)
 }
 
 test "an ordinal or an apartment number isn't a given name" {
   name = each("Mr Novak, 3rd", "Mrs Novak #4A", "Novak B12", "Tenant1 Novak", "John Doe2")
-  expect outline_of(name) == (:incomplete, [], [:too_few_words])
+  expect against_garcia(name) == incomplete(:too_few_words)
 }
 
 test "initials aren't a given name, in any script" {
   name = each("JRR Novak", "ВВ Новак", "ΓΚ Νόβακ", "के. शर्मा", "மு. குமார்")
-  expect outline_of(name) == (:incomplete, [], [:too_few_words])
+  expect against_garcia(name) == incomplete(:too_few_words)
 }
 
 test "a name that's partly blanked out is never clear" {
-  expect outline_of("XXXXX Garcia") == (:possible_conflict, [:partial], [:placeholder])
-  expect outline_of("Maria Gxxxxx") == (:incomplete, [], [:placeholder])
+  expect against_garcia("XXXXX Garcia") == only("Maria Garcia", :partial, [:placeholder])
+  expect against_garcia("Maria Gxxxxx") == incomplete(:placeholder)
   name = each("Maria ####ia", "Maria ████ia", "Peter Nov---", "Pe¿er Novak", "محمد عل؟")
-  expect outline_of(name) == (:incomplete, [], [:missing_pieces])
+  expect against_garcia(name) == incomplete(:missing_pieces)
 }
 
 test "a row of Xs of any length is treated as FNU is, in any name" (_run: u32) {
@@ -435,9 +412,9 @@ test "a row of Xs of any length is treated as FNU is, in any name" (_run: u32) {
 
 test "a client whose given name was recorded as N/A is found" {
   register = register_of([person("1", "Garcia, N/A", "client")])
-  expect outline(register.finding(opponent("Maria Garcia"))) == (:possible_conflict, [:partial], [])
-  expect outline_of("N/A Garcia") == (:possible_conflict, [:partial], [:missing_pieces])
-  expect outline_of("Peter Paul,N/A") == (:incomplete, [], [:missing_pieces])
+  expect answer(register, "Maria Garcia") == only("1", :partial)
+  expect against_garcia("N/A Garcia") == only("Maria Garcia", :partial, [:missing_pieces])
+  expect against_garcia("Peter Paul,N/A") == incomplete(:missing_pieces)
 }
 
 test "every mark for a missing name is treated as ??? is, whatever is around it" (_run: u32) {
@@ -452,25 +429,13 @@ test "a short family name is found whether or not its particle is joined to it" 
   (new, stored) =
     each(("Jose Desa", "José de Sá"), ("José de Sá", "Jose Desa"), ("De ia Ann", "Delia Ann"))
   register = register_of([person("1", stored, "client")])
-  expect outline(register.finding(opponent(new))) == (:possible_conflict, [:partial], [])
+  expect answer(register, new) == only("1", :partial)
 }
 
 test "a client whose given and family names are the same is found by a misspelling" {
   stored = each("Mohamed A. Mohamed", "Mohamed Hassan Mohamed")
   register = register_of([person("1", stored, "client")])
-  expect outline(register.finding(opponent("Mohammed Mohamed")))
-    == (:possible_conflict, [:close], [])
-}
-
-// Each record is a former client, whose id is that name.
-fn clients(names: [Str]) -> Register {
-  register_of(names.map(name => person(name, name, "client")))
-}
-
-// An opponent's verdict, and the id and closeness of each match.
-fn Register.answer(self, name: Str) -> (Verdict, List<(Text, Closeness)>) {
-  finding = @finding(opponent(name))
-  (finding.verdict(), finding.matches.map(found => (found.person_id, found.closeness)))
+  expect answer(register, "Mohammed Mohamed") == only("1", :close)
 }
 
 test "Jane Roe and her landlords are stand-ins, and not names" {
@@ -486,14 +451,14 @@ test "Jane Roe and her landlords are stand-ins, and not names" {
     "Novak Brothers",
   )
 
-  expect outline(register.finding(opponent(name))) == (:incomplete, [], [:placeholder])
-  expect register.answer("Susan Roe") == (:clear, [])
+  expect answer(register, name) == incomplete(:placeholder)
+  expect answer(register, "Susan Roe") == clear
 }
 
 test "Roe, Does and plural descriptions still pair as words" {
   register = clients(["Jane Doe", "Jane Roe", "John Does 1-10", "Novak Brothers"])
-  expect register.answer(each("Jane Novak", "John Novak")) == (:clear, [])
-  expect register.answer("Novak Brothers") == (:possible_conflict, [("Novak Brothers", :exact)])
+  expect answer(register, each("Jane Novak", "John Novak")) == clear
+  expect answer(register, "Novak Brothers") == only("Novak Brothers", :exact, [:placeholder])
 }
 
 test "no stand-in is ever clear, in any name, spelling or position" (_run: u32) {
@@ -504,62 +469,62 @@ test "no stand-in is ever clear, in any name, spelling or position" (_run: u32) 
   for stand_in in stand_ins {
     var words = any_words() + ["Peter", "Novak"]
     for word in stand_in { words = with_word(words, word) }
-    expect outline(Register.new().finding(opponent(words.join(" "))))
-      == (:incomplete, [], [:placeholder])
+    expect answer(Register.new(), words.join(" ")) == incomplete(:placeholder)
   }
 }
 
 test "a name that only looks like a stand-in can be cleared" {
   name = each("Susan Doe", "Susan Doe's Diner", "Jane Monroe", "Peter Names", "Peter Novak Sons")
-  expect outline_of(name) == (:clear, [], [])
+  expect against_garcia(name) == clear
 }
 
 test "two capitals aren't a given name, if the name has small letters" {
   register = clients(["John Smith"])
-  expect outline(register.finding(opponent(each("JA Smith", "Smith, JA", "LI Na"))))
-    == (:incomplete, [], [:too_few_words])
-  expect register.answer(each("Li Na", "JA SMITH", "Peter JA Novak")) == (:clear, [])
+  expect answer(register, each("JA Smith", "Smith, JA", "LI Na")) == incomplete(:too_few_words)
+  expect answer(register, each("Li Na", "JA SMITH", "Peter JA Novak")) == clear
 }
 
 test "two capitals still pair as a word" {
-  expect clients(["Li Na", "Li Nan"]).answer("LI Na")
-    == (:possible_conflict, [("Li Na", :exact), ("Li Nan", :close)])
+  expect answer(clients(["Li Na", "Li Nan"]), "LI Na")
+    == conflicts([("Li Na", :exact), ("Li Nan", :close)], [:too_few_words])
 }
 
 test "L.L.C. and L.N.U. are the words that they spell, and J.R.R. is initials" {
   register = clients(["Acme L.L.C.", "J.R.R. Smith"])
-  expect register.answer("Acme Homes") == (:possible_conflict, [("Acme L.L.C.", :partial)])
-  expect register.answer("Acme LLC") == (:possible_conflict, [("Acme L.L.C.", :exact)])
-  expect register.answer("John Smith") == (:possible_conflict, [("J.R.R. Smith", :partial)])
-  expect outline(register.finding(opponent(each("Maria Elena L.N.U.", "Maria Elena l.n.u"))))
-    == (:incomplete, [], [:placeholder])
+  expect answer(register, "Acme Homes") == only("Acme L.L.C.", :partial)
+  expect answer(register, "Acme LLC") == only("Acme L.L.C.", :exact, [:too_few_words])
+  expect answer(register, "John Smith") == only("J.R.R. Smith", :partial)
+  expect answer(register, each("Maria Elena L.N.U.", "Maria Elena l.n.u"))
+    == incomplete(:placeholder)
 }
 
 test "a half-known client is found by one full word" {
   half_known = ["Garcia (first name unknown)", "Elena Gxxxxx", "Mrs Garcia 2019"]
   register = clients(half_known + ["J. Garcia", "Maria Garcia (landlord)"])
-  expect register.answer("Elena Garcia")
-    == (:possible_conflict, half_known.map(name => (copy name, Closeness.partial)))
-  expect register.answer("Garsia, Pedro")
-    == (:possible_conflict, [(half_known[0], :partial), (half_known[2], :partial)])
-  expect register.answer("Pedro G. Novak") == (:clear, [])
+  expect answer(register, "Elena Garcia")
+    == conflicts(half_known.map(name => (copy name, Closeness.partial)))
+  expect answer(register, "Garsia, Pedro")
+    == conflicts([(half_known[0], :partial), (half_known[2], :partial)])
+  expect answer(register, "Pedro G. Novak") == clear
 }
 
 test "a half-known record and a whole one with the same words are told apart" {
   names = each(["Maria Garcia", "Maria Garcia ???"], ["Maria Garcia ???", "Maria Garcia"])
   register = clients(names)
-  expect register.answer("Maria Lopez") == (:possible_conflict, [("Maria Garcia ???", :partial)])
-  expect register.answer(each("Maria Garcia", "Maria Garcia ???"))
-    == (:possible_conflict, names.map(name => (copy name, Closeness.exact)))
+  expect answer(register, "Maria Lopez") == only("Maria Garcia ???", :partial)
+
+  both = names.map(name => (copy name, Closeness.exact))
+  expect answer(register, "Maria Garcia") == conflicts(both)
+  expect answer(register, "Maria Garcia ???") == conflicts(both, [:missing_pieces])
 }
 
 test "a half-known alias is found by one full word" {
   register = register_of([person("1", "Elena Novak", "client", ["Mrs de la Cruz 2019"])])
-  finding = register.finding(opponent("Rosa Cruz"))
-  expect outline(finding) == (:possible_conflict, [:partial], [])
+  finding = check_one(register, opponent("Rosa Cruz"))
+  expect Answer(finding) == only("1", :partial)
   expect finding.matches[0].stored_name == "Mrs de la Cruz 2019"
   expect finding.matches[0].pairs == [Pair { new: "cruz", stored: "cruz", likeness: :same }]
-  expect register.answer("Rosa Novak") == (:clear, [])
+  expect answer(register, "Rosa Novak") == clear
 }
 
 // Full words, each with a word that pairs with it. No two rows are alike.
@@ -582,7 +547,7 @@ test "a record that says that some is missing is found by any of its full words"
     ])
 
     party = with_word(any_words(), sim.one_of([word, alike])).join(" ")
-    expect register.finding(opponent(party)).verdict() == :possible_conflict
+    expect check_one(register, opponent(party)).verdict() == :possible_conflict
   }
 }
 
@@ -594,7 +559,7 @@ test "numbers beside a one-word record never hide it" (_run: u32) {
   }
 
   party = with_word(any_words(), sim.one_of([word, alike, "{word}2"])).join(" ")
-  expect clients([record.join(" ")]).answer(party).0 == :possible_conflict
+  expect answer(clients([record.join(" ")]), party).verdict == :possible_conflict
 }
 
 test "any other record still needs two pairs, whatever the party says is missing" (_run: u32) {
@@ -603,32 +568,34 @@ test "any other record still needs two pairs, whatever the party says is missing
   described = "Ana {sim.one_of(all_descriptions)}{sim.one_of(["", "s", "'s"])}"
   names: List<Text> = (others + [described]).map(other => "{word} {other}")
   register = clients(names.map(name => name[..]))
-  expect register.answer("Peter {word}") == (:clear, [])
-  expect register.answer("Peter {word} {any_sign_of_missing()}") == (:incomplete, [])
+  expect answer(register, "Peter {word}") == clear
+
+  marked = answer(register, "Peter {word} {any_sign_of_missing()}")
+  expect marked.verdict == :incomplete and marked.matches == []
 }
 
 test "an initial, a number or a particle isn't enough to find a half-known record" (_run: u32) {
   register = clients(["de Okafor J. PNC 2019 {any_sign_of_missing()}"])
   for word in ["O.", "Ok", "J.", "John", "PNC", "2019", "de"] {
-    expect register.answer("Yu Wu {word}").1 == []
+    expect answer(register, "Yu Wu {word}").matches == []
   }
 }
 
 test "Hans Weib finds Hans Weiß, and not Hans Weiss" {
   names = each(["Hans Weiss", "Hans Weiß"], ["Hans Weiß", "Hans Weiss"])
   register = clients(names)
-  expect register.answer("Hans Weib") == (:possible_conflict, [("Hans Weiß", :close)])
-  expect register.finding(opponent("Hans Weib")).matches[0].pairs[1]
+  expect answer(register, "Hans Weib") == only("Hans Weiß", :close)
+  expect check_one(register, opponent("Hans Weib")).matches[0].pairs[1]
     == Pair { new: "weib", stored: "weiss", likeness: :misspelled(2) }
-  expect register.answer(each("Hans Weiss", "Hans Weiß"))
-    == (:possible_conflict, names.map(name => (copy name, Closeness.exact)))
+  expect answer(register, each("Hans Weiss", "Hans Weiß"))
+    == conflicts(names.map(name => (copy name, Closeness.exact)))
 }
 
 test "ß and þ are one letter in the party's name or the record, and ss is still two" {
   register = clients(["Hans Weib", "Anna Þór", "Hans Ross"])
-  expect register.answer("Hans Weiß") == (:possible_conflict, [("Hans Weib", :close)])
-  expect register.answer("Anna Por") == (:possible_conflict, [("Anna Þór", :close)])
-  expect register.answer("Hans Rob") == (:clear, [])
+  expect answer(register, "Hans Weiß") == only("Hans Weib", :close)
+  expect answer(register, "Anna Por") == only("Anna Þór", :close)
+  expect answer(register, "Hans Rob") == clear
 }
 
 test "the limits that README.md gives are as it says" {
@@ -654,93 +621,84 @@ test "the limits that README.md gives are as it says" {
     ("Co-op Bank", "Coop Bank"),
   )
 
-  expect clients([stored]).answer(new) == (:clear, [])
+  expect answer(clients([stored]), new) == clear
 }
 
 test "an alias with no words is exactly the same as any other with none" {
   register = register_of([person("1", "Peter Novak", "client", [each("N/A", "-")])])
-  expect outline(register.finding(opponent("Amy Chen", ["N/A"])))
-    == (:possible_conflict, [:exact], [:missing_pieces])
-}
-
-fn clients_with(groups: [List<Text>], names: [Str]) -> Register {
-  var register = Register.new()
-  for group in groups { register.add_group(group) }
-  for name in names { register.add(person(name, name, "client")) }
-  register
-}
-
-// The line of the report that explains an opponent's first match.
-fn Register.explanation(self, name: Str) -> Text {
-  "{@finding(opponent(name)).matches[0]}".lines()[1].trim()
+  expect answer(register, "Amy Chen", ["N/A"]) == only("1", :exact, [:missing_pieces])
 }
 
 test "a group applies to everyone, whether it's added before them, after them or twice" {
   group: List<Text> = ["Robert", "Bob", "Bobby"]
   names = ["Robert Smith", "Bobby Smith", "Robert Jones"]
-  expect clients(names).answer("Smyth, BOB") == (:possible_conflict, [("Bobby Smith", :partial)])
+  expect answer(clients(names), "Smyth, BOB") == only("Bobby Smith", :partial)
 
   (before, after) = each((0, 1), (1, 0), (1, 1), (0, 2))
-  var register = clients_with(List.filled(before, group), names)
+  var register = clients(names, groups: List.filled(before, group))
   for _ in 0..after { register.add_group(group) }
-  expect register.answer("Smyth, BOB")
-    == (:possible_conflict, [("Robert Smith", :close), ("Bobby Smith", :close)])
-  expect register.explanation("Smyth, BOB")
+  expect answer(register, "Smyth, BOB")
+    == conflicts([("Robert Smith", :close), ("Bobby Smith", :close)])
+  expect explanation(register, "Smyth, BOB")
     == "bob/robert: listed as equivalent, smyth/smith: 1 letter change"
-  expect register.answer("Robert Smith")
-    == (:possible_conflict, [("Robert Smith", :exact), ("Bobby Smith", :close)])
+  expect answer(register, "Robert Smith")
+    == conflicts([("Robert Smith", :exact), ("Bobby Smith", :close)])
 }
 
 test "groups don't chain" {
-  register =
-    clients_with([["Edward", "Ted", "Ed"], ["Theodore", "Ted"]], ["Edward Novak", "Theodore Novak"])
-  expect register.answer("Ted Novak")
-    == (:possible_conflict, [("Edward Novak", :close), ("Theodore Novak", :close)])
-  expect register.answer("Edward Novak") == (:possible_conflict, [("Edward Novak", :exact)])
-  expect register.answer("Ed Novak") == (:possible_conflict, [("Edward Novak", :close)])
-  expect register.explanation("Ed Novak") == "ed/edward: listed as equivalent, novak/novak: same"
+  register = clients(["Edward Novak", "Theodore Novak"], groups: [
+    ["Edward", "Ted", "Ed"],
+    ["Theodore", "Ted"],
+  ])
+  expect answer(register, "Ted Novak")
+    == conflicts([("Edward Novak", :close), ("Theodore Novak", :close)])
+  expect answer(register, "Edward Novak") == only("Edward Novak", :exact)
+  expect answer(register, "Ed Novak") == only("Edward Novak", :close)
+  expect explanation(register, "Ed Novak") == "ed/edward: listed as equivalent, novak/novak: same"
 }
 
 test "a listed equivalent is shown after letter changes and before a fragment, in any script" {
-  register = clients_with(
-    [["Christopher", "Chris"], ["Stephen", "Steven"], ["王", "Wang"], ["伟", "Wei"]],
-    ["Christopher Hall", "Stephen Clark", "王伟"],
-  )
+  register = clients(["Christopher Hall", "Stephen Clark", "王伟"], groups: [
+    ["Christopher", "Chris"],
+    ["Stephen", "Steven"],
+    ["王", "Wang"],
+    ["伟", "Wei"],
+  ])
 
-  (new, stored, explanation) = each(
+  (new, stored, shown) = each(
     ("Chris Hall", "Christopher Hall", "chris/christopher: listed as equivalent, hall/hall: same"),
     ("Steven Clark", "Stephen Clark", "clark/clark: same, steven/stephen: 2 letter changes"),
     ("Wei Wang", "王伟", "wang/王: listed as equivalent, wei/伟: listed as equivalent"),
   )
 
-  expect register.answer(new) == (:possible_conflict, [(stored, :close)])
-  expect register.explanation(new) == explanation
+  expect answer(register, new) == only(stored, :close)
+  expect explanation(register, new) == shown
 }
 
 test "a listed equivalent can be the one pair for a one-word name or a half-known record" {
   register =
-    clients_with([["William", "Bill", "Wm."]], ["William Jones", "Bill Gxxxxx", "W. Novak"])
-  expect register.answer("Bill")
-    == (:possible_conflict, [("William Jones", :partial), ("Bill Gxxxxx", :partial)])
-  expect register.answer("Wm. Jones")
-    == (:possible_conflict, [("William Jones", :close), ("Bill Gxxxxx", :partial)])
-  expect outline(register.finding(opponent(each("Bill", "Wm. Jones")))).2 == [:too_few_words]
-  expect register.answer(each("William Okafor", "Bill Novak"))
-    == (:possible_conflict, [("Bill Gxxxxx", :partial)])
+    clients(["William Jones", "Bill Gxxxxx", "W. Novak"], groups: [["William", "Bill", "Wm."]])
+  expect answer(register, "Bill")
+    == conflicts([("William Jones", :partial), ("Bill Gxxxxx", :partial)], [:too_few_words])
+  expect answer(register, "Wm. Jones")
+    == conflicts([("William Jones", :close), ("Bill Gxxxxx", :partial)], [:too_few_words])
+  expect answer(register, each("Bill", "Wm. Jones")).gaps == [:too_few_words]
+  expect answer(register, each("William Okafor", "Bill Novak")) == only("Bill Gxxxxx", :partial)
 }
 
 test "Wm. isn't a full word, even when it's in a group" {
-  expect clients_with([["William", "Wm."]], ["Wm. Gxxxxx"]).answer("William Okafor") == (:clear, [])
+  expect answer(clients(["Wm. Gxxxxx"], groups: [["William", "Wm."]]), "William Okafor") == clear
 }
 
 test "a group applies to aliases, on either side" {
   var register = register_of([person("1", "Luis Ortega", "client", ["Jose Ruiz"])])
   register.add_group(["José", "PEPE"])
-  finding = register.finding(each(opponent("Pepe Ruiz"), opponent("Carlos Vega", ["Ruiz, Pepe"])))
-  expect outline(finding) == (:possible_conflict, [:close], [])
+  finding =
+    check_one(register, each(opponent("Pepe Ruiz"), opponent("Carlos Vega", ["Ruiz, Pepe"])))
+  expect Answer(finding) == only("1", :close)
   expect finding.matches[0].stored_name == "Jose Ruiz"
   expect finding.matches[0].pairs[0] == Pair { new: "pepe", stored: "jose", likeness: :equivalent }
-  expect register.answer("Pepe Ortega") == (:clear, [])
+  expect answer(register, "Pepe Ortega") == clear
 }
 
 test "a group that's refused changes nothing" {
@@ -758,8 +716,8 @@ test "a group that's refused changes nothing" {
 
   expect register.add_group(["Robert", "ROBERT"]) fails :too_few_words
   expect register.add_group([]) fails :too_few_words
-  expect register.answer(each("Bob Smith", "Susan Doe")) == (:clear, [])
-  expect outline(register.finding(opponent("Richard Doe"))) == (:incomplete, [], [:placeholder])
+  expect answer(register, each("Bob Smith", "Susan Doe")) == clear
+  expect answer(register, "Richard Doe") == incomplete(:placeholder)
 }
 
 test "a refusal says what's wrong" {
@@ -769,23 +727,24 @@ test "a refusal says what's wrong" {
 }
 
 test "one slip from a group's word of five or more letters is nearly a listed equivalent" {
-  register = clients_with(
-    [["Robert", "Bob"], ["James", "Jim"], ["Margaret", "Peggy"]],
-    ["Robret Smith", "James Hill", "Margaret Okafor", "Margret Okafor"],
-  )
+  register = clients(["Robret Smith", "James Hill", "Margaret Okafor", "Margret Okafor"], groups: [
+    ["Robert", "Bob"],
+    ["James", "Jim"],
+    ["Margaret", "Peggy"],
+  ])
 
-  expect register.answer("Bob Smith") == (:possible_conflict, [("Robret Smith", :partial)])
-  expect register.explanation("Bob Smith")
+  expect answer(register, "Bob Smith") == only("Robret Smith", :partial)
+  expect explanation(register, "Bob Smith")
     == "bob/robret: nearly a listed equivalent, smith/smith: same"
-  expect register.finding(opponent("Bob Smith")).matches[0].pairs[0].likeness == :near_equivalent
-  expect register.answer("Pegy Okafor") == (:possible_conflict, [("Margaret Okafor", :partial)])
-  expect register.answer("Tim Hill") == (:clear, [])
+  expect check_one(register, opponent("Bob Smith")).matches[0].pairs[0].likeness == :near_equivalent
+  expect answer(register, "Pegy Okafor") == only("Margaret Okafor", :partial)
+  expect answer(register, "Tim Hill") == clear
 }
 
 // How two given names pair, if the only group has the words of `group`.
 fn likeness_with(group: Str, new: Str, stored: Str) -> Likeness? {
-  register = clients_with([group.words().map(word => copy word)], ["{stored} Okafor"])
-  found = try register.finding(opponent("{new} Okafor")).matches.first()
+  register = clients(["{stored} Okafor"], groups: [group.words().map(word => copy word)])
+  found = try check_one(register, opponent("{new} Okafor")).matches.first()
   found.pairs.first_where(pair => pair.new != "okafor")?.likeness
 }
 
@@ -814,13 +773,13 @@ test likeness_with {
 
 test "a slip through a group can be the one pair too" {
   (new, stored) = each(("Bob", "Robret Smith"), ("Robret Smith", "Bob"), ("Bob Li", "Robret Gxxx"))
-  expect clients_with([["Robert", "Bob"]], [stored]).answer(new)
-    == (:possible_conflict, [(stored, :partial)])
+  found = answer(clients([stored], groups: [["Robert", "Bob"]]), new)
+  expect found.verdict == :possible_conflict and found.matches == [(stored, :partial)]
 }
 
 test "a name is close if groups pair all of it, even where another pairing is worth more" {
-  register = clients_with([["Jack", "John"], ["Jack", "Johnathan"]], ["Jack Johnathan"])
-  expect register.answer("John Jack") == (:possible_conflict, [("Jack Johnathan", :close)])
+  register = clients(["Jack Johnathan"], groups: [["Jack", "John"], ["Jack", "Johnathan"]])
+  expect answer(register, "John Jack") == only("Jack Johnathan", :close)
 }
 
 // People, a party and groups that are all drawn from the same few words. Those of the groups are
@@ -883,7 +842,7 @@ fn Office.register(self) -> Register {
 test "with groups too, every detail of the matches is as the plain version has it" (_run: u32) {
   set_time_limit(120s)
   office = each(any_office(), any_office_of_companies())
-  matches = office.register().finding(office.party).matches
+  matches = check_one(office.register(), office.party).matches
   expect matches == plain_matches(office.people, office.party, office.groups)
 
   new_names = ([office.party.name] + office.party.aliases).map(written => Name(written))
@@ -894,19 +853,15 @@ test "with groups too, every detail of the matches is as the plain version has i
   expect matches.map(found => found.person_id).sorted() == met.map(one => one.id).sorted()
 }
 
-fn closeness_by_id(finding: Finding) -> Map<Text, Closeness> {
-  Map.of(finding.matches, found => (found.person_id, found.closeness))
-}
-
 test "adding a group loses no match, makes none less close and clears nobody" (_run: u32) {
   office = each(any_office(), any_office_of_companies())
   var register = register_of(office.people)
   for group in office.groups {
-    before = register.finding(office.party)
+    before = check_one(register, office.party)
     register.add_group(group)
-    after = register.finding(office.party)
-    for id, closeness in closeness_by_id(before) {
-      expect closeness_by_id(after).get(id) is some(now) and Int(now) <= Int(closeness)
+    after = check_one(register, office.party)
+    for (id, closeness) in Answer(before).matches {
+      expect Answer(after).matches.any(((other, now)) => other == id and Int(now) <= Int(closeness))
     }
 
     expect before.verdict() == :clear or after.verdict() != :clear
@@ -916,11 +871,12 @@ test "adding a group loses no match, makes none less close and clears nobody" (_
 
 test "the order of people and groups doesn't change who is returned, or how closely" (seed: u32) {
   var rng = random.new(seed), office = each(any_office(), any_office_of_companies())
-  before = closeness_by_id(office.register().finding(office.party))
+  before = Answer(check_one(office.register(), office.party)).matches.sorted_by(found => found.0)
   rng.shuffle(edit office.people)
   rng.shuffle(edit office.groups)
   for edit group in office.groups { rng.shuffle(edit group) }
-  expect closeness_by_id(office.register().finding(office.party)) == before
+  expect Answer(check_one(office.register(), office.party)).matches.sorted_by(found => found.0)
+    == before
 }
 
 test "a complete name is found with any of its words replaced through groups" (_run: u32) {
@@ -936,7 +892,7 @@ test "a complete name is found with any of its words replaced through groups" (_
       sim.one_of([copy word] + groups.filter(group => group.has(Name(word).key)).flatten())
     })
 
-    expect closeness_by_id(register.finding(opponent(replaced.join(" ")))).has(name)
+    expect answer(register, replaced.join(" ")).matches.any(((id, _)) => id == name)
   }
 }
 
@@ -959,11 +915,11 @@ test "everyday nicknames are found once the starter list is added, and not befor
 
   var register =
     register_of(given_names.map(((legal, _)) => person(legal, "{legal} Okafor", "client")))
-  for (_, other) in given_names { expect register.answer("{other} Okafor") == (:clear, []) }
+  for (_, other) in given_names { expect answer(register, "{other} Okafor") == clear }
 
   register.add_starter_groups()
   for (legal, other) in given_names {
-    expect register.answer("{other} Okafor") == (:possible_conflict, [(legal, :close)])
+    expect answer(register, "{other} Okafor") == only(legal, :close)
   }
 }
 
@@ -971,88 +927,82 @@ test "two companies don't match by their line of business alone" {
   register =
     clients(["Oak Property Management LLC", "Elm Property Management", "Lakeside Credit Union"])
   name = each("Birch Property Management", "MANAGEMENT, Birch Próperty", "Teachers Credit Union")
-  expect register.answer(name) == (:clear, [])
-  expect register.answer("Elm Property Management")
-    == (:possible_conflict, [("Elm Property Management", :exact)])
+  expect answer(register, name) == clear
+  expect answer(register, "Elm Property Management") == only("Elm Property Management", :exact)
 }
 
 test "business words still pair and are shown, once an own part pairs" {
   stored = "Harbor Property Management"
   register = clients([stored])
-  expect register.answer("Harbour Property Management") == (:possible_conflict, [(stored, :close)])
-  expect register.explanation("Harbour Property Management")
+  expect answer(register, "Harbour Property Management") == only(stored, :close)
+  expect explanation(register, "Harbour Property Management")
     == "harbour/harbor: 1 letter change, management/management: same, property/property: same"
 
   name =
     each("Harbor Realty Management", "Harborview Property Management", "H. Property Management")
-  expect register.answer(name) == (:possible_conflict, [(stored, :partial)])
+  expect answer(register, name) == only(stored, :partial)
 }
 
 test "a name with no own part matches by its business words" {
   register = clients(["Housing Authority", "Dayton Housing Authority"])
-  expect register.answer("Springfield Housing Authority")
-    == (:possible_conflict, [("Housing Authority", :close)])
-  expect register.answer("The Housing Authority")
-    == (:possible_conflict, [("Housing Authority", :close), ("Dayton Housing Authority", :close)])
+  expect answer(register, "Springfield Housing Authority") == only("Housing Authority", :close)
+  expect answer(register, "The Housing Authority")
+    == conflicts([("Housing Authority", :close), ("Dayton Housing Authority", :close)])
 }
 
 test "a misspelled or unlisted business word is an own part" {
   register = clients(["Oak Property Management", "Oak Auto Sales"])
-  expect register.answer("Birch Property Managment")
-    == (:possible_conflict, [("Oak Property Management", :partial)])
-  expect register.answer("Birch Auto Sales") == (:possible_conflict, [("Oak Auto Sales", :partial)])
-  expect register.answer("the manager of Birch Property Management") == (:incomplete, [])
+  expect answer(register, "Birch Property Managment") == only("Oak Property Management", :partial)
+  expect answer(register, "Birch Auto Sales") == only("Oak Auto Sales", :partial)
+  expect answer(register, "the manager of Birch Property Management") == incomplete(:placeholder)
 }
 
 test "an own part of either name can pair with a business word" {
   register = clients(["Oak Homes Realty"])
-  expect register.answer("Birch Holmes Realty")
-    == (:possible_conflict, [("Oak Homes Realty", :partial)])
-  expect register.answer("Birch Homes Realty") == (:clear, [])
-  expect clients(["Birch Holmes Realty"]).answer("Oak Homes Realty")
-    == (:possible_conflict, [("Birch Holmes Realty", :partial)])
+  expect answer(register, "Birch Holmes Realty") == only("Oak Homes Realty", :partial)
+  expect answer(register, "Birch Homes Realty") == clear
+  expect answer(clients(["Birch Holmes Realty"]), "Oak Homes Realty")
+    == only("Birch Holmes Realty", :partial)
 }
 
 test "an own part that can pair counts, even if the best pairing leaves it out" {
-  expect clients(["Oak Property Management"]).explanation("P. Birch Property Management")
+  expect explanation(clients(["Oak Property Management"]), "P. Birch Property Management")
     == "management/management: same, property/property: same"
 }
 
 test "an initial or a number is an own part" {
   name = each("H. Property Management", "21 Property Management")
-  expect clients([name]).answer("Oak Property Management") == (:clear, [])
-  expect clients(["Oak Property Management"]).answer(name) == (:clear, [])
+  expect answer(clients([name]), "Oak Property Management") == clear
+  expect answer(clients(["Oak Property Management"]), name) == clear
 }
 
 test "each of a company's names and aliases is judged by itself" {
   register = register_of([
     person("1", "Oak Property Management", "client", ["Cedar Property Management Group"]),
   ])
-  by_alias = register.finding(opponent("Cedar Management Services"))
-  expect outline(by_alias) == (:possible_conflict, [:partial], [])
+  by_alias = check_one(register, opponent("Cedar Management Services"))
+  expect Answer(by_alias) == only("1", :partial)
   expect by_alias.matches[0].stored_name == "Cedar Property Management Group"
-  expect register.answer("Birch Property Management") == (:clear, [])
-  expect outline(register.finding(opponent("Birch Property Management", ["Oak Management"])))
-    == (:possible_conflict, [:close], [])
+  expect answer(register, "Birch Property Management") == clear
+  expect answer(register, "Birch Property Management", ["Oak Management"]) == only("1", :close)
 }
 
 test "own parts can pair through a group" {
   var register = clients(["Robert Real Estate"])
-  expect register.answer("Bob Real Estate") == (:clear, [])
+  expect answer(register, "Bob Real Estate") == clear
   register.add_group(["Robert", "Bob"])
-  expect register.answer("Bob Real Estate")
-    == (:possible_conflict, [("Robert Real Estate", :close)])
+  expect answer(register, "Bob Real Estate") == only("Robert Real Estate", :close)
 }
 
 test "a group of business words doesn't make them own parts" {
-  register = clients_with([["Management", "Mgmt"]], ["Oak Property Management"])
-  expect register.answer("Birch Property Mgmt") == (:clear, [])
+  register = clients(["Oak Property Management"], groups: [["Management", "Mgmt"]])
+  expect answer(register, "Birch Property Mgmt") == clear
 }
 
 test "every listed business word is one, and a full word, in any spelling or position" (_run: u32) {
   for word in office_business_words {
     register = clients([with_word(["Oak", "Bank"], word).join(" ")])
-    expect register.answer(with_word(["Birch", "Bank"], word).join(" ")) == (:clear, [])
+    expect answer(register, with_word(["Birch", "Bank"], word).join(" ")) == clear
     expect gap_in(with_word(["Birch"], word).join(" ")) is none
   }
 }
@@ -1061,22 +1011,22 @@ test "a record that says that some is missing is found by any of its business wo
   for word in office_business_words {
     record = with_word(with_word(any_words(), word), any_sign_of_missing()).join(" ")
     party = with_word(any_words(), word).join(" ")
-    expect clients([record]).answer(party).0 == :possible_conflict
+    expect answer(clients([record]), party).verdict == :possible_conflict
   }
 }
 
 test "that takes the very same word, and a record that says so" {
   register = clients(["Oak Rental", "Oak Rental ???", "2019 Holdings", "Elm Real Estate"])
-  expect register.answer("Birch Rental") == (:possible_conflict, [("Oak Rental ???", :partial)])
-  expect register.answer(each("Birch Rentals", "Birch Holdings")) == (:clear, [])
-  expect register.answer("Birch ??? Real Estate") == (:incomplete, [])
+  expect answer(register, "Birch Rental") == only("Oak Rental ???", :partial)
+  expect answer(register, each("Birch Rentals", "Birch Holdings")) == clear
+  expect answer(register, "Birch ??? Real Estate") == incomplete(:missing_pieces)
 }
 
 test "business words only ever remove a partial match in which no own part can pair" (_run: u32) {
   names = List.filled_by(12, _ => any_company_name())
   groups = any_groups(names).first_items(Sim.below(3))
   party = any_company_name()
-  matches = clients_with(groups, names.map(name => name[..])).finding(opponent(party)).matches
+  matches = check_one(clients(names.map(name => name[..]), groups), opponent(party)).matches
   for record in names {
     (new, stored) = (Name(party), Name(record))
     before = plain_pairing(new, stored, groups)
@@ -1094,105 +1044,100 @@ test "business words only ever remove a partial match in which no own part can p
   }
 }
 
-// The answer for an opponent who finds just this client.
-fn only(stored: Str, closeness: Closeness) -> (Verdict, List<(Text, Closeness)>) {
-  (:possible_conflict, [(stored, closeness)])
-}
-
 test "initials without periods pair as an initial, but not with a business word" {
   register = clients(["JD Smith", "Smith, AJ", "TD Bank", "PNC Property Management"])
-  expect register.answer("John David Smith") == only("JD Smith", :partial)
-  expect register.answer("Alan Smith") == only("Smith, AJ", :partial)
-  expect register.answer("Truist Bank") == only("TD Bank", :partial)
-  expect register.explanation("John David Smith") == "john/jd: initial, smith/smith: same"
+  expect answer(register, "John David Smith") == only("JD Smith", :partial)
+  expect answer(register, "Alan Smith") == only("Smith, AJ", :partial)
+  expect answer(register, "Truist Bank") == only("TD Bank", :partial)
+  expect explanation(register, "John David Smith") == "john/jd: initial, smith/smith: same"
   for name in ["David Smith", "John Novak", "Birch Property Management"] {
-    expect register.answer(name) == (:clear, [])
+    expect answer(register, name) == clear
   }
 
-  expect clients(["John Smith"]).answer("JD Smith") == only("John Smith", :partial)
+  expect answer(clients(["John Smith"]), "JD Smith")
+    == only("John Smith", :partial, [:too_few_words])
 }
 
 test "a garbled accent marks something as missing" {
   register = clients(["Maria MuÃ±oz"])
-  expect register.answer("Maria Muñoz") == only("Maria MuÃ±oz", :partial)
-  expect register.answer("JosÃ© PeÃ±a Lopez") == (:incomplete, [])
-  expect register.answer("JOÃO CONCEIÇÃO") == (:clear, [])
-  expect clients(["Maria Muñoz"]).answer("Maria MuÃ±oz") == (:incomplete, [])
+  expect answer(register, "Maria Muñoz") == only("Maria MuÃ±oz", :partial)
+  expect answer(register, "JosÃ© PeÃ±a Lopez") == incomplete(:missing_pieces)
+  expect answer(register, "JOÃO CONCEIÇÃO") == clear
+  expect answer(clients(["Maria Muñoz"]), "Maria MuÃ±oz") == incomplete(:missing_pieces)
 }
 
 test "a hyphen or a space doesn't hide a company" {
   register = clients(["Coop Credit Union", "De Sá Real Estate"])
-  expect register.answer("Co-op Credit Union") == only("Coop Credit Union", :partial)
-  expect register.answer("Credit Union Op Co") == only("Coop Credit Union", :partial)
-  expect register.answer("Desa Real Estate") == only("De Sá Real Estate", :partial)
-  expect register.answer("Teachers Credit Union Co") == (:clear, [])
+  expect answer(register, "Co-op Credit Union") == only("Coop Credit Union", :partial)
+  expect answer(register, "Credit Union Op Co") == only("Coop Credit Union", :partial)
+  expect answer(register, "Desa Real Estate") == only("De Sá Real Estate", :partial)
+  expect answer(register, "Teachers Credit Union Co") == clear
 }
 
 test "a possessive doesn't hide a half-known client" {
   family = each("Ng", "Lo", "Do")
   stored = "{family}'s son (name unknown)"
-  expect clients([stored]).answer("Amy {family}") == only(stored, :partial)
-  expect clients([stored]).answer("Amy Novak") == (:clear, [])
+  expect answer(clients([stored]), "Amy {family}") == only(stored, :partial)
+  expect answer(clients([stored]), "Amy Novak") == clear
 }
 
 test "that takes the very word, as a possessive, in a record that says that some is missing" {
   register = clients(["Los son (name unknown)", "Lo's son", "Lo's son (name unknown)"])
-  expect register.answer("Amy Lo") == only("Lo's son (name unknown)", :partial)
-  expect register.explanation("Amy Lo") == "lo/lo: same"
-  expect register.answer("Amy Li") == (:clear, [])
+  expect answer(register, "Amy Lo") == only("Lo's son (name unknown)", :partial)
+  expect explanation(register, "Amy Lo") == "lo/lo: same"
+  expect answer(register, "Amy Li") == clear
 }
 
 test "և, ำ and ĳ are one letter each for a slip" {
   (armenian, thai, dutch) = ("Սևակ Պետրոսյան", "สมชาย คำดี", "Thĳs Bakker")
   register = clients([armenian, thai, dutch])
   for given in ["Սվակ", "Սակ", "Սաևկ"] {
-    expect register.answer("{given} Պետրոսյան") == only(armenian, :close)
+    expect answer(register, "{given} Պետրոսյան") == only(armenian, :close)
   }
 
-  expect register.answer("สมชาย คมดี") == only(thai, :close)
-  expect register.answer("Thas Bakker") == only(dutch, :close)
-  expect register.answer("Thijs Bakker") == only(dutch, :exact)
-  expect clients(["Սվակ Պետրոսյան"]).answer(armenian) == only("Սվակ Պետրոսյան", :close)
+  expect answer(register, "สมชาย คมดี") == only(thai, :close)
+  expect answer(register, "Thas Bakker") == only(dutch, :close)
+  expect answer(register, "Thijs Bakker") == only(dutch, :exact)
+  expect answer(clients(["Սվակ Պետրոսյան"]), armenian) == only("Սվակ Պետրոսյան", :close)
 }
 
 test "another script's hyphen doesn't make a family name complete" {
   register = clients(["Peter Novak"])
   name = each("Mrs. כהן\u{5be}לוי", "Mr. Տեր\u{58a}Պետրոսյան", "Mrs. ガルシア\u{30a0}ロペス")
-  expect outline(register.finding(opponent(name))) == (:incomplete, [], [:too_few_words])
-  expect register.answer("Արամ Տեր\u{58a}Պետրոսյան") == (:clear, [])
+  expect answer(register, name) == incomplete(:too_few_words)
+  expect answer(register, "Արամ Տեր\u{58a}Պետրոսյան") == clear
 }
 
 test "another script's digits are digits" {
   register = clients(["Mrs Garcia ២០១៩", "પટેલ ૨૦૧૯"])
-  expect register.answer("Elena Garcia") == only("Mrs Garcia ២០១៩", :partial)
-  expect register.answer("રમેશ પટેલ") == only("પટેલ ૨૦૧૯", :partial)
-  expect outline(register.finding(opponent("Mrs Novak Apt૪")))
-    == (:incomplete, [], [:too_few_words])
+  expect answer(register, "Elena Garcia") == only("Mrs Garcia ២០១៩", :partial)
+  expect answer(register, "રમેશ પટેલ") == only("પટેલ ૨૦૧૯", :partial)
+  expect answer(register, "Mrs Novak Apt૪") == incomplete(:too_few_words)
 }
 
 test "a look-alike letter marks something as missing" {
   (first, all) = ("M\u{430}ria Garcia", "Maria Garcia".replace("a", "\u{430}"))
-  expect outline_of(all) == (:incomplete, [], [:missing_pieces])
-  expect outline_of(first) == (:possible_conflict, [:close], [:missing_pieces])
-  expect outline_of("Иван Novak") == (:clear, [], [])
-  expect clients([all]).answer("Maria Garcia") == only(all, :partial)
+  expect against_garcia(all) == incomplete(:missing_pieces)
+  expect against_garcia(first) == only("Maria Garcia", :close, [:missing_pieces])
+  expect against_garcia("Иван Novak") == clear
+  expect answer(clients([all]), "Maria Garcia") == only(all, :partial)
 }
 
 test "a row of apostrophes or lone accents doesn't mark anything as missing" {
-  expect outline_of(each("Maria Elena ¯¯¯", "Maria Elena '''")) == (:clear, [], [])
+  expect against_garcia(each("Maria Elena ¯¯¯", "Maria Elena '''")) == clear
 }
 
 test "a record with a possessive is shown by its usual pairs, if it has enough" {
-  register = clients(["Ng's son (name unknown)"])
-  expect outline(register.finding(opponent("Ng's son")))
-    == (:possible_conflict, [:close], [:too_few_words])
-  expect register.explanation("Ng's son") == "ngs/ngs: same, son/son: same"
+  stored = "Ng's son (name unknown)"
+  register = clients([stored])
+  expect answer(register, "Ng's son") == only(stored, :close, [:too_few_words])
+  expect explanation(register, "Ng's son") == "ngs/ngs: same, son/son: same"
 }
 
 test "a party's alias finds a possessive in a person's alias" {
   register = register_of([person("1", "Peter Novak", "witness", ["Lo's son (name unknown)"])])
-  finding = register.finding(opponent("Amy Chen", ["Amy Lo"]))
-  expect outline(finding) == (:needs_review, [:partial], [])
+  finding = check_one(register, opponent("Amy Chen", ["Amy Lo"]))
+  expect Answer(finding) == Answer { verdict: :needs_review, matches: [("1", :partial)] }
 
   found = finding.matches[0]
   expect (found.new_name, found.stored_name) == ("Amy Lo", "Lo's son (name unknown)")
@@ -1200,17 +1145,17 @@ test "a party's alias finds a possessive in a person's alias" {
 }
 
 test "initials without periods don't pair through a group" {
-  register = clients_with([["Robert", "Bob"]], ["JD Smith", "RJ Smith"])
-  expect register.answer("Robert Smith") == only("RJ Smith", :partial)
-  expect register.explanation("Robert Smith") == "robert/rj: initial, smith/smith: same"
-  expect register.answer("Bob Smith") == (:clear, [])
+  register = clients(["JD Smith", "RJ Smith"], groups: [["Robert", "Bob"]])
+  expect answer(register, "Robert Smith") == only("RJ Smith", :partial)
+  expect explanation(register, "Robert Smith") == "robert/rj: initial, smith/smith: same"
+  expect answer(register, "Bob Smith") == clear
 }
 
 test "one check makes both exceptions to the rule about business words" {
   register = clients(["Coop Credit Union", "Oak Credit Union ???", "Elm Credit Union"])
-  expect register.answer("Co-op Credit Union")
-    == (:possible_conflict, [("Coop Credit Union", :partial), ("Oak Credit Union ???", :partial)])
-  for found in register.finding(opponent("Co-op Credit Union")).matches {
+  expect answer(register, "Co-op Credit Union")
+    == conflicts([("Coop Credit Union", :partial), ("Oak Credit Union ???", :partial)])
+  for found in check_one(register, opponent("Co-op Credit Union")).matches {
     expect found.pairs
       == ["credit", "union"].map(word => Pair { new: word, stored: word, likeness: :same })
   }
@@ -1218,17 +1163,18 @@ test "one check makes both exceptions to the rule about business words" {
 
 test "a company's own part can pair by a slip at ß" {
   register = clients(["Weiß Property Management", "Weiss Property Management"])
-  expect register.answer("Weib Property Management") == only("Weiß Property Management", :close)
-  expect register.explanation("Weib Property Management")
+  expect answer(register, "Weib Property Management") == only("Weiß Property Management", :close)
+  expect explanation(register, "Weib Property Management")
     == "management/management: same, property/property: same, weib/weiss: 2 letter changes"
 }
 
 test "garbled letters keep a party from being cleared only if they're in the party's name" {
   register = register_of([person("1", "Maria MuÃ±oz", "opponent")])
   (whole, garbled) =
-    (register.finding(opponent("Maria Lopez")), register.finding(opponent("MuÃ±oz, Maria")))
-  expect outline(whole) == (:clear, [:partial], [])
-  expect outline(garbled) == (:incomplete, [:exact], [:missing_pieces])
+    (check_one(register, opponent("Maria Lopez")), check_one(register, opponent("MuÃ±oz, Maria")))
+  expect Answer(whole) == Answer { verdict: :clear, matches: [("1", :partial)] }
+  expect Answer(garbled)
+    == Answer { verdict: :incomplete, matches: [("1", :exact)], gaps: [:missing_pieces] }
   expect (whole.matches + garbled.matches).all(found => found.concern == :harmless)
 }
 
@@ -1239,5 +1185,5 @@ test "a group is refused for an entry with a look-alike letter" {
     fault: :marked_missing,
   })
 
-  expect register.answer("Masha Garcia") == (:clear, [])
+  expect answer(register, "Masha Garcia") == clear
 }
