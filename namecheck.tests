@@ -562,7 +562,7 @@ test "numbers beside a one-word record never hide it" (_run: u32) {
   expect answer(clients([record.join(" ")]), party).verdict == :possible_conflict
 }
 
-test "any other record still needs two pairs, whatever the party says is missing" (_run: u32) {
+test "a record that isn't half known needs two pairs, whatever the party marks" (_run: u32) {
   (word, _) = sim.one_of(full_words)
   others: List<Text> = ["J.", "J. 2019", "Jane Doe", "Jane Roe", "Does", "Ana 2019", "Ana Foxx"]
   described = "Ana {sim.one_of(all_descriptions)}{sim.one_of(["", "s", "'s"])}"
@@ -771,7 +771,7 @@ test likeness_with {
   "Robert Bob", "Ro", "Bob"                  => none
 }
 
-test "a slip through a group can be the one pair too" {
+test "a slip through a group can be the one pair for a one-word name or a half-known record" {
   (new, stored) = each(("Bob", "Robret Smith"), ("Robret Smith", "Bob"), ("Bob Li", "Robret Gxxx"))
   found = answer(clients([stored], groups: [["Robert", "Bob"]]), new)
   expect found.verdict == :possible_conflict and found.matches == [(stored, :partial)]
@@ -839,7 +839,7 @@ fn Office.register(self) -> Register {
   register
 }
 
-test "with groups too, every detail of the matches is as the plain version has it" (_run: u32) {
+test "with groups, every detail of the matches is as the plain version has it" (_run: u32) {
   set_time_limit(120s)
   office = each(any_office(), any_office_of_companies())
   matches = check_one(office.register(), office.party).matches
@@ -1015,7 +1015,7 @@ test "a record that says that some is missing is found by any of its business wo
   }
 }
 
-test "that takes the very same word, and a record that says so" {
+test "a business word only finds a half-known company that says so, and has that very word" {
   register = clients(["Oak Rental", "Oak Rental ???", "2019 Holdings", "Elm Real Estate"])
   expect answer(register, "Birch Rental") == only("Oak Rental ???", :partial)
   expect answer(register, each("Birch Rentals", "Birch Holdings")) == clear
@@ -1081,7 +1081,7 @@ test "a possessive doesn't hide a half-known client" {
   expect answer(clients([stored]), "Amy Novak") == clear
 }
 
-test "that takes the very word, as a possessive, in a record that says that some is missing" {
+test "a possessive is only found by its very word, in a record that says that some is missing" {
   register = clients(["Los son (name unknown)", "Lo's son", "Lo's son (name unknown)"])
   expect answer(register, "Amy Lo") == only("Lo's son (name unknown)", :partial)
   expect explanation(register, "Amy Lo") == "lo/lo: same"

@@ -107,7 +107,7 @@ test "a search finds the same names as comparing with each one" (_run: u32) {
 
 // A search is only kept for a word that's in 64 names, and names only share marks if there are
 // many.
-test "so it does as a large index grows, with its searches kept and its marks shared" {
+test "as a large index grows, a search still finds the same names as comparing with each one" {
   set_time_limit(120s)
   var rng = random.new(1), index = NameIndex.new(), stored = List<Name>()
   given: List<Text> = ["ana", "anabel", "joana", "mariana", "a"]
@@ -158,7 +158,7 @@ test "a slip that turns a name into a listed word doesn't hide it" {
   }
 }
 
-test "nor does one slip hide a complete name, whatever else is in it" (_run: u32) {
+test "one slip never hides a complete name, whatever else is in it" (_run: u32) {
   word: Text = sim.one_of(["ann", "dan", "ian", "sid", "fox", "john", "cruz", "delia", "donna"])
   rest = any_name() + sim.one_of(["", " de la", " 3rd", " JRR"])
   if Name("{word} {rest}").gap is not none { return }
@@ -169,7 +169,7 @@ test "nor does one slip hide a complete name, whatever else is in it" (_run: u32
   }
 }
 
-test "nor does one hide a company, even if it makes or spoils a business word" (_run: u32) {
+test "one slip never hides a company, even if it makes or spoils a business word" (_run: u32) {
   word: Text =
     sim.one_of(["elm", "dan", "cox", "Þór", "weiß", "banks", "neal", "bank", "real", "mgmt"])
   rest = sim.one_of([any_company_name(), "Realty", "de la Realty", "Credit Union"])
@@ -211,7 +211,7 @@ test "one slip in a word as it's written is a misspelling, with its true distanc
 }
 
 // The later planes have no letters but Han. Marks are the vowels of many scripts.
-test "so it is at every letter or mark that folds to several within a word" {
+test "one slip is a misspelling at every letter or mark that folds to several within a word" {
   set_time_limit(120s)
   for code in 0x80..0x20000 {
     letter = Char.of(u32(code)) else continue
@@ -228,7 +228,7 @@ test "so it is at every letter or mark that folds to several within a word" {
   }
 }
 
-test "nor does a slip of ß, æ, œ or þ hide a complete name, whatever else is in it" (_run: u32) {
+test "a slip of ß, æ, œ or þ never hides a complete name, whatever else is in it" (_run: u32) {
   word: Text = sim.one_of(["Weiß", "Þór", "Þea", "Læs", "Cœur", "Sæþór", "Dan", "Mia", "Bæ-Ann"])
   rest = sim.one_of([any_name(), "B. Li", "de Sá", "Groß"]) + sim.one_of(["", " de la", "'s"])
   if Name("{word} {rest}").gap is not none { return }
@@ -239,7 +239,7 @@ test "nor does a slip of ß, æ, œ or þ hide a complete name, whatever else is
   }
 }
 
-test "such a slip is a link like any other" {
+test "a slip of þ can be the one pair, or the one beside an initial" {
   (new, stored) = each(
     ("Por", "Anna Þór"),
     ("Anna Por", "Mrs Þór"),
@@ -252,7 +252,7 @@ test "such a slip is a link like any other" {
   expect compare(new, stored) == :partial
 }
 
-test "two slips are still too many, and one letter alone is still no misspelling" {
+test "with ß or þ, two slips are too many, and one letter alone is no misspelling" {
   (new, stored) = each(("Waib", "Weiß"), ("Pur", "Þór"), ("Bob", "Þoß"), ("P.", "Þ."), ("Þo", "O."))
   expect compare("Hans {new}", "Hans {stored}") is none
   expect compare("Hans {stored}", "Hans {new}") is none
@@ -308,7 +308,7 @@ test "no hyphen or space in a company's own word hides it, in any order of its w
   }
 }
 
-test "that takes two words that spell just that own part" {
+test "joined words only lift the business rule if two of them spell an own part exactly" {
   (apart, joined) = each(("Oak Co", "Coco"), ("Co-op", "Coops"), ("Co-o-p", "Coop"))
   expect compare("{apart} Real Estate", "{joined} Real Estate") is none
   expect compare("{joined} Real Estate", "{apart} Real Estate") is none

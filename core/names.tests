@@ -88,7 +88,7 @@ test "two titles that are joined by a hyphen aren't a name" {
   expect gap_of("Det-Udom Garcia-Lopez") is none
 }
 
-test "nor are initials or particles that are joined by a hyphen" {
+test "initials or particles that are joined by a hyphen aren't a name" {
   expect gap_of("M-A Garcia-Lopez") == :too_few_words
   expect gap_of("Mrs de-la Cruz-Lopez") == :too_few_words
   expect gap_of("A-Ra Garcia-Lopez") is none
@@ -230,7 +230,7 @@ test "a listed word is read alike with periods in it, whatever is around it" (_r
   }
 }
 
-test "so it is beside a hyphen, when a name is searched for two capitals" {
+test "a listed word in capitals is read alike with periods in it, even beside a hyphen" {
   expect Name("Ann An-N.E.E.") == Name("Ann An-NEE.")
 }
 
@@ -286,7 +286,7 @@ test "a Latin letter marks something as missing just when it's beside a Cyrillic
   }
 }
 
-test "no other neighbors do" {
+test "Greek beside Cyrillic, Latin beside Han or Armenian, and symbols aren't garbled letters" {
   expect gap_of(each("Ивαн Петров", "Ana王 Garcia", "Anaա Garcia", "Наша Ромашка™", "Иван ПетровⅢ"))
     is none
 }
@@ -396,7 +396,7 @@ test "a word with a ligature is one of its name's, whatever is around it" (
   for (_, folded) in name.writing.ligature_words { expect name.key.words().has(folded) }
 }
 
-test "so it is with any one character on either side of it" {
+test "a word with a ligature is one of its name's, with any one character on either side of it" {
   set_time_limit(120s)
   for code in 0..0x20000 {
     letter = Char.of(u32(code)) else continue
@@ -444,7 +444,7 @@ test "no piece that's passed over as ordinary has a ligature or says that some i
   }
 }
 
-test "nor does a row of any one character" {
+test "no row of one character that's passed over has a ligature or says that some is missing" {
   set_time_limit(120s)
   for code in 0..0x20000 {
     if Char.of(u32(code)) is some(letter) { expect_nothing_missed("{letter}{letter}{letter}.") }

@@ -50,7 +50,7 @@ test "neighbors and their distances match the plain version" (seed: u32) {
 }
 
 // Only above 4,096 words does the sieve scan several groups, and leave out some of its probes.
-test "on a large shelf too, whichever word the search starts from" {
+test "a large shelf's neighbors match the plain version, whichever word the search starts from" {
   set_time_limit(120s)
   var rng = random.new(1), shelf = Shelf.new(each(5, 9, 12))
   for _ in 0..9000 {
