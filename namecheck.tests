@@ -1,8 +1,7 @@
 import random
 import sim
-import ./core/model { plain_compare, plain_pairing }
-import ./core/names { Writing }
-import ./core/plain { plain_likeness_with, plain_names_match }
+import ./core/model { plain_pairing }
+import ./core/plain { plain_likeness_with }
 import ./core/samples {
   all_descriptions, any_company_name, any_marked_name, any_name, any_sign_of_missing,
   any_similar_names, any_words, office_business_words, office_descriptions, office_titles,
@@ -12,6 +11,7 @@ import ./tests/helpers {
   Answer, answer, check_one, clear, clients, conflicts, explanation, incomplete, office_table, only,
   opponent, person, register_of,
 }
+import ./tests/offices { Office, any_groups, any_office, any_office_of_companies }
 
 fn office_register() -> Register {
   register_of([
@@ -109,102 +109,6 @@ test "any text at all finds itself, as a name or an alias" (name: Text, other: T
   expect finding.matches.map(found => found.closeness) == [:exact, :exact]
 }
 
-fn any_person(id: Int) -> Person {
-  cases = List.filled_by(Sim.below(3), n => CaseRole {
-    case_id: "{n}",
-    role: sim.one_of(["client", "witness", "opponent", "opponent", "guardian"]),
-  })
-
-  Person {
-    id: "{id}",
-    name: any_marked_name(),
-    aliases: List.filled_by(Sim.below(3), _ => any_marked_name()),
-    cases,
-  }
-}
-
-test "a check agrees with going through the register by hand" (_run: u32) {
-  people = List.filled_by(Sim.below(12), id => any_person(id))
-  party = opponent(any_name(), List.filled_by(Sim.below(2), _ => any_name()))
-  new_names = ([party.name] + party.aliases).map(written => Name(written))
-  met = people.filter(one => ([one.name] + one.aliases).any(written => {
-    stored = Name(written)
-    new_names.any(new => plain_names_match(new, stored))
-  }))
-
-  expected: Verdict = if met.any(one => one.cases.any(earlier => earlier.role == "client")) {
-    :possible_conflict
-  } else if new_names.any(new => new.gap is not none) {
-    :incomplete
-  } else if met.any(
-    one => one.cases.is_empty() or one.cases.any(earlier => earlier.role != "opponent")
-  ) {
-    :needs_review
-  } else {
-    :clear
-  }
-
-  finding = check_one(register_of(people), party)
-  expect finding.matches.map(found => found.person_id).sorted() == met.map(one => one.id).sorted()
-  expect finding.verdict() == expected
-}
-
-// The plain version of a party's matches, with all of their details and in their order.
-fn plain_matches(people: [Person], party: Party, groups: [List<Text>] = []) -> List<Match> {
-  // Names are visited in the order in which they first appear in the register.
-  var holders = Map<(Text, Writing), List<(Int, Text)>>()
-  for at, one in people {
-    for written in [one.name] + one.aliases {
-      name = Name(written)
-      holders.get_or_insert((name.key, name.writing), []).push((at, written))
-    }
-  }
-
-  var closest = Map<Int, Match>()
-  for new_name in [party.name] + party.aliases {
-    for _, with_this_name in holders {
-      compared = plain_compare(Name(new_name), Name(with_this_name[0].1), groups) else continue
-      for (at, stored_name) in with_this_name {
-        if closest.get(at) is some(found) and Int(found.closeness) <= Int(compared.closeness) {
-          continue
-        }
-
-        weighed = office_table().weigh(party.role, people[at].cases)
-        closest[at] = Match {
-          person_id: people[at].id,
-          person_name: people[at].name,
-          new_name,
-          stored_name,
-          closeness: compared.closeness,
-          pairs: compared.pairs,
-          roles: weighed,
-          concern: overall_concern(weighed),
-        }
-      }
-    }
-  }
-
-  closest.values()
-    .sorted_by(found => (found.concern == :harmless, Int(found.closeness), -Int(found.concern)))
-}
-
-test "every detail of the matches, and their order, is as the plain version has it" (_run: u32) {
-  spellings = if Sim.below(2) == 0 {
-    any_similar_names(25)
-  } else {
-    List.filled_by(25, _ => any_marked_name())
-  }
-
-  people = List.filled_by(Sim.below(30), id => Person {
-    ..any_person(id % 20),  // So some share an id.
-    name: sim.one_of(spellings),
-    aliases: List.filled_by(Sim.below(3), _ => sim.one_of(spellings)),
-  })
-
-  party = opponent(sim.one_of(spellings), List.filled_by(Sim.below(3), _ => sim.one_of(spellings)))
-  expect check_one(register_of(people), party).matches == plain_matches(people, party)
-}
-
 test "everyone is still found exactly, however many are added after them" (_run: u32) {
   written = any_similar_names(40) + List.filled_by(40, _ => any_name())
   people = List.filled_by(40, n => person("{n}", written[n], "client", [written[40 + n]]))
@@ -214,18 +118,6 @@ test "everyone is still found exactly, however many are added after them" (_run:
     matches = check_one(register, opponent(sim.one_of([one.name] + one.aliases))).matches
     expect matches.any(found => found.person_id == one.id and found.closeness == :exact)
   }
-}
-
-test "a search for a common word still finds the similar ones that were added last" {
-  people = List.filled_by(130, n => person("{n}", "Maria Rosa Unit{n}", "client"))
-    + ["Marie Lee", "Marianella Lee", "Annamaria Lee", "Mar Lee", "Mraia Lee", "M. Lee"].map(
-      name => person(name, name, "witness")
-    )
-
-  register = register_of(people)
-  expect check_one(register, opponent("Maria Lee")).matches.size == 6
-  party = opponent(each("Maria Lee", "Maria", "Maria U.", "Maria Unit7"))
-  expect check_one(register, party).matches == plain_matches(people, party)
 }
 
 test "the order of the words never matters, in a party or in the register" (seed: u32) {
@@ -780,77 +672,6 @@ test "a slip through a group can be the one pair for a one-word name or a half-k
 test "a name is close if groups pair all of it, even where another pairing is worth more" {
   register = clients(["Jack Johnathan"], groups: [["Jack", "John"], ["Jack", "Johnathan"]])
   expect answer(register, "John Jack") == only("Jack Johnathan", :close)
-}
-
-// People, a party and groups that are all drawn from the same few words. Those of the groups are
-// folded.
-data Office { people: List<Person>, party: Party, groups: List<List<Text>> }
-
-fn any_office() -> Office {
-  spellings = if Sim.below(2) == 0 {
-    any_similar_names(8) + any_similar_names(8)
-  } else {
-    List.filled_by(16, _ => any_marked_name())
-  }
-
-  any_office_with(spellings)
-}
-
-fn any_office_of_companies() -> Office {
-  any_office_with(List.filled_by(16, _ => any_company_name()))
-}
-
-fn any_office_with(spellings: [Text]) -> Office {
-  Office {
-    people: List.filled_by(Sim.below(20), id => Person {
-      ..any_person(id),
-      name: sim.one_of(spellings),
-      aliases: List.filled_by(Sim.below(2), _ => sim.one_of(spellings)),
-    }),
-    party: opponent(
-      sim.one_of(spellings),
-      List.filled_by(Sim.below(2), _ => sim.one_of(spellings)),
-    ),
-    groups: any_groups(spellings),
-  }
-}
-
-fn any_groups(spellings: [Text]) -> List<List<Text>> {
-  words = Name(spellings.join(" ")).key.words().map(word => copy word)
-  drawn = List.filled_by(12, _ => List.filled_by(2 + Sim.below(3), _ => sim.one_of(words)))
-  drawn.filter(group => {
-    _ = read_group(group) catch _ { return false }
-    true
-  })
-}
-
-// Adds the people in order, and each group at any point among them.
-fn Office.register(self) -> Register {
-  points = @groups.map(_ => Sim.below(@people.size + 1))
-  var register = Register.new()
-  for count in 0..=@people.size {
-    for at, group in @groups {
-      if points[at] == count { register.add_group(group) }
-    }
-
-    if @people.get(count) is some(one) { register.add(one) }
-  }
-
-  register
-}
-
-test "with groups, every detail of the matches is as the plain version has it" (_run: u32) {
-  set_time_limit(120s)
-  office = each(any_office(), any_office_of_companies())
-  matches = check_one(office.register(), office.party).matches
-  expect matches == plain_matches(office.people, office.party, office.groups)
-
-  new_names = ([office.party.name] + office.party.aliases).map(written => Name(written))
-  met = office.people.filter(one => ([one.name] + one.aliases).any(written => {
-    new_names.any(new => plain_names_match(new, Name(written), office.groups))
-  }))
-
-  expect matches.map(found => found.person_id).sorted() == met.map(one => one.id).sorted()
 }
 
 test "adding a group loses no match, makes none less close and clears nobody" (_run: u32) {
