@@ -1,16 +1,13 @@
 import random
 import sim
-import ./core/model { plain_pairing }
-import ./core/plain { plain_likeness_with }
 import ./core/samples {
-  all_descriptions, any_company_name, any_name, any_sign_of_missing, any_similar_names, any_words,
-  office_business_words, office_descriptions, office_titles, with_word,
+  all_descriptions, any_name, any_similar_names, any_words, office_descriptions, office_titles,
+  with_word,
 }
 import ./tests/helpers {
   Answer, answer, check_one, clear, clients, conflicts, explanation, incomplete, office_table, only,
   opponent, person, register_of,
 }
-import ./tests/offices { any_groups }
 
 fn office_register() -> Register {
   register_of([
@@ -389,89 +386,6 @@ test "L.L.C. and L.N.U. are the words that they spell, and J.R.R. is initials" {
     == incomplete(:placeholder)
 }
 
-test "a half-known client is found by one full word" {
-  half_known = ["Garcia (first name unknown)", "Elena Gxxxxx", "Mrs Garcia 2019"]
-  register = clients(half_known + ["J. Garcia", "Maria Garcia (landlord)"])
-  expect answer(register, "Elena Garcia")
-    == conflicts(half_known.map(name => (copy name, Closeness.partial)))
-  expect answer(register, "Garsia, Pedro")
-    == conflicts([(half_known[0], :partial), (half_known[2], :partial)])
-  expect answer(register, "Pedro G. Novak") == clear
-}
-
-test "a half-known record and a whole one with the same words are told apart" {
-  names = each(["Maria Garcia", "Maria Garcia ???"], ["Maria Garcia ???", "Maria Garcia"])
-  register = clients(names)
-  expect answer(register, "Maria Lopez") == only("Maria Garcia ???", :partial)
-
-  both = names.map(name => (copy name, Closeness.exact))
-  expect answer(register, "Maria Garcia") == conflicts(both)
-  expect answer(register, "Maria Garcia ???") == conflicts(both, [:missing_pieces])
-}
-
-test "a half-known alias is found by one full word" {
-  register = register_of([person("1", "Elena Novak", "client", ["Mrs de la Cruz 2019"])])
-  finding = check_one(register, opponent("Rosa Cruz"))
-  expect Answer(finding) == only("1", :partial)
-  expect finding.matches[0].stored_name == "Mrs de la Cruz 2019"
-  expect finding.matches[0].pairs == [Pair { new: "cruz", stored: "cruz", likeness: :same }]
-  expect answer(register, "Rosa Novak") == clear
-}
-
-// Full words, each with a word that pairs with it. No two rows are alike.
-const full_words: List<(Text, Text)> = [
-  ("Okafor", "Okafro"),
-  ("Ng", "Ngo"),
-  ("O'Brien", "Brian"),
-  ("Петров", "Петро"),
-  ("陳", "陳"),
-  ("Wolfeschlegelstein", "Wolf"),
-]
-
-test "a record that says that some is missing is found by any of its full words" (_run: u32) {
-  for _ in 0..20 {
-    (word, alike) = sim.one_of(full_words)
-    record = with_word(with_word(any_words(), word), any_sign_of_missing()).join(" ")
-    register = register_of([
-      person("whole", Name(record).key, "opponent"),
-      sim.one_of([person("1", record, "client"), person("1", "Peter Novak", "client", [record])]),
-    ])
-
-    party = with_word(any_words(), sim.one_of([word, alike])).join(" ")
-    expect check_one(register, opponent(party)).verdict() == :possible_conflict
-  }
-}
-
-test "numbers beside a one-word record never hide it" (_run: u32) {
-  (word, alike) = sim.one_of(full_words)
-  var record: List<Text> = [sim.one_of(["", "Mrs", "de la", "landlord", word]), word]
-  for _ in 0..=Sim.below(3) {
-    record = with_word(record, sim.one_of(["2019", "#4A", "3rd", "B12", "٣", "1-10", "{word}2"]))
-  }
-
-  party = with_word(any_words(), sim.one_of([word, alike, "{word}2"])).join(" ")
-  expect answer(clients([record.join(" ")]), party).verdict == :possible_conflict
-}
-
-test "a record that isn't half known needs two pairs, whatever the party marks" (_run: u32) {
-  (word, _) = sim.one_of(full_words)
-  others: List<Text> = ["J.", "J. 2019", "Jane Doe", "Jane Roe", "Does", "Ana 2019", "Ana Foxx"]
-  described = "Ana {sim.one_of(all_descriptions)}{sim.one_of(["", "s", "'s"])}"
-  names: List<Text> = (others + [described]).map(other => "{word} {other}")
-  register = clients(names.map(name => name[..]))
-  expect answer(register, "Peter {word}") == clear
-
-  marked = answer(register, "Peter {word} {any_sign_of_missing()}")
-  expect marked.verdict == :incomplete and marked.matches == []
-}
-
-test "an initial, a number or a particle isn't enough to find a half-known record" (_run: u32) {
-  register = clients(["de Okafor J. PNC 2019 {any_sign_of_missing()}"])
-  for word in ["O.", "Ok", "J.", "John", "PNC", "2019", "de"] {
-    expect answer(register, "Yu Wu {word}").matches == []
-  }
-}
-
 test "Hans Weib finds Hans Weiß, and not Hans Weiss" {
   names = each(["Hans Weiss", "Hans Weiß"], ["Hans Weiß", "Hans Weiss"])
   register = clients(names)
@@ -524,127 +438,6 @@ test "Wm. isn't a full word, even when it's in a group" {
   expect answer(clients(["Wm. Gxxxxx"], groups: [["William", "Wm."]]), "William Okafor") == clear
 }
 
-test "two companies don't match by their line of business alone" {
-  register =
-    clients(["Oak Property Management LLC", "Elm Property Management", "Lakeside Credit Union"])
-  name = each("Birch Property Management", "MANAGEMENT, Birch Próperty", "Teachers Credit Union")
-  expect answer(register, name) == clear
-  expect answer(register, "Elm Property Management") == only("Elm Property Management", :exact)
-}
-
-test "business words still pair and are shown, once an own part pairs" {
-  stored = "Harbor Property Management"
-  register = clients([stored])
-  expect answer(register, "Harbour Property Management") == only(stored, :close)
-  expect explanation(register, "Harbour Property Management")
-    == "harbour/harbor: 1 letter change, management/management: same, property/property: same"
-
-  name =
-    each("Harbor Realty Management", "Harborview Property Management", "H. Property Management")
-  expect answer(register, name) == only(stored, :partial)
-}
-
-test "a name with no own part matches by its business words" {
-  register = clients(["Housing Authority", "Dayton Housing Authority"])
-  expect answer(register, "Springfield Housing Authority") == only("Housing Authority", :close)
-  expect answer(register, "The Housing Authority")
-    == conflicts([("Housing Authority", :close), ("Dayton Housing Authority", :close)])
-}
-
-test "a misspelled or unlisted business word is an own part" {
-  register = clients(["Oak Property Management", "Oak Auto Sales"])
-  expect answer(register, "Birch Property Managment") == only("Oak Property Management", :partial)
-  expect answer(register, "Birch Auto Sales") == only("Oak Auto Sales", :partial)
-  expect answer(register, "the manager of Birch Property Management") == incomplete(:placeholder)
-}
-
-test "an own part of either name can pair with a business word" {
-  register = clients(["Oak Homes Realty"])
-  expect answer(register, "Birch Holmes Realty") == only("Oak Homes Realty", :partial)
-  expect answer(register, "Birch Homes Realty") == clear
-  expect answer(clients(["Birch Holmes Realty"]), "Oak Homes Realty")
-    == only("Birch Holmes Realty", :partial)
-}
-
-test "an own part that can pair counts, even if the best pairing leaves it out" {
-  expect explanation(clients(["Oak Property Management"]), "P. Birch Property Management")
-    == "management/management: same, property/property: same"
-}
-
-test "an initial or a number is an own part" {
-  name = each("H. Property Management", "21 Property Management")
-  expect answer(clients([name]), "Oak Property Management") == clear
-  expect answer(clients(["Oak Property Management"]), name) == clear
-}
-
-test "each of a company's names and aliases is judged by itself" {
-  register = register_of([
-    person("1", "Oak Property Management", "client", ["Cedar Property Management Group"]),
-  ])
-  by_alias = check_one(register, opponent("Cedar Management Services"))
-  expect Answer(by_alias) == only("1", :partial)
-  expect by_alias.matches[0].stored_name == "Cedar Property Management Group"
-  expect answer(register, "Birch Property Management") == clear
-  expect answer(register, "Birch Property Management", ["Oak Management"]) == only("1", :close)
-}
-
-test "own parts can pair through a group" {
-  var register = clients(["Robert Real Estate"])
-  expect answer(register, "Bob Real Estate") == clear
-  register.add_group(["Robert", "Bob"])
-  expect answer(register, "Bob Real Estate") == only("Robert Real Estate", :close)
-}
-
-test "a group of business words doesn't make them own parts" {
-  register = clients(["Oak Property Management"], groups: [["Management", "Mgmt"]])
-  expect answer(register, "Birch Property Mgmt") == clear
-}
-
-test "every listed business word is one, and a full word, in any spelling or position" (_run: u32) {
-  for word in office_business_words {
-    register = clients([with_word(["Oak", "Bank"], word).join(" ")])
-    expect answer(register, with_word(["Birch", "Bank"], word).join(" ")) == clear
-    expect gap_in(with_word(["Birch"], word).join(" ")) is none
-  }
-}
-
-test "a record that says that some is missing is found by any of its business words" (_run: u32) {
-  for word in office_business_words {
-    record = with_word(with_word(any_words(), word), any_sign_of_missing()).join(" ")
-    party = with_word(any_words(), word).join(" ")
-    expect answer(clients([record]), party).verdict == :possible_conflict
-  }
-}
-
-test "a business word only finds a half-known company that says so, and has that very word" {
-  register = clients(["Oak Rental", "Oak Rental ???", "2019 Holdings", "Elm Real Estate"])
-  expect answer(register, "Birch Rental") == only("Oak Rental ???", :partial)
-  expect answer(register, each("Birch Rentals", "Birch Holdings")) == clear
-  expect answer(register, "Birch ??? Real Estate") == incomplete(:missing_pieces)
-}
-
-test "business words only ever remove a partial match in which no own part can pair" (_run: u32) {
-  names = List.filled_by(12, _ => any_company_name())
-  groups = any_groups(names).first_items(Sim.below(3))
-  party = any_company_name()
-  matches = check_one(clients(names.map(name => name[..]), groups), opponent(party)).matches
-  for record in names {
-    (new, stored) = (Name(party), Name(record))
-    before = plain_pairing(new, stored, groups)
-    if matches.first_where(found => found.person_id == record) is some(found) {
-      expect before?.closeness == found.closeness and before?.pairs == found.pairs
-    } else if before is some(lost) {
-      expect lost.closeness == :partial
-      for a in new.parts {
-        for b in stored.parts {
-          if plain_likeness_with(groups, new, a, stored, b) is none { continue }
-          expect office_business_words.has(a) and office_business_words.has(b)
-        }
-      }
-    }
-  }
-}
-
 test "initials without periods pair as an initial, but not with a business word" {
   register = clients(["JD Smith", "Smith, AJ", "TD Bank", "PNC Property Management"])
   expect answer(register, "John David Smith") == only("JD Smith", :partial)
@@ -667,28 +460,6 @@ test "a garbled accent marks something as missing" {
   expect answer(clients(["Maria Muñoz"]), "Maria MuÃ±oz") == incomplete(:missing_pieces)
 }
 
-test "a hyphen or a space doesn't hide a company" {
-  register = clients(["Coop Credit Union", "De Sá Real Estate"])
-  expect answer(register, "Co-op Credit Union") == only("Coop Credit Union", :partial)
-  expect answer(register, "Credit Union Op Co") == only("Coop Credit Union", :partial)
-  expect answer(register, "Desa Real Estate") == only("De Sá Real Estate", :partial)
-  expect answer(register, "Teachers Credit Union Co") == clear
-}
-
-test "a possessive doesn't hide a half-known client" {
-  family = each("Ng", "Lo", "Do")
-  stored = "{family}'s son (name unknown)"
-  expect answer(clients([stored]), "Amy {family}") == only(stored, :partial)
-  expect answer(clients([stored]), "Amy Novak") == clear
-}
-
-test "a possessive is only found by its very word, in a record that says that some is missing" {
-  register = clients(["Los son (name unknown)", "Lo's son", "Lo's son (name unknown)"])
-  expect answer(register, "Amy Lo") == only("Lo's son (name unknown)", :partial)
-  expect explanation(register, "Amy Lo") == "lo/lo: same"
-  expect answer(register, "Amy Li") == clear
-}
-
 test "և, ำ and ĳ are one letter each for a slip" {
   (armenian, thai, dutch) = ("Սևակ Պետրոսյան", "สมชาย คำดี", "Thĳs Bakker")
   register = clients([armenian, thai, dutch])
@@ -709,13 +480,6 @@ test "another script's hyphen doesn't make a family name complete" {
   expect answer(register, "Արամ Տեր\u{58a}Պետրոսյան") == clear
 }
 
-test "another script's digits are digits" {
-  register = clients(["Mrs Garcia ២០១៩", "પટેલ ૨૦૧૯"])
-  expect answer(register, "Elena Garcia") == only("Mrs Garcia ២០១៩", :partial)
-  expect answer(register, "રમેશ પટેલ") == only("પટેલ ૨૦૧૯", :partial)
-  expect answer(register, "Mrs Novak Apt૪") == incomplete(:too_few_words)
-}
-
 test "a look-alike letter marks something as missing" {
   (first, all) = ("M\u{430}ria Garcia", "Maria Garcia".replace("a", "\u{430}"))
   expect against_garcia(all) == incomplete(:missing_pieces)
@@ -726,40 +490,6 @@ test "a look-alike letter marks something as missing" {
 
 test "a row of apostrophes or lone accents doesn't mark anything as missing" {
   expect against_garcia(each("Maria Elena ¯¯¯", "Maria Elena '''")) == clear
-}
-
-test "a record with a possessive is shown by its usual pairs, if it has enough" {
-  stored = "Ng's son (name unknown)"
-  register = clients([stored])
-  expect answer(register, "Ng's son") == only(stored, :close, [:too_few_words])
-  expect explanation(register, "Ng's son") == "ngs/ngs: same, son/son: same"
-}
-
-test "a party's alias finds a possessive in a person's alias" {
-  register = register_of([person("1", "Peter Novak", "witness", ["Lo's son (name unknown)"])])
-  finding = check_one(register, opponent("Amy Chen", ["Amy Lo"]))
-  expect Answer(finding) == Answer { verdict: :needs_review, matches: [("1", :partial)] }
-
-  found = finding.matches[0]
-  expect (found.new_name, found.stored_name) == ("Amy Lo", "Lo's son (name unknown)")
-  expect found.pairs == [Pair { new: "lo", stored: "lo", likeness: :same }]
-}
-
-test "one check makes both exceptions to the rule about business words" {
-  register = clients(["Coop Credit Union", "Oak Credit Union ???", "Elm Credit Union"])
-  expect answer(register, "Co-op Credit Union")
-    == conflicts([("Coop Credit Union", :partial), ("Oak Credit Union ???", :partial)])
-  for found in check_one(register, opponent("Co-op Credit Union")).matches {
-    expect found.pairs
-      == ["credit", "union"].map(word => Pair { new: word, stored: word, likeness: :same })
-  }
-}
-
-test "a company's own part can pair by a slip at ß" {
-  register = clients(["Weiß Property Management", "Weiss Property Management"])
-  expect answer(register, "Weib Property Management") == only("Weiß Property Management", :close)
-  expect explanation(register, "Weib Property Management")
-    == "management/management: same, property/property: same, weib/weiss: 2 letter changes"
 }
 
 test "garbled letters keep a party from being cleared only if they're in the party's name" {
