@@ -1,7 +1,7 @@
 // Builds registers, checks parties against them, and spells out the answers that are expected.
 
 import namecheck {
-  CaseRole, Closeness, Finding, Gap, Party, Person, Register, RoleTable, Rule, Verdict,
+  CaseRole, Closeness, Finding, Gap, Pair, Party, Person, Register, RoleTable, Rule, Verdict,
 }
 
 pub fn office_table() -> RoleTable {
@@ -51,6 +51,13 @@ pub fn Answer.new(finding: Finding) -> Answer {
 // The answer for an opponent.
 pub fn answer(register: Register, name: Str, aliases: [Text] = []) -> Answer {
   Answer(check_one(register, opponent(name, aliases)))
+}
+
+// Each name is given as its words, and each record is a witness.
+pub fn answer_and_pairs(stored: [List<Text>], new: [Text]) -> (Answer, List<List<Pair>>) {
+  people = List.filled_by(stored.size, id => person("{id}", stored[id].join(" "), "witness"))
+  finding = check_one(register_of(people), opponent(new.join(" ")))
+  (Answer(finding), finding.matches.map(found => found.pairs))
 }
 
 // The line of the report that explains an opponent's first match.
