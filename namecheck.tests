@@ -1,9 +1,11 @@
+// Verdicts, exact names, the order of words and the report. tests/ has a file for each other
+// subject.
+
 import random
 import sim
 import ./core/samples { any_name, any_similar_names, any_words }
 import ./tests/helpers {
-  answer, answer_and_pairs, check_one, clear, clients, conflicts, explanation, incomplete,
-  office_table, only, opponent, person, register_of,
+  answer_and_pairs, check_one, clear, incomplete, office_table, opponent, person, register_of,
 }
 
 fn office_register() -> Register {
@@ -81,6 +83,19 @@ test "each person is listed once, by their closest name, and the harmless ones l
   expect matches[1].stored_name == "Lee, Ann"
 }
 
+test "people who share an id are each returned, with their own cases" {
+  register = register_of([
+    person("1", "Ann Lee", "opponent"),
+    person("1", "Ann Lee", "client"),
+    person("1", "Anne Lee", "witness"),
+    person("1", "Ann Lee", "opponent"),
+  ])
+
+  matches = check_one(register, opponent("Ann Lee", ["Lee, Ann"])).matches
+  expect matches.map(found => (found.closeness, found.concern))
+    == [(:exact, :conflict), (:close, :review), (:exact, :harmless), (:exact, :harmless)]
+}
+
 test "an exact name is returned however common it is" {
   set_time_limit(120s)
   people = List.filled_by(3000, n => {
@@ -146,109 +161,4 @@ test "a report explains each match and each gap" {
 
     "Peter  Novak" (opponent): clear
     """
-}
-
-test "people who share an id are each returned, with their own cases" {
-  register = register_of([
-    person("1", "Ann Lee", "opponent"),
-    person("1", "Ann Lee", "client"),
-    person("1", "Anne Lee", "witness"),
-    person("1", "Ann Lee", "opponent"),
-  ])
-
-  matches = check_one(register, opponent("Ann Lee", ["Lee, Ann"])).matches
-  expect matches.map(found => (found.closeness, found.concern))
-    == [(:exact, :conflict), (:close, :review), (:exact, :harmless), (:exact, :harmless)]
-}
-
-test "a short family name is found whether or not its particle is joined to it" {
-  (new, stored) =
-    each(("Jose Desa", "José de Sá"), ("José de Sá", "Jose Desa"), ("De ia Ann", "Delia Ann"))
-  register = register_of([person("1", stored, "client")])
-  expect answer(register, new) == only("1", :partial)
-}
-
-test "a client whose given and family names are the same is found by a misspelling" {
-  stored = each("Mohamed A. Mohamed", "Mohamed Hassan Mohamed")
-  register = register_of([person("1", stored, "client")])
-  expect answer(register, "Mohammed Mohamed") == only("1", :close)
-}
-
-test "Hans Weib finds Hans Weiß, and not Hans Weiss" {
-  names = each(["Hans Weiss", "Hans Weiß"], ["Hans Weiß", "Hans Weiss"])
-  register = clients(names)
-  expect answer(register, "Hans Weib") == only("Hans Weiß", :close)
-  expect check_one(register, opponent("Hans Weib")).matches[0].pairs[1]
-    == Pair { new: "weib", stored: "weiss", likeness: :misspelled(2) }
-  expect answer(register, each("Hans Weiss", "Hans Weiß"))
-    == conflicts(names.map(name => (copy name, Closeness.exact)))
-}
-
-test "ß and þ are one letter in the party's name or the record, and ss is still two" {
-  register = clients(["Hans Weib", "Anna Þór", "Hans Ross"])
-  expect answer(register, "Hans Weiß") == only("Hans Weib", :close)
-  expect answer(register, "Anna Por") == only("Anna Þór", :close)
-  expect answer(register, "Hans Rob") == clear
-}
-
-test "the limits that README.md gives are as it says" {
-  (new, stored) = each(
-    ("Van Minh Nguyen", "Van T. Nguyen"),
-    ("Anil Kumar Das", "A. K. Das"),
-    ("Estate of Garcia", "Elena Garcia"),
-    ("JA SMITH", "John Smith"),
-    ("John Smith", "JA Smith"),
-    ("Raúl Muñoz", "Ra?l Mu?oz"),
-    ("Elena Garcia", "Dr. Garcia, M.D."),
-    ("Elena Garcia", "Garcia (upstairs neighbor)"),
-    ("Señora Garcia Lopez", "Elena Garcia"),
-    ("Elena Garcia", "Mrs. Garcia-Lopez"),
-    ("Elena Garcia", "Garcia et al."),
-    ("John McDonald", "Mr. Mc Donald"),
-    ("Acme Homes", "Acme, L.P."),
-    ("Oak Mgmt", "Oak Management"),
-    ("NYC Housing Authority", "New York City Housing Authority"),
-    ("Raúl Muñoz", "RaÃºl MuÃ±oz"),
-    ("Gaxla Puig", "Gaŀla Puig"),
-    ("Ng's Fish Market", "Ng's son (name unknown)"),
-    ("Co-op Bank", "Coop Bank"),
-  )
-
-  expect answer(clients([stored]), new) == clear
-}
-
-test "an alias with no words is exactly the same as any other with none" {
-  register = register_of([person("1", "Peter Novak", "client", [each("N/A", "-")])])
-  expect answer(register, "Amy Chen", ["N/A"]) == only("1", :exact, [:missing_pieces])
-}
-
-test "Wm. isn't a full word, even when it's in a group" {
-  expect answer(clients(["Wm. Gxxxxx"], groups: [["William", "Wm."]]), "William Okafor") == clear
-}
-
-test "initials without periods pair as an initial, but not with a business word" {
-  register = clients(["JD Smith", "Smith, AJ", "TD Bank", "PNC Property Management"])
-  expect answer(register, "John David Smith") == only("JD Smith", :partial)
-  expect answer(register, "Alan Smith") == only("Smith, AJ", :partial)
-  expect answer(register, "Truist Bank") == only("TD Bank", :partial)
-  expect explanation(register, "John David Smith") == "john/jd: initial, smith/smith: same"
-  for name in ["David Smith", "John Novak", "Birch Property Management"] {
-    expect answer(register, name) == clear
-  }
-
-  expect answer(clients(["John Smith"]), "JD Smith")
-    == only("John Smith", :partial, [:too_few_words])
-}
-
-test "և, ำ and ĳ are one letter each for a slip" {
-  (armenian, thai, dutch) = ("Սևակ Պետրոսյան", "สมชาย คำดี", "Thĳs Bakker")
-  register = clients([armenian, thai, dutch])
-  for given in ["Սվակ", "Սակ", "Սաևկ"] {
-    expect answer(register, "{given} Պետրոսյան") == only(armenian, :close)
-  }
-
-  expect answer(register, "สมชาย คมดี") == only(thai, :close)
-  expect answer(register, "Thas Bakker") == only(dutch, :close)
-  expect answer(register, "Thijs Bakker") == only(dutch, :exact)
-  expect answer(clients(["Սվակ Պետրոսյան"]), armenian) == only("Սվակ Պետրոսյան", :close)
 }
