@@ -1,8 +1,5 @@
 import sim
-import ./samples { any_word }
-import ./words { pack }
-
-fn packed(text: Str) -> Word { pack(text) else panic("not a regular word") }
+import ./samples { any_word, packed }
 
 // Numbers each word as its shelf would.
 fn places_of(texts: [Text]) -> List<Place> {

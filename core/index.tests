@@ -8,11 +8,14 @@ import ./samples {
   any_words, misread, office_descriptions, office_titles, random_word, with_word,
 }
 
-fn compare(new: Str, stored: Str) -> Closeness? {
+// Returns the first hit for a name, in an index of one other.
+fn hit_for(new: Str, stored: Str) -> Hit? {
   var index = NameIndex.new()
   _ = index.add(stored)
-  index.search(Name(new)).first()?.closeness
+  index.search(Name(new)).first()
 }
+
+fn compare(new: Str, stored: Str) -> Closeness? { hit_for(new, stored)?.closeness }
 
 test compare {
   "SMITH, JOHN", "John Smith"                => :exact
@@ -45,9 +48,7 @@ test compare {
 }
 
 test "a hit says which parts paired" {
-  var index = NameIndex.new()
-  _ = index.add("John Quincy Smith")
-  expect index.search(Name("Smyth, J."))[0].pairs == [
+  expect hit_for("Smyth, J.", "John Quincy Smith")?.pairs == [
     Pair { new: "j", stored: "john", likeness: :initial },
     Pair { new: "smyth", stored: "smith", likeness: :misspelled(1) },
   ]
@@ -179,13 +180,6 @@ test "one slip never hides a company, even if it makes or spoils a business word
     expect compare("{slip} {rest}", "{word} {rest}") is not none
     expect compare("{word} {rest}", "{slip} {rest}") is not none
   }
-}
-
-// Returns the first hit for a name, in an index of one other.
-fn hit_for(new: Str, stored: Str) -> Hit? {
-  var index = NameIndex.new()
-  _ = index.add(stored)
-  index.search(Name(new)).first()
 }
 
 fn expect_misspelling(new: Str, stored: Str) {

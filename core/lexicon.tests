@@ -1,6 +1,6 @@
 import random
 import ./distance { plain_distance }
-import ./samples { random_word }
+import ./samples { all_words, random_word }
 
 fn lexicon_of(words: [Text]) -> Lexicon {
   var lexicon = Lexicon.new()
@@ -66,8 +66,7 @@ test "no neighbor is lost on a shelf that has a sieve" (seed: u32) {
 }
 
 test "distances match the plain version for all short words of two letters" {
-  var words: List<Text> = [""]
-  for index in 0..63 { words.append([words[index] + "a", words[index] + "b"]) }
+  words = all_words("ab", 6) + [""]
   for word in words { expect_plain_distances(words, word) }
 }
 

@@ -1,5 +1,6 @@
 import ./likeness { Likeness }
 import ./plain { plain_likeness }
+import ./samples { all_words }
 
 fn Query.likeness_to(self, word: Word, vocabulary: Vocabulary) -> Likeness? {
   var links = List<Link>()
@@ -41,9 +42,8 @@ test likeness {
 
 test "all short words are alike just as the plain version says" {
   set_time_limit(120s)
-  var words: List<Text> = [""], vocabulary = Vocabulary.new()
-  for index in 0..63 { words.append([words[index] + "a", words[index] + "b"]) }
-  words.remove(0)
+  words = all_words("ab", 6)
+  var vocabulary = Vocabulary.new()
   entries = words.map(word => vocabulary.add(word))
 
   for at, part in words {

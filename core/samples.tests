@@ -3,14 +3,17 @@
 import random
 import sim
 import unicode
+import ./words { Word, pack }
 
-const words: List<Text> = [
+const name_words: List<Text> = [
   "Ann", "Anna", "Hanna", "Annabel", "Bel", "An", "A.", "J", "Jo", "John", "Jhon", "Johnson", "Son",
   "Li", "Lu", "García", "Garza", "Christopherson", "Kristofferson", "Иван", "Иоан", "王", "de",
   "Mr", "Unknown", "AJ", "JRR",
 ]
 
-pub fn any_words() -> List<Text> { List.filled_by(1 + Sim.below(4), _ => sim.one_of(words)) }
+pub fn any_words() -> List<Text> {
+  List.filled_by(1 + Sim.below(4), _ => sim.one_of(name_words))
+}
 
 pub fn any_name() -> Text { any_words().join(" ") }
 
@@ -51,6 +54,21 @@ pub fn random_word(edit rng: random.Rng, alphabet: Str, length: Int) -> Text {
   word
 }
 
+// Every word of one to `longest` of these letters, with the shortest first.
+pub fn all_words(alphabet: Str, longest: Size) -> List<Text> {
+  var all = List<Text>(), latest: List<Text> = [""]
+  for _ in 0..longest {
+    latest = latest.flat_map(word => alphabet.chars.map(letter => "{word}{letter}"))
+    all.extend(latest)
+  }
+
+  all
+}
+
+expect all_words("aя", 2) == ["a", "я", "aa", "aя", "яa", "яя"]
+
+pub fn packed(text: Str) -> Word { pack(text) else panic("not a regular word") }
+
 // Names whose words are all made from two stems, by cutting them short or by a few slips. They're
 // of every length up to 20, and some have letters other than a to z.
 pub fn any_similar_names(count: Size) -> List<Text> {
@@ -90,12 +108,9 @@ pub const office_titles: List<Text> = [
 pub const office_descriptions: List<Text> = [
   "father", "brother", "sister", "daughter", "uncle", "aunt", "cousin", "nephew", "niece",
   "grandmother", "grandfather", "stepmother", "stepfather", "partner", "friend", "boss", "manager",
-  "owner", "supervisor", "caseworker",
-]
-
-pub const all_descriptions: List<Text> = office_descriptions + [
-  "client", "clients", "landlord", "landlady", "tenant", "employer", "husband", "wife", "spouse",
-  "ex", "boyfriend", "girlfriend", "mother", "neighbor", "neighbour", "roommate",
+  "owner", "supervisor", "caseworker", "client", "clients", "landlord", "landlady", "tenant",
+  "employer", "husband", "wife", "spouse", "ex", "boyfriend", "girlfriend", "mother", "neighbor",
+  "neighbour", "roommate",
 ]
 
 // These too are written out, so that the list in business.stet can't change unnoticed.

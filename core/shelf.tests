@@ -1,9 +1,7 @@
 import random
 import ./distance { plain_distance }
-import ./samples { random_word }
-import ./words { codes_of, pack, unpack }
-
-fn packed(text: Str) -> Word { pack(text) else panic("not a regular word") }
+import ./samples { packed, random_word }
+import ./words { codes_of, unpack }
 
 fn random_shelf(edit rng: random.Rng, alphabet: Str, count: Size) -> Shelf {
   var shelf = Shelf.new(1 + rng.below(12))

@@ -1,15 +1,9 @@
 import ./plain { plain_is_slip }
+import ./samples { all_words }
 
 test "the lists have every slip among short words, whichever word came first" {
   set_time_limit(120s)
-  alphabet: Str = each("ab", "aя")
-  var words: List<Text> = [""]
-  for at in 0..127 {
-    words.append(alphabet.chars.map(letter => "{words[at]}{letter}"))
-  }
-
-  words.remove(0)
-
+  words = all_words(each("ab", "aя"), 7)
   var vocabulary = Vocabulary.new(), slips = SlipLists.new()
   for at, word in words {
     slips.add_stored(vocabulary.add(word), vocabulary)

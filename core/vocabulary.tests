@@ -1,7 +1,7 @@
 import sim
 import ./likeness { likeness_of }
 import ./plain { plain_likeness }
-import ./samples { any_similar_names, any_word }
+import ./samples { all_words, any_similar_names, any_word }
 
 fn vocabulary_of(texts: [Text]) -> Vocabulary {
   var vocabulary = Vocabulary.new()
@@ -52,11 +52,7 @@ test "preparing a search changes no answer, whatever is added before and after" 
 
 test "all short words of two letters are alike just as the plain version says" {
   set_time_limit(120s)
-  other: Str = each("b", "я")
-  var texts: List<Text> = [""]
-  for index in 0..31 { texts.append([texts[index] + "a", texts[index] + other]) }
-  texts.remove(0)
-
+  texts = all_words(each("ab", "aя"), 5)
   vocabulary = vocabulary_of(texts)
   for part in texts { vocabulary.expect_plain_answer(texts, part) }
 }

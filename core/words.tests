@@ -1,8 +1,6 @@
 import sim
 import ./distance { plain_distance }
-import ./samples { any_word }
-
-fn packed(text: Str) -> Word { pack(text) else panic("not a regular word") }
+import ./samples { all_words, any_word, packed }
 
 test "only up to 12 letters from a to z are packed" {
   expect pack(each("", "abcdefghijklm", "a1", "A", "`", "\{", "é", "a b")) is none
@@ -32,9 +30,8 @@ test "distances match the plain version for words of every length" (_run: u32) {
 }
 
 test "distances match the plain version for all short words of two letters" {
-  var texts: List<Text> = [""]
-  for index in 0..31 { texts.append([texts[index] + "a", texts[index] + "b"]) }
-  for new in texts {
-    for stored in texts[1..].chunks_by(text => text.size) { expect_plain_distances(new, stored) }
+  texts = all_words("ab", 5)
+  for new in texts + [""] {
+    for stored in texts.chunks_by(text => text.size) { expect_plain_distances(new, stored) }
   }
 }

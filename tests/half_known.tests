@@ -3,7 +3,7 @@
 import namecheck { Closeness, Pair }
 import sim
 import ../core/names { Name }
-import ../core/samples { all_descriptions, any_sign_of_missing, any_words, with_word }
+import ../core/samples { any_sign_of_missing, any_words, office_descriptions, with_word }
 import ./helpers {
   Answer, answer, check_one, clear, clients, conflicts, explanation, incomplete, only, opponent,
   person, register_of,
@@ -83,7 +83,7 @@ test "another script's digits are digits" {
 test "a record that isn't half known needs two pairs, whatever the party marks" (_run: u32) {
   (word, _) = sim.one_of(full_words)
   others: List<Text> = ["J.", "J. 2019", "Jane Doe", "Jane Roe", "Does", "Ana 2019", "Ana Foxx"]
-  described = "Ana {sim.one_of(all_descriptions)}{sim.one_of(["", "s", "'s"])}"
+  described = "Ana {sim.one_of(office_descriptions)}{sim.one_of(["", "s", "'s"])}"
   names: List<Text> = (others + [described]).map(other => "{word} {other}")
   register = clients(names.map(name => name[..]))
   expect answer(register, "Peter {word}") == clear

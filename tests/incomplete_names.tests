@@ -2,9 +2,7 @@
 
 import namecheck { Pair, Register }
 import sim
-import ../core/samples {
-  all_descriptions, any_words, office_descriptions, office_titles, with_word,
-}
+import ../core/samples { any_words, office_descriptions, office_titles, with_word }
 import ./helpers {
   Answer, answer, answer_and_pairs, check_one, clear, clients, conflicts, incomplete, only,
   opponent, person, register_of,
@@ -140,7 +138,7 @@ test "Roe, Does and plural descriptions still pair as words" {
 }
 
 test "no stand-in is ever clear, in any name, spelling or position" (_run: u32) {
-  stand_ins: List<List<Text>> = all_descriptions.map(description => ["{description}s"])
+  stand_ins: List<List<Text>> = office_descriptions.map(description => ["{description}s"])
     + [["Does"], ["case-workers"], ["neighbors'"], ["Richard", "Doe"]]
     + [["John", "Roe"], ["Jane", "Roe"], ["Richard", "Roe"], ["Baby", "Roe's"]]
 
