@@ -7,7 +7,7 @@
 
 import namecheck { Register, Report }
 import random
-import ./office
+import ./realistic_office
 
 // Reads a report as a screen would, and returns a number that depends on all that was read.
 fn read_all(report: Report) -> Int {
@@ -38,10 +38,13 @@ fn main() -> u8 {
 
   should_print = has_option("print")
   var rng = random.new(1)
-  people = List.filled_by(people_count, number => office.person(edit rng, number))
-  intakes = List.filled_by(intake_count, _ => office.intake(edit rng, people))
-  groups = List.filled_by(if has_option("groups") { 1000 } else { 0 }, _ => office.group(edit rng))
-  role_table = office.role_table()
+  people = List.filled_by(people_count, number => realistic_office.person(edit rng, number))
+  intakes = List.filled_by(intake_count, _ => realistic_office.intake(edit rng, people))
+  groups = List.filled_by(
+    if has_option("groups") { 1000 } else { 0 },
+    _ => realistic_office.group(edit rng),
+  )
+  role_table = realistic_office.role_table()
 
   start = Clock.monotonic()
   var register = Register.new()

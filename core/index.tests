@@ -2,7 +2,7 @@ import random
 import sim
 import unicode
 import ./distance { plain_distance }
-import ./plain { plain_names_match }
+import ./plain_every_pairing { plain_names_match }
 import ./samples {
   any_company_name, any_marked_name, any_name, any_sign_of_missing, any_spelling, any_word,
   any_words, misread, office_descriptions, office_titles, random_word, with_word,

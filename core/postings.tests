@@ -1,6 +1,6 @@
 import random
 import sim
-import ./plain { may_stand_for }
+import ./plain_rules { may_stand_for }
 import ./vocabulary { Vocabulary }
 
 // Names that are filed as the index files them. A name's id is its position times `spacing`.

@@ -1,5 +1,5 @@
 import ./likeness { Likeness }
-import ./plain { plain_likeness }
+import ./plain_rules { plain_likeness }
 import ./samples { all_words }
 
 fn Query.likeness_to(self, word: Word, vocabulary: Vocabulary) -> Likeness? {

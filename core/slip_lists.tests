@@ -1,4 +1,4 @@
-import ./plain { plain_is_slip }
+import ./plain_rules { plain_is_slip }
 import ./samples { all_words }
 
 test "the lists have every slip among short words, whichever word came first" {

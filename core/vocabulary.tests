@@ -1,6 +1,6 @@
 import sim
 import ./likeness { likeness_of }
-import ./plain { plain_likeness }
+import ./plain_rules { plain_likeness }
 import ./samples { all_words, any_similar_names, any_word }
 
 fn vocabulary_of(texts: [Text]) -> Vocabulary {

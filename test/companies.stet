@@ -2,12 +2,12 @@
 // has to find just those that its own word would find.
 
 import namecheck { Party, Person, Register }
-import ../bench/invented
+import ../bench/syllable_names
 
 data WrongMatches { name: Text }
 
 fn found_ids(register: Register, name: Str) -> List<Text> {
-  report = register.check([Party { name, role: "opponent" }], invented.role_table())
+  report = register.check([Party { name, role: "opponent" }], syllable_names.role_table())
   report.findings[0].matches.map(found => found.person_id).sorted()
 }
 
@@ -19,8 +19,8 @@ fn main() {
   // The few names that pair with one of the two business words are left out.
   var register = Register.new(), trade = Register.new()
   trade.add(Person { id: "trade", name: "Property Management" })
-  owners =
-    invented.people(100_000).filter(person => found_ids(trade, family_name(person)).is_empty())
+  owners = syllable_names.people(100_000)
+    .filter(person => found_ids(trade, family_name(person)).is_empty())
   for owner in owners {
     register.add(Person { id: owner.id, name: "{family_name(owner)} Property Management" })
   }

@@ -3,7 +3,7 @@
 
 import namecheck { Party, Person, Register }
 import random
-import ../bench/office
+import ../bench/realistic_office
 
 data ReportsDiffer { name: Text }
 data Missed { name: Text }
@@ -14,7 +14,7 @@ fn add_groups(edit register: Register, groups: [List<Text>]) {
 }
 
 fn must_find(register: Register, name: Str, person: Person) {
-  report = register.check([Party { name, role: "opponent" }], office.role_table())
+  report = register.check([Party { name, role: "opponent" }], realistic_office.role_table())
   if not report.findings[0].matches.any(found => found.person_id == person.id) {
     fail Missed { name: name.first_bytes(80) }
   }
@@ -22,15 +22,15 @@ fn must_find(register: Register, name: Str, person: Person) {
 
 fn main() {
   var rng = random.new(1), before = Register.new(), after = Register.new()
-  groups = List.filled_by(1000, _ => office.group(edit rng))
+  groups = List.filled_by(1000, _ => realistic_office.group(edit rng))
   add_groups(edit before, groups)
-  for number in 0..300_000 { before.add(office.person(edit rng, number)) }
+  for number in 0..300_000 { before.add(realistic_office.person(edit rng, number)) }
   for person in before.people { after.add(person) }
   add_groups(edit after, groups)
 
-  role_table = office.role_table()
+  role_table = realistic_office.role_table()
   for _ in 0..500 {
-    parties = office.intake(edit rng, after.people)
+    parties = realistic_office.intake(edit rng, after.people)
     if before.check(parties, role_table) != after.check(parties, role_table) {
       fail ReportsDiffer { name: parties[0].name }
     }

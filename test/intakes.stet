@@ -7,7 +7,7 @@ import codec
 import namecheck { Register }
 import random
 import sha256 { Sha256 }
-import ../bench/office
+import ../bench/realistic_office
 
 const expected = "6113088a362356a7d97b59a4de31ed9cb802595dfb2ca5b3bafa39bab28cd886"
 
@@ -15,11 +15,11 @@ data ReportsChanged { digest: Text }
 
 fn main() {
   var rng = random.new(1), register = Register.new(), hash = Sha256.new()
-  for number in 0..300_000 { register.add(office.person(edit rng, number)) }
+  for number in 0..300_000 { register.add(realistic_office.person(edit rng, number)) }
 
-  role_table = office.role_table()
+  role_table = realistic_office.role_table()
   for _ in 0..500 {
-    report = register.check(office.intake(edit rng, register.people), role_table)
+    report = register.check(realistic_office.intake(edit rng, register.people), role_table)
     hash.add("{report}\n")
   }
 

@@ -2,9 +2,9 @@
 
 import namecheck { Pair, gap_in }
 import sim
-import ../core/model { plain_pairing }
+import ../core/plain_best_pairing { plain_pairing }
 import ../core/names { Name }
-import ../core/plain { plain_likeness_with }
+import ../core/plain_rules { plain_likeness_with }
 import ../core/samples {
   any_company_name, any_sign_of_missing, any_words, office_business_words, with_word,
 }

@@ -2,9 +2,9 @@
 
 import namecheck { Match, Party, Person, Verdict }
 import sim
-import ../core/model { plain_compare }
+import ../core/plain_best_pairing { plain_compare }
 import ../core/names { Name, Writing }
-import ../core/plain { plain_names_match }
+import ../core/plain_every_pairing { plain_names_match }
 import ../core/roles { overall_concern }
 import ../core/samples { any_marked_name, any_name, any_similar_names }
 import ./helpers { check_one, office_table, opponent, person, register_of }

@@ -1,4 +1,5 @@
-// The plain version of a search, which compares a new name with one stored name at a time.
+// One of the two slow searches. It finds the best pairing of two names, and so gives a match's
+// closeness and pairs. plain_every_pairing.tests has the other.
 
 import graph
 import ./distance { plain_distance }
@@ -6,7 +7,7 @@ import ./index { Pair }
 import ./likeness { Likeness }
 import ./names { Name, is_full_word }
 import ./pairing { Closeness }
-import ./plain { plain_is_half_known, plain_is_other_company, plain_likeness_with }
+import ./plain_rules { plain_is_half_known, plain_is_other_company, plain_likeness_with }
 
 pub data Comparison { closeness: Closeness, pairs: List<Pair> }
 

@@ -1,4 +1,5 @@
-// Invents a large register, in which a few names are very common and most are rare.
+// Invents a large register whose names are only random syllables, from a to z. A few are very
+// common and most are rare.
 
 import namecheck { CaseRole, Person, Register, RoleTable, Rule }
 import random

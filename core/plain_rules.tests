@@ -1,5 +1,5 @@
-// Slow, obvious versions that the tests compare the package with. They call none of the search's
-// code.
+// Slow, obvious versions of the rules about parts, half-known records and companies, which both
+// slow searches use. They call none of the search's code.
 
 import unicode
 import ./distance { plain_distance }
@@ -123,32 +123,3 @@ fn spells_own_part(name: Name, other: Name) -> Bool {
 }
 
 fn is_own(part: Str) -> Bool { not office_business_words.has(part) }
-
-// Whether two names match, by trying every way to choose the pairs.
-pub fn plain_names_match(new_name: Name, stored_name: Name, groups: [List<Text>] = []) -> Bool {
-  if new_name.key == stored_name.key { return true }
-  if stored_name.writing.possessors.any(word => new_name.parts.has(word)) { return true }
-  if plain_is_other_company(new_name, stored_name, groups) { return false }
-
-  (new, stored) = (new_name.parts, stored_name.parts)
-  for i, a in new {
-    for j, b in stored {
-      likeness = plain_likeness_with(groups, new_name, a, stored_name, b) else continue
-      if likeness == "initial" { continue }
-      if new.size == 1 or stored.size == 1 { return true }
-      if is_full_word(b) and plain_is_half_known(stored_name) { return true }
-
-      for k, c in new {
-        for l, d in stored {
-          if k != i
-              and l != j
-              and plain_likeness_with(groups, new_name, c, stored_name, d) is not none {
-            return true
-          }
-        }
-      }
-    }
-  }
-
-  false
-}

@@ -1,12 +1,13 @@
-// Times the package on an invented register. The argument is its number of people.
+// Times single kinds of name, such as one word alone. The argument is the register's number of
+// people. intakes.stet is the main benchmark.
 
 import namecheck { Party, Register }
-import ./invented
+import ./syllable_names
 
 type PeopleCount = Size where it >= 1
 
 fn time_checks(title: Str, register: Register, names: [Text]) {
-  role_table = invented.role_table()
+  role_table = syllable_names.role_table()
   var matches = 0
   start = Clock.monotonic()
   for name in names {
@@ -25,14 +26,14 @@ fn main() -> u8 {
     return 2
   }
 
-  people = invented.people(count)
+  people = syllable_names.people(count)
   start = Clock.monotonic()
-  register = invented.register_of(people)
+  register = syllable_names.register_of(people)
   Console.print("added {people.size.with_commas()} people in {Clock.monotonic() - start}")
 
   names = people.first_items(300).map(person => person.name)
   time_checks("exact names", register, names)
-  time_checks("garbled names", register, names.map(name => invented.garbled(name)))
+  time_checks("garbled names", register, names.map(name => syllable_names.garbled(name)))
   time_checks("an initial and a given name", register, names.map(name => "B. {name.cut(' ').0}"))
   time_checks("one word", register, names.map(name => copy name.cut(' ').0))
   0
