@@ -1,7 +1,7 @@
 // A set of words of any length and in any script, stored so that one new word can be compared with
 // 32 of them at a time.
 //
-// Words of the same length share a shelf, which is cut into batches of 32. A batch is stored
+// Words of the same length share a rack, which is cut into batches of 32. A batch is stored
 // sideways: a row holds the letter at one position of each of its words, so a row is a vector and
 // a word is a lane.
 
@@ -16,7 +16,7 @@ const lanes = 32
 const block_size = 8   // A lane is a byte, which has a bit for each of eight letters.
 const wide_planes = 3  // Any Char fits in three bytes.
 
-const sifted_size = 64  // A shelf gets a sieve once it has this many words.
+const sifted_size = 64  // A rack gets a sieve once it has this many words.
 
 type Row = [u8; lanes]
 
@@ -28,22 +28,22 @@ pub data Neighbor { id: WordId, edits: Int }
 pub type Lexicon {
   pub readonly words: List<Text> = [],
   ids: Map<Text, WordId> = Map(),
-  shelves: Map<Shape, Shelf> = Map(),
+  racks: Map<Shape, Rack> = Map(),
   by_edge: Map<u64, List<WordId>> = Map(),  // By `edge_key`.
 }
   claim every word, id in @ids { @words.get(id) == word }
 
-  // The shelves have all of the words, and no others.
-  claim every shape, shelf in @shelves { shelf.shape == shape and shelf.has_only(@words) }
+  // The racks have all of the words, and no others.
+  claim every shape, rack in @racks { rack.shape == shape and rack.has_only(@words) }
   claim every id in 0..@words.size {
-    any _, shelf in @shelves { shelf.ids.any(one => one == id) }
+    any _, rack in @racks { rack.ids.any(one => one == id) }
   }
 
 // A letter takes one row for each of its bytes, which are called planes. Most words need only one.
 data Shape { length: Size, planes: Size }
 
 // The lanes of the last batch that have no word yet hold zeros.
-type Shelf {
+type Rack {
   shape: Shape,
   ids: List<WordId> = [],
   rows: List<Row> = [],
@@ -76,9 +76,9 @@ pub fn Lexicon.add(edit self, word: Str) -> WordId {
 
   letters = word.char_list()
   shape = Shape { length: letters.size, planes: planes_for(letters) }
-  edit shelf = @shelves.get_or_insert(shape, Shelf { shape })
-  shelf.add(id, letters)
-  if shelf.ids.size == sifted_size { shelf.start_sieve(@words) }
+  edit rack = @racks.get_or_insert(shape, Rack { shape })
+  rack.add(id, letters)
+  if rack.ids.size == sifted_size { rack.start_sieve(@words) }
 
   for edge in Edge.all {
     if edge_key(letters, edge) is some(key) { @by_edge.get_or_insert(key, []).push(id) }
@@ -87,7 +87,7 @@ pub fn Lexicon.add(edit self, word: Str) -> WordId {
   id
 }
 
-fn Shelf.add(edit self, id: WordId, letters: [Char]) {
+fn Rack.add(edit self, id: WordId, letters: [Char]) {
   proved require letters.size == @shape.length and fits(numbers_of(letters), @shape.planes)
   claim @shape == old @shape and @ids == old @ids + [id] and @words == old @words + [letters]
 
@@ -119,7 +119,7 @@ fn byte_at(letters: [Char], planes: Size, row: Size) -> u8 {
   }
 }
 
-fn Shelf.start_sieve(edit self, texts: [Text]) {
+fn Rack.start_sieve(edit self, texts: [Text]) {
   proved require @has_only(texts)
   claim @shape == old @shape and @ids == old @ids and @words == old @words
 
@@ -133,7 +133,7 @@ fn Shelf.start_sieve(edit self, texts: [Text]) {
 }
 
 // Returns the batches that may have a word within `limit` edits of one with these codes.
-fn Shelf.batches_near(self, codes: [Code], new: ProofOnly<List<Char>>, limit: Size) -> List<u32> {
+fn Rack.batches_near(self, codes: [Code], new: ProofOnly<List<Char>>, limit: Size) -> List<u32> {
   proved require codes == shared_codes(new)
   claim every at, word in @words {
     if edit_distance(new, word) <= limit { result.any(batch => batch == at / lanes) }
@@ -183,20 +183,20 @@ pub fn Lexicon.neighbors(self, word: Str, limit_for: fn(Int) -> Int) -> List<Nei
   letters = word.char_list()
   codes = letters.map(letter => shared_code_of(letter))
   var blocks = List<Block>(), found = List<Neighbor>()
-  for shape, shelf in @shelves {
-    invariant every key, done in @shelves {
+  for shape, rack in @racks {
+    invariant every key, done in @racks {
       _rest.has(key)
         or every at in 0..done.ids.size { done.has_if_near(found, at, new, limit_for(key.length)) }
     }
 
-    shelf.add_neighbors(letters, codes, limit_for(shape.length), edit blocks, edit found)
+    rack.add_neighbors(letters, codes, limit_for(shape.length), edit blocks, edit found)
   }
 
   found
 }
 
-// `blocks` stays empty until some shelf needs it.
-inline fn Shelf.add_neighbors(
+// `blocks` stays empty until some rack needs it.
+inline fn Rack.add_neighbors(
   self,
   letters: [Char],
   codes: [Code],
@@ -295,7 +295,7 @@ inline fn Block.places<planes>(self, rows: [Row], position: Size) -> Row {
 data Steps { up: Row, down: Row }
 
 // Adds the words of these batches that are within `limit` edits of the new one.
-simd fn Shelf.scan_distances<planes>(
+simd fn Rack.scan_distances<planes>(
   self,
   batches: [u32],
   blocks: [Block],
@@ -326,7 +326,7 @@ simd fn Shelf.scan_distances<planes>(
   }
 }
 
-inline fn Shelf.add_hits(
+inline fn Rack.add_hits(
   self,
   batch: u32,
   edits: [u32; lanes],

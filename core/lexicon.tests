@@ -52,7 +52,7 @@ test "distances match the plain version across batches and blocks" (seed: u32) {
   expect_plain_distances(words, word, rng.below(12))
 }
 
-test "no neighbor is lost on a shelf that has a sieve" (seed: u32) {
+test "no neighbor is lost on a rack that has a sieve" (seed: u32) {
   var rng = random.new(seed)
   alphabet = alphabets[rng.below(alphabets.size)]
   length = 4 + rng.below(12)

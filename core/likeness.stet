@@ -25,13 +25,13 @@ Likeness is Shown {
   }
 }
 
-// A likeness as one number, which is lower if it's closer. Any other value is an edit distance.
+// Any likeness but an initial as one number, which is lower if it's closer. A value below these is
+// an edit distance.
 pub type Grade = u32
 
-pub const equivalent_grade: Grade = u32.max_value() - 3
-pub const fragment_grade: Grade = u32.max_value() - 2
-pub const near_equivalent_grade: Grade = u32.max_value() - 1
-pub const initial_grade: Grade = u32.max_value()
+pub const equivalent_grade: Grade = u32.max_value() - 2
+pub const fragment_grade: Grade = u32.max_value() - 1
+pub const near_equivalent_grade: Grade = u32.max_value()
 
 // A stored word that's like a new one, and its number in its section.
 pub data Similar { word: Word, number: u32, grade: Grade }
@@ -40,8 +40,7 @@ pub fn likeness_of(grade: Grade) -> Likeness {
   if grade == 0 { return :same }
   if grade < equivalent_grade { return :misspelled(grade) }
   if grade == equivalent_grade { return :equivalent }
-  if grade == fragment_grade { return :fragment }
-  if grade == near_equivalent_grade { :near_equivalent } else { :initial }
+  if grade == fragment_grade { :fragment } else { :near_equivalent }
 }
 
 pub const min_fragment_letters = edge_letters

@@ -202,41 +202,44 @@ inline fn names_in(
   // The part with the most names goes last, since it needn't mark them.
   last = counts.find_max_by(count => count) else return []
   total = counts.sum()
-  var search = Search.new(total, min(name_count, 256 * (total - counts[last])))
+  var shortlist = Shortlist.new(total, min(name_count, 256 * (total - counts[last])))
   for part, word in parts {
-    invariant every done in 0..part { done == last or search.has_marked(runs[done]) }
+    invariant every done in 0..part { done == last or shortlist.has_marked(runs[done]) }
     invariant every done in 0..part {
-      done == last or has_wanted(search.names(), runs[done], outline.beside(parts[done]))
+      done == last or has_wanted(shortlist.names(), runs[done], outline.beside(parts[done]))
     }
 
     invariant every done in 0..part {
       every other in 0..done {
-        done == last or other == last or has_shared(search.names(), runs[done], runs[other])
+        done == last or other == last or has_shared(shortlist.names(), runs[done], runs[other])
       }
     }
 
     if part != last {
-      search.visit(runs[part], outline.beside(word), should_mark: true)
+      shortlist.visit(runs[part], outline.beside(word), should_mark: true)
     }
   }
 
-  search.visit(runs[last], outline.beside(parts[last]), should_mark: false)
+  shortlist.visit(runs[last], outline.beside(parts[last]), should_mark: false)
   prove every other in 0..runs.size {
-    other == last or has_shared(search.names(), runs[last], runs[other])
+    other == last or has_shared(shortlist.names(), runs[last], runs[other])
   }
 
-  search.finish()
+  shortlist.finish()
 }
 
 // `marks` has a bit for each name that has been visited. It's kept small, so names may share one.
-type Search { marks: List<u64>, found: List<NameId>, count: Size = 0 }
+type Shortlist { marks: List<u64>, found: List<NameId>, count: Size = 0 }
   claim @count <= @found.size
 
-fn Search.new(visits: Size, marks: Size) -> Search {
-  Search { marks: List.filled(1 << u64(marks / 64).bit_width(), 0), found: List.filled(visits, 0) }
+fn Shortlist.new(visits: Size, marks: Size) -> Shortlist {
+  Shortlist {
+    marks: List.filled(1 << u64(marks / 64).bit_width(), 0),
+    found: List.filled(visits, 0),
+  }
 }
 
-inline fn Search.visit(edit self, runs: [[Posting]], beside: (u32, u32), should_mark: Bool) {
+inline fn Shortlist.visit(edit self, runs: [[Posting]], beside: (u32, u32), should_mark: Bool) {
   claim @grows_from(old self)
   claim not should_mark or @has_marked(runs)
   claim every run in runs {
@@ -296,7 +299,7 @@ inline fn is_kept(posting: Posting, marks: u64, beside: (u32, u32)) -> Bool {
   ((mark | has_initial) & 1) | (posting.detail & (short_starts <<% 5)) != 0
 }
 
-fn Search.finish(take self) -> List<NameId> {
+fn Shortlist.finish(take self) -> List<NameId> {
   claim every name: NameId { result.has(name) == (old self).names().has(name) }
 
   count = @count

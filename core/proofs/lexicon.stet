@@ -1,4 +1,4 @@
-// Why the rows of a shelf stand for its words, and why `sweep` fills in the textbook table.
+// Why the rows of a rack stand for its words, and why `sweep` fills in the textbook table.
 
 part of lexicon
 
@@ -15,19 +15,19 @@ spec fn is_sieve_of(sieve: Sieve, words: [[Char]]) -> Bool {
     and every at, word in words { sieve.words[at] == shared_codes(word) }
 }
 
-spec fn Shelf.has_only(self, texts: [Text]) -> Bool {
+spec fn Rack.has_only(self, texts: [Text]) -> Bool {
   every at, id in @ids {
     texts.get(id) is some(text) and @words[at] == text.chars.remaining()
   }
 }
 
-spec fn Shelf.is_neighbor(self, near: Neighbor, new: [Char], limit: Int) -> Bool {
+spec fn Rack.is_neighbor(self, near: Neighbor, new: [Char], limit: Int) -> Bool {
   any at, id in @ids {
     id == near.id and near.edits == edit_distance(new, @words[at]) <= limit
   }
 }
 
-spec fn Shelf.has_if_near(self, found: [Neighbor], at: Int, new: [Char], limit: Int) -> Bool {
+spec fn Rack.has_if_near(self, found: [Neighbor], at: Int, new: [Char], limit: Int) -> Bool {
   word = @words.get(at) else return true
   edit_distance(new, word) > limit or found.any(near => near.id == @ids[at])
 }
@@ -76,7 +76,7 @@ spec fn differs_only_in(rows: [Row], before: [Row], first: Int, lane: Int) -> Bo
   }
 }
 
-// Whether this is the word at some position on a shelf.
+// Whether this is the word at some position on a rack.
 spec fn is_stored(rows: [Row], shape: Shape, at: Int, word: [Char]) -> Bool {
   word.size == shape.length
     and fits(numbers_of(word), shape.planes)
@@ -88,7 +88,7 @@ proof fn joins_bytes(letter: Char) {
     == byte_of(letter, 0) + 0x100 * byte_of(letter, 1) + 0x1_0000 * byte_of(letter, 2)
 }
 
-proof fn Shelf.reads_lane(self, batch: Int, k: Int, rows: [Row], new: [Char]) {
+proof fn Rack.reads_lane(self, batch: Int, k: Int, rows: [Row], new: [Char]) {
   spec height = @shape.length * @shape.planes
 
   require 0 <= batch, 0 <= k < lanes, batch * lanes + k < @ids.size

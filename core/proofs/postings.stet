@@ -110,13 +110,13 @@ spec fn is_handled(posting: Posting, marks: [u64], beside: (u32, u32), found: [N
   found.has(posting.id) or not (is_marked(marks, posting.id) or is_wanted(posting.detail, beside))
 }
 
-spec fn Search.names(self) -> [NameId] { @found[..@count] }
+spec fn Shortlist.names(self) -> [NameId] { @found[..@count] }
 
-spec fn Search.grows_from(self, before: Search) -> Bool {
+spec fn Shortlist.grows_from(self, before: Shortlist) -> Bool {
   before.names().is_prefix_of(@names()) and has_all_marks(@marks, before.marks)
 }
 
-spec fn Search.has_marked(self, runs: [[Posting]]) -> Bool {
+spec fn Shortlist.has_marked(self, runs: [[Posting]]) -> Bool {
   every run in runs {
     every posting in run { is_marked(@marks, posting.id) }
   }
