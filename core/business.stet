@@ -12,7 +12,7 @@ const business_words = packed_set("""
   """)
 
 fn packed_set(text: Str) -> Set<Word> {
-  Set.of(text.words().map(word => pack(word) else panic("a business word has to be regular")))
+  Set.of(text.words().map(word => pack(word) else panic("a business word has to be packable")))
 }
 
 pub fn is_business_word(part: Word) -> Bool { business_words.has(part) }

@@ -1,4 +1,4 @@
-// Finds the regular words that may start, or end, with a new one of three or more letters.
+// Finds the packed words that may start, or end, with a new one of three or more letters.
 
 part proofs/edges
 

@@ -56,7 +56,7 @@ pub type NameIndex {
     every other in alike {
       @keys.get(other.id) == key.bytes
         and @writings[other.id] == other.writing
-        and not (is_simple_key(key) and other.writing.is_plain())
+        and not (is_simple_key(key) and other.writing.shows_nothing())
     }
   }
 
@@ -84,7 +84,7 @@ pub type NameIndex {
     if @is_simple[id] {
       are_simple(parts)
         and key_of(parts) == key
-        and @writings[id].is_plain()
+        and @writings[id].shows_nothing()
         and @simple_ids.hashes[id] == hash_of_parts(parts)
     } else {
       @simple_ids.hashes[id] is none
@@ -142,7 +142,7 @@ spec fn NameIndex.gains(self, before: NameIndex, key: [u8], writing: Writing, id
 fn NameIndex.find(self, key: Str, writing: Writing) -> NameId? {
   claim every id: NameId { (result == id) == @is_at(id, key, writing) }
 
-  if writing.is_plain() and simple_parts_of(key) is some(parts) { return @find_simple(parts) }
+  if writing.shows_nothing() and simple_parts_of(key) is some(parts) { return @find_simple(parts) }
   (try @others.get(key)).first_where(other => other.writing == writing)?.id
 }
 
@@ -151,7 +151,7 @@ fn NameIndex.find_simple(self, parts: [Word]) -> NameId? {
   claim every id: NameId { (result == id) == @is_at(id, key_of(parts), Writing {}) }
 
   prove every id, key in @keys {
-    if key == key_of(parts) and @writings[id].is_plain() {
+    if key == key_of(parts) and @writings[id].shows_nothing() {
       @is_simple[id] and @parts.names[id] == parts
     }
   } by {
@@ -184,7 +184,7 @@ pub fn NameIndex.add(edit self, written: Str) -> NameId {
   }
 
   var words = [u64(0); max_simple_parts]
-  if read_simple(written, edit words) is some(count) and writing_of(written).is_plain() {
+  if read_simple(written, edit words) is some(count) and writing_of(written).shows_nothing() {
     prove every parts: List<Word> {
       if are_simple(parts) and key_of(parts) == key_for(written) { parts == words[..count] }
     } by {
@@ -205,12 +205,12 @@ fn NameIndex.with_name(self, key: Str, texts: [Text], writing: Writing) -> (Name
 }
 
 fn NameIndex.add_name(edit self, key: Str, texts: [Text], writing: Writing) -> NameId {
-  if writing.is_plain() and simple_parts_of(key) is some(parts) { return @add_simple(parts) }
+  if writing.shows_nothing() and simple_parts_of(key) is some(parts) { return @add_simple(parts) }
   @add_other(key, texts, writing)
 }
 
 fn NameIndex.add_other(edit self, key: Str, texts: [Text], writing: Writing) -> NameId {
-  proved require not (is_simple_key(key) and writing.is_plain())
+  proved require not (is_simple_key(key) and writing.shows_nothing())
   claim @gains(old self, key, writing, result)
 
   if @find(key, writing) is some(known) { return known }
@@ -255,7 +255,7 @@ fn NameIndex.add_simple(edit self, parts: [Word]) -> NameId {
   for at, word in parts {
     invariant every done in 0..at { is_findable(@vocabulary, @postings, id, parts, done) }
 
-    entry = @vocabulary.add_regular(word)
+    entry = @vocabulary.add_packed(word)
     file(edit @vocabulary, edit @postings, edit @groups, entry, id, outline)
   }
 
@@ -267,7 +267,7 @@ inline fn NameIndex.number(edit self, parts: [Word], other_key: Str?, writing: W
   spec key = if other_key is some(text) { text.bytes } else { key_of(parts) }
 
   proved require not parts.has(0) and every id in 0..@keys.size { not @is_at(id, key, writing) }
-  proved require (other_key is none) == (is_simple_key(key) and writing.is_plain())
+  proved require (other_key is none) == (is_simple_key(key) and writing.shows_nothing())
   proved require other_key is not none or are_simple(parts)
   proved require @keys.size <= u32.max_value() and every at in 0..parts.size {
     is_findable(@vocabulary, @postings, u32(@keys.size), parts, at)

@@ -426,12 +426,10 @@ test possessors_of {
 }
 
 fn expect_nothing_missed(piece: Str) {
-  expect not is_ordinary(piece) or not (says_missing(piece) or has_ligature(piece))
+  expect not can_skip(piece) or not (says_missing(piece) or has_ligature(piece))
 }
 
-test "no piece that's passed over as ordinary has a ligature or says that some is missing" (
-  _run: u32,
-) {
+test "no piece that's skipped has a ligature or says that some is missing" (_run: u32) {
   for word in unknowns.keys() + rows_of_xs {
     for piece in [word, any_punctuated(word), "Christophers-{word}", "{word}-Li"] {
       expect_nothing_missed(any_spelling(piece))
@@ -444,7 +442,7 @@ test "no piece that's passed over as ordinary has a ligature or says that some i
   }
 }
 
-test "no row of one character that's passed over has a ligature or says that some is missing" {
+test "no row of one character that's skipped has a ligature or says that some is missing" {
   set_time_limit(120s)
   for code in 0..0x20000 {
     if Char.of(u32(code)) is some(letter) { expect_nothing_missed("{letter}{letter}{letter}.") }

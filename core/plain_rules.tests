@@ -80,7 +80,7 @@ pub fn plain_likeness_with(
 
 // How the parts of two names are alike, given how those names are written.
 fn plain_likeness_in(new: Name, part: Str, stored: Name, other: Str) -> Text? {
-  if part == other or (new.writing.is_plain() and stored.writing.is_plain()) {
+  if part == other or (new.writing.shows_nothing() and stored.writing.shows_nothing()) {
     return plain_likeness(part, other)
   }
 

@@ -8,11 +8,11 @@ import ./names { Unfolded, has_ligature, is_bare_initials }
 import ./pairing { Link }
 import ./postings { Outline }
 import ./vocabulary { Vocabulary }
-import ./words { Word, hash_of, irregular, is_regular, is_short, length_of, letters_of, pack }
+import ./words { Word, hash_of, numbered_word, is_packed, is_short, length_of, letters_of, pack }
 
 pub type Query {
   pub readonly texts: [Text],
-  pub readonly parts: List<Word>,             // Those that aren't regular have no number.
+  pub readonly parts: List<Word>,             // Those that can't be packed all have number 0.
   pub readonly similar: List<List<Similar>>,  // For each part.
   outline: Outline,
   clues: Clues,
@@ -85,7 +85,7 @@ pub fn Query.new(
   require texts.all(text => not text.is_empty())
   claim result.is_from(vocabulary)
 
-  parts = texts.map(text => pack(text) else irregular(text, 0))
+  parts = texts.map(text => pack(text) else numbered_word(text, 0))
   var similar = texts.map(text => vocabulary.similar_to(text))
   grouped = texts.map(text => groups.similar_to(text, vocabulary))
   var clues = Clues(similar.sum(alike => alike.size) + grouped.sum(alike => alike.size))
@@ -99,7 +99,7 @@ pub fn Query.new(
   var slips = Map<Word, List<Size>>()
   for part, alike in similar {
     for one in alike {
-      if is_regular(one.word) { continue }
+      if is_packed(one.word) { continue }
 
       stored = vocabulary.text_of(one.word)
       if has_ligature(stored) and is_slip(texts[part], stored, one.grade) {
@@ -168,7 +168,7 @@ pub fn Query.link_slips(
 fn Query.links_by_initial(self, new: Size, word: Word, vocabulary: Vocabulary) -> Bool {
   part = @parts[new]
   if not is_short(part) and not is_short(word) { return false }
-  if is_regular(part) and is_regular(word) {
+  if is_packed(part) and is_packed(word) {
     if letters_of(part ^ word, 1) != 0 { return false }
     if letters_of(part ^ word, min(length_of(part), length_of(word))) == 0 { return true }
   }

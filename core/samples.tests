@@ -67,7 +67,7 @@ pub fn all_words(alphabet: Str, longest: Size) -> List<Text> {
 
 expect all_words("aя", 2) == ["a", "я", "aa", "aя", "яa", "яя"]
 
-pub fn packed(text: Str) -> Word { pack(text) else panic("not a regular word") }
+pub fn packed(text: Str) -> Word { pack(text) else panic("the word can't be packed") }
 
 // Names whose words are all made from two stems, by cutting them short or by a few slips. They're
 // of every length up to 20, and some have letters other than a to z.

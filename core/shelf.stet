@@ -1,4 +1,4 @@
-// The regular words of one length. A search sifts them, and then compares the survivors exactly.
+// The packed words of one length. A search sifts them, and then compares the survivors exactly.
 
 import masks
 import ./distance { edit_distance }
@@ -6,7 +6,7 @@ import ./id_table { IdTable }
 import ./likeness { Similar }
 import ./sieve { Plan, Sieve }
 import ./words {
-  Code, Length, Word, code_at, codes_in, distances, hash_of, is_packed, lanes, max_length,
+  Code, Length, Word, code_at, codes_in, distances, hash_of, is_well_packed, lanes, max_length,
   section_of, takes_first_lane,
 }
 
@@ -21,7 +21,7 @@ pub type Shelf {
   claim every number, word in @words { @numbers.hashes[number] == hash_of(word) }
   claim @sieve.length == @length and @sieve.words.size == @words.size
   claim every number, word in @words {
-    is_packed(word)
+    is_well_packed(word)
       and section_of(word) == @length
       and @sieve.words[number] == codes_in(word, @length)
   }
@@ -43,7 +43,7 @@ pub fn Shelf.find(self, word: Word) -> u32? {
 
 // Adds a word that isn't there yet, and returns its number.
 pub fn Shelf.add(edit self, word: Word) -> u32 {
-  proved require is_packed(word) and section_of(word) == @length
+  proved require is_well_packed(word) and section_of(word) == @length
   claim @words == old @words + [word] and result == old @words.size and @length == old @length
 
   @words.push(word)

@@ -1,18 +1,18 @@
-// A shortcut for the names that most people have: a few different words that fold to regular ones,
-// and none that's listed. It reads them in one pass, straight into packed words.
+// Most names are *simple*: their words are all different, can all be packed, and aren't listed. So
+// their parts are their whole key. This shortcut reads them in one pass, with no text in between.
 
 part of names
 
 import ./words {
-  Word, appends_code, consonants, ends_with_codes, hash_of, is_packable, is_packed, max_length,
+  Word, appends_code, consonants, ends_with_codes, hash_of, is_packable, is_well_packed, max_length,
   of_letters, pack, packs_text, sorts_as_text, spelling, spells_letters, unpack,
 }
 
 pub const max_simple_parts = 8
 
-// Whether these are the words of a simple name: regular, in order, each once, and none listed.
+// Whether these are the words of a simple name: packed, in order, each once, and none listed.
 pub spec fn are_simple(parts: [Word]) -> Bool {
-  (every word in parts { is_packed(word) and not is_listed(word) })
+  (every word in parts { is_well_packed(word) and not is_listed(word) })
     and every later in 0..parts.size {
       every earlier in 0..later { parts[earlier] < parts[later] }
     }
@@ -41,7 +41,7 @@ pub fn simple_parts_of(key: Str) -> List<Word>? {
     prove every all: List<Word> {
       if are_simple(all) and key_of(all) == key {
         is_packable(text) and every word: Word {
-          if is_packed(word) and spelling(word) == text { are_simple(parts + [word]) }
+          if is_well_packed(word) and spelling(word) == text { are_simple(parts + [word]) }
         }
       }
     } by {
@@ -87,7 +87,7 @@ pub fn read_simple(written: Str, edit parts: [Word; max_simple_parts]) -> Size? 
       spec open = open + [reading + 0x60]
       letters = letters <<% 5 | u64(reading)
       length += 1
-    } else if reading == unusual {
+    } else if reading == not_simple {
       return none
     } else if reading == separator and length > 0 {
       count = try with_part(edit parts, count, letters, length, proof_only(open))
@@ -137,7 +137,7 @@ inline fn with_part(
   spec all = parts[..count] + [word]
   for at in 0..count {
     invariant is_permutation(parts[..count] + [word], all)
-    invariant are_simple(parts[..count]) and is_packed(word) and not is_listed(word)
+    invariant are_simple(parts[..count]) and is_well_packed(word) and not is_listed(word)
     invariant every earlier in 0..at { parts[earlier] < word }
 
     part = parts[at]
@@ -159,13 +159,13 @@ inline fn with_part(
 const readings: List<u8> = latin_folds.map(folded => reading_of(folded))
 const silent: u8 = 32
 const separator: u8 = 33
-const unusual: u8 = 34
+const not_simple: u8 = 34
 
 fn reading_of(folded: Char?) -> u8 {
-  letter = folded else return unusual
+  letter = folded else return not_simple
   if is_silent(letter) { return silent }
   if not is_part_of_word(letter) { return separator }
-  if letter is 'a'..='z' { u8(Int(letter) - 'a' + 1) } else { unusual }
+  if letter is 'a'..='z' { u8(Int(letter) - 'a' + 1) } else { not_simple }
 }
 
 inline fn is_listed(word: Word) -> Bool {

@@ -13,9 +13,9 @@ import ./names { is_initial }
 import ./shelf { Search, Shelf, edits_to }
 import ./words {
   Code, Word, code_at, codes_for, codes_in, codes_of, compares_as_text, foreign_section,
-  has_same_codes, irregular, irregular_number, irregular_section, is_packable, is_packed,
-  is_regular, length_of, letters_of, max_length, mixed_section, of_codes, pack, section_of,
-  spelling, spells_letters, unpack,
+  has_same_codes, numbered_word, number_in_section, numbered_section, is_packable, is_well_packed,
+  is_packed, length_of, letters_of, max_length, mixed_section, of_codes, pack, section_of, spelling,
+  spells_letters, unpack,
 }
 
 // A stored word, and its number in its section.
@@ -33,7 +33,7 @@ pub type Vocabulary {
   claim every length, shelf in @shelves { shelf.length == length }
   claim is_index_of(@starts, :start, @shelves) and is_index_of(@ends, :end, @shelves)
   claim every text in @foreign.words {
-    not text.is_empty() and irregular_section(text) == foreign_section
+    not text.is_empty() and numbered_section(text) == foreign_section
   }
 
   // A kept search has all that a new one would find among the words that were there.
@@ -62,14 +62,14 @@ pub fn Vocabulary.add(edit self, text: Str) -> Entry {
   require not text.is_empty()
   claim result.word != 0 and @has(result, text.chars.remaining()) and @keeps(old self)
 
-  if pack(text) is some(word) { return @add_regular(word) }
+  if pack(text) is some(word) { return @add_packed(word) }
 
-  number = @lexicon(irregular_section(text)).add(text)
-  Entry { word: irregular(text, number), number }
+  number = @lexicon(numbered_section(text)).add(text)
+  Entry { word: numbered_word(text, number), number }
 }
 
-pub fn Vocabulary.add_regular(edit self, word: Word) -> Entry {
-  proved require is_packed(word)
+pub fn Vocabulary.add_packed(edit self, word: Word) -> Entry {
+  proved require is_well_packed(word)
   claim result.word == word and @has(result, letters_in(word)) and @keeps(old self)
 
   edit shelf = @shelves[section_of(word)]
@@ -86,23 +86,23 @@ pub fn Vocabulary.find(self, text: Str) -> Entry? {
     return Entry { word, number: try @shelves[section_of(word)].find(word) }
   }
 
-  number = try @lexicon(irregular_section(text)).find(text)
-  Entry { word: irregular(text, number), number }
+  number = try @lexicon(numbered_section(text)).find(text)
+  Entry { word: numbered_word(text, number), number }
 }
 
-// Starts to load what adding or finding a regular word will need.
+// Starts to load what adding or finding a packed word will need.
 pub fn Vocabulary.prefetch(self, word: Word) { @shelves[section_of(word)].prefetch(word) }
 
 pub fn Vocabulary.text_of(self, word: Word) -> Text {
-  if is_regular(word) { return unpack(word) }
-  @lexicon(section_of(word)).words[irregular_number(word)]
+  if is_packed(word) { return unpack(word) }
+  @lexicon(section_of(word)).words[number_in_section(word)]
 }
 
 // Searches for a word ahead of time, or brings that search up to date. It changes no answer.
 pub fn Vocabulary.prepare(edit self, word: Word) {
   claim @keeps(old self)
 
-  if not is_regular(word) or length_of(word) == 1 { return }
+  if not is_packed(word) or length_of(word) == 1 { return }
 
   var recall = replace(edit @recalled.get_or_insert(word, Recall {}), Recall {})
   codes = List.filled_by(length_of(word), position => code_at(word, position))
@@ -121,8 +121,8 @@ pub fn Vocabulary.similar_to(self, part: Str) -> List<Similar> {
   // No word that's within the allowed edits is lost, and each has the plain version's distance.
   claim @has_all_near(part, result)
 
-  // Nor is a regular word that the part starts or ends.
-  claim is_initial(part) or irregular_section(part) == foreign_section or every shelf in @shelves {
+  // Nor is a packed word that the part starts or ends.
+  claim is_initial(part) or numbered_section(part) == foreign_section or every shelf in @shelves {
     every number in 0..shelf.words.size { has_if_graded(result, codes_for(letters), shelf, number) }
   }
 
@@ -138,15 +138,15 @@ pub fn Vocabulary.similar_to(self, part: Str) -> List<Similar> {
   }
 
   // Words that have no letter in common aren't alike.
-  if pack(part) is none { @add_irregular(part, foreign_section, edit found) }
-  @add_irregular(part, mixed_section, edit found)
-  if irregular_section(part) == foreign_section { return found }
+  if pack(part) is none { @add_numbered_words(part, foreign_section, edit found) }
+  @add_numbered_words(part, mixed_section, edit found)
+  if numbered_section(part) == foreign_section { return found }
 
   new = codes_of(part)
   guesses = guesses_for(new)
   for guess in guesses { @prefetch(guess.word) }
 
-  @add_regular_words(part, new, edit found)
+  @add_packed_words(part, new, edit found)
   for guess in guesses {
     number = @shelves[length_of(guess.word)].find(guess.word) else continue
     found.push(Similar { word: guess.word, number, grade: guess.grade })
@@ -156,7 +156,7 @@ pub fn Vocabulary.similar_to(self, part: Str) -> List<Similar> {
 }
 
 // Finishes the search that was kept for this part, or else makes a whole one.
-fn Vocabulary.add_regular_words(self, part: Str, new: [Code], edit found: List<Similar>) {
+fn Vocabulary.add_packed_words(self, part: Str, new: [Code], edit found: List<Similar>) {
   proved require new == codes_for(part.chars.remaining())
   claim @adds_graded(old found, found, new)
   claim every shelf in @shelves {
@@ -172,11 +172,11 @@ fn Vocabulary.add_regular_words(self, part: Str, new: [Code], edit found: List<S
   }
 }
 
-fn Vocabulary.add_irregular(self, part: Str, section: Int, edit found: List<Similar>) {
+fn Vocabulary.add_numbered_words(self, part: Str, section: Int, edit found: List<Similar>) {
   claim (old found).is_prefix_of(found)
   claim every number, text in @lexicon(section).words {
     if few_edits(part.chars.remaining(), text.chars.remaining()) is some(edits) {
-      has_similar(found, irregular(text, u32(number)), number, edits)
+      has_similar(found, numbered_word(text, u32(number)), number, edits)
     }
   }
 
@@ -184,7 +184,7 @@ fn Vocabulary.add_irregular(self, part: Str, section: Int, edit found: List<Simi
   if lexicon.words.is_empty() { return }
 
   for number, grade in similar_words(lexicon, part) {
-    found.push(Similar { word: irregular(lexicon.words[number], number), number, grade })
+    found.push(Similar { word: numbered_word(lexicon.words[number], number), number, grade })
   }
 }
 

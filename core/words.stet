@@ -1,7 +1,8 @@
 // A folded word as one number, so that it can be stored, sorted and compared without its text.
 //
-// Nearly every word is regular: it has up to 12 letters, all from a to z. Those are packed five
-// bits each from the top, with the length in the bottom four bits, so they sort as their text does.
+// Nearly every word has up to 12 letters, all from a to z, and is *packed*. Its letters take five
+// bits each from the top, with the length in the bottom four bits, so it sorts as its text does.
+// Any other word is *numbered*, and the vocabulary keeps its text.
 
 part proofs/words, proofs/word_distances
 
@@ -43,8 +44,8 @@ pub spec fn is_packable(text: [u8]) -> Bool {
   1 <= text.size <= max_length and every byte in text { 'a' <= byte <= 'z' }
 }
 
-// Whether this is a regular word, with a letter in each of its places and zeros after them.
-pub spec fn is_packed(word: Word) -> Bool {
+// Whether this is a packed word, with a letter in each of its places and zeros after them.
+pub spec fn is_well_packed(word: Word) -> Bool {
   opaque
 
   1 <= section_of(word) <= max_length and every position in 0..max_length {
@@ -53,7 +54,7 @@ pub spec fn is_packed(word: Word) -> Bool {
   }
 }
 
-// The text of a regular word.
+// The text of a packed word.
 pub spec fn spelling(word: Word) -> [u8] {
   opaque
 
@@ -67,10 +68,10 @@ pub spec fn ends_with_codes(letters: u64, text: [u8]) -> Bool {
   }
 }
 
-// Returns none if the word isn't regular.
+// Returns none if the word can't be packed.
 pub fn pack(text: Str) -> Word? {
   claim (result is not none) == is_packable(text)
-  claim if result is some(word) { is_packed(word) and spelling(word) == text }
+  claim if result is some(word) { is_well_packed(word) and spelling(word) == text }
 
   if text.is_empty() or text.size > max_length { return none }
 
@@ -123,7 +124,7 @@ pub fn letters_of(word: Word, length: Length) -> u64 {
 
 pub fn length_of(word: Word) -> Length { section_of(word) }
 
-// Words are kept in sections. Those up to 12 are for the regular words of that length.
+// Words are kept in sections. Those up to 12 are for the packed words of that length.
 pub type Section = Int where 0 <= it < sections
 
 pub const sections = 16
@@ -132,33 +133,33 @@ pub const foreign_section = 14  // Words that have none.
 
 pub fn section_of(word: Word) -> Section { Int(word & 15) }
 
-pub fn is_regular(word: Word) -> Bool { section_of(word) <= max_length }
+pub fn is_packed(word: Word) -> Bool { section_of(word) <= max_length }
 
 const short_mark: u64 = 1 << 36
 
-// Any other word is known by its number in its section. It too starts with a code, which is
-// the shared one of its first letter.
-pub fn irregular(text: Str, number: u32) -> Word {
+// A word that can't be packed is known by its number in its section. It too starts with a code,
+// which is the shared one of its first letter.
+pub fn numbered_word(text: Str, number: u32) -> Word {
   require not text.is_empty()
-  claim section_of(result) == irregular_section(text) and irregular_number(result) == number
+  claim section_of(result) == numbered_section(text) and number_in_section(result) == number
 
   first = text.chars.first() else panic("a word is never empty")
   length = text.char_count()
   is_brief = length <= 2 or (length == 3 and text.chars.all(letter => consonants.has(letter)))
-  of_fields(shared_code_of(first), is_brief, number, irregular_section(text))
+  of_fields(shared_code_of(first), is_brief, number, numbered_section(text))
 }
 
 fn of_fields(code: Code, is_brief: Bool, number: u32, section: Section) -> Word {
-  claim section_of(result) == section and irregular_number(result) == number by bits
+  claim section_of(result) == section and number_in_section(result) == number by bits
 
   u64(code) << 59 | (if is_brief { short_mark } else { 0 }) | u64(number) << 4 | u64(section)
 }
 
-pub fn irregular_section(text: Str) -> Section {
+pub fn numbered_section(text: Str) -> Section {
   if text.bytes.any(byte => byte is 'a'..='z') { mixed_section } else { foreign_section }
 }
 
-pub fn irregular_number(word: Word) -> u32 { u32.wrap(word >> 4) }
+pub fn number_in_section(word: Word) -> u32 { u32.wrap(word >> 4) }
 
 // Latin, Cyrillic and Greek. In Arabic or Hebrew, a whole name may have nothing but consonants.
 pub const consonants: Set<Char> =
@@ -171,7 +172,7 @@ const consonant_codes: u32 = u32(
 
 // Whether it may pair as an initial: it has only one or two letters, or is three consonants.
 pub fn is_short(word: Word) -> Bool {
-  if not is_regular(word) { return word & short_mark != 0 }
+  if not is_packed(word) { return word & short_mark != 0 }
   length_of(word) <= 2 or (length_of(word) == 3 and starts_with_three_consonants(word))
 }
 
@@ -206,7 +207,7 @@ const tops: u64 = bottoms << 4
 const rests: u64 = bottoms * 15
 const bottoms: u64 = 0x0084_2108_4210_8421
 
-// Returns the edit distance from `new` to each of a batch of regular words of one length.
+// Returns the edit distance from `new` to each of a batch of packed words of one length.
 //
 // This is Myers's bit-parallel algorithm (J. ACM 46(3), 1999), run on the words as they're packed.
 // A lane holds a word, and each of its letters keeps its step in the table of distances in its top

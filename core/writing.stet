@@ -16,17 +16,17 @@ pub data Writing {
   possessors: List<Text> = [],
 }
 
-pub fn Writing.is_plain(self) -> Bool {
+pub fn Writing.shows_nothing(self) -> Bool {
   not @says_missing and @ligature_words.is_empty() and @possessors.is_empty()
 }
 
-pub fn writing_of(written: Str) -> Writing { writing_in(unusual_pieces(written)) }
+pub fn writing_of(written: Str) -> Writing { writing_in(pieces_to_read(written)) }
 
 // They're sorted, so the order in which they were written can't matter.
-fn unusual_pieces(written: Str) -> List<Str> {
-  claim result == in_order(unusual_in(written))
+fn pieces_to_read(written: Str) -> List<Str> {
+  claim result == in_order(unskipped_in(written))
 
-  var pieces = written.split(' ').filter(piece => not is_ordinary(piece))
+  var pieces = written.split(' ').filter(piece => not can_skip(piece))
   pieces.sort()
   pieces
 }
@@ -167,14 +167,14 @@ pub fn unfolded_parts(parts: [Text], writing: Writing) -> List<Unfolded> {
 
 // A shortcut for the pieces that nearly every name is made of, which needn't be folded to see that
 // they have no ligature and don't say that something is missing.
-inline fn is_ordinary(piece: Str) -> Bool {
+inline fn can_skip(piece: Str) -> Bool {
   word = piece.trim_suffix(",").trim_suffix(".")
-  is_ordinary_latin(word) or word.chars.all(letter => is_in_other_script(letter))
+  is_known_latin_word(word) or word.chars.all(letter => is_in_other_script(letter))
 }
 
 // A word, or several with single hyphens between them, that isn't unknown when read either way. It
 // has no Ã, which may start a misread accent.
-inline fn is_ordinary_latin(compound: Str) -> Bool {
+inline fn is_known_latin_word(compound: Str) -> Bool {
   var letters: u64 = 0, length = 0, joined_length = 0, xs = 0
   for letter in compound.chars {
     reading = readings.get(Int(letter)) else return false

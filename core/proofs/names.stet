@@ -87,7 +87,7 @@ proof fn is_next_part(key: [u8], parts: [Word], all: [Word]) {
 
   claim if are_simple(all) and key_of(all) == key {
     is_packable(texts[parts.size]) and every word: Word {
-      if is_packed(word) and spelling(word) == texts[parts.size] { are_simple(parts + [word]) }
+      if is_well_packed(word) and spelling(word) == texts[parts.size] { are_simple(parts + [word]) }
     }
   }
 
@@ -99,7 +99,7 @@ proof fn is_next_part(key: [u8], parts: [Word], all: [Word]) {
     spells_once(parts, all[..parts.size])
     prove are_simple(parts + [next])
     prove every word: Word {
-      if is_packed(word) and spelling(word) == spelling(next) { word == next }
+      if is_well_packed(word) and spelling(word) == spelling(next) { word == next }
     } by {
       sorts_as_text(word, next)
     }
@@ -174,17 +174,17 @@ proof fn swaps_words(given: Str, family: Str) {
   has_one_order(in_order(one), other)
 }
 
-spec fn unusual_in(written: [u8]) -> [[u8]] {
-  written.parts(' ').filter(piece => is_unusual(piece))
+spec fn unskipped_in(written: [u8]) -> [[u8]] {
+  written.parts(' ').filter(piece => is_unskipped(piece))
 }
 
-spec fn is_unusual(piece: [u8]) -> Bool {
-  piece.size <= 1 << 48 and piece.utf8() is some(text) and not is_ordinary(text)
+spec fn is_unskipped(piece: [u8]) -> Bool {
+  piece.size <= 1 << 48 and piece.utf8() is some(text) and not can_skip(text)
 }
 
 proof fn swaps_pieces(given: Str, family: Str) {
-  spec one = unusual_in("{given} {family}")
-  spec other = unusual_in("{family} {given}")
+  spec one = unskipped_in("{given} {family}")
+  spec other = unskipped_in("{family} {given}")
 
   require given.size + family.size < 1 << 48
 

@@ -1,4 +1,4 @@
-// What a search of the regular words has to find, whether or not part of it was kept from before.
+// What a search of the packed words has to find, whether or not part of it was kept from before.
 
 part of vocabulary
 
@@ -55,7 +55,7 @@ spec fn is_index_of(index: EdgeIndex, edge: Edge, shelves: [Shelf]) -> Bool {
 }
 
 spec fn is_recall_of(recall: Recall, word: Word, shelves: [Shelf]) -> Bool {
-  if not is_regular(word) or shelves.size != recall.sizes.size { return false }
+  if not is_packed(word) or shelves.size != recall.sizes.size { return false }
 
   new = codes_in(word, length_of(word))
   (every one in recall.similar { is_graded(one, new, shelves) })
@@ -168,7 +168,7 @@ pub spec fn Vocabulary.has(self, entry: Entry, letters: [Char]) -> Bool {
   texts = if section == mixed_section { @mixed.words } else { @foreign.words }
   texts.get(entry.number) is some(text)
     and not text.is_empty()
-    and irregular(text, entry.number) == entry.word
+    and numbered_word(text, entry.number) == entry.word
     and letters == text.chars.remaining()
 }
 
@@ -186,10 +186,10 @@ pub spec fn Vocabulary.is_near(self, part: Str, word: Word) -> Bool {
 }
 
 spec fn Vocabulary.letters_for(self, word: Word) -> [Char] {
-  if is_regular(word) { return letters_in(word) }
+  if is_packed(word) { return letters_in(word) }
 
   texts = if section_of(word) == mixed_section { @mixed.words } else { @foreign.words }
-  if texts.get(irregular_number(word)) is some(text) { text.chars.remaining() } else { [] }
+  if texts.get(number_in_section(word)) is some(text) { text.chars.remaining() } else { [] }
 }
 
 pub spec fn Vocabulary.keeps(self, before: Vocabulary) -> Bool {
@@ -200,8 +200,8 @@ pub spec fn Vocabulary.keeps(self, before: Vocabulary) -> Bool {
 
 // Whether a search for this part looks in the word's section, and gives it this grade.
 spec fn is_searched(part: Str, word: Word, edits: Int) -> Bool {
-  if is_regular(word) {
-    irregular_section(part) != foreign_section
+  if is_packed(word) {
+    numbered_section(part) != foreign_section
       and grade_of(codes_for(part.chars.remaining()), word) == edits
   } else {
     section_of(word) == mixed_section or not is_packable(part)
@@ -218,10 +218,10 @@ proof fn Vocabulary.searches_section(self, part: Str, entry: Entry, stored: [Cha
 
   if not @has(entry, stored) { return }
 
-  if is_regular(entry.word) {
+  if is_packed(entry.word) {
     spells_letters(entry.word)
     compares_as_text(letters, entry.word)
-    if irregular_section(part) == foreign_section {
+    if numbered_section(part) == foreign_section {
       has_no_latin(part)
       shares_no_letter(letters, stored, letters.size, stored.size)
     }
@@ -231,6 +231,6 @@ proof fn Vocabulary.searches_section(self, part: Str, entry: Entry, stored: [Cha
 }
 
 proof fn has_no_latin(text: Str) {
-  require irregular_section(text) == foreign_section
+  require numbered_section(text) == foreign_section
   claim every letter in text.chars.remaining() { letter is not 'a'..='z' }
 }

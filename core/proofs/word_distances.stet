@@ -111,7 +111,7 @@ pub proof fn compares_as_text(letters: [Char], word: Word) {
   spec codes = codes_in(word, section_of(word))
   spec stored = spelling(word).map(byte => Char(byte))
 
-  require is_packed(word), is_regular(word)
+  require is_well_packed(word), is_packed(word)
 
   claim edit_distance(codes_for(letters), codes) == edit_distance(letters, stored)
 
@@ -130,6 +130,6 @@ pub proof fn takes_first_lane(hits: u32) {
 }
 
 pub proof fn has_same_codes(text: Str, word: Word) {
-  require is_packed(word), is_regular(word), spelling(word) == text
+  require is_well_packed(word), is_packed(word), spelling(word) == text
   claim codes_for(text.chars.remaining()) == codes_in(word, section_of(word))
 }

@@ -19,7 +19,7 @@ proof fn places_letters(letters: u64, length: Length, position: Length) {
 
 pub proof fn packs_text(letters: u64, text: [u8]) {
   require is_packable(text), ends_with_codes(letters, text)
-  claim is_packed(of_letters(letters, text.size))
+  claim is_well_packed(of_letters(letters, text.size))
   claim spelling(of_letters(letters, text.size)) == text
 
   word = of_letters(letters, text.size)
@@ -32,7 +32,7 @@ pub proof fn packs_text(letters: u64, text: [u8]) {
 }
 
 pub proof fn spells_letters(word: Word) {
-  require is_packed(word)
+  require is_well_packed(word)
   claim word != 0 and spelling(word).size == section_of(word) and is_packable(spelling(word))
   claim every position in 0..max_length {
     code_at(word, position)
@@ -51,7 +51,7 @@ proof fn first_difference(a: Word, b: Word, at: Length) {
 }
 
 proof fn sorts_from(a: Word, b: Word, at: Int) {
-  require is_packed(a), is_packed(b), 0 <= at <= spelling(a).size, at <= spelling(b).size
+  require is_well_packed(a), is_well_packed(b), 0 <= at <= spelling(a).size, at <= spelling(b).size
   require spelling(a)[..at] == spelling(b)[..at]
   decreases spelling(a).size - at
   claim (a < b) == spelling(a).less(spelling(b))
@@ -68,7 +68,7 @@ proof fn sorts_from(a: Word, b: Word, at: Int) {
 }
 
 pub proof fn sorts_as_text(a: Word, b: Word) {
-  require is_packed(a), is_packed(b)
+  require is_well_packed(a), is_well_packed(b)
   claim (a < b) == spelling(a).less(spelling(b))
   claim (a == b) == (spelling(a) == spelling(b))
 
