@@ -4,6 +4,15 @@ part group_entries, simple_names, writing, proofs/names
 
 import text_search
 import unicode
+import ./splitting {
+  Compound, continues_word, count_letters, ends_words, has_digit, has_word_at, is_apostrophe,
+  is_combining, is_part_of_word, is_possessive_s, is_silent, is_whole_word, split,
+  without_possessives, words_both_ways, words_in,
+}
+import ./word_lists {
+  descriptions, is_listed, is_placeholder, is_plural_stand_in, is_unknown, particles,
+  stand_in_given_names, titles,
+}
 
 // Why a name is too incomplete to check.
 pub table Gap    | reason: Str {
@@ -24,76 +33,6 @@ pub type Name {
   pub readonly gap: Gap?,
 }
   claim if @gap is none { has_two_full_words(@parts) }
-
-// Unrelated people and companies share these words, so they're no evidence of a match. Don, Pastor
-// and Judge are left out, since they're also ordinary names. Each list is written in lower case and
-// without accents.
-const titles = word_set("""
-  mr mrs ms mx miss dr prof rev sir sr sra srta jr ii iii iv esq md phd aka fka nee dba
-  mister missus madam madame mme mlle monsieur senor senora senorita dona
-  doctor doctora dra professor reverend attorney atty family
-  officer ofc detective det sergeant sgt deputy lieutenant captain capt
-  the of and llc llp lp inc incorporated ltd limited co company corp corporation plc
-  """)
-
-// Nor are these, though some are also names, such as Van and Du. They never count as full words, so
-// that "da Silva" can't be cleared.
-const particles = word_set("""
-  de del della di da das dos du la las los van von der den ter al el bin binti bint ibn st
-  """)
-
-// What intake staff write when they don't know a name. FNU and LNU stand for "first name unknown"
-// and "last name unknown".
-const unknowns = word_set("""
-  unknown unkown unknow uknown unk unnamed anonymous fnu lnu nfn nln tbd tba
-  none null not known name surname
-  illegible redacted withheld refused declined someone somebody desconocido desconocida
-  """)
-
-// Or they say who someone is. Son is left out, since it's also an ordinary name.
-const descriptions = word_set("""
-  client clients landlord landlady tenant employer husband wife spouse ex boyfriend girlfriend
-  mother father neighbor neighbour roommate
-  brother sister daughter uncle aunt cousin nephew niece grandmother grandfather
-  stepmother stepfather partner friend boss manager owner supervisor caseworker
-  """)
-
-const placeholders = unknowns.union(descriptions)
-
-// A row of Xs is one too, however long it is.
-fn is_placeholder(word: Str) -> Bool { placeholders.has(word) or is_row_of_xs(word) }
-
-fn is_row_of_xs(word: Str) -> Bool { word.size >= 2 and word.bytes.all(byte => byte == 'x') }
-
-// Whether a word says that a name isn't known, or has been blanked out.
-fn is_unknown(word: Str) -> Bool {
-  unknowns.has(word) or is_row_of_xs(word) or word.contains("xxx")
-}
-
-// Doe and Roe are real family names, unless they're with one of these.
-const stand_in_given_names = word_set("john jane richard baby")
-
-fn word_set(text: Str) -> Set<Text> { Set.of(text.words().map(word => copy word)) }
-
-// The words of a folded name, in the order in which they're written. `open` is the start of a word
-// that came just before these letters.
-spec fn words_in(letters: [Char], open: [u8]) -> [[u8]] {
-  decreases letters.size
-
-  letter = letters.first() else return closed(open)
-  rest = letters[1..]
-  if is_silent(letter) { return words_in(rest, open) }
-  if not is_part_of_word(letter) { return closed(open) + words_in(rest, []) }
-  if is_whole_word(letter) {
-    return closed(open) + ["{letter}".bytes] + words_in(rest, [])
-  }
-
-  words_in(rest, open + "{letter}".bytes)
-}
-
-spec fn closed(open: [u8]) -> [[u8]] {
-  if open.is_empty() { [] } else { [open] }
-}
 
 // The key of a name: its words, folded and sorted.
 pub spec fn key_for(written: Str) -> [u8] {
@@ -238,12 +177,6 @@ pub fn is_full_word(word: Str) -> Bool {
   not (titles.has(word) or particles.has(word) or has_digit(word) or looks_like_initials(word))
 }
 
-// The first digits after ASCII's start with the byte D9, so most words needn't be decoded.
-fn has_digit(word: Str) -> Bool {
-  word.bytes.any(byte => byte.is_digit() or byte >= 0xd9)
-    and word.chars.any(letter => unicode.is_digit(letter))
-}
-
 // One letter, with any marks, or a few that were written without periods, such as JD, AJ or JRR.
 fn looks_like_initials(word: Str) -> Bool {
   length = count_letters(word)
@@ -257,58 +190,11 @@ pub fn is_bare_initials(part: Str) -> Bool {
   2 <= part.char_count() == count_letters(part) and looks_like_initials(part)
 }
 
-// It stops at four, since no rule tells longer words apart.
-fn count_letters(word: Str) -> Size {
-  var count: Size = 0
-  for letter in word.chars {
-    count += Int(unicode.is_letter(letter))
-    if count == 4 { break }
-  }
-
-  count
-}
-
-fn without_possessives(folded: Str) -> Text {
-  letters = folded.char_list()
-  var kept = ""
-  for at, letter in letters {
-    if not is_possessive_s(letters, at) { kept.push_char(letter) }
-  }
-
-  kept
-}
-
-fn is_possessive_s(letters: [Char], at: Int) -> Bool {
-  letters.get(at) is some('s' | 'S')
-    and letters.get(at - 1) is some(before)
-    and is_apostrophe(before)
-    and not has_word_at(letters, at + 1)
-}
-
-fn has_word_at(letters: [Char], at: Int) -> Bool {
-  letters.get(at) is some(letter) and is_part_of_word(letter)
-}
-
-// A hyphenated word is read both ways, for the sake of "ex-wife" and of "case-worker".
-fn words_both_ways(compounds: [Compound]) -> List<Text> {
-  var words = compounds.flat_map(compound => compound)
-  for compound in compounds {
-    if compound.size > 1 { words.push(compound.join("")) }
-  }
-
-  words
-}
-
 fn has_placeholder(compounds: [Compound]) -> Bool {
   words = words_both_ways(compounds)
   has_doe_or_roe = words.has("doe") or words.has("roe")
   (has_doe_or_roe and words.any(word => stand_in_given_names.has(word)))
     or words.any(word => is_unknown(word) or descriptions.has(word) or is_plural_stand_in(word))
-}
-
-// These are still compared, since they may be part of a real name, as in Novak Brothers.
-fn is_plural_stand_in(word: Str) -> Bool {
-  word.strip_suffix("s") is some(one) and (one == "doe" or descriptions.has(one))
 }
 
 // U+061F is the Arabic question mark, and U+FFFD is what's left of a letter that was read in the
@@ -369,12 +255,6 @@ fn mixes_alphabets(written: Str) -> Bool {
 
 pub fn is_initial(part: Str) -> Bool {
   part.char_count() == 1 and not part.chars.any(letter => is_whole_word(letter))
-}
-
-// Chinese, Japanese and Korean names are often written without spaces. Taking each of their
-// characters as a word lets the family name be found at either end.
-fn is_whole_word(letter: Char) -> Bool {
-  Int(letter) >= 0x1100 and unicode.script(letter) is :han | :hangul
 }
 
 // Removes differences of case, accents and width. It also turns any dash into a hyphen, N/A into
@@ -541,61 +421,3 @@ fn is_single_letter(letters: [Char], at: Int) -> Bool {
   after = letters[at + 1..].first_where(other => not is_silent(other))
   not continues_word(before) and (not continues_word(after) or is_possessive_s(letters, at + 2))
 }
-
-fn continues_word(neighbor: Char?) -> Bool {
-  neighbor is some(letter) and is_part_of_word(letter) and not is_whole_word(letter)
-}
-
-// A word on its own, or several that are joined by hyphens.
-type Compound = List<Text>
-
-fn split(folded: Str) -> List<Compound> {
-  spec all = words_in(folded.chars.remaining(), [])
-
-  claim result.flat_map(compound => compound) == all
-
-  var compounds = List<Compound>(), words = List<Text>(), word = ""
-  letters = folded.char_list()
-  for at, letter in letters {
-    invariant compounds.flat_map(compound => compound) + words + words_in(letters[at..], word)
-      == all
-
-    if is_silent(letter) { continue }
-    if is_part_of_word(letter) and not is_whole_word(letter) {
-      word.push_char(letter)
-      continue
-    }
-
-    spec done = compounds.flat_map(compound => compound) + words + closed(word)
-    if not word.is_empty() { words.push(replace(edit word, "")) }
-    if letter != '-' and not words.is_empty() { compounds.push(words.take()) }
-
-    prove compounds.flat_map(compound => compound) + words == done
-    if is_part_of_word(letter) {
-      prove words.is_empty()
-      compounds.push(["{letter}"])
-      prove compounds.flat_map(compound => compound) == done + ["{letter}".bytes]
-    }
-  }
-
-  if not word.is_empty() { words.push(word) }
-  if not words.is_empty() { compounds.push(words) }
-  compounds
-}
-
-// These neither count as letters nor end a word, so O'Brien is the same as OBrien.
-fn is_silent(letter: Char) -> Bool {
-  is_apostrophe(letter) or unicode.is_default_ignorable(letter)
-}
-
-fn is_apostrophe(letter: Char) -> Bool { letter is '\'' | '`' | '‘' | '’' }
-
-// Marks are kept since they're the vowels of many scripts, and digits since companies use them.
-fn is_part_of_word(letter: Char) -> Bool {
-  if letter is 'a'..='z' { return true }
-
-  label = unicode.category(letter).label
-  label.starts_with("L") or label.starts_with("M") or label.starts_with("N")
-}
-
-fn is_combining(letter: Char) -> Bool { unicode.category(letter).label.starts_with("M") }

@@ -4,6 +4,7 @@ import ./samples {
   any_name, any_sign_of_missing, any_similar_names, any_spelling, any_word, any_words, misread,
   with_word,
 }
+import ./word_lists { placeholders, rows_of_xs, unknowns }
 
 fn parts_of(written: Str) -> Text { Name(written).parts.join(" ") }
 

@@ -97,7 +97,7 @@ fn any_variant(take word: List<Char>, letters: [Char]) -> Text {
 }
 
 // Titles and descriptions as the office spells them. They're written out here so that one can't go
-// missing from names.stet unnoticed.
+// missing from word_lists.stet unnoticed.
 pub const office_titles: List<Text> = [
   "Mrs", "Mister", "Missus", "Madam", "Madame", "Mme", "Mlle", "Monsieur", "Señor", "Señora",
   "Señorita", "Doña", "Doctor", "Doctora", "Dra", "Professor", "Reverend", "Officer", "Ofc",

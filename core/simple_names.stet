@@ -4,7 +4,7 @@
 part of names
 
 import ./words {
-  Word, appends_code, consonants, ends_with_codes, hash_of, is_packable, is_well_packed, max_length,
+  Word, appends_code, consonants, ends_with_codes, is_packable, is_well_packed, max_length,
   of_letters, pack, packs_text, sorts_as_text, spelling, spells_letters, unpack,
 }
 
@@ -166,25 +166,4 @@ fn reading_of(folded: Char?) -> u8 {
   if is_silent(letter) { return silent }
   if not is_part_of_word(letter) { return separator }
   if letter is 'a'..='z' { u8(Int(letter) - 'a' + 1) } else { not_simple }
-}
-
-inline fn is_listed(word: Word) -> Bool {
-  may_be_listed[filter_slot(word)] and listed_words.has(word)
-}
-
-const rows_of_xs: List<Text> = List.filled_by(max_length - 1, extra => "x".repeat(2 + extra))
-
-const listed_words: Set<Word> = Set.of(
-  (titles.union(particles).union(placeholders).keys() + rows_of_xs).filter_map(word => pack(word))
-)
-
-// One look here shows that nearly any other word isn't listed.
-const may_be_listed: [Bool; 4096] = filter_of(listed_words)
-
-fn filter_slot(word: Word) -> Size { Int(hash_of(word) >> 52) }
-
-fn filter_of(listed: Set<Word>) -> [Bool; 4096] {
-  var filter = [false; 4096]
-  for word in listed { filter[filter_slot(word)] = true }
-  filter
 }

@@ -113,24 +113,6 @@ proof fn joins_letters(a: Str, b: Str) {
   utf8_chars_join(a.bytes + " ", b)
 }
 
-// No word reaches across a space.
-proof fn ends_words(a: [Char], b: [Char], open: [u8]) {
-  decreases a.size
-  claim words_in(a + [' '] + b, open) == words_in(a, open) + words_in(b, [])
-
-  prove is_space_a_separator
-
-  unfold words_in(a + [' '] + b, open)
-  if a.first() is some(letter) {
-    prove (a + [' '] + b)[1..] == a[1..] + [' '] + b
-    ends_words(a[1..], b, open)
-    ends_words(a[1..], b, [])
-    ends_words(a[1..], b, open + "{letter}".bytes)
-  }
-}
-
-const is_space_a_separator: Bool = not is_silent(' ') and not is_part_of_word(' ')
-
 proof fn ends_pieces(a: [Char], b: [Char]) {
   claim (a + [' '] + b).split_where(letter => letter == ' ')
     == a.split_where(letter => letter == ' ') + b.split_where(letter => letter == ' ')
