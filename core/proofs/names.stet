@@ -113,30 +113,6 @@ proof fn joins_letters(a: Str, b: Str) {
   utf8_chars_join(a.bytes + " ", b)
 }
 
-proof fn ends_pieces(a: [Char], b: [Char]) {
-  claim (a + [' '] + b).split_where(letter => letter == ' ')
-    == a.split_where(letter => letter == ' ') + b.split_where(letter => letter == ' ')
-}
-
-proof fn folds_pieces_apart(a: [Char], b: [Char]) {
-  claim words_in(pieces_folded(a + [' '] + b), [])
-    == words_in(pieces_folded(a), []) + words_in(pieces_folded(b), [])
-
-  ends_pieces(a, b)
-  first = pieces_folded(a)
-  prove first.last() == ' '
-  ends_words(first[..first.size - 1], pieces_folded(b), [])
-  ends_words(first[..first.size - 1], [], [])
-}
-
-proof fn folds_latin_apart(a: [Char], b: [Char]) {
-  claim is_latin(a + [' '] + b) == (is_latin(a) and is_latin(b))
-  claim words_in(latin_folded(a + [' '] + b), [])
-    == words_in(latin_folded(a), []) + words_in(latin_folded(b), [])
-
-  ends_words(latin_folded(a), latin_folded(b), [])
-}
-
 proof fn swaps_words(given: Str, family: Str) {
   spec one = words_in(folded_letters("{given} {family}"), [])
   spec other = words_in(folded_letters("{family} {given}"), [])
