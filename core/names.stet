@@ -8,9 +8,10 @@ import ./folding {
   has_inner_period, is_latin, join_listed_words, latin_fold, latin_folded, latin_folds,
   mark_not_available, normalize,
 }
+import ./initials { looks_like_initials }
 import ./splitting {
   Compound, continues_word, count_letters, has_digit, is_apostrophe, is_combining, is_part_of_word,
-  is_silent, is_whole_word, split, without_possessives, words_both_ways, words_in,
+  is_silent, split, without_possessives, words_both_ways, words_in,
 }
 import ./word_lists {
   descriptions, is_listed, is_placeholder, is_plural_stand_in, is_unknown, particles,
@@ -171,19 +172,6 @@ pub fn is_full_word(word: Str) -> Bool {
   not (titles.has(word) or particles.has(word) or has_digit(word) or looks_like_initials(word))
 }
 
-// One letter, with any marks, or a few that were written without periods, such as JD, AJ or JRR.
-fn looks_like_initials(word: Str) -> Bool {
-  length = count_letters(word)
-  if length < 2 { return not word.chars.any(letter => is_whole_word(letter)) }
-  if length > 3 or word == "ng" { return false }
-  (length == 2 and word.ends_with("j")) or word.chars.all(letter => consonants.has(letter))
-}
-
-// Two or three initials that were written without periods, and nothing else.
-pub fn is_bare_initials(part: Str) -> Bool {
-  2 <= part.char_count() == count_letters(part) and looks_like_initials(part)
-}
-
 fn has_placeholder(compounds: [Compound]) -> Bool {
   words = words_both_ways(compounds)
   has_doe_or_roe = words.has("doe") or words.has("roe")
@@ -245,8 +233,4 @@ fn mixes_alphabets(written: Str) -> Bool {
   }
 
   false
-}
-
-pub fn is_initial(part: Str) -> Bool {
-  part.char_count() == 1 and not part.chars.any(letter => is_whole_word(letter))
 }

@@ -1,5 +1,6 @@
 import sim
 import unicode
+import ./initials { is_initial }
 import ./samples {
   any_name, any_sign_of_missing, any_similar_names, any_spelling, any_word, any_words, misread,
   with_word,

@@ -3,8 +3,9 @@
 import ./business { is_business_word }
 import ./distance { plain_distance }
 import ./groups { Groups }
+import ./initials { is_bare_initials }
 import ./likeness { Grade, Similar, is_slip, likeness_of }
-import ./names { Unfolded, has_ligature, is_bare_initials }
+import ./names { Unfolded, has_ligature }
 import ./pairing { Link }
 import ./postings { Outline }
 import ./vocabulary { Vocabulary }

@@ -4,8 +4,8 @@
 part of names
 
 import ./words {
-  Word, appends_code, consonants, ends_with_codes, is_packable, is_well_packed, max_length,
-  of_letters, pack, packs_text, sorts_as_text, spelling, spells_letters, unpack,
+  Word, appends_code, ends_with_codes, is_packable, is_well_packed, max_length, of_letters, pack,
+  packs_text, sorts_as_text, spelling, spells_letters, unpack,
 }
 
 pub const max_simple_parts = 8

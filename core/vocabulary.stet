@@ -4,12 +4,12 @@ part proofs/vocabulary
 
 import ./distance { lines_up, shares_no_letter }
 import ./edges { EdgeIndex, Place, has_at, has_codes_at, letters_at }
+import ./initials { is_initial }
 import ./lexicon { Edge, Lexicon }
 import ./likeness {
   Grade, Similar, allowed_edits, each_transposition, few_edits, fragment_grade, is_within_edits,
   min_fragment_letters, needs_transpositions, similar_words,
 }
-import ./names { is_initial }
 import ./shelf { Search, Shelf, edits_to }
 import ./words {
   Code, Word, code_at, codes_for, codes_in, codes_of, compares_as_text, foreign_section,

@@ -10,6 +10,7 @@ import ./distance {
   cell, crosses_square, edit_distance, far_step, is_symmetric, reads_backward, recodes, step_across,
   step_down,
 }
+import ./initials { consonants, is_short_text }
 
 pub type Word = u64
 
@@ -135,6 +136,7 @@ pub fn section_of(word: Word) -> Section { Int(word & 15) }
 
 pub fn is_packed(word: Word) -> Bool { section_of(word) <= max_length }
 
+// A numbered word has this bit if its text is short.
 const short_mark: u64 = 1 << 36
 
 // A word that can't be packed is known by its number in its section. It too starts with a code,
@@ -144,15 +146,13 @@ pub fn numbered_word(text: Str, number: u32) -> Word {
   claim section_of(result) == numbered_section(text) and number_in_section(result) == number
 
   first = text.chars.first() else panic("a word is never empty")
-  length = text.char_count()
-  is_brief = length <= 2 or (length == 3 and text.chars.all(letter => consonants.has(letter)))
-  of_fields(shared_code_of(first), is_brief, number, numbered_section(text))
+  of_fields(shared_code_of(first), is_short_text(text), number, numbered_section(text))
 }
 
-fn of_fields(code: Code, is_brief: Bool, number: u32, section: Section) -> Word {
+fn of_fields(code: Code, has_short_mark: Bool, number: u32, section: Section) -> Word {
   claim section_of(result) == section and number_in_section(result) == number by bits
 
-  u64(code) << 59 | (if is_brief { short_mark } else { 0 }) | u64(number) << 4 | u64(section)
+  u64(code) << 59 | (if has_short_mark { short_mark } else { 0 }) | u64(number) << 4 | u64(section)
 }
 
 pub fn numbered_section(text: Str) -> Section {
@@ -161,22 +161,15 @@ pub fn numbered_section(text: Str) -> Section {
 
 pub fn number_in_section(word: Word) -> u32 { u32.wrap(word >> 4) }
 
-// Latin, Cyrillic and Greek. In Arabic or Hebrew, a whole name may have nothing but consonants.
-pub const consonants: Set<Char> =
-  Set.of("bcdfghjklmnpqrstvwxzбвгджзклмнпрстфхцчшщβγδζθκλμνξπρστφχψ".char_list())
-
-// It has a bit for the code of each Latin one.
+// It has a bit for the code of each Latin consonant.
 const consonant_codes: u32 = u32(
   consonants.keys().filter(letter => letter is 'a'..='z').sum(letter => 1 << Int(code_of(letter)))
 )
 
-// Whether it may pair as an initial: it has only one or two letters, or is three consonants.
+// The same as `is_short_text`, the filter for initials, without needing the word's text.
 pub fn is_short(word: Word) -> Bool {
   if not is_packed(word) { return word & short_mark != 0 }
-  length_of(word) <= 2 or (length_of(word) == 3 and starts_with_three_consonants(word))
-}
-
-fn starts_with_three_consonants(word: Word) -> Bool {
+  if length_of(word) != 3 { return length_of(word) < 3 }
   every position in 0..3 { (consonant_codes >> code_at(word, position)) & 1 == 1 }
 }
 
