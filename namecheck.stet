@@ -10,6 +10,7 @@ pub module
 
 part proofs/namecheck
 
+import ./core/completeness
 import ./core/id_lists { IdLists, Item }
 import ./core/id_table { IdTable }
 import ./core/index { Hit, NameIndex }
@@ -28,7 +29,7 @@ pub type Concern = roles.Concern
 pub type Contradiction = roles.Contradiction
 pub type EntryFault = names.EntryFault
 pub type Finding = report.Finding
-pub type Gap = names.Gap
+pub type Gap = completeness.Gap
 pub type GroupRefusal = names.GroupRefusal
 pub type IncompleteName = report.IncompleteName
 pub type Likeness = likeness.Likeness

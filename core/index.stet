@@ -4,13 +4,14 @@
 part proofs/index
 
 import ./business { is_business_word, joined_words, share_only_business }
+import ./completeness { is_full_word }
 import ./groups { Groups }
 import ./id_table { IdTable }
 import ./likeness { Likeness, Similar }
 import ./name_parts { NameParts }
 import ./names {
-  Name, Unfolded, Writing, are_simple, has_own_key, is_full_word, is_half_known, is_simple_key,
-  key_for, key_of, max_simple_parts, read_simple, simple_parts_of, unfolded_parts, writing_of,
+  Name, Unfolded, Writing, are_simple, has_own_key, is_half_known, is_simple_key, key_for, key_of,
+  max_simple_parts, read_simple, simple_parts_of, unfolded_parts, writing_of,
 }
 import ./pairing { Closeness, Link, closeness_of, keep_best_pairs }
 import ./postings { NameId, Outline, Postings, entry_of, is_supported }

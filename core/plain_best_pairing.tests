@@ -2,10 +2,11 @@
 // closeness and pairs. plain_every_pairing.tests has the other.
 
 import graph
+import ./completeness { is_full_word }
 import ./distance { plain_distance }
 import ./index { Pair }
 import ./likeness { Likeness }
-import ./names { Name, is_full_word }
+import ./names { Name }
 import ./pairing { Closeness }
 import ./plain_rules { plain_is_half_known, plain_is_other_company, plain_likeness_with }
 

@@ -1,7 +1,8 @@
 // One of the two slow searches. It only says whether two names match, and needs no scores or
 // assignment to do so. plain_best_pairing.tests has the other.
 
-import ./names { Name, is_full_word }
+import ./completeness { is_full_word }
+import ./names { Name }
 import ./plain_rules { plain_is_half_known, plain_is_other_company, plain_likeness_with }
 
 // Whether two names match, by trying every way to choose the pairs.

@@ -2,8 +2,9 @@
 // slow searches use. They call none of the search's code.
 
 import unicode
+import ./completeness { is_full_word }
 import ./distance { plain_distance }
-import ./names { Name, is_full_word }
+import ./names { Name }
 import ./samples { office_business_words }
 
 // How two folded parts are alike, in the words of README.md, or none if they aren't.

@@ -1,7 +1,7 @@
 // What a check returns, and how its verdicts are reached.
 
+import ./completeness { Gap }
 import ./index { Pair }
-import ./names { Gap }
 import ./pairing { Closeness }
 import ./roles { Concern, WeighedRole }
 

@@ -77,14 +77,11 @@ pub proof fn ends_words(a: [Char], b: [Char], open: [u8]) {
 
 const is_space_a_separator: Bool = not is_silent(' ') and not is_part_of_word(' ')
 
-// A hyphenated word is read both ways, for the sake of "ex-wife" and of "case-worker".
-pub fn words_both_ways(compounds: [Compound]) -> List<Text> {
-  var words = compounds.flat_map(compound => compound)
-  for compound in compounds {
-    if compound.size > 1 { words.push(compound.join("")) }
-  }
-
-  words
+// A hyphenated word is tried both apart and joined, for the sake of "ex-wife" and "case-worker".
+pub fn has_word(compounds: [Compound], is_wanted: fn(Str) -> Bool) -> Bool {
+  compounds.any(compound => {
+    compound.any(word => is_wanted(word)) or (compound.size > 1 and is_wanted(compound.join("")))
+  })
 }
 
 pub fn without_possessives(folded: Str) -> Text {

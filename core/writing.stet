@@ -4,6 +4,8 @@
 
 part of names
 
+import unicode
+
 pub data Writing {
   says_missing: Bool = false,
 
@@ -56,12 +58,9 @@ pub fn is_half_known(parts: [Text], writing: Writing) -> Bool {
       and parts_among(parts.filter(part => not has_digit(part))).size == 1)
 }
 
-// A description doesn't say so, since it may stand beside a whole name.
 fn says_missing(piece: Str) -> Bool {
   folded = fold(piece)
-  is_marked_missing(folded)
-    or is_garbled(piece)
-    or words_both_ways(split(without_possessives(folded))).any(word => is_unknown(word))
+  sign_of_missing(piece, folded, split(without_possessives(folded))) is not none
 }
 
 fn possessors_in(piece: Str) -> List<Text> {
