@@ -157,3 +157,22 @@ pub fn with_word(take name: List<Text>, word: Str) -> List<Text> {
   name.insert(Sim.below(name.size + 1), any_spelling(word))
   name
 }
+
+// A word as a possessive, with any kind of apostrophe, or with a hyphen somewhere in it, or both.
+pub fn any_punctuated(word: Str) -> Text {
+  at = 1 + Sim.below(word.size - 1)
+  hyphenated = word[..at] + sim.one_of(["-", "\u{2010}", "\u{2011}", "\u{2013}"]) + word[at..]
+  ending = sim.one_of(["'s", "’s", "‘s", "`s", "´s", "ʼs", "′s"])
+  sim.one_of([word + ending, hyphenated + ending, copy hyphenated])
+}
+
+// All the characters of a general category.
+pub fn characters_in(category: Str) -> List<Char> {
+  ranges = unicode.category_ranges(category) else panic("not a category")
+  var found = List<Char>()
+  for range in ranges.chunks(2) {
+    for code in range[0]..=range[1] { found.push(Char.of(u32(code)) else panic("not a character")) }
+  }
+
+  found
+}
