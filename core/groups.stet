@@ -8,7 +8,7 @@ import ./vocabulary { Entry, Vocabulary }
 pub type Groups {
   groups: List<List<Text>> = [],
   by_word: Map<Text, List<Size>> = Map(),  // The positions of the groups that have each word.
-  slips: SlipLists = SlipLists.new(),
+  slip_lists: SlipLists = SlipLists.new(),
 }
   claim every word, positions in @by_word {
     every at in positions { @groups.get(at) is some(group) and group.has(word) }
@@ -48,12 +48,12 @@ pub fn Groups.add(edit self, words: [Text], vocabulary: Vocabulary) {
   }
 
   @groups.push(words)
-  for word in words { @slips.add_listed(word, vocabulary) }
+  for word in words { @slip_lists.add_listed(word, vocabulary) }
 }
 
 // This has to be called for each word that the vocabulary gains.
 pub fn Groups.add_stored(edit self, entry: Entry, vocabulary: Vocabulary) {
-  @slips.add_stored(entry, vocabulary)
+  @slip_lists.add_stored(entry, vocabulary)
 }
 
 // Returns each other word that shares a group with this one, once for each such group.
@@ -73,11 +73,11 @@ pub fn Groups.similar_to(self, part: Str, vocabulary: Vocabulary) -> List<Simila
 
   for other in @equivalents_of(part) {
     if vocabulary.find(other) is some(entry) { found.push(graded(entry, equivalent_grade)) }
-    for entry in @slips.stored_near(other) { found.push(graded(entry, near_equivalent_grade)) }
+    for entry in @slip_lists.stored_near(other) { found.push(graded(entry, near_equivalent_grade)) }
   }
 
   // If the slip is in the new part, the stored word can't have one too.
-  for listed in @slips.listed_near(part) {
+  for listed in @slip_lists.listed_near(part) {
     for other in @equivalents_of(listed) {
       if vocabulary.find(other) is some(entry) { found.push(graded(entry, near_equivalent_grade)) }
     }

@@ -7,11 +7,12 @@ import ./business { is_business_word, joined_words, share_only_business }
 import ./completeness { is_full_word }
 import ./groups { Groups }
 import ./id_table { IdTable }
+import ./ligatures { LigatureWord, positions_of }
 import ./likeness { Likeness, Similar }
 import ./name_parts { NameParts }
 import ./names {
-  Name, Unfolded, Writing, are_simple, has_own_key, is_half_known, is_simple_key, key_for, key_of,
-  max_simple_parts, read_simple, simple_parts_of, unfolded_parts, writing_of,
+  Name, Writing, are_simple, has_own_key, is_half_known, is_simple_key, key_for, key_of,
+  max_simple_parts, read_simple, simple_parts_of, writing_of,
 }
 import ./pairing { Closeness, Link, closeness_of, keep_best_pairs }
 import ./postings { NameId, Outline, Postings, entry_of, is_supported }
@@ -31,8 +32,8 @@ pub type NameIndex {
   others: Map<Text, List<Other>> = Map(),  // By the names' keys.
   is_simple: List<Bool> = [],              // By NameId.
   half_known: Set<NameId> = Set(),
-  says_missing: Set<NameId> = Set(),                // The half-known names that say so.
-  unfolded: Map<NameId, List<Form>> = Map(),        // The parts that are written with ligatures.
+  says_missing: Set<NameId> = Set(),  // The half-known names that say so.
+  ligature_words: Map<NameId, List<LigatureWord<Word>>> = Map(),
   by_joined_word: Map<Text, List<NameId>> = Map(),  // The names that have a business word.
   by_possessor: Map<Text, List<NameId>> = Map(),    // The names that say that some is missing.
   parts: NameParts = NameParts.new(),
@@ -98,9 +99,6 @@ spec fn is_under(by_word: Map<Text, List<NameId>>, word: Str, id: Int) -> Bool {
 }
 
 data Other { id: NameId, writing: Writing }
-
-// A way of writing the part at this position.
-data Form { at: Size, word: Word }
 
 pub fn NameIndex.new() -> NameIndex {
   claim result.keys.is_empty()
@@ -230,13 +228,20 @@ fn NameIndex.add_other(edit self, key: Str, texts: [Text], writing: Writing) -> 
     file(edit @vocabulary, edit @postings, edit @groups, entry, id, outline, is_enough)
   }
 
-  unfolded = unfolded_parts(texts, writing)
-  forms =
-    file_unfolded(edit @vocabulary, edit @postings, edit @groups, unfolded, id, parts, is_enough)
+  filed = file_ligature_words(
+    edit @vocabulary,
+    edit @postings,
+    edit @groups,
+    writing.ligature_words,
+    id,
+    texts,
+    parts,
+    is_enough,
+  )
 
   _ = @number(parts, key, writing)
   if is_enough { @half_known.add(id) }
-  if not forms.is_empty() { @unfolded[id] = forms }
+  if not filed.is_empty() { @ligature_words[id] = filed }
   if parts.any(part => is_business_word(part)) {
     file_under(edit @by_joined_word, joined_words(key, texts).keys(), id)
   }
@@ -334,27 +339,32 @@ fn file(
 }
 
 // Weiß is filed under "weiß" as well as "weiss", so that one slip from either leads to it.
-fn file_unfolded(
+fn file_ligature_words(
   edit vocabulary: Vocabulary,
   edit postings: Postings,
   edit groups: Groups,
-  unfolded: [Unfolded],
+  ligature_words: [LigatureWord<Text>],
   id: NameId,
+  texts: [Text],
   parts: [Word],
   is_enough: Bool,
-) -> List<Form> {
+) -> List<LigatureWord<Word>> {
   claim vocabulary.keeps(old vocabulary) and postings.keeps(old postings)
 
-  var forms = List<Form>()
-  for part in unfolded {
-    entry = vocabulary.add(part.text)
-    var words = copy parts
-    words[part.at] = entry.word
-    file(edit vocabulary, edit postings, edit groups, entry, id, Outline(words), is_enough)
-    forms.push(Form { at: part.at, word: entry.word })
+  var filed = List<LigatureWord<Word>>()
+  for word in ligature_words {
+    for count, at in positions_of(word, texts) {
+      entry = vocabulary.add(word.written)
+      var words = copy parts
+      words[at] = entry.word
+      file(edit vocabulary, edit postings, edit groups, entry, id, Outline(words), is_enough)
+      if count == 0 {
+        filed.push(LigatureWord { written: entry.word, folded: parts[at] })
+      }
+    }
   }
 
-  forms
+  filed
 }
 
 // `words` are as `read_group` gives them.
@@ -488,7 +498,7 @@ fn NameIndex.inexact_hits(
   writing: Writing,
   exact: [NameId],
 ) -> List<Hit> {
-  query = Query(new_parts, @vocabulary, @groups, unfolded_parts(new_parts, writing))
+  query = Query(new_parts, @vocabulary, @groups, writing.ligature_words)
   candidates = @candidates(query)
 
   // Reading them all first lets the waits for memory overlap.
@@ -570,11 +580,7 @@ fn NameIndex.is_other_company(
 // Replaces `links` with all of those between the new parts and a stored name's.
 inline fn NameIndex.link(self, query: Query, id: NameId, parts: [Word], edit links: List<Link>) {
   query.link(parts, @vocabulary, edit links)
-  if not query.has_slips() { return }
-
-  for at, word in parts { query.link_slips(word, parts, at, @vocabulary, edit links) }
-  forms = @unfolded.get(id) else return
-  for form in forms {
-    query.link_slips(form.word, parts, form.at, @vocabulary, edit links)
+  if query.has_ligature_slips() {
+    query.link_ligature_slips(parts, @ligature_words.get(id) else [], @vocabulary, edit links)
   }
 }

@@ -4,14 +4,15 @@ part group_entries, simple_names, writing, proofs/names
 
 import ./completeness { Gap, find_gap, has_two_full_words, is_full_word }
 import ./folding {
-  fold, fold_letters, folded_letters, folds_latin_apart, folds_pieces_apart, has_inner_period,
-  is_latin, latin_fold, latin_folded, latin_folds, mark_not_available, normalize,
+  fold, folded_letters, folds_latin_apart, folds_pieces_apart, has_inner_period, is_latin,
+  latin_fold, latin_folded, latin_folds,
 }
 import ./initials { looks_like_initials }
+import ./ligatures { LigatureWord, ligature_words_in, ligatures }
 import ./missing { sign_of_missing }
 import ./splitting {
-  Compound, continues_word, count_letters, has_digit, is_apostrophe, is_combining, is_part_of_word,
-  is_silent, split, without_possessives, words_in,
+  Compound, count_letters, has_digit, is_apostrophe, is_part_of_word, is_silent, split,
+  without_possessives, words_in,
 }
 import ./word_lists { is_listed, is_placeholder, is_unknown, particles, titles }
 

@@ -1,6 +1,7 @@
 import sim
 import unicode
 import ./initials { is_initial }
+import ./ligatures { has_ligature, positions_of }
 import ./samples {
   any_name, any_punctuated, any_sign_of_missing, any_similar_names, any_spelling, any_word,
   any_words, characters_in,
@@ -134,7 +135,7 @@ test "the shortcut reads every letter and mark as the long way does, whatever is
 }
 
 fn ligature_words_of(written: Str) -> Text {
-  Name(written).writing.ligature_words.map(word => word.0).join(" ")
+  Name(written).writing.ligature_words.map(word => word.written).join(" ")
 }
 
 test ligature_words_of {
@@ -149,7 +150,8 @@ test ligature_words_of {
 
 test "a word with a ligature is a part of its name, even if an apostrophe keeps its marks apart" {
   name = Name("Qu\u{94d}'\u{93c}ß")
-  expect unfolded_parts(name.parts, name.writing) == [Unfolded { at: 0, text: "qu\u{94d}\u{93c}ß" }]
+  expect name.writing.ligature_words.map(word => (word.written, positions_of(word, name.parts)))
+    == [("qu\u{94d}\u{93c}ß", [0])]
 }
 
 test "a word with a ligature is one of its name's, whatever is around it" (
@@ -158,7 +160,7 @@ test "a word with a ligature is one of its name's, whatever is around it" (
 ) {
   name = Name("{before}{sim.one_of(ligatures.keys())}{after}")
   expect not name.writing.ligature_words.is_empty()
-  for (_, folded) in name.writing.ligature_words { expect name.key.words().has(folded) }
+  for word in name.writing.ligature_words { expect name.key.words().has(word.folded) }
 }
 
 test "a word with a ligature is one of its name's, with any one character on either side of it" {
@@ -169,7 +171,7 @@ test "a word with a ligature is one of its name's, with any one character on eit
 
     piece = "a{letter}ß{letter}a"
     words = split(fold(piece)).flatten()
-    for (_, folded) in ligature_words_in(piece) { expect words.has(folded) }
+    for word in ligature_words_in(piece) { expect words.has(word.folded) }
   }
 }
 
@@ -177,7 +179,7 @@ test "a word with a ligature is a part of its name, whatever marks are in it" (_
   marks = "\u{301}\u{306}\u{345}\u{5bc}\u{64e}\u{654}\u{93c}\u{94d}\u{e49}\u{f71}\u{3099}\u{200d}"
   for _ in 0..50 {
     name = Name("Qu" + any_word("ßǅﬁᾳևำ\u{95b}\u{f73}ﭏﻻヿaиΣ'{marks}", 1 + Sim.below(5)))
-    expect unfolded_parts(name.parts, name.writing).size == name.writing.ligature_words.size
+    expect name.writing.ligature_words.all(word => positions_of(word, name.parts).size == 1)
   }
 }
 

@@ -51,7 +51,7 @@ pub fn plain_is_slip(a: Str, b: Str) -> Bool {
 // A part, and each way in which a name writes it with a letter that folds to several.
 fn plain_forms(part: Str, name: Name) -> List<Text> {
   [copy part]
-    + name.writing.ligature_words.map(word => word.0).filter(word => Name(word).key == part)
+    + name.writing.ligature_words.map(word => word.written).filter(word => Name(word).key == part)
 }
 
 // How the parts of two names are alike with an office's groups, whose words are folded.

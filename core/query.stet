@@ -4,8 +4,8 @@ import ./business { is_business_word }
 import ./distance { plain_distance }
 import ./groups { Groups }
 import ./initials { is_bare_initials }
+import ./ligatures { LigatureWord, has_ligature, positions_of }
 import ./likeness { Grade, Similar, is_slip, likeness_of }
-import ./names { Unfolded, has_ligature }
 import ./pairing { Link }
 import ./postings { Outline }
 import ./vocabulary { Vocabulary }
@@ -17,10 +17,12 @@ pub type Query {
   pub readonly similar: List<List<Similar>>,  // For each part.
   outline: Outline,
   clues: Clues,
-
-  // The stored words that are one slip from some parts, where either is written with a ligature.
-  slips: Map<Word, List<Size>>,
+  ligature_slips: LigatureSlips,
 }
+
+// For a stored word, the positions of the new parts that are one slip from it, where either is
+// written with a ligature.
+type LigatureSlips = Map<Word, List<Size>>
 
 // The similar words of all the parts, as a hash table whose empty slots have the word 0. A word
 // that's like several parts has one slot, and its other clues are chained in `more`.
@@ -79,7 +81,7 @@ pub fn Query.new(
   texts: [Text],
   vocabulary: Vocabulary,
   groups: Groups,
-  unfolded: [Unfolded] = [],
+  ligature_words: [LigatureWord<Text>] = [],
 ) -> Query {
   from texts
 
@@ -88,16 +90,41 @@ pub fn Query.new(
 
   parts = texts.map(text => pack(text) else numbered_word(text, 0))
   var similar = texts.map(text => vocabulary.similar_to(text))
-  grouped = texts.map(text => groups.similar_to(text, vocabulary))
+  clues = merge_grouped(edit similar, texts.map(text => groups.similar_to(text, vocabulary)))
+  ligature_slips = find_ligature_slips(texts, ligature_words, vocabulary, edit similar)
+  Query { texts, outline: Outline(parts), parts, clues, similar, ligature_slips }
+}
+
+spec fn only_grows(before: [[Similar]], after: [[Similar]]) -> Bool {
+  after.size == before.size and every part, alike in before { alike.is_prefix_of(after[part]) }
+}
+
+// Adds the words that groups link to each part to its similar ones, and returns the clues of both.
+fn merge_grouped(edit similar: [List<Similar>], grouped: [List<Similar>]) -> Clues {
+  claim only_grows(old similar, similar)
+
   var clues = Clues(similar.sum(alike => alike.size) + grouped.sum(alike => alike.size))
-  for part in 0..texts.size {
+  for part in 0..similar.size {
     for one in similar[part] { _ = clues.add(part, one) }
     for one in grouped[part] {
       if clues.add(part, one) { similar[part].push(one) }
     }
   }
 
-  var slips = Map<Word, List<Size>>()
+  clues
+}
+
+// A stored word's ligatures are in the vocabulary, so its slips are already among the similar
+// words. Those from a new word's ligatures are searched for here, and added to them.
+fn find_ligature_slips(
+  texts: [Text],
+  ligature_words: [LigatureWord<Text>],
+  vocabulary: Vocabulary,
+  edit similar: [List<Similar>],
+) -> LigatureSlips {
+  claim only_grows(old similar, similar)
+
+  var slips = LigatureSlips()
   for part, alike in similar {
     for one in alike {
       if is_packed(one.word) { continue }
@@ -109,16 +136,18 @@ pub fn Query.new(
     }
   }
 
-  for part in unfolded {
-    for one in vocabulary.similar_to(part.text) {
-      if not is_slip(part.text, vocabulary.text_of(one.word), one.grade) { continue }
+  for word in ligature_words {
+    for part in positions_of(word, texts) {
+      for one in vocabulary.similar_to(word.written) {
+        if not is_slip(word.written, vocabulary.text_of(one.word), one.grade) { continue }
 
-      slips.get_or_insert(one.word, []).push(part.at)
-      similar[part.at].push(one)
+        slips.get_or_insert(one.word, []).push(part)
+        similar[part].push(one)
+      }
     }
   }
 
-  Query { texts, outline: Outline(parts), parts, clues, similar, slips }
+  slips
 }
 
 // Replaces `links` with all of those between the new parts and the stored ones.
@@ -140,26 +169,48 @@ pub fn Query.link(self, stored_parts: [Word], vocabulary: Vocabulary, edit links
   }
 }
 
-pub fn Query.has_slips(self) -> Bool { not @slips.is_empty() }
+pub fn Query.has_ligature_slips(self) -> Bool { not @ligature_slips.is_empty() }
 
-// Makes a misspelling of each new part that's one slip from `form`, which is the stored part at
-// `stored` either folded or as it's written. The distance is still that of the folded words.
-pub fn Query.link_slips(
+// Adds to what `link` gave the misspellings that are one slip if a ligature counts as one letter.
+pub fn Query.link_ligature_slips(
   self,
-  form: Word,
   stored_parts: [Word],
-  stored: Size,
+  ligature_words: [LigatureWord<Word>],
   vocabulary: Vocabulary,
   edit links: List<Link>,
 ) {
-  parts = @slips.get(form) else return
-  for new in parts {
+  for stored, part in stored_parts {
+    slipped = @ligature_slips.get(part) else continue
+    @link_misspelled(slipped, stored, part, vocabulary, edit links)
+  }
+
+  for word in ligature_words {
+    slipped = @ligature_slips.get(word.written) else continue
+    for stored, part in stored_parts {
+      if part == word.folded {
+        @link_misspelled(slipped, stored, part, vocabulary, edit links)
+      }
+    }
+  }
+}
+
+// Makes each of these new parts a misspelling of `word`, the stored part at `stored`. The distance
+// is still that of the folded words.
+fn Query.link_misspelled(
+  self,
+  new_positions: [Size],
+  stored: Size,
+  word: Word,
+  vocabulary: Vocabulary,
+  edit links: List<Link>,
+) {
+  for new in new_positions {
     if links.find_where(link => link.new == new and link.stored == stored) is some(at) {
       if links[at].likeness is :same | :misspelled(_) { continue }
       _ = links.remove(at)
     }
 
-    edits = plain_distance(@texts[new], vocabulary.text_of(stored_parts[stored]))
+    edits = plain_distance(@texts[new], vocabulary.text_of(word))
     links.push(Link { new, stored, likeness: :misspelled(edits) })
   }
 }

@@ -8,10 +8,7 @@ import unicode
 
 pub data Writing {
   says_missing: Bool = false,
-
-  // Each word that has a ligature, folded apart from that and in full, as in ("weiß", "weiss").
-  // They're sorted.
-  ligature_words: List<(Text, Text)> = [],
+  ligature_words: List<LigatureWord<Text>> = [],  // They're sorted.
 
   // If it says that something is missing, these are the full words whose possessives it has, as
   // "Ng's" has "ng". They're folded and sorted.
@@ -68,100 +65,6 @@ fn possessors_in(piece: Str) -> List<Text> {
   as_written = Set.of(split(folded).flatten())
   bare = split(without_possessives(folded)).flatten()
   bare.filter(word => is_full_word(word) and not as_written.has(word))
-}
-
-// Some letters, such as ß, ĳ and և, fold to several within a word, but one slip changes them all.
-// They're all called ligatures here. This gives the one that stands for all those that fold alike.
-const ligatures: Map<Char, Char> = find_ligatures()
-
-// Marks are the vowels of many scripts. To keep builds quick, this skips the blocks that have no
-// ligature, and a test covers those.
-fn find_ligatures() -> Map<Char, Char> {
-  var found = Map<Char, Char>(), by_folded = Map<Text, Char>()
-  for code in 0..0x10800 {
-    if code is 0x1000..=0x1cff | 0x3100..=0xa6ff | 0xa800..=0xfaff { continue }
-
-    letter = Char.of(u32(code)) else continue
-    if not (unicode.is_letter(letter) or is_combining(letter)) { continue }
-
-    folded = fold_letters(normalize("{letter}"))
-    if folded.char_count() > 1 and split(folded) == [[folded]] {
-      found[letter] = by_folded.get_or_insert(folded, unicode.lower_char(letter))
-    }
-  }
-
-  found
-}
-
-pub fn has_ligature(text: Str) -> Bool { text.chars.any(letter => ligatures.has(letter)) }
-
-fn ligature_words_in(piece: Str) -> List<(Text, Text)> {
-  if not has_ligature(piece) { return [] }
-
-  words = written_words(without_not_available(piece))
-  words.filter(word => has_ligature(word)).map(word => {
-    (without_silent(fold_around_ligatures(word)), without_silent(fold_letters(normalize(word))))
-  })
-}
-
-// N/A is no part of any word, and can only be recognized once it's folded.
-fn without_not_available(piece: Str) -> Text {
-  if not normalize(piece).has('/') { return piece }
-
-  folded = fold_around_ligatures(piece)
-  if folded.contains("n/a") { mark_not_available(folded) } else { piece }
-}
-
-// Splits a piece where its folded words end, and keeps its ligatures. Any other character has to be
-// normalized first, since a word may end inside it, as in ½.
-fn written_words(piece: Str) -> List<Text> {
-  var letters = List<Char>()
-  for letter in piece.chars {
-    if Int(letter) < 0x80 or ligatures.has(letter) {
-      letters.push(letter)
-    } else {
-      letters.append(normalize("{letter}").char_list())
-    }
-  }
-
-  letters.split_where(letter => ends_word(letter)).map(word => Text.from_chars(word))
-}
-
-fn ends_word(written: Char) -> Bool {
-  fold_letters("{written}").chars.any(letter => not (is_silent(letter) or continues_word(letter)))
-}
-
-fn without_silent(word: Str) -> Text {
-  Text.from_chars(word.char_list().filter(letter => not is_silent(letter)))
-}
-
-fn fold_around_ligatures(written: Str) -> Text {
-  var folded = "", between = ""
-  for letter in written.chars {
-    if ligatures.get(letter) is some(ligature) {
-      folded.add(fold_letters(normalize(replace(edit between, ""))))
-      folded.push_char(ligature)
-    } else {
-      between.push_char(letter)
-    }
-  }
-
-  folded + fold_letters(normalize(between))
-}
-
-// A part as it was written with its ligatures, and its position among the parts.
-pub data Unfolded { at: Size, text: Text }
-
-pub fn unfolded_parts(parts: [Text], writing: Writing) -> List<Unfolded> {
-  var unfolded = List<Unfolded>()
-  for (text, folded) in writing.ligature_words {
-    for at in parts.partition_point(part => part < folded)..parts.size {
-      if parts[at] != folded { break }
-      unfolded.push(Unfolded { at, text })
-    }
-  }
-
-  unfolded
 }
 
 // A shortcut for the pieces that nearly every name is made of, which needn't be folded to see that
