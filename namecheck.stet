@@ -65,8 +65,8 @@ const main_name = 1
 pub fn Register.new() -> Register { Register {} }
 
 // Whether the name with this key leads to the person at this position.
-spec fn is_filed(names: NameIndex, holders: IdLists, key: [u8], person: Int) -> Bool {
-  any id, known in names.keys {
+spec fn is_filed(stored: NameIndex, holders: IdLists, key: [u8], person: Int) -> Bool {
+  any id, known in stored.names.keys {
     known == key and holders.items(id).any(holder => holder.id == person)
   }
 }
@@ -76,7 +76,7 @@ spec fn Register.is_filed(self, key: [u8], person: Int) -> Bool {
 }
 
 spec fn Register.keeps_filed(self, before: Register) -> Bool {
-  every key in before.index.keys {
+  every key in before.index.names.keys {
     every person: Size {
       if before.is_filed(key, person) { @is_filed(key, person) }
     }

@@ -6,10 +6,9 @@ part proofs/index
 import ./business { is_business_word, joined_words, share_only_business }
 import ./completeness { is_full_word }
 import ./groups { Groups }
-import ./id_table { IdTable }
 import ./ligatures { LigatureWord, positions_of }
 import ./likeness { Likeness, Similar }
-import ./name_parts { NameParts }
+import ./name_table { NameTable, has_gained }
 import ./names {
   Name, Writing, are_simple, has_own_key, is_half_known, is_simple_key, key_for, key_of,
   max_simple_parts, read_simple, simple_parts_of, writing_of,
@@ -18,159 +17,73 @@ import ./pairing { Closeness, Link, closeness_of, keep_best_pairs }
 import ./postings { NameId, Outline, Postings, entry_of, is_supported }
 import ./query { Query }
 import ./vocabulary { Entry, Vocabulary }
-import ./words { Word, hash_of }
+import ./words { Word }
 
 // A part of the new name and its partner in the stored name, both folded.
 pub data Pair { new: Text, stored: Text, likeness: Likeness }
 
 pub data Hit { id: NameId, closeness: Closeness, pairs: List<Pair> }
 
-// Nearly every name is simple and plainly written, and is known by its packed parts. Any other is
-// known by its key and its writing, since "Ana Diaz ???" matches more names than Ana Diaz does.
 pub type NameIndex {
-  simple_ids: IdTable = IdTable.new(),     // By the names' parts.
-  others: Map<Text, List<Other>> = Map(),  // By the names' keys.
-  is_simple: List<Bool> = [],              // By NameId.
-  half_known: Set<NameId> = Set(),
-  says_missing: Set<NameId> = Set(),  // The half-known names that say so.
-  ligature_words: Map<NameId, List<LigatureWord<Word>>> = Map(),
-  by_joined_word: Map<Text, List<NameId>> = Map(),  // The names that have a business word.
-  by_possessor: Map<Text, List<NameId>> = Map(),    // The names that say that some is missing.
-  parts: NameParts = NameParts.new(),
+  pub readonly names: NameTable = NameTable.new(),
   vocabulary: Vocabulary = Vocabulary.new(),
   postings: Postings = Postings.new(),
   groups: Groups = Groups.new(),
-  pub readonly keys: ProofOnly<List<List<u8>>> = proof_only([]),  // By NameId.
-  writings: ProofOnly<List<Writing>> = proof_only([]),            // By NameId.
+
+  // The rest are only for the few names that need them, and `add_other` fills them all.
+  half_known: Set<NameId> = Set(),
+  says_missing: Set<NameId> = Set(),  // The half-known names that say so.
+
+  // A key is a word whose possessive the names have, as "ng" is for "Ng's son (name unknown)".
+  by_possessor: NamesByWord = Map(),
+
+  ligature_words: Map<NameId, List<LigatureWord<Word>>> = Map(),
+
+  // A key is what two words of a company's name spell, as "coop" is for Co-op Credit Union.
+  by_joined_word: NamesByWord = Map(),
 }
-  claim @keys.size
-    == @writings.size
-    == @is_simple.size
-    == @parts.names.size
-    == @simple_ids.hashes.size
-
-  // No name is stored twice.
-  claim every id, key in @keys {
-    every earlier in 0..id { @keys[earlier] != key or @writings[earlier] != @writings[id] }
-  }
-
-  claim every key, alike in @others {
-    every other in alike {
-      @keys.get(other.id) == key.bytes
-        and @writings[other.id] == other.writing
-        and not (is_simple_key(key) and other.writing.shows_nothing())
-    }
-  }
-
-  claim every id, parts in @parts.names {
+  claim every id, parts in @names.parts.names {
     id <= u32.max_value()
       and every at in 0..parts.size { is_findable(@vocabulary, @postings, u32(id), parts, at) }
   }
 
   claim every id: NameId {
-    @says_missing.has(id) == (@writings.get(id) is some(writing) and writing.says_missing)
+    @says_missing.has(id) == (@names.writings.get(id) is some(writing) and writing.says_missing)
   }
 
-  claim every id, writing in @writings {
+  claim every id, writing in @names.writings {
     every word in writing.possessors { is_under(@by_possessor, word, id) }
   }
 
   // A half-known name is found by each of its words, as if it had no other.
   claim every id in @half_known {
-    @parts.names.get(id) is some(parts)
+    @names.parts.names.get(id) is some(parts)
       and every word in parts { is_findable(@vocabulary, @postings, id, [word], 0) }
   }
 
-  claim every id, key in @keys {
-    parts = @parts.names[id]
-    if @is_simple[id] {
-      are_simple(parts)
-        and key_of(parts) == key
-        and @writings[id].shows_nothing()
-        and @simple_ids.hashes[id] == hash_of_parts(parts)
-    } else {
-      @simple_ids.hashes[id] is none
-        and any text, alike in @others { text == key and alike.any(other => other.id == id) }
-    }
-  }
+type NamesByWord = Map<Text, List<NameId>>
 
-spec fn is_under(by_word: Map<Text, List<NameId>>, word: Str, id: Int) -> Bool {
+spec fn is_under(by_word: NamesByWord, word: Str, id: Int) -> Bool {
   by_word.get(word) is some(ids) and ids.any(one => one == id)
 }
 
-data Other { id: NameId, writing: Writing }
-
 pub fn NameIndex.new() -> NameIndex {
-  claim result.keys.is_empty()
+  claim result.names.keys.is_empty()
 
   NameIndex {}
 }
 
-fn hash_of_parts(parts: [Word]) -> u64 {
-  var hash: u64 = 0
-  for word in parts { hash = hash_of(hash ^ word) }
-  hash
-}
-
-// Whether `after` has this key at `id`, and is otherwise the same as `before`.
-pub spec fn has_gained(before: [[u8]], after: [[u8]], key: [u8], id: Int) -> Bool {
-  after.get(id) == key and (after == before or (id == before.size and after == before + [key]))
-}
-
-// Returns every stored name that has this key, however it's written.
-fn NameIndex.with_key(self, key: Str) -> List<NameId> {
-  claim every id: NameId { result.has(id) == (@keys.get(id) == key.bytes) }
-
-  var ids = List<NameId>()
-  if simple_parts_of(key) is some(parts) and @find_simple(parts) is some(id) { ids.push(id) }
-  if @others.get(key) is some(alike) { ids.append(alike.map(other => other.id)) }
-  ids
-}
-
-spec fn NameIndex.is_at(self, id: Int, key: [u8], writing: Writing) -> Bool {
-  @keys.get(id) == key and @writings.get(id) == writing
-}
-
-// Whether this name is at `id`, and the names are otherwise those of `before`.
-spec fn NameIndex.gains(self, before: NameIndex, key: [u8], writing: Writing, id: Int) -> Bool {
-  has_gained(before.keys, @keys, key, id)
-    and @is_at(id, key, writing)
-    and before.writings.is_prefix_of(@writings)
-}
-
-fn NameIndex.find(self, key: Str, writing: Writing) -> NameId? {
-  claim every id: NameId { (result == id) == @is_at(id, key, writing) }
-
-  if writing.shows_nothing() and simple_parts_of(key) is some(parts) { return @find_simple(parts) }
-  (try @others.get(key)).first_where(other => other.writing == writing)?.id
-}
-
-fn NameIndex.find_simple(self, parts: [Word]) -> NameId? {
-  proved require are_simple(parts)
-  claim every id: NameId { (result == id) == @is_at(id, key_of(parts), Writing {}) }
-
-  prove every id, key in @keys {
-    if key == key_of(parts) and @writings[id].shows_nothing() {
-      @is_simple[id] and @parts.names[id] == parts
-    }
-  } by {
-    has_own_key(parts, @parts.names[id])
-  }
-
-  @simple_ids.find(hash_of_parts(parts), id => @parts.of(id) == parts)
-}
-
 // Returns the name's id, which is a new one only if the name is new.
 pub fn NameIndex.add(edit self, written: Str) -> NameId {
-  claim has_gained(old @keys, @keys, key_for(written), result)
-  claim @find(Name(written).key, Name(written).writing) == result
+  claim has_gained(old @names.keys, @names.keys, key_for(written), result)
+  claim @names.find(Name(written).key, Name(written).writing) == result
   claim every other: Text {
     (Name(other).key == Name(written).key and Name(other).writing == Name(written).writing)
-      or @find(Name(other).key, Name(other).writing)
-        == (old self).find(Name(other).key, Name(other).writing)
+      or @names.find(Name(other).key, Name(other).writing)
+        == (old @names).find(Name(other).key, Name(other).writing)
   }
 
-  claim if (old self).find(Name(written).key, Name(written).writing) is some(known) {
+  claim if (old @names).find(Name(written).key, Name(written).writing) is some(known) {
     result == known
   }
 
@@ -210,15 +123,15 @@ fn NameIndex.add_name(edit self, key: Str, texts: [Text], writing: Writing) -> N
 
 fn NameIndex.add_other(edit self, key: Str, texts: [Text], writing: Writing) -> NameId {
   proved require not (is_simple_key(key) and writing.shows_nothing())
-  claim @gains(old self, key, writing, result)
+  claim @names.gains(old @names, key, writing, result)
 
-  if @find(key, writing) is some(known) { return known }
+  if @names.find(key, writing) is some(known) { return known }
 
   var entries = List<Entry>()
   for text in texts { entries.push(@vocabulary.add(text)) }
 
   parts = entries.map(entry => entry.word)
-  (id, outline) = (u32(@is_simple.size), Outline(parts))
+  (id, outline) = (u32(@names.count()), Outline(parts))
   is_enough = is_half_known(texts, writing)
   for at, entry in entries {
     invariant every done in 0..at { is_findable(@vocabulary, @postings, id, parts, done) }
@@ -239,8 +152,10 @@ fn NameIndex.add_other(edit self, key: Str, texts: [Text], writing: Writing) -> 
     is_enough,
   )
 
-  _ = @number(parts, key, writing)
+  _ = @names.add(parts, key, writing)
   if is_enough { @half_known.add(id) }
+  if writing.says_missing { @says_missing.add(id) }
+  file_under(edit @by_possessor, writing.possessors, id)
   if not filed.is_empty() { @ligature_words[id] = filed }
   if parts.any(part => is_business_word(part)) {
     file_under(edit @by_joined_word, joined_words(key, texts).keys(), id)
@@ -251,13 +166,13 @@ fn NameIndex.add_other(edit self, key: Str, texts: [Text], writing: Writing) -> 
 
 fn NameIndex.add_simple(edit self, parts: [Word]) -> NameId {
   proved require are_simple(parts)
-  claim @gains(old self, key_of(parts), Writing {}, result)
+  claim @names.gains(old @names, key_of(parts), Writing {}, result)
 
-  @simple_ids.prefetch(hash_of_parts(parts))
+  @names.prefetch(parts)
   for word in parts { @vocabulary.prefetch(word) }
-  if @find_simple(parts) is some(known) { return known }
+  if @names.find_simple(parts) is some(known) { return known }
 
-  (id, outline) = (u32(@is_simple.size), Outline(parts))
+  (id, outline) = (u32(@names.count()), Outline(parts))
   for at, word in parts {
     invariant every done in 0..at { is_findable(@vocabulary, @postings, id, parts, done) }
 
@@ -265,35 +180,10 @@ fn NameIndex.add_simple(edit self, parts: [Word]) -> NameId {
     file(edit @vocabulary, edit @postings, edit @groups, entry, id, outline)
   }
 
-  @number(parts, other_key: none, writing: Writing {})
+  @names.add(parts, other_key: none, writing: Writing {})
 }
 
-// Gives a new name its id. A simple name has no `other_key`.
-inline fn NameIndex.number(edit self, parts: [Word], other_key: Str?, writing: Writing) -> NameId {
-  spec key = if other_key is some(text) { text.bytes } else { key_of(parts) }
-
-  proved require not parts.has(0) and every id in 0..@keys.size { not @is_at(id, key, writing) }
-  proved require (other_key is none) == (is_simple_key(key) and writing.shows_nothing())
-  proved require other_key is not none or are_simple(parts)
-  proved require @keys.size <= u32.max_value() and every at in 0..parts.size {
-    is_findable(@vocabulary, @postings, u32(@keys.size), parts, at)
-  }
-
-  claim result == old @keys.size and @keys == old @keys + [key]
-  claim @writings == old @writings + [writing] and @parts.names == old @parts.names + [parts]
-
-  @keys = proof_only(@keys + [key])
-  @writings = proof_only(@writings + [writing])
-  @parts.push(parts)
-  @is_simple.push(other_key is none)
-  id = @simple_ids.add(one => if @is_simple[one] { hash_of_parts(@parts.of(one)) } else { none })
-  if other_key is some(text) { @others.get_or_insert(text, []).push(Other { id, writing }) }
-  if writing.says_missing { @says_missing.add(id) }
-  file_under(edit @by_possessor, writing.possessors, id)
-  id
-}
-
-fn file_under(edit by_word: Map<Text, List<NameId>>, words: [Text], id: NameId) {
+fn file_under(edit by_word: NamesByWord, words: [Text], id: NameId) {
   claim every word in words { is_under(by_word, word, id) }
   claim every word: Text, other: Int {
     if is_under(old by_word, word, other) { is_under(by_word, word, other) }
@@ -372,17 +262,17 @@ pub fn NameIndex.add_group(edit self, words: [Text]) { @groups.add(words, @vocab
 
 // Returns every stored name that matches, in the order in which they were added.
 pub fn NameIndex.search(self, name: Name) -> List<Hit> {
-  claim every id, key in @keys {
+  claim every id, key in @names.keys {
     if key == name.key { result.any(hit => hit.id == id and hit.closeness == :exact) }
   }
 
   // A name that was stored with a word's possessive is returned to anyone who has that word.
-  claim every id, writing in @writings {
+  claim every id, writing in @names.writings {
     if name.parts.any(part => writing.possessors.has(part)) { result.any(hit => hit.id == id) }
   }
 
   // Exact names are found by their key, so that no rule about likeness can hide them.
-  exact = @with_key(name.key)
+  exact = @names.with_key(name.key)
   var hits = @inexact_hits(name.key, name.parts, name.writing, exact)
   @add_possessive_hits(name.parts, exact, edit hits)
   for id in exact {
@@ -450,7 +340,7 @@ fn NameIndex.candidates(self, query: Query) -> List<NameId> {
   // So it is if one is, and that's enough or an initial may give the second pair.
   claim every id: NameId, at: Int {
     every part, text in query.texts {
-      if @is_near(id, at, text) and is_supported(query.parts, part, @parts.names[id], at) {
+      if @is_near(id, at, text) and is_supported(query.parts, part, @names.parts.names[id], at) {
         result.has(id)
       }
     }
@@ -467,7 +357,7 @@ fn NameIndex.candidates(self, query: Query) -> List<NameId> {
     every part, text in query.texts {
       if @half_known.has(id) and @is_near(id, at, text) {
         query.similar[part].any(
-          one => @postings.is_filed(entry_of(one), id, [@parts.names[id][at]], 0)
+          one => @postings.is_filed(entry_of(one), id, [@names.parts.names[id][at]], 0)
         )
       }
     }
@@ -480,7 +370,7 @@ fn NameIndex.candidates(self, query: Query) -> List<NameId> {
       if @is_near(id, at, text) {
         @postings.reaches(query.similar[part], id)
           and query.similar[part].any(
-            one => @postings.is_filed(entry_of(one), id, @parts.names[id], at)
+            one => @postings.is_filed(entry_of(one), id, @names.parts.names[id], at)
           )
       }
     }
@@ -488,7 +378,7 @@ fn NameIndex.candidates(self, query: Query) -> List<NameId> {
     @leads_back(text, query.similar[part], id, at)
   }
 
-  @postings.candidates(query.parts, query.similar, @is_simple.size)
+  @postings.candidates(query.parts, query.similar, @names.count())
 }
 
 fn NameIndex.inexact_hits(
@@ -502,7 +392,7 @@ fn NameIndex.inexact_hits(
   candidates = @candidates(query)
 
   // Reading them all first lets the waits for memory overlap.
-  candidates_parts = candidates.map(id => @parts.of(id))
+  candidates_parts = candidates.map(id => @names.parts.of(id))
   for parts in candidates_parts { parts.prefetch(0) }
 
   has_business_word = query.parts.any(part => is_business_word(part))
@@ -570,11 +460,13 @@ fn NameIndex.is_other_company(
   links: [Link],
   joins: Joins,
 ) -> Bool {
-  claim if @writings[id].says_missing and links.any(link => link.likeness is :same) { not result }
+  claim if @names.writings[id].says_missing and links.any(link => link.likeness is :same) {
+    not result
+  }
 
-  share_only_business(new_parts, @parts.of(id), links)
+  share_only_business(new_parts, @names.parts.of(id), links)
     and not (@says_missing.has(id) and links.any(link => link.likeness is :same))
-    and not joins.has(id, @parts.of(id))
+    and not joins.has(id, @names.parts.of(id))
 }
 
 // Replaces `links` with all of those between the new parts and a stored name's.

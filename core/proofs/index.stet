@@ -22,7 +22,7 @@ spec fn is_findable(
 }
 
 spec fn NameIndex.is_near(self, id: NameId, at: Int, text: Str) -> Bool {
-  @parts.names.get(id) is some(stored)
+  @names.parts.names.get(id) is some(stored)
     and stored.get(at) is some(word)
     and @vocabulary.is_near(text, word)
 }
@@ -32,11 +32,11 @@ spec fn NameIndex.has_near(self, id: NameId, text: Str) -> Bool {
 }
 
 proof fn NameIndex.leads_back(self, text: Str, alike: [Similar], id: NameId, at: Int) {
-  require id < @parts.names.size,
-    0 <= at < @parts.names[id].size,
+  require id < @names.parts.names.size,
+    0 <= at < @names.parts.names[id].size,
     @vocabulary.has_all_near(text, alike)
 
-  spec stored = @parts.names[id]
+  spec stored = @names.parts.names[id]
 
   claim if @vocabulary.is_near(text, stored[at]) {
     alike.any(one => @postings.is_filed(entry_of(one), id, stored, at))
