@@ -13,7 +13,7 @@ pub data Writing {
   // If it says that something is missing, these are the full words whose possessives it has, as
   // "Ng's" has "ng". They're folded and sorted.
   possessors: List<Text> = [],
-}
+} where says_missing or possessors.is_empty()
 
 pub fn Writing.shows_nothing(self) -> Bool {
   not @says_missing and @ligature_words.is_empty() and @possessors.is_empty()

@@ -42,10 +42,10 @@ proof fn NameIndex.leads_back(self, text: Str, alike: [Similar], id: NameId, at:
     alike.any(one => @postings.is_filed(entry_of(one), id, stored, at))
   }
 
-  claim if @vocabulary.is_near(text, stored[at]) and @half_known.has(id) {
+  claim if @vocabulary.is_near(text, stored[at]) and @half_known.ids.has(id) {
     alike.any(one => @postings.is_filed(entry_of(one), id, [stored[at]], 0))
   }
 
   prove is_findable(@vocabulary, @postings, id, stored, at)
-  prove not @half_known.has(id) or is_findable(@vocabulary, @postings, id, [stored[at]], 0)
+  prove not @half_known.ids.has(id) or is_findable(@vocabulary, @postings, id, [stored[at]], 0)
 }
