@@ -11,7 +11,7 @@ import ./initials { looks_like_initials }
 import ./ligatures { LigatureWord, ligature_words_in, ligatures }
 import ./missing { sign_of_missing }
 import ./splitting {
-  Compound, count_letters, has_digit, is_apostrophe, is_part_of_word, is_silent, split,
+  Compound, count_letters, has_apostrophe, has_digit, is_part_of_word, is_silent, split,
   without_possessives, words_in,
 }
 import ./word_lists { is_listed, is_placeholder, is_unknown, particles, titles }
@@ -45,12 +45,7 @@ pub fn Name.new(written: Str) -> Name {
   parts = parts_among(words)
 
   // "Owner's" is compared as "owners", but it's still a description.
-  bare = if folded.chars.any(letter => is_apostrophe(letter)) {
-    split(without_possessives(folded))
-  } else {
-    compounds
-  }
-
+  bare = if has_apostrophe(folded) { split(without_possessives(folded)) } else { compounds }
   gap = find_gap(written, folded, bare, parts)
   Name { key: words.join(" "), parts, writing: writing_of(written), gap }
 }

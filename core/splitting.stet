@@ -114,7 +114,9 @@ pub fn is_silent(letter: Char) -> Bool {
   is_apostrophe(letter) or unicode.is_default_ignorable(letter)
 }
 
-pub fn is_apostrophe(letter: Char) -> Bool { letter is '\'' | '`' | '‘' | '’' }
+pub fn has_apostrophe(folded: Str) -> Bool { folded.chars.any(letter => is_apostrophe(letter)) }
+
+fn is_apostrophe(letter: Char) -> Bool { letter is '\'' | '`' | '‘' | '’' }
 
 // Marks are kept since they're the vowels of many scripts, and digits since companies use them.
 pub fn is_part_of_word(letter: Char) -> Bool {

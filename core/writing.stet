@@ -62,6 +62,8 @@ fn says_missing(piece: Str) -> Bool {
 
 fn possessors_in(piece: Str) -> List<Text> {
   folded = fold(piece)
+  if not has_apostrophe(folded) { return [] }
+
   as_written = Set.of(split(folded).flatten())
   bare = split(without_possessives(folded)).flatten()
   bare.filter(word => is_full_word(word) and not as_written.has(word))
