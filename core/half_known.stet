@@ -18,25 +18,22 @@ fn HalfKnownNames.add(edit self, id: NameId, writing: Writing) {
   file_under(edit @by_possessor, writing.possessors, id)
 }
 
-// Takes over when the usual rules turn a stored name down. If that was for being another company,
-// `links` hasn't been paired, and still has every link.
+// Takes over when the usual rules turn a stored name down. `links` is what they've left of the
+// `link_count` links between the two names.
 inline fn NameIndex.half_known_hit(
   self,
   new: NewName,
   id: NameId,
   parts: [Word],
   is_other_company: Bool,
+  link_count: Size,
   edit links: List<Link>,
 ) -> Hit? {
+  if @is_ruled_out(id, is_other_company, links) { return possessive_hit(new.possessives, id) }
   if not @half_known.ids.has(id) { return none }
 
-  if not is_other_company {
-    // The pair that's enough may have lost to one with a number.
-    @link(new.query, id, parts, edit links)
-  } else if not @outranks_business_rule(id, links) {
-    return possessive_hit(new.possessives, id)
-  }
-
+  // The pair that's enough may have lost to one with a number.
+  if links.size < link_count { @link(new.query, id, parts, edit links) }
   links.retain(link => {
     link.likeness is not :initial and is_full_word(@vocabulary.text_of(parts[link.stored]))
   })
@@ -47,13 +44,15 @@ inline fn NameIndex.half_known_hit(
   Hit { id, closeness: :partial, pairs: @explain(new.query, parts, links) }
 }
 
-fn NameIndex.outranks_business_rule(self, id: NameId, links: [Link]) -> Bool {
-  claim result
-    == (@names.writings.get(id) is some(writing)
-      and writing.says_missing
-      and links.any(link => link.likeness is :same))
+// The rule about business words gives way to a record that says that some of it is missing, if the
+// two names have the very same word.
+inline fn NameIndex.is_ruled_out(self, id: NameId, is_other_company: Bool, links: [Link]) -> Bool {
+  claim if @names.writings.get(id) is some(writing) and writing.says_missing {
+    if links.any(link => link.likeness is :same) { not result }
+  }
 
-  @half_known.says_missing.has(id) and links.any(link => link.likeness is :same)
+  is_other_company
+    and not (@half_known.says_missing.has(id) and links.any(link => link.likeness is :same))
 }
 
 // For some of a new name's parts, the stored names that have that word's possessive.

@@ -82,6 +82,7 @@ inline fn NameIndex.compare(
   claim if @half_known.ids.has(id) and is_among(new.possessives, id) { result?.id == id }
 
   @link(new.query, id, parts, edit links)
+  link_count = links.size
   is_other_company = new.is_other_company(id, parts, links)
   if not is_other_company {
     keep_best_pairs(edit links, new.query.parts.size, parts.size)
@@ -90,7 +91,7 @@ inline fn NameIndex.compare(
     }
   }
 
-  @half_known_hit(new, id, parts, is_other_company, edit links)
+  @half_known_hit(new, id, parts, is_other_company, link_count, edit links)
 }
 
 // Replaces `links` with all of those between the new parts and a stored name's.
