@@ -13,6 +13,8 @@ type HalfKnownNames {
 }
 
 fn HalfKnownNames.add(edit self, id: NameId, writing: Writing) {
+  claim every other: NameId { @ids.has(other) == (other == id or (old @ids).has(other)) }
+
   @ids.add(id)
   if writing.says_missing { @says_missing.add(id) }
   file_under(edit @by_possessor, writing.possessors, id)

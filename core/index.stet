@@ -47,6 +47,8 @@ pub type NameIndex {
     every word in writing.possessors { is_under(@half_known.by_possessor, word, id) }
   }
 
+  claim every id in @half_known.says_missing { @half_known.ids.has(id) }
+
   // A half-known name is found by each of its words, as if it had no other.
   claim every id in @half_known.ids {
     @names.parts.names.get(id) is some(parts)
@@ -144,6 +146,10 @@ fn NameIndex.add_other(edit self, key: Str, texts: [Text], writing: Writing) -> 
     is_enough,
   )
 
+  prove every at in 0..parts.size { is_findable(@vocabulary, @postings, id, parts, at) }
+  prove not is_enough or every word in parts { is_findable(@vocabulary, @postings, id, [word], 0) }
+  proof stays_findable(old self, @vocabulary, @postings)
+
   _ = @names.add(parts, key, writing)
   if is_enough { @half_known.add(id, writing) }
   if not filed.is_empty() { @ligature_words[id] = filed }
@@ -170,6 +176,7 @@ fn NameIndex.add_simple(edit self, parts: [Word]) -> NameId {
     file(edit @vocabulary, edit @postings, edit @groups, entry, id, outline)
   }
 
+  proof stays_findable(old self, @vocabulary, @postings)
   @names.add(parts, other_key: none, writing: Writing {})
 }
 

@@ -40,7 +40,7 @@ fn NameIndex.inexact_hits(
   writing: Writing,
   exact: [NameId],
 ) -> List<Hit> {
-  claim every id: NameId {
+  claim every id in @half_known.ids {
     if @half_known.has_possessive(id, new_parts) {
       exact.has(id) or result.any(hit => hit.id == id)
     }
@@ -55,6 +55,12 @@ fn NameIndex.inexact_hits(
   var hits = List<Hit>(), links = List<Link>()
   hits.reserve_exact(ids.size + 1)
   for at, id in ids {
+    invariant every done in ids[..at] {
+      if @half_known.ids.has(done) and is_among(new.possessives, done) {
+        exact.has(done) or hits.any(hit => hit.id == done)
+      }
+    }
+
     if exact.has(id) { continue }
     if @compare(new, id, all_parts[at], edit links) is some(hit) { hits.push(hit) }
   }

@@ -14,10 +14,22 @@ spec fn is_findable(
   parts: [Word],
   at: Int,
 ) -> Bool {
+  opaque
+
   any entry: Entry {
     parts.get(at) == entry.word
       and is_stored(vocabulary, entry)
       and postings.is_filed(entry, id, parts, at)
+  }
+}
+
+// Filing another name loses none that was there before.
+proof fn stays_findable(before: NameIndex, vocabulary: Vocabulary, postings: Postings) {
+  require vocabulary.keeps(before.vocabulary), postings.keeps(before.postings)
+  claim every id: NameId, parts: List<Word>, at: Int {
+    if is_findable(before.vocabulary, before.postings, id, parts, at) {
+      is_findable(vocabulary, postings, id, parts, at)
+    }
   }
 }
 
