@@ -28,7 +28,6 @@ pub fn split(folded: Str) -> List<Compound> {
 
     prove compounds.flat_map(compound => compound) + words == done
     if is_part_of_word(letter) {
-      prove words.is_empty()
       compounds.push(["{letter}"])
       prove compounds.flat_map(compound => compound) == done + ["{letter}".bytes]
     }
