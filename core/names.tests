@@ -76,7 +76,7 @@ test "a listed word in capitals is read alike with periods in it, even beside a 
   expect Name("Ann An-N.E.E.") == Name("Ann An-NEE.")
 }
 
-test "any other letters with periods are initials" (_run: u32) {
+test "letters with periods are initials unless they spell a title or a placeholder" (_run: u32) {
   listed = sim.one_of(titles.union(placeholders).keys())
   word: Text = sim.one_of([
     sim.one_of(["jr", "md", "xx", "ex", "van", "doe", "owners"]),
@@ -121,11 +121,11 @@ fn expect_read_alike(written: Str) {
   expect Name(written).key == key and Name(written).parts.join(" ") == key
 }
 
-test "the shortcut reads a name as the long way does" (text: Text) {
+test "the shortcut for simple names reads one as the long way does" (text: Text) {
   for written in [text, any_name()] + any_similar_names(5) { expect_read_alike(written) }
 }
 
-test "the shortcut reads every letter and mark as the long way does, whatever is next to it" {
+test "the shortcut for simple names reads every letter and mark as the long way does" {
   for code in 0..0x300 {
     letter = Char.of(u32(code)) else panic("not a character")
     for written in ["{letter}", "{letter}a{letter}{letter}e", "é{letter}İ {letter}", "K{letter}ñ"] {
@@ -216,7 +216,7 @@ test "no row of one character that's skipped has a ligature or says that some is
   }
 }
 
-test "the shortcut leaves every listed word to the long way" {
+test "the shortcut for simple names leaves every listed word to the long way" {
   for word in titles.union(particles).union(placeholders).keys() + rows_of_xs {
     expect simple_key("Ana {word}") is none
   }
