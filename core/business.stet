@@ -17,6 +17,11 @@ fn packed_set(text: Str) -> Set<Word> {
 
 pub fn is_business_word(part: Word) -> Bool { business_words.has(part) }
 
+// Linked words are usually the same, and then one lookup is enough.
+fn are_business_words(one: Word, other: Word) -> Bool {
+  is_business_word(one) and (other == one or is_business_word(other))
+}
+
 fn has_own_part(parts: [Word]) -> Bool { parts.any(part => not is_business_word(part)) }
 
 // Whether each name has an own part, and none of those can pair with anything. `links` has to have
@@ -35,7 +40,7 @@ pub fn share_only_business(new: [Word], stored: [Word], links: [Link]) -> Bool {
     new.any(part => is_business_word(part)) and stored.any(part => is_business_word(part))
   }
 
-  links.all(link => is_business_word(new[link.new]) and is_business_word(stored[link.stored]))
+  links.all(link => are_business_words(new[link.new], stored[link.stored]))
     and has_own_part(new)
     and has_own_part(stored)
 }

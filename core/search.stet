@@ -48,11 +48,12 @@ fn NameIndex.inexact_hits(
 
   query = Query(new_parts, @vocabulary, @groups, writing.ligature_words)
   possessives = @half_known.possessives_of(new_parts)
-  ids = with_possessives(@candidates(query), possessives)
+  candidates = @candidates(query)
+  ids = with_possessives(candidates, possessives)
   new = NewName { company: @company_of(key, query), query, possessives }
 
   all_parts = @prefetched_parts(ids)
-  var hits = List<Hit>(), links = List<Link>()
+  var hits = List<Hit>(), links = List<Link>(), next_candidate = 0
   hits.reserve_exact(ids.size + 1)
   for at, id in ids {
     invariant every done in ids[..at] {
@@ -61,8 +62,18 @@ fn NameIndex.inexact_hits(
       }
     }
 
+    // A name that's only here for its possessive can't match by its parts.
+    is_candidate = candidates.get(next_candidate) == id
+    next_candidate += Int(is_candidate)
     if exact.has(id) { continue }
-    if @compare(new, id, all_parts[at], edit links) is some(hit) { hits.push(hit) }
+
+    found = if is_candidate {
+      @compare(new, id, all_parts[at], edit links)
+    } else {
+      possessive_hit(new.possessives, id)
+    }
+
+    if take found is some(hit) { hits.push(hit) }
   }
 
   hits
